@@ -1,0 +1,116 @@
+// Works out which grave a typed location means, or which graves it might mean.
+import unicode
+
+// One spelling for each number, so that 012A and 12a can't become two graves.
+pub type GraveNumber = Text
+  where is_grave_number(it), "must be a number such as 12 or 12a, with no leading zero"
+
+pub data Place { section: Text, number: GraveNumber }
+
+pub fn Place.label(self) -> Text { "{@section}/{@number}" }
+
+// The graves with this section and number. A part that's none could be anything.
+pub data Area { section: Text? = none, number: GraveNumber? = none }
+
+pub fn Area.label(self) -> Text {
+  match (@section, @number) {
+    (some(section), some(number)) => Place { section, number }.label()
+    (some(section), none) => "any grave in section {section}"
+    (none, some(number)) => "grave {number} of any section"
+    (none, none) => "any grave"
+  }
+}
+
+pub type Location = exact(Place) | vague(List<Area>)
+
+// The cemetery's sections, by the words of their names. Only these count as sections, or a slip
+// such as "Nroth 12" would make a new grave and leave room in the real one.
+pub type Sections { by_words: Map<Text, List<Text>> }
+
+pub fn Sections.new(names: [Text]) -> Sections {
+  Sections { by_words: names.group_by(name => words_of(name).join(" ")) }
+}
+
+pub fn Sections.locate(self, typed: Str) -> Location {
+  var areas = Set<Area>()
+  for alternative in words_of(typed).split_where(word => word == "or") {
+    readings = @readings(alternative)
+    if readings.is_empty() { return :vague([Area {}]) }
+    areas.extend(readings)
+  }
+
+  match areas.keys() {
+    [Area { section: some(section), number: some(number) }] => :exact(Place { section, number })
+    else => :vague(areas.keys())
+  }
+}
+
+// Every way to read all of the words as a section, a grave's number, or both.
+fn Sections.readings(self, words: [Text]) -> List<Area> {
+  var areas = @named(words).map(section => Area { section })
+  if number_in(words) is some(number) { areas.push(Area { number }) }
+
+  for cut in 1..words.size {
+    if number_in(words[cut..]) is some(number) {
+      areas.append(@named(words[..cut]).map(section => Area { section, number }))
+    }
+
+    // In 3/12 the section is 3, so a section that comes second can't be a bare number.
+    if not is_digits(words[cut]) and number_in(words[..cut]) is some(number) {
+      areas.append(@named(words[cut..]).map(section => Area { section, number }))
+    }
+  }
+
+  areas
+}
+
+fn Sections.named(self, words: [Text]) -> List<Text> {
+  if words.is_empty() { return [] }
+  if @by_words.get(words.join(" ")) is some(names) { return names }
+  if not section_labels.has(words[0]) or words.size == 1 { return [] }
+  @by_words.get(words[1..].join(" ")) else []
+}
+
+const section_labels: List<Text> = ["section", "sect", "sec"]
+const grave_labels: List<Text> = ["grave", "gr", "plot", "lair", "number", "no", "nr"]
+
+fn number_in(words: [Text]) -> GraveNumber? {
+  start = try words.find_where(word => not grave_labels.has(word))
+  match words[start..] {
+    [digits] => GraveNumber.of(digits)
+    [digits, letter] if not is_digits(letter) => GraveNumber.of("{digits}{letter}")
+    else => none
+  }
+}
+
+fn is_grave_number(text: Str) -> Bool {
+  last = text.bytes.last() else return false
+  digits = if last is 'a'..='z' { text.bytes[..text.size - 1] } else { text.bytes }
+  is_digits(digits) and digits[0] != '0'
+}
+
+fn is_digits(word: [u8]) -> Bool { not word.is_empty() and word.all(byte => byte.is_digit()) }
+
+// Splits text into lower-case words and numbers without leading zeros. A mark such as ? stays in as
+// a word, so that a location which the clerk doubted isn't taken as certain.
+fn words_of(text: Str) -> List<Text> {
+  var spaced = "", was_digit = false
+  for c in unicode.name_key(text).chars {
+    if c is '\'' | '’' { continue }
+    if c.is_digit() != was_digit { spaced.push(' ') }
+    was_digit = c.is_digit()
+    if c is ',' | '.' | '/' | '\\' | '-' | '–' | '_' | '#' | ':' | ';' | '(' | ')' {
+      spaced.push(' ')
+    } else {
+      spaced.push_char(c)
+    }
+  }
+
+  unicode.words(spaced).map(word => without_leading_zeros(word))
+}
+
+fn without_leading_zeros(word: Str) -> Text {
+  var rest = word
+  while rest.size > 1 and rest.strip_prefix("0") is some(shorter) { rest = shorter }
+  rest
+}
