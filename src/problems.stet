@@ -1,0 +1,18 @@
+// What staff have to correct. A problem holds back the graves of the records that it names.
+import ./records { Record }
+
+pub table Kind   | title: Str {
+  vague_location | "unclear location"
+  bad_value      | "unreadable value"
+}
+
+pub data Problem { kind: Kind, graves: List<Text>, record_ids: List<Text>, detail: Text }
+
+pub fn Problem.new(kind: Kind, records: [Record], take detail: Text) -> Problem {
+  Problem {
+    kind,
+    graves: Set.of(records.map(record => record.grave_label())).keys(),
+    record_ids: Set.of(records.map(record => record.id)).keys(),
+    detail,
+  }
+}

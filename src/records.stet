@@ -1,0 +1,90 @@
+// Reads the cells of the old register's rows.
+import ./dates { Date }
+import ./places { Location, Place, Sections }
+import ./problems { Problem }
+
+// One burial, as it was typed. A cell that isn't filled in is empty.
+pub data Row {
+  id: Text,
+  name: Text = "",
+  location: Text = "",
+  born: Text = "",
+  died: Text = "",
+  buried: Text = "",
+  exhumed: Text = "",
+  depth: Text = "",
+  capacity: Text = "",
+  reburial_of: Text = "",
+  removed_to: Text = "",
+  is_namesake: Bool = false,
+}
+
+// A count of coffins. As a depth, 1 is the position that's nearest the surface.
+pub type Layers = Int where it >= 1
+
+pub data Record {
+  id: Text,
+  name: Text,
+  location: Location,
+  born: Date,
+  died: Date,
+  buried: Date,
+  exhumed: Date,
+  depth: Layers?,
+  capacity: Layers?,   // how many the grave was dug for
+  reburial_of: Text?,  // the id of this person's previous burial
+  removed_to: Text?,   // where they were taken, if that's outside the cemetery
+  is_namesake: Bool,   // staff have checked that this isn't another person of the same name
+}
+
+pub fn Record.place(self) -> Place? {
+  if @location is :exact(place) { place } else { none }
+}
+
+pub fn Record.grave_label(self) -> Text { @place()?.label() else "unclear" }
+
+// Returns the row's record and its problems. A cell that can't be read is left unknown, so that the
+// rest of the record can still be checked against the others.
+pub fn read_row(row: Row, sections: Sections, today: Date) -> (Record, List<Problem>) {
+  var faults = List<Text>()
+  record = Record {
+    id: row.id,
+    name: row.name,
+    location: sections.locate(row.location),
+    born: read_date("born", row.born, today, edit faults),
+    died: read_date("died", row.died, today, edit faults),
+    buried: read_date("buried", row.buried, today, edit faults),
+    exhumed: read_date("exhumed", row.exhumed, today, edit faults),
+    depth: read_layers("depth", row.depth, edit faults),
+    capacity: read_layers("capacity", row.capacity, edit faults),
+    reburial_of: if row.reburial_of.is_blank() { none } else { row.reburial_of.trim() },
+    removed_to: if row.removed_to.is_blank() { none } else { row.removed_to },
+    is_namesake: row.is_namesake,
+  }
+
+  var found = faults.map(fault => Problem(:bad_value, [record], fault))
+  if record.location is :vague(areas) {
+    candidates = areas.map(area => area.label()).join(" or ")
+    detail = "\"{row.location}\" might be {candidates}, so no room is shown there"
+    found.push(Problem(:vague_location, [record], detail))
+  }
+
+  (record, found)
+}
+
+fn read_date(column: Str, typed: Str, today: Date, edit faults: List<Text>) -> Date {
+  date = dates.parse(typed) else {
+    faults.push("{column} is \"{typed}\", and not a date such as 1890, 1890-03 or 1890-03-14")
+    return ""
+  }
+
+  if dates.is_before(today, date) { faults.push("{column} is {date}, which is in the future") }
+  date
+}
+
+fn read_layers(column: Str, typed: Str, edit faults: List<Text>) -> Layers? {
+  if typed.is_blank() { return none }
+  if typed.trim().to_int() is some(number) and number >= 1 { return number }
+  faults.push("{column} is \"{typed}\", and not a whole number from 1 up")
+  none
+}
