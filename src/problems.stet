@@ -1,9 +1,13 @@
 // What staff have to correct. A problem holds back the graves of the records that it names.
 import ./records { Record }
 
-pub table Kind   | title: Str {
-  vague_location | "unclear location"
-  bad_value      | "unreadable value"
+pub table Kind       | title: Str {
+  vague_location     | "unclear location"
+  bad_value          | "unreadable value"
+  broken_reburial    | "broken reburial"
+  no_resting_place   | "no resting place"
+  two_resting_places | "two resting places"
+  dates_out_of_order | "dates out of order"
 }
 
 pub data Problem { kind: Kind, graves: List<Text>, record_ids: List<Text>, detail: Text }

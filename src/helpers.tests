@@ -1,0 +1,17 @@
+import ./places { Sections }
+import ./problems { Problem }
+import ./records { Record, Row }
+
+// Rows that are expected to have no problems of their own.
+pub fn records_of(rows: [Row]) -> List<Record> {
+  rows.map(row => {
+    (record, found) = records.read_row(row, Sections(["A", "B"]), "2027-01-07")
+    expect found.is_empty()
+    record
+  })
+}
+
+// Each problem's kind and records, such as "broken_reburial 1 2".
+pub fn summarize(found: [Problem]) -> List<Text> {
+  found.map(problem => "{problem.kind.name} {problem.record_ids.join(" ")}")
+}

@@ -1,0 +1,161 @@
+// Follows each person from burial to reburial, to their one resting place.
+import unicode
+import ./dates { Date }
+import ./problems { Problem }
+import ./records { Record }
+
+pub data People {
+  reburials: Map<Text, Text>,  // from a record's id to that of the same person's next burial
+  problems: List<Problem>,
+}
+
+// No two records may have the same id.
+pub fn follow(records: [Record]) -> People {
+  by_id = Map.of(records, record => (record.id, record))
+  var found = List<Problem>()
+  reburials = link_reburials(records, by_id, edit found)
+  histories = trace_histories(records, by_id, reburials, edit found)
+  for history in histories {
+    // The order of the dates means nothing if they're the dates of two people.
+    if (identity_problem(history) else date_problem(history)) is some(problem) {
+      found.push(problem)
+    }
+
+    found.append(destination_problems(history))
+  }
+
+  People { reburials, problems: found }
+}
+
+fn link_reburials(
+  records: [Record],
+  by_id: Map<Text, Record>,
+  edit found: List<Problem>,
+) -> Map<Text, Text> {
+  var reburials = Map<Text, Text>()
+  for record in records {
+    earlier_id = record.reburial_of else continue
+    earlier = by_id.get(earlier_id) else {
+      detail = "{record.name} is a reburial of record {earlier_id}, which isn't in the register"
+      found.push(Problem(:broken_reburial, [record], detail))
+      continue
+    }
+
+    if reburials.get(earlier_id) is some(rival_id) {
+      detail = "records {rival_id} and {record.id} are both the reburial of {earlier.name}"
+      found.push(Problem(:two_resting_places, [earlier, by_id[rival_id], record], detail))
+    } else {
+      reburials[earlier_id] = record.id
+    }
+  }
+
+  reburials
+}
+
+// Returns each person's records, from their first burial to their last.
+fn trace_histories(
+  records: [Record],
+  by_id: Map<Text, Record>,
+  reburials: Map<Text, Text>,
+  edit found: List<Problem>,
+) -> List<List<Record>> {
+  later_ids = Set.of(reburials.values())
+  var histories = List<List<Record>>(), traced = Set<Text>()
+  for record in records {
+    if not later_ids.has(record.id) { histories.push(trace(record, by_id, reburials, edit traced)) }
+  }
+
+  // Any record that's left has no first burial.
+  for record in records {
+    if traced.has(record.id) { continue }
+    circle = trace(record, by_id, reburials, edit traced)
+    found.push(Problem(:broken_reburial, circle, "the reburials of {record.name} form a circle"))
+  }
+
+  histories
+}
+
+fn trace(
+  first: Record,
+  by_id: Map<Text, Record>,
+  reburials: Map<Text, Text>,
+  edit traced: Set<Text>,
+) -> List<Record> {
+  var history = List<Record>(), id = first.id
+  while traced.add(id) {
+    history.push(by_id[id])
+    id = reburials.get(id) else break
+  }
+
+  history
+}
+
+// The same for "SMITH, John" and "John Smith". It's only compared, and never saved or shown.
+pub fn name_key(name: Str) -> Text {
+  var letters = ""
+  for c in unicode.name_key(name).chars {
+    if c is '\'' | '’' { continue }
+    letters.push_char(if unicode.is_punctuation_or_symbol(c) { ' ' } else { c })
+  }
+
+  unicode.words(letters).sorted().join(" ")
+}
+
+// A mistyped link would join two people, and lose the resting place of the first.
+fn identity_problem(history: [Record]) -> Problem? {
+  for i, later in history {
+    for earlier in history[..i] {
+      is_same_person = name_key(earlier.name) == name_key(later.name)
+        and dates.overlap(earlier.born, later.born)
+        and dates.overlap(earlier.died, later.died)
+      if not is_same_person {
+        detail = "{describe(later)} is entered as a reburial of {describe(earlier)}"
+        return Problem(:broken_reburial, [earlier, later], detail)
+      }
+    }
+  }
+
+  none
+}
+
+fn describe(record: Record) -> Text {
+  born = if record.born == "" { "" } else { ", born {record.born}" }
+  died = if record.died == "" { "" } else { ", died {record.died}" }
+  "{record.name} (record {record.id}{born}{died})"
+}
+
+data Event { verb: Text, date: Date }
+
+fn date_problem(history: [Record]) -> Problem? {
+  var events = history.map(record => Event { verb: "born", date: record.born })
+  events.append(history.map(record => Event { verb: "died", date: record.died }))
+  for record in history {
+    events.push(Event { verb: "buried", date: record.buried })
+    events.push(Event { verb: "exhumed", date: record.exhumed })
+  }
+
+  for i, event in events {
+    earlier =
+      events[..i].first_where(other => dates.is_before(event.date, other.date)) else continue
+    detail = "{history[0].name}: {event.verb} {event.date} is before {earlier.verb} {earlier.date}"
+    return Problem(:dates_out_of_order, history, detail)
+  }
+
+  none
+}
+
+fn destination_problems(history: [Record]) -> List<Problem> {
+  var found = List<Problem>()
+  for i, record in history {
+    if history.get(i + 1) is some(next) {
+      elsewhere = record.removed_to else continue
+      detail = "{record.name} was removed to {elsewhere}, but also reburied as record {next.id}"
+      found.push(Problem(:two_resting_places, [record, next], detail))
+    } else if record.exhumed != "" and record.removed_to is none {
+      detail = "{record.name} was exhumed in {record.exhumed}, and no record says where to"
+      found.push(Problem(:no_resting_place, [record], detail))
+    }
+  }
+
+  found
+}

@@ -1,0 +1,49 @@
+import ./helpers { records_of, summarize }
+import ./records { Row }
+
+const first = Row { id: "1", name: "Ann Lee", location: "A1", died: "1890", buried: "1890-03" }
+const second = Row { id: "2", name: "LEE, Ann", location: "A2", buried: "1920", reburial_of: "1" }
+const third = Row { id: "3", name: "Ann Lee", location: "B1", reburial_of: "2" }
+
+fn problems_in(rows: [Row]) -> List<Text> { summarize(follow(records_of(rows)).problems) }
+
+test "reburials are followed in whatever order the rows come" {
+  people = follow(records_of([third, first, second]))
+  expect people.problems.is_empty()
+  expect people.reburials == Map.of_pairs([("1", "2"), ("2", "3")])
+}
+
+test "a reburial has to lead back to a first burial" {
+  expect problems_in([second]) == ["broken_reburial 2"]
+  expect problems_in([Row { ..first, reburial_of: "1" }]) == ["broken_reburial 1"]
+  expect problems_in([Row { ..first, reburial_of: "3" }, second, third])
+    == ["broken_reburial 1 2 3"]
+}
+
+test "a reburial has to be of the same person" {
+  expect problems_in([first, Row { ..second, name: "Bob Lee" }]) == ["broken_reburial 1 2"]
+  expect problems_in([first, second, Row { ..third, died: "1889" }]) == ["broken_reburial 1 3"]
+  expect problems_in([first, Row { ..second, died: "1890-02-28" }]).is_empty()
+}
+
+test "nobody is taken to two places" {
+  expect problems_in([first, second, Row { ..third, reburial_of: "1", buried: "1930" }])
+    == ["two_resting_places 1 2 3"]
+  expect problems_in([Row { ..first, removed_to: "Leeds" }, second]) == ["two_resting_places 1 2"]
+}
+
+test "whoever was exhumed has to have gone somewhere" {
+  exhumed = Row { ..first, exhumed: "1920" }
+  expect problems_in([exhumed]) == ["no_resting_place 1"]
+  expect problems_in([exhumed, second]).is_empty()
+  expect problems_in([Row { ..exhumed, removed_to: "Leeds" }]).is_empty()
+}
+
+test "a person's dates have to be in order, as far as they're known" {
+  expect problems_in([Row { ..first, born: "1891" }]) == ["dates_out_of_order 1"]
+  expect problems_in([Row { ..first, died: "1890-04-01" }]) == ["dates_out_of_order 1"]
+  expect problems_in([Row { ..first, died: "1890-03-31" }]).is_empty()
+  expect problems_in([Row { ..first, exhumed: "1921" }, second]) == ["dates_out_of_order 1 2"]
+  expect problems_in([first, Row { ..second, buried: "" }, Row { ..third, buried: "1890-02" }])
+    == ["dates_out_of_order 1 2 3"]
+}
