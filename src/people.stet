@@ -24,6 +24,7 @@ pub fn follow(records: [Record]) -> People {
     found.append(destination_problems(history))
   }
 
+  found.append(duplicate_problems(histories))
   People { reburials, problems: found }
 }
 
@@ -158,4 +159,56 @@ fn destination_problems(history: [Record]) -> List<Problem> {
   }
 
   found
+}
+
+// What a burial says about whose it is, besides the name.
+pub data Lifetime { born: Date, died: Date, buried: Date }
+
+pub fn lifetime(record: Record) -> Lifetime {
+  Lifetime { born: record.born, died: record.died, buried: record.buried }
+}
+
+// Whether two burials under one name look like the same person's. The burial dates only count where
+// there's nothing better to compare, since one of the two may be a reburial that wasn't linked.
+pub fn Lifetime.resembles(self, other: Lifetime) -> Bool {
+  if not dates.overlap(@born, other.born) or not dates.overlap(@died, other.died) { return false }
+
+  (@born != "" and other.born != "")
+    or (@died != "" and other.died != "")
+    or dates.overlap(@buried, other.buried)
+}
+
+// One record of the person at this index of the histories.
+data Mention { person: Size, step: Size, lifetime: Lifetime, is_checked: Bool }
+
+// Two people have to be told apart by their dates, or else both be marked as namesakes. A mark on
+// just one isn't enough, or it would also excuse a duplicate that's entered later.
+fn duplicate_problems(histories: [List<Record>]) -> List<Problem> {
+  var by_name = Map<Text, List<Mention>>()
+  for person, history in histories {
+    is_checked = history.any(record => record.is_namesake)
+    for step, record in history {
+      mention = Mention { person, step, lifetime: lifetime(record), is_checked }
+      by_name.get_or_insert(name_key(record.name), []).push(mention)
+    }
+  }
+
+  var found = List<Problem>(), reported = Set<Size>()
+  for _, mentions in by_name {
+    for one in mentions {
+      if reported.has(one.person) { continue }
+      other = mentions.first_where(other => may_be_duplicates(one, other)) else continue
+      reported.extend([one.person, other.person])
+      pair = [histories[one.person][one.step], histories[other.person][other.step]]
+      detail = "{describe(pair[0])} and {describe(pair[1])} may be one person: remove one record, "
+        + "link them as a reburial, or mark both as namesakes"
+      found.push(Problem(:possible_duplicate, pair, detail))
+    }
+  }
+
+  found
+}
+
+fn may_be_duplicates(a: Mention, b: Mention) -> Bool {
+  a.person != b.person and not (a.is_checked and b.is_checked) and a.lifetime.resembles(b.lifetime)
 }

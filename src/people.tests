@@ -47,3 +47,31 @@ test "a person's dates have to be in order, as far as they're known" {
   expect problems_in([first, Row { ..second, buried: "" }, Row { ..third, buried: "1890-02" }])
     == ["dates_out_of_order 1 2 3"]
 }
+
+const twin = Row { ..first, id: "9", name: "ann  lee.", location: "B9" }
+
+test "one person entered twice is reported" {
+  expect problems_in([first, twin]) == ["possible_duplicate 1 9"]
+  expect problems_in([first, Row { ..twin, location: "A1" }]) == ["possible_duplicate 1 9"]
+  expect problems_in([first, Row { ..twin, buried: "1950" }]) == ["possible_duplicate 1 9"]
+  expect problems_in([first, Row { ..twin, died: "", buried: "" }]) == ["possible_duplicate 1 9"]
+  expect problems_in([first, twin, Row { ..twin, id: "10" }])
+    == ["possible_duplicate 1 9", "possible_duplicate 10 1"]
+}
+
+test "a second copy of a reburial is reported" {
+  expect problems_in([first, second, Row { ..second, id: "9", reburial_of: "" }])
+    == ["possible_duplicate 2 9"]
+}
+
+test "people of one name are told apart by their dates" {
+  expect problems_in([first, Row { ..twin, died: "1889" }]).is_empty()
+  expect problems_in([first, Row { ..twin, died: "", buried: "1890-04" }]).is_empty()
+  expect problems_in([Row { ..first, born: "1820" }, Row { ..twin, born: "1888" }]).is_empty()
+}
+
+test "or by marking both as namesakes" {
+  marked = Row { ..first, is_namesake: true }
+  expect problems_in([marked, twin]) == ["possible_duplicate 1 9"]
+  expect problems_in([marked, second, Row { ..twin, is_namesake: true }]).is_empty()
+}

@@ -8,6 +8,7 @@ pub table Kind       | title: Str {
   no_resting_place   | "no resting place"
   two_resting_places | "two resting places"
   dates_out_of_order | "dates out of order"
+  possible_duplicate | "possible duplicate"
 }
 
 pub data Problem { kind: Kind, graves: List<Text>, record_ids: List<Text>, detail: Text }
