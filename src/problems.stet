@@ -9,6 +9,10 @@ pub table Kind       | title: Str {
   two_resting_places | "two resting places"
   dates_out_of_order | "dates out of order"
   possible_duplicate | "possible duplicate"
+  depth_conflict     | "depths contradict"
+  unknown_order      | "depth order unknown"
+  capacity_conflict  | "capacities differ"
+  overfull           | "more burials than fit"
 }
 
 pub data Problem { kind: Kind, graves: List<Text>, record_ids: List<Text>, detail: Text }
