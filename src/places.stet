@@ -9,6 +9,8 @@ pub data Place { section: Text, number: GraveNumber }
 
 pub fn Place.label(self) -> Text { "{@section}/{@number}" }
 
+pub fn Place.area(self) -> Area { Area { section: @section, number: @number } }
+
 // The graves with this section and number. A part that's none could be anything.
 pub data Area { section: Text? = none, number: GraveNumber? = none }
 
@@ -22,6 +24,13 @@ pub fn Area.label(self) -> Text {
 }
 
 pub type Location = exact(Place) | vague(List<Area>)
+
+pub fn Location.areas(self) -> List<Area> {
+  match self {
+    :exact(place) => [place.area()]
+    :vague(areas) => areas
+  }
+}
 
 // The cemetery's sections, by the words of their names. Only these count as sections, or a slip
 // such as "Nroth 12" would make a new grave and leave room in the real one.

@@ -13,6 +13,7 @@ pub table Kind       | title: Str {
   unknown_order      | "depth order unknown"
   capacity_conflict  | "capacities differ"
   overfull           | "more burials than fit"
+  linked             | "waiting for another grave"
 }
 
 pub data Problem { kind: Kind, graves: List<Text>, record_ids: List<Text>, detail: Text }

@@ -43,6 +43,16 @@ pub fn Record.place(self) -> Place? {
 
 pub fn Record.grave_label(self) -> Text { @place()?.label() else "unclear" }
 
+// Leaves out the records whose location is vague.
+pub fn by_place(records: [Record]) -> Map<Place, List<Record>> {
+  var grouped = Map<Place, List<Record>>()
+  for record in records {
+    if record.place() is some(place) { grouped.get_or_insert(place, []).push(record) }
+  }
+
+  grouped
+}
+
 // Returns the row's record and its problems. A cell that can't be read is left unknown, so that the
 // rest of the record can still be checked against the others.
 pub fn read_row(row: Row, sections: Sections, today: Date) -> (Record, List<Problem>) {
