@@ -40,6 +40,16 @@ pub fn Sections.new(names: [Text]) -> Sections {
   Sections { by_words: names.group_by(name => words_of(name).join(" ")) }
 }
 
+// Returns the named sections that don't exist yet under any spelling.
+pub fn missing_sections(named: [Text], existing: [Text]) -> List<Text> {
+  var seen = Set.of(existing.map(name => words_of(name))), missing = List<Text>()
+  for name in named {
+    if seen.add(words_of(name)) { missing.push(name) }
+  }
+
+  missing
+}
+
 pub fn Sections.locate(self, typed: Str) -> Location {
   var areas = Set<Area>()
   for alternative in words_of(typed).split_where(word => word == "or") {

@@ -40,3 +40,7 @@ test "sections whose names are typed alike are never chosen between" {
 test "any text is located somewhere" (typed: Text) {
   expect Sections(["A", "3"]).locate(typed) is :exact(_) | :vague([_, ..])
 }
+
+test "a section isn't created again under another spelling" {
+  expect missing_sections(["st marys", "B", "b"], ["St Mary's"]) == ["B"]
+}

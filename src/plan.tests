@@ -1,0 +1,52 @@
+import ./helpers { summarize }
+
+const ann = Row { id: "1", name: "Ann", location: "A1", buried: "1890", capacity: "3" }
+const bob = Row { id: "2", name: "Bob", location: "a/01", buried: "1900" }
+const cy = Row { id: "3", name: "Cy", location: "B1", buried: "1910", capacity: "2" }
+const reburied_ann = Row { id: "4", name: "Ann", location: "B1", buried: "1920", reburial_of: "1" }
+
+fn first_plan(rows: [Row]) -> Plan { Plan(rows, ["A", "B"], "2027-01-07") }
+
+fn describe(room: Room) -> Text {
+  if room.is_withheld { "withheld" } else { room.places.map(n => "room {n}") else "room unknown" }
+}
+
+// Each group that's saved, as in "A/1 Ann Bob (room 1) + B/1 Cy (withheld)".
+fn saved(plan: Plan) -> List<Text> {
+  plan.groups.map(group => {
+    group
+      .map(grave => {
+        words = [grave.place.label()] + grave.burials.map(burial => burial.name)
+        "{words.join(" ")} ({describe(grave.room)})"
+      })
+      .join(" + ")
+  })
+}
+
+test "a sound register is converted whole" {
+  plan = first_plan([bob, ann, cy])
+  expect saved(plan) == ["A/1 Ann Bob (room 1)", "B/1 Cy (room 1)"]
+  expect plan.new_sections == ["A", "B"] and plan.problems.is_empty() and plan.held_count == 0
+}
+
+test "someone who was reburied rests only in the later grave" {
+  expect saved(first_plan([ann, bob, cy, reburied_ann]))
+    == ["A/1 Bob (room 2) + B/1 Cy Ann (room 0)"]
+}
+
+test "a contradiction holds back its whole grave, and no other" {
+  plan = first_plan([ann, Row { ..bob, died: "1901" }, cy])
+  expect saved(plan) == ["B/1 Cy (room 1)"]
+  expect summarize(plan.problems) == ["dates_out_of_order 2"] and plan.held_count == 1
+}
+
+test "a record that might be in a grave withholds its room" {
+  expect saved(first_plan([ann, Row { ..bob, location: "Section A" }, cy]))
+    == ["A/1 Ann (withheld)", "B/1 Cy (room 1)"]
+}
+
+test "a reburial that can't be placed holds back the grave that it came from" {
+  plan = first_plan([ann, cy, Row { ..reburied_ann, location: "Section B" }])
+  expect saved(plan) == ["B/1 Cy (withheld)"]
+  expect summarize(plan.problems) == ["vague_location 4", "linked 1"]
+}
