@@ -5,6 +5,8 @@ import unicode
 pub type GraveNumber = Text
   where is_grave_number(it), "must be a number such as 12 or 12a, with no leading zero"
 
+pub type SectionName = Text where not words_of(it).is_empty(), "must have a letter or a digit"
+
 pub data Place { section: Text, number: GraveNumber }
 
 pub fn Place.label(self) -> Text { "{@section}/{@number}" }

@@ -72,7 +72,7 @@ pub fn read_row(row: Row, sections: Sections, today: Date) -> (Record, List<Prob
     is_namesake: row.is_namesake,
   }
 
-  var found = faults.map(fault => Problem(:bad_value, [record], fault))
+  var found = faults.map(fault => Problem(:bad_value, [copy record], fault))
   if record.location is :vague(areas) {
     candidates = areas.map(area => area.label()).join(" or ")
     detail = "\"{row.location}\" might be {candidates}, so no room is shown there"

@@ -1,0 +1,74 @@
+// The old register, which is only ever read.
+import error
+import json
+import web
+import ./records { Row }
+
+pub type Register { api: web.Client }
+
+pub fn Register.new(url: Url) -> Register {
+  Register { api: web.Client { site: web.site(url), timeout: 30s, retry: web.Retry {} } }
+}
+
+data Page { rows: List<Row>, total: Int, next: Text? }
+
+// Returns every row, or fails. With even one missing, a grave could be shown with room that it
+// doesn't have.
+pub fn Register.rows(self) -> List<Row> {
+  var page = read_page(@api.get("/burials"))
+  total = page.total
+  var rows = List<Row>(), ids = Set<Text>()
+  loop {
+    if page.total != total { fail error.other("it changed while it was being read") }
+    for row in page.rows {
+      if not ids.add(row.id) { fail error.other("it lists record {row.id} twice") }
+      rows.push(row)
+    }
+
+    cursor = page.next else break
+    if page.rows.is_empty() or rows.size > total { break }
+    page = read_page(@api.get("/burials?after={cursor}"))
+  }
+
+  if rows.size != total {
+    fail error.other("it has {total} rows, but listed {rows.size}")
+  }
+
+  rows
+}
+
+fn read_page(response: web.Response) -> Page {
+  page = json.parse(response.full_body())
+  Page {
+    rows: page.at("burials").list(f: node => read_row(node)),
+    total: page.at("total").int(min: 0),
+    next: page.at("next").opt_text(),
+  }
+}
+
+fn read_row(node: json.Node) -> Row {
+  id = cell(node.at("id"))
+  if id.is_blank() { fail node.error("has no id") }
+
+  Row {
+    id: id.trim(),
+    name: cell(node.at("name")),
+    location: cell(node.at("location")),
+    born: cell(node.at("born")),
+    died: cell(node.at("died")),
+    buried: cell(node.at("buried")),
+    exhumed: cell(node.at("exhumed")),
+    depth: cell(node.at("depth")),
+    capacity: cell(node.at("capacity")),
+    reburial_of: cell(node.at("reburial_of")),
+    removed_to: cell(node.at("removed_to")),
+    is_namesake: node.at("namesake").opt_bool() else false,
+  }
+}
+
+// A year or a depth may come as a JSON number. Any other value is kept as it was written, so that
+// one odd cell is reported with its row and doesn't stop the run.
+fn cell(node: json.Node) -> Text {
+  if not node.has_value() { return "" }
+  if node.as_text() is some(text) { text } else { node.json() }
+}
