@@ -14,6 +14,7 @@ pub table Kind       | title: Str {
   capacity_conflict  | "capacities differ"
   overfull           | "more burials than fit"
   linked             | "waiting for another grave"
+  differs            | "differs from the new service"
 }
 
 pub data Problem { kind: Kind, graves: List<Text>, record_ids: List<Text>, detail: Text }

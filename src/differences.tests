@@ -1,0 +1,47 @@
+import ./helpers { summarize }
+import ./places { Sections }
+import ./records { Row }
+
+const ann = Row { id: "1", name: "Ann", location: "A1", died: "1890", buried: "1890" }
+const bob = Row { id: "2", name: "Bob", location: "A1", buried: "1900" }
+const reburied_ann = Row { id: "3", name: "Ann", location: "A2", buried: "1920", reburial_of: "1" }
+
+fn surveyed(rows: [Row]) -> Survey { Survey(rows, Sections(["A"]), "2027") }
+
+// What's reported if the register was converted as `before`, and now reads as `after`.
+fn changed(before: [Row], after: [Row]) -> List<Text> {
+  differences = find(surveyed(after), surveyed(before).graves)
+  expect differences.disputed.is_empty() == differences.problems.is_empty()
+  summarize(differences.problems)
+}
+
+test "the register may add to a saved grave" {
+  expect changed([ann, bob, reburied_ann], [reburied_ann, bob, ann]).is_empty()
+  expect changed([bob], [ann, bob]).is_empty()
+  expect changed([ann, bob], [ann, bob, reburied_ann]).is_empty()
+  expect changed([ann], [Row { ..ann, born: "1820", buried: "1890-03-14" }]).is_empty()
+}
+
+test "it may not change or remove what's saved" {
+  expect changed([ann], [Row { ..ann, name: "Anne" }]) == ["differs 1"]
+  expect changed([ann], [Row { ..ann, buried: each("1891", "") }]) == ["differs 1"]
+  expect changed([ann], [Row { ..ann, died: "1889" }]) == ["differs 1"]
+  expect changed([Row { ..ann, born: "1820" }], [ann]) == ["differs 1"]
+  expect changed([Row { ..ann, exhumed: "1920" }], [ann]) == ["differs 1"]
+  expect changed([ann, bob], [bob]) == ["differs 2"]
+  expect changed([Row { ..ann, removed_to: "Leeds" }], [ann]) == ["differs 1"]
+  expect changed([ann, reburied_ann], [ann, Row { ..reburied_ann, reburial_of: "" }])
+    == ["differs 1"]
+}
+
+test "it may not reorder a saved grave" {
+  tied = Row { ..bob, buried: "1890", depth: "2" }
+  expect changed([Row { ..ann, depth: "3" }, tied], [Row { ..ann, depth: "1" }, tied])
+    == ["differs 1 2"]
+}
+
+test "someone who's saved in one grave holds back any other that they turn up in" {
+  expect changed([ann, bob], [Row { ..ann, location: "A2" }, bob]) == ["differs 2 1"]
+  expect changed([ann], [Row { ..ann, id: "9", location: "A2" }])
+    == ["differs ", "possible_duplicate 9"]
+}
