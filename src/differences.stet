@@ -24,7 +24,7 @@ pub fn find(register: Survey, saved: Map<Place, Grave>) -> Differences {
       record = by_id.get(burial.record)
       reason = mismatch(burial, place, record, register.reburials) else continue
       detail = "the new service has {burial.name} in {place.label()}, but {reason}"
-      concerned = if record is some(own) { occupants + [own] } else { occupants }
+      concerned = if record is some(own) { occupants + [own] } else { copy occupants }
       found.push(problem_at(place, :differs, concerned, detail))
       found.append(look_alikes(burial, place, by_name.get(people.name_key(burial.name)) else []))
     }

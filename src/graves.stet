@@ -31,6 +31,8 @@ pub data Grave {
   former_burials: List<Burial>,  // those who were taken out again, by date of burial
 }
 
+pub fn Grave.is_empty(self) -> Bool { @burials.is_empty() and @former_burials.is_empty() }
+
 pub fn burial_of(record: Record, reburials: Map<Text, Text>) -> Burial {
   Burial {
     record: record.id,

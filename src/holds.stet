@@ -54,8 +54,10 @@ fn waiting_problems(group: [Record], cause: Record, troubled: Set<Text>) -> List
 // Every area that an unresolved record might belong to.
 pub type Doubts { areas: Set<Area> }
 
-pub fn Doubts.new(unresolved: [Record]) -> Doubts {
-  Doubts { areas: Set.of(unresolved.flat_map(record => record.location.areas())) }
+// `disputed` has the saved graves that the register contradicts.
+pub fn Doubts.new(unresolved: [Record], disputed: [Place]) -> Doubts {
+  areas = unresolved.flat_map(record => record.location.areas())
+  Doubts { areas: Set.of(areas + disputed.map(place => place.area())) }
 }
 
 pub fn Doubts.cover(self, place: Place) -> Bool {

@@ -8,7 +8,7 @@ import settings
 import time
 import ./dates { Date }
 import ./places { SectionName }
-import ./plan { Plan }
+import ./plan { Cemetery, Plan }
 import ./problems { Problem }
 import ./register { Register }
 import ./report
@@ -50,7 +50,7 @@ fn write_report(found: [Problem], file: cli.File?) {
 fn run(options: Options) -> u8 {
   old_register = connect() catch e { fail Failure.bad_setting("{e}") }
   rows = old_register.rows() catch e { fail Failure.unfinished("can't read the register: {e}") }
-  planned = Plan(rows, options.sections, today())
+  planned = Plan(rows, Cemetery {}, options.sections, today())
   write_report(planned.problems, options.report)
   if planned.problems.is_empty() { 0 } else { 1 }
 }

@@ -1,34 +1,85 @@
 // Decides what one run sends to the new service, and what it tells the staff.
 import ./dates { Date }
+import ./differences
 import ./graves { Grave, Room }
 import ./holds { Doubts }
-import ./places { Sections }
+import ./places { Place, Sections }
 import ./problems { Problem }
 import ./records { Row }
 import ./survey { Survey }
 
+// What the new service has already. It's the only record of which graves are finished.
+pub data Cemetery { sections: List<Text> = [], graves: Map<Place, Grave> = Map() }
+
+pub data RoomChange { place: Place, room: Room }
+
+// The changes are in the order in which they're made. Room is withheld first, so that a run which
+// stops halfway has done the most urgent part.
 pub data Plan {
+  withheld_rooms: List<RoomChange>,
   new_sections: List<Text>,
   groups: List<List<Grave>>,  // each is saved as a whole, or not at all
+  corrected_rooms: List<RoomChange>,
   problems: List<Problem>,
+  finished_count: Int,
   held_count: Int,
 }
 
-pub fn Plan.new(rows: [Row], named_sections: [Text], today: Date) -> Plan {
-  new_sections = places.missing_sections(named_sections, [])
-  register = Survey(rows, Sections(new_sections), today)
-  decided = holds.decide(register.records, register.problems)
-  ready = decided.ready.map(group => group.map(place => register.graves[place]))
-  doubts = Doubts(decided.unresolved)
+pub fn Plan.new(rows: [Row], saved: Cemetery, named_sections: [Text], today: Date) -> Plan {
+  new_sections = places.missing_sections(named_sections, saved.sections)
+  register = Survey(rows, Sections(saved.sections + new_sections), today)
+  compared = differences.find(register, saved.graves)
+  found = register.problems + compared.problems
+  decided = holds.decide(register.records, found)
+  doubts = Doubts(decided.unresolved, compared.disputed)
+
+  var groups = List<List<Grave>>(), finished = List<Grave>()
+  for group in decided.ready {
+    ready = group.map(place => with_doubts(register.graves[place], doubts))
+    finished.append(ready.filter(grave => is_saved(grave, saved)))
+    unsaved = ready.filter(grave => not is_saved(grave, saved))
+    if not unsaved.is_empty() { groups.push(unsaved) }
+  }
+
+  // Such as an empty plot that staff have entered in the new service.
+  unrecorded = saved.graves.values()
+    .filter(grave => grave.is_empty() and not register.graves.has(grave.place))
+    .map(grave => with_doubts(grave, doubts))
 
   Plan {
+    withheld_rooms: rooms_to_withhold(saved.graves.values(), doubts, groups),
     new_sections,
-    groups: ready.map(group => group.map(grave => with_doubts(grave, doubts))),
-    problems: register.problems + decided.problems,
-    held_count: records.by_place(decided.unresolved).size,
+    groups,
+    corrected_rooms: rooms_to_correct(finished + unrecorded, saved),
+    problems: found + decided.problems,
+    finished_count: finished.size,
+    held_count: Set.of(records.by_place(decided.unresolved).keys() + compared.disputed).size,
   }
 }
 
 fn with_doubts(grave: Grave, doubts: Doubts) -> Grave {
   Grave { ..grave, room: Room { ..grave.room, is_withheld: doubts.cover(grave.place) } }
+}
+
+fn is_saved(grave: Grave, saved: Cemetery) -> Bool {
+  saved.graves.get(grave.place) is some(other)
+    and other.burials == grave.burials
+    and other.former_burials == grave.former_burials
+}
+
+// A grave that's about to be rewritten is included, since its room is out of date, and would stay
+// so if the run stopped or the service refused the grave.
+fn rooms_to_withhold(saved: [Grave], doubts: Doubts, groups: [List<Grave>]) -> List<RoomChange> {
+  outdated = Set.of(groups.flat_map(group => group.map(grave => grave.place)))
+  saved
+    .filter(grave => not grave.room.is_withheld)
+    .filter(grave => doubts.cover(grave.place) or outdated.has(grave.place))
+    .map(grave => RoomChange { place: grave.place, room: Room { ..grave.room, is_withheld: true } })
+}
+
+// A room that's still in doubt is left until it's released.
+fn rooms_to_correct(wanted: [Grave], saved: Cemetery) -> List<RoomChange> {
+  wanted
+    .filter(grave => not grave.room.is_withheld and grave.room != saved.graves[grave.place].room)
+    .map(grave => RoomChange { place: grave.place, room: grave.room })
 }

@@ -5,7 +5,7 @@ const bob = Row { id: "2", name: "Bob", location: "a/01", buried: "1900" }
 const cy = Row { id: "3", name: "Cy", location: "B1", buried: "1910", capacity: "2" }
 const reburied_ann = Row { id: "4", name: "Ann", location: "B1", buried: "1920", reburial_of: "1" }
 
-fn first_plan(rows: [Row]) -> Plan { Plan(rows, ["A", "B"], "2027-01-07") }
+fn first_plan(rows: [Row]) -> Plan { Plan(rows, Cemetery {}, ["A", "B"], "2027-01-07") }
 
 fn describe(room: Room) -> Text {
   if room.is_withheld { "withheld" } else { room.places.map(n => "room {n}") else "room unknown" }
@@ -49,4 +49,60 @@ test "a reburial that can't be placed holds back the grave that it came from" {
   plan = first_plan([ann, cy, Row { ..reburied_ann, location: "Section B" }])
   expect saved(plan) == ["B/1 Cy (withheld)"]
   expect summarize(plan.problems) == ["vague_location 4", "linked 1"]
+}
+
+fn converted(rows: [Row]) -> Cemetery {
+  all = first_plan(rows).groups.flat_map(group => group)
+  Cemetery { sections: ["A", "B"], graves: Map.of(all, grave => (grave.place, grave)) }
+}
+
+// All the changes of a later run, in order.
+fn changes(cemetery: Cemetery, rows: [Row]) -> List<Text> {
+  plan = Plan(rows, cemetery, [], "2027-01-07")
+  rooms(plan.withheld_rooms) + plan.new_sections + saved(plan) + rooms(plan.corrected_rooms)
+}
+
+fn rooms(room_changes: [RoomChange]) -> List<Text> {
+  room_changes.map(change => "{change.place.label()}: {describe(change.room)}")
+}
+
+const lost_bob = Row { ..bob, location: "Section A" }
+
+test "a later run adds the corrected graves, and only those" {
+  before = [ann, Row { ..bob, died: "1901" }, cy]
+  expect changes(converted(before), before).is_empty()
+  expect changes(converted(before), [ann, bob, cy]) == ["A/1 Ann Bob (room 1)"]
+}
+
+test "a new doubt withholds a finished grave's room, once" {
+  expect changes(converted([ann, cy]), [ann, lost_bob, cy]) == ["A/1: withheld"]
+  expect changes(converted([ann, lost_bob, cy]), [ann, lost_bob, cy]).is_empty()
+  expect changes(converted([ann, cy]), [Row { ..ann, location: "A2" }, cy]) == ["A/1: withheld"]
+}
+
+test "a record that's been placed joins its grave, and releases the others" {
+  cemetery = converted([ann, lost_bob, cy])
+  expect changes(cemetery, [ann, bob, cy]) == ["A/1 Ann Bob (room 1)"]
+  expect changes(cemetery, [ann, Row { ..bob, location: "A2" }, cy])
+    == ["A/2 Bob (room unknown)", "A/1: room 2"]
+}
+
+test "a later reburial changes both of its graves at once" {
+  expect changes(converted([ann, cy]), [ann, cy, reburied_ann])
+    == ["A/1: withheld", "B/1: withheld", "A/1 (room 3) + B/1 Cy Ann (room 0)"]
+}
+
+test "a corrected capacity changes only the room" {
+  expect changes(converted([ann]), [Row { ..ann, capacity: "1" }]) == ["A/1: room 0"]
+}
+
+test "an empty plot's room is withheld too, and comes back as it was" {
+  place = Place { section: "A", number: "7" }
+  plot = Grave { place, room: Room { places: 2 }, burials: [], former_burials: [] }
+  var cemetery = Cemetery { sections: ["A"], graves: Map.of_pairs([(place, plot)]) }
+  expect changes(cemetery, []).is_empty()
+  expect changes(cemetery, [lost_bob]) == ["A/7: withheld"]
+
+  cemetery.graves[place].room.is_withheld = true
+  expect changes(cemetery, []) == ["A/7: room 2"]
 }
