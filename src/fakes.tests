@@ -1,15 +1,73 @@
 // Fakes of the two servers, written from README.md.
 import json
 import server/scenarios { FakeResponse, PeerRequest, Peers }
+import ./graves { Grave }
+import ./plan { RoomChange }
 import ./records { Row }
 
-pub shared type Servers { pub rows: List<Row> = [] }
+pub shared type Servers {
+  pub rows: List<Row> = [],
+  pub sections: List<Text> = [],
+  pub graves: Map<Text, Grave> = Map(),  // by label, such as A/1
+  pub saves: List<Text> = [],            // a label for each time that a grave was saved
+  pub revision: Int = 0,
+  pub answers: Map<Text, FakeResponse> = Map(),  // by idempotency key
+}
 
 pub Servers is Peers {
   fn respond(edit self, request: PeerRequest) -> FakeResponse {
-    expect request.route == ["GET", "burials"]  // The register is never changed.
-    register_page(@rows, request)
+    if request.peer == "register" {
+      // The register is never changed, and never sees the token.
+      expect request.route == ["GET", "burials"] and request.header("authorization") is none
+      return register_page(@rows, request)
+    }
+
+    if request.header("authorization") != "Bearer placeholder-token" {
+      return FakeResponse { status: 401 }
+    }
+
+    match request.route {
+      ["GET", "sections"] => FakeResponse {
+        body: json.object().put("revision", @revision).put("sections", @sections).finish(),
+      }
+      ["GET", "graves"] => grave_page(@graves.values(), @revision, request)
+      ["POST", "sections" | "graves" | "rooms"] => @change(request)
+      else => FakeResponse { status: 404 }
+    }
   }
+}
+
+data Change is json.Json {
+  revision: Int,
+  sections: List<Text> = [],
+  graves: List<Grave> = [],
+  rooms: List<RoomChange> = [],
+}
+
+fn Servers.change(edit self, request: PeerRequest) -> FakeResponse {
+  key = request.header("idempotency-key") else return FakeResponse { status: 400 }
+  if @answers.get(key) is some(answer) { return answer }
+  change = json.try_decode<Change>(request.body) else panic("a change is well formed")
+  if change.revision != @revision { return FakeResponse { status: 409 } }
+
+  for name in change.sections {
+    expect not @sections.has(name)
+    @sections.push(name)
+  }
+
+  for grave in change.graves {
+    label = grave.place.label()
+    expect @sections.has(grave.place.section)
+    expect @graves.get(label) != grave  // A finished grave is never repeated.
+    @graves[label] = grave
+    @saves.push(label)
+  }
+
+  for it in change.rooms { @graves[it.place.label()].room = it.room }
+
+  @revision += 1
+  @answers[key] = FakeResponse { body: json.object().put("revision", @revision).finish() }
+  @answers[key]
 }
 
 pub fn Servers.set_rows(edit self, rows: [Row]) { @rows = rows }
@@ -50,4 +108,14 @@ fn row_json(row: Row) -> Text {
     .put("removed_to", row.removed_to)
     .put("namesake", row.is_namesake)
     .finish()
+}
+
+fn grave_page(all: [Grave], revision: Int, request: PeerRequest) -> FakeResponse {
+  start = page_start(request)
+  page = all[start..].first_items(page_size)
+  body = json.object()
+    .put("revision", revision)
+    .put("graves", page)
+    .put("next", next_cursor(start + page.size, all.size))
+  FakeResponse { body: body.finish() }
 }

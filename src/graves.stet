@@ -1,12 +1,13 @@
 // Reconstructs one grave's history from its records.
+import json { Json }
 import ./dates { Date }
 import ./layers { LayerError }
 import ./places { Place }
 import ./problems { Problem }
 import ./records { Layers, Record }
 
-pub data Burial {
-  record: Text,  // its id in the old register
+pub data Burial is Json {
+  record: Text = "",  // its id in the old register, or empty if it didn't come from there
   name: Text,
   born: Date = "",
   died: Date = "",
@@ -24,7 +25,9 @@ pub data Room {
   is_withheld: Bool = false,  // the service then shows no room, whatever `places` says
 }
 
-pub data Grave {
+Room is Json { is_withheld as "withheld" }
+
+pub data Grave is Json {
   place: Place,
   room: Room,
   burials: List<Burial>,         // those who rest here, deepest first

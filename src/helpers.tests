@@ -1,3 +1,4 @@
+import ./graves { Room }
 import ./places { Sections }
 import ./problems { Problem }
 import ./records { Record, Row }
@@ -14,4 +15,8 @@ pub fn records_of(rows: [Row]) -> List<Record> {
 // Each problem's kind and records, such as "broken_reburial 1 2".
 pub fn summarize(found: [Problem]) -> List<Text> {
   found.map(problem => "{problem.kind.name} {problem.record_ids.join(" ")}")
+}
+
+pub fn describe(room: Room) -> Text {
+  if room.is_withheld { "withheld" } else { room.places.map(n => "room {n}") else "room unknown" }
 }

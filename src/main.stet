@@ -1,6 +1,7 @@
 // convert-burials [--section NAME]... [--report FILE]
 //
-// Converts the old register at REGISTER_URL into graves, and lists the contradictions in it.
+// Converts the old register at REGISTER_URL into graves on the new service at SERVICE_URL, whose
+// token is SERVICE_TOKEN, and lists the contradictions that hold any back.
 import cli
 import error
 import io
@@ -8,10 +9,11 @@ import settings
 import time
 import ./dates { Date }
 import ./places { SectionName }
-import ./plan { Cemetery, Plan }
+import ./plan { Plan }
 import ./problems { Problem }
 import ./register { Register }
 import ./report
+import ./service { Revision, Service }
 
 // Converts a cemetery's burial register into graves, and lists its contradictions as CSV.
 data Options {
@@ -30,8 +32,10 @@ table exit_code(failure: Failure) -> u8 {
   :report_lost(_) => 4
 }
 
-fn connect() -> Register {
-  Register(settings.url("REGISTER_URL") else fail error.other("REGISTER_URL isn't set"))
+fn connect() -> (Register, Service) {
+  register_url = settings.url("REGISTER_URL") else fail error.other("REGISTER_URL isn't set")
+  service_url = settings.url("SERVICE_URL") else fail error.other("SERVICE_URL isn't set")
+  (Register(register_url), Service(service_url))
 }
 
 // The date in the earliest time zone, so that a burial held today is never in the future.
@@ -47,10 +51,39 @@ fn write_report(found: [Problem], file: cli.File?) {
   }
 }
 
+const rooms_per_request = 500
+
+fn apply(planned: Plan, new_service: Service, planned_from: Revision) {
+  var revision = planned_from
+  for rooms in planned.withheld_rooms.chunks(rooms_per_request) {
+    revision = new_service.set_rooms(revision, rooms)
+  }
+
+  if not planned.new_sections.is_empty() {
+    revision = new_service.add_sections(revision, planned.new_sections)
+  }
+
+  for group in planned.groups { revision = new_service.save_graves(revision, group) }
+  for rooms in planned.corrected_rooms.chunks(rooms_per_request) {
+    revision = new_service.set_rooms(revision, rooms)
+  }
+}
+
 fn run(options: Options) -> u8 {
-  old_register = connect() catch e { fail Failure.bad_setting("{e}") }
+  (old_register, new_service) = connect() catch e { fail Failure.bad_setting("{e}") }
+
+  // The service is read first, so that the rows are never older than what another run has saved.
+  (saved, revision) = new_service.cemetery() catch e {
+    fail Failure.unfinished("can't read the new service: {e}")
+  }
+
   rows = old_register.rows() catch e { fail Failure.unfinished("can't read the register: {e}") }
-  planned = Plan(rows, Cemetery {}, options.sections, today())
+
+  planned = Plan(rows, saved, options.sections, today())
+  apply(planned, new_service, revision) catch e {
+    fail Failure.unfinished("can't finish saving to the new service, so run this again: {e}")
+  }
+
   write_report(planned.problems, options.report)
   if planned.problems.is_empty() { 0 } else { 1 }
 }

@@ -1,9 +1,11 @@
 // These tests run the real main against fakes of both servers, on a simulated network.
 import csv
 import server/scenarios {
-  Behavior, CommandResult, Peers, peer_address, read_file, run_command, set_peer_behavior,
+  Behavior, CommandResult, Peers, checkpoint, peer_address, read_file, run_command,
+  set_peer_behavior,
 }
 import ./fakes { Servers }
+import ./helpers { describe }
 import ./records { Row }
 
 with scenarios
@@ -11,7 +13,11 @@ with Peers = Servers {}
 
 fn with_register(rows: [Row], scene: fn()) {
   Peers.set_rows(rows)
-  variables: [Str] = ["REGISTER_URL={peer_address("register")}"]
+  variables: [Str] = [
+    "REGISTER_URL={peer_address("register")}",
+    "SERVICE_URL={peer_address("service")}",
+    "SERVICE_TOKEN=placeholder-token",
+  ]
   scenarios.run(main, autostart: false, settings: variables, scene)
 }
 
@@ -22,15 +28,57 @@ fn reported(run: CommandResult) -> List<Text> {
   csv.rows(run.stdout, ',')[1..].map(cells => cells[..3].join(" | "))
 }
 
+// Each grave on the service, as in "A/1: Ann 1890, Bob 1900-05 (room 1)".
+fn cemetery() -> List<Text> {
+  Peers.graves.values()
+    .map(grave => {
+      burials = grave.burials.map(burial => "{burial.name} {burial.buried}").join(", ")
+      "{grave.place.label()}: {burials} ({describe(grave.room)})"
+    })
+    .sorted()
+}
+
 const ann = Row { id: "1", name: "Ann Lée", location: "A1", buried: "1890", capacity: "3" }
 const bob = Row { id: "2", name: "LEE,  Bob ", location: "Sec. A, No. 01", buried: "1900-05" }
 const cy = Row { id: "3", name: "Cy", location: "b-1", buried: "1910-01-02", capacity: "2" }
 const di = Row { id: "4", name: "Di", location: "B/2", buried: "1915", capacity: "2" }
 
-test "a sound register has an empty list of problems" {
+test "a sound register is converted, with its names and dates as they were" {
   with_register([ann, bob, cy, di], () => {
     run = convert()
     expect run.exit_code == 0 and run.stdout == "graves,records,problem,detail\n"
+    expect cemetery() == [
+      "A/1: Ann Lée 1890, LEE,  Bob  1900-05 (room 1)",
+      "B/1: Cy 1910-01-02 (room 1)",
+      "B/2: Di 1915 (room 1)",
+    ]
+  })
+}
+
+test "later runs add the corrected graves, and repeat none" {
+  ed = Row { id: "5", name: "Ed", location: "B3" }
+  with_register([ann, Row { ..bob, buried: "1890" }, cy, di, ed], () => {
+    expect convert().exit_code == 1 and Peers.saves == ["B/1", "B/2", "B/3"]
+
+    // The service now knows the sections.
+    Peers.set_rows([ann, bob, cy, di, ed])
+    expect run_command("").exit_code == 0 and Peers.saves == ["B/1", "B/2", "B/3", "A/1"]
+
+    since = checkpoint()
+    expect convert().exit_code == 0 and since.outgoing_calls("POST").is_empty()
+  })
+}
+
+test "a finished grave shows no room until a record that might be in it is placed" {
+  with_register([ann, cy], () => {
+    expect convert().exit_code == 0
+
+    Peers.set_rows([ann, cy, Row { ..di, location: "Section B" }])
+    expect convert().exit_code == 1
+    expect cemetery() == ["A/1: Ann Lée 1890 (room 2)", "B/1: Cy 1910-01-02 (withheld)"]
+
+    Peers.set_rows([ann, cy, di])
+    expect convert().exit_code == 0 and cemetery()[1] == "B/1: Cy 1910-01-02 (room 1)"
   })
 }
 
@@ -75,6 +123,7 @@ test "a register that can't be read in full stops the run" {
     set_peer_behavior("register", Behavior { body: page.body })
     run = convert()
     expect run.exit_code == 3 and run.stdout == "" and run.stderr.contains(page.message)
+    expect Peers.revision == 0
   })
 }
 

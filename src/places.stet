@@ -1,4 +1,5 @@
 // Works out which grave a typed location means, or which graves it might mean.
+import json { Json }
 import unicode
 
 // One spelling for each number, so that 012A and 12a can't become two graves.
@@ -7,7 +8,7 @@ pub type GraveNumber = Text
 
 pub type SectionName = Text where not words_of(it).is_empty(), "must have a letter or a digit"
 
-pub data Place { section: Text, number: GraveNumber }
+pub data Place is Json { section: Text, number: GraveNumber }
 
 pub fn Place.label(self) -> Text { "{@section}/{@number}" }
 

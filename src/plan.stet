@@ -1,4 +1,5 @@
 // Decides what one run sends to the new service, and what it tells the staff.
+import json { Json }
 import ./dates { Date }
 import ./differences
 import ./graves { Grave, Room }
@@ -11,7 +12,7 @@ import ./survey { Survey }
 // What the new service has already. It's the only record of which graves are finished.
 pub data Cemetery { sections: List<Text> = [], graves: Map<Place, Grave> = Map() }
 
-pub data RoomChange { place: Place, room: Room }
+pub data RoomChange is Json { place: Place, room: Room }
 
 // The changes are in the order in which they're made. Room is withheld first, so that a run which
 // stops halfway has done the most urgent part.

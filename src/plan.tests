@@ -1,4 +1,4 @@
-import ./helpers { summarize }
+import ./helpers { describe, summarize }
 
 const ann = Row { id: "1", name: "Ann", location: "A1", buried: "1890", capacity: "3" }
 const bob = Row { id: "2", name: "Bob", location: "a/01", buried: "1900" }
@@ -6,10 +6,6 @@ const cy = Row { id: "3", name: "Cy", location: "B1", buried: "1910", capacity: 
 const reburied_ann = Row { id: "4", name: "Ann", location: "B1", buried: "1920", reburial_of: "1" }
 
 fn first_plan(rows: [Row]) -> Plan { Plan(rows, Cemetery {}, ["A", "B"], "2027-01-07") }
-
-fn describe(room: Room) -> Text {
-  if room.is_withheld { "withheld" } else { room.places.map(n => "room {n}") else "room unknown" }
-}
 
 // Each group that's saved, as in "A/1 Ann Bob (room 1) + B/1 Cy (withheld)".
 fn saved(plan: Plan) -> List<Text> {

@@ -1,0 +1,71 @@
+// The new service. Each change names the revision of the cemetery that it was planned from, and the
+// service refuses it if anything has changed since. So neither a second run nor a request that
+// arrives late can undo what a plan relied on.
+import error
+import json { Json }
+import uuid
+import web
+import ./graves { Grave }
+import ./plan { Cemetery, RoomChange }
+
+pub type Service { api: web.Client }
+
+// The token goes only to this URL's host, and no other code can read it.
+pub fn Service.new(url: Url) -> Service {
+  auth = web.bearer_from_env("SERVICE_TOKEN", url)
+  Service { api: web.Client { site: web.site(url), auth, timeout: 30s, retry: web.Retry {} } }
+}
+
+pub type Revision = Int
+
+data SectionList is Json { revision: Revision, sections: List<Text> }
+data GravePage is Json { revision: Revision, graves: List<Grave>, next: Text? }
+
+// Returns the whole cemetery as it was at one revision.
+pub fn Service.cemetery(self) -> (Cemetery, Revision) {
+  SectionList { revision, sections } = @api.get_json<SectionList>("/sections")
+  var cemetery = Cemetery { sections }, page = @api.get_json<GravePage>("/graves")
+  loop {
+    if page.revision != revision { fail error.other("it changed while it was being read") }
+    for grave in page.graves {
+      if cemetery.graves.has(grave.place) {
+        fail error.other("it lists grave {grave.place.label()} twice")
+      }
+
+      cemetery.graves[grave.place] = grave
+    }
+
+    cursor = page.next else return (cemetery, revision)
+    if page.graves.is_empty() { fail error.other("its list of graves breaks off") }
+    page = @api.get_json<GravePage>("/graves?after={cursor}")
+  }
+}
+
+// Each of these returns the cemetery's new revision.
+
+pub fn Service.add_sections(self, revision: Revision, names: [Text]) -> Revision {
+  @change("/sections", json.object().put("revision", revision).put("sections", names).finish())
+}
+
+pub fn Service.save_graves(self, revision: Revision, group: [Grave]) -> Revision {
+  @change("/graves", json.object().put("revision", revision).put("graves", group).finish())
+}
+
+pub fn Service.set_rooms(self, revision: Revision, rooms: [RoomChange]) -> Revision {
+  @change("/rooms", json.object().put("revision", revision).put("rooms", rooms).finish())
+}
+
+data Changed is Json { revision: Revision }
+
+fn Service.change(self, path: Url, body: Str) -> Revision {
+  // The key only has to cover this call's attempts. A later run reads what was saved.
+  key = "{uuid.v4(Random.bytes(16))}"
+  call = web.Request { method: "POST", headers: [("idempotency-key", key)], body: :json(body) }
+  result = @api.send(path, call)
+  :response(response) = result else fail error.other("{result.describe()}")
+  match response.status {
+    200..=299 => response.parse_json<Changed>().revision
+    409 => fail error.other("its cemetery changed during this run")
+    else => fail error.other("it answered with status {response.status}")
+  }
+}
