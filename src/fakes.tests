@@ -37,6 +37,8 @@ pub Servers is Peers {
   }
 }
 
+pub const refused_name = "Nobody"
+
 data Change is json.Json {
   revision: Int,
   sections: List<Text> = [],
@@ -49,6 +51,9 @@ fn Servers.change(edit self, request: PeerRequest) -> FakeResponse {
   if @answers.get(key) is some(answer) { return answer }
   change = json.try_decode<Change>(request.body) else panic("a change is well formed")
   if change.revision != @revision { return FakeResponse { status: 409 } }
+  if change.graves.any(grave => grave.burials.any(burial => burial.name == refused_name)) {
+    return FakeResponse { status: 422, body: "that name isn't allowed" }
+  }
 
   for name in change.sections {
     expect not @sections.has(name)

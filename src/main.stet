@@ -1,4 +1,4 @@
-// convert-burials [--section NAME]... [--report FILE]
+// convert-burials [--section NAME]... [--report FILE] [--dry-run]
 //
 // Converts the old register at REGISTER_URL into graves on the new service at SERVICE_URL, whose
 // token is SERVICE_TOKEN, and lists the contradictions that hold any back.
@@ -13,15 +13,19 @@ import ./plan { Plan }
 import ./problems { Problem }
 import ./register { Register }
 import ./report
-import ./service { Revision, Service }
+import ./saving { Progress }
+import ./service { Service }
 
 // Converts a cemetery's burial register into graves, and lists its contradictions as CSV.
 data Options {
   sections: List<SectionName> = [],  // a section of the cemetery, to create if it's missing
   report: cli.File?,                 // save the list here, for a spreadsheet, and don't print it
+  is_dry_run: Bool,                  // list the problems, but change nothing
 }
 
-Options is cli.Cli { sections as "-s --section NAME", report as "--report FILE" }
+Options is cli.Cli {
+  sections as "-s --section NAME", report as "--report FILE", is_dry_run as "-n --dry-run"
+}
 
 // The ways that a run can fail. Each one holds the message for the user.
 type Failure = bad_setting(LogLine) | unfinished(LogLine) | report_lost(LogLine)
@@ -51,22 +55,14 @@ fn write_report(found: [Problem], file: cli.File?) {
   }
 }
 
-const rooms_per_request = 500
-
-fn apply(planned: Plan, new_service: Service, planned_from: Revision) {
-  var revision = planned_from
-  for rooms in planned.withheld_rooms.chunks(rooms_per_request) {
-    revision = new_service.set_rooms(revision, rooms)
-  }
-
-  if not planned.new_sections.is_empty() {
-    revision = new_service.add_sections(revision, planned.new_sections)
-  }
-
-  for group in planned.groups { revision = new_service.save_graves(revision, group) }
-  for rooms in planned.corrected_rooms.chunks(rooms_per_request) {
-    revision = new_service.set_rooms(revision, rooms)
-  }
+fn print_summary(planned: Plan, progress: Progress, is_dry_run: Bool) {
+  planned_count = planned.groups.sum(group => group.size)
+  saved = if is_dry_run { "{planned_count} to save" } else { "{progress.saved_count} saved" }
+  held_count = planned.held_count + progress.refusals.size
+  io.print_error(
+    "Graves: {saved}, {planned.finished_count} saved before, {held_count} held back. "
+      + "Problems: {planned.problems.size + progress.refusals.size}."
+  )
 }
 
 fn run(options: Options) -> u8 {
@@ -80,12 +76,18 @@ fn run(options: Options) -> u8 {
   rows = old_register.rows() catch e { fail Failure.unfinished("can't read the register: {e}") }
 
   planned = Plan(rows, saved, options.sections, today())
-  apply(planned, new_service, revision) catch e {
-    fail Failure.unfinished("can't finish saving to the new service, so run this again: {e}")
+  var progress = Progress {}, stopped: Failure? = none
+  if not options.is_dry_run {
+    saving.save(planned, new_service, revision, edit progress) catch e {
+      stopped = :unfinished("can't finish saving to the new service, so run this again: {e}")
+    }
   }
 
-  write_report(planned.problems, options.report)
-  if planned.problems.is_empty() { 0 } else { 1 }
+  print_summary(planned, progress, options.is_dry_run)
+  found = planned.problems + progress.refusals
+  write_report(found, options.report) catch lost { fail stopped else lost }
+  if stopped is some(failure) { fail failure }
+  if found.is_empty() { 0 } else { 1 }
 }
 
 fn main() -> u8 {

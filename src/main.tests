@@ -4,7 +4,7 @@ import server/scenarios {
   Behavior, CommandResult, Peers, checkpoint, peer_address, read_file, run_command,
   set_peer_behavior,
 }
-import ./fakes { Servers }
+import ./fakes { Servers, refused_name }
 import ./helpers { describe }
 import ./records { Row }
 
@@ -79,6 +79,61 @@ test "a finished grave shows no room until a record that might be in it is place
 
     Peers.set_rows([ann, cy, di])
     expect convert().exit_code == 0 and cemetery()[1] == "B/1: Cy 1910-01-02 (room 1)"
+  })
+}
+
+test "a dry run lists the same problems, and changes nothing" {
+  with_register([ann, cy, Row { ..di, exhumed: "1920" }], () => {
+    trial = run_command("-s A -s B --dry-run")
+    expect trial.exit_code == 1 and Peers.revision == 0
+    expect trial.stderr == "Graves: 2 to save, 0 saved before, 1 held back. Problems: 1.\n"
+    expect convert().stdout == trial.stdout
+    expect convert().stderr == "Graves: 0 saved, 2 saved before, 1 held back. Problems: 1.\n"
+  })
+}
+
+test "a grave that the service refuses is reported and shows no room, and the rest are saved" {
+  with_register([ann], () => {
+    expect convert().exit_code == 0
+
+    Peers.set_rows([ann, Row { ..bob, name: refused_name }, cy])
+    run = convert()
+    expect run.exit_code == 1
+    expect csv.rows(run.stdout, ',')[1..]
+      == [["A/1", "1; 2", "refused by the new service", "that name isn't allowed"]]
+    expect cemetery() == ["A/1: Ann Lée 1890 (withheld)", "B/1: Cy 1910-01-02 (room 1)"]
+  })
+}
+
+test "if the service fails partway, staff still get their list" {
+  with_register([ann], () => {
+    expect convert().exit_code == 0
+
+    Peers.set_rows([ann, Row { ..bob, location: "" }])
+    set_peer_behavior("service", Behavior {
+      path: "/rooms",
+      response: :status(each(500, 409, 422)),
+    })
+
+    run = convert()
+    expect run.exit_code == 3 and run.stderr.contains("run this again")
+    expect reported(run) == ["unclear | 2 | unclear location"]
+  })
+}
+
+test "a service that can't be read in full is left alone" {
+  grave =
+    `{"place": {"section": "A", "number": "1"}, "room": {}, "burials": [], "former_burials": []}`
+  (body, message) = each(
+    (`{"revision": 1, "graves": []}`, "it changed while it was being read"),
+    (`{"revision": 0, "graves": [], "next": "row & 0"}`, "breaks off"),
+    ("\{\"revision\": 0, \"graves\": [{grave}, {grave}]\}", "it lists grave A/1 twice"),
+    ("\{\"revision\": 0, \"graves\": [{grave.replace("1", "01")}]\}", "no leading zero"),
+  )
+  with_register([ann], () => {
+    set_peer_behavior("service", Behavior { path: "/graves", body })
+    run = convert()
+    expect run.exit_code == 3 and run.stderr.contains(message) and Peers.revision == 0
   })
 }
 

@@ -15,6 +15,7 @@ pub table Kind       | title: Str {
   overfull           | "more burials than fit"
   linked             | "waiting for another grave"
   differs            | "differs from the new service"
+  refused            | "refused by the new service"
 }
 
 pub data Problem { kind: Kind, graves: List<Text>, record_ids: List<Text>, detail: Text }

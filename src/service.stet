@@ -41,6 +41,13 @@ pub fn Service.cemetery(self) -> (Cemetery, Revision) {
   }
 }
 
+// The service won't accept what a change holds, and has changed nothing.
+pub data Refusal { reason: Text }
+
+pub Refusal is Shown {
+  fn text(self) -> LogLine { "it refused the change: {@reason}" }
+}
+
 // Each of these returns the cemetery's new revision.
 
 pub fn Service.add_sections(self, revision: Revision, names: [Text]) -> Revision {
@@ -66,6 +73,7 @@ fn Service.change(self, path: Url, body: Str) -> Revision {
   match response.status {
     200..=299 => response.parse_json<Changed>().revision
     409 => fail error.other("its cemetery changed during this run")
+    422 => fail Refusal { reason: response.lossy_text() }
     else => fail error.other("it answered with status {response.status}")
   }
 }
