@@ -14,7 +14,11 @@ pub fn follow(records: [Record]) -> People {
   by_id = Map.of(records, record => (record.id, record))
   var found = List<Problem>()
   reburials = link_reburials(records, by_id, edit found)
-  histories = trace_histories(records, by_id, reburials, edit found)
+  (histories, circles) = trace_histories(records, by_id, reburials)
+  for circle in circles {
+    found.push(Problem(:broken_reburial, circle, "the reburials of {circle[0].name} form a circle"))
+  }
+
   for history in histories {
     // The order of the dates means nothing if they're the dates of two people.
     if (identity_problem(history) else date_problem(history)) is some(problem) {
@@ -24,7 +28,7 @@ pub fn follow(records: [Record]) -> People {
     found.append(destination_problems(history))
   }
 
-  found.append(duplicate_problems(histories))
+  found.append(duplicate_problems(histories + circles))
   People { reburials, problems: found }
 }
 
@@ -53,13 +57,12 @@ fn link_reburials(
   reburials
 }
 
-// Returns each person's records, from their first burial to their last.
+// Returns each person's records, from their first burial to their last, and then any circles.
 fn trace_histories(
   records: [Record],
   by_id: Map<Text, Record>,
   reburials: Map<Text, Text>,
-  edit found: List<Problem>,
-) -> List<List<Record>> {
+) -> (List<List<Record>>, List<List<Record>>) {
   later_ids = Set.of(reburials.values())
   var histories = List<List<Record>>(), traced = Set<Text>()
   for record in records {
@@ -67,13 +70,12 @@ fn trace_histories(
   }
 
   // Any record that's left has no first burial.
+  var circles = List<List<Record>>()
   for record in records {
-    if traced.has(record.id) { continue }
-    circle = trace(record, by_id, reburials, edit traced)
-    found.push(Problem(:broken_reburial, circle, "the reburials of {record.name} form a circle"))
+    if not traced.has(record.id) { circles.push(trace(record, by_id, reburials, edit traced)) }
   }
 
-  histories
+  (histories, circles)
 }
 
 fn trace(

@@ -64,6 +64,11 @@ test "a second copy of a reburial is reported" {
     == ["possible_duplicate 2 9"]
 }
 
+test "a second copy of someone whose reburials form a circle is reported" {
+  expect problems_in([Row { ..first, reburial_of: "1" }, twin])
+    == ["broken_reburial 1", "possible_duplicate 9 1"]
+}
+
 test "people of one name are told apart by their dates" {
   expect problems_in([first, Row { ..twin, died: "1889" }]).is_empty()
   expect problems_in([first, Row { ..twin, died: "", buried: "1890-04" }]).is_empty()
