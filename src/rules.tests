@@ -1,0 +1,59 @@
+// The spec's rules as checks on what the new service holds. They call none of the program's logic.
+import ./graves { Grave }
+import ./records { Row }
+
+// In the tests that use this, no two people have the same name.
+pub fn expect_one_resting_place_each(cemetery: [Grave]) {
+  all = cemetery.flat_map(grave => grave.burials + grave.former_burials)
+  resting = cemetery.flat_map(grave => grave.burials)
+  for burial in all {
+    here = resting.count(it => it.name == burial.name)
+    elsewhere = all.count(it => it.name == burial.name and it.removed_to is not none)
+    expect here + elsewhere == 1
+    if burial.reburied_as is some(id) { expect all.any(it => it.record == id) }
+  }
+}
+
+// Each location that the tests type, and the graves that a clerk could have meant by it.
+pub table Typed | location: Str        | meanings: Str {
+  a1            | "A/1"                | "A/1"
+  a2            | "sec a no 2"         | "A/2"
+  b1            | "B-01"               | "B/1"
+  b2            | "Grave 2, Section B" | "B/2"
+  section_a     | "Section A"          | "A/1 A/2"
+  number_2      | "grave 2"            | "A/2 B/2"
+  either        | "A1 or B1"           | "A/1 B/1"
+  doubted       | "B/1?"               | "A/1 A/2 B/1 B/2"
+}
+
+// A grave that shows room has to have every row that might be in it, and nobody else.
+pub fn expect_no_false_room(cemetery: [Grave], rows: [Row]) {
+  for grave in cemetery {
+    if grave.room.is_withheld or (grave.room.places else 0) == 0 { continue }
+
+    label = "{grave.place.section}/{grave.place.number}"
+    listed = (grave.burials + grave.former_burials).map(burial => burial.record)
+    var candidates = List<Text>()
+    for row in rows {
+      typed = Typed.all.first_where(it => it.location == row.location) else panic("it's in Typed")
+      if not typed.meanings.contains(label) { continue }
+      expect typed.meanings == label
+      candidates.push(row.id)
+      if row.capacity.to_int() is some(capacity) {
+        expect grave.burials.size + (grave.room.places else 0) <= capacity
+      }
+    }
+
+    expect listed.sorted() == candidates.sorted()
+  }
+}
+
+// Every burial has to be word for word a row that the register has had.
+pub fn expect_nothing_invented(cemetery: [Grave], rows: [Row]) {
+  for it in cemetery.flat_map(grave => grave.burials + grave.former_burials) {
+    copied = (it.record, it.name, it.born, it.died, it.buried, it.exhumed)
+    expect rows.any(
+      row => copied == (row.id, row.name, row.born, row.died, row.buried, row.exhumed)
+    )
+  }
+}
