@@ -4,6 +4,7 @@ import server/scenarios { FakeResponse, PeerRequest, Peers }
 import ./graves { Grave }
 import ./plan { RoomChange }
 import ./records { Row }
+import ./rules
 
 pub shared type Servers {
   pub rows: List<Row> = [],
@@ -69,6 +70,8 @@ fn Servers.change(edit self, request: PeerRequest) -> FakeResponse {
   }
 
   for it in change.rooms { @graves[it.place.label()].room = it.room }
+
+  rules.expect_one_resting_place_each(@graves.values())
 
   @revision += 1
   @answers[key] = FakeResponse { body: json.object().put("revision", @revision).finish() }

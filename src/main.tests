@@ -1,8 +1,9 @@
 // These tests run the real main against fakes of both servers, on a simulated network.
 import csv
+import tasks
 import server/scenarios {
-  Behavior, CommandResult, Peers, checkpoint, peer_address, read_file, run_command,
-  set_peer_behavior,
+  Behavior, CommandResult, Peers, checkpoint, peer_address, read_file, run_command, set_peer,
+  set_peer_behavior, wait,
 }
 import ./fakes { Servers, refused_name }
 import ./helpers { describe }
@@ -185,5 +186,77 @@ test "a register that can't be read in full stops the run" {
 test "a mistake in the options or the settings is refused" {
   with_register([ann], () => {
     expect run_command(each("--section /", "--unknown", "REGISTER_URL=nowhere -s A")).exit_code == 2
+  })
+}
+
+// ## Failures and races
+// At every change, the fake checks that nobody has two resting places and no grave is repeated.
+
+const reburied_ann = Row {
+  ..ann,
+  id: "5",
+  location: "B1",
+  buried: "1920",
+  capacity: "",
+  reburial_of: "1",
+}
+
+const all_converted: List<Text> = [
+  "A/1: LEE,  Bob  1900-05 (room 2)",
+  "B/1: Cy 1910-01-02, Ann Lée 1920 (room 0)",
+  "B/2: Di 1915 (room 1)",
+]
+
+test "whatever fails in a first run, the next one finishes the job" {
+  with_register([ann, bob, cy, di, reburied_ann], () => {
+    _ = simulate(() => convert())
+    wait(1m)  // A request that was sent may still arrive.
+    expect convert().exit_code == 0 and cemetery() == all_converted
+    expect Peers.saves == ["A/1", "B/1", "B/2"]
+  })
+}
+
+test "whatever fails in a later run, the next one finishes the job" {
+  with_register([ann, bob, cy, Row { ..di, location: "Section B" }], () => {
+    expect convert().exit_code == 1
+
+    Peers.set_rows([ann, bob, cy, di, reburied_ann])
+    _ = simulate(() => convert())
+    wait(1m)
+    expect convert().exit_code == 0 and cemetery() == all_converted
+  })
+}
+
+test "two people can run it at once" {
+  with_register([ann, bob, cy, di, reburied_ann], () => {
+    set_peer("service", each(:ok, :flaky(30)))
+    runs = simulate(only: [], () => tasks.map_index(2, _ => convert()))
+    expect runs.all(run => run.exit_code is 0 | 3)
+
+    set_peer("service", :ok)
+    wait(1m)
+    expect convert().exit_code == 0 and cemetery() == all_converted
+    expect Peers.saves == ["A/1", "B/1", "B/2"]
+  })
+}
+
+test "a run that read a row before it was corrected doesn't put one person in two graves" {
+  with_register([], () => {
+    expect convert().exit_code == 0
+
+    // The first run is sent the old row, but gets it only after the second run has saved.
+    Peers.set_rows([ann])
+    set_peer_behavior("register", Behavior { delay: 20s })
+    (slow, quick) = tasks.all(
+      () => convert(),
+      () => {
+        wait(5s)
+        set_peer_behavior("register", Behavior {})
+        Peers.set_rows([Row { ..ann, location: "B1" }])
+        convert()
+      },
+    )
+    expect slow.exit_code == 3 and slow.stderr.contains("changed during this run")
+    expect quick.exit_code == 0 and cemetery() == ["B/1: Ann Lée 1890 (room 2)"]
   })
 }
