@@ -1,0 +1,149 @@
+#!/usr/bin/env python3
+# Runs the built program, $PROGRAM, over real sockets: first on README.md's example, and then on a
+# large register. One server at $PORT stands in for both the register and the new service.
+import csv
+import http.server
+import io
+import json
+import os
+import subprocess
+import threading
+import time
+import urllib.parse
+
+PAGE_SIZE = 1000
+rows, sections, graves, saves = [], [], {}, []
+revision = 0
+
+
+def label(place):
+    return f"{place['section']}/{place['number']}"
+
+
+class Servers(http.server.BaseHTTPRequestHandler):
+    protocol_version = "HTTP/1.1"
+    wbufsize = -1  # One write for each response, or small ones wait for an acknowledgement.
+
+    def do_GET(self):
+        url = urllib.parse.urlparse(self.path)
+        start = int(urllib.parse.parse_qs(url.query).get("after", ["0"])[0])
+        end = start + PAGE_SIZE
+        if url.path == "/old/burials":
+            cursor = str(end) if end < len(rows) else None
+            self.reply({"total": len(rows), "burials": rows[start:end], "next": cursor})
+        elif url.path == "/new/sections":
+            self.reply({"revision": revision, "sections": sections})
+        else:
+            assert url.path == "/new/graves", url.path
+            cursor = str(end) if end < len(graves) else None
+            page = list(graves.values())[start:end]
+            self.reply({"revision": revision, "graves": page, "next": cursor})
+
+    def do_POST(self):
+        global revision
+        change = json.loads(self.rfile.read(int(self.headers["Content-Length"])))
+        assert self.headers["Authorization"] == "Bearer placeholder-token"
+        assert change["revision"] == revision
+        sections.extend(change.get("sections", []))
+        for grave in change.get("graves", []):
+            graves[label(grave["place"])] = grave
+            saves.append(label(grave["place"]))
+        for item in change.get("rooms", []):
+            graves[label(item["place"])]["room"] = item["room"]
+        revision += 1
+        self.reply({"revision": revision})
+
+    def reply(self, value):
+        body = json.dumps(value).encode()
+        self.send_response(200)
+        self.send_header("Content-Length", str(len(body)))
+        self.end_headers()
+        self.wfile.write(body)
+
+    def log_message(self, *_):
+        pass
+
+
+server = http.server.ThreadingHTTPServer(("127.0.0.1", int(os.environ["PORT"])), Servers)
+threading.Thread(target=server.serve_forever, daemon=True).start()
+url = f"http://127.0.0.1:{server.server_port}"
+settings = {
+    "REGISTER_URL": f"{url}/old",
+    "SERVICE_URL": f"{url}/new",
+    "SERVICE_TOKEN": "placeholder-token",
+}
+
+
+def convert(exit_code, *arguments):
+    """Returns the rows of the report, if it's printed."""
+    started = time.monotonic()
+    command = [os.environ["PROGRAM"], *arguments]
+    run = subprocess.run(command, env={**os.environ, **settings}, capture_output=True, text=True)
+    print(f"{time.monotonic() - started:.1f} s: {run.stderr}", end="")
+    assert run.returncode == exit_code, run
+    return list(csv.reader(io.StringIO(run.stdout)))[1:]
+
+
+def test_example():
+    rows[:] = [
+        {"id": 1, "name": "Ann Lée", "location": "Sec. A, No. 12", "buried": 1890, "capacity": 3},
+        {"id": 2, "name": "Bob Lée", "location": "a/012", "buried": "1890-05-02"},
+        {"id": 3, "name": "Cy Orr", "location": "7, Old Ground", "buried": "1901-03"},
+    ]
+    named = ["--section", "A", "--section", "Old Ground"]
+    detail = "Ann Lée or Bob Lée could be the deeper: add depths or fuller dates"
+    assert convert(1, *named, "--dry-run") == [["A/12", "1; 2", "depth order unknown", detail]]
+    convert(1, *named, "--report", "problems.csv")
+    with open("problems.csv", encoding="utf-8-sig") as report:
+        assert detail in report.read()
+    assert saves == ["Old Ground/7"]
+
+    rows[0]["depth"], rows[1]["depth"] = 3, 2
+    assert convert(0) == []
+    assert saves == ["Old Ground/7", "A/12"]
+    unknown = {"born": "", "died": "", "exhumed": ""}
+    assert graves["A/12"] == {
+        "place": {"section": "A", "number": "12"},
+        "room": {"places": 1, "withheld": False},
+        "burials": [
+            {"record": "1", "name": "Ann Lée", "buried": "1890", **unknown},
+            {"record": "2", "name": "Bob Lée", "buried": "1890-05-02", **unknown},
+        ],
+        "former_burials": [],
+    }, graves["A/12"]
+
+
+def test_large_register():
+    """100,000 burials in 25,000 graves, and an ossuary that 1,000 of them were moved to."""
+    for collection in rows, sections, graves, saves:
+        collection.clear()
+    for i in range(100_000):
+        rows.append({
+            "id": i,
+            "name": "Unknown" if i % 50 == 0 else f"Person {i}",
+            "namesake": i % 50 == 0,
+            "location": f"Section A, grave {i // 4 + 1}",
+            "buried": 1850 + i % 4 * 20,
+            "capacity": 5,
+        })
+    for i in range(1_000):
+        moved = {"id": f"m{i}", "location": "B1", "buried": 1990, "depth": 1_000 - i, "capacity": None}
+        rows.append({**rows[i * 100 + 3], **moved, "reburial_of": i * 100 + 3})
+
+    assert convert(0, "-s", "A", "-s", "B") == []
+    assert len(saves) == len(graves) == 25_001
+    assert sum(len(grave["burials"]) for grave in graves.values()) == 100_000
+    assert [burial["record"] for burial in graves["B/1"]["burials"]] == [f"m{i}" for i in range(1_000)]
+
+    rows.append({"id": "lost", "name": "Di Roe", "location": "by the yew"})
+    assert len(convert(1)) == 1
+    assert all(grave["room"]["withheld"] for grave in graves.values())
+
+    rows[-1]["location"] = "B2"
+    assert convert(0) == []
+    assert saves[25_001:] == ["B/2"]
+    assert not any(grave["room"]["withheld"] for grave in graves.values())
+
+
+test_example()
+test_large_register()
