@@ -11,34 +11,36 @@ import ./survey { Survey }
 
 pub data Differences { disputed: List<Place>, problems: List<Problem> }
 
+// A saved burial that the register doesn't bear out.
+data Stray { place: Place, burial: Burial }
+
 pub fn find(register: Survey, saved: Map<Place, Grave>) -> Differences {
   by_id = Map.of(register.records, record => (record.id, record))
   by_place = records.by_place(register.records)
-  by_name = register.records.group_by(record => people.name_key(record.name))
 
-  var differences = Differences { disputed: [], problems: [] }
+  var disputed = List<Place>(), found = List<Problem>(), strays = List<Stray>()
   for place, grave in saved {
-    occupants = by_place.get(place) else []
-    var found = List<Problem>()
+    var reasons = List<Text>(), concerned = List<Record>()
     for burial in grave.burials + grave.former_burials {
       record = by_id.get(burial.record)
       reason = mismatch(burial, place, record, register.reburials) else continue
-      detail = "the new service has {burial.name} in {place.label()}, but {reason}"
-      concerned = if record is some(own) { occupants + [own] } else { copy occupants }
-      found.push(problem_at(place, :differs, concerned, detail))
-      found.append(look_alikes(burial, place, by_name.get(people.name_key(burial.name)) else []))
+      reasons.push("{burial.name}, but {reason}")
+      strays.push(Stray { place, burial })
+      if record is some(own) { concerned.push(own) }
     }
 
     if register.graves.get(place) is some(rebuilt) and not have_same_order(grave, rebuilt) {
-      detail = "the new service has these burials in another depth order"
-      found.push(problem_at(place, :differs, occupants, detail))
+      reasons.push("its burials in another depth order")
     }
 
-    if not found.is_empty() { differences.disputed.push(place) }
-    differences.problems.append(found)
+    if reasons.is_empty() { continue }
+    concerned.extend(by_place.get(place) else [])
+    detail = "on the new service, {place.label()} has {reasons.join("; ")}"
+    found.push(problem_at(place, :differs, concerned, detail))
+    disputed.push(place)
   }
 
-  differences
+  Differences { disputed, problems: found + look_alikes(register.records, strays) }
 }
 
 // Returns what the register says against a saved burial, or none if it bears it out.
@@ -65,14 +67,21 @@ fn mismatch(saved: Burial, place: Place, found: read Record?, reburials: Map<Tex
   none
 }
 
-// A burial that the register doesn't bear out may be there under another id, as when a row was
-// deleted and typed again.
-fn look_alikes(stray: Burial, place: Place, same_name: [Record]) -> List<Problem> {
-  lifetime = Lifetime { born: stray.born, died: stray.died, buried: stray.buried }
-  detail = "the new service already has a {stray.name} in {place.label()}, who may be this person"
-  same_name
-    .filter(it => it.id != stray.record and lifetime.resembles(people.lifetime(it)))
-    .map(record => problem_at(place, :possible_duplicate, [record], detail))
+// A stray may be in the register under another id, as when a row was deleted and typed again.
+fn look_alikes(all: [Record], strays: [Stray]) -> List<Problem> {
+  by_name = strays.group_by(stray => people.name_key(stray.burial.name))
+  all.filter_map(record => {
+    same_name = try by_name.get(people.name_key(record.name))
+    stray = try same_name.first_where(it => may_be_retyped(it.burial, record))
+    detail = "the new service already has a {stray.burial.name} in {stray.place.label()}, "
+      + "who may be this person"
+    problem_at(stray.place, :possible_duplicate, [record], detail)
+  })
+}
+
+fn may_be_retyped(saved: Burial, record: Record) -> Bool {
+  lifetime = Lifetime { born: saved.born, died: saved.died, buried: saved.buried }
+  saved.record != record.id and lifetime.resembles(people.lifetime(record))
 }
 
 // Compares only the burials that rest in both.

@@ -41,7 +41,7 @@ test "it may not reorder a saved grave" {
 }
 
 test "someone who's saved in one grave holds back any other that they turn up in" {
-  expect changed([ann, bob], [Row { ..ann, location: "A2" }, bob]) == ["differs 2 1"]
+  expect changed([ann, bob], [Row { ..ann, location: "A2" }, bob]) == ["differs 1 2"]
   expect changed([ann], [Row { ..ann, id: "9", location: "A2" }])
     == ["differs ", "possible_duplicate 9"]
 }

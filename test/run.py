@@ -144,6 +144,12 @@ def test_large_register():
     assert saves[25_001:] == ["B/2"]
     assert not any(grave["room"]["withheld"] for grave in graves.values())
 
+    # The register is exported again with new ids, so that every grave is disputed.
+    rows[:] = [{**row, "id": f"x{row['id']}"} for row in rows[:100_000]]
+    assert len(convert(1)) == 25_002 + 100_000
+    assert len(saves) == 25_002
+    assert all(grave["room"]["withheld"] for grave in graves.values())
+
 
 test_example()
 test_large_register()
