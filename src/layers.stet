@@ -13,21 +13,51 @@ pub fn is_below(a: Record, b: Record) -> Bool {
 
 // Returns the records deepest first. Fails unless exactly one order fits their dates and depths.
 pub fn stack(resting: [Record]) -> List<Record> {
-  var left = resting.map(record => Unplaced {
-    record,
-    above: resting.count(other => is_below(other, record)),
-  })
+  // Everyone is in the stack, once.
+  claim if succeeds { is_permutation(result, resting) }
 
-  var stacked = List<Record>()
+  // **No order is guessed.** The records themselves put each burial below the next.
+  claim if succeeds {
+    every i in 1..result.size { is_below(result[i - 1], result[i]) }
+  }
+
+  // Nobody is put below someone who's known to lie deeper.
+  claim if succeeds {
+    every i in 0..result.size {
+      every j in 0..i { not is_below(result[i], result[j]) }
+    }
+  }
+
+  var left = copy resting, stacked = List<Record>()
+
+  // For each record that's left, how many of those that are left are known to lie below it.
+  var below = resting.map(record => resting.count(other => is_below(other, record)))
   while not left.is_empty() {
-    at = left.find_where(it => it.above == 0)
-      else fail LayerError.no_order(left.map(it => it.record))
-    lowest = left.filter(it => it.above == 0)
-    if lowest.size > 1 { fail LayerError.several_orders(lowest.map(it => it.record)) }
+    invariant is_permutation(stacked + left, resting)
+    invariant below.size == left.size
+    invariant every i in 0..left.size { below[i] == left.count(other => is_below(other, left[i])) }
+    invariant every i in 1..stacked.size { is_below(stacked[i - 1], stacked[i]) }
+    invariant every i in 0..stacked.size {
+      every j in 0..i { not is_below(stacked[i], stacked[j]) }
+    }
 
-    next = left.remove(at).record
-    for edit other in left {
-      if is_below(next, other.record) { other.above -= 1 }
+    invariant every upper in left {
+      every lower in stacked { not is_below(upper, lower) }
+    }
+
+    invariant if stacked.last() is some(top) {
+      every i in 0..left.size { below[i] > 0 or is_below(top, left[i]) }
+    }
+
+    at = below.find(0) else fail LayerError.no_order(left)
+    if below.find_last_where(count => count == 0) is some(rival) and rival != at {
+      fail LayerError.several_orders([left[at], left[rival]])
+    }
+
+    next = left.remove(at)
+    _ = below.remove(at)
+    for i, other in left {
+      if is_below(next, other) { below[i] -= 1 }
     }
 
     stacked.push(next)
@@ -36,14 +66,37 @@ pub fn stack(resting: [Record]) -> List<Record> {
   stacked
 }
 
-// `above` is how many of the other unplaced records this one is known to lie above.
-data Unplaced { record: Record, above: Int }
+spec fn fits_above(record: Record, on_top: Int, free: Int?) -> Bool {
+  if record.depth is some(depth) {
+    free is some(room) and room >= 0 and on_top + room < depth
+  } else {
+    true
+  }
+}
 
 // Returns how many more coffins fit on top of the stack, or none if no record says how deep the
 // grave is. A gap under a coffin isn't room.
 pub fn free_places(stacked: [Record], capacity: Layers?) -> Int? {
+  // A grave is never offered more coffins than it was dug for.
+  claim if succeeds and capacity is some(limit) {
+    result is some(room) and 0 <= room <= limit - stacked.size
+  }
+
+  // Nor more than fit above any coffin whose depth is known, with those that already lie on it.
+  claim if succeeds {
+    every i in 0..stacked.size { fits_above(stacked[i], stacked.size - 1 - i, result) }
+  }
+
+  // Room is never made up where nothing is known.
+  claim if succeeds and capacity is none and stacked.all(record => record.depth is none) {
+    result is none
+  }
+
   var free: Int? = capacity
-  for record in stacked {
+  for at, record in stacked {
+    invariant every i in 0..at { fits_above(stacked[i], at - 1 - i, free) }
+    invariant if capacity is some(limit) { free is some(room) and 0 <= room <= limit - at }
+
     if record.depth is some(depth) {
       if free is some(deepest) and depth > deepest { fail LayerError.overfull }
       free = depth - 1
