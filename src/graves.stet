@@ -53,8 +53,48 @@ fn is_resting(record: Record, reburials: Map<Text, Text>) -> Bool {
   not reburials.has(record.id) and record.removed_to is none
 }
 
+spec fn is_copy(burial: Burial, record: Record) -> Bool {
+  burial.record == record.id
+    and burial.name == record.name
+    and burial.born == record.born
+    and burial.died == record.died
+    and burial.buried == record.buried
+    and burial.exhumed == record.exhumed
+    and burial.removed_to == record.removed_to
+}
+
 // Takes all of the grave's records, and fails with the first contradiction among them.
 pub fn reconstruct(place: Place, records: [Record], reburials: Map<Text, Text>) -> Grave {
+  // **Nothing is invented or lost.** Each burial is a copy of a record, and each record has one.
+  claim if succeeds {
+    every burial in result.burials + result.former_burials {
+      any record in records { is_copy(burial, record) }
+    }
+  }
+
+  claim if succeeds {
+    every record in records {
+      any burial in result.burials + result.former_burials { is_copy(burial, record) }
+    }
+  }
+
+  claim if succeeds {
+    result.burials.size + result.former_burials.size == records.size
+  }
+
+  // Nobody who was reburied or removed is shown as resting here, and everyone else is.
+  claim if succeeds {
+    every burial in result.burials {
+      not reburials.has(burial.record) and burial.removed_to is none
+    }
+  }
+
+  claim if succeeds {
+    every burial in result.former_burials {
+      reburials.has(burial.record) or burial.removed_to is not none
+    }
+  }
+
   capacity = agreed_capacity(records)
   check_history(records, reburials, capacity)
 
@@ -64,6 +104,9 @@ pub fn reconstruct(place: Place, records: [Record], reburials: Map<Text, Text>) 
   former = records
     .filter(record => not is_resting(record, reburials))
     .sorted_by(record => (record.buried[..], record.id[..]))
+
+  prove stacked.size == records.count(record => is_resting(record, reburials))
+  prove former.size == records.count(record => not is_resting(record, reburials))
 
   Grave {
     place,

@@ -56,6 +56,18 @@ pub fn by_place(records: [Record]) -> Map<Place, List<Record>> {
 // Returns the row's record and its problems. A cell that can't be read is left unknown, so that the
 // rest of the record can still be checked against the others.
 pub fn read_row(row: Row, sections: Sections, today: Date) -> (Record, List<Problem>) {
+  // **Nothing is invented.** The name is always the row's, and so are the dates unless there's a
+  // problem to hold the record back.
+  claim result.0.id == row.id and result.0.name == row.name
+  claim if result.1.is_empty() {
+    result.0.born == row.born.trim()
+      and result.0.died == row.died.trim()
+      and result.0.buried == row.buried.trim()
+      and result.0.exhumed == row.exhumed.trim()
+  }
+
+  claim if result.0.location is :vague(_) { not result.1.is_empty() }
+
   var faults = List<Text>()
   record = Record {
     id: row.id,
