@@ -6,25 +6,45 @@ import ./records { Record }
 
 pub data Holds {
   ready: List<List<Place>>,  // in groups, each of which has to be saved as a whole
-  unresolved: List<Record>,
-  problems: List<Problem>,  // for the held graves that have no problem of their own
+  unresolved: List<Record>,  // those that a problem names: at least one in each held grave
+  problems: List<Problem>,   // for the held graves that have no problem of their own
+}
+
+pub spec fn is_named(record: Record, found: [Problem]) -> Bool {
+  any problem in found { problem.record_ids.has(record.id) }
 }
 
 // Graves that a reburial joins are held or released together. Otherwise the new service could say
 // that someone was moved to a grave that it doesn't have, or show them in both.
 pub fn decide(all: [Record], found: [Problem]) -> Holds {
-  troubled = Set.of(found.flat_map(problem => problem.record_ids))
-  var holds = Holds { ready: [], unresolved: [], problems: [] }
+  claim every record in all {
+    if is_named(record, found + result.problems) { result.unresolved.has(record) }
+  }
+
+  troubled = named_ids(found)
+  var ready = List<List<Place>>(), waiting = List<Problem>()
   for group in linked_groups(all) {
     if group.first_where(record => troubled.has(record.id)) is some(cause) {
-      holds.unresolved.extend(group)
-      holds.problems.append(waiting_problems(group, cause, troubled))
+      waiting.append(waiting_problems(group, cause, troubled))
     } else {
-      holds.ready.push(records.by_place(group).keys())
+      ready.push(records.by_place(group).keys())
     }
   }
 
-  holds
+  unresolved_ids = named_ids(found + waiting)
+  Holds {
+    ready,
+    unresolved: all.filter(record => unresolved_ids.has(record.id)),
+    problems: waiting,
+  }
+}
+
+fn named_ids(found: [Problem]) -> Set<Text> {
+  claim every problem in found {
+    every id in problem.record_ids { result.has(id) }
+  }
+
+  Set.of(found.flat_map(problem => problem.record_ids))
 }
 
 // Groups the records that share a grave or a person, directly or through others.
@@ -51,11 +71,26 @@ fn waiting_problems(group: [Record], cause: Record, troubled: Set<Text>) -> List
     .map(grave => Problem(:linked, grave, detail))
 }
 
+pub spec fn might_belong(record: Record, place: Place) -> Bool {
+  match record.location {
+    :exact(own) => own == place
+    :vague(areas) => any area in areas {
+      (area.section is none or area.section == place.section)
+        and (area.number is none or area.number == place.number)
+    }
+  }
+}
+
 // Every area that an unresolved record might belong to.
 pub type Doubts { areas: Set<Area> }
 
 // `disputed` has the saved graves that the register contradicts.
 pub fn Doubts.new(unresolved: [Record], disputed: [Place]) -> Doubts {
+  claim every place: Place {
+    result.cover(place)
+      == (disputed.has(place) or any record in unresolved { might_belong(record, place) })
+  }
+
   areas = unresolved.flat_map(record => record.location.areas())
   Doubts { areas: Set.of(areas + disputed.map(place => place.area())) }
 }

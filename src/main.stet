@@ -66,6 +66,9 @@ fn print_summary(planned: Plan, progress: Progress, is_dry_run: Bool) {
 }
 
 fn run(options: Options) -> u8 {
+  // A dry run changes nothing.
+  claim if options.is_dry_run { service.Service.change never called }
+
   (old_register, new_service) = connect() catch e { fail Failure.bad_setting("{e}") }
 
   // The service is read first, so that the rows are never older than what another run has saved.

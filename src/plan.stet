@@ -28,14 +28,60 @@ pub data Plan {
 
 pub fn Plan.new(rows: [Row], saved: Cemetery, named_sections: [Text], today: Date) -> Plan {
   new_sections = places.missing_sections(named_sections, saved.sections)
-  register = Survey(rows, Sections(saved.sections + new_sections), today)
+  plan_for(Survey(rows, Sections(saved.sections + new_sections), today), saved, new_sections)
+}
+
+// Whether a record that staff are asked to correct might belong to this grave.
+spec fn is_in_doubt(place: Place, register: Survey, found: [Problem]) -> Bool {
+  any record in register.records {
+    holds.is_named(record, found) and holds.might_belong(record, place)
+  }
+}
+
+fn plan_for(register: Survey, saved: Cemetery, new_sections: [Text]) -> Plan {
+  // **No false room.** A grave that's in doubt is only ever saved with its room withheld,
+  claim every group in result.groups {
+    every grave in group {
+      grave.room.is_withheld or not is_in_doubt(grave.place, register, result.problems)
+    }
+  }
+
+  // its room is never released,
+  claim every change in result.corrected_rooms {
+    not is_in_doubt(change.place, register, result.problems)
+  }
+
+  // and if the service isn't withholding its room already, it's told to.
+  claim every grave in saved.graves.values() {
+    if is_in_doubt(grave.place, register, result.problems) and not grave.room.is_withheld {
+      any change in result.withheld_rooms { change.place == grave.place }
+    }
+  }
+
+  claim every change in result.withheld_rooms { change.room.is_withheld }
+
+  // **No repeats.** A grave is only sent if the service lacks it, or has other burials in it.
+  claim every group in result.groups {
+    every grave in group {
+      if saved.graves.get(grave.place) is some(other) {
+        other.burials != grave.burials or other.former_burials != grave.former_burials
+      }
+    }
+  }
+
   compared = differences.find(register, saved.graves)
   found = register.problems + compared.problems
   decided = holds.decide(register.records, found)
   doubts = Doubts(decided.unresolved, compared.disputed)
 
   var groups = List<List<Grave>>(), finished = List<Grave>()
+  prove every place: Place {
+    if is_in_doubt(place, register, found + decided.problems) { doubts.cover(place) }
+  }
+
   for group in decided.ready {
+    invariant every grave in finished { grave.room.is_withheld == doubts.cover(grave.place) }
+
     ready = group.map(place => with_doubts(register.graves[place], doubts))
     finished.append(ready.filter(grave => is_saved(grave, saved)))
     unsaved = ready.filter(grave => not is_saved(grave, saved))
@@ -71,6 +117,12 @@ fn is_saved(grave: Grave, saved: Cemetery) -> Bool {
 // A grave that's about to be rewritten is included, since its room is out of date, and would stay
 // so if the run stopped or the service refused the grave.
 fn rooms_to_withhold(saved: [Grave], doubts: Doubts, groups: [List<Grave>]) -> List<RoomChange> {
+  claim every grave in saved {
+    if doubts.cover(grave.place) and not grave.room.is_withheld {
+      any change in result { change.place == grave.place }
+    }
+  }
+
   outdated = Set.of(groups.flat_map(group => group.map(grave => grave.place)))
   saved
     .filter(grave => not grave.room.is_withheld)
@@ -80,6 +132,10 @@ fn rooms_to_withhold(saved: [Grave], doubts: Doubts, groups: [List<Grave>]) -> L
 
 // A room that's still in doubt is left until it's released.
 fn rooms_to_correct(wanted: [Grave], saved: Cemetery) -> List<RoomChange> {
+  claim every change in result {
+    any grave in wanted { grave.place == change.place and not grave.room.is_withheld }
+  }
+
   wanted
     .filter(grave => not grave.room.is_withheld and grave.room != saved.graves[grave.place].room)
     .map(grave => RoomChange { place: grave.place, room: grave.room })
