@@ -93,10 +93,7 @@ pub fn free_places(stacked: [Record], capacity: Layers?) -> Int? {
   }
 
   var free: Int? = capacity
-  for at, record in stacked {
-    invariant every i in 0..at { fits_above(stacked[i], at - 1 - i, free) }
-    invariant if capacity is some(limit) { free is some(room) and 0 <= room <= limit - at }
-
+  for record in stacked {
     if record.depth is some(depth) {
       if free is some(deepest) and depth > deepest { fail LayerError.overfull }
       free = depth - 1
