@@ -55,9 +55,11 @@ pub fn missing_sections(named: [Text], existing: [Text]) -> List<Text> {
 
 pub fn Sections.locate(self, typed: Str) -> Location {
   var areas = Set<Area>()
-  for alternative in words_of(typed).split_where(word => word == "or") {
+  for i, alternative in words_of(typed).split_where(word => word == "or") {
+    // In "A/12a or b", the b may be another grave's letter and not a section.
+    is_lone_letter = alternative is [word] and word.size == 1 and not is_digits(word)
     readings = @readings(alternative)
-    if readings.is_empty() { return :vague([Area {}]) }
+    if readings.is_empty() or (i > 0 and is_lone_letter) { return :vague([Area {}]) }
     areas.extend(readings)
   }
 

@@ -31,6 +31,7 @@ test located {
 test "a location that isn't understood might be any grave" {
   expect located(each("", "?", "A/12?", "Z/12", "near A/12", "A/12-13", "A/0")) == "maybe any grave"
   expect located(each("A/12 or", "A/12 or by the wall", "A/12 & 13", "7/3")) == "maybe any grave"
+  expect located("A/12a or b") == "maybe any grave"
 }
 
 test "sections whose names are typed alike are never chosen between" {
