@@ -260,3 +260,18 @@ test "a run that read a row before it was corrected doesn't put one person in tw
     expect quick.exit_code == 0 and cemetery() == ["B/1: Ann Lée 1890 (room 2)"]
   })
 }
+
+test "a register that grows while it's read stops the run" {
+  with_register([ann, bob, cy, di], () => {
+    set_peer_behavior("register", Behavior { delay: 10s })
+    (run, _) = tasks.all(
+      () => convert(),
+      () => {
+        wait(5s)
+        Peers.set_rows([reburied_ann, ann, bob, cy, di])
+      },
+    )
+    expect run.exit_code == 3 and run.stderr.contains("it changed while it was being read")
+    expect Peers.revision == 0
+  })
+}

@@ -80,3 +80,11 @@ test "or by marking both as namesakes" {
   expect problems_in([marked, twin]) == ["possible_duplicate 1 9"]
   expect problems_in([marked, second, Row { ..twin, is_namesake: true }]).is_empty()
 }
+
+test "a birth date alone can show a duplicate, however the name is punctuated" {
+  born = Row { ..first, name: "Pat O'Neil", born: "1820", died: "" }
+  found =
+    follow(records_of([born, Row { ..born, id: "9", name: "ONEIL, Pat", buried: "1950" }])).problems
+  expect summarize(found) == ["possible_duplicate 1 9"]
+  expect found[0].detail.starts_with("Pat O'Neil (record 1, born 1820) and ONEIL, Pat (record 9,")
+}
