@@ -1,5 +1,6 @@
 // These tests run the real main against fakes of both servers, on a simulated network.
 import csv
+import json
 import tasks
 import server/scenarios {
   Behavior, CommandResult, Peers, checkpoint, peer_address, read_file, run_command, set_peer,
@@ -186,6 +187,50 @@ test "a register that can't be read in full stops the run" {
 test "a mistake in the options or the settings is refused" {
   with_register([ann], () => {
     expect run_command(each("--section /", "--unknown", "REGISTER_URL=nowhere -s A")).exit_code == 2
+  })
+}
+
+// ## Removals
+
+// Has the register list these rows, which are given as JSON.
+fn serve_rows(rows: [Text]) {
+  body = json.object().put("total", rows.size).raw_list("burials", rows).finish()
+  set_peer_behavior("register", Behavior { body })
+}
+
+// Ann's row in A/1 as JSON, with more cells, such as `"depth": 1`.
+fn ann_with(cells: Str) -> Text {
+  "\{" + `"id": 1, "name": "Ann", "location": "A/1", "buried": 1890, ` + cells + "\}"
+}
+
+const cy_json = `{"id": 3, "name": "Cy", "location": "B/1", "buried": 1910, "capacity": 2}`
+
+test "a removed_to that names no place holds its grave back until it's cleared" {
+  value = each(`"N/A"`, `"-"`, `"?"`, `"Unknown"`, "0", "false")
+  with_register([], () => {
+    serve_rows([ann_with(`"capacity": 1, "removed_to": ` + value), cy_json])
+    run = convert()
+    expect run.exit_code == 1 and reported(run) == ["A/1 | 1 | unreadable value"]
+    expect csv.rows(run.stdout, ',')[1][3].contains("\"{value.trim_chars("\"")}\"")
+    expect cemetery() == ["B/1: Cy 1910 (room 1)"]
+
+    serve_rows([ann_with(`"capacity": 1, "removed_to": ""`), cy_json])
+    expect convert().exit_code == 0 and Peers.saves == ["B/1", "A/1"]
+    expect cemetery() == ["A/1: Ann 1890 (room 0)", "B/1: Cy 1910 (room 1)"]
+  })
+}
+
+test "a removed_to that names a grave here withholds its room until there's a reburial" {
+  exhumed_ann = Row { ..ann, exhumed: "1920", capacity: "2" }
+  with_register([Row { ..exhumed_ann, removed_to: "B/1" }, cy, di], () => {
+    run = convert()
+    expect run.exit_code == 1 and run.stdout.contains("enter a reburial and clear the cell")
+    expect cemetery() == ["B/1: Cy 1910-01-02 (withheld)", "B/2: Di 1915 (room 1)"]
+
+    Peers.set_rows([exhumed_ann, cy, di, reburied_ann])
+    expect convert().exit_code == 0
+    expect cemetery()[1] == "B/1: Cy 1910-01-02, Ann Lée 1920 (room 0)"
+    expect Peers.graves["A/1"].former_burials.map(it => it.name) == ["Ann Lée"]
   })
 }
 
