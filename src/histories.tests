@@ -32,11 +32,13 @@ fn true_history(edit rng: Rng) -> History {
   History { rows, stacks }
 }
 
-// The first three are slips that can't lead to anything false being saved.
+// The first four are slips that can't lead to anything false being saved.
 type Slip =
   | vague_location
   | bad_date
   | omitted
+  | false_removal
+  | removed
   | wrong_grave
   | wrong_year
   | wrong_link
@@ -52,11 +54,33 @@ fn spoil(edit rows: List<Row>, slips: [Slip], edit rng: Rng) {
     :vague_location => rows[at].location = Typed.all[4 + rng.below(4)].location
     :bad_date => rows[at].buried = "3/4/05"
     :omitted => _ = rows.remove(at)
+    :false_removal => rows[at].removed_to = false_removal(edit rng)
+    :removed => rows[at].removed_to = rules.outside[rng.below(rules.outside.size)]
     :wrong_grave => rows[at].location = other_grave
     :wrong_year => rows[at].buried = "{1900 + rng.below(10)}"
     :wrong_link => rows[at].reburial_of = if rng.below(2) == 0 { "" } else { "{rng.below(10)}" }
     :retyped => rows[at] = Row { ..rows[at], id: new_id, location: other_grave }
     :doubled => rows.push(Row { ..rows[at], id: new_id, location: other_grave })
+  }
+}
+
+// Something that a clerk might put in `removed_to`, and that's no place outside the cemetery.
+fn false_removal(edit rng: Rng) -> Text {
+  words = "na no none nil null false true yes unknown".words().list()
+  marks = ["", "", " ", "\u{a0}", ".", "/", "-", "–", "(", "*"]
+  match rng.below(4) {
+    0 => "{Typed.all[rng.below(7)].location}{"?".repeat(rng.below(2))}"
+    1 => "{rules.outside[rng.below(rules.outside.size)]}?"
+    2 => "{marks[rng.below(marks.size)]}{["0", "-", "1/2/20"][rng.below(3)]}"
+    else => {
+      var typed = ""
+      for c in words[rng.below(words.size)].chars {
+        typed.add(marks[rng.below(marks.size)])
+        typed.add(if rng.below(2) == 0 { "{c}" } else { "{c}".upper_ascii() })
+      }
+
+      typed
+    }
   }
 }
 
@@ -70,6 +94,7 @@ fn run_once(edit cemetery: Cemetery, rows: [Row]) -> Plan {
   for group in planned.groups {
     for grave in group { cemetery.graves[grave.place] = grave }
     rules.expect_one_resting_place_each(cemetery.graves.values())
+    rules.expect_no_false_removal(cemetery.graves.values())
     rules.expect_no_false_room(cemetery.graves.values(), rows)
   }
 
@@ -110,7 +135,7 @@ test "once the register is corrected, the service has the true history" (seed: u
   for _ in 0..10 {
     truth = true_history(edit rng)
     var cemetery = Cemetery {}, rows = copy truth.rows
-    for _ in 0..rng.below(4) { spoil(edit rows, Slip.all[..3], edit rng) }
+    for _ in 0..rng.below(4) { spoil(edit rows, Slip.all[..4], edit rng) }
     _ = run_once(edit cemetery, rows)
     expect run_once(edit cemetery, truth.rows).problems.is_empty()
 

@@ -26,6 +26,22 @@ pub table Typed | location: Str        | meanings: Str {
   doubted       | "B/1?"               | "A/1 A/2 B/1 B/2"
 }
 
+// The only places outside the cemetery that the made-up registers know.
+pub const outside: List<Text> = ["Leeds", "Plot 2, Leeds", "Nonesuch Park", "東京"]
+
+// Whatever else is typed in `removed_to`, it takes nobody out of the cemetery.
+pub fn expect_no_false_removal(cemetery: [Grave]) {
+  for burial in cemetery.flat_map(grave => grave.former_burials) {
+    if burial.removed_to is some(place) { expect outside.has(place) }
+  }
+}
+
+// The graves that someone may have been moved to, if that's what `removed_to` says.
+fn moved_within(row: Row) -> Str {
+  typed = Typed.all.first_where(it => it.location == row.removed_to.replace("?", ""))
+  typed?.meanings else ""
+}
+
 // A grave that shows room has to have every row that might be in it, and nobody else.
 pub fn expect_no_false_room(cemetery: [Grave], rows: [Row]) {
   for grave in cemetery {
@@ -35,6 +51,7 @@ pub fn expect_no_false_room(cemetery: [Grave], rows: [Row]) {
     listed = (grave.burials + grave.former_burials).map(burial => burial.record)
     var candidates = List<Text>()
     for row in rows {
+      expect not moved_within(row).contains(label)
       typed = Typed.all.first_where(it => it.location == row.location) else panic("it's in Typed")
       if not typed.meanings.contains(label) { continue }
       expect typed.meanings == label
