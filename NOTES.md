@@ -22,6 +22,8 @@
 4. A grave whose records contradict each other is held back whole, and staff are told why.
 5. A later run adds the corrected graves and never repeats a finished one, however the last run
    ended.
+6. Nobody is shown as removed from the cemetery, and no room is offered for it, on a `removed_to`
+   that README.md calls a problem.
 
 ## Other rules
 - Only a section that the service has, or that `--section` names, is recognized in a location.

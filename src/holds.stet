@@ -71,13 +71,17 @@ fn waiting_problems(group: [Record], cause: Record, troubled: Set<Text>) -> List
     .map(grave => Problem(:linked, grave, detail))
 }
 
+spec fn includes(areas: [Area], place: Place) -> Bool {
+  any area in areas {
+    (area.section is none or area.section == place.section)
+      and (area.number is none or area.number == place.number)
+  }
+}
+
 pub spec fn might_belong(record: Record, place: Place) -> Bool {
-  match record.location {
+  includes(record.moved_within, place) or match record.location {
     :exact(own) => own == place
-    :vague(areas) => any area in areas {
-      (area.section is none or area.section == place.section)
-        and (area.number is none or area.number == place.number)
-    }
+    :vague(areas) => includes(areas, place)
   }
 }
 
@@ -91,7 +95,7 @@ pub fn Doubts.new(unresolved: [Record], disputed: [Place]) -> Doubts {
       == (disputed.has(place) or any record in unresolved { might_belong(record, place) })
   }
 
-  areas = unresolved.flat_map(record => record.location.areas())
+  areas = unresolved.flat_map(record => record.location.areas() + record.moved_within)
   Doubts { areas: Set.of(areas + disputed.map(place => place.area())) }
 }
 

@@ -88,6 +88,27 @@ test "a later reburial changes both of its graves at once" {
     == ["A/1: withheld", "B/1: withheld", "A/1 (room 3) + B/1 Cy Ann (room 0)"]
 }
 
+test "a removed_to withholds room in every grave that it could mean" {
+  di = Row { id: "5", name: "Di", location: "B2", capacity: "2" }
+  (removed_to, expected) = each(
+    ("B/1?", "B/1 Cy (withheld), B/2 Di (room 1)"),
+    ("grave 2", "B/1 Cy (room 1), B/2 Di (withheld)"),
+    ("Section B", "B/1 Cy (withheld), B/2 Di (withheld)"),
+  )
+  expect saved(first_plan([Row { ..ann, removed_to }, cy, di])).join(", ") == expected
+}
+
+test "a false removal that the service already has is reported, and shows no room" {
+  var cemetery = converted([Row { ..ann, removed_to: "Leeds" }, cy])
+  cemetery.graves[Place { section: "A", number: "1" }].former_burials[0].removed_to = "B/1"
+  rows = [Row { ..ann, removed_to: "B/1" }, cy]
+  expect changes(cemetery, rows) == ["A/1: withheld", "B/1: withheld"]
+  expect summarize(Plan(rows, cemetery, [], "2027").problems) == ["bad_value 1", "differs 1"]
+
+  // Clearing the cell doesn't undo what's saved.
+  expect changes(cemetery, [ann, cy]) == ["A/1: withheld"]
+}
+
 test "a corrected capacity changes only the room" {
   expect changes(converted([ann]), [Row { ..ann, capacity: "1" }]) == ["A/1: room 0"]
 }

@@ -1,7 +1,8 @@
 // Reads the cells of the old register's rows.
 import ./dates { Date }
-import ./places { Location, Place, Sections }
+import ./places { Area, Location, Place, Sections }
 import ./problems { Problem }
+import ./removals { Removal }
 
 // One burial, as it was typed. A cell that isn't filled in is empty.
 pub data Row {
@@ -31,10 +32,11 @@ pub data Record {
   buried: Date,
   exhumed: Date,
   depth: Layers?,
-  capacity: Layers?,   // how many the grave was dug for
-  reburial_of: Text?,  // the id of this person's previous burial
-  removed_to: Text?,   // where they were taken, if that's outside the cemetery
-  is_namesake: Bool,   // staff have checked that this isn't another person of the same name
+  capacity: Layers?,         // how many the grave was dug for
+  reburial_of: Text?,        // the id of this person's previous burial
+  removed_to: Text?,         // where they were taken, if that's outside the cemetery
+  moved_within: List<Area>,  // where they may be, if that cell names a part of this cemetery
+  is_namesake: Bool,         // staff have checked that this isn't another person of the same name
 }
 
 pub fn Record.place(self) -> Place? {
@@ -68,7 +70,12 @@ pub fn read_row(row: Row, sections: Sections, today: Date) -> (Record, List<Prob
 
   claim if result.0.location is :vague(_) { not result.1.is_empty() }
 
+  // A removal is copied, or else reported.
+  claim if result.0.removed_to is some(place) { place == row.removed_to }
+  claim if result.0.removed_to is none and not row.removed_to.is_blank() { not result.1.is_empty() }
+
   var faults = List<Text>()
+  removal = read_removal(row.removed_to, sections, edit faults)
   record = Record {
     id: row.id,
     name: row.name,
@@ -80,18 +87,36 @@ pub fn read_row(row: Row, sections: Sections, today: Date) -> (Record, List<Prob
     depth: read_layers("depth", row.depth, edit faults),
     capacity: read_layers("capacity", row.capacity, edit faults),
     reburial_of: if row.reburial_of.is_blank() { none } else { row.reburial_of.trim() },
-    removed_to: if row.removed_to.is_blank() { none } else { row.removed_to },
+    removed_to: if removal is :outside(place) { place } else { none },
+    moved_within: if removal is :inside(areas) { areas } else { [] },
     is_namesake: row.is_namesake,
   }
 
   var found = faults.map(fault => Problem(:bad_value, [copy record], fault))
   if record.location is :vague(areas) {
-    candidates = areas.map(area => area.label()).join(" or ")
-    detail = "\"{row.location}\" might be {candidates}, so no room is shown there"
+    detail = "\"{row.location}\" might be {candidates(areas)}, so no room is shown there"
     found.push(Problem(:vague_location, [record], detail))
   }
 
   (record, found)
+}
+
+fn candidates(areas: [Area]) -> Text { areas.map(area => area.label()).join(" or ") }
+
+fn read_removal(typed: Str, sections: Sections, edit faults: List<Text>) -> Removal {
+  removal = removals.parse(typed, sections)
+  match removal {
+    :absent | :outside(_) => {}
+    :unclear => faults.push(
+      "removed_to is \"{typed}\", and not a definite place: name one, or clear the cell"
+    )
+    :inside(areas) => faults.push(
+      "removed_to is \"{typed}\", which might be {candidates(areas)}, so no room is shown there: "
+        + "enter a reburial and clear the cell"
+    )
+  }
+
+  removal
 }
 
 fn read_date(column: Str, typed: Str, today: Date, edit faults: List<Text>) -> Date {
