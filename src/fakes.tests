@@ -80,6 +80,10 @@ fn Servers.change(edit self, request: PeerRequest) -> FakeResponse {
 
 pub fn Servers.set_rows(edit self, rows: [Row]) { @rows = rows }
 
+pub fn Servers.set_places(edit self, label: Str, places: Int) {
+  @graves[label].room.places = places
+}
+
 const page_size = 3
 
 fn page_start(request: PeerRequest) -> Int {

@@ -234,6 +234,51 @@ test "a removed_to that names a grave here withholds its room until there's a re
   })
 }
 
+// ## Gaps under coffins
+
+const removed_ann = Row { ..ann, exhumed: "1920", removed_to: "Leeds", capacity: "2" }
+const later_bob = Row { id: "2", name: "Bob", location: "A/1", buried: "1900" }
+
+test "a gap under a coffin isn't room" {
+  (row, expected) = each(
+    (later_bob, "A/1: Bob 1900 (room 0)"),
+    (Row { ..later_bob, depth: "2" }, "A/1: Bob 1900 (room 1)"),
+    (Row { ..later_bob, buried: "1921" }, "A/1: Bob 1921 (room 1)"),
+    (Row { ..later_bob, buried: "1920" }, "A/1: Bob 1920 (room 0)"),
+  )
+  with_register([removed_ann, row], () => {
+    expect convert().exit_code == 0 and cemetery() == [expected]
+  })
+}
+
+test "a coffin stays above one that had gone before it came" {
+  rows = [
+    Row { ..removed_ann, capacity: "4" },
+    Row { ..later_bob, exhumed: "1950", removed_to: "Leeds" },
+    Row { id: "3", name: "Cy", location: "A/1", buried: "1930" },
+  ]
+  with_register(rows, () => {
+    expect convert().exit_code == 0 and cemetery() == ["A/1: Cy 1930 (room 1)"]
+  })
+}
+
+test "someone with no date of exhumation had gone by their reburial" {
+  (buried, places) = each(("1900", 1), ("1930", 2))
+  with_register([ann, Row { ..later_bob, buried }, reburied_ann], () => {
+    expect convert().exit_code == 0 and cemetery()[0] == "A/1: Bob {buried} (room {places})"
+  })
+}
+
+test "a saved grave whose gap was counted has only its room corrected" {
+  with_register([removed_ann, later_bob], () => {
+    expect convert().exit_code == 0
+
+    Peers.set_places("A/1", 1)
+    expect convert().exit_code == 0 and cemetery() == ["A/1: Bob 1900 (room 0)"]
+    expect Peers.saves == ["A/1"]
+  })
+}
+
 // ## Failures and races
 // At every change, the fake checks that nobody has two resting places and no grave is repeated.
 
@@ -247,7 +292,7 @@ const reburied_ann = Row {
 }
 
 const all_converted: List<Text> = [
-  "A/1: LEE,  Bob  1900-05 (room 2)",
+  "A/1: LEE,  Bob  1900-05 (room 1)",
   "B/1: Cy 1910-01-02, Ann Lée 1920 (room 0)",
   "B/2: Di 1915 (room 1)",
 ]

@@ -27,7 +27,7 @@ test "a sound register is converted whole" {
 
 test "someone who was reburied rests only in the later grave" {
   expect saved(first_plan([ann, bob, cy, reburied_ann]))
-    == ["A/1 Bob (room 2) + B/1 Cy Ann (room 0)"]
+    == ["A/1 Bob (room 1) + B/1 Cy Ann (room 0)"]
 }
 
 test "a contradiction holds back its whole grave, and no other" {
