@@ -1,0 +1,164 @@
+// Compares the room that's shown with what someone who dug down to the top coffin would find.
+import random { Rng }
+import ./places { Place, Sections }
+import ./records { Row }
+import ./survey { Survey }
+
+fn surveyed(rows: [Row]) -> Survey { Survey(rows, Sections(["A", "B"]), "2027") }
+
+fn places_shown(register: Survey) -> Int {
+  grave = register.graves[Place { section: "A", number: "1" }]
+  grave.room.places else panic("every row has the capacity")
+}
+
+// ## A grave whose true history is known
+
+// `positions` has the row of the coffin at each level, from the bottom up to the top coffin.
+data Ground { capacity: Int, rows: List<Row> = [], positions: List<Size?> = [] }
+
+fn Ground.room(self) -> Int { @capacity - @positions.size }
+
+fn Ground.depth_at(self, level: Int) -> Text { "{@capacity - level}" }
+
+fn Ground.bury(edit self, row: Row) {
+  @positions.push(@rows.size)
+  @rows.push(Row { ..row, location: "A1", capacity: "{@capacity}" })
+}
+
+// Takes a coffin from any level, and leaves the others where they are.
+fn Ground.lift(edit self, edit rng: Rng) -> Size? {
+  if @positions.is_empty() { return none }
+  lifted = @positions[rng.below(@positions.size)].take()
+  while @positions.last() is some(none) { _ = @positions.pop() }
+  lifted
+}
+
+// Closes every gap, and records the top coffin's new depth.
+fn Ground.lower(edit self) {
+  @positions.retain(position => position is not none)
+  for level, position in @positions {
+    at = position else continue
+    if level == @positions.size - 1 or @rows[at].depth != "" { @rows[at].depth = @depth_at(level) }
+  }
+}
+
+fn dig(edit rng: Rng, has_depths: Bool) -> Ground {
+  var ground = Ground { capacity: 2 + rng.below(5) }
+  for step in 0..rng.between(1, 14) {
+    date = "{1900 + step / 4}-0{1 + step % 4 / 2}-0{1 + step % 2}"
+    var row = Row { id: "{step}", name: "Person {step}", buried: date }
+    if has_depths and rng.below(8) == 0 {
+      ground.lower()
+    } else if rng.below(5) < 2 and ground.lift(edit rng) is some(at) {
+      row = Row { ..row, name: ground.rows[at].name, reburial_of: ground.rows[at].id }
+      fate = rng.below(3)
+      if fate == 0 or rng.below(2) == 0 { ground.rows[at].exhumed = date }
+      match fate {
+        0 => ground.rows[at].removed_to = "Leeds"
+        1 if ground.room() > 0 => ground.bury(row)
+        else => ground.rows.push(Row { ..row, location: "B{step + 1}" })
+      }
+    } else if ground.room() > 0 {
+      if has_depths and rng.below(4) == 0 { row.depth = ground.depth_at(ground.positions.size) }
+      ground.bury(row)
+    }
+  }
+
+  ground
+}
+
+fn blurred(date: Str, edit rng: Rng) -> Text { date.first_bytes([0, 4, 7, 10, 10][rng.below(5)]) }
+
+test "with full dates, the room is just what's left above the top coffin" (seed: u64) {
+  var rng = random.new(seed)
+  for _ in 0..20 {
+    ground = dig(edit rng, has_depths: false)
+    register = surveyed(ground.rows)
+    expect register.problems.is_empty() and places_shown(register) == ground.room()
+  }
+}
+
+test "whatever the clerks leave out, no more room is shown than there is" (seed: u64) {
+  var rng = random.new(seed)
+  for _ in 0..20 {
+    var ground = dig(edit rng, has_depths: true)
+    if ground.rows.is_empty() { continue }
+    for edit row in ground.rows {
+      row.buried = blurred(row.buried, edit rng)
+      row.exhumed = blurred(row.exhumed, edit rng)
+    }
+
+    register = surveyed(ground.rows)
+    if register.problems.is_empty() { expect 0 <= places_shown(register) <= ground.room() }
+  }
+}
+
+// ## Every reading of a grave's dates
+
+// `first` and `last` are the days that the date could be, in a calendar that has only seven.
+table When | date: Str | first: Int | last: Int {
+  unknown  | ""        | 0          | 6
+  earlier  | "1880"    | 0          | 0
+  year     | "1890"    | 1          | 4
+  march    | "1890-03" | 1          | 1
+  may      | "1890-05" | 2          | 2
+  july     | "1890-07" | 3          | 3
+  october  | "1890-10" | 4          | 4
+  later    | "1900"    | 5          | 5
+  latest   | "1910"    | 6          | 6
+}
+
+// `exhumed` is none for someone who still rests there.
+data Coffin { buried: When, exhumed: When? }
+
+fn Coffin.last_day(self) -> Int { (@exhumed else When.unknown).last }
+
+// Buries the rest in every order and on every day that their dates allow, and returns the highest
+// level at which anyone then rests. `placed` has the levels of those who are buried already.
+fn highest_level(placed: [(Coffin, Int)], rest: [Coffin], today: Int) -> Int {
+  if rest.any(coffin => min(coffin.buried.last, coffin.last_day()) < today) { return 0 }
+  if rest.is_empty() {
+    return placed.filter(it => it.0.exhumed is none).map(it => it.1).max() else 0
+  }
+
+  var highest = 0
+  for i, coffin in rest {
+    for day in max(today, coffin.buried.first)..=min(coffin.buried.last, coffin.last_day()) {
+      below = placed.filter(it => it.0.last_day() >= day).map(it => it.1).max() else 0
+      level = highest_level(placed + [(coffin, below + 1)], rest[..i] + rest[i + 1..], day)
+      highest = max(highest, level)
+    }
+  }
+
+  highest
+}
+
+test "where dates can't tell, the room is that of the reading that leaves least" (seed: u64) {
+  var rng = random.new(seed)
+  for _ in 0..5 {
+    var coffins = List<Coffin>(), rows = List<Row>()
+    for i in 0..rng.between(1, 5) {
+      buried = When.all[rng.below(When.all.size)]
+      ends = When.all.filter(it => it.last >= buried.first)
+      exhumed = if i == 0 or rng.below(6) == 0 { none } else { rng.choice(ends) }
+      coffins.push(Coffin { buried, exhumed })
+      rows.push(Row {
+        id: "{i}",
+        name: "Person {i}",
+        location: "A1",
+        capacity: "5",
+        buried: buried.date,
+        exhumed: exhumed?.date else "",
+        removed_to: if exhumed is none { "" } else { "Leeds" },
+      })
+    }
+
+    register = surveyed(rows)
+    if register.problems.all(it => it.kind == :unknown_order) and register.graves.is_empty() {
+      continue
+    }
+
+    expect register.problems.is_empty()
+    expect places_shown(register) == 5 - highest_level([], coffins, 0)
+  }
+}
