@@ -24,6 +24,7 @@
    ended.
 6. Nobody is shown as removed from the cemetery, and no room is offered for it, on a `removed_to`
    that README.md calls a problem.
+7. A grave never shows more room than is left above its top coffin.
 
 ## Other rules
 - Only a section that the service has, or that `--section` names, is recognized in a location.
@@ -33,7 +34,10 @@
 - Graves that reburials join are held back together, and saved in one request.
 - A date in another style, such as 03/04/1890, or in the future, is a problem and is never guessed at.
 - An earlier burial lies deeper. Burials that neither dates nor depths put in order hold the grave.
-- Room is what's left above the top coffin. A gap under a coffin isn't room.
+- A lowered coffin is taken to have been lowered as soon as those under it had gone, along with any
+  that rest below it. One that was buried on it before then stays up, unless it has a depth too.
+- A former burial's depth can only take room away, and gives no count to a grave that has none.
+- Dates of birth and death aren't used to tell who lay under whom.
 - An exhumation needs a reburial or a `removed_to`. A reburial needs no date of exhumation.
 - Names are compared without regard to case, punctuation or word order. A reburial has to have the
   same name as the burial before it, and no other birth or death date.

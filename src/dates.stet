@@ -33,3 +33,6 @@ pub fn overlap(a: Date, b: Date) -> Bool { is_within(a, b) or is_within(b, a) }
 
 // Whether every day that `a` could be is earlier than every day that `b` could be.
 pub fn is_before(a: Date, b: Date) -> Bool { a < b and not overlap(a, b) }
+
+// Sorts dates by the last day that each could be. As plain text, they sort by the first.
+pub fn end_key(date: Date) -> Text { "{date}~" }

@@ -24,6 +24,8 @@ test "dates compare as the spans of days that they stand for" {
   a = each(Sample.all)
   b = each(Sample.all)
   expect is_before(a.date, b.date) == (a.last < b.first)
+  if a.last < b.last { expect end_key(a.date) < end_key(b.date) }
+  if a.first < b.first { expect a.date < b.date }
   expect overlap(a.date, b.date) == (a.first <= b.last and b.first <= a.last)
   expect is_within(a.date, b.date) == (b.first <= a.first and a.last <= b.last)
 }

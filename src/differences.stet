@@ -3,7 +3,7 @@
 // entered there, or leave one person in two graves.
 import ./dates
 import ./graves { Burial, Grave }
-import ./people { Lifetime }
+import ./people { Lifetime, Reburial }
 import ./places { Place }
 import ./problems { Problem }
 import ./records { Record }
@@ -44,7 +44,12 @@ pub fn find(register: Survey, saved: Map<Place, Grave>) -> Differences {
 }
 
 // Returns what the register says against a saved burial, or none if it bears it out.
-fn mismatch(saved: Burial, place: Place, found: read Record?, reburials: Map<Text, Text>) -> Text? {
+fn mismatch(
+  saved: Burial,
+  place: Place,
+  found: read Record?,
+  reburials: Map<Text, Reburial>,
+) -> Text? {
   record = found else return "the register has no such record"
   current = graves.burial_of(record, reburials)
   keeps_dates = dates.is_within(current.born, saved.born)

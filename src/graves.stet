@@ -1,7 +1,9 @@
 // Reconstructs one grave's history from its records.
 import json { Json }
 import ./dates { Date }
+import ./gaps
 import ./layers { LayerError }
+import ./people { Reburial }
 import ./places { Place }
 import ./problems { Problem }
 import ./records { Layers, Record }
@@ -36,7 +38,7 @@ pub data Grave is Json {
 
 pub fn Grave.is_empty(self) -> Bool { @burials.is_empty() and @former_burials.is_empty() }
 
-pub fn burial_of(record: Record, reburials: Map<Text, Text>) -> Burial {
+pub fn burial_of(record: Record, reburials: Map<Text, Reburial>) -> Burial {
   Burial {
     record: record.id,
     name: record.name,
@@ -44,12 +46,12 @@ pub fn burial_of(record: Record, reburials: Map<Text, Text>) -> Burial {
     died: record.died,
     buried: record.buried,
     exhumed: record.exhumed,
-    reburied_as: reburials.get(record.id),
+    reburied_as: reburials.get(record.id)?.id,
     removed_to: record.removed_to,
   }
 }
 
-fn is_resting(record: Record, reburials: Map<Text, Text>) -> Bool {
+fn is_resting(record: Record, reburials: Map<Text, Reburial>) -> Bool {
   not reburials.has(record.id) and record.removed_to is none
 }
 
@@ -64,7 +66,7 @@ spec fn is_copy(burial: Burial, record: Record) -> Bool {
 }
 
 // Takes all of the grave's records, and fails with the first contradiction among them.
-pub fn reconstruct(place: Place, records: [Record], reburials: Map<Text, Text>) -> Grave {
+pub fn reconstruct(place: Place, records: [Record], reburials: Map<Text, Reburial>) -> Grave {
   // **Nothing is invented or lost.** Each burial is a copy of a record, and each record has one.
   claim if succeeds {
     every burial in result.burials + result.former_burials {
@@ -100,10 +102,11 @@ pub fn reconstruct(place: Place, records: [Record], reburials: Map<Text, Text>) 
 
   resting = records.filter(record => is_resting(record, reburials))
   stacked = layers.stack(resting) catch e { fail layer_problem(e, resting) }
-  places = layers.free_places(stacked, capacity) catch e { fail layer_problem(e, stacked) }
+  counted = layers.free_places(stacked, capacity) catch e { fail layer_problem(e, stacked) }
   former = records
     .filter(record => not is_resting(record, reburials))
     .sorted_by(record => (record.buried[..], record.id[..]))
+  places = counted.map(room => gaps.room_left(room, capacity, stacked, former, reburials))
 
   prove stacked.size == records.count(record => is_resting(record, reburials))
   prove former.size == records.count(record => not is_resting(record, reburials))
@@ -128,7 +131,7 @@ fn agreed_capacity(records: [Record]) -> Layers? {
 
 // Checks each burial against those who were certainly in the grave with it, even if they've since
 // been moved.
-fn check_history(records: [Record], reburials: Map<Text, Text>, capacity: Layers?) {
+fn check_history(records: [Record], reburials: Map<Text, Reburial>, capacity: Layers?) {
   stays = records.map(record => Stay { record, is_ongoing: is_resting(record, reburials) })
   for i, stay in stays {
     for other in stays[..i] {

@@ -6,7 +6,7 @@ const bob = Row { id: "2", name: "Bob", location: "A1", buried: "1900-05" }
 const cy = Row { id: "3", name: "Cy", location: "A1", buried: "1930-01-02" }
 const moved_ann = Row { ..ann, exhumed: "1920", removed_to: "Leeds" }
 
-fn grave_of(rows: [Row], reburials: Map<Text, Text> = Map()) -> Grave {
+fn grave_of(rows: [Row], reburials: Map<Text, Reburial> = Map()) -> Grave {
   reconstruct(Place { section: "A", number: "1" }, records_of(rows), reburials)
 }
 
@@ -25,7 +25,7 @@ test "a grave lists who rests there, deepest first" {
 }
 
 test "someone who was reburied is only in its history, with no date made up" {
-  grave = grave_of([ann], Map.of_pairs([("1", "7")]))
+  grave = grave_of([ann], Map.of_pairs([("1", Reburial { id: "7", buried: "1920" })]))
   expect grave.burials.is_empty() and grave.room.places == 2
   expect grave.former_burials
     == [Burial { record: "1", name: "Ann", buried: "1890", reburied_as: "7" }]

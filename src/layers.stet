@@ -75,7 +75,7 @@ spec fn fits_above(record: Record, on_top: Int, free: Int?) -> Bool {
 }
 
 // Returns how many more coffins fit on top of the stack, or none if no record says how deep the
-// grave is. A gap under a coffin isn't room.
+// grave is. A gap that depths show isn't room, and gaps.stet finds those that only dates show.
 pub fn free_places(stacked: [Record], capacity: Layers?) -> Int? {
   // A grave is never offered more coffins than it was dug for.
   claim if succeeds and capacity is some(limit) {

@@ -4,8 +4,11 @@ import ./dates { Date }
 import ./problems { Problem }
 import ./records { Record }
 
+// A person's next burial.
+pub data Reburial { id: Text, buried: Date }
+
 pub data People {
-  reburials: Map<Text, Text>,  // from a record's id to that of the same person's next burial
+  reburials: Map<Text, Reburial>,  // by the id of the burial before it
   problems: List<Problem>,
 }
 
@@ -36,8 +39,8 @@ fn link_reburials(
   records: [Record],
   by_id: Map<Text, Record>,
   edit found: List<Problem>,
-) -> Map<Text, Text> {
-  var reburials = Map<Text, Text>()
+) -> Map<Text, Reburial> {
+  var reburials = Map<Text, Reburial>()
   for record in records {
     earlier_id = record.reburial_of else continue
     earlier = by_id.get(earlier_id) else {
@@ -46,11 +49,11 @@ fn link_reburials(
       continue
     }
 
-    if reburials.get(earlier_id) is some(rival_id) {
-      detail = "records {rival_id} and {record.id} are both the reburial of {earlier.name}"
-      found.push(Problem(:two_resting_places, [earlier, by_id[rival_id], record], detail))
+    if reburials.get(earlier_id) is some(rival) {
+      detail = "records {rival.id} and {record.id} are both the reburial of {earlier.name}"
+      found.push(Problem(:two_resting_places, [earlier, by_id[rival.id], record], detail))
     } else {
-      reburials[earlier_id] = record.id
+      reburials[earlier_id] = Reburial { id: record.id, buried: record.buried }
     }
   }
 
@@ -61,9 +64,9 @@ fn link_reburials(
 fn trace_histories(
   records: [Record],
   by_id: Map<Text, Record>,
-  reburials: Map<Text, Text>,
+  reburials: Map<Text, Reburial>,
 ) -> (List<List<Record>>, List<List<Record>>) {
-  later_ids = Set.of(reburials.values())
+  later_ids = Set.of(reburials.values().map(reburial => reburial.id))
   var histories = List<List<Record>>(), traced = Set<Text>()
   for record in records {
     if not later_ids.has(record.id) { histories.push(trace(record, by_id, reburials, edit traced)) }
@@ -81,13 +84,13 @@ fn trace_histories(
 fn trace(
   first: Record,
   by_id: Map<Text, Record>,
-  reburials: Map<Text, Text>,
+  reburials: Map<Text, Reburial>,
   edit traced: Set<Text>,
 ) -> List<Record> {
   var history = List<Record>(), id = first.id
   while traced.add(id) {
     history.push(by_id[id])
-    id = reburials.get(id) else break
+    id = reburials.get(id)?.id else break
   }
 
   history

@@ -10,7 +10,10 @@ fn problems_in(rows: [Row]) -> List<Text> { summarize(follow(records_of(rows)).p
 test "reburials are followed in whatever order the rows come" {
   people = follow(records_of([third, first, second]))
   expect people.problems.is_empty()
-  expect people.reburials == Map.of_pairs([("1", "2"), ("2", "3")])
+  expect people.reburials == Map.of_pairs([
+    ("1", Reburial { id: "2", buried: "1920" }),
+    ("2", Reburial { id: "3", buried: "" }),
+  ])
 }
 
 test "a reburial has to lead back to a first burial" {

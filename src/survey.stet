@@ -1,14 +1,14 @@
 // All that can be learned from the old register alone.
 import ./dates { Date }
 import ./graves { Grave }
-import ./people
+import ./people { Reburial }
 import ./places { Place, Sections }
 import ./problems { Problem }
 import ./records { Record, Row }
 
 pub data Survey {
   records: List<Record>,
-  reburials: Map<Text, Text>,
+  reburials: Map<Text, Reburial>,
   graves: Map<Place, Grave>,  // each one that could be reconstructed
   problems: List<Problem>,
 }

@@ -151,5 +151,28 @@ def test_large_register():
     assert all(grave["room"]["withheld"] for grave in graves.values())
 
 
+def test_reused_graves():
+    """Two common graves that 1,000 people each have left, 100 of them with no dates."""
+    for collection in rows, sections, graves, saves:
+        collection.clear()
+
+    def bury(location, **cells):
+        i = len(rows)
+        rows.append({"id": i, "name": f"Person {i}", "location": location, "capacity": 2_000, **cells})
+
+    for i in range(1_000):
+        # In A/1, each stays for a year. In A/2, only an undated coffin can lead from one to the next.
+        bury("A1", buried=1000 + i, exhumed=1001 + i, removed_to="Leeds")
+        dates = {"buried": 1000 + i, "exhumed": 1000 + i} if i % 10 else {}
+        bury("A2", removed_to="Leeds", **dates)
+    bury("A1", buried=2000)
+    bury("A2", buried=2000)
+
+    assert convert(0, "-s", "A") == []
+    assert graves["A/1"]["room"]["places"] == 2_000 - 1_001
+    assert graves["A/2"]["room"]["places"] == 2_000 - 201
+
+
 test_example()
+test_reused_graves()
 test_large_register()

@@ -1,0 +1,173 @@
+// Finds how high a grave's top coffin lies, when others have been taken out from under it.
+//
+// A coffin lies on those that were there when it was buried, so the top one ends a chain of
+// burials, each made before the last had gone. Vague dates allow many chains, and the tallest
+// counts. Nothing is lost by making each burial as early as it can be, so the only days to try are
+// the first days of the burials' own dates.
+import ./dates { Date }
+import ./people { Reburial }
+import ./records { Layers, Record }
+
+// A `settled` coffin rests at or below one whose depth is recorded. It may have been lowered, so it
+// takes up a place, but doesn't hold a later coffin at the height where it was first put.
+type Role = top | settled | other
+
+data Coffin {
+  id: Text,
+  role: Role,
+  buried: Date,
+  depth: Int?,
+  gone_by: Date = "",  // empty if it's still there, or nobody knows
+  reburied_as: Text? = none,
+}
+
+// Whether it can join a pile on the first day of `date`.
+fn Coffin.can_join(self, date: Date) -> Bool {
+  if @role == :settled { return @buried <= date }
+  dates.is_within(date, @buried) and not dates.is_before(@gone_by, date)
+}
+
+// Someone who's reburied in the same grave doesn't lie on their own coffin.
+fn Coffin.can_hold_up(self, upper: Coffin) -> Bool {
+  upper.id != @id
+    and upper.id != @reburied_as
+    and not dates.is_before(upper.buried, @buried)
+    and not dates.is_before(@gone_by, upper.buried)
+}
+
+// The least room above a pile, for each set of coffins that it has spent: those that had to be
+// buried on an earlier day to hold it up, though their dates fit this one too. They're indexes.
+type Piles = Map<List<Size>, Int>
+
+// The first day of a date, who can join a pile on it, and the piles that they can make.
+data Day { date: Date, joiners: List<Size> = [], piles: Piles = Map() }
+
+// `counted` is the room that there would be if `former` had never been in the grave.
+pub fn room_left(
+  counted: Int,
+  capacity: Layers?,
+  stacked: [Record],
+  former: [Record],
+  reburials: Map<Text, Reburial>,
+) -> Int {
+  // A gap only lowers the count, and never below 0.
+  claim if counted >= 0 { 0 <= result <= counted }
+
+  // An empty grave keeps all of its room, and the top coffin's own depth is believed.
+  claim if stacked.is_empty() or stacked[stacked.size - 1].depth is not none { result == counted }
+
+  top = stacked.last() else return counted
+  if top.depth is not none or former.is_empty() { return counted }
+
+  // With no capacity, the count comes from a coffin's depth, and the floor could be anywhere.
+  floor = capacity else Int.max_value()
+  all = resting_coffins(stacked, floor) + former.map(record => former_coffin(record, reburials))
+
+  // One that nobody could have been buried on plays no part.
+  coffins = all.filter(coffin => coffin.role != :other or all.any(it => coffin.can_hold_up(it)))
+
+  // On any one day, those whose depths are known are buried first, and the rest on top of them.
+  days = pile_up(coffins.sorted_by(coffin => -(coffin.depth else 0)), floor)
+  rooms =
+    days.filter(day => dates.is_within(day.date, top.buried)).flat_map(day => day.piles.values())
+  least = rooms.min() else panic("the top coffin's own date is one of the days")
+  max(min(least, counted), 0)
+}
+
+fn resting_coffins(stacked: [Record], floor: Int) -> List<Coffin> {
+  highest_known = stacked.find_last_where(record => record.depth is not none)
+  var coffins = List<Coffin>(), room = floor
+  for i, record in stacked {
+    var coffin = Coffin { id: record.id, role: :other, buried: record.buried, depth: none }
+    if i == stacked.size - 1 {
+      coffin.role = :top
+    } else if highest_known is some(highest) and i <= highest {
+      depth: Int = record.depth else room
+      coffin = Coffin { ..coffin, role: :settled, depth }
+      room = depth - 1
+    }
+
+    coffins.push(coffin)
+  }
+
+  coffins
+}
+
+fn former_coffin(record: Record, reburials: Map<Text, Reburial>) -> Coffin {
+  reburial = reburials.get(record.id)
+  Coffin {
+    id: record.id,
+    role: :other,
+    buried: record.buried,
+    depth: record.depth,
+    gone_by: if record.exhumed == "" { reburial?.buried else "" } else { record.exhumed },
+    reburied_as: reburial?.id,
+  }
+}
+
+// Each day's burials either start from the floor, or go on a pile that's left from an earlier day.
+fn pile_up(coffins: [Coffin], floor: Int) -> List<Day> {
+  var days = List<Day>()
+  for date in Set.of(coffins.map(coffin => coffin.buried)).keys().sorted() {
+    var day = Day { date }
+    for i, coffin in coffins {
+      if coffin.can_join(date) { day.joiners.push(i) }
+    }
+
+    day.piles[[]] = room_above(coffins, day.joiners, floor)
+    for supports, piles in day.piles_by_support(days, coffins) {
+      for spent, room in piles {
+        for support in worth_trying(coffins, supports.filter(i => not spent.has(i)), date) {
+          keep_tallest(edit day.piles, day.joiners.filter(i => i == support or spent.has(i)), room)
+        }
+      }
+    }
+
+    days.push(day)
+  }
+
+  days
+}
+
+// Adds this day's burials to each earlier pile. The key has the coffins that could have topped that
+// pile and still be there, one of which the new burials have to lie on.
+fn Day.piles_by_support(self, days: [Day], coffins: [Coffin]) -> Map<List<Size>, Piles> {
+  var found = Map<List<Size>, Piles>()
+  for earlier in days {
+    // Those who could have joined the earlier pile are counted in it already.
+    arrivals = @joiners.filter(i => coffins[i].buried > earlier.date)
+    supports = earlier.joiners.filter(i => {
+      coffins[i].role == :other
+        and not dates.is_before(coffins[i].gone_by, @date)
+        and arrivals.any(upper => coffins[i].can_hold_up(coffins[upper]))
+    })
+
+    edit piles = found.get_or_insert(supports, Map())
+    for spent, room in earlier.piles {
+      keep_tallest(edit piles, spent, room_above(coffins, arrivals, room))
+    }
+  }
+
+  found
+}
+
+fn keep_tallest(edit piles: Piles, spent: [Size], room: Int) {
+  edit least = piles.get_or_insert(spent, room)
+  least = min(least, room)
+}
+
+// A coffin with a vague date can only be buried once, so it's kept for later if another will do. Of
+// those with the same date, the one that stays longest is the last to be used.
+fn worth_trying(coffins: [Coffin], supports: [Size], date: Date) -> List<Size> {
+  if supports.first_where(i => not coffins[i].can_join(date)) is some(support) { return [support] }
+  supports
+    .group_by(i => coffins[i].buried)
+    .values()
+    .filter_map(alike => alike.min_by(i => dates.end_key(coffins[i].gone_by)))
+}
+
+fn room_above(coffins: [Coffin], deepest_first: [Size], room_below: Int) -> Int {
+  var room = room_below
+  for i in deepest_first { room = min(room, coffins[i].depth else room) - 1 }
+  room
+}
