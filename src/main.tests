@@ -234,6 +234,30 @@ test "a removed_to that names a grave here withholds its room until there's a re
   })
 }
 
+// ## Odd cells
+
+test "every cell that may be empty may be empty text" {
+  cells = `"capacity": 2, "born": "", "died": "", "exhumed": "", "depth": "", "reburial_of": "", `
+    + `"removed_to": "", "namesake": ""`
+  with_register([], () => {
+    serve_rows([ann_with(cells)])
+    expect convert().exit_code == 0 and cemetery() == ["A/1: Ann 1890 (room 1)"]
+  })
+}
+
+test "a namesake may be marked in text, and an odd mark holds back only its own grave" {
+  with_register([], () => {
+    serve_rows([
+      `{"id": 1, "name": "John Smith", "location": "A/1", "buried": 1890, "namesake": "true"}`,
+      `{"id": 2, "name": "John Smith", "location": "A/2", "buried": 1890, "namesake": " TRUE "}`,
+      `{"id": 3, "name": "Cy", "location": "B/1", "namesake": "maybe"}`,
+    ])
+    run = convert()
+    expect run.exit_code == 1 and reported(run) == ["B/1 | 3 | unreadable value"]
+    expect Peers.saves == ["A/1", "A/2"]
+  })
+}
+
 // ## Gaps under coffins
 
 const removed_ann = Row { ..ann, exhumed: "1920", removed_to: "Leeds", capacity: "2" }
