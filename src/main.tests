@@ -258,6 +258,40 @@ test "a namesake may be marked in text, and an odd mark holds back only its own 
   })
 }
 
+// Puts the JSON value in each cell in turn, in rows of their own, beside a sound row that it can't
+// refer to.
+fn expect_run_carries_on(value: Str) {
+  columns = "name location born died buried exhumed depth capacity reburial_of removed_to namesake"
+  sound = "B/{1000 + value.size}"
+  var rows: List<Text> = [
+    json.object().put("id", sound).put("name", sound).put("location", sound).finish(),
+  ]
+  for i, column in "{columns} unknown_column".words().list() {
+    row = json.object()
+      .raw(column, value)  // Of two cells with one name, the first is kept.
+      .put("id", "row {i}")
+      .put("name", "Person {i}")
+      .put("location", "A/{i + 1}")
+    rows.push(row.finish())
+  }
+
+  with_register([], () => {
+    serve_rows(rows)
+    expect convert().exit_code is 0 | 1 and Peers.saves.has(sound)
+  })
+}
+
+test "no value in a cell stops the run" (value: json.Sample) {
+  expect_run_carries_on(value.tree().json())
+}
+
+test "nor does one that's seldom drawn" {
+  nested = "{"[".repeat(200)}{"]".repeat(200)}"
+  expect_run_carries_on(
+    each(`{"a": 1, "a": 2}`, nested, "1e999", "9223372036854775807", `"\ud83d"`, `"\u0000"`)
+  )
+}
+
 // ## Gaps under coffins
 
 const removed_ann = Row { ..ann, exhumed: "1920", removed_to: "Leeds", capacity: "2" }
