@@ -25,6 +25,7 @@
 6. Nobody is shown as removed from the cemetery, and no room is offered for it, on a `removed_to`
    that README.md calls a problem.
 7. A grave never shows more room than is left above its top coffin.
+8. No value in a cell other than `id` stops the run.
 
 ## Other rules
 - Only a section that the service has, or that `--section` names, is recognized in a location.

@@ -118,7 +118,7 @@ fn row_json(row: Row) -> Text {
     .put("capacity", row.capacity)
     .put("reburial_of", row.reburial_of)
     .put("removed_to", row.removed_to)
-    .put("namesake", row.is_namesake)
+    .put("namesake", row.namesake)
     .finish()
 }
 

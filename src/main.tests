@@ -171,6 +171,8 @@ table BadPage | body: Str                                        | message: Str 
   endless     | `{"total": 2, "burials": [{"id": 1}], "next": "row & 1"}` | "it lists record 1 twice"
   empty       | `{"total": 2, "burials": [], "next": "row & 1"}` | "it has 2 rows, but listed 0"
   no_id       | `{"total": 1, "burials": [{"name": "Ann"}]}`     | "has no id"
+  two_cells   | `{"total": 1, "burials": [{"id": 1, "id": 2}]}`  | "has a duplicate key"
+  two_lists   | `{"total": 0, "burials": [{"id": 1}], "burials": []}` | "has a duplicate key"
   not_json    | "<html>"                                         | "can't read the register"
 }
 
@@ -247,9 +249,10 @@ test "every cell that may be empty may be empty text" {
 
 test "a namesake may be marked in text, and an odd mark holds back only its own grave" {
   with_register([], () => {
+    // It's one name to the program. The fake tells people apart by their exact spelling.
     serve_rows([
       `{"id": 1, "name": "John Smith", "location": "A/1", "buried": 1890, "namesake": "true"}`,
-      `{"id": 2, "name": "John Smith", "location": "A/2", "buried": 1890, "namesake": " TRUE "}`,
+      `{"id": 2, "name": "John SMITH", "location": "A/2", "buried": 1890, "namesake": " TRUE "}`,
       `{"id": 3, "name": "Cy", "location": "B/1", "namesake": "maybe"}`,
     ])
     run = convert()

@@ -79,9 +79,9 @@ test "people of one name are told apart by their dates" {
 }
 
 test "or by marking both as namesakes" {
-  marked = Row { ..first, is_namesake: true }
+  marked = Row { ..first, namesake: "true" }
   expect problems_in([marked, twin]) == ["possible_duplicate 1 9"]
-  expect problems_in([marked, second, Row { ..twin, is_namesake: true }]).is_empty()
+  expect problems_in([marked, second, Row { ..twin, namesake: "true" }]).is_empty()
 }
 
 test "a birth date alone can show a duplicate, however the name is punctuated" {

@@ -1,4 +1,5 @@
 // Reads the cells of the old register's rows.
+import unicode
 import ./dates { Date }
 import ./places { Area, Location, Place, Sections }
 import ./problems { Problem }
@@ -17,7 +18,7 @@ pub data Row {
   capacity: Text = "",
   reburial_of: Text = "",
   removed_to: Text = "",
-  is_namesake: Bool = false,
+  namesake: Text = "",
 }
 
 // A count of coffins. As a depth, 1 is the position that's nearest the surface.
@@ -89,7 +90,7 @@ pub fn read_row(row: Row, sections: Sections, today: Date) -> (Record, List<Prob
     reburial_of: if row.reburial_of.is_blank() { none } else { row.reburial_of.trim() },
     removed_to: if removal is :outside(place) { place } else { none },
     moved_within: if removal is :inside(areas) { areas } else { [] },
-    is_namesake: row.is_namesake,
+    is_namesake: read_mark("namesake", row.namesake, edit faults),
   }
 
   var found = faults.map(fault => Problem(:bad_value, [copy record], fault))
@@ -134,4 +135,13 @@ fn read_layers(column: Str, typed: Str, edit faults: List<Text>) -> Layers? {
   if typed.trim().to_int() is some(number) and number >= 1 { return number }
   faults.push("{column} is \"{typed}\", and not a whole number from 1 up")
   none
+}
+
+fn read_mark(column: Str, typed: Str, edit faults: List<Text>) -> Bool {
+  word = unicode.trim(typed).lower_ascii()
+  if word != "true" and word != "false" and not typed.is_blank() {
+    faults.push("{column} is \"{typed}\", and not true or false")
+  }
+
+  word == "true"
 }

@@ -25,3 +25,20 @@ test "a date may be today or this year, but no later" {
   expect details(Row { ..row, exhumed: "2027-01-08" })
     == ["exhumed is 2027-01-08, which is in the future"]
 }
+
+test "a namesake is marked by true, in any case, and by nothing else" {
+  (namesake, is_marked) = each(
+    ("true", true),
+    (" TRUE ", true),
+    ("\u{a0}True", true),
+    (" False", false),
+    ("", false),
+    (" ", false),
+  )
+  (record, found) = read(Row { id: "1", location: "A1", namesake })
+  expect found.is_empty() and record.is_namesake == is_marked
+
+  odd = Row { id: "1", location: "A1", namesake: each("maybe", "1", "yes", "true?") }
+  expect details(odd) == ["namesake is \"{odd.namesake}\", and not true or false"]
+  expect not read(odd).0.is_namesake
+}

@@ -38,7 +38,10 @@ pub fn Register.rows(self) -> List<Row> {
 }
 
 fn read_page(response: web.Response) -> Page {
-  page = json.parse(response.full_body())
+  // Whatever is inside a cell is only its row's problem.
+  options = json.Options { allow_duplicates: true, keep_deeper_raw: true }
+  page = json.parse_with(response.full_body(), options)
+  check_keys(page.root())
   Page {
     rows: page.at("burials").list(f: node => read_row(node)),
     total: page.at("total").int(min: 0),
@@ -46,7 +49,14 @@ fn read_page(response: web.Response) -> Page {
   }
 }
 
+// With two values for one key, there's no telling which is meant.
+fn check_keys(object: json.Node) {
+  keys = object.entries().map(member => member.name)
+  if Set.of(keys).size < keys.size { fail object.error("has a duplicate key") }
+}
+
 fn read_row(node: json.Node) -> Row {
+  check_keys(node)
   id = cell(node.at("id"))
   if id.is_blank() { fail node.error("has no id") }
 
@@ -62,7 +72,7 @@ fn read_row(node: json.Node) -> Row {
     capacity: cell(node.at("capacity")),
     reburial_of: cell(node.at("reburial_of")),
     removed_to: cell(node.at("removed_to")),
-    is_namesake: node.at("namesake").opt_bool() else false,
+    namesake: cell(node.at("namesake")),
   }
 }
 
