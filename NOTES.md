@@ -1,19 +1,10 @@
 # Notes
 
 ## Open questions
-1. **What are the two servers' real APIs?** SPEC.md gives neither, so README.md defines both.
-   Rules 1 and 5 lean on the new service applying a request whole or not at all, and refusing one
-   that was planned from an older revision of the cemetery.
-2. **What makes two rows one person?** A row that says it's a reburial of another. Rows that only
-   look alike, by name and dates, are held until staff link them or mark them as namesakes. Two
-   rows of one name with different burial dates, and no birth or death date to compare, are taken
-   for two people.
-3. **Should a record with a vague location hold back every grave it might be in?** One blank
-   location would then stop the whole conversion. So those graves are created with their room
-   withheld, and the record is added to its grave once it's corrected.
-4. **Which side is right when a finished grave and the register disagree?** The command can't tell,
-   so it reports the grave, withholds its room and leaves its burials alone. That includes a burial
-   that was entered only in the new service.
+1. **May the command undo a false removal that the service already has,** such as one to `N/A`?
+   Rule 6 says that nobody is shown so, but a saved grave's burials are left alone when the register
+   disagrees. So the grave is reported and its room withheld, and the removal stays on the service
+   until staff correct it there as well as in the register.
 
 ## Rules that must always hold
 1. Each person has exactly one current resting place.
@@ -28,6 +19,15 @@
 8. No value in a cell other than `id` stops the run.
 
 ## Other rules
+- README.md defines both servers' APIs. Rules 1 and 5 lean on the new service applying a request
+  whole or not at all, and refusing one that was planned from an older revision of the cemetery.
+- Two rows are one person only if one says that it's a reburial of the other. Rows that just look
+  alike are held until staff link them or mark them as namesakes. Two rows of one name with different
+  burial dates, and no birth or death date to compare, are two people.
+- A record with a vague location doesn't hold back the graves that it might be in. They're created
+  with their room withheld, and the record is added to its grave once it's corrected.
+- When a finished grave and the register disagree, the grave is reported, its room is withheld and
+  its burials are left alone. That includes a burial that was entered only in the new service.
 - Only a section that the service has, or that `--section` names, is recognized in a location.
 - A location such as `Section A`, `grave 12` or `A/12 or A/13` withholds room in the graves that it
   could mean. One that's blank, has a question mark or isn't understood withholds it in every grave.
@@ -49,8 +49,8 @@
   until they have.
 - The register decides the count of places in each grave that it has records of. An empty plot that
   only the service has keeps its count, but has its room withheld like any other.
-- If either server's list is incomplete, repeats an entry or visibly changes as it's read, nothing is
-  saved.
+- If either server's list is incomplete, repeats an entry, visibly changes as it's read or has a page
+  of over 16 MiB, nothing is saved.
 - A grave that the service refuses is listed as a problem, and the run carries on.
 - A grave is listed with the first contradiction in its depths or capacity, so correcting that may
   show another.
