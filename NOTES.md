@@ -22,8 +22,8 @@
 - README.md defines both servers' APIs. Rules 1 and 5 lean on the new service applying a request
   whole or not at all, and refusing one that was planned from an older revision of the cemetery.
 - Two rows are one person only if one says that it's a reburial of the other. Rows that just look
-  alike are held until staff link them or mark them as namesakes. Two rows of one name with different
-  burial dates, and no birth or death date to compare, are two people.
+  alike are held until staff link them or mark them as namesakes. Two rows of one name with
+  different burial dates, and no birth or death date to compare, are two people.
 - A record with a vague location doesn't hold back the graves that it might be in. They're created
   with their room withheld, and the record is added to its grave once it's corrected.
 - When a finished grave and the register disagree, the grave is reported, its room is withheld and
@@ -49,8 +49,8 @@
   until they have.
 - The register decides the count of places in each grave that it has records of. An empty plot that
   only the service has keeps its count, but has its room withheld like any other.
-- If either server's list is incomplete, repeats an entry, visibly changes as it's read or has a page
-  of over 16 MiB, nothing is saved.
+- If either server's list is incomplete, repeats an entry, visibly changes as it's read or has a
+  page of over 16 MiB, nothing is saved.
 - A grave that the service refuses is listed as a problem, and the run carries on.
 - A grave is listed with the first contradiction in its depths or capacity, so correcting that may
   show another.

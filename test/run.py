@@ -158,10 +158,11 @@ def test_reused_graves():
 
     def bury(location, **cells):
         i = len(rows)
-        rows.append({"id": i, "name": f"Person {i}", "location": location, "capacity": 2_000, **cells})
+        row = {"id": i, "name": f"Person {i}", "location": location, "capacity": 2_000}
+        rows.append({**row, **cells})
 
     for i in range(1_000):
-        # In A/1, each stays for a year. In A/2, only an undated coffin can lead from one to the next.
+        # In A/1, each stays for a year. In A/2, only an undated coffin leads from one to the next.
         bury("A1", buried=1000 + i, exhumed=1001 + i, removed_to="Leeds")
         dates = {"buried": 1000 + i, "exhumed": 1000 + i} if i % 10 else {}
         bury("A2", removed_to="Leeds", **dates)
