@@ -65,13 +65,15 @@ fn Servers.change(edit self, request: PeerRequest) -> FakeResponse {
     label = grave.place.label()
     expect @sections.has(grave.place.section)
     expect @graves.get(label) != grave  // A finished grave is never repeated.
+    if @graves.get(label) is some(saved) { rules.expect_only_added_to(saved, grave) }
     @graves[label] = grave
     @saves.push(label)
   }
 
   for it in change.rooms { @graves[it.place.label()].room = it.room }
 
-  rules.expect_one_resting_place_each(@graves.values())
+  // In the tests that use this fake, no two people's names are spelled alike.
+  rules.expect_one_resting_place_each(@graves.values(), burial => burial.name)
 
   @revision += 1
   @answers[key] = FakeResponse { body: json.object().put("revision", @revision).finish() }

@@ -1,46 +1,22 @@
-// Makes up a cemetery's true history, lets clerks spoil its register, and converts it run by run.
+// Lets clerks spoil the register of a made-up cemetery, and converts it run by run.
 import random { Rng }
 import ./plan { Cemetery, Plan }
 import ./records { Row }
 import ./rules { Typed }
+import ./truth
 
-const capacity = 4
-
-// `stacks` has the names in each of the first four graves of Typed, deepest first.
-data History { rows: List<Row>, stacks: List<List<Text>> }
-
-fn true_history(edit rng: Rng) -> History {
-  var rows = List<Row>(), stacks = List.filled(4, List<Text>())
-  for step in 0..2 + rng.below(8) {
-    date = "{1900 + step}{["", "-03", "-03-14"][rng.below(3)]}"
-    to = rng.below(4)
-    if stacks[to].size == capacity { continue }
-
-    var row = Row { id: "{step}", name: "Person {step}", died: "{1900 + step}" }
-    from = rng.below(8)
-    if from < 4 and stacks[from].pop() is some(name) {
-      at = rows.find_last_where(it => it.name == name) else panic("they were buried")
-      if rng.below(2) == 0 { rows[at].exhumed = date }
-      row = Row { id: row.id, name, died: rows[at].died, reburial_of: rows[at].id }
-    }
-
-    stacks[to].push(row.name)
-    rows.push(Row { ..row, location: Typed.all[to].location, buried: date, capacity: "{capacity}" })
-  }
-
-  rng.shuffle(edit rows)
-  History { rows, stacks }
-}
-
-// The first four are slips that can't lead to anything false being saved.
+// The first five are slips that can't lead to anything false being saved.
 type Slip =
   | vague_location
   | bad_date
   | omitted
   | false_removal
+  | year_only
   | removed
   | wrong_grave
   | wrong_year
+  | wrong_depth
+  | wrong_capacity
   | wrong_link
   | retyped
   | doubled
@@ -48,19 +24,37 @@ type Slip =
 fn spoil(edit rows: List<Row>, slips: [Slip], edit rng: Rng) {
   if rows.is_empty() { return }
   at = rng.below(rows.size)
-  new_id = "new {rng.below(1 << 40)}"
+  new_id = "{truth.person_of(rows[at].id)}.{rng.below(1 << 40)}"
   other_grave = Typed.all[rng.below(4)].location
   match slips[rng.below(slips.size)] {
     :vague_location => rows[at].location = Typed.all[4 + rng.below(4)].location
     :bad_date => rows[at].buried = "3/4/05"
     :omitted => _ = rows.remove(at)
     :false_removal => rows[at].removed_to = false_removal(edit rng)
+    :year_only => rows[at].buried = copy rows[at].buried.first_bytes(4)
     :removed => rows[at].removed_to = rules.outside[rng.below(rules.outside.size)]
     :wrong_grave => rows[at].location = other_grave
     :wrong_year => rows[at].buried = "{1900 + rng.below(10)}"
-    :wrong_link => rows[at].reburial_of = if rng.below(2) == 0 { "" } else { "{rng.below(10)}" }
+    :wrong_depth => rows[at].depth = "{rng.below(6)}".trim_prefix("0")
+    :wrong_capacity => rows[at].capacity = "{rng.below(6)}".trim_prefix("0")
+    :wrong_link => rows[at].reburial_of = wrong_link(rows[at], rows, edit rng)
     :retyped => rows[at] = Row { ..rows[at], id: new_id, location: other_grave }
-    :doubled => rows.push(Row { ..rows[at], id: new_id, location: other_grave })
+
+    // A mark says that staff have checked the row, so a second copy doesn't have one.
+    :doubled => rows.push(Row { ..rows[at], id: new_id, location: other_grave, namesake: "" })
+  }
+}
+
+// No program could tell that a link to a namesake who died on the same day is wrong.
+fn wrong_link(row: Row, rows: [Row], edit rng: Rng) -> Text {
+  others = rows.filter(it => {
+    truth.person_of(it.id) == truth.person_of(row.id) or it.name != row.name or it.died != row.died
+  })
+
+  match rng.below(4) {
+    0 | 1 => ""
+    2 => "missing"
+    else => others[rng.below(others.size)].id
   }
 }
 
@@ -92,8 +86,15 @@ fn run_once(edit cemetery: Cemetery, rows: [Row]) -> Plan {
 
   cemetery.sections.extend(planned.new_sections)
   for group in planned.groups {
-    for grave in group { cemetery.graves[grave.place] = grave }
-    rules.expect_one_resting_place_each(cemetery.graves.values())
+    for grave in group {
+      if cemetery.graves.get(grave.place) is some(saved) {
+        rules.expect_only_added_to(saved, grave)
+      }
+
+      cemetery.graves[grave.place] = grave
+    }
+
+    rules.expect_one_resting_place_each(cemetery.graves.values(), it => truth.person_of(it.record))
     rules.expect_no_false_removal(cemetery.graves.values())
     rules.expect_no_false_room(cemetery.graves.values(), rows)
   }
@@ -116,12 +117,13 @@ fn run_once(edit cemetery: Cemetery, rows: [Row]) -> Plan {
 }
 
 test "whatever the clerks do between runs, the rules hold" (seed: u64) {
+  set_time_limit(120s)
   var rng = random.new(seed)
   for _ in 0..10 {
-    truth = true_history(edit rng)
-    var cemetery = Cemetery {}, seen = List<Row>(), rows = copy truth.rows
+    history = truth.make_up(edit rng)
+    var cemetery = Cemetery {}, seen = List<Row>(), rows = history.some_register(edit rng)
     for _ in 0..5 {
-      if rng.below(3) == 0 { rows = copy truth.rows }
+      if rng.below(3) == 0 { rows = history.some_register(edit rng) }
       for _ in 0..rng.below(3) { spoil(edit rows, Slip.all, edit rng) }
       _ = run_once(edit cemetery, rows)
       seen.extend(rows)
@@ -131,23 +133,30 @@ test "whatever the clerks do between runs, the rules hold" (seed: u64) {
 }
 
 test "once the register is corrected, the service has the true history" (seed: u64) {
+  set_time_limit(120s)
   var rng = random.new(seed)
   for _ in 0..10 {
-    truth = true_history(edit rng)
-    var cemetery = Cemetery {}, rows = copy truth.rows
-    for _ in 0..rng.below(4) { spoil(edit rows, Slip.all[..4], edit rng) }
+    history = truth.make_up(edit rng)
+    var cemetery = Cemetery {}, rows = history.some_register(edit rng)
+    for _ in 0..rng.below(4) { spoil(edit rows, Slip.all[..5], edit rng) }
     _ = run_once(edit cemetery, rows)
-    expect run_once(edit cemetery, truth.rows).problems.is_empty()
 
-    for i, names in truth.stacks {
+    rows = history.rows()
+    rng.shuffle(edit rows)
+    expect run_once(edit cemetery, rows).problems.is_empty()
+    rules.expect_nothing_invented(cemetery.graves.values(), rows)
+
+    for i, plot in history.plots {
       grave = cemetery.graves.values()
           .first_where(it => it.place.label() == Typed.all[i].meanings) else {
-        expect names.is_empty()
+        expect plot.years.is_empty()
         continue
       }
 
-      expect grave.burials.map(burial => burial.name) == names
-      expect grave.room.places == capacity - names.size and not grave.room.is_withheld
+      expect grave.burials.map(burial => burial.record) == plot.resting()
+      expect grave.room.places is some(places) and places <= plot.room()
+      expect not grave.room.is_withheld
+      if plot.is_clear() { expect grave.room.places == plot.room() }
     }
   }
 }

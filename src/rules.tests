@@ -1,17 +1,40 @@
 // The spec's rules as checks on what the new service holds. They call none of the program's logic.
-import ./graves { Grave }
+import ./graves { Burial, Grave }
 import ./records { Row }
 
-// In the tests that use this, no two people have the same name.
-pub fn expect_one_resting_place_each(cemetery: [Grave]) {
+// `person_of` says whose burial it really is, which the program doesn't know.
+pub fn expect_one_resting_place_each(cemetery: [Grave], person_of: fn(Burial) -> Text) {
   all = cemetery.flat_map(grave => grave.burials + grave.former_burials)
   resting = cemetery.flat_map(grave => grave.burials)
   for burial in all {
-    here = resting.count(it => it.name == burial.name)
-    elsewhere = all.count(it => it.name == burial.name and it.removed_to is not none)
+    person = person_of(burial)
+    here = resting.count(it => person_of(it) == person)
+    elsewhere = all.count(it => person_of(it) == person and it.removed_to is not none)
     expect here + elsewhere == 1
-    if burial.reburied_as is some(id) { expect all.any(it => it.record == id) }
+    if burial.reburied_as is some(id) {
+      expect all.any(it => it.record == id and person_of(it) == person)
+    }
   }
+}
+
+// A grave that's rewritten keeps each burial, with at most a move or fuller dates, and its order.
+pub fn expect_only_added_to(saved: Grave, sent: Grave) {
+  for was in saved.burials + saved.former_burials {
+    now = (sent.burials + sent.former_burials).filter(it => it.record == was.record)
+    expect now is [it]
+      and it.name == was.name
+      and it.born.starts_with(was.born)
+      and it.died.starts_with(was.died)
+      and it.buried.starts_with(was.buried)
+      and it.exhumed.starts_with(was.exhumed)
+  }
+
+  moves = sent.former_burials.map(it => (it.record, it.reburied_as, it.removed_to))
+  expect saved.former_burials.all(it => moves.has((it.record, it.reburied_as, it.removed_to)))
+
+  before = saved.burials.map(it => it.record)
+  after = sent.burials.map(it => it.record)
+  expect before.filter(id => after.has(id)) == after.filter(id => before.has(id))
 }
 
 // Each location that the tests type, and the graves that a clerk could have meant by it.
