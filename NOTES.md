@@ -49,6 +49,8 @@
   until they have.
 - The register decides the count of places in each grave that it has records of. An empty plot that
   only the service has keeps its count, but has its room withheld like any other.
+- Room that's showing is withheld or corrected before anything else is sent, and withheld room is
+  released last, so a run that stops partway has done the urgent part.
 - If either server's list is incomplete, repeats an entry, visibly changes as it's read or has a
   page of over 16 MiB, nothing is saved.
 - A grave that the service refuses is listed as a problem, and the run carries on.

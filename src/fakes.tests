@@ -13,6 +13,7 @@ pub shared type Servers {
   pub saves: List<Text> = [],            // a label for each time that a grave was saved
   pub revision: Int = 0,
   pub answers: Map<Text, FakeResponse> = Map(),  // by idempotency key
+  pub last_revision: Int? = none,                // from then on, it fails every change
 }
 
 pub Servers is Peers {
@@ -52,6 +53,7 @@ fn Servers.change(edit self, request: PeerRequest) -> FakeResponse {
   if @answers.get(key) is some(answer) { return answer }
   change = json.try_decode<Change>(request.body) else panic("a change is well formed")
   if change.revision != @revision { return FakeResponse { status: 409 } }
+  if @revision == @last_revision { return FakeResponse { status: 500 } }
   if change.graves.any(grave => grave.burials.any(burial => burial.name == refused_name)) {
     return FakeResponse { status: 422, body: "that name isn't allowed" }
   }
@@ -81,6 +83,10 @@ fn Servers.change(edit self, request: PeerRequest) -> FakeResponse {
 }
 
 pub fn Servers.set_rows(edit self, rows: [Row]) { @rows = rows }
+
+pub fn Servers.break_after(edit self, change_count: Int) {
+  @last_revision = @revision + change_count
+}
 
 pub fn Servers.set_places(edit self, label: Str, places: Int) {
   @graves[label].room.places = places

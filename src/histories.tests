@@ -81,7 +81,10 @@ fn false_removal(edit rng: Rng) -> Text {
 // Checks the rules after each change, since a run may stop anywhere.
 fn run_once(edit cemetery: Cemetery, rows: [Row]) -> Plan {
   planned = Plan(rows, cemetery, ["A", "B"], "2027")
-  for it in planned.withheld_rooms { cemetery.graves[it.place].room = it.room }
+  for it in planned.withheld_rooms + planned.corrected_rooms {
+    cemetery.graves[it.place].room = it.room
+  }
+
   rules.expect_no_false_room(cemetery.graves.values(), rows)
 
   cemetery.sections.extend(planned.new_sections)
@@ -99,7 +102,7 @@ fn run_once(edit cemetery: Cemetery, rows: [Row]) -> Plan {
     rules.expect_no_false_room(cemetery.graves.values(), rows)
   }
 
-  for it in planned.corrected_rooms { cemetery.graves[it.place].room = it.room }
+  for it in planned.released_rooms { cemetery.graves[it.place].room = it.room }
   rules.expect_no_false_room(cemetery.graves.values(), rows)
 
   // No row is dropped in silence.
@@ -113,6 +116,7 @@ fn run_once(edit cemetery: Cemetery, rows: [Row]) -> Plan {
   again = Plan(rows, cemetery, ["A", "B"], "2027")
   expect again.groups.is_empty() and again.new_sections.is_empty()
   expect again.withheld_rooms.is_empty() and again.corrected_rooms.is_empty()
+  expect again.released_rooms.is_empty()
   planned
 }
 

@@ -123,6 +123,16 @@ test "if the service fails partway, staff still get their list" {
   })
 }
 
+test "a room that's too large is corrected before any grave is saved" {
+  with_register([ann], () => {
+    expect convert().exit_code == 0
+
+    Peers.set_rows([Row { ..ann, capacity: "1" }, cy])
+    Peers.break_after(1)
+    expect convert().exit_code == 3 and cemetery() == ["A/1: Ann Lée 1890 (room 0)"]
+  })
+}
+
 test "a service that can't be read in full is left alone" {
   grave =
     `{"place": {"section": "A", "number": "1"}, "room": {}, "burials": [], "former_burials": []}`

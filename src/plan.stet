@@ -14,13 +14,14 @@ pub data Cemetery { sections: List<Text> = [], graves: Map<Place, Grave> = Map()
 
 pub data RoomChange is Json { place: Place, room: Room }
 
-// The changes are in the order in which they're made. Room is withheld first, so that a run which
-// stops halfway has done the most urgent part.
+// The changes are in the order in which they're made. Room that's showing is withheld or corrected
+// first, so that a run which stops halfway has done the most urgent part.
 pub data Plan {
   withheld_rooms: List<RoomChange>,
+  corrected_rooms: List<RoomChange>,
   new_sections: List<Text>,
   groups: List<List<Grave>>,  // each is saved as a whole, or not at all
-  corrected_rooms: List<RoomChange>,
+  released_rooms: List<RoomChange>,
   problems: List<Problem>,
   finished_count: Int,
   held_count: Int,
@@ -47,7 +48,7 @@ fn plan_for(register: Survey, saved: Cemetery, new_sections: [Text]) -> Plan {
   }
 
   // its room is never released,
-  claim every change in result.corrected_rooms {
+  claim every change in result.corrected_rooms + result.released_rooms {
     not is_in_doubt(change.place, register, result.problems)
   }
 
@@ -93,11 +94,13 @@ fn plan_for(register: Survey, saved: Cemetery, new_sections: [Text]) -> Plan {
     .filter(grave => grave.is_empty() and not register.graves.has(grave.place))
     .map(grave => with_doubts(grave, doubts))
 
+  corrections = rooms_to_correct(finished + unrecorded, saved)
   Plan {
     withheld_rooms: rooms_to_withhold(saved.graves.values(), doubts, groups),
+    corrected_rooms: corrections.filter(change => not saved.graves[change.place].room.is_withheld),
     new_sections,
     groups,
-    corrected_rooms: rooms_to_correct(finished + unrecorded, saved),
+    released_rooms: corrections.filter(change => saved.graves[change.place].room.is_withheld),
     problems: found + decided.problems,
     finished_count: finished.size,
     held_count: Set.of(records.by_place(decided.unresolved).keys() + compared.disputed).size,

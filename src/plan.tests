@@ -55,7 +55,8 @@ fn converted(rows: [Row]) -> Cemetery {
 // All the changes of a later run, in order.
 fn changes(cemetery: Cemetery, rows: [Row]) -> List<Text> {
   plan = Plan(rows, cemetery, [], "2027-01-07")
-  rooms(plan.withheld_rooms) + plan.new_sections + saved(plan) + rooms(plan.corrected_rooms)
+  urgent = plan.withheld_rooms + plan.corrected_rooms
+  rooms(urgent) + plan.new_sections + saved(plan) + rooms(plan.released_rooms)
 }
 
 fn rooms(room_changes: [RoomChange]) -> List<Text> {

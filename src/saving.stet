@@ -11,7 +11,7 @@ const rooms_per_request = 500
 
 pub fn save(planned: Plan, new_service: Service, planned_from: Revision, edit progress: Progress) {
   var revision = planned_from
-  for rooms in planned.withheld_rooms.chunks(rooms_per_request) {
+  for rooms in (planned.withheld_rooms + planned.corrected_rooms).chunks(rooms_per_request) {
     revision = new_service.set_rooms(revision, rooms)
   }
 
@@ -29,7 +29,7 @@ pub fn save(planned: Plan, new_service: Service, planned_from: Revision, edit pr
     progress.saved_count += group.size
   }
 
-  for rooms in planned.corrected_rooms.chunks(rooms_per_request) {
+  for rooms in planned.released_rooms.chunks(rooms_per_request) {
     revision = new_service.set_rooms(revision, rooms)
   }
 }
