@@ -1,5 +1,6 @@
 // Lets clerks spoil the register of a made-up cemetery, and converts it run by run.
 import random { Rng }
+import ./model { Contents, Verdict }
 import ./plan { Cemetery, Plan }
 import ./records { Row }
 import ./rules { Typed }
@@ -78,8 +79,10 @@ fn false_removal(edit rng: Rng) -> Text {
   }
 }
 
-// Checks the rules after each change, since a run may stop anywhere.
-fn run_once(edit cemetery: Cemetery, rows: [Row]) -> Plan {
+// Checks the rules after each change, since a run may stop anywhere. `has_people` is whether the
+// ids say who's who, as those of a made-up history do.
+fn run_once(edit cemetery: Cemetery, rows: [Row], has_people: Bool = true) -> Plan {
+  verdict = model.judge(rows, cemetery.graves.values())
   planned = Plan(rows, cemetery, ["A", "B"], "2027")
   for it in planned.withheld_rooms + planned.corrected_rooms {
     cemetery.graves[it.place].room = it.room
@@ -97,13 +100,20 @@ fn run_once(edit cemetery: Cemetery, rows: [Row]) -> Plan {
       cemetery.graves[grave.place] = grave
     }
 
-    rules.expect_one_resting_place_each(cemetery.graves.values(), it => truth.person_of(it.record))
-    rules.expect_no_false_removal(cemetery.graves.values())
-    rules.expect_no_false_room(cemetery.graves.values(), rows)
+    all = cemetery.graves.values()
+    if has_people {
+      rules.expect_one_resting_place_each(all, it => truth.person_of(it.record))
+    }
+
+    rules.expect_whole_histories(all)
+    rules.expect_no_false_removal(all)
+    rules.expect_no_false_room(all, rows)
   }
 
   for it in planned.released_rooms { cemetery.graves[it.place].room = it.room }
   rules.expect_no_false_room(cemetery.graves.values(), rows)
+
+  expect_as_judged(verdict, planned, cemetery)
 
   // No row is dropped in silence.
   saved = cemetery.graves.values().flat_map(grave => grave.burials + grave.former_burials)
@@ -118,6 +128,23 @@ fn run_once(edit cemetery: Cemetery, rows: [Row]) -> Plan {
   expect again.withheld_rooms.is_empty() and again.corrected_rooms.is_empty()
   expect again.released_rooms.is_empty()
   planned
+}
+
+// Just the graves that the model finds ready are converted, and just those that it doubts withheld.
+fn expect_as_judged(verdict: Verdict, planned: Plan, cemetery: Cemetery) {
+  sent = planned.groups.flat_map(group => group.map(grave => rules.label_of(grave)))
+  expect sent.all(label => verdict.ready.has(label))
+
+  by_label = Map.of(cemetery.graves.values(), grave => (rules.label_of(grave), grave))
+  for label, contents in verdict.ready {
+    expect by_label.get(label) is some(grave)
+      and contents == Contents {
+        resting: grave.burials.map(burial => burial.record),
+        former: grave.former_burials.map(burial => burial.record).sorted(),
+      }
+  }
+
+  for label, grave in by_label { expect grave.room.is_withheld == verdict.doubted.has(label) }
 }
 
 test "whatever the clerks do between runs, the rules hold" (seed: u64) {
@@ -161,6 +188,54 @@ test "once the register is corrected, the service has the true history" (seed: u
       expect grave.room.places is some(places) and places <= plot.room()
       expect not grave.room.is_withheld
       if plot.is_clear() { expect grave.room.places == plot.room() }
+    }
+  }
+}
+
+// Types something into one cell, from so few values that rows often clash.
+fn scribble(edit row: Row, edit rng: Rng) {
+  date = ["", "1890", "1890-03", "1890-03-14", "1890-05", "1900", "1920", "2028"][rng.below(8)]
+  count = ["", "1", "2", "3", "4", "0"][rng.below(6)]
+  match rng.below(14) {
+    0 => row.name = ["Ann Lee", "LEE, Ann", "Bob"][rng.below(3)]
+    1 => row.location = Typed.all[min(rng.below(8), rng.below(8))].location
+    2 => row.born = date
+    3 => row.died = date
+    4 | 5 => row.buried = date
+    6 => row.exhumed = date
+    7 => row.depth = count
+    8 => row.capacity = count
+    9 | 10 => row.reburial_of = ["", "0", "1", "2", "3"][rng.below(5)]
+    11 => row.removed_to = ["", "Leeds", "東京", "N/A", "grave 2"][rng.below(5)]
+    12 => (row.exhumed, row.removed_to) = (date, "Leeds")
+    else => row.namesake = ["", "true", "true", "maybe"][rng.below(4)]
+  }
+}
+
+test "whatever is in the register, just the model's graves are held back" (seed: u64) {
+  set_time_limit(120s)
+  var rng = random.new(seed)
+  for _ in 0..10 {
+    var cemetery = Cemetery {}, rows = List<Row>()
+    is_one_name = rng.below(2) == 0
+    for i in 0..rng.between(1, 5) {
+      rows.push(Row {
+        id: "{i}",
+        name: if is_one_name { "Ann Lee" } else { "Person {i}" },
+        location: Typed.all[min(rng.below(4), rng.below(4))].location,
+        buried: "{1880 + 10 * i}",
+      })
+    }
+
+    for _ in 0..4 {
+      for _ in 0..rng.between(1, 4) {
+        at = rng.below(rows.size)
+        scribble(edit rows[at], edit rng)
+      }
+
+      rng.shuffle(edit rows)
+      _ = run_once(edit cemetery, rows, has_people: false)
+      if rng.below(2) == 0 { cemetery = Cemetery {} }
     }
   }
 }

@@ -17,6 +17,27 @@ pub fn expect_one_resting_place_each(cemetery: [Grave], person_of: fn(Burial) ->
   }
 }
 
+// Whoever the people are, each record is in one place, and its reburials lead to an end of their
+// own.
+pub fn expect_whole_histories(cemetery: [Grave]) {
+  all = cemetery.flat_map(grave => grave.burials + grave.former_burials)
+  for burial in all {
+    expect all.count(it => it.record == burial.record) == 1
+    expect all.count(it => it.reburied_as == burial.record) <= 1
+
+    var last = burial
+    for _ in all {
+      id = last.reburied_as else break
+      expect last.removed_to is none
+      last = all.first_where(it => it.record == id) else panic("a reburial leads nowhere")
+    }
+
+    is_resting = cemetery.any(grave => grave.burials.has(last))
+    expect last.reburied_as is none and is_resting == (last.removed_to is none)
+    expect not is_resting or last.exhumed == ""
+  }
+}
+
 // A grave that's rewritten keeps each burial, with at most a move or fuller dates, and its order.
 pub fn expect_only_added_to(saved: Grave, sent: Grave) {
   for was in saved.burials + saved.former_burials {
@@ -49,6 +70,13 @@ pub table Typed | location: Str        | meanings: Str {
   doubted       | "B/1?"               | "A/1 A/2 B/1 B/2"
 }
 
+pub fn meanings(location: Str) -> List<Text> {
+  typed = Typed.all.first_where(it => it.location == location) else return []
+  typed.meanings.words().map(label => copy label)
+}
+
+pub fn label_of(grave: Grave) -> Text { "{grave.place.section}/{grave.place.number}" }
+
 // The only places outside the cemetery that the made-up registers know.
 pub const outside: List<Text> = ["Leeds", "Plot 2, Leeds", "Nonesuch Park", "東京"]
 
@@ -60,21 +88,18 @@ pub fn expect_no_false_removal(cemetery: [Grave]) {
 }
 
 // The graves that someone may have been moved to, if that's what `removed_to` says.
-fn moved_within(row: Row) -> Str {
-  typed = Typed.all.first_where(it => it.location == row.removed_to.replace("?", ""))
-  typed?.meanings else ""
-}
+pub fn moved_within(row: Row) -> List<Text> { meanings(row.removed_to.replace("?", "")) }
 
 // A grave that shows room has to have every row that might be in it, and nobody else.
 pub fn expect_no_false_room(cemetery: [Grave], rows: [Row]) {
   for grave in cemetery {
     if grave.room.is_withheld or (grave.room.places else 0) == 0 { continue }
 
-    label = "{grave.place.section}/{grave.place.number}"
+    label = label_of(grave)
     listed = (grave.burials + grave.former_burials).map(burial => burial.record)
     var candidates = List<Text>()
     for row in rows {
-      expect not moved_within(row).contains(label)
+      expect not moved_within(row).has(label)
       typed = Typed.all.first_where(it => it.location == row.location) else panic("it's in Typed")
       if not typed.meanings.contains(label) { continue }
       expect typed.meanings == label

@@ -1,0 +1,230 @@
+// A slow, plain model of which graves a run holds back, written from NOTES.md and README.md. It
+// calls none of the program's logic, and knows only the locations and removals in rules.tests.
+import ./graves { Burial, Grave }
+import ./records { Row }
+import ./rules
+
+// The graves that are ready, by label, and those that are in doubt.
+pub data Verdict { ready: Map<Text, Contents>, doubted: List<Text> }
+
+// The ids of those who rest in a grave, deepest first, and of the others, sorted.
+pub data Contents { resting: List<Text>, former: List<Text> }
+
+pub fn judge(rows: [Row], saved: [Grave]) -> Verdict {
+  strays = saved.flat_map(grave => strays_in(grave, rows))
+  disputed = saved.filter(grave => is_disputed(grave, rows)).map(grave => rules.label_of(grave))
+  faulty = rows.filter(row => {
+    is_unreadable(row)
+      or has_broken_history(row, rows)
+      or rows.any(other => may_be_duplicates(row, other, rows))
+      or strays.any(it => it.record == row.id or look_alike(as_row(it), row))
+      or (grave_of(row) is some(label) and (disputed.has(label) or contents(label, rows) is none))
+  })
+
+  held = spread(faulty, rows, (a, b) => {
+    a.reburial_of == b.id or (grave_of(a) is some(label) and grave_of(b) == label)
+  })
+
+  var ready = Map<Text, Contents>()
+  for row in rows {
+    if not held.has(row) and grave_of(row) is some(label) {
+      ready[label] = contents(label, rows) else panic("a grave with a contradiction is held")
+    }
+  }
+
+  doubted = held.flat_map(row => rules.meanings(row.location) + rules.moved_within(row))
+  Verdict { ready, doubted: doubted + disputed }
+}
+
+// The rows that are joined to `start`, directly or through others.
+fn spread(start: [Row], rows: [Row], joins: fn(Row, Row) -> Bool) -> List<Row> {
+  var reached = copy start
+  while rows.find_where(a => {
+    not reached.has(a) and reached.any(b => joins(a, b) or joins(b, a))
+  }) is some(at) {
+    reached.push(rows[at])
+  }
+
+  reached
+}
+
+// ## One row
+
+// The first and last day that a date could be, as YYYYMMDD. One that can't be read could be any.
+fn span(date: Str) -> (Int, Int) {
+  day = date.replace("-", "").to_int() else return (0, 99999999)
+  scale = 10.pow(8 - "{day}".size)
+  (day * scale, day * scale + scale - 1)
+}
+
+fn is_earlier(a: Str, b: Str) -> Bool { span(a).1 < span(b).0 }
+
+fn differ(a: Str, b: Str) -> Bool { is_earlier(a, b) or is_earlier(b, a) }
+
+fn is_known(date: Str) -> Bool { span(date).0 > 0 }
+
+fn number(cell: Str) -> Int? {
+  if cell == "0" { none } else { cell.to_int() }
+}
+
+fn grave_of(row: Row) -> Text? {
+  if rules.meanings(row.location) is [label] { label } else { none }
+}
+
+fn is_removed(row: Row) -> Bool { rules.outside.has(row.removed_to) }
+
+fn is_unreadable(row: Row) -> Bool {
+  all_dates = [row.born, row.died, row.buried, row.exhumed]
+  grave_of(row) is none
+    or all_dates.any(date => (date != "" and not is_known(date)) or is_earlier("2027", date))
+    or [row.depth, row.capacity].any(cell => cell != "" and number(cell) is none)
+    or (row.removed_to != "" and not is_removed(row))
+    or row.namesake is not "" | "true" | "false"
+}
+
+// ## One person
+
+fn next_burial(row: Row, rows: [Row]) -> Row? { rows.first_where(it => it.reburial_of == row.id) }
+
+fn is_resting(row: Row, rows: [Row]) -> Bool {
+  next_burial(row, rows) is none and not is_removed(row)
+}
+
+fn same_name(a: Row, b: Row) -> Bool {
+  [a, b].map(row => row.name.lower_ascii().replace(",", "").words().list().sorted().join(" "))
+      is [one, other]
+    and one == other
+}
+
+fn could_be_one_person(a: Row, b: Row) -> Bool {
+  same_name(a, b) and not differ(a.born, b.born) and not differ(a.died, b.died)
+}
+
+// Whether the dates of `later` can't follow those of `earlier`, which may be the same row.
+fn are_out_of_order(earlier: Row, later: Row) -> Bool {
+  both = [earlier, later]
+  events = both.map(it => it.born)
+    + both.map(it => it.died)
+    + [earlier.buried, earlier.exhumed]
+    + if earlier == later { [] } else { [later.buried, later.exhumed] }
+  for i, date in events {
+    if events[..i].any(before => is_earlier(date, before)) { return true }
+  }
+
+  false
+}
+
+fn has_broken_history(row: Row, rows: [Row]) -> Bool {
+  ways_out = rows.count(it => it.reburial_of == row.id) + if is_removed(row) { 1 } else { 0 }
+  if ways_out > 1 or (ways_out == 0 and row.exhumed != "") { return true }
+
+  var earlier = row
+  for _ in rows {
+    if not could_be_one_person(earlier, row) or are_out_of_order(earlier, row) { return true }
+    if earlier.reburial_of == "" { return false }
+    earlier = rows.first_where(it => it.id == earlier.reburial_of) else return true
+  }
+
+  true  // The reburials form a circle.
+}
+
+fn look_alike(a: Row, b: Row) -> Bool {
+  shares_date = (is_known(a.born) and is_known(b.born)) or (is_known(a.died) and is_known(b.died))
+  could_be_one_person(a, b) and (shares_date or not differ(a.buried, b.buried))
+}
+
+fn may_be_duplicates(a: Row, b: Row, rows: [Row]) -> Bool {
+  if not look_alike(a, b) { return false }
+  people = [a, b].map(row => spread([row], rows, (it, next) => next_burial(it, rows) == next))
+  not people[0].has(b) and not people.all(person => person.any(row => row.namesake == "true"))
+}
+
+// ## One grave
+
+// Returns none if the grave's rows contradict each other.
+fn contents(label: Str, rows: [Row]) -> Contents? {
+  here = rows.filter(row => grave_of(row) == label)
+  capacities = here.filter_map(row => number(row.capacity))
+  capacity = capacities.first() else Int.max_value()
+  if capacities.any(it => it != capacity) { return none }
+
+  for row in here {
+    present = here.filter(it => it != row and was_still_there(it, row.buried, rows))
+    if (number(row.depth) else 1) > capacity
+        or present.count(it => is_earlier(it.buried, row.buried)) >= capacity
+        or present.any(it => was_still_there(row, it.buried, rows) and depths_clash(row, it)) {
+      return none
+    }
+  }
+
+  [order] = orders(here.filter(row => is_resting(row, rows))) else return none
+  if not fits(order, capacity) { return none }
+  former = here.filter(row => not is_resting(row, rows))
+  Contents { resting: order.map(row => row.id), former: former.map(row => row.id).sorted() }
+}
+
+fn was_still_there(row: Row, date: Str, rows: [Row]) -> Bool {
+  is_resting(row, rows) or is_earlier(date, row.exhumed)
+}
+
+fn depths_clash(a: Row, b: Row) -> Bool {
+  number(a.depth) is some(depth)
+    and number(b.depth) is some(other)
+    and (depth == other or (depth < other and is_earlier(a.buried, b.buried)))
+}
+
+fn can_lie_under(lower: Row, upper: Row) -> Bool {
+  not is_earlier(upper.buried, lower.buried)
+    and (number(upper.depth) else 0) < (number(lower.depth) else Int.max_value())
+}
+
+// Every order that the dates and depths allow, deepest first.
+fn orders(resting: [Row]) -> List<List<Row>> {
+  if resting.is_empty() { return [[]] }
+  resting.flat_map(lowest => {
+    rest = resting.filter(row => row != lowest)
+    if rest.all(upper => can_lie_under(lowest, upper)) {
+      orders(rest).map(order => [lowest] + order)
+    } else {
+      []
+    }
+  })
+}
+
+// Whether each can be given a depth of its own, of at most `deepest`.
+fn fits(order: [Row], deepest: Int) -> Bool {
+  lowest = order.first() else return true
+  depth = number(lowest.depth) else deepest
+  1 <= depth <= deepest and fits(order[1..], depth - 1)
+}
+
+// ## What the service has already
+
+fn as_row(it: Burial) -> Row {
+  Row { id: it.record, name: it.name, born: it.born, died: it.died, buried: it.buried }
+}
+
+fn strays_in(grave: Grave, rows: [Row]) -> List<Burial> {
+  (grave.burials + grave.former_burials).filter(it => {
+    row = rows.first_where(row => row.id == it.record) else return true
+    all_dates = [
+      (it.born, row.born),
+      (it.died, row.died),
+      (it.buried, row.buried),
+      (it.exhumed, row.exhumed),
+    ]
+    has_same_move = it.reburied_as == next_burial(row, rows)?.id
+      and it.removed_to == if is_removed(row) { row.removed_to } else { none }
+    grave_of(row) != rules.label_of(grave)
+      or row.name != it.name
+      or all_dates.any(((saved, typed)) => not typed.starts_with(saved))
+      or not (grave.burials.has(it) or has_same_move)
+  })
+}
+
+fn is_disputed(grave: Grave, rows: [Row]) -> Bool {
+  if not strays_in(grave, rows).is_empty() { return true }
+  now = contents(rules.label_of(grave), rows) else return false
+  saved = grave.burials.map(burial => burial.record)
+  saved.filter(id => now.resting.has(id)) != now.resting.filter(id => saved.has(id))
+}
