@@ -47,6 +47,7 @@
 - A later run rewrites a saved grave only to add to it: a burial, a move or a fuller date. For any
   other difference, staff change one side to match the other, and that person isn't added elsewhere
   until they have.
+- If the register gives a saved reburial to someone else, both people's graves are held back.
 - The register decides the count of places in each grave that it has records of. An empty plot that
   only the service has keeps its count, but has its room withheld like any other.
 - Room that's showing is withheld or corrected before anything else is sent, and withheld room is

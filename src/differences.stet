@@ -27,6 +27,7 @@ pub fn find(register: Survey, saved: Map<Place, Grave>) -> Differences {
       reasons.push("{burial.name}, but {reason}")
       strays.push(Stray { place, burial })
       if record is some(own) { concerned.push(own) }
+      if reassigned(burial, by_id) is some(next) { concerned.push(next) }
     }
 
     if register.graves.get(place) is some(rebuilt) and not have_same_order(grave, rebuilt) {
@@ -70,6 +71,13 @@ fn mismatch(
   }
 
   none
+}
+
+// The record that a saved burial leads to, if the register now has it as someone else's reburial.
+// Saving that person's move too would leave the two of them with one resting place.
+fn reassigned(saved: Burial, by_id: Map<Text, Record>) -> Record? {
+  next = try by_id.get(try saved.reburied_as)
+  if next.reburial_of is some(id) and id != saved.record { next } else { none }
 }
 
 // A stray may be in the register under another id, as when a row was deleted and typed again.

@@ -18,6 +18,8 @@ pub fn judge(rows: [Row], saved: [Grave]) -> Verdict {
       or has_broken_history(row, rows)
       or rows.any(other => may_be_duplicates(row, other, rows))
       or strays.any(it => it.record == row.id or look_alike(as_row(it), row))
+      or (row.reburial_of != ""
+        and strays.any(it => { it.reburied_as == row.id and it.record != row.reburial_of }))
       or (grave_of(row) is some(label) and (disputed.has(label) or contents(label, rows) is none))
   })
 

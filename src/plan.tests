@@ -110,6 +110,14 @@ test "a false removal that the service already has is reported, and shows no roo
   expect changes(cemetery, [ann, cy]) == ["A/1: withheld"]
 }
 
+test "a reburial that's saved as one person's isn't given to another" {
+  other_ann = Row { id: "5", name: "Ann", location: "A2", buried: "1895" }
+  rows = [ann, other_ann, Row { ..reburied_ann, reburial_of: "5" }]
+  cemetery = converted([ann, other_ann, reburied_ann])
+  expect changes(cemetery, rows) == ["A/1: withheld", "B/1: withheld", "A/2: withheld"]
+  expect summarize(Plan(rows, cemetery, [], "2027").problems) == ["differs 1 4", "linked 5"]
+}
+
 test "a corrected capacity changes only the room" {
   expect changes(converted([ann]), [Row { ..ann, capacity: "1" }]) == ["A/1: room 0"]
 }
