@@ -1,4 +1,6 @@
 // Reconstructs one grave's history from its records.
+part proofs/graves
+
 import json { Json }
 import ./dates { Date }
 import ./gaps
@@ -65,36 +67,81 @@ spec fn is_copy(burial: Burial, record: Record) -> Bool {
     and burial.removed_to == record.removed_to
 }
 
-// Takes all of the grave's records, and fails with the first contradiction among them.
-pub fn reconstruct(place: Place, records: [Record], reburials: Map<Text, Reburial>) -> Grave {
-  // **Nothing is invented or lost.** Each burial is a copy of a record, and each record has one.
-  claim if succeeds {
-    every burial in result.burials + result.former_burials {
+// **Nothing is invented or lost.** Each burial is a copy of a record, and each record has one.
+pub spec fn are_copies(burials: [Burial], records: [Record]) -> Bool {
+  opaque
+  burials.size == records.size
+    and every burial in burials {
       any record in records { is_copy(burial, record) }
     }
-  }
+    and every record in records {
+      any burial in burials { is_copy(burial, record) }
+    }
+}
 
-  claim if succeeds {
-    every record in records {
-      any burial in result.burials + result.former_burials { is_copy(burial, record) }
+// Nobody who was reburied or removed is shown as resting here, and everyone else is.
+pub spec fn shows_moves(
+  resting: [Burial],
+  former: [Burial],
+  reburials: Map<Text, Reburial>,
+) -> Bool {
+  opaque
+  every burial in resting + former { burial.reburied_as == reburials.get(burial.record)?.id }
+    and every burial in resting { burial.reburied_as is none and burial.removed_to is none }
+    and every burial in former {
+      burial.reburied_as is not none or burial.removed_to is not none
+    }
+}
+
+// **No order is guessed.** Their records put each burial below the next, and none says otherwise.
+pub spec fn is_in_order(resting: [Burial], records: [Record]) -> Bool {
+  opaque
+  every j in 0..resting.size {
+    every i in 0..j { may_lie_under(resting[i], resting[j], i + 1 == j, records) }
+  }
+}
+
+spec fn may_lie_under(lower: Burial, upper: Burial, is_next: Bool, records: [Record]) -> Bool {
+  any a in records {
+    any b in records {
+      is_copy(lower, a)
+        and is_copy(upper, b)
+        and not layers.is_below(b, a)
+        and (layers.is_below(a, b) or not is_next)
     }
   }
+}
 
+// **No more places than fit,** in any record's capacity and above any resting coffin's depth.
+pub spec fn has_space_for(places: Int?, resting: [Burial], records: [Record]) -> Bool {
+  opaque
+  every record in records {
+    if record.capacity is some(limit) { places is some(room) and 0 <= room <= limit - resting.size }
+  }
+    and every i in 0..resting.size {
+      any record in records {
+        is_copy(resting[i], record) and layers.fits_above(record, resting.size - 1 - i, places)
+      }
+    }
+}
+
+// All that a grave owes to its records.
+pub spec fn is_true_to(grave: Grave, records: [Record], reburials: Map<Text, Reburial>) -> Bool {
+  are_copies(grave.burials + grave.former_burials, records)
+    and shows_moves(grave.burials, grave.former_burials, reburials)
+    and is_in_order(grave.burials, records)
+    and has_space_for(grave.room.places, grave.burials, records)
+}
+
+// Takes all of the grave's records, and fails with the first contradiction among them.
+pub fn reconstruct(place: Place, records: [Record], reburials: Map<Text, Reburial>) -> Grave {
   claim if succeeds {
-    result.burials.size + result.former_burials.size == records.size
+    result.place == place and is_true_to(result, records, reburials)
   }
 
-  // Nobody who was reburied or removed is shown as resting here, and everyone else is.
-  claim if succeeds {
-    every burial in result.burials {
-      not reburials.has(burial.record) and burial.removed_to is none
-    }
-  }
-
-  claim if succeeds {
-    every burial in result.former_burials {
-      reburials.has(burial.record) or burial.removed_to is not none
-    }
+  // A contradiction names one of the grave's records, which is what holds the grave back.
+  claim if fails problem {
+    any record in records { problem.record_ids.has(record.id) }
   }
 
   capacity = agreed_capacity(records)
@@ -108,18 +155,30 @@ pub fn reconstruct(place: Place, records: [Record], reburials: Map<Text, Reburia
     .sorted_by(record => (record.buried[..], record.id[..]))
   places = counted.map(room => gaps.room_left(room, capacity, stacked, former, reburials))
 
+  burials = stacked.map(record => burial_of(record, reburials))
+  former_burials = former.map(record => burial_of(record, reburials))
+
   prove stacked.size == records.count(record => is_resting(record, reburials))
   prove former.size == records.count(record => not is_resting(record, reburials))
+  prove every record in stacked { records.has(record) }
+  prove copies_each(burials, stacked) and copies_each(former_burials, former)
+  proof nothing_is_lost(burials + former_burials, stacked + former, records)
+  proof order_is_kept(burials, stacked, records)
+  proof count_is_kept(places, burials, stacked, records)
+  prove shows_moves(burials, former_burials, reburials)
 
-  Grave {
-    place,
-    room: Room { places },
-    burials: stacked.map(record => burial_of(record, reburials)),
-    former_burials: former.map(record => burial_of(record, reburials)),
-  }
+  Grave { place, room: Room { places }, burials, former_burials }
 }
 
 fn agreed_capacity(records: [Record]) -> Layers? {
+  claim if succeeds {
+    every record in records { record.capacity is none or record.capacity == result }
+  }
+
+  claim if fails problem {
+    any record in records { problem.record_ids.has(record.id) }
+  }
+
   stated = Set.of(records.filter_map(record => record.capacity)).keys()
   if stated.size > 1 {
     detail = "the grave was dug for {stated.map(capacity => "{capacity}").join(", or for ")}"
@@ -132,6 +191,10 @@ fn agreed_capacity(records: [Record]) -> Layers? {
 // Checks each burial against those who were certainly in the grave with it, even if they've since
 // been moved.
 fn check_history(records: [Record], reburials: Map<Text, Reburial>, capacity: Layers?) {
+  claim if fails problem {
+    any record in records { problem.record_ids.has(record.id) }
+  }
+
   stays = records.map(record => Stay { record, is_ongoing: is_resting(record, reburials) })
   for i, stay in stays {
     for other in stays[..i] {

@@ -1,17 +1,13 @@
 // Decides which graves are held back, and which mustn't be shown as having room.
 import graph { UnionFind }
 import ./places { Area, Place }
-import ./problems { Problem }
+import ./problems { Problem, is_named }
 import ./records { Record }
 
 pub data Holds {
   ready: List<List<Place>>,  // in groups, each of which has to be saved as a whole
   unresolved: List<Record>,  // those that a problem names: at least one in each held grave
   problems: List<Problem>,   // for the held graves that have no problem of their own
-}
-
-pub spec fn is_named(record: Record, found: [Problem]) -> Bool {
-  any problem in found { problem.record_ids.has(record.id) }
 }
 
 // Graves that a reburial joins are held or released together. Otherwise the new service could say

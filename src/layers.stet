@@ -11,6 +11,13 @@ pub fn is_below(a: Record, b: Record) -> Bool {
     or (a.depth is some(depth_a) and b.depth is some(depth_b) and depth_a > depth_b)
 }
 
+pub spec fn is_among(error: LayerError, records: [Record]) -> Bool {
+  match error {
+    :no_order(named) | :several_orders(named) => named.size > 0 and records.has(named[0])
+    :overfull => records.size > 0
+  }
+}
+
 // Returns the records deepest first. Fails unless exactly one order fits their dates and depths.
 pub fn stack(resting: [Record]) -> List<Record> {
   // Everyone is in the stack, once.
@@ -27,6 +34,8 @@ pub fn stack(resting: [Record]) -> List<Record> {
       every j in 0..i { not is_below(result[i], result[j]) }
     }
   }
+
+  claim if fails error { is_among(error, resting) }
 
   var left = copy resting, stacked = List<Record>()
 
@@ -66,7 +75,7 @@ pub fn stack(resting: [Record]) -> List<Record> {
   stacked
 }
 
-spec fn fits_above(record: Record, on_top: Int, free: Int?) -> Bool {
+pub spec fn fits_above(record: Record, on_top: Int, free: Int?) -> Bool {
   if record.depth is some(depth) {
     free is some(room) and room >= 0 and on_top + room < depth
   } else {
@@ -91,6 +100,8 @@ pub fn free_places(stacked: [Record], capacity: Layers?) -> Int? {
   claim if succeeds and capacity is none and stacked.all(record => record.depth is none) {
     result is none
   }
+
+  claim if fails error { is_among(error, stacked) }
 
   var free: Int? = capacity
   for record in stacked {

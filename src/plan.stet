@@ -5,7 +5,7 @@ import ./differences
 import ./graves { Grave, Room }
 import ./holds { Doubts }
 import ./places { Place, Sections }
-import ./problems { Problem }
+import ./problems { Problem, is_named }
 import ./records { Row }
 import ./survey { Survey }
 
@@ -35,11 +35,21 @@ pub fn Plan.new(rows: [Row], saved: Cemetery, named_sections: [Text], today: Dat
 // Whether a record that staff are asked to correct might belong to this grave.
 spec fn is_in_doubt(place: Place, register: Survey, found: [Problem]) -> Bool {
   any record in register.records {
-    holds.is_named(record, found) and holds.might_belong(record, place)
+    is_named(record, found) and holds.might_belong(record, place)
   }
 }
 
+// Whether its burials, their order and its count of places are true to the records that are in it.
+spec fn is_as_recorded(grave: Grave, register: Survey) -> Bool {
+  graves.is_true_to(grave, records.all_at(grave.place, register.records), register.reburials)
+}
+
 fn plan_for(register: Survey, saved: Cemetery, new_sections: [Text]) -> Plan {
+  // **Every grave that's sent is true to its records.**
+  claim every group in result.groups {
+    every grave in group { is_as_recorded(grave, register) }
+  }
+
   // **No false room.** A grave that's in doubt is only ever saved with its room withheld,
   claim every group in result.groups {
     every grave in group {

@@ -20,7 +20,13 @@ pub table Kind       | title: Str {
 
 pub data Problem { kind: Kind, graves: List<Text>, record_ids: List<Text>, detail: Text }
 
+pub spec fn is_named(record: Record, found: [Problem]) -> Bool {
+  any problem in found { problem.record_ids.has(record.id) }
+}
+
 pub fn Problem.new(kind: Kind, records: [Record], take detail: Text) -> Problem {
+  claim every record in records { result.record_ids.has(record.id) }
+
   Problem {
     kind,
     graves: Set.of(records.map(record => record.grave_label())).keys(),

@@ -2,7 +2,7 @@
 import unicode
 import ./dates { Date }
 import ./places { Area, Location, Place, Sections }
-import ./problems { Problem }
+import ./problems { Problem, is_named }
 import ./removals { Removal }
 
 // One burial, as it was typed. A cell that isn't filled in is empty.
@@ -46,8 +46,17 @@ pub fn Record.place(self) -> Place? {
 
 pub fn Record.grave_label(self) -> Text { @place()?.label() else "unclear" }
 
+pub spec fn all_at(place: Place, records: [Record]) -> [Record] {
+  records.filter(record => record.location == :exact(place))
+}
+
 // Leaves out the records whose location is vague.
 pub fn by_place(records: [Record]) -> Map<Place, List<Record>> {
+  claim every place, here in result { here.size > 0 and here == all_at(place, records) }
+  claim every record in records {
+    if record.location is :exact(place) { result.has(place) }
+  }
+
   var grouped = Map<Place, List<Record>>()
   for record in records {
     if record.place() is some(place) { grouped.get_or_insert(place, []).push(record) }
@@ -56,24 +65,42 @@ pub fn by_place(records: [Record]) -> Map<Place, List<Record>> {
   grouped
 }
 
+// **Nothing is invented.** The record is in one grave, with the row's dates, counts and moves.
+pub spec fn is_read_in_full(record: Record, row: Row) -> Bool {
+  is_placed(record)
+    and record.born == row.born.trim()
+    and record.died == row.died.trim()
+    and record.buried == row.buried.trim()
+    and record.exhumed == row.exhumed.trim()
+    and is_count_in(record.depth, row.depth)
+    and is_count_in(record.capacity, row.capacity)
+    and if record.reburial_of is some(id) {
+      id == row.reburial_of.trim()
+    } else {
+      row.reburial_of.is_blank()
+    }
+    and if record.removed_to is some(place) {
+      place == row.removed_to
+    } else {
+      row.removed_to.is_blank()
+    }
+}
+
+pub spec fn is_placed(record: Record) -> Bool {
+  record.location is :exact(_) and record.moved_within.is_empty()
+}
+
+spec fn is_count_in(count: Layers?, typed: Str) -> Bool {
+  if count is some(number) { typed.trim().to_int() == number } else { typed.is_blank() }
+}
+
 // Returns the row's record and its problems. A cell that can't be read is left unknown, so that the
 // rest of the record can still be checked against the others.
 pub fn read_row(row: Row, sections: Sections, today: Date) -> (Record, List<Problem>) {
-  // **Nothing is invented.** The name is always the row's, and so are the dates unless there's a
-  // problem to hold the record back.
   claim result.0.id == row.id and result.0.name == row.name
-  claim if result.1.is_empty() {
-    result.0.born == row.born.trim()
-      and result.0.died == row.died.trim()
-      and result.0.buried == row.buried.trim()
-      and result.0.exhumed == row.exhumed.trim()
-  }
-
-  claim if result.0.location is :vague(_) { not result.1.is_empty() }
-
-  // A removal is copied, or else reported.
+  claim result.0.location == sections.locate(row.location)
+  claim is_named(result.0, result.1) or is_read_in_full(result.0, row)
   claim if result.0.removed_to is some(place) { place == row.removed_to }
-  claim if result.0.removed_to is none and not row.removed_to.is_blank() { not result.1.is_empty() }
 
   var faults = List<Text>()
   removal = read_removal(row.removed_to, sections, edit faults)

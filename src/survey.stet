@@ -3,35 +3,101 @@ import ./dates { Date }
 import ./graves { Grave }
 import ./people { Reburial }
 import ./places { Place, Sections }
-import ./problems { Problem }
-import ./records { Record, Row }
+import ./problems { Problem, is_named }
+import ./records { Record, Row, all_at }
 
-pub data Survey {
-  records: List<Record>,
-  reburials: Map<Text, Reburial>,
-  graves: Map<Place, Grave>,  // each one that could be reconstructed
-  problems: List<Problem>,
+pub type Survey {
+  pub readonly records: List<Record>,
+  pub readonly reburials: Map<Text, Reburial>,
+  pub readonly graves: Map<Place, Grave>,  // each one that could be reconstructed
+  pub readonly problems: List<Problem>,
+}
+  claim every place, grave in @graves {
+    grave.place == place and graves.is_true_to(grave, all_at(place, @records), @reburials)
+  }
+  // A record that can't be placed has a problem, and so has a grave that can't be reconstructed.
+  claim every record in @records { records.is_placed(record) or is_named(record, @problems) }
+  claim every record in @records {
+    if record.location is :exact(place) {
+      @graves.has(place) or has_problem(place, @records, @problems)
+    }
+  }
+
+pub spec fn has_problem(place: Place, all: [Record], found: [Problem]) -> Bool {
+  any record in all { record.location == :exact(place) and is_named(record, found) }
+}
+
+pub spec fn has_read(all: [Record], found: [Problem], rows: [Row]) -> Bool {
+  all.size == rows.size and every i in 0..rows.size {
+    all[i].id == rows[i].id
+      and all[i].name == rows[i].name
+      and (is_named(all[i], found) or records.is_read_in_full(all[i], rows[i]))
+  }
 }
 
 // No two rows may have the same id.
 pub fn Survey.new(rows: [Row], sections: Sections, today: Date) -> Survey {
+  claim has_read(result.records, result.problems, rows)
+  claim every i in 0..rows.size {
+    result.records[i].location == sections.locate(rows[i].location)
+  }
+
+  (all, faults) = read_rows(rows, sections, today)
+  followed = people.follow(all)
+  (reconstructed, conflicts) = reconstruct_all(all, followed.reburials)
+  Survey {
+    records: all,
+    reburials: followed.reburials,
+    graves: reconstructed,
+    problems: faults + followed.problems + conflicts,
+  }
+}
+
+fn read_rows(rows: [Row], sections: Sections, today: Date) -> (List<Record>, List<Problem>) {
+  claim has_read(result.0, result.1, rows)
+  claim every i in 0..rows.size { result.0[i].location == sections.locate(rows[i].location) }
+
   var all = List<Record>(), found = List<Problem>()
-  for row in rows {
+  for at, row in rows {
+    invariant has_read(all, found, rows[..at])
+    invariant every i in 0..at { all[i].location == sections.locate(rows[i].location) }
+
     (record, faults) = records.read_row(row, sections, today)
     all.push(record)
     found.append(faults)
   }
 
-  followed = people.follow(all)
-  found.extend(followed.problems)
+  (all, found)
+}
 
-  var reconstructed = Map<Place, Grave>()
-  for place, occupants in records.by_place(all) {
-    reconstructed[place] = graves.reconstruct(place, occupants, followed.reburials) catch problem {
+fn reconstruct_all(
+  all: [Record],
+  reburials: Map<Text, Reburial>,
+) -> (Map<Place, Grave>, List<Problem>) {
+  claim every place, grave in result.0 {
+    grave.place == place and graves.is_true_to(grave, all_at(place, all), reburials)
+  }
+
+  claim every record in all {
+    if record.location is :exact(place) { result.0.has(place) or has_problem(place, all, result.1) }
+  }
+
+  var reconstructed = Map<Place, Grave>(), found = List<Problem>()
+  by_place = records.by_place(all)
+  for place, occupants in by_place {
+    invariant every done, grave in reconstructed {
+      grave.place == done and graves.is_true_to(grave, all_at(done, all), reburials)
+    }
+
+    invariant every done, _ in by_place {
+      _rest.has(done) or reconstructed.has(done) or has_problem(done, all, found)
+    }
+
+    reconstructed[place] = graves.reconstruct(place, occupants, reburials) catch problem {
       found.push(problem)
       continue
     }
   }
 
-  Survey { records: all, reburials: followed.reburials, graves: reconstructed, problems: found }
+  (reconstructed, found)
 }
