@@ -1,7 +1,9 @@
 // Decides which graves are held back, and which mustn't be shown as having room.
+part proofs/holds
+
 import graph { UnionFind }
 import ./places { Area, Place }
-import ./problems { Problem, is_named }
+import ./problems { Problem, has_problem, is_named }
 import ./records { Record }
 
 pub data Holds {
@@ -10,21 +12,86 @@ pub data Holds {
   problems: List<Problem>,   // for the held graves that have no problem of their own
 }
 
+// Whether the two share a grave, or one is the reburial of the other.
+pub spec fn are_joined(a: Record, b: Record) -> Bool {
+  (a.location is :exact(_) and a.location == b.location)
+    or a.reburial_of == b.id
+    or b.reburial_of == a.id
+}
+
+pub spec fn lies_in(record: Record, group: [Place]) -> Bool {
+  record.location is :exact(place) and group.has(place)
+}
+
+// No record in these graves has a problem, and their reburials join them to no other grave.
+pub spec fn is_ready(group: [Place], all: [Record], found: [Problem]) -> Bool {
+  opaque
+  every place in group {
+    any record in all { record.location == :exact(place) }
+  }
+    and every record in all {
+      if lies_in(record, group) { not is_named(record, found) }
+    }
+    and every a in all {
+      every b in all {
+        if lies_in(a, group) and are_joined(a, b) { lies_in(b, group) }
+      }
+    }
+}
+
 // Graves that a reburial joins are held or released together. Otherwise the new service could say
 // that someone was moved to a grave that it doesn't have, or show them in both.
 pub fn decide(all: [Record], found: [Problem]) -> Holds {
+  proved require all.all_distinct(record => record.id)
+  proved require every record in all { record.location is :exact(_) or is_named(record, found) }
+
   claim every record in all {
     if is_named(record, found + result.problems) { result.unresolved.has(record) }
   }
 
-  troubled = named_ids(found)
-  var ready = List<List<Place>>(), waiting = List<Problem>()
-  for group in linked_groups(all) {
-    if group.first_where(record => troubled.has(record.id)) is some(cause) {
-      waiting.append(waiting_problems(group, cause, troubled))
-    } else {
-      ready.push(records.by_place(group).keys())
+  claim every group in result.ready { is_ready(group, all, found + result.problems) }
+
+  // Each grave is either ready or reported.
+  claim every record in all {
+    if record.location is :exact(place) {
+      has_problem(place, all, found + result.problems)
+        or any group in result.ready { group.has(place) }
     }
+  }
+
+  troubled = named_ids(found)
+  groups = linked_groups(all)
+  var waiting = List<Problem>()
+  for at, group in groups {
+    invariant names_only_held(waiting, groups, found)
+    invariant every done in groups[..at] {
+      is_sound(done, found) or is_reported(done, troubled, waiting)
+    }
+
+    waiting.append(waiting_problems(group, troubled))
+  }
+
+  sound = groups.filter(group => not group.any(record => troubled.has(record.id)))
+  ready = sound.map(group => places_of(group))
+
+  prove every group in groups {
+    is_sound(group, found) == not group.any(record => troubled.has(record.id))
+  }
+
+  prove names_only_held(waiting, groups, found)
+  prove every i in 0..ready.size { is_ready(ready[i], all, found + waiting) } by {
+    prove groups.has(sound[i]) and is_sound(sound[i], found) and is_closed(sound[i], all)
+    sound_group_stays_sound(sound[i], groups, all, found, waiting)
+    sound_group_is_ready(ready[i], sound[i], all, found + waiting)
+  }
+
+  prove every group in groups { is_accounted_for(group, ready, all, found + waiting) } by {
+    prove if is_sound(group, found) {
+      sound.has(group) and any places in ready { are_places_of(places, group) }
+    }
+
+    prove is_closed(group, all)
+    prove is_sound(group, found) or is_reported(group, troubled, waiting)
   }
 
   unresolved_ids = named_ids(found + waiting)
@@ -35,34 +102,106 @@ pub fn decide(all: [Record], found: [Problem]) -> Holds {
   }
 }
 
+fn places_of(group: [Record]) -> List<Place> {
+  claim are_places_of(result, group)
+
+  records.by_place(group).keys()
+}
+
 fn named_ids(found: [Problem]) -> Set<Text> {
-  claim every problem in found {
-    every id in problem.record_ids { result.has(id) }
-  }
+  claim every record: Record { result.has(record.id) == is_named(record, found) }
 
   Set.of(found.flat_map(problem => problem.record_ids))
 }
 
+// Each record is in just one of the groups, along with all that are joined to it.
+spec fn are_groups_of(groups: [List<Record>], all: [Record]) -> Bool {
+  every record in all {
+    any group in groups { group.has(record) }
+  }
+    and every group in groups { is_closed(group, all) }
+    and every one in groups {
+      every other in groups {
+        every record in one { not other.has(record) or one == other }
+      }
+    }
+}
+
+spec fn is_closed(group: [Record], all: [Record]) -> Bool {
+  every a in group {
+    all.has(a) and every b in all { not are_joined(a, b) or group.has(b) }
+  }
+}
+
 // Groups the records that share a grave or a person, directly or through others.
 fn linked_groups(all: [Record]) -> List<List<Record>> {
+  proved require all.all_distinct(record => record.id)
+  claim are_groups_of(result, all)
+
+  index_of = indexes_by_id(all)
+  labels = link_labels(all, index_of)
+  all.group_by(record => labels[index_of[record.id]]).values()
+}
+
+fn indexes_by_id(all: [Record]) -> Map<Text, Size> {
+  proved require all.all_distinct(record => record.id)
+  claim every i in 0..all.size { result.get(all[i].id) == i }
+
   var index_of = Map<Text, Size>()
   for i, record in all { index_of[record.id] = i }
+  index_of
+}
+
+fn link_labels(all: [Record], index_of: Map<Text, Size>) -> List<Size> {
+  proved require every i in 0..all.size { index_of.get(all[i].id) == i }
+  claim result.size == all.size
+  claim every i in 0..all.size {
+    every j in 0..all.size { not are_joined(all[i], all[j]) or result[i] == result[j] }
+  }
 
   var links = UnionFind.new(), first_in = Map<Place, Size>()
   for i, record in all {
+    invariant every j in 0..i {
+      if all[j].location is :exact(place) {
+        first_in.get(place) is some(first)
+          and links.smallest_in_set(j) == links.smallest_in_set(first)
+      }
+    }
+
+    invariant every j in 0..i {
+      if all[j].reburial_of is some(id) and index_of.get(id) is some(earlier) {
+        links.smallest_in_set(j) == links.smallest_in_set(earlier)
+      }
+    }
+
     if record.place() is some(place) { _ = links.union(i, first_in.get_or_insert(place, i)) }
     if record.reburial_of is some(id) and index_of.get(id) is some(earlier) {
       _ = links.union(i, earlier)
     }
   }
 
-  all.group_by(record => links.find(index_of[record.id])).values()
+  links.labels(all.size)
 }
 
-fn waiting_problems(group: [Record], cause: Record, troubled: Set<Text>) -> List<Problem> {
+// If a group is held back, returns a problem for each of its graves that has none of its own.
+fn waiting_problems(group: [Record], troubled: Set<Text>) -> List<Problem> {
+  claim every problem in result {
+    every id in problem.record_ids {
+      any record in group { record.id == id }
+    }
+  }
+
+  claim if not group.any(record => troubled.has(record.id)) { result.is_empty() }
+  claim if group.any(record => troubled.has(record.id)) { is_reported(group, troubled, result) }
+
+  cause = group.first_where(record => troubled.has(record.id)) else return []
   detail = "reburials join it to record {cause.id} ({cause.grave_label()}), which has a problem"
-  records.by_place(group)
-    .values()
+  graves = records.by_place(group).values()
+  prove every grave in graves {
+    every record in grave { group.has(record) }
+  }
+
+  graves
     .filter(grave => not grave.any(record => troubled.has(record.id)))
     .map(grave => Problem(:linked, grave, detail))
 }

@@ -5,7 +5,7 @@ import ./differences
 import ./graves { Grave, Room }
 import ./holds { Doubts }
 import ./places { Place, Sections }
-import ./problems { Problem, is_named }
+import ./problems { Problem, has_problem, is_named }
 import ./records { Row }
 import ./survey { Survey }
 
@@ -28,6 +28,8 @@ pub data Plan {
 }
 
 pub fn Plan.new(rows: [Row], saved: Cemetery, named_sections: [Text], today: Date) -> Plan {
+  proved require rows.all_distinct(row => row.id)
+
   new_sections = places.missing_sections(named_sections, saved.sections)
   plan_for(Survey(rows, Sections(saved.sections + new_sections), today), saved, new_sections)
 }
@@ -44,10 +46,36 @@ spec fn is_as_recorded(grave: Grave, register: Survey) -> Bool {
   graves.is_true_to(grave, records.all_at(grave.place, register.records), register.reburials)
 }
 
+spec fn is_converted(
+  place: Place,
+  register: Survey,
+  saved: Cemetery,
+  groups: [List<Grave>],
+) -> Bool {
+  (register.graves.get(place) is some(grave) and is_saved(grave, saved)) or any group in groups {
+    any grave in group { grave.place == place }
+  }
+}
+
 fn plan_for(register: Survey, saved: Cemetery, new_sections: [Text]) -> Plan {
   // **Every grave that's sent is true to its records.**
   claim every group in result.groups {
     every grave in group { is_as_recorded(grave, register) }
+  }
+
+  // **Held back whole.** A grave isn't sent if a problem names any of its records.
+  claim every group in result.groups {
+    every grave in group {
+      not has_problem(grave.place, register.records, result.problems)
+    }
+  }
+
+  // Any other grave in the register is sent, unless the service has just those burials.
+  claim every record in register.records {
+    if record.location is :exact(place) {
+      has_problem(place, register.records, result.problems)
+        or is_converted(place, register, saved, result.groups)
+    }
   }
 
   // **No false room.** A grave that's in doubt is only ever saved with its room withheld,
@@ -90,7 +118,17 @@ fn plan_for(register: Survey, saved: Cemetery, new_sections: [Text]) -> Plan {
     if is_in_doubt(place, register, found + decided.problems) { doubts.cover(place) }
   }
 
-  for group in decided.ready {
+  for at, group in decided.ready {
+    invariant every done in decided.ready[..at] {
+      every place in done { is_converted(place, register, saved, groups) }
+    }
+
+    invariant every sent in groups {
+      every grave in sent {
+        not has_problem(grave.place, register.records, found + decided.problems)
+      }
+    }
+
     invariant every grave in finished { grave.room.is_withheld == doubts.cover(grave.place) }
 
     ready = group.map(place => with_doubts(register.graves[place], doubts))

@@ -1,4 +1,5 @@
 // What staff have to correct. A problem holds back the graves of the records that it names.
+import ./places { Place }
 import ./records { Record }
 
 pub table Kind       | title: Str {
@@ -24,8 +25,15 @@ pub spec fn is_named(record: Record, found: [Problem]) -> Bool {
   any problem in found { problem.record_ids.has(record.id) }
 }
 
+pub spec fn has_problem(place: Place, all: [Record], found: [Problem]) -> Bool {
+  any record in all { record.location == :exact(place) and is_named(record, found) }
+}
+
 pub fn Problem.new(kind: Kind, records: [Record], take detail: Text) -> Problem {
   claim every record in records { result.record_ids.has(record.id) }
+  claim every id in result.record_ids {
+    any record in records { record.id == id }
+  }
 
   Problem {
     kind,

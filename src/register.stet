@@ -15,6 +15,8 @@ data Page { rows: List<Row>, total: Int, next: Text? }
 // Returns every row, or fails. With even one missing, a grave could be shown with room that it
 // doesn't have.
 pub fn Register.rows(self) -> List<Row> {
+  claim if succeeds { result.all_distinct(row => row.id) }
+
   var page = read_page(@api.get("/burials"))
   total = page.total
   var rows = List<Row>(), ids = Set<Text>()

@@ -3,7 +3,7 @@ import ./dates { Date }
 import ./graves { Grave }
 import ./people { Reburial }
 import ./places { Place, Sections }
-import ./problems { Problem, is_named }
+import ./problems { Problem, has_problem, is_named }
 import ./records { Record, Row, all_at }
 
 pub type Survey {
@@ -12,6 +12,7 @@ pub type Survey {
   pub readonly graves: Map<Place, Grave>,  // each one that could be reconstructed
   pub readonly problems: List<Problem>,
 }
+  claim @records.all_distinct(record => record.id)
   claim every place, grave in @graves {
     grave.place == place and graves.is_true_to(grave, all_at(place, @records), @reburials)
   }
@@ -23,10 +24,6 @@ pub type Survey {
     }
   }
 
-pub spec fn has_problem(place: Place, all: [Record], found: [Problem]) -> Bool {
-  any record in all { record.location == :exact(place) and is_named(record, found) }
-}
-
 pub spec fn has_read(all: [Record], found: [Problem], rows: [Row]) -> Bool {
   all.size == rows.size and every i in 0..rows.size {
     all[i].id == rows[i].id
@@ -35,8 +32,8 @@ pub spec fn has_read(all: [Record], found: [Problem], rows: [Row]) -> Bool {
   }
 }
 
-// No two rows may have the same id.
 pub fn Survey.new(rows: [Row], sections: Sections, today: Date) -> Survey {
+  proved require rows.all_distinct(row => row.id)
   claim has_read(result.records, result.problems, rows)
   claim every i in 0..rows.size {
     result.records[i].location == sections.locate(rows[i].location)

@@ -1,0 +1,88 @@
+// Why a group of records with no problem is ready, and any other is reported.
+part of holds
+
+spec fn is_sound(group: [Record], found: [Problem]) -> Bool {
+  every record in group { not is_named(record, found) }
+}
+
+spec fn are_places_of(group_places: [Place], group: [Record]) -> Bool {
+  every place in group_places {
+    any record in group { record.location == :exact(place) }
+  }
+    and every record in group {
+      if record.location is :exact(place) { group_places.has(place) }
+    }
+}
+
+// `waiting` names only the records of groups that have a problem.
+spec fn names_only_held(waiting: [Problem], groups: [List<Record>], found: [Problem]) -> Bool {
+  every problem in waiting {
+    every id in problem.record_ids {
+      any group in groups {
+        not is_sound(group, found) and any record in group { record.id == id }
+      }
+    }
+  }
+}
+
+spec fn is_reported(group: [Record], troubled: Set<Text>, waiting: [Problem]) -> Bool {
+  every record in group {
+    if record.location is :exact(_) and not is_named(record, waiting) {
+      any other in group { other.location == record.location and troubled.has(other.id) }
+    }
+  }
+}
+
+spec fn is_accounted_for(
+  group: [Record],
+  ready: [List<Place>],
+  all: [Record],
+  found: [Problem],
+) -> Bool {
+  every record in group {
+    if record.location is :exact(place) {
+      has_problem(place, all, found) or any places in ready { places.has(place) }
+    }
+  }
+}
+
+proof fn ids_are_unique(all: [Record]) {
+  require all.all_distinct(record => record.id)
+  claim every a in all {
+    every b in all { a.id != b.id or a == b }
+  }
+}
+
+proof fn sound_group_stays_sound(
+  group: List<Record>,
+  groups: [List<Record>],
+  all: [Record],
+  found: [Problem],
+  waiting: [Problem],
+) {
+  require all.all_distinct(record => record.id), are_groups_of(groups, all), groups.has(group)
+  require is_sound(group, found), names_only_held(waiting, groups, found)
+  claim is_sound(group, found + waiting)
+
+  ids_are_unique(all)
+  prove every record in group { not is_named(record, waiting) } by {
+    prove every other in groups {
+      every twin in other { twin.id != record.id or other == group }
+    } by {
+      prove all.has(record) and all.has(twin)
+    }
+  }
+}
+
+proof fn sound_group_is_ready(
+  group_places: [Place],
+  group: [Record],
+  all: [Record],
+  found: [Problem],
+) {
+  require is_closed(group, all), is_sound(group, found), are_places_of(group_places, group)
+  require every record in group { record.location is :exact(_) }
+  claim is_ready(group_places, all, found)
+
+  prove every record in all { lies_in(record, group_places) == group.has(record) }
+}
