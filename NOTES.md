@@ -48,6 +48,8 @@
   other difference, staff change one side to match the other, and that person isn't added elsewhere
   until they have.
 - If the register gives a saved reburial to someone else, both people's graves are held back.
+- Someone whom the service has as a former burial is never put back in the grave, even if it doesn't
+  say where they went.
 - The register decides the count of places in each grave that it has records of. An empty plot that
   only the service has keeps its count, but has its room withheld like any other.
 - Room that's showing is withheld or corrected before anything else is sent, and withheld room is

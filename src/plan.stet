@@ -99,6 +99,13 @@ fn plan_for(register: Survey, saved: Cemetery, new_sections: [Text]) -> Plan {
 
   claim every change in result.withheld_rooms { change.room.is_withheld }
 
+  // **Nothing that's saved is dropped or changed** when its grave is rewritten.
+  claim every group in result.groups {
+    every grave in group {
+      if saved.graves.get(grave.place) is some(was) { differences.keeps(was, grave) }
+    }
+  }
+
   // **No repeats.** A grave is only sent if the service lacks it, or has other burials in it.
   claim every group in result.groups {
     every grave in group {
@@ -121,6 +128,12 @@ fn plan_for(register: Survey, saved: Cemetery, new_sections: [Text]) -> Plan {
   for at, group in decided.ready {
     invariant every done in decided.ready[..at] {
       every place in done { is_converted(place, register, saved, groups) }
+    }
+
+    invariant every sent in groups {
+      every grave in sent {
+        if saved.graves.get(grave.place) is some(was) { differences.keeps(was, grave) }
+      }
     }
 
     invariant every sent in groups {

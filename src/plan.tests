@@ -110,6 +110,14 @@ test "a false removal that the service already has is reported, and shows no roo
   expect changes(cemetery, [ann, cy]) == ["A/1: withheld"]
 }
 
+test "someone whom the service has as taken out isn't put back" {
+  var cemetery = converted([Row { ..ann, removed_to: "Leeds" }])
+  cemetery.graves[Place { section: "A", number: "1" }].former_burials[0].removed_to = none
+  expect changes(cemetery, [ann]) == ["A/1: withheld"]
+  expect changes(cemetery, [Row { ..ann, removed_to: "Leeds" }])
+    == ["A/1: withheld", "A/1 (room 3)"]
+}
+
 test "a reburial that's saved as one person's isn't given to another" {
   other_ann = Row { id: "5", name: "Ann", location: "A2", buried: "1895" }
   rows = [ann, other_ann, Row { ..reburied_ann, reburial_of: "5" }]

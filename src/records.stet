@@ -46,6 +46,18 @@ pub fn Record.place(self) -> Place? {
 
 pub fn Record.grave_label(self) -> Text { @place()?.label() else "unclear" }
 
+pub spec fn is_index_of(by_id: Map<Text, Record>, records: [Record]) -> Bool {
+  every record in records { by_id.get(record.id) == record }
+    and every id, record in by_id { record.id == id and records.has(record) }
+}
+
+pub fn by_id(records: [Record]) -> Map<Text, Record> {
+  proved require records.all_distinct(record => record.id)
+  claim is_index_of(result, records)
+
+  Map.of(records, record => (record.id, record))
+}
+
 pub spec fn all_at(place: Place, records: [Record]) -> [Record] {
   records.filter(record => record.location == :exact(place))
 }

@@ -1,0 +1,48 @@
+// Why a saved grave with no strays is kept by the one that's rebuilt from the register.
+part of differences
+
+proof fn sound_grave_agrees(
+  grave: Grave,
+  place: Place,
+  register: Survey,
+  by_id: Map<Text, Record>,
+) {
+  require records.is_index_of(by_id, register.records)
+  require every burial in grave.burials + grave.former_burials {
+    is_borne_out(burial, place, by_id, register.reburials)
+  }
+
+  require every burial in grave.former_burials {
+    by_id.get(burial.record) is some(record)
+      and (register.reburials.has(record.id) or record.removed_to is not none)
+  }
+
+  require if register.graves.get(place) is some(rebuilt) {
+    shared_ids(grave.burials, rebuilt.burials) == shared_ids(rebuilt.burials, grave.burials)
+  }
+
+  claim agrees(grave, place, register)
+
+  if register.graves.get(place) is some(rebuilt) {
+    here = records.all_at(place, register.records)
+    all = rebuilt.burials + rebuilt.former_burials
+    prove graves.are_copies(all, here)
+    prove graves.shows_moves(rebuilt.burials, rebuilt.former_burials, register.reburials)
+    prove every record in here { all.has(graves.burial_of(record, register.reburials)) }
+    prove every saved in grave.burials + grave.former_burials {
+      by_id.get(saved.record) is some(record) and here.has(record)
+    }
+
+    prove keeps(grave, rebuilt)
+  }
+}
+
+proof fn still_reported(all: [Record], found: [Problem], more: [Problem]) {
+  claim every grave: Grave {
+    every place: Place {
+      if reports_misplaced(grave, place, all, found) {
+        reports_misplaced(grave, place, all, found + more)
+      }
+    }
+  }
+}
