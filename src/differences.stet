@@ -114,7 +114,7 @@ pub fn find(register: Survey, saved: Map<Place, Grave>) -> Differences {
     }
 
     prove reports_misplaced(grave, place, register.records, found + [problem])
-    proof still_reported(register.records, found, [problem])
+    proof still_reported(register.records, [], found, [problem])
     found.push(problem)
     disputed.push(place)
     strays.append(here)

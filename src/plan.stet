@@ -1,4 +1,6 @@
 // Decides what one run sends to the new service, and what it tells the staff.
+part guarantees, proofs/plan
+
 import json { Json }
 import ./dates { Date }
 import ./differences
@@ -28,36 +30,15 @@ pub data Plan {
 }
 
 pub fn Plan.new(rows: [Row], saved: Cemetery, named_sections: [Text], today: Date) -> Plan {
-  proved require rows.all_distinct(row => row.id)
+  proved require rows.all_distinct(row => row.id), is_by_place(saved)
 
   new_sections = places.missing_sections(named_sections, saved.sections)
   plan_for(Survey(rows, Sections(saved.sections + new_sections), today), saved, new_sections)
 }
 
-// Whether a record that staff are asked to correct might belong to this grave.
-spec fn is_in_doubt(place: Place, register: Survey, found: [Problem]) -> Bool {
-  any record in register.records {
-    is_named(record, found) and holds.might_belong(record, place)
-  }
-}
-
-// Whether its burials, their order and its count of places are true to the records that are in it.
-spec fn is_as_recorded(grave: Grave, register: Survey) -> Bool {
-  graves.is_true_to(grave, records.all_at(grave.place, register.records), register.reburials)
-}
-
-spec fn is_converted(
-  place: Place,
-  register: Survey,
-  saved: Cemetery,
-  groups: [List<Grave>],
-) -> Bool {
-  (register.graves.get(place) is some(grave) and is_saved(grave, saved)) or any group in groups {
-    any grave in group { grave.place == place }
-  }
-}
-
 fn plan_for(register: Survey, saved: Cemetery, new_sections: [Text]) -> Plan {
+  proved require is_by_place(saved)
+
   // **Every grave that's sent is true to its records.**
   claim every group in result.groups {
     every grave in group { is_as_recorded(grave, register) }
@@ -74,7 +55,8 @@ fn plan_for(register: Survey, saved: Cemetery, new_sections: [Text]) -> Plan {
   claim every record in register.records {
     if record.location is :exact(place) {
       has_problem(place, register.records, result.problems)
-        or is_converted(place, register, saved, result.groups)
+        or is_converted(place, register, saved, [])
+        or any group in result.groups { is_converted(place, register, saved, group) }
     }
   }
 
@@ -93,11 +75,31 @@ fn plan_for(register: Survey, saved: Cemetery, new_sections: [Text]) -> Plan {
   // and if the service isn't withholding its room already, it's told to.
   claim every grave in saved.graves.values() {
     if is_in_doubt(grave.place, register, result.problems) and not grave.room.is_withheld {
-      any change in result.withheld_rooms { change.place == grave.place }
+      has_change(result.withheld_rooms, grave.place)
     }
   }
 
   claim every change in result.withheld_rooms { change.room.is_withheld }
+
+  // **Nobody is buried on a record that was missed.** Whatever the problems are, room only shows
+  // where it may: in a grave that's sent,
+  claim every group in result.groups {
+    every grave in group { grave.room.is_withheld or may_show_room(grave, register) }
+  }
+
+  // in one whose room is changed,
+  claim every change in result.corrected_rooms + result.released_rooms {
+    saved.graves.get(change.place) is some(grave)
+      and may_show_room(Grave { ..grave, room: change.room }, register)
+  }
+
+  // and in one that the first changes leave alone.
+  claim every place, grave in saved.graves {
+    grave.room.is_withheld
+      or may_show_room(grave, register)
+      or has_change(result.withheld_rooms, place)
+      or has_change(result.corrected_rooms, place)
+  }
 
   // **Nothing that's saved is dropped or changed** when its grave is rewritten.
   claim every group in result.groups {
@@ -116,56 +118,112 @@ fn plan_for(register: Survey, saved: Cemetery, new_sections: [Text]) -> Plan {
   }
 
   compared = differences.find(register, saved.graves)
-  found = register.problems + compared.problems
-  decided = holds.decide(register.records, found)
+  decided = holds.decide(register.records, register.problems + compared.problems)
   doubts = Doubts(decided.unresolved, compared.disputed)
-
-  var groups = List<List<Grave>>(), finished = List<Grave>()
+  proof differences.still_reported(
+    register.records, register.problems, compared.problems, decided.problems,
+  )
+  spec found = register.problems + compared.problems + decided.problems
   prove every place: Place {
-    if is_in_doubt(place, register, found + decided.problems) { doubts.cover(place) }
+    not is_in_doubt(place, register, found) or doubts.cover(place)
   }
 
-  for at, group in decided.ready {
-    invariant every done in decided.ready[..at] {
-      every place in done { is_converted(place, register, saved, groups) }
-    }
-
-    invariant every sent in groups {
-      every grave in sent {
-        if saved.graves.get(grave.place) is some(was) { differences.keeps(was, grave) }
-      }
-    }
-
-    invariant every sent in groups {
-      every grave in sent {
-        not has_problem(grave.place, register.records, found + decided.problems)
-      }
-    }
-
-    invariant every grave in finished { grave.room.is_withheld == doubts.cover(grave.place) }
-
-    ready = group.map(place => with_doubts(register.graves[place], doubts))
-    finished.append(ready.filter(grave => is_saved(grave, saved)))
-    unsaved = ready.filter(grave => not is_saved(grave, saved))
-    if not unsaved.is_empty() { groups.push(unsaved) }
+  prove every place in compared.disputed {
+    differences.names_all_at(place, register.records, found)
   }
+
+  prove is_settled(register, saved, decided.ready, found, doubts)
+
+  (groups, finished) = split_off_finished(decided.ready, register, saved, doubts)
+  proof split_graves_are_fit(groups, finished, register, saved, decided.ready, found, doubts)
 
   // Such as an empty plot that staff have entered in the new service.
   unrecorded = saved.graves.values()
     .filter(grave => grave.is_empty() and not register.graves.has(grave.place))
     .map(grave => with_doubts(grave, doubts))
+  proof plots_are_fit(unrecorded, register, saved, decided.ready, found, doubts)
 
-  corrections = rooms_to_correct(finished + unrecorded, saved)
+  wanted = finished + unrecorded
+  corrections = rooms_to_correct(wanted, saved)
+  withheld_rooms = rooms_to_withhold(saved.graves.values(), doubts, groups)
+  corrected_rooms = corrections.filter(change => not saved.graves[change.place].room.is_withheld)
+  prove every grave in wanted { is_wanted(grave, register, saved, found) }
+  prove every change in corrections {
+    not is_in_doubt(change.place, register, found)
+      and saved.graves.get(change.place) is some(grave)
+      and may_show_room(Grave { ..grave, room: change.room }, register)
+  }
+
+  prove every place, grave in saved.graves {
+    grave.room.is_withheld
+      or may_show_room(grave, register)
+      or has_change(withheld_rooms, place)
+      or has_change(corrected_rooms, place)
+  } by {
+    prove saved.graves.values().has(grave)
+    if not grave.room.is_withheld and not doubts.cover(place) {
+      if not is_among(place, decided.ready) {
+        unrecorded_grave_is_empty(grave, register, saved, decided.ready, found, doubts)
+      } else if finished.first_where(it => it.place == place) is some(same) {
+        prove wanted.has(same) and not same.room.is_withheld
+        prove same.room != grave.room or same == grave
+        prove same.room == grave.room or has_change(corrections, place)
+      } else {
+        prove is_sent_or_finished(place, groups, finished)
+        prove has_change(withheld_rooms, place)
+      }
+    }
+  }
+
   Plan {
-    withheld_rooms: rooms_to_withhold(saved.graves.values(), doubts, groups),
-    corrected_rooms: corrections.filter(change => not saved.graves[change.place].room.is_withheld),
+    withheld_rooms,
+    corrected_rooms,
     new_sections,
     groups,
     released_rooms: corrections.filter(change => saved.graves[change.place].room.is_withheld),
-    problems: found + decided.problems,
+    problems: register.problems + compared.problems + decided.problems,
     finished_count: finished.size,
     held_count: Set.of(records.by_place(decided.unresolved).keys() + compared.disputed).size,
   }
+}
+
+// Returns the ready groups without the graves that the service has already, and then those graves.
+fn split_off_finished(
+  ready: [List<Place>],
+  register: Survey,
+  saved: Cemetery,
+  doubts: Doubts,
+) -> (List<List<Grave>>, List<Grave>) {
+  claim is_split(ready, result.0, result.1, register, saved, doubts)
+
+  var groups = List<List<Grave>>(), finished = List<Grave>()
+  for at, group in ready {
+    invariant every sent in groups {
+      any it in ready { is_unsaved_part(sent, it, register, saved, doubts) }
+    }
+
+    invariant every grave in finished {
+      is_among(grave.place, ready)
+        and is_rebuilt(grave, register, doubts)
+        and is_saved(grave, saved)
+    }
+
+    invariant every done in ready[..at] {
+      every place in done { is_sent_or_finished(place, groups, finished) }
+    }
+
+    rebuilt = group.map(place => with_doubts(register.graves[place], doubts))
+    unsaved = rebuilt.filter(grave => not is_saved(grave, saved))
+    prove every i in 0..group.size {
+      rebuilt[i].place == group[i] and is_rebuilt(rebuilt[i], register, doubts)
+    }
+
+    prove is_unsaved_part(unsaved, group, register, saved, doubts)
+    finished.append(rebuilt.filter(grave => is_saved(grave, saved)))
+    if not unsaved.is_empty() { groups.push(unsaved) }
+  }
+
+  (groups, finished)
 }
 
 fn with_doubts(grave: Grave, doubts: Doubts) -> Grave {
@@ -182,8 +240,12 @@ fn is_saved(grave: Grave, saved: Cemetery) -> Bool {
 // so if the run stopped or the service refused the grave.
 fn rooms_to_withhold(saved: [Grave], doubts: Doubts, groups: [List<Grave>]) -> List<RoomChange> {
   claim every grave in saved {
-    if doubts.cover(grave.place) and not grave.room.is_withheld {
-      any change in result { change.place == grave.place }
+    if doubts.cover(grave.place) and not grave.room.is_withheld { has_change(result, grave.place) }
+  }
+
+  claim every grave in saved {
+    if not grave.room.is_withheld and is_sent_or_finished(grave.place, groups, []) {
+      has_change(result, grave.place)
     }
   }
 
@@ -197,7 +259,15 @@ fn rooms_to_withhold(saved: [Grave], doubts: Doubts, groups: [List<Grave>]) -> L
 // A room that's still in doubt is left until it's released.
 fn rooms_to_correct(wanted: [Grave], saved: Cemetery) -> List<RoomChange> {
   claim every change in result {
-    any grave in wanted { grave.place == change.place and not grave.room.is_withheld }
+    any grave in wanted {
+      grave.place == change.place and grave.room == change.room and not grave.room.is_withheld
+    }
+  }
+
+  claim every grave in wanted {
+    grave.room.is_withheld
+      or saved.graves.get(grave.place)?.room == grave.room
+      or has_change(result, grave.place)
   }
 
   wanted

@@ -23,6 +23,8 @@ data GravePage is Json { revision: Revision, graves: List<Grave>, next: Text? }
 
 // Returns the whole cemetery as it was at one revision.
 pub fn Service.cemetery(self) -> (Cemetery, Revision) {
+  claim if succeeds { plan.is_by_place(result.0) }
+
   SectionList { revision, sections } = @api.get_json<SectionList>("/sections")
   var cemetery = Cemetery { sections }, page = @api.get_json<GravePage>("/graves")
   loop {

@@ -37,11 +37,11 @@ proof fn sound_grave_agrees(
   }
 }
 
-proof fn still_reported(all: [Record], found: [Problem], more: [Problem]) {
+pub proof fn still_reported(all: [Record], earlier: [Problem], found: [Problem], more: [Problem]) {
   claim every grave: Grave {
     every place: Place {
       if reports_misplaced(grave, place, all, found) {
-        reports_misplaced(grave, place, all, found + more)
+        reports_misplaced(grave, place, all, earlier + found + more)
       }
     }
   }

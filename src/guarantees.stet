@@ -1,0 +1,37 @@
+// The terms in which plan.stet's claims are stated.
+part of plan
+
+pub spec fn is_by_place(cemetery: Cemetery) -> Bool {
+  every place, grave in cemetery.graves { grave.place == place }
+}
+
+// Whether its burials, their order and its count of places are true to the records that are in it.
+spec fn is_as_recorded(grave: Grave, register: Survey) -> Bool {
+  graves.is_true_to(grave, records.all_at(grave.place, register.records), register.reburials)
+}
+
+// Whether the grave is among those that are sent, or the service has just its burials already.
+spec fn is_converted(place: Place, register: Survey, saved: Cemetery, sent: [Grave]) -> Bool {
+  (register.graves.get(place) is some(grave) and is_saved(grave, saved))
+    or any grave in sent { grave.place == place }
+}
+
+// Whether a record that staff are asked to correct might belong to this grave.
+spec fn is_in_doubt(place: Place, register: Survey, found: [Problem]) -> Bool {
+  any record in register.records {
+    is_named(record, found) and holds.might_belong(record, place)
+  }
+}
+
+// Whether a funeral could be booked on its count, which has to allow for every record that might
+// belong to it. This doesn't depend on which problems were found.
+spec fn may_show_room(grave: Grave, register: Survey) -> Bool {
+  opaque
+  is_as_recorded(grave, register) and every record in register.records {
+    record.location == :exact(grave.place) or not holds.might_belong(record, grave.place)
+  }
+}
+
+spec fn has_change(changes: [RoomChange], place: Place) -> Bool {
+  any change in changes { change.place == place }
+}

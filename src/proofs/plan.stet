@@ -1,0 +1,204 @@
+// Joins what's proved of each stage into the claims on a plan.
+part of plan
+
+// What the stages have established by the time that the plan is put together.
+spec fn is_settled(
+  register: Survey,
+  saved: Cemetery,
+  ready: [List<Place>],
+  found: [Problem],
+  doubts: Doubts,
+) -> Bool {
+  opaque
+  every record in register.records {
+    not is_named(record, register.problems) or is_named(record, found)
+  }
+    and every place, grave in saved.graves {
+      grave.place == place
+        and differences.reports_misplaced(grave, place, register.records, found)
+        and (differences.agrees(grave, place, register)
+          or (doubts.cover(place) and differences.names_all_at(place, register.records, found)))
+    }
+    and every group in ready { holds.is_ready(group, register.records, found) }
+    and every record in register.records {
+      if record.location is :exact(place) {
+        has_problem(place, register.records, found) or is_among(place, ready)
+      }
+    }
+    and every place: Place {
+      not is_in_doubt(place, register, found) or doubts.cover(place)
+    }
+}
+
+spec fn is_among(place: Place, ready: [List<Place>]) -> Bool {
+  any group in ready { group.has(place) }
+}
+
+spec fn is_rebuilt(grave: Grave, register: Survey, doubts: Doubts) -> Bool {
+  register.graves.get(grave.place) is some(rebuilt) and grave == with_doubts(rebuilt, doubts)
+}
+
+// Whether `sent` is the part of a ready group that the service lacks.
+spec fn is_unsaved_part(
+  sent: [Grave],
+  group: [Place],
+  register: Survey,
+  saved: Cemetery,
+  doubts: Doubts,
+) -> Bool {
+  every grave in sent {
+    group.has(grave.place) and is_rebuilt(grave, register, doubts) and not is_saved(grave, saved)
+  } and every place in group { is_converted(place, register, saved, sent) }
+}
+
+spec fn is_sent_or_finished(place: Place, groups: [List<Grave>], finished: [Grave]) -> Bool {
+  any grave in finished { grave.place == place } or any group in groups {
+    any grave in group { grave.place == place }
+  }
+}
+
+spec fn is_split(
+  ready: [List<Place>],
+  groups: [List<Grave>],
+  finished: [Grave],
+  register: Survey,
+  saved: Cemetery,
+  doubts: Doubts,
+) -> Bool {
+  every sent in groups {
+    any group in ready { is_unsaved_part(sent, group, register, saved, doubts) }
+  }
+    and every grave in finished {
+      is_among(grave.place, ready)
+        and is_rebuilt(grave, register, doubts)
+        and is_saved(grave, saved)
+    }
+    and every group in ready {
+      every place in group { is_sent_or_finished(place, groups, finished) }
+    }
+}
+
+spec fn is_fit(grave: Grave, register: Survey, saved: Cemetery, found: [Problem]) -> Bool {
+  is_as_recorded(grave, register)
+    and not has_problem(grave.place, register.records, found)
+    and if saved.graves.get(grave.place) is some(was) { differences.keeps(was, grave) }
+    and (grave.room.is_withheld or not is_in_doubt(grave.place, register, found))
+    and (grave.room.is_withheld or may_show_room(grave, register))
+}
+
+// Whether the saved grave may be given this one's room.
+spec fn is_wanted(grave: Grave, register: Survey, saved: Cemetery, found: [Problem]) -> Bool {
+  grave.room.is_withheld
+    or (not is_in_doubt(grave.place, register, found)
+      and saved.graves.get(grave.place) is some(was)
+      and may_show_room(Grave { ..was, room: grave.room }, register))
+}
+
+proof fn ready_grave_is_sound(
+  grave: Grave,
+  register: Survey,
+  saved: Cemetery,
+  ready: [List<Place>],
+  found: [Problem],
+  doubts: Doubts,
+) {
+  require is_settled(register, saved, ready, found, doubts)
+  require is_among(grave.place, ready), is_rebuilt(grave, register, doubts)
+  claim is_fit(grave, register, saved, found)
+
+  prove any record in register.records { record.location == :exact(grave.place) }
+  prove not has_problem(grave.place, register.records, found)
+  prove not differences.names_all_at(grave.place, register.records, found)
+  prove is_as_recorded(grave, register)
+
+  undoubted_grave_has_everyone(grave.place, register, saved, ready, found, doubts)
+}
+
+proof fn undoubted_grave_has_everyone(
+  place: Place,
+  register: Survey,
+  saved: Cemetery,
+  ready: [List<Place>],
+  found: [Problem],
+  doubts: Doubts,
+) {
+  require is_settled(register, saved, ready, found, doubts)
+  claim doubts.cover(place) or every record in register.records {
+    holds.might_belong(record, place) == (record.location == :exact(place))
+  }
+
+  claim doubts.cover(place) or not has_problem(place, register.records, found)
+
+  prove doubts.cover(place) or not is_in_doubt(place, register, found)
+  prove every record in register.records { records.is_placed(record) or is_named(record, found) }
+}
+
+// A saved grave that the register has no records of is either in doubt or an empty plot.
+proof fn unrecorded_grave_is_empty(
+  grave: Grave,
+  register: Survey,
+  saved: Cemetery,
+  ready: [List<Place>],
+  found: [Problem],
+  doubts: Doubts,
+) {
+  require is_settled(register, saved, ready, found, doubts), not doubts.cover(grave.place)
+  require saved.graves.get(grave.place) == grave
+  require not is_among(grave.place, ready) or not register.graves.has(grave.place)
+  claim may_show_room(grave, register)
+
+  undoubted_grave_has_everyone(grave.place, register, saved, ready, found, doubts)
+  prove every record in register.records { record.location != :exact(grave.place) }
+  prove differences.has_records_of(grave, grave.place, register.records)
+  prove (grave.burials + grave.former_burials).size == 0
+  prove records.all_at(grave.place, register.records).size == 0
+  prove is_as_recorded(grave, register)
+}
+
+proof fn split_graves_are_fit(
+  groups: [List<Grave>],
+  finished: [Grave],
+  register: Survey,
+  saved: Cemetery,
+  ready: [List<Place>],
+  found: [Problem],
+  doubts: Doubts,
+) {
+  require is_settled(register, saved, ready, found, doubts)
+  require is_split(ready, groups, finished, register, saved, doubts)
+  claim every group in groups {
+    every grave in group { is_fit(grave, register, saved, found) }
+  } by {
+    prove is_among(grave.place, ready) and is_rebuilt(grave, register, doubts)
+    ready_grave_is_sound(grave, register, saved, ready, found, doubts)
+  }
+
+  claim every grave in finished { is_wanted(grave, register, saved, found) } by {
+    ready_grave_is_sound(grave, register, saved, ready, found, doubts)
+    prove saved.graves.get(grave.place) is some(was) and Grave { ..was, room: grave.room } == grave
+  }
+}
+
+proof fn plots_are_fit(
+  plots: [Grave],
+  register: Survey,
+  saved: Cemetery,
+  ready: [List<Place>],
+  found: [Problem],
+  doubts: Doubts,
+) {
+  require is_settled(register, saved, ready, found, doubts)
+  require every grave in plots {
+    not register.graves.has(grave.place)
+      and saved.graves.get(grave.place) is some(plot)
+      and grave == with_doubts(plot, doubts)
+  }
+
+  claim every grave in plots { is_wanted(grave, register, saved, found) } by {
+    if saved.graves.get(grave.place) is some(plot) and not doubts.cover(grave.place) {
+      unrecorded_grave_is_empty(plot, register, saved, ready, found, doubts)
+      prove not is_in_doubt(grave.place, register, found)
+      prove is_as_recorded(Grave { ..plot, room: grave.room }, register)
+    }
+  }
+}
