@@ -12,8 +12,11 @@ spec fn is_as_recorded(grave: Grave, register: Survey) -> Bool {
 
 // Whether the grave is among those that are sent, or the service has just its burials already.
 spec fn is_converted(place: Place, register: Survey, saved: Cemetery, sent: [Grave]) -> Bool {
-  (register.graves.get(place) is some(grave) and is_saved(grave, saved))
-    or any grave in sent { grave.place == place }
+  sent.any(grave => grave.place == place)
+    or (register.graves.get(place) is some(rebuilt)
+      and saved.graves.get(place) is some(grave)
+      and grave.burials == rebuilt.burials
+      and grave.former_burials == rebuilt.former_burials)
 }
 
 // Whether a record that staff are asked to correct might belong to this grave.
@@ -34,4 +37,31 @@ spec fn may_show_room(grave: Grave, register: Survey) -> Bool {
 
 spec fn has_change(changes: [RoomChange], place: Place) -> Bool {
   any change in changes { change.place == place }
+}
+
+// Whether the service has the record's person in exactly one place once `sent` is saved. Their
+// history runs from a first burial to a last, and only that one can be shown as resting.
+spec fn has_one_place(record: Record, register: Survey, saved: Cemetery, sent: [Grave]) -> Bool {
+  opaque
+  any history in register.histories {
+    history.has(record)
+      and people.is_chain(history, register.records, register.reburials)
+      and people.is_whole(history)
+      and every step in history { is_saved_once(step, register, saved, sent) }
+      and every other in register.records {
+        every step in history {
+          other.reburial_of != step.id or register.reburials.get(step.id)?.id == other.id
+        }
+      }
+  }
+}
+
+// Whether the record's grave is sent or finished, and no other grave on the service has the record.
+spec fn is_saved_once(record: Record, register: Survey, saved: Cemetery, sent: [Grave]) -> Bool {
+  record.location is :exact(own)
+    and is_converted(own, register, saved, sent)
+    and every place, grave in saved.graves {
+      place == own
+        or every burial in grave.burials + grave.former_burials { burial.record != record.id }
+    }
 }

@@ -1,7 +1,9 @@
 // Follows each person from burial to reburial, to their one resting place.
+part proofs/people
+
 import unicode
 import ./dates { Date }
-import ./problems { Problem }
+import ./problems { Problem, is_named }
 import ./records { Record }
 
 // A person's next burial.
@@ -10,19 +12,84 @@ pub data Reburial { id: Text, buried: Date }
 pub data People {
   reburials: Map<Text, Reburial>,  // by the id of the burial before it
   problems: List<Problem>,
+  histories: ProofOnly<List<List<Record>>>,
 }
 
-// No two records may have the same id.
-pub fn follow(records: [Record]) -> People {
-  by_id = Map.of(records, record => (record.id, record))
+// Each record is reburied as the next, and the last one isn't reburied.
+pub spec fn is_chain(history: [Record], all: [Record], reburials: Map<Text, Reburial>) -> Bool {
+  history.size > 0
+    and every record in history { all.has(record) }
+    and every i in 1..history.size {
+      history[i].reburial_of == history[i - 1].id
+        and reburials.get(history[i - 1].id)?.id == history[i].id
+    }
+    and not reburials.has(history[history.size - 1].id)
+}
+
+// Only the last burial may be a removal, and if it was exhumed, it is one.
+spec fn has_one_end(history: [Record]) -> Bool {
+  every i in 0..history.size { fits_step(history, i) }
+}
+
+spec fn fits_step(history: [Record], i: Int) -> Bool {
+  history.get(i) is some(record)
+    and if i + 1 < history.size {
+      record.removed_to is none
+    } else {
+      record.exhumed == "" or record.removed_to is not none
+    }
+}
+
+// Whether a chain of burials starts with a first burial, and ends in one place.
+pub spec fn is_whole(history: [Record]) -> Bool {
+  history.size > 0 and history[0].reburial_of is none and has_one_end(history)
+}
+
+pub spec fn is_troubled(history: [Record], found: [Problem]) -> Bool {
+  any record in history { is_named(record, found) }
+}
+
+// Apart from what the problems name, each record is in a whole history, and no history forks.
+pub spec fn are_followed(
+  all: [Record],
+  histories: [List<Record>],
+  reburials: Map<Text, Reburial>,
+  found: [Problem],
+) -> Bool {
+  opaque
+  every record in all { is_named(record, found) or is_in_any(record, histories) }
+    and every record in all { is_named(record, found) or is_linked(record, reburials) }
+    and every history in histories {
+      is_chain(history, all, reburials) and (is_troubled(history, found) or is_whole(history))
+    }
+}
+
+pub spec fn is_linked(record: Record, reburials: Map<Text, Reburial>) -> Bool {
+  if record.reburial_of is some(id) { reburials.get(id)?.id == record.id } else { true }
+}
+
+pub fn follow(all: [Record]) -> People {
+  proved require all.all_distinct(record => record.id)
+  claim are_followed(all, result.histories, result.reburials, result.problems)
+
+  by_id = records.by_id(all)
   var found = List<Problem>()
-  reburials = link_reburials(records, by_id, edit found)
-  (histories, circles) = trace_histories(records, by_id, reburials)
-  for circle in circles {
+  reburials = link_reburials(all, by_id, edit found)
+  (histories, circles) = trace_histories(all, by_id, reburials)
+  for at, circle in circles {
+    invariant every record in all { is_named(record, found) or is_linked(record, reburials) }
+    invariant every done in circles[..at] {
+      every record in done { is_named(record, found) }
+    }
+
     found.push(Problem(:broken_reburial, circle, "the reburials of {circle[0].name} form a circle"))
   }
 
-  for history in histories {
+  for at, history in histories {
+    invariant every record in all { is_named(record, found) or is_linked(record, reburials) }
+    invariant every record in all { is_named(record, found) or is_in_any(record, histories) }
+    invariant every done in histories[..at] { is_troubled(done, found) or has_one_end(done) }
+
     // The order of the dates means nothing if they're the dates of two people.
     if (identity_problem(history) else date_problem(history)) is some(problem) {
       found.push(problem)
@@ -31,17 +98,26 @@ pub fn follow(records: [Record]) -> People {
     found.append(destination_problems(history))
   }
 
+  prove every history in histories { is_troubled(history, found) or is_whole(history) }
+  spec traced = histories
   found.append(duplicate_problems(histories + circles))
-  People { reburials, problems: found }
+  People { reburials, problems: found, histories: proof_only(traced) }
 }
 
 fn link_reburials(
-  records: [Record],
+  all: [Record],
   by_id: Map<Text, Record>,
   edit found: List<Problem>,
 ) -> Map<Text, Reburial> {
+  proved require records.is_index_of(by_id, all)
+  claim are_links(result, by_id)
+  claim every record in all { is_named(record, found) or is_linked(record, result) }
+
   var reburials = Map<Text, Reburial>()
-  for record in records {
+  for at, record in all {
+    invariant are_links(reburials, by_id)
+    invariant every done in all[..at] { is_named(done, found) or is_linked(done, reburials) }
+
     earlier_id = record.reburial_of else continue
     earlier = by_id.get(earlier_id) else {
       detail = "{record.name} is a reburial of record {earlier_id}, which isn't in the register"
@@ -62,19 +138,36 @@ fn link_reburials(
 
 // Returns each person's records, from their first burial to their last, and then any circles.
 fn trace_histories(
-  records: [Record],
+  all: [Record],
   by_id: Map<Text, Record>,
   reburials: Map<Text, Reburial>,
 ) -> (List<List<Record>>, List<List<Record>>) {
+  proved require all.all_distinct(record => record.id)
+  proved require records.is_index_of(by_id, all), are_links(reburials, by_id)
+  claim every history in result.0 { is_traced(history, all, reburials) }
+  claim every record in all { is_in_any(record, result.0) or is_in_any(record, result.1) }
+
   later_ids = Set.of(reburials.values().map(reburial => reburial.id))
   var histories = List<List<Record>>(), traced = Set<Text>()
-  for record in records {
+  prove every id: Text { later_ids.has(id) == is_later(id, reburials) }
+  for at, record in all {
+    invariant is_traced_in_order(traced, reburials)
+    invariant every history in histories { is_traced(history, all, reburials) }
+    invariant every it in all { not traced.has(it.id) or is_in_any(it, histories) }
+    invariant every i in at..all.size { not traced.has(all[i].id) or later_ids.has(all[i].id) }
+
     if not later_ids.has(record.id) { histories.push(trace(record, by_id, reburials, edit traced)) }
   }
 
   // Any record that's left has no first burial.
   var circles = List<List<Record>>()
-  for record in records {
+  for at, record in all {
+    invariant every it in all {
+      not traced.has(it.id) or is_in_any(it, histories) or is_in_any(it, circles)
+    }
+
+    invariant every done in all[..at] { traced.has(done.id) }
+
     if not traced.has(record.id) { circles.push(trace(record, by_id, reburials, edit traced)) }
   }
 
@@ -87,8 +180,41 @@ fn trace(
   reburials: Map<Text, Reburial>,
   edit traced: Set<Text>,
 ) -> List<Record> {
+  proved require not traced.has(first.id), are_links(reburials, by_id)
+  proved require every id, record in by_id { record.id == id }
+  claim result.size > 0 and result[0].id == first.id
+  claim every record in result { by_id.get(record.id) == record }
+  claim every i in 1..result.size { reburials.get(result[i - 1].id)?.id == result[i].id }
+  claim every id: Text {
+    traced.has(id) == ((old traced).has(id) or has_id(result, id))
+  }
+
+  // From a first burial, it can't run into a record that's been traced.
+  claim if is_traced_in_order(old traced, reburials) and not is_later(first.id, reburials) {
+    is_traced_in_order(traced, reburials) and not reburials.has(result[result.size - 1].id)
+  }
+
+  spec is_from_start = is_traced_in_order(traced, reburials) and not is_later(first.id, reburials)
   var history = List<Record>(), id = first.id
   while traced.add(id) {
+    invariant if history.last() is some(last) {
+      history[0].id == first.id and reburials.get(last.id)?.id == id
+    } else {
+      id == first.id
+    }
+
+    invariant every record in history { by_id.get(record.id) == record }
+    invariant every i in 1..history.size { reburials.get(history[i - 1].id)?.id == history[i].id }
+    invariant every it: Text {
+      traced.has(it) == ((old traced).has(it) or has_id(history, it))
+    }
+
+    invariant if is_from_start {
+      is_traced_in_order(traced, reburials)
+        and not traced.has(id)
+        and every earlier, next in reburials { next.id != id or traced.has(earlier) }
+    }
+
     history.push(by_id[id])
     id = reburials.get(id)?.id else break
   }
@@ -151,8 +277,12 @@ fn date_problem(history: [Record]) -> Problem? {
 }
 
 fn destination_problems(history: [Record]) -> List<Problem> {
+  claim is_troubled(history, result) or has_one_end(history)
+
   var found = List<Problem>()
   for i, record in history {
+    invariant is_troubled(history, found) or every j in 0..i { fits_step(history, j) }
+
     if history.get(i + 1) is some(next) {
       elsewhere = record.removed_to else continue
       detail = "{record.name} was removed to {elsewhere}, but also reburied as record {next.id}"

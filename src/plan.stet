@@ -6,9 +6,10 @@ import ./dates { Date }
 import ./differences
 import ./graves { Grave, Room }
 import ./holds { Doubts }
+import ./people
 import ./places { Place, Sections }
 import ./problems { Problem, has_problem, is_named }
-import ./records { Row }
+import ./records { Record, Row }
 import ./survey { Survey }
 
 // What the new service has already. It's the only record of which graves are finished.
@@ -57,6 +58,15 @@ fn plan_for(register: Survey, saved: Cemetery, new_sections: [Text]) -> Plan {
       has_problem(place, register.records, result.problems)
         or is_converted(place, register, saved, [])
         or any group in result.groups { is_converted(place, register, saved, group) }
+    }
+  }
+
+  // **One resting place.** Each request completes the history of everyone who's in it.
+  claim every group in result.groups {
+    every grave in group {
+      every record in records.all_at(grave.place, register.records) {
+        has_one_place(record, register, saved, group)
+      }
     }
   }
 
@@ -136,6 +146,7 @@ fn plan_for(register: Survey, saved: Cemetery, new_sections: [Text]) -> Plan {
 
   (groups, finished) = split_off_finished(decided.ready, register, saved, doubts)
   proof split_graves_are_fit(groups, finished, register, saved, decided.ready, found, doubts)
+  proof groups_are_complete(groups, finished, register, saved, decided.ready, found, doubts)
 
   // Such as an empty plot that staff have entered in the new service.
   unrecorded = saved.graves.values()

@@ -11,7 +11,9 @@ pub type Survey {
   pub readonly reburials: Map<Text, Reburial>,
   pub readonly graves: Map<Place, Grave>,  // each one that could be reconstructed
   pub readonly problems: List<Problem>,
+  pub readonly histories: ProofOnly<List<List<Record>>>,
 }
+  claim people.are_followed(@records, @histories, @reburials, @problems)
   claim @records.all_distinct(record => record.id)
   claim every place, grave in @graves {
     grave.place == place and graves.is_true_to(grave, all_at(place, @records), @reburials)
@@ -47,6 +49,7 @@ pub fn Survey.new(rows: [Row], sections: Sections, today: Date) -> Survey {
     reburials: followed.reburials,
     graves: reconstructed,
     problems: faults + followed.problems + conflicts,
+    histories: followed.histories,
   }
 }
 

@@ -202,3 +202,102 @@ proof fn plots_are_fit(
     }
   }
 }
+
+// A ready group that has one of a person's burials has them all.
+proof fn history_is_in_group(
+  history: [Record],
+  at: Int,
+  group: [Place],
+  register: Survey,
+  found: [Problem],
+) {
+  require holds.is_ready(group, register.records, found)
+  require people.is_chain(history, register.records, register.reburials)
+  require 0 <= at < history.size, holds.lies_in(history[at], group)
+  claim every step in history { holds.lies_in(step, group) }
+
+  prove every i in 1..history.size {
+    holds.lies_in(history[i], group) == holds.lies_in(history[i - 1], group)
+  } by {
+    prove register.records.has(history[i]) and register.records.has(history[i - 1])
+    prove holds.are_joined(history[i], history[i - 1])
+      and holds.are_joined(history[i - 1], history[i])
+  }
+
+  prove every i in 0..history.size {
+    holds.lies_in(history[i], group) == holds.lies_in(history[0], group)
+  }
+}
+
+proof fn person_has_one_place(
+  record: Record,
+  sent: [Grave],
+  group: List<Place>,
+  register: Survey,
+  saved: Cemetery,
+  ready: [List<Place>],
+  found: [Problem],
+  doubts: Doubts,
+) {
+  require is_settled(register, saved, ready, found, doubts), ready.has(group)
+  require every place in group { is_converted(place, register, saved, sent) }
+  require register.records.has(record), holds.lies_in(record, group)
+  claim has_one_place(record, register, saved, sent)
+
+  prove holds.is_ready(group, register.records, found)
+  prove every it in register.records {
+    if holds.lies_in(it, group) {
+      not is_named(it, found) and not is_named(it, register.problems)
+    }
+  }
+
+  prove every it in register.records {
+    if holds.lies_in(it, group) { is_saved_once(it, register, saved, sent) }
+  }
+
+  prove any history in register.histories { history.has(record) }
+
+  if register.histories.first_where(it => it.has(record)) is some(history)
+      and history.find(record) is some(at) {
+    prove people.is_chain(history, register.records, register.reburials)
+    history_is_in_group(history, at, group, register, found)
+    prove not people.is_troubled(history, register.problems)
+    prove people.is_whole(history)
+    prove every step in history { is_saved_once(step, register, saved, sent) }
+    prove every other in register.records {
+      every step in history {
+        other.reburial_of != step.id or register.reburials.get(step.id)?.id == other.id
+      }
+    } by {
+      if other.reburial_of == step.id {
+        prove register.records.has(step) and holds.are_joined(step, other)
+        prove holds.lies_in(other, group)
+        prove people.is_linked(other, register.reburials)
+      }
+    }
+  }
+}
+
+proof fn groups_are_complete(
+  groups: [List<Grave>],
+  finished: [Grave],
+  register: Survey,
+  saved: Cemetery,
+  ready: [List<Place>],
+  found: [Problem],
+  doubts: Doubts,
+) {
+  require is_settled(register, saved, ready, found, doubts)
+  require is_split(ready, groups, finished, register, saved, doubts)
+  claim every sent in groups {
+    every grave in sent {
+      every record in records.all_at(grave.place, register.records) {
+        has_one_place(record, register, saved, sent)
+      }
+    }
+  } by {
+    if ready.first_where(it => is_unsaved_part(sent, it, register, saved, doubts)) is some(group) {
+      person_has_one_place(record, sent, group, register, saved, ready, found, doubts)
+    }
+  }
+}
