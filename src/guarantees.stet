@@ -47,6 +47,9 @@ spec fn has_one_place(record: Record, register: Survey, saved: Cemetery, sent: [
     history.has(record)
       and people.is_chain(history, register.records, register.reburials)
       and people.is_whole(history)
+      and every other in register.histories {
+        other == history or not people.may_be_one_person(history, other)
+      }
       and every step in history { is_saved_once(step, register, saved, sent) }
       and every other in register.records {
         every step in history {

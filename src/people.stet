@@ -40,9 +40,48 @@ spec fn fits_step(history: [Record], i: Int) -> Bool {
     }
 }
 
-// Whether a chain of burials starts with a first burial, and ends in one place.
+spec fn could_be_one_person(a: Record, b: Record) -> Bool {
+  name_key(a.name) == name_key(b.name)
+    and dates.overlap(a.born, b.born)
+    and dates.overlap(a.died, b.died)
+}
+
+spec fn is_of_one_person(history: [Record]) -> Bool {
+  opaque
+  every j in 0..history.size {
+    every i in 0..j { could_be_one_person(history[i], history[j]) }
+  }
+}
+
+// Whether a chain of burials is one person's, starts with a first burial, and ends in one place.
 pub spec fn is_whole(history: [Record]) -> Bool {
-  history.size > 0 and history[0].reburial_of is none and has_one_end(history)
+  history.size > 0
+    and history[0].reburial_of is none
+    and is_of_one_person(history)
+    and has_one_end(history)
+}
+
+spec fn are_alike(a: Record, b: Record) -> Bool {
+  could_be_one_person(a, b)
+    and ((a.born != "" and b.born != "")
+      or (a.died != "" and b.died != "")
+      or dates.overlap(a.buried, b.buried))
+}
+
+// Whether two histories have records that look alike, and staff haven't marked both as namesakes.
+pub spec fn may_be_one_person(one: [Record], other: [Record]) -> Bool {
+  opaque
+  not (one.any(record => record.is_namesake) and other.any(record => record.is_namesake))
+    and any a in one {
+      any b in other { are_alike(a, b) }
+    }
+}
+
+pub spec fn reports_duplicates(histories: [List<Record>], found: [Problem]) -> Bool {
+  every one in histories {
+    is_troubled(one, found)
+      or every other in histories { other == one or not may_be_one_person(one, other) }
+  }
 }
 
 pub spec fn is_troubled(history: [Record], found: [Problem]) -> Bool {
@@ -62,6 +101,7 @@ pub spec fn are_followed(
     and every history in histories {
       is_chain(history, all, reburials) and (is_troubled(history, found) or is_whole(history))
     }
+    and reports_duplicates(histories, found)
 }
 
 pub spec fn is_linked(record: Record, reburials: Map<Text, Reburial>) -> Bool {
@@ -88,7 +128,9 @@ pub fn follow(all: [Record]) -> People {
   for at, history in histories {
     invariant every record in all { is_named(record, found) or is_linked(record, reburials) }
     invariant every record in all { is_named(record, found) or is_in_any(record, histories) }
-    invariant every done in histories[..at] { is_troubled(done, found) or has_one_end(done) }
+    invariant every done in histories[..at] {
+      is_troubled(done, found) or (is_of_one_person(done) and has_one_end(done))
+    }
 
     // The order of the dates means nothing if they're the dates of two people.
     if (identity_problem(history) else date_problem(history)) is some(problem) {
@@ -235,8 +277,20 @@ pub fn name_key(name: Str) -> Text {
 
 // A mistyped link would join two people, and lose the resting place of the first.
 fn identity_problem(history: [Record]) -> Problem? {
+  claim if result is some(problem) {
+    is_troubled(history, [problem])
+  } else {
+    is_of_one_person(history)
+  }
+
   for i, later in history {
-    for earlier in history[..i] {
+    invariant every j in 0..i {
+      every k in 0..j { could_be_one_person(history[k], history[j]) }
+    }
+
+    for at, earlier in history[..i] {
+      invariant every k in 0..at { could_be_one_person(history[k], later) }
+
       is_same_person = name_key(earlier.name) == name_key(later.name)
         and dates.overlap(earlier.born, later.born)
         and dates.overlap(earlier.died, later.died)
@@ -319,18 +373,26 @@ data Mention { person: Size, step: Size, lifetime: Lifetime, is_checked: Bool }
 // Two people have to be told apart by their dates, or else both be marked as namesakes. A mark on
 // just one isn't enough, or it would also excuse a duplicate that's entered later.
 fn duplicate_problems(histories: [List<Record>]) -> List<Problem> {
-  var by_name = Map<Text, List<Mention>>()
-  for person, history in histories {
-    is_checked = history.any(record => record.is_namesake)
-    for step, record in history {
-      mention = Mention { person, step, lifetime: lifetime(record), is_checked }
-      by_name.get_or_insert(name_key(record.name), []).push(mention)
-    }
-  }
+  claim reports_duplicates(histories, result)
 
+  by_name = mentions_by_name(histories)
   var found = List<Problem>(), reported = Set<Size>()
   for _, mentions in by_name {
-    for one in mentions {
+    invariant every person in reported {
+      person < histories.size and is_troubled(histories[person], found)
+    }
+
+    invariant every key, done in by_name { _rest.has(key) or are_reported(done, done, reported) }
+
+    spec before = reported
+    for at, one in mentions {
+      invariant every person in reported {
+        person < histories.size and is_troubled(histories[person], found)
+      }
+
+      invariant every person in before { reported.has(person) }
+      invariant are_reported(mentions[..at], mentions, reported)
+
       if reported.has(one.person) { continue }
       other = mentions.first_where(other => may_be_duplicates(one, other)) else continue
       reported.extend([one.person, other.person])
@@ -341,7 +403,28 @@ fn duplicate_problems(histories: [List<Record>]) -> List<Problem> {
     }
   }
 
+  proof all_duplicates_are_reported(histories, by_name, reported, found)
   found
+}
+
+fn mentions_by_name(histories: [List<Record>]) -> Map<Text, List<Mention>> {
+  claim every person, history in histories { are_mentioned(history, history.size, person, result) }
+
+  var by_name = Map<Text, List<Mention>>()
+  for person, history in histories {
+    invariant every p in 0..person { are_mentioned(histories[p], histories[p].size, p, by_name) }
+
+    is_checked = history.any(record => record.is_namesake)
+    for step, record in history {
+      invariant every p in 0..person { are_mentioned(histories[p], histories[p].size, p, by_name) }
+      invariant are_mentioned(history, step, person, by_name)
+
+      mention = Mention { person, step, lifetime: lifetime(record), is_checked }
+      by_name.get_or_insert(name_key(record.name), []).push(mention)
+    }
+  }
+
+  by_name
 }
 
 fn may_be_duplicates(a: Mention, b: Mention) -> Bool {
