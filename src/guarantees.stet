@@ -68,3 +68,33 @@ spec fn is_saved_once(record: Record, register: Survey, saved: Cemetery, sent: [
         or every burial in grave.burials + grave.former_burials { burial.record != record.id }
     }
 }
+
+// Whether the burial is word for word the row, apart from spaces around its dates.
+spec fn is_typed_as(burial: Burial, row: Row) -> Bool {
+  burial.record == row.id
+    and burial.name == row.name
+    and burial.born == row.born.trim()
+    and burial.died == row.died.trim()
+    and burial.buried == row.buried.trim()
+    and burial.exhumed == row.exhumed.trim()
+    and if burial.removed_to is some(place) {
+      place == row.removed_to
+    } else {
+      row.removed_to.is_blank()
+    }
+}
+
+// Whether the grave has a burial for each row whose location is read as that grave, and no other.
+spec fn has_just_its_rows(grave: Grave, rows: [Row], sections: Sections) -> Bool {
+  opaque
+  every burial in grave.burials + grave.former_burials {
+    any row in rows {
+      is_typed_as(burial, row) and sections.locate(row.location) == :exact(grave.place)
+    }
+  }
+    and every row in rows {
+      if sections.locate(row.location) == :exact(grave.place) {
+        any burial in grave.burials + grave.former_burials { is_typed_as(burial, row) }
+      }
+    }
+}

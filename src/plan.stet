@@ -4,7 +4,7 @@ part guarantees, proofs/plan
 import json { Json }
 import ./dates { Date }
 import ./differences
-import ./graves { Grave, Room }
+import ./graves { Burial, Grave, Room }
 import ./holds { Doubts }
 import ./people
 import ./places { Place, Sections }
@@ -33,12 +33,41 @@ pub data Plan {
 pub fn Plan.new(rows: [Row], saved: Cemetery, named_sections: [Text], today: Date) -> Plan {
   proved require rows.all_distinct(row => row.id), is_by_place(saved)
 
+  // **Nothing is invented or lost** between the register's rows and the graves that are sent.
+  claim every group in result.groups {
+    every grave in group {
+      has_just_its_rows(grave, rows, Sections(saved.sections + result.new_sections))
+    }
+  }
+
+  // The plan is the one that the claims on `plan_for` are about, for these rows.
+  claim identical(
+    result,
+    plan_for(
+      Survey(rows, Sections(saved.sections + result.new_sections), today),
+      saved,
+      result.new_sections,
+    ),
+  )
+
   new_sections = places.missing_sections(named_sections, saved.sections)
-  plan_for(Survey(rows, Sections(saved.sections + new_sections), today), saved, new_sections)
+  sections = Sections(saved.sections + new_sections)
+  register = Survey(rows, sections, today)
+  planned = plan_for(register, saved, new_sections)
+  prove every group in planned.groups {
+    every grave in group { has_just_its_rows(grave, rows, sections) }
+  } by {
+    rows_are_copied(grave, rows, sections, register, planned.problems)
+  }
+
+  planned
 }
 
 fn plan_for(register: Survey, saved: Cemetery, new_sections: [Text]) -> Plan {
   proved require is_by_place(saved)
+
+  claim result.new_sections == new_sections
+  claim every problem in register.problems { result.problems.has(problem) }
 
   // **Every grave that's sent is true to its records.**
   claim every group in result.groups {

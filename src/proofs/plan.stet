@@ -301,3 +301,29 @@ proof fn groups_are_complete(
     }
   }
 }
+
+proof fn rows_are_copied(
+  grave: Grave,
+  rows: [Row],
+  sections: Sections,
+  register: Survey,
+  found: [Problem],
+) {
+  require survey.has_read(register.records, register.problems, rows)
+  require every i in 0..rows.size {
+    register.records[i].location == sections.locate(rows[i].location)
+  }
+
+  require every problem in register.problems { found.has(problem) }
+  require is_as_recorded(grave, register), not has_problem(grave.place, register.records, found)
+  claim has_just_its_rows(grave, rows, sections)
+
+  all = grave.burials + grave.former_burials
+  here = records.all_at(grave.place, register.records)
+  prove graves.are_copies(all, here)
+  prove every i in 0..rows.size {
+    if register.records[i].location == :exact(grave.place) {
+      here.has(register.records[i]) and records.is_read_in_full(register.records[i], rows[i])
+    }
+  }
+}
