@@ -11,6 +11,7 @@ pub shared type Servers {
   pub sections: List<Text> = [],
   pub graves: Map<Text, Grave> = Map(),  // by label, such as A/1
   pub saves: List<Text> = [],            // a label for each time that a grave was saved
+  pub requests: List<Text> = [],         // the path and body of each change that was made
   pub revision: Int = 0,
   pub answers: Map<Text, FakeResponse> = Map(),  // by idempotency key
   pub last_revision: Int? = none,                // from then on, it fails every change
@@ -77,6 +78,7 @@ fn Servers.change(edit self, request: PeerRequest) -> FakeResponse {
   // In the tests that use this fake, no two people's names are spelled alike.
   rules.expect_one_resting_place_each(@graves.values(), burial => burial.name)
 
+  @requests.push("/{request.route[1]} {request.body}")
   @revision += 1
   @answers[key] = FakeResponse { body: json.object().put("revision", @revision).finish() }
   @answers[key]

@@ -69,6 +69,22 @@ fn run(options: Options) -> u8 {
   // A dry run changes nothing.
   claim if options.is_dry_run { service.Service.change never called }
 
+  // Otherwise the service is only changed by carrying out one plan. That's made from all that the
+  // two servers returned, and starts from the revision that was read.
+  claim never uses service.Service.change except [saving.save]
+  claim saving.save.calls.size <= 1
+  claim before saving.save(planned, _, revision, _) {
+    any Plan.new(rows, saved, _, _) returned made {
+      made == planned
+        and any Register.rows(_) returned listed { listed == rows }
+        and any Service.cemetery(_) returned found {
+          identical(found.0, saved) and found.1 == revision
+        }
+    }
+  }
+
+  claim before Register.rows(_) { Service.cemetery returned _ }
+
   (old_register, new_service) = connect() catch e { fail Failure.bad_setting("{e}") }
 
   // The service is read first, so that the rows are never older than what another run has saved.

@@ -350,6 +350,57 @@ test "a saved grave whose gap was counted has only its room corrected" {
   })
 }
 
+// ## What's sent
+
+// The fake reads a request with the program's own types, so only this would notice a renamed field.
+test "each request is written as README.md says" {
+  with_register([cy, Row { ..di, location: "grave 1" }], () => {
+    expect run_command("-s B").exit_code == 1
+
+    full_ann = Row { ..ann, born: "1820", died: "1889-12", exhumed: "1919-12-31", capacity: "" }
+    removed_bob = Row { ..later_bob, removed_to: "Leeds" }
+    Peers.set_rows([cy, full_ann, removed_bob, Row { ..reburied_ann, location: "A1" }])
+    expect convert().exit_code == 0
+
+    unknown = `"born":"","died":"",`
+    expect Peers.requests == [
+      `/sections {"revision":0,"sections":["B"]}`,
+      `/graves {"revision":1,"graves":[{"place":{"section":"B","number":"1"},`
+        + `"room":{"places":1,"withheld":true},"burials":[{"record":"3","name":"Cy",`
+        + unknown
+        + `"buried":"1910-01-02","exhumed":""}],"former_burials":[]}]}`,
+      `/sections {"revision":2,"sections":["A"]}`,
+      `/graves {"revision":3,"graves":[{"place":{"section":"A","number":"1"},`
+        + `"room":{"withheld":false},"burials":[{"record":"5","name":"Ann Lée",`
+        + unknown
+        + `"buried":"1920","exhumed":""}],"former_burials":[{"record":"1","name":"Ann Lée",`
+        + `"born":"1820","died":"1889-12","buried":"1890","exhumed":"1919-12-31",`
+        + `"reburied_as":"5"},{"record":"2","name":"Bob",`
+        + unknown
+        + `"buried":"1900","exhumed":"","removed_to":"Leeds"}]}]}`,
+      `/rooms {"revision":4,"rooms":[{"place":{"section":"B","number":"1"},`
+        + `"room":{"places":1,"withheld":false}}]}`,
+    ]
+  })
+}
+
+test "wherever a run stops after its first change, no grave shows room that isn't there" {
+  with_register([ann, cy, di], () => {
+    expect convert().exit_code == 0
+
+    ed = Row { id: "6", name: "Ed", location: "C1" }
+    Peers.set_rows([ann, bob, cy, Row { ..di, capacity: "1" }, ed, reburied_ann])
+    Peers.break_after(each(1..4))
+    expect run_command("-s C").exit_code == 3
+    expect cemetery()[..3]
+      == if Peers.saves.size == 3 {
+        ["A/1: Ann Lée 1890 (withheld)", "B/1: Cy 1910-01-02 (withheld)", "B/2: Di 1915 (room 0)"]
+      } else {
+        [all_converted[0], all_converted[1], "B/2: Di 1915 (room 0)"]
+      }
+  })
+}
+
 // ## Failures and races
 // At every change, the fake checks that nobody has two resting places and no grave is repeated.
 

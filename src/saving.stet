@@ -1,6 +1,6 @@
 // Carries out a plan on the new service.
 import ./graves { Grave }
-import ./plan { Plan }
+import ./plan { Plan, RoomChange }
 import ./problems { Problem }
 import ./service { Refusal, Revision, Service }
 
@@ -9,18 +9,56 @@ pub data Progress { saved_count: Int = 0, refusals: List<Problem> = [] }
 
 const rooms_per_request = 500
 
-pub fn save(planned: Plan, new_service: Service, planned_from: Revision, edit progress: Progress) {
-  var revision = planned_from
-  for rooms in (planned.withheld_rooms + planned.corrected_rooms).chunks(rooms_per_request) {
-    revision = new_service.set_rooms(revision, rooms)
+// Whether the service has accepted each of these changes.
+spec fn are_made(changes: [RoomChange]) -> Bool {
+  every change in changes {
+    any Service.set_rooms(_, _, rooms) returned _ { rooms.has(change) }
   }
+}
+
+spec fn is_dealt_with(group: [Grave], refusals: [Problem]) -> Bool {
+  any Service.save_graves(_, _, sent) returned _ { sent == group } or every grave in group {
+    any problem in refusals {
+      problem.kind == :refused and problem.graves == [grave.place.label()]
+    }
+  }
+}
+
+pub fn save(planned: Plan, new_service: Service, planned_from: Revision, edit progress: Progress) {
+  // Only what's planned is sent, and each group of graves is sent whole.
+  claim before Service.save_graves(_, _, group) { planned.groups.has(group) }
+  claim before Service.add_sections(_, _, names) { names == planned.new_sections }
+  claim before Service.set_rooms(_, _, rooms) {
+    every change in rooms {
+      (planned.withheld_rooms + planned.corrected_rooms + planned.released_rooms).has(change)
+    }
+  }
+
+  // No grave is sent until the room that's showing has been withheld or corrected.
+  claim before Service.save_graves(_, _, _) {
+    are_made(planned.withheld_rooms + planned.corrected_rooms)
+  }
+
+  // If it finishes, every room has been changed, and every group saved or its refusal noted.
+  claim if succeeds {
+    are_made(planned.withheld_rooms + planned.corrected_rooms) and are_made(planned.released_rooms)
+  }
+
+  claim if succeeds {
+    every group in planned.groups { is_dealt_with(group, progress.refusals) }
+  }
+
+  var revision = planned_from
+  revision = change_rooms(planned.withheld_rooms + planned.corrected_rooms, new_service, revision)
 
   if not planned.new_sections.is_empty() {
     revision = new_service.add_sections(revision, planned.new_sections)
   }
 
   // A group that's refused mustn't keep every later one from being saved, run after run.
-  for group in planned.groups {
+  for at, group in planned.groups {
+    invariant every done in planned.groups[..at] { is_dealt_with(done, progress.refusals) }
+
     revision = new_service.save_graves(revision, group) catch Refusal(refusal) {
       progress.refusals.append(group.map(grave => refusal_problem(grave, refusal)))
       continue
@@ -29,9 +67,24 @@ pub fn save(planned: Plan, new_service: Service, planned_from: Revision, edit pr
     progress.saved_count += group.size
   }
 
-  for rooms in planned.released_rooms.chunks(rooms_per_request) {
-    revision = new_service.set_rooms(revision, rooms)
+  _ = change_rooms(planned.released_rooms, new_service, revision)
+}
+
+fn change_rooms(changes: [RoomChange], new_service: Service, from: Revision) -> Revision {
+  claim before Service.set_rooms(_, _, rooms) {
+    every change in rooms { changes.has(change) }
   }
+
+  claim if succeeds { are_made(changes) }
+
+  var revision = from
+  for start in 0..changes.size by rooms_per_request {
+    invariant are_made(changes[..min(start, changes.size)])
+
+    revision = new_service.set_rooms(revision, changes[start..].first_items(rooms_per_request))
+  }
+
+  revision
 }
 
 fn refusal_problem(grave: Grave, refusal: Refusal) -> Problem {
