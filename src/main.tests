@@ -271,6 +271,28 @@ test "a namesake may be marked in text, and an odd mark holds back only its own 
   })
 }
 
+test "a name or a removal that isn't text or a number isn't copied as if it were" {
+  column = each("name", "removed_to")
+  value = each(`{"town": null}`, `["Leeds"]`, "true", `"L\ud83d"`)
+  row = json.object().raw(column, value).put("id", 1).put("name", "Ann").put("location", "A/1")
+  rows = [row.finish(), cy_json]
+  with_register([], () => {
+    serve_rows(rows)
+    expect reported(convert()) == ["A/1 | 1 | unreadable value"] and Peers.saves == ["B/1"]
+  })
+}
+
+test "a name may be a number, or have a character that's written as two escapes" {
+  with_register([], () => {
+    serve_rows([
+      `{"id": 1, "name": 4711, "location": "A/1"}`,
+      `{"id": 2, "name": "\ud842\udfb7田", "location": "A/2"}`,
+    ])
+    expect convert().exit_code == 0
+    expect Peers.graves.values().map(grave => grave.burials[0].name) == ["4711", "𠮷田"]
+  })
+}
+
 // Puts the JSON value in each cell in turn, in rows of their own, beside a sound row that it can't
 // refer to.
 fn expect_run_carries_on(value: Str) {

@@ -19,6 +19,9 @@ pub data Row {
   reburial_of: Text = "",
   removed_to: Text = "",
   namesake: Text = "",
+  // Any text will do in these two cells, so only the register can tell that one wasn't text.
+  is_name_garbled: Bool = false,
+  is_removal_garbled: Bool = false,
 }
 
 // A count of coffins. As a depth, 1 is the position that's nearest the surface.
@@ -80,6 +83,7 @@ pub fn by_place(records: [Record]) -> Map<Place, List<Record>> {
 // **Nothing is invented.** The record is in one grave, with the row's dates, counts and moves.
 pub spec fn is_read_in_full(record: Record, row: Row) -> Bool {
   is_placed(record)
+    and not row.is_name_garbled
     and record.born == row.born.trim()
     and record.died == row.died.trim()
     and record.buried == row.buried.trim()
@@ -115,7 +119,11 @@ pub fn read_row(row: Row, sections: Sections, today: Date) -> (Record, List<Prob
   claim if result.0.removed_to is some(place) { place == row.removed_to }
 
   var faults = List<Text>()
-  removal = read_removal(row.removed_to, sections, edit faults)
+  if row.is_name_garbled {
+    faults.push("name is {row.name}, which can't be read as text")
+  }
+
+  removal = read_removal(row, sections, edit faults)
   record = Record {
     id: row.id,
     name: row.name,
@@ -143,8 +151,10 @@ pub fn read_row(row: Row, sections: Sections, today: Date) -> (Record, List<Prob
 
 fn candidates(areas: [Area]) -> Text { areas.map(area => area.label()).join(" or ") }
 
-fn read_removal(typed: Str, sections: Sections, edit faults: List<Text>) -> Removal {
-  removal = removals.parse(typed, sections)
+fn read_removal(row: Row, sections: Sections, edit faults: List<Text>) -> Removal {
+  typed = row.removed_to
+  var removal = removals.parse(typed, sections)
+  if row.is_removal_garbled and removal is :outside(_) { removal = :unclear }
   match removal {
     :absent | :outside(_) => {}
     :unclear => faults.push(

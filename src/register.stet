@@ -75,6 +75,8 @@ fn read_row(node: json.Node) -> Row {
     reburial_of: cell(node.at("reburial_of")),
     removed_to: cell(node.at("removed_to")),
     namesake: cell(node.at("namesake")),
+    is_name_garbled: is_garbled(node.at("name")),
+    is_removal_garbled: is_garbled(node.at("removed_to")),
   }
 }
 
@@ -83,4 +85,10 @@ fn read_row(node: json.Node) -> Row {
 fn cell(node: json.Node) -> Text {
   if not node.has_value() { return "" }
   if node.as_text() is some(text) { text } else { node.json() }
+}
+
+// Whether the cell is neither text nor a number, or has half a character, which `cell` replaces.
+fn is_garbled(node: json.Node) -> Bool {
+  if node.as_text() is not none { return json.has_lone_surrogate(node.json()) }
+  node.as_bool() is not none or node.as_list() is not none or node.as_object() is not none
 }
