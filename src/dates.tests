@@ -1,3 +1,5 @@
+import random { Rng }
+
 test "a date keeps just the detail that was typed" {
   typed = each("", "1890", "1890-03", "1890-03-14", "1904-02-29")
   expect parse(typed) == typed
@@ -28,4 +30,32 @@ test "dates compare as the spans of days that they stand for" {
   if a.first < b.first { expect a.date < b.date }
   expect overlap(a.date, b.date) == (a.first <= b.last and b.first <= a.last)
   expect is_within(a.date, b.date) == (b.first <= a.first and a.last <= b.last)
+}
+
+// A date near the turn of a century or of a digit, and the first and last day that it could be.
+fn drawn_date(edit rng: Rng) -> (Date, Int, Int) {
+  year = [1, 999, 1000, 1899, 1900, 1900, 1900, 9999][rng.below(8)]
+  month = [1, 2, 9, 10, 12][rng.below(5)]
+  day = [1, 2, 9, 10, 28][rng.below(5)]
+  full = "{year.zero_pad(4)}-{month.zero_pad(2)}-{day.zero_pad(2)}"
+  in_year = year * 10000
+  in_month = in_year + month * 100
+  match rng.below(7) {
+    0 => ("", 0, 99999999)
+    1 | 2 => (full.first_bytes(4), in_year + 101, in_year + 1231)
+    3 | 4 => (full.first_bytes(7), in_month + 1, in_month + 31)
+    else => (full, in_month + day, in_month + day)
+  }
+}
+
+// The claims on depth order and on look-alikes take these comparisons on trust.
+test "so do any two dates" (seed: u64) {
+  var rng = random.new(seed)
+  for _ in 0..50 {
+    (a, a_first, a_last) = drawn_date(edit rng)
+    (b, b_first, b_last) = drawn_date(edit rng)
+    expect is_before(a, b) == (a_last < b_first)
+    expect overlap(a, b) == (a_first <= b_last and b_first <= a_last)
+    expect is_within(a, b) == (b_first <= a_first and a_last <= b_last)
+  }
 }

@@ -1,3 +1,5 @@
+import random { Rng }
+
 fn located(typed: Str) -> Text {
   match Sections(["A", "B", "B1", "3", "12", "St Mary's", "Église"]).locate(typed) {
     :exact(place) => place.label()
@@ -44,4 +46,94 @@ test "any text is located somewhere" (typed: Text) {
 
 test "a section isn't created again under another spelling" {
   expect missing_sections(["st marys", "B", "b"], ["St Mary's"]) == ["B"]
+}
+
+// ## Locations that are typed from a grave that's known
+
+const plain_names: List<Text> = ["A", "C", "St Mary's", "Old Ground", "Église"]
+
+// These can be taken for a grave's number, or for one another.
+const odd_names: List<Text> = ["B", "B1", "3", "12", "Old", "Ground 2"]
+
+fn pick(choices: [Str], edit rng: Rng) -> Text { choices[rng.below(choices.size)] }
+
+fn some_place(names: [Text], edit rng: Rng) -> Place {
+  number =
+    "{pick(["1", "2", "3", "10", "12", "100"], edit rng)}{pick(["", "", "a", "b"], edit rng)}"
+  Place { section: names[rng.below(names.size)], number }
+}
+
+fn typed_section(place: Place, edit rng: Rng) -> Text {
+  name = place.section.replace("'", pick(["'", "’", ""], edit rng))
+  "{pick(["", "", "Section ", "sect ", "Sec. "], edit rng)}{name}"
+}
+
+fn typed_number(place: Place, edit rng: Rng) -> Text {
+  label = pick(["", "", "", "#", "Grave ", "gr. ", "Plot ", "lair ", "No. ", "grave nr "], edit rng)
+  "{label}{"0".repeat(rng.below(3))}{place.number}"
+}
+
+fn joined(first: Str, second: Str, edit rng: Rng) -> Text {
+  typed = "{first}{pick(["/", "-", " – ", " ", ", ", ".", ": ", "\u{a0}", "\\"], edit rng)}{second}"
+  pick([typed, " {typed} ", unicode.upper(typed), unicode.lower(typed)], edit rng)
+}
+
+fn typed_place(place: Place, edit rng: Rng) -> Text {
+  section = typed_section(place, edit rng)
+  number = typed_number(place, edit rng)
+  joined(section, number, edit rng)
+}
+
+fn could_mean(location: Location, place: Place) -> Bool {
+  location.areas().any(area => {
+    (area.section else place.section) == place.section
+      and (area.number else place.number) == place.number
+  })
+}
+
+test "a section and then a grave, in any style, is read as that grave" (seed: u64) {
+  var rng = random.new(seed)
+  for _ in 0..20 {
+    place = some_place(plain_names, edit rng)
+    expect Sections(plain_names).locate(typed_place(place, edit rng)) == :exact(place)
+  }
+}
+
+test "every grave that the clerk could have meant is among the readings" (seed: u64) {
+  var rng = random.new(seed)
+  names = plain_names + odd_names
+  for _ in 0..20 {
+    var meant = List<Place>(), alternatives = List<Text>()
+    for _ in 0..rng.between(1, 3) {
+      place = some_place(names, edit rng)
+      section = typed_section(place, edit rng)
+      number = typed_number(place, edit rng)
+      meant.push(place)
+      alternatives.push(match rng.below(5) {
+        0 => section
+        1 => number
+
+        // Of two bare numbers, the first is the section.
+        2 if section.to_int() is none => joined(number, section, edit rng)
+        else => joined(section, number, edit rng)
+      })
+    }
+
+    location = Sections(names).locate(alternatives.join(pick([" or ", ", OR "], edit rng)))
+    expect meant.all(place => could_mean(location, place))
+  }
+}
+
+test "a location with a doubt or a remark in it might be any grave" (seed: u64) {
+  var rng = random.new(seed)
+  for _ in 0..20 {
+    place = some_place(plain_names, edit rng)
+    typed = typed_place(place, edit rng)
+    before = typed.first_bytes(rng.below(typed.size + 1))
+    marked = "{before}{pick(["?", "(?)", "*", "&"], edit rng)}{typed[before.size..]}"
+    remark = pick(["near", "not", "next to", "and 13", "13/14"], edit rng)
+    for doubtful in [marked, "{remark} {typed}", "{typed} {remark}"] {
+      expect Sections(plain_names).locate(doubtful) == :vague([Area {}])
+    }
+  }
 }
