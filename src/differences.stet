@@ -1,7 +1,7 @@
 // Finds where the register contradicts what the new service already has. The register may add to a
 // saved grave: a burial, a reburial or a fuller date. Anything else could undo what staff have
 // entered there, or leave one person in two graves.
-part proofs/differences
+part proofs/differences_lemmas
 
 import ./dates
 import ./graves { Burial, Grave }
@@ -121,17 +121,6 @@ pub fn find(register: Survey, saved: Map<Place, Grave>) -> Differences {
   }
 
   Differences { disputed, problems: found + look_alikes(register.records, strays) }
-}
-
-spec fn is_borne_out(
-  saved: Burial,
-  place: Place,
-  by_id: Map<Text, Record>,
-  reburials: Map<Text, Reburial>,
-) -> Bool {
-  by_id.get(saved.record) is some(record)
-    and record.location == :exact(place)
-    and adds_to(saved, graves.burial_of(record, reburials))
 }
 
 fn strays_in(

@@ -1,5 +1,5 @@
 // Reconstructs one grave's history from its records.
-part proofs/graves
+part proofs/graves_lemmas
 
 import json { Json }
 import ./dates { Date }

@@ -1,5 +1,5 @@
 // Decides which graves are held back, and which mustn't be shown as having room.
-part proofs/holds
+part proofs/holds_lemmas
 
 import graph { UnionFind }
 import ./places { Area, Place }
@@ -112,25 +112,6 @@ fn named_ids(found: [Problem]) -> Set<Text> {
   claim every record: Record { result.has(record.id) == is_named(record, found) }
 
   Set.of(found.flat_map(problem => problem.record_ids))
-}
-
-// Each record is in just one of the groups, along with all that are joined to it.
-spec fn are_groups_of(groups: [List<Record>], all: [Record]) -> Bool {
-  every record in all {
-    any group in groups { group.has(record) }
-  }
-    and every group in groups { is_closed(group, all) }
-    and every one in groups {
-      every other in groups {
-        every record in one { not other.has(record) or one == other }
-      }
-    }
-}
-
-spec fn is_closed(group: [Record], all: [Record]) -> Bool {
-  every a in group {
-    all.has(a) and every b in all { not are_joined(a, b) or group.has(b) }
-  }
 }
 
 // Groups the records that share a grave or a person, directly or through others.

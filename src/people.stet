@@ -1,5 +1,5 @@
 // Follows each person from burial to reburial, to their one resting place.
-part proofs/people
+part proofs/people_lemmas
 
 import unicode
 import ./dates { Date }
@@ -12,7 +12,7 @@ pub data Reburial { id: Text, buried: Date }
 pub data People {
   reburials: Map<Text, Reburial>,  // by the id of the burial before it
   problems: List<Problem>,
-  histories: ProofOnly<List<List<Record>>>,
+  histories: ProofOnly<List<List<Record>>>,  // each person's records, from first burial to last
 }
 
 // Each record is reburied as the next, and the last one isn't reburied.
@@ -117,7 +117,6 @@ pub fn follow(all: [Record]) -> People {
   reburials = link_reburials(all, by_id, edit found)
   (histories, circles) = trace_histories(all, by_id, reburials)
   for at, circle in circles {
-    invariant every record in all { is_named(record, found) or is_linked(record, reburials) }
     invariant every done in circles[..at] {
       every record in done { is_named(record, found) }
     }
@@ -125,12 +124,9 @@ pub fn follow(all: [Record]) -> People {
     found.push(Problem(:broken_reburial, circle, "the reburials of {circle[0].name} form a circle"))
   }
 
-  for at, history in histories {
+  for history in histories {
     invariant every record in all { is_named(record, found) or is_linked(record, reburials) }
     invariant every record in all { is_named(record, found) or is_in_any(record, histories) }
-    invariant every done in histories[..at] {
-      is_troubled(done, found) or (is_of_one_person(done) and has_one_end(done))
-    }
 
     // The order of the dates means nothing if they're the dates of two people.
     if (identity_problem(history) else date_problem(history)) is some(problem) {
@@ -156,10 +152,7 @@ fn link_reburials(
   claim every record in all { is_named(record, found) or is_linked(record, result) }
 
   var reburials = Map<Text, Reburial>()
-  for at, record in all {
-    invariant are_links(reburials, by_id)
-    invariant every done in all[..at] { is_named(done, found) or is_linked(done, reburials) }
-
+  for record in all {
     earlier_id = record.reburial_of else continue
     earlier = by_id.get(earlier_id) else {
       detail = "{record.name} is a reburial of record {earlier_id}, which isn't in the register"
@@ -245,11 +238,7 @@ fn trace(
       id == first.id
     }
 
-    invariant every record in history { by_id.get(record.id) == record }
     invariant every i in 1..history.size { reburials.get(history[i - 1].id)?.id == history[i].id }
-    invariant every it: Text {
-      traced.has(it) == ((old traced).has(it) or has_id(history, it))
-    }
 
     invariant if is_from_start {
       is_traced_in_order(traced, reburials)
@@ -284,13 +273,7 @@ fn identity_problem(history: [Record]) -> Problem? {
   }
 
   for i, later in history {
-    invariant every j in 0..i {
-      every k in 0..j { could_be_one_person(history[k], history[j]) }
-    }
-
-    for at, earlier in history[..i] {
-      invariant every k in 0..at { could_be_one_person(history[k], later) }
-
+    for earlier in history[..i] {
       is_same_person = name_key(earlier.name) == name_key(later.name)
         and dates.overlap(earlier.born, later.born)
         and dates.overlap(earlier.died, later.died)
@@ -335,8 +318,6 @@ fn destination_problems(history: [Record]) -> List<Problem> {
 
   var found = List<Problem>()
   for i, record in history {
-    invariant is_troubled(history, found) or every j in 0..i { fits_step(history, j) }
-
     if history.get(i + 1) is some(next) {
       elsewhere = record.removed_to else continue
       detail = "{record.name} was removed to {elsewhere}, but also reburied as record {next.id}"

@@ -1,5 +1,5 @@
 // Decides what one run sends to the new service, and what it tells the staff.
-part guarantees, proofs/plan
+part guarantees, proofs/plan_lemmas
 
 import json { Json }
 import ./dates { Date }
@@ -120,8 +120,8 @@ fn plan_for(register: Survey, saved: Cemetery, new_sections: [Text]) -> Plan {
 
   claim every change in result.withheld_rooms { change.room.is_withheld }
 
-  // **Nobody is buried on a record that was missed.** Whatever the problems are, room only shows
-  // where it may: in a grave that's sent,
+  // **No room on a missed record.** Whichever problems are found, room only shows where it may: in
+  // a grave that's sent,
   claim every group in result.groups {
     every grave in group { grave.room.is_withheld or may_show_room(grave, register) }
   }

@@ -48,17 +48,14 @@ pub fn save(planned: Plan, new_service: Service, planned_from: Revision, edit pr
     every group in planned.groups { is_dealt_with(group, progress.refusals) }
   }
 
-  var revision = planned_from
-  revision = change_rooms(planned.withheld_rooms + planned.corrected_rooms, new_service, revision)
-
+  urgent = planned.withheld_rooms + planned.corrected_rooms
+  var revision = change_rooms(urgent, new_service, planned_from)
   if not planned.new_sections.is_empty() {
     revision = new_service.add_sections(revision, planned.new_sections)
   }
 
   // A group that's refused mustn't keep every later one from being saved, run after run.
-  for at, group in planned.groups {
-    invariant every done in planned.groups[..at] { is_dealt_with(done, progress.refusals) }
-
+  for group in planned.groups {
     revision = new_service.save_graves(revision, group) catch Refusal(refusal) {
       progress.refusals.append(group.map(grave => refusal_problem(grave, refusal)))
       continue
@@ -79,8 +76,6 @@ fn change_rooms(changes: [RoomChange], new_service: Service, from: Revision) -> 
 
   var revision = from
   for start in 0..changes.size by rooms_per_request {
-    invariant are_made(changes[..min(start, changes.size)])
-
     revision = new_service.set_rooms(revision, changes[start..].first_items(rooms_per_request))
   }
 

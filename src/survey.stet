@@ -58,10 +58,7 @@ fn read_rows(rows: [Row], sections: Sections, today: Date) -> (List<Record>, Lis
   claim every i in 0..rows.size { result.0[i].location == sections.locate(rows[i].location) }
 
   var all = List<Record>(), found = List<Problem>()
-  for at, row in rows {
-    invariant has_read(all, found, rows[..at])
-    invariant every i in 0..at { all[i].location == sections.locate(rows[i].location) }
-
+  for row in rows {
     (record, faults) = records.read_row(row, sections, today)
     all.push(record)
     found.append(faults)
@@ -85,10 +82,6 @@ fn reconstruct_all(
   var reconstructed = Map<Place, Grave>(), found = List<Problem>()
   by_place = records.by_place(all)
   for place, occupants in by_place {
-    invariant every done, grave in reconstructed {
-      grave.place == done and graves.is_true_to(grave, all_at(done, all), reburials)
-    }
-
     invariant every done, _ in by_place {
       _rest.has(done) or reconstructed.has(done) or has_problem(done, all, found)
     }

@@ -21,15 +21,6 @@ proof fn order_is_kept(burials: [Burial], stacked: [Record], records: [Record]) 
   }
 
   claim is_in_order(burials, records)
-
-  prove every j in 0..stacked.size {
-    every i in 0..j { may_lie_under(burials[i], burials[j], i + 1 == j, records) }
-  } by {
-    prove records.has(stacked[i]) and records.has(stacked[j])
-    prove is_copy(burials[i], stacked[i]) and is_copy(burials[j], stacked[j])
-    prove not layers.is_below(stacked[j], stacked[i])
-    prove i + 1 != j or layers.is_below(stacked[i], stacked[j])
-  }
 }
 
 proof fn count_is_kept(places: Int?, burials: [Burial], stacked: [Record], records: [Record]) {

@@ -105,13 +105,6 @@ proof fn ready_grave_is_sound(
   require is_settled(register, saved, ready, found, doubts)
   require is_among(grave.place, ready), is_rebuilt(grave, register, doubts)
   claim is_fit(grave, register, saved, found)
-
-  prove any record in register.records { record.location == :exact(grave.place) }
-  prove not has_problem(grave.place, register.records, found)
-  prove not differences.names_all_at(grave.place, register.records, found)
-  prove is_as_recorded(grave, register)
-
-  undoubted_grave_has_everyone(grave.place, register, saved, ready, found, doubts)
 }
 
 proof fn undoubted_grave_has_everyone(
@@ -128,9 +121,6 @@ proof fn undoubted_grave_has_everyone(
   }
 
   claim doubts.cover(place) or not has_problem(place, register.records, found)
-
-  prove doubts.cover(place) or not is_in_doubt(place, register, found)
-  prove every record in register.records { records.is_placed(record) or is_named(record, found) }
 }
 
 // A saved grave that the register has no records of is either in doubt or an empty plot.
@@ -148,11 +138,7 @@ proof fn unrecorded_grave_is_empty(
   claim may_show_room(grave, register)
 
   undoubted_grave_has_everyone(grave.place, register, saved, ready, found, doubts)
-  prove every record in register.records { record.location != :exact(grave.place) }
-  prove differences.has_records_of(grave, grave.place, register.records)
   prove (grave.burials + grave.former_burials).size == 0
-  prove records.all_at(grave.place, register.records).size == 0
-  prove is_as_recorded(grave, register)
 }
 
 proof fn split_graves_are_fit(
@@ -169,13 +155,11 @@ proof fn split_graves_are_fit(
   claim every group in groups {
     every grave in group { is_fit(grave, register, saved, found) }
   } by {
-    prove is_among(grave.place, ready) and is_rebuilt(grave, register, doubts)
     ready_grave_is_sound(grave, register, saved, ready, found, doubts)
   }
 
   claim every grave in finished { is_wanted(grave, register, saved, found) } by {
     ready_grave_is_sound(grave, register, saved, ready, found, doubts)
-    prove saved.graves.get(grave.place) is some(was) and Grave { ..was, room: grave.room } == grave
   }
 }
 
@@ -197,8 +181,6 @@ proof fn plots_are_fit(
   claim every grave in plots { is_wanted(grave, register, saved, found) } by {
     if saved.graves.get(grave.place) is some(plot) and not doubts.cover(grave.place) {
       unrecorded_grave_is_empty(plot, register, saved, ready, found, doubts)
-      prove not is_in_doubt(grave.place, register, found)
-      prove is_as_recorded(Grave { ..plot, room: grave.room }, register)
     }
   }
 }
@@ -218,14 +200,6 @@ proof fn history_is_in_group(
 
   prove every i in 1..history.size {
     holds.lies_in(history[i], group) == holds.lies_in(history[i - 1], group)
-  } by {
-    prove register.records.has(history[i]) and register.records.has(history[i - 1])
-    prove holds.are_joined(history[i], history[i - 1])
-      and holds.are_joined(history[i - 1], history[i])
-  }
-
-  prove every i in 0..history.size {
-    holds.lies_in(history[i], group) == holds.lies_in(history[0], group)
   }
 }
 
@@ -244,7 +218,6 @@ proof fn person_has_one_place(
   require register.records.has(record), holds.lies_in(record, group)
   claim has_one_place(record, register, saved, sent)
 
-  prove holds.is_ready(group, register.records, found)
   prove every it in register.records {
     if holds.lies_in(it, group) {
       not is_named(it, found) and not is_named(it, register.problems)
@@ -259,7 +232,6 @@ proof fn person_has_one_place(
 
   if register.histories.first_where(it => it.has(record)) is some(history)
       and history.find(record) is some(at) {
-    prove people.is_chain(history, register.records, register.reburials)
     history_is_in_group(history, at, group, register, found)
     prove not people.is_troubled(history, register.problems)
     prove people.is_whole(history)

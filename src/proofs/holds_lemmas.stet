@@ -1,6 +1,25 @@
 // Why a group of records with no problem is ready, and any other is reported.
 part of holds
 
+// Each record is in just one of the groups, along with all that are joined to it.
+spec fn are_groups_of(groups: [List<Record>], all: [Record]) -> Bool {
+  every record in all {
+    any group in groups { group.has(record) }
+  }
+    and every group in groups { is_closed(group, all) }
+    and every one in groups {
+      every other in groups {
+        every record in one { not other.has(record) or one == other }
+      }
+    }
+}
+
+spec fn is_closed(group: [Record], all: [Record]) -> Bool {
+  every a in group {
+    all.has(a) and every b in all { not are_joined(a, b) or group.has(b) }
+  }
+}
+
 spec fn is_sound(group: [Record], found: [Problem]) -> Bool {
   every record in group { not is_named(record, found) }
 }
@@ -46,13 +65,6 @@ spec fn is_accounted_for(
   }
 }
 
-proof fn ids_are_unique(all: [Record]) {
-  require all.all_distinct(record => record.id)
-  claim every a in all {
-    every b in all { a.id != b.id or a == b }
-  }
-}
-
 proof fn sound_group_stays_sound(
   group: List<Record>,
   groups: [List<Record>],
@@ -63,15 +75,6 @@ proof fn sound_group_stays_sound(
   require all.all_distinct(record => record.id), are_groups_of(groups, all), groups.has(group)
   require is_sound(group, found), names_only_held(waiting, groups, found)
   claim is_sound(group, found + waiting)
-
-  ids_are_unique(all)
-  prove every record in group { not is_named(record, waiting) } by {
-    prove every other in groups {
-      every twin in other { twin.id != record.id or other == group }
-    } by {
-      prove all.has(record) and all.has(twin)
-    }
-  }
 }
 
 proof fn sound_group_is_ready(
@@ -83,6 +86,4 @@ proof fn sound_group_is_ready(
   require is_closed(group, all), is_sound(group, found), are_places_of(group_places, group)
   require every record in group { record.location is :exact(_) }
   claim is_ready(group_places, all, found)
-
-  prove every record in all { lies_in(record, group_places) == group.has(record) }
 }

@@ -1,6 +1,17 @@
 // Why a saved grave with no strays is kept by the one that's rebuilt from the register.
 part of differences
 
+spec fn is_borne_out(
+  saved: Burial,
+  place: Place,
+  by_id: Map<Text, Record>,
+  reburials: Map<Text, Reburial>,
+) -> Bool {
+  by_id.get(saved.record) is some(record)
+    and record.location == :exact(place)
+    and adds_to(saved, graves.burial_of(record, reburials))
+}
+
 proof fn sound_grave_agrees(
   grave: Grave,
   place: Place,
