@@ -45,3 +45,8 @@ test "someone who's saved in one grave holds back any other that they turn up in
   expect changed([ann], [Row { ..ann, id: "9", location: "A2" }])
     == ["differs ", "possible_duplicate 9"]
 }
+
+test "so does someone who's saved as removed" {
+  expect changed([Row { ..ann, removed_to: "Leeds" }], [Row { ..ann, id: "9", location: "A2" }])
+    == ["differs ", "possible_duplicate 9"]
+}

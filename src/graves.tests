@@ -39,6 +39,8 @@ test "a place can be used again once it's been emptied, and not before" {
   expect problem_in([Row { ..moved_ann, depth: "2" }, Row { ..cy, depth: "2" }]) == "none"
   expect problem_in([Row { ..moved_ann, depth: "2" }, Row { ..bob, depth: "2" }])
     == "depth_conflict 1 2"
+  expect problem_in([Row { ..bob, depth: "2" }, Row { ..moved_ann, depth: "2" }])
+    == "depth_conflict 2 1"
 }
 
 test "each contradiction names its records" {

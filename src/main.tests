@@ -196,6 +196,13 @@ test "a register that can't be read in full stops the run" {
   })
 }
 
+// A test's clock starts on the morning of 2027-03-01.
+test "a burial may be held today, but not tomorrow" {
+  with_register([Row { ..ann, buried: "2027-03-01" }, Row { ..cy, buried: "2027-03-02" }], () => {
+    expect reported(convert()) == ["B/1 | 3 | unreadable value"] and Peers.saves == ["A/1"]
+  })
+}
+
 test "a mistake in the options or the settings is refused" {
   with_register([ann], () => {
     expect run_command(each("--section /", "--unknown", "REGISTER_URL=nowhere -s A")).exit_code == 2
@@ -362,6 +369,13 @@ test "someone with no date of exhumation had gone by their reburial" {
   })
 }
 
+test "someone who has a date of exhumation had gone by then" {
+  rows = [Row { ..ann, exhumed: "1895" }, later_bob, reburied_ann]
+  with_register(rows, () => {
+    expect convert().exit_code == 0 and cemetery()[0] == "A/1: Bob 1900 (room 2)"
+  })
+}
+
 test "a saved grave whose gap was counted has only its room corrected" {
   with_register([removed_ann, later_bob], () => {
     expect convert().exit_code == 0
@@ -495,14 +509,20 @@ test "a run that read a row before it was corrected doesn't put one person in tw
   })
 }
 
-test "a register that grows while it's read stops the run" {
+test "a register that grows or shrinks while it's read stops the run" {
+  later_rows: List<Row> = if each(true, false) {
+    [reburied_ann, ann, bob, cy, di]
+  } else {
+    [bob, cy, di]
+  }
+
   with_register([ann, bob, cy, di], () => {
     set_peer_behavior("register", Behavior { delay: 10s })
     (run, _) = tasks.all(
       () => convert(),
       () => {
         wait(5s)
-        Peers.set_rows([reburied_ann, ann, bob, cy, di])
+        Peers.set_rows(later_rows)
       },
     )
     expect run.exit_code == 3 and run.stderr.contains("it changed while it was being read")

@@ -82,6 +82,10 @@ test "or by marking both as namesakes" {
   marked = Row { ..first, namesake: "true" }
   expect problems_in([marked, twin]) == ["possible_duplicate 1 9"]
   expect problems_in([marked, second, Row { ..twin, namesake: "true" }]).is_empty()
+
+  // The mark may be on any of a person's burials.
+  rows = [first, Row { ..second, namesake: "true" }, Row { ..twin, namesake: "true" }]
+  expect problems_in(rows).is_empty()
 }
 
 test "a birth date alone can show a duplicate, however the name is punctuated" {
