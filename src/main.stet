@@ -7,6 +7,7 @@ import error
 import io
 import settings
 import time
+import web
 import ./dates { Date }
 import ./places { SectionName }
 import ./plan { Plan }
@@ -72,6 +73,7 @@ fn run(options: Options) -> u8 {
   // Otherwise the service is only changed by carrying out one plan. That's made from all that the
   // two servers returned, and starts from the revision that was read.
   claim never uses service.Service.change except [saving.save]
+  claim never uses network except [web.Client.get, web.Client.get_json, service.Service.change]
   claim saving.save.calls.size <= 1
   claim before saving.save(planned, _, revision, _) {
     any Plan.new(rows, saved, _, _) returned made {
