@@ -95,3 +95,16 @@ test "a birth date alone can show a duplicate, however the name is punctuated" {
   expect summarize(found) == ["possible_duplicate 1 9"]
   expect found[0].detail.starts_with("Pat O'Neil (record 1, born 1820) and ONEIL, Pat (record 9,")
 }
+
+test "one person entered twice is reported, though the name is punctuated differently" {
+  (name, other) = each(
+    ("Pat O'Neil", "Pat O‘Neil"),
+    ("Pat O'Neil", "Pat O\u{2bc}Neil"),
+    ("Pat O'Neil", "Pat O Neil"),
+    ("J.R. Lee", "JR Lee"),
+    ("Mary-Ann Lee", "Maryann Lee"),
+    ("Ann Lee", "Ann Lee\u{200b}"),
+  )
+  expect problems_in([Row { ..first, name }, Row { ..twin, name: other }])
+    == ["possible_duplicate 1 9"]
+}
