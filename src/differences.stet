@@ -5,6 +5,7 @@ part proofs/differences_lemmas
 
 import ./dates
 import ./graves { Burial, Grave }
+import ./names { Name }
 import ./people { Lifetime, Reburial }
 import ./places { Place }
 import ./problems { Problem, is_named }
@@ -14,7 +15,7 @@ import ./survey { Survey }
 pub data Differences { disputed: List<Place>, problems: List<Problem> }
 
 // A saved burial that the register doesn't bear out.
-data Stray { place: Place, burial: Burial, reason: Text }
+data Stray { place: Place, burial: Burial, name: Name, reason: Text }
 
 // Whether `now` is the same burial as `was`, with at most fuller dates or a move added.
 spec fn adds_to(was: Burial, now: Burial) -> Bool {
@@ -145,7 +146,7 @@ fn strays_in(
   for i, burial in grave.burials + grave.former_burials {
     is_former = i >= grave.burials.size
     reason = mismatch(burial, is_former, place, by_id.get(burial.record), reburials) else continue
-    strays.push(Stray { place, burial, reason })
+    strays.push(Stray { place, burial, name: Name(burial.name), reason })
   }
 
   strays
@@ -204,10 +205,12 @@ fn records_of(stray: Burial, by_id: Map<Text, Record>) -> List<Record> {
 
 // A stray may be in the register under another id, as when a row was deleted and typed again.
 fn look_alikes(all: [Record], strays: [Stray]) -> List<Problem> {
-  by_name = strays.group_by(stray => people.name_key(stray.burial.name))
+  by_name = strays.group_by(stray => stray.name.key)
   all.filter_map(record => {
-    same_name = try by_name.get(people.name_key(record.name))
-    stray = try same_name.first_where(it => may_be_retyped(it.burial, record))
+    name = Name(record.name)
+    similar = try by_name.get(name.key)
+    stray =
+      try similar.first_where(it => may_be_retyped(it.burial, record) and it.name.is_same_as(name))
     detail = "the new service already has a {stray.burial.name} in {stray.place.label()}, "
       + "who may be this person"
     problem_at(stray.place, :possible_duplicate, [record], detail)

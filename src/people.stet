@@ -1,8 +1,8 @@
 // Follows each person from burial to reburial, to their one resting place.
 part proofs/people_lemmas
 
-import unicode
 import ./dates { Date }
+import ./names { Name }
 import ./problems { Problem, is_named }
 import ./records { Record }
 
@@ -41,7 +41,7 @@ spec fn fits_step(history: [Record], i: Int) -> Bool {
 }
 
 spec fn could_be_one_person(a: Record, b: Record) -> Bool {
-  name_key(a.name) == name_key(b.name)
+  Name(a.name).is_same_as(Name(b.name))
     and dates.overlap(a.born, b.born)
     and dates.overlap(a.died, b.died)
 }
@@ -253,17 +253,6 @@ fn trace(
   history
 }
 
-// The same for "SMITH, John" and "John Smith". It's only compared, and never saved or shown.
-pub fn name_key(name: Str) -> Text {
-  var letters = ""
-  for c in unicode.name_key(name).chars {
-    if c is '\'' | '’' { continue }
-    letters.push_char(if unicode.is_punctuation_or_symbol(c) { ' ' } else { c })
-  }
-
-  unicode.words(letters).sorted().join(" ")
-}
-
 // A mistyped link would join two people, and lose the resting place of the first.
 fn identity_problem(history: [Record]) -> Problem? {
   claim if result is some(problem) {
@@ -274,7 +263,7 @@ fn identity_problem(history: [Record]) -> Problem? {
 
   for i, later in history {
     for earlier in history[..i] {
-      is_same_person = name_key(earlier.name) == name_key(later.name)
+      is_same_person = Name(earlier.name).is_same_as(Name(later.name))
         and dates.overlap(earlier.born, later.born)
         and dates.overlap(earlier.died, later.died)
       if not is_same_person {
@@ -349,7 +338,7 @@ pub fn Lifetime.resembles(self, other: Lifetime) -> Bool {
 }
 
 // One record of the person at this index of the histories.
-data Mention { person: Size, step: Size, lifetime: Lifetime, is_checked: Bool }
+data Mention { person: Size, step: Size, name: Name, lifetime: Lifetime, is_checked: Bool }
 
 // Two people have to be told apart by their dates, or else both be marked as namesakes. A mark on
 // just one isn't enough, or it would also excuse a duplicate that's entered later.
@@ -388,10 +377,10 @@ fn duplicate_problems(histories: [List<Record>]) -> List<Problem> {
   found
 }
 
-fn mentions_by_name(histories: [List<Record>]) -> Map<Text, List<Mention>> {
+fn mentions_by_name(histories: [List<Record>]) -> Map<List<u8>, List<Mention>> {
   claim every person, history in histories { are_mentioned(history, history.size, person, result) }
 
-  var by_name = Map<Text, List<Mention>>()
+  var by_name = Map<List<u8>, List<Mention>>()
   for person, history in histories {
     invariant every p in 0..person { are_mentioned(histories[p], histories[p].size, p, by_name) }
 
@@ -400,8 +389,9 @@ fn mentions_by_name(histories: [List<Record>]) -> Map<Text, List<Mention>> {
       invariant every p in 0..person { are_mentioned(histories[p], histories[p].size, p, by_name) }
       invariant are_mentioned(history, step, person, by_name)
 
-      mention = Mention { person, step, lifetime: lifetime(record), is_checked }
-      by_name.get_or_insert(name_key(record.name), []).push(mention)
+      name = Name(record.name)
+      mention = Mention { person, step, name, lifetime: lifetime(record), is_checked }
+      by_name.get_or_insert(name.key, []).push(mention)
     }
   }
 
@@ -409,5 +399,8 @@ fn mentions_by_name(histories: [List<Record>]) -> Map<Text, List<Mention>> {
 }
 
 fn may_be_duplicates(a: Mention, b: Mention) -> Bool {
-  a.person != b.person and not (a.is_checked and b.is_checked) and a.lifetime.resembles(b.lifetime)
+  a.person != b.person
+    and not (a.is_checked and b.is_checked)
+    and a.lifetime.resembles(b.lifetime)
+    and a.name.is_same_as(b.name)
 }

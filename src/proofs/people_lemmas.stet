@@ -31,6 +31,7 @@ spec fn is_traced(history: [Record], all: [Record], reburials: Map<Text, Reburia
 
 spec fn is_mention_of(mention: Mention, person: Int, history: [Record], record: Record) -> Bool {
   mention.person == person
+    and mention.name == Name(record.name)
     and mention.lifetime == lifetime(record)
     and mention.is_checked == history.any(it => it.is_namesake)
 }
@@ -40,11 +41,11 @@ spec fn are_mentioned(
   history: [Record],
   count: Int,
   person: Int,
-  by_name: Map<Text, List<Mention>>,
+  by_name: Map<List<u8>, List<Mention>>,
 ) -> Bool {
   every step, record in history {
     step >= count
-      or (by_name.get(name_key(record.name)) is some(mentions)
+      or (by_name.get(Name(record.name).key) is some(mentions)
         and any mention in mentions { is_mention_of(mention, person, history, record) })
   }
 }
@@ -57,7 +58,7 @@ spec fn are_reported(done: [Mention], mentions: [Mention], reported: Set<Size>) 
 
 proof fn all_duplicates_are_reported(
   histories: [List<Record>],
-  by_name: Map<Text, List<Mention>>,
+  by_name: Map<List<u8>, List<Mention>>,
   reported: Set<Size>,
   found: [Problem],
 ) {

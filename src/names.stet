@@ -1,0 +1,34 @@
+// Compares people's names without regard to case, punctuation or word order.
+import unicode
+
+// A name as it's compared. It's never saved or shown.
+pub type Name {
+  pub readonly key: List<u8>,  // for grouping: all of a name's spellings share it, as anagrams do
+  words: Text,                 // with a space for each mark
+  letters: Text,               // the words run together
+}
+
+pub fn Name.new(typed: Str) -> Name {
+  folded = unicode.name_key(typed)
+  words = unicode.split_where(folded, c => is_separator(c))
+  letters = words.join("")
+  Name { key: letters.bytes.sorted(), words: words.join(" "), letters }
+}
+
+// A mark may stand for a space or for nothing, so that "J.R. Lee" is both "J R Lee" and "LEE, JR".
+pub fn Name.is_same_as(self, other: Name) -> Bool {
+  claim if result { @key == other.key }
+
+  @key == other.key and @has_words_of(other) and other.has_words_of(self)
+}
+
+fn Name.has_words_of(self, other: Name) -> Bool {
+  other.words.words().all(word => @letters.contains(word))
+}
+
+fn is_separator(c: Char) -> Bool {
+  c.is_space()
+    or unicode.is_punctuation_or_symbol(c)
+    or unicode.is_default_ignorable(c)
+    or c is '\u{2b9}'..='\u{2bf}'  // apostrophes that Unicode counts as letters
+}
