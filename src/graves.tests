@@ -52,3 +52,8 @@ test "each contradiction names its records" {
   expect problem_in([Row { ..ann, depth: "1" }, Row { ..bob, depth: "1" }]) == "depth_conflict 1 2"
   expect problem_in([ann, Row { ..bob, buried: "1890-05" }]) == "unknown_order 1 2"
 }
+
+test "a grave was overfull even if the dates can't tell who came first" {
+  gone = Row { ..moved_ann, capacity: "1", buried: each("1890", "") }
+  expect problem_in([gone, Row { ..bob, buried: "1890" }]) == "overfull 1 2"
+}
