@@ -113,6 +113,30 @@ data Coffin { buried: When, exhumed: When? }
 
 fn Coffin.last_day(self) -> Int { (@exhumed else When.unknown).last }
 
+fn some_coffins(edit rng: Rng) -> List<Coffin> {
+  var coffins = List<Coffin>()
+  for i in 0..rng.between(1, 5) {
+    buried = When.all[rng.below(When.all.size)]
+    ends = When.all.filter(it => it.last >= buried.first)
+    exhumed = if i == 0 or rng.below(6) == 0 { none } else { rng.choice(ends) }
+    coffins.push(Coffin { buried, exhumed })
+  }
+
+  coffins
+}
+
+fn rows_of(coffins: [Coffin], capacity: Int) -> List<Row> {
+  List.filled_by(coffins.size, i => Row {
+    id: "{i}",
+    name: "Person {i}",
+    location: "A1",
+    capacity: "{capacity}",
+    buried: coffins[i].buried.date,
+    exhumed: coffins[i].exhumed?.date else "",
+    removed_to: if coffins[i].exhumed is none { "" } else { "Leeds" },
+  })
+}
+
 // Buries the rest in every order and on every day that their dates allow, and returns the highest
 // level at which anyone then rests. `placed` has the levels of those who are buried already.
 fn highest_level(placed: [(Coffin, Int)], rest: [Coffin], today: Int) -> Int {
@@ -136,29 +160,45 @@ fn highest_level(placed: [(Coffin, Int)], rest: [Coffin], today: Int) -> Int {
 test "where dates can't tell, the room is that of the reading that leaves least" (seed: u64) {
   var rng = random.new(seed)
   for _ in 0..5 {
-    var coffins = List<Coffin>(), rows = List<Row>()
-    for i in 0..rng.between(1, 5) {
-      buried = When.all[rng.below(When.all.size)]
-      ends = When.all.filter(it => it.last >= buried.first)
-      exhumed = if i == 0 or rng.below(6) == 0 { none } else { rng.choice(ends) }
-      coffins.push(Coffin { buried, exhumed })
-      rows.push(Row {
-        id: "{i}",
-        name: "Person {i}",
-        location: "A1",
-        capacity: "5",
-        buried: buried.date,
-        exhumed: exhumed?.date else "",
-        removed_to: if exhumed is none { "" } else { "Leeds" },
-      })
-    }
-
-    register = surveyed(rows)
+    coffins = some_coffins(edit rng)
+    register = surveyed(rows_of(coffins, 5))
     if register.problems.all(it => it.kind == :unknown_order) and register.graves.is_empty() {
       continue
     }
 
     expect register.problems.is_empty()
     expect places_shown(register) == 5 - highest_level([], coffins, 0)
+  }
+}
+
+// Whether the burials and exhumations that are left can be made in some order, each on the first
+// day that it can be, without there ever being too many inside.
+fn can_take_turns(inside: [Coffin], rest: [Coffin], today: Int, capacity: Int) -> Bool {
+  if inside.any(it => it.last_day() < today) or rest.any(it => it.buried.last < today) {
+    return false
+  }
+
+  if inside.size > capacity { return false }
+  for i, coffin in rest {
+    day = max(today, coffin.buried.first)
+    if can_take_turns(inside + [coffin], rest[..i] + rest[i + 1..], day, capacity) { return true }
+  }
+
+  for i, coffin in inside {
+    exhumed = coffin.exhumed else continue
+    day = max(today, exhumed.first)
+    if can_take_turns(inside[..i] + inside[i + 1..], rest, day, capacity) { return true }
+  }
+
+  rest.is_empty()
+}
+
+test "a grave is overfull just when no reading of its dates fits" (seed: u64) {
+  var rng = random.new(seed)
+  for _ in 0..20 {
+    coffins = some_coffins(edit rng)
+    capacity = rng.between(1, 3)
+    is_overfull = surveyed(rows_of(coffins, capacity)).problems.any(it => it.kind == :overfull)
+    expect is_overfull != can_take_turns([], coffins, 0, capacity)
   }
 }
