@@ -215,6 +215,13 @@ fn check_history(records: [Record], reburials: Map<Text, Reburial>, capacity: La
         "it was dug for {limit}, and was full when {record.name} was buried in {record.buried}"
       fail Problem(:overfull, records, detail)
     }
+
+    // Dates that can't tell who came first may still show that there was no taking turns.
+    if stays.count(other => other.is_there_after(record.buried)) > limit
+        or (not stay.is_ongoing and stays.count(other => other.spans(record.exhumed)) >= limit) {
+      detail = "it was dug for {limit}, but held more than that while {record.name} was in it"
+      fail Problem(:overfull, records, detail)
+    }
   }
 }
 
@@ -225,6 +232,11 @@ fn Stay.outlasts(self, date: Date) -> Bool { @is_ongoing or dates.is_before(date
 
 fn Stay.spans(self, date: Date) -> Bool {
   dates.is_before(@record.buried, date) and @outlasts(date)
+}
+
+fn Stay.is_there_after(self, date: Date) -> Bool {
+  (dates.is_before(@record.buried, date) or dates.is_within(@record.buried, date))
+    and @outlasts(date)
 }
 
 // These two were in the grave at the same time.

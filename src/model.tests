@@ -154,6 +154,10 @@ fn contents(label: Str, rows: [Row]) -> Contents? {
     present = here.filter(it => it != row and was_still_there(it, row.buried, rows))
     if (number(row.depth) else 1) > capacity
         or present.count(it => is_earlier(it.buried, row.buried)) >= capacity
+        or here.count(it => was_there_from(span(row.buried).1, it, row.buried, rows)) > capacity
+        or (not is_resting(row, rows)
+          and here.count(it => was_there_from(span(row.exhumed).0 - 1, it, row.exhumed, rows))
+            >= capacity)
         or present.any(it => was_still_there(row, it.buried, rows) and depths_clash(row, it)) {
       return none
     }
@@ -167,6 +171,11 @@ fn contents(label: Str, rows: [Row]) -> Contents? {
 
 fn was_still_there(row: Row, date: Str, rows: [Row]) -> Bool {
   is_resting(row, rows) or is_earlier(date, row.exhumed)
+}
+
+// Whether it had been buried by `day`, and stayed until after `date`.
+fn was_there_from(day: Int, row: Row, date: Str, rows: [Row]) -> Bool {
+  span(row.buried).1 <= day and was_still_there(row, date, rows)
 }
 
 fn depths_clash(a: Row, b: Row) -> Bool {
