@@ -84,6 +84,16 @@ test "a finished grave shows no room until a record that might be in it is place
   })
 }
 
+test "a section that the service calls Section A is the same as A" {
+  with_register([], () => {
+    expect run_command(`-s "Section A"`).exit_code == 0
+
+    Peers.set_rows([ann, Row { ..bob, location: "Section A, 1" }])
+    expect run_command("-s A").exit_code == 0 and Peers.sections == ["Section A"]
+    expect cemetery() == ["Section A/1: Ann Lée 1890, LEE,  Bob  1900-05 (room 1)"]
+  })
+}
+
 test "a dry run lists the same problems, and changes nothing" {
   with_register([ann, cy, Row { ..di, exhumed: "1920" }], () => {
     trial = run_command("-s A -s B --dry-run")
