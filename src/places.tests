@@ -137,3 +137,14 @@ test "a location with a doubt or a remark in it might be any grave" (seed: u64) 
     }
   }
 }
+
+test "however a section is spelled when it's created, there's one of it" (seed: u64) {
+  var rng = random.new(seed)
+  for _ in 0..20 {
+    place = some_place(plain_names, edit rng)
+    section = typed_section(place, edit rng)
+    expect missing_sections([typed_section(place, edit rng)], [section]).is_empty()
+    expect Sections([section]).locate(typed_place(place, edit rng))
+      == :exact(Place { ..place, section })
+  }
+}
