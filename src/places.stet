@@ -40,14 +40,14 @@ pub fn Location.areas(self) -> List<Area> {
 pub type Sections { by_words: Map<Text, List<Text>> }
 
 pub fn Sections.new(names: [Text]) -> Sections {
-  Sections { by_words: names.group_by(name => words_of(name).join(" ")) }
+  Sections { by_words: names.group_by(name => section_key(words_of(name))) }
 }
 
 // Returns the named sections that don't exist yet under any spelling.
 pub fn missing_sections(named: [Text], existing: [Text]) -> List<Text> {
-  var seen = Set.of(existing.map(name => words_of(name))), missing = List<Text>()
+  var seen = Set.of(existing.map(name => section_key(words_of(name)))), missing = List<Text>()
   for name in named {
-    if seen.add(words_of(name)) { missing.push(name) }
+    if seen.add(section_key(words_of(name))) { missing.push(name) }
   }
 
   missing
@@ -90,9 +90,13 @@ fn Sections.readings(self, words: [Text]) -> List<Area> {
 
 fn Sections.named(self, words: [Text]) -> List<Text> {
   if words.is_empty() { return [] }
-  if @by_words.get(words.join(" ")) is some(names) { return names }
-  if not section_labels.has(words[0]) or words.size == 1 { return [] }
-  @by_words.get(words[1..].join(" ")) else []
+  @by_words.get(section_key(words)) else []
+}
+
+// The same for "A", "Sec. A" and "Section A", in a location or in the section's own name.
+fn section_key(words: [Text]) -> Text {
+  start = words.find_where(word => not section_labels.has(word)) else max(words.size - 1, 0)
+  words[start..].join(" ")
 }
 
 const section_labels: List<Text> = ["section", "sect", "sec"]
