@@ -36,6 +36,11 @@ test "a location that isn't understood might be any grave" {
   expect located("A/12a or b") == "maybe any grave"
 }
 
+test "a mark isn't read away, or taken for a section" {
+  expect Sections(["A", "?"]).locate(each("A/1'2", "?/12")) == :vague([Area {}])
+  expect SectionName.of(each("?", "*")) is none
+}
+
 test "sections whose names are typed alike are never chosen between" {
   expect Sections(["North", "north"]).locate("NORTH 4") is :vague([_, _])
 }
