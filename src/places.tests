@@ -153,3 +153,16 @@ test "however a section is spelled when it's created, there's one of it" (seed: 
       == :exact(Place { ..place, section })
   }
 }
+
+test "digits with any mark between them are never one number" {
+  for code in u32(0)..0x3000 {
+    mark = Char.of(code) else continue
+    if not unicode.is_punctuation_or_symbol(mark) { continue }
+    expect Sections(["A"]).locate("A/1{mark}2") == :vague([Area {}])
+  }
+}
+
+test "a question mark is a doubt, whatever the sections are called" (before: Text, after: Text) {
+  section = "{before}?{after}"
+  expect Sections([section]).locate("{section}/12") == :vague([Area {}])
+}
