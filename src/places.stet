@@ -6,7 +6,8 @@ import unicode
 pub type GraveNumber = Text
   where is_grave_number(it), "must be a number such as 12 or 12a, with no leading zero"
 
-pub type SectionName = Text where not words_of(it).is_empty(), "must have a letter or a digit"
+pub type SectionName = Text
+  where is_section_name(it), "must have a letter or a digit, and no question mark"
 
 pub data Place is Json { section: Text, number: GraveNumber }
 
@@ -54,6 +55,8 @@ pub fn missing_sections(named: [Text], existing: [Text]) -> List<Text> {
 }
 
 pub fn Sections.locate(self, typed: Str) -> Location {
+  if typed.has('?') { return :vague([Area {}]) }
+
   var areas = Set<Area>()
   for i, alternative in words_of(typed).split_where(word => word == "or") {
     // In "A/12a or b", the b may be another grave's letter and not a section.
@@ -111,6 +114,10 @@ fn number_in(words: [Text]) -> GraveNumber? {
   }
 }
 
+fn is_section_name(text: Str) -> Bool {
+  text.char_list().any(c => unicode.is_letter(c) or unicode.is_digit(c)) and not text.has('?')
+}
+
 fn is_grave_number(text: Str) -> Bool {
   last = text.bytes.last() else return false
   digits = if last is 'a'..='z' { text.bytes[..text.size - 1] } else { text.bytes }
@@ -119,12 +126,17 @@ fn is_grave_number(text: Str) -> Bool {
 
 fn is_digits(word: [u8]) -> Bool { not word.is_empty() and word.all(byte => byte.is_digit()) }
 
-// Splits text into lower-case words and numbers without leading zeros. A mark such as ? stays in as
+// Splits text into lower-case words and numbers without leading zeros. A mark such as * stays in as
 // a word, so that a location which the clerk doubted isn't taken as certain.
 fn words_of(text: Str) -> List<Text> {
   var spaced = "", was_digit = false
   for c in unicode.name_key(text).chars {
-    if c is '\'' | '’' { continue }
+    // St Mary's is St Marys, but 1'2 isn't 12.
+    if c is '\'' | '’' {
+      if was_digit { spaced.push(' ') }
+      continue
+    }
+
     if c.is_digit() != was_digit { spaced.push(' ') }
     was_digit = c.is_digit()
     if c is ',' | '.' | '/' | '\\' | '-' | '–' | '_' | '#' | ':' | ';' | '(' | ')' {
