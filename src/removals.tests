@@ -30,3 +30,16 @@ test "any other text is believed, and copied as it is" {
   typed = each("Leeds", " Nancy ", "Nō", "Москва", "Z/1", "B/1, Leeds", "not known", "None 2")
   expect read(typed) == "to {typed}"
 }
+
+test "a place in this cemetery or a doubt isn't believed for being typed oddly" {
+  (typed, expected) = each(
+    ("Section A or B", "any grave"),
+    ("B/1a or b", "any grave"),
+    ("B/1\u{200b}", "B/1"),
+    ("B—1", "B/1"),
+    ("Ｂ/１", "B/1"),
+    ("東京？", "unclear"),
+    ("0E-8", "unclear"),
+  )
+  expect read(typed) == expected
+}
