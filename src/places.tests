@@ -1,4 +1,5 @@
 import random { Rng }
+import ./removals
 
 fn located(typed: Str) -> Text {
   match Sections(["A", "B", "B1", "3", "12", "St Mary's", "Église"]).locate(typed) {
@@ -165,4 +166,41 @@ test "digits with any mark between them are never one number" {
 test "a question mark is a doubt, whatever the sections are called" (before: Text, after: Text) {
   section = "{before}?{after}"
   expect Sections([section]).locate("{section}/12") == :vague([Area {}])
+}
+
+// The text as it may come from a word processor or an East Asian keyboard.
+fn restyled(typed: Str, edit rng: Rng) -> Text {
+  var text = ""
+  for c in typed.replace("-", pick(["-", "—", "\u{2011}", "\u{2212}"], edit rng)).chars {
+    is_wide = c is '!'..='~' and rng.below(8) == 0
+    text.push_char(if is_wide and Char.of(u32(Int(c) + 0xfee0)) is some(wide) { wide } else { c })
+    if rng.below(16) == 0 {
+      text.add(pick(["\u{200b}", "\u{200e}", "\u{feff}"], edit rng))
+    }
+  }
+
+  text
+}
+
+test "no part of this cemetery is believed as a removal, and nor is a doubt" (seed: u64) {
+  var rng = random.new(seed)
+  sections = Sections(plain_names)
+  for _ in 0..20 {
+    var meant = List<Place>(), alternatives = List<Text>()
+    for _ in 0..rng.between(1, 3) {
+      place = some_place(plain_names, edit rng)
+      meant.push(place)
+      alternatives.push(match rng.below(3) {
+        0 => typed_section(place, edit rng)
+        1 => typed_number(place, edit rng)
+        else => typed_place(place, edit rng)
+      })
+    }
+
+    typed = alternatives.join(" or ") + pick(["", "?"], edit rng)
+    expect removals.parse(restyled(typed, edit rng), sections) is :inside(areas)
+      and meant.all(place => could_mean(:vague(areas), place))
+    expect removals.parse(restyled(pick(["Leeds?", "N/A"], edit rng), edit rng), sections)
+      == :unclear
+  }
 }

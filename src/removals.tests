@@ -43,3 +43,8 @@ test "a place in this cemetery or a doubt isn't believed for being typed oddly" 
   )
   expect read(typed) == expected
 }
+
+test "no number is believed" (whole: Int, exponent: i8) {
+  typed = "{whole}{each("", ".5")}{each("", "e{exponent}", "E{exponent}")}"
+  expect parse(typed, Sections(["A"])) is :unclear | :inside(_)
+}
