@@ -55,21 +55,27 @@ pub fn missing_sections(named: [Text], existing: [Text]) -> List<Text> {
 }
 
 pub fn Sections.locate(self, typed: Str) -> Location {
-  if typed.has('?') { return :vague([Area {}]) }
+  if has_question_mark(typed) { return :vague([Area {}]) }
 
+  areas = @meanings(typed) else return :vague([Area {}])
+  match areas {
+    [Area { section: some(section), number: some(number) }] => :exact(Place { section, number })
+    else => :vague(areas)
+  }
+}
+
+// The parts of the cemetery that the text could name, or none if it isn't understood.
+pub fn Sections.meanings(self, typed: Str) -> List<Area>? {
   var areas = Set<Area>()
   for i, alternative in words_of(typed).split_where(word => word == "or") {
     // In "A/12a or b", the b may be another grave's letter and not a section.
     is_lone_letter = alternative is [word] and word.size == 1 and not is_digits(word)
-    readings = @readings(alternative)
-    if readings.is_empty() or (i > 0 and is_lone_letter) { return :vague([Area {}]) }
+    readings: List<Area> = if i > 0 and is_lone_letter { [Area {}] } else { @readings(alternative) }
+    if readings.is_empty() { return none }
     areas.extend(readings)
   }
 
-  match areas.keys() {
-    [Area { section: some(section), number: some(number) }] => :exact(Place { section, number })
-    else => :vague(areas.keys())
-  }
+  if areas.has(Area {}) { [Area {}] } else { areas.keys() }
 }
 
 // Every way to read all of the words as a section, a grave's number, or both.
@@ -115,7 +121,8 @@ fn number_in(words: [Text]) -> GraveNumber? {
 }
 
 fn is_section_name(text: Str) -> Bool {
-  text.char_list().any(c => unicode.is_letter(c) or unicode.is_digit(c)) and not text.has('?')
+  text.char_list().any(c => unicode.is_letter(c) or unicode.is_digit(c))
+    and not has_question_mark(text)
 }
 
 fn is_grave_number(text: Str) -> Bool {
@@ -126,11 +133,34 @@ fn is_grave_number(text: Str) -> Bool {
 
 fn is_digits(word: [u8]) -> Bool { not word.is_empty() and word.all(byte => byte.is_digit()) }
 
+fn has_question_mark(typed: Str) -> Bool { plain(typed).has('?') }
+
+// Drops what can't be seen, and turns wide characters, dashes and question marks into ASCII. NFKC
+// would go too far, since 1² isn't 12.
+pub fn plain(typed: Str) -> Text {
+  var text = ""
+  for c in typed.chars {
+    if c is '！'..='～' {
+      text.add(unicode.nfkc("{c}"))
+    } else if unicode.category(c) == :dash_punctuation or c == minus_sign {
+      text.push('-')
+    } else if c is '¿' | '\u{61f}' {
+      text.push('?')
+    } else if not unicode.is_default_ignorable(c) {
+      text.push_char(c)
+    }
+  }
+
+  text
+}
+
+const minus_sign: Char = '\u{2212}'
+
 // Splits text into lower-case words and numbers without leading zeros. A mark such as * stays in as
 // a word, so that a location which the clerk doubted isn't taken as certain.
 fn words_of(text: Str) -> List<Text> {
   var spaced = "", was_digit = false
-  for c in unicode.name_key(text).chars {
+  for c in unicode.name_key(plain(text)).chars {
     // St Mary's is St Marys, but 1'2 isn't 12.
     if c is '\'' | '’' {
       if was_digit { spaced.push(' ') }
@@ -139,7 +169,7 @@ fn words_of(text: Str) -> List<Text> {
 
     if c.is_digit() != was_digit { spaced.push(' ') }
     was_digit = c.is_digit()
-    if c is ',' | '.' | '/' | '\\' | '-' | '–' | '_' | '#' | ':' | ';' | '(' | ')' {
+    if c is ',' | '.' | '/' | '\\' | '-' | '_' | '#' | ':' | ';' | '(' | ')' {
       spaced.push(' ')
     } else {
       spaced.push_char(c)

@@ -16,16 +16,20 @@ const placeholders: List<Text> = [
 pub fn parse(typed: Str, sections: Sections) -> Removal {
   if typed.is_blank() { return :absent }
 
-  // A location that isn't understood might be any grave, as Leeds would be.
-  areas = sections.locate(typed.replace("?", "")).areas()
-  if not areas.has(Area {}) { return :inside(areas) }
+  text = places.plain(typed)
+  if sections.meanings(text.replace("?", "")) is some(areas) { return :inside(areas) }
 
-  has_letter = typed.char_list().any(c => unicode.is_letter(c))
-  if not has_letter or typed.has('?') or placeholders.has(letters_and_digits(typed)) {
-    return :unclear
-  }
+  names_a_place = text.char_list().any(c => unicode.is_letter(c))
+    and not is_number_with_exponent(text)
+    and not placeholders.has(letters_and_digits(text))
+  if names_a_place and not text.has('?') { :outside(typed) } else { :unclear }
+}
 
-  :outside(typed)
+// Such as 0E-8, which is how some databases write zero.
+fn is_number_with_exponent(text: Str) -> Bool {
+  text.trim().lower_ascii().split('e').list() is [digits, exponent]
+    and digits.to_float() is not none
+    and exponent.to_float() is not none
 }
 
 fn letters_and_digits(typed: Str) -> Text {

@@ -40,6 +40,7 @@ test "a place in this cemetery or a doubt isn't believed for being typed oddly" 
     ("Ｂ/１", "B/1"),
     ("東京？", "unclear"),
     ("0E-8", "unclear"),
+    ("1e999", "unclear"),
   )
   expect read(typed) == expected
 }
