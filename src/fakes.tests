@@ -15,6 +15,7 @@ pub shared type Servers {
   pub revision: Int = 0,
   pub answers: Map<Text, FakeResponse> = Map(),  // by idempotency key
   pub last_revision: Int? = none,                // from then on, it fails every change
+  pub locked: List<Text> = [],                   // the graves whose room it refuses to change
 }
 
 pub Servers is Peers {
@@ -59,6 +60,10 @@ fn Servers.change(edit self, request: PeerRequest) -> FakeResponse {
     return FakeResponse { status: 422, body: "that name isn't allowed" }
   }
 
+  if change.rooms.any(it => @locked.has(it.place.label())) {
+    return FakeResponse { status: 422, body: "that grave is booked" }
+  }
+
   for name in change.sections {
     expect not @sections.has(name)
     @sections.push(name)
@@ -85,6 +90,8 @@ fn Servers.change(edit self, request: PeerRequest) -> FakeResponse {
 }
 
 pub fn Servers.set_rows(edit self, rows: [Row]) { @rows = rows }
+
+pub fn Servers.lock_rooms(edit self, labels: [Text]) { @locked = labels }
 
 pub fn Servers.break_after(edit self, change_count: Int) {
   @last_revision = @revision + change_count

@@ -117,6 +117,24 @@ test "a grave that the service refuses is reported and shows no room, and the re
   })
 }
 
+test "a room that the service won't change is reported, and the others are still withheld" {
+  with_register([ann, cy], () => {
+    expect convert().exit_code == 0
+
+    Peers.set_rows([ann, cy, Row { ..di, location: "" }])
+    Peers.lock_rooms(["A/1"])
+    run = convert()
+    expect cemetery() == ["A/1: Ann Lée 1890 (room 2)", "B/1: Cy 1910-01-02 (withheld)"]
+    expect run.exit_code == 3
+    expect csv.rows(run.stdout, ',')[1] == [
+      "A/1",
+      "",
+      "refused by the new service",
+      "its room can't be changed: that grave is booked",
+    ]
+  })
+}
+
 test "if the service fails partway, staff still get their list" {
   with_register([ann], () => {
     expect convert().exit_code == 0
