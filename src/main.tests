@@ -135,6 +135,25 @@ test "a room that the service won't change is reported, and the others are still
   })
 }
 
+test "whichever rooms are refused, just those are listed and left as they were" {
+  sound: List<Row> = [ann, cy, di]
+  doubted = sound + [Row { ..bob, location: "" }]
+  filled = sound.map(row => Row { ..row, capacity: "1" })
+  (before, after) = each((sound, doubted), (sound, filled), (doubted, sound))
+  labels: List<Text> = ["A/1", "B/1", "B/2"]
+  locked = labels.filter(_ => each(false, true))
+  with_register(before, () => {
+    _ = convert()
+    saved = copy Peers.graves
+
+    Peers.set_rows(after)
+    Peers.lock_rooms(locked)
+    refusals = reported(convert()).filter(line => line.contains("refused"))
+    expect labels.filter(label => Peers.graves[label] == saved[label]) == locked
+    expect refusals == locked.map(label => "{label} |  | refused by the new service")
+  })
+}
+
 test "if the service fails partway, staff still get their list" {
   with_register([ann], () => {
     expect convert().exit_code == 0
