@@ -56,13 +56,13 @@ fn write_report(found: [Problem], file: cli.File?) {
   }
 }
 
-fn print_summary(planned: Plan, progress: Progress, is_dry_run: Bool) {
+fn print_summary(planned: Plan, progress: Progress, problem_count: Int, is_dry_run: Bool) {
   planned_count = planned.groups.sum(group => group.size)
   saved = if is_dry_run { "{planned_count} to save" } else { "{progress.saved_count} saved" }
   held_count = planned.held_count + progress.refusals.size
   io.print_error(
     "Graves: {saved}, {planned.finished_count} saved before, {held_count} held back. "
-      + "Problems: {planned.problems.size + progress.refusals.size}."
+      + "Problems: {problem_count}."
   )
 }
 
@@ -104,8 +104,8 @@ fn run(options: Options) -> u8 {
     }
   }
 
-  print_summary(planned, progress, options.is_dry_run)
-  found = planned.problems + progress.refusals
+  found = planned.problems + progress.refusals + progress.refused_rooms
+  print_summary(planned, progress, found.size, options.is_dry_run)
   write_report(found, options.report) catch lost { fail stopped else lost }
   if stopped is some(failure) { fail failure }
   if found.is_empty() { 0 } else { 1 }

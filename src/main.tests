@@ -159,14 +159,13 @@ test "if the service fails partway, staff still get their list" {
     expect convert().exit_code == 0
 
     Peers.set_rows([ann, Row { ..bob, location: "" }])
-    set_peer_behavior("service", Behavior {
-      path: "/rooms",
-      response: :status(each(500, 409, 422)),
-    })
+    status = each(500, 409, 422)
+    set_peer_behavior("service", Behavior { path: "/rooms", response: :status(status) })
 
     run = convert()
     expect run.exit_code == 3 and run.stderr.contains("run this again")
-    expect reported(run) == ["unclear | 2 | unclear location"]
+    refusals: List<Text> = if status == 422 { ["A/1 |  | refused by the new service"] } else { [] }
+    expect reported(run) == refusals + ["unclear | 2 | unclear location"]
   })
 }
 

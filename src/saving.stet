@@ -5,7 +5,11 @@ import ./problems { Problem }
 import ./service { Refusal, Revision, Service }
 
 // How far a run has got, which the staff are told even if it then fails.
-pub data Progress { saved_count: Int = 0, refusals: List<Problem> = [] }
+pub data Progress {
+  saved_count: Int = 0,
+  refusals: List<Problem> = [],
+  refused_rooms: List<Problem> = [],
+}
 
 const rooms_per_request = 500
 
@@ -49,7 +53,7 @@ pub fn save(planned: Plan, new_service: Service, planned_from: Revision, edit pr
   }
 
   urgent = planned.withheld_rooms + planned.corrected_rooms
-  var revision = change_rooms(urgent, new_service, planned_from)
+  var revision = change_rooms(urgent, new_service, planned_from, edit progress.refused_rooms)
   if not planned.new_sections.is_empty() {
     revision = new_service.add_sections(revision, planned.new_sections)
   }
@@ -64,22 +68,49 @@ pub fn save(planned: Plan, new_service: Service, planned_from: Revision, edit pr
     progress.saved_count += group.size
   }
 
-  _ = change_rooms(planned.released_rooms, new_service, revision)
+  _ = change_rooms(planned.released_rooms, new_service, revision, edit progress.refused_rooms)
 }
 
-fn change_rooms(changes: [RoomChange], new_service: Service, from: Revision) -> Revision {
+// If the service refuses any, it fails once it has made all of the others.
+fn change_rooms(
+  changes: [RoomChange],
+  new_service: Service,
+  from: Revision,
+  edit refused: List<Problem>,
+) -> Revision {
   claim before Service.set_rooms(_, _, rooms) {
     every change in rooms { changes.has(change) }
   }
 
   claim if succeeds { are_made(changes) }
 
-  var revision = from
+  var revision = from, last_refusal: Refusal? = none
   for start in 0..changes.size by rooms_per_request {
-    revision = new_service.set_rooms(revision, changes[start..].first_items(rooms_per_request))
+    batch = changes[start..].first_items(rooms_per_request)
+    revision = new_service.set_rooms(revision, batch) catch Refusal(_) {
+      for change in batch {
+        revision = new_service.set_rooms(revision, [change]) catch Refusal(refusal) {
+          refused.push(refused_room_problem(change, refusal))
+          last_refusal = refusal
+          continue
+        }
+      }
+
+      continue
+    }
   }
 
+  if last_refusal is some(refusal) { fail refusal }
   revision
+}
+
+fn refused_room_problem(change: RoomChange, refusal: Refusal) -> Problem {
+  Problem {
+    kind: :refused,
+    graves: [change.place.label()],
+    record_ids: [],
+    detail: "its room can't be changed: {refusal.reason}",
+  }
 }
 
 fn refusal_problem(grave: Grave, refusal: Refusal) -> Problem {
