@@ -4,7 +4,7 @@ import json
 import tasks
 import server/scenarios {
   Behavior, CommandResult, Peers, checkpoint, peer_address, read_file, run_command, set_peer,
-  set_peer_behavior, wait,
+  set_peer_behavior, start_command, wait,
 }
 import ./fakes { Servers, refused_name }
 import ./helpers { describe }
@@ -204,6 +204,15 @@ test "staff get a row for each problem, on any page of the register" {
     expect run_command("-s A -s B --report list.csv").stdout == ""
     expect read_file("list.csv") == "\u{feff}{run.stdout}"
     expect run_command("-s A -s B --report missing/list.csv").exit_code == 4
+  })
+}
+
+test "a list that nobody is reading counts as one that couldn't be written" {
+  with_register([ann], () => {
+    set_peer_behavior("register", Behavior { delay: 1s })
+    process = start_command("-s A")
+    process.close_output()
+    expect process.wait_for_exit(1m) == 4 and process.stderr().contains("can't write the list")
   })
 }
 
