@@ -49,9 +49,15 @@ fn today() -> Date {
 }
 
 fn write_report(found: [Problem], file: cli.File?) {
-  // Excel needs the byte-order mark to show accented names.
-  mark = if file is none { "" } else { "\u{feff}" }
-  io.save_or_print(file?.path(), add => add("{mark}{report.table_of(found)}")) catch e {
+  text = report.table_of(found)
+  {
+    if file is some(named) {
+      // Excel needs the byte-order mark to show accented names.
+      io.save_or_print(named.path(), add => add("\u{feff}{text}"))
+    } else {
+      io.write_stdout(text)
+    }
+  } catch e {
     fail Failure.report_lost("can't write the list of problems: {e}")
   }
 }
