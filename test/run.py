@@ -74,11 +74,12 @@ settings = {
 }
 
 
-def convert(exit_code, *arguments):
+def convert(exit_code, *arguments, timeout=None):
     """Returns the rows of the report, if it's printed."""
     started = time.monotonic()
     command = [os.environ["PROGRAM"], *arguments]
-    run = subprocess.run(command, env={**os.environ, **settings}, capture_output=True, text=True)
+    env = {**os.environ, **settings}
+    run = subprocess.run(command, env=env, capture_output=True, text=True, timeout=timeout)
     print(f"{time.monotonic() - started:.1f} s: {run.stderr}", end="")
     assert run.returncode == exit_code, run
     return list(csv.reader(io.StringIO(run.stdout)))[1:]
@@ -174,6 +175,28 @@ def test_reused_graves():
     assert graves["A/2"]["room"]["places"] == 2_000 - 201
 
 
+def check_common_grave(stays, capacity):
+    """Has all of these leave one grave. Enough have no dates to hold its last coffin at the top."""
+    for collection in rows, sections, graves, saves:
+        collection.clear()
+    for i, cells in enumerate([{**stay, "removed_to": "Leeds"} for stay in stays] + [{"buried": 2020}]):
+        rows.append({"id": i, "name": f"Person {i}", "location": "A1", "capacity": capacity, **cells})
+
+    assert convert(0, "-s", "A", timeout=30) == []
+    assert graves["A/1"]["room"]["places"] == 0
+
+
+def month(number):
+    return f"{1700 + number // 12}-{number % 12 + 1:02}"
+
+
+def test_receiving_vault():
+    """2,000 people have each stayed for under a month, and one in five has no dates."""
+    stays = [{"buried": month(i), "exhumed": month(i)} if i % 5 else {} for i in range(2_000)]
+    check_common_grave(stays, capacity=30)
+
+
 test_example()
 test_reused_graves()
+test_receiving_vault()
 test_large_register()
