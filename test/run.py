@@ -6,6 +6,7 @@ import http.server
 import io
 import json
 import os
+import random
 import subprocess
 import threading
 import time
@@ -196,7 +197,24 @@ def test_receiving_vault():
     check_common_grave(stays, capacity=30)
 
 
+def test_vague_vaults():
+    """Stays of any length, with each date known to the day, the month, the year or not at all."""
+    for seed in range(3):
+        rng = random.Random(seed)
+        sizes = [0, 4, 7] + [10] * rng.randint(1, 9)
+        longest = rng.randint(1, 30)
+        stays = [
+            {
+                "buried": f"{month(i)}-01"[: rng.choice(sizes)],
+                "exhumed": f"{month(i + rng.randrange(longest))}-09"[: rng.choice(sizes)],
+            }
+            for i in range(2_000)
+        ]
+        check_common_grave(stays, capacity=longest + 1)
+
+
 test_example()
 test_reused_graves()
 test_receiving_vault()
+test_vague_vaults()
 test_large_register()
