@@ -123,6 +123,7 @@ fn pile_up(coffins: [Coffin], floor: Int) -> List<Day> {
       }
     }
 
+    drop_outdone(edit day.piles)
     days.push(day)
   }
 
@@ -156,6 +157,18 @@ fn keep_tallest(edit piles: Piles, spent: [Size], room: Int) {
   least = min(least, room)
 }
 
+// A pile is of no use if another leaves no more room, and has spent only some of the same coffins.
+fn drop_outdone(edit piles: Piles) {
+  all = copy piles
+  piles.retain((spent, room) => {
+    not all.any(
+      (fewer, other_room) => other_room <= room
+        and fewer.size < spent.size
+        and fewer.all(i => spent.has(i))
+    )
+  })
+}
+
 // A coffin with a vague date can only be buried once, so it's kept for later if another will do. Of
 // those with the same date, the one that stays longest is the last to be used.
 fn worth_trying(coffins: [Coffin], supports: [Size], date: Date) -> List<Size> {
@@ -166,8 +179,9 @@ fn worth_trying(coffins: [Coffin], supports: [Size], date: Date) -> List<Size> {
     .filter_map(alike => alike.min_by(i => dates.end_key(coffins[i].gone_by)))
 }
 
+// Never below 0, so that all piles which reach the surface are as tall as each other.
 fn room_above(coffins: [Coffin], deepest_first: [Size], room_below: Int) -> Int {
   var room = room_below
   for i in deepest_first { room = min(room, coffins[i].depth else room) - 1 }
-  room
+  max(room, 0)
 }
