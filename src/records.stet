@@ -102,6 +102,18 @@ pub spec fn is_read_in_full(record: Record, row: Row) -> Bool {
     }
 }
 
+// Whatever its problems, the record is only a removal if the row's is believed, has every grave
+// here that the row's could mean, and is a namesake just if the row says so.
+pub spec fn has_marks_of(record: Record, row: Row, sections: Sections) -> Bool {
+  opaque
+  record.is_namesake == (unicode.trim(row.namesake).lower_ascii() == "true")
+    and match removals.parse(row.removed_to, sections) {
+      :outside(_) => not row.is_removal_garbled or record.removed_to is none
+      :inside(areas) => record.removed_to is none and record.moved_within == areas
+      :absent | :unclear => record.removed_to is none
+    }
+}
+
 pub spec fn is_placed(record: Record) -> Bool {
   record.location is :exact(_) and record.moved_within.is_empty()
 }
@@ -117,6 +129,7 @@ pub fn read_row(row: Row, sections: Sections, today: Date) -> (Record, List<Prob
   claim result.0.location == sections.locate(row.location)
   claim is_named(result.0, result.1) or is_read_in_full(result.0, row)
   claim if result.0.removed_to is some(place) { place == row.removed_to }
+  claim has_marks_of(result.0, row, sections)
 
   var faults = List<Text>()
   if row.is_name_garbled {

@@ -37,6 +37,7 @@ pub spec fn has_read(all: [Record], found: [Problem], rows: [Row]) -> Bool {
 pub fn Survey.new(rows: [Row], sections: Sections, today: Date) -> Survey {
   proved require rows.all_distinct(row => row.id)
   claim has_read(result.records, result.problems, rows)
+  claim every i in 0..rows.size { records.has_marks_of(result.records[i], rows[i], sections) }
   claim every i in 0..rows.size {
     result.records[i].location == sections.locate(rows[i].location)
   }
@@ -55,6 +56,7 @@ pub fn Survey.new(rows: [Row], sections: Sections, today: Date) -> Survey {
 
 fn read_rows(rows: [Row], sections: Sections, today: Date) -> (List<Record>, List<Problem>) {
   claim has_read(result.0, result.1, rows)
+  claim every i in 0..rows.size { records.has_marks_of(result.0[i], rows[i], sections) }
   claim every i in 0..rows.size { result.0[i].location == sections.locate(rows[i].location) }
 
   var all = List<Record>(), found = List<Problem>()
