@@ -5,6 +5,27 @@
    Rule 6 says that nobody is shown so, but a saved grave's burials are left alone when the register
    disagrees. So the grave is reported and its room withheld, and the removal stays on the service
    until staff correct it there as well as in the register.
+2. **May staff edit the register during a run?** It has no revision, so a change is only noticed by
+   its total or a repeated id. If one row is deleted and another added between two pages, a third
+   can be missed, and its grave shows room until the next run. Reading it twice would catch that.
+3. **May runs overlap?** One that read the register earlier can release room that a later one found
+   in doubt, if the later one had nothing to change. It shows until the next run. Every run could
+   send an empty change to stop that, if the service would then give a new revision.
+4. **Should a run carry on when the service refuses to change a room?** It changes the other rooms
+   of that step, lists the grave and stops, so nothing is converted until staff clear the refusal.
+   It could skip just that grave's group.
+5. **How is a coffin recorded that was lowered to a former one's recorded depth?** If Ann lay at
+   depth 2 from 1890 to 1920, and Bob, buried in 1900, has depth 2, the grave is held until Ann's
+   depth is cleared. Bob's could be believed as a lowering, but then so would a typing mistake.
+6. **Should more rows count as looking alike?** Lée and Lee are two people, as are Işık and IŞIK,
+   and so are two rows of one name with different burial dates and no birth or death to compare.
+   An unlinked reburial of that kind gets two resting places. Holding them means more to check.
+7. **Should a `removed_to` such as `not known` or `next to B/1` still be believed?** It is, and room
+   is offered. The alternative is a list of the outside places that staff accept.
+8. **Should a damaged row stop the run?** One with bytes that aren't UTF-8, a raw tab or the same
+   key twice does, despite rule 8, since the page isn't sound JSON. It could be read leniently.
+9. **Is a lone letter always a section or a grave's letter?** `12a/b` is read as B/12a, and
+   `A/12, B` as A/12b. They could be called unclear, along with some that were meant that way.
 
 ## Rules that must always hold
 1. Each person has exactly one current resting place.
@@ -28,7 +49,8 @@
   with their room withheld, and the record is added to its grave once it's corrected.
 - When a finished grave and the register disagree, the grave is reported, its room is withheld and
   its burials are left alone. That includes a burial that was entered only in the new service.
-- Only a section that the service has, or that `--section` names, is recognized in a location.
+- Only a section that the service has, or that `--section` names, is recognized in a location. If
+  the service has two that are spelled alike, such as `A` and `Section A`, both are unclear.
 - A location such as `Section A`, `grave 12` or `A/12 or A/13` withholds room in the graves that it
   could mean. One that's blank, has a question mark or isn't understood withholds it in every grave.
 - A location that clearly names one grave is believed, even if that grave has a contradiction.
@@ -40,8 +62,8 @@
 - A former burial's depth can only take room away, and gives no count to a grave that has none.
 - Dates of birth and death aren't used to tell who lay under whom.
 - An exhumation needs a reburial or a `removed_to`. A reburial needs no date of exhumation.
-- Names are compared without regard to case, punctuation or word order. A reburial has to have the
-  same name as the burial before it, and no other birth or death date.
+- Names are compared without regard to case, punctuation, spacing or word order. A reburial has to
+  have the same name as the burial before it, and no other birth or death date.
 - Two rows look alike if they have one name, no birth or death dates that differ, and either one of
   those in common or burial dates that could be the same. Both have to be marked as namesakes.
 - A later run rewrites a saved grave only to add to it: a burial, a move or a fuller date. For any
@@ -56,6 +78,7 @@
   released last, so a run that stops partway has done the urgent part.
 - If either server's list is incomplete, repeats an entry, visibly changes as it's read or has a
   page of over 16 MiB, nothing is saved.
-- A grave that the service refuses is listed as a problem, and the run carries on.
+- A grave that the service refuses is listed as a problem, and the run carries on. A room that it
+  refuses is listed too, and the run stops once it has tried the other rooms of that step.
 - A grave is listed with the first contradiction in its depths or capacity, so correcting that may
   show another.
