@@ -16,6 +16,9 @@ pub shared type Servers {
   pub answers: Map<Text, FakeResponse> = Map(),  // by idempotency key
   pub last_revision: Int? = none,                // from then on, it fails every change
   pub locked: List<Text> = [],                   // the graves whose room it refuses to change
+  pub page_size: Int = 3,
+  pub pages_served: Int = 0,               // by the register
+  pub edits: Map<Int, List<Row>> = Map(),  // its new rows, once it has served that many pages
 }
 
 pub Servers is Peers {
@@ -23,7 +26,10 @@ pub Servers is Peers {
     if request.peer == "register" {
       // The register is never changed, and never sees the token.
       expect request.route == ["GET", "burials"] and request.header("authorization") is none
-      return register_page(@rows, request)
+      page = register_page(@rows, @page_size, request)
+      @pages_served += 1
+      if @edits.get(@pages_served) is some(edited) { @rows = edited }
+      return page
     }
 
     if request.header("authorization") != "Bearer placeholder-token" {
@@ -34,7 +40,7 @@ pub Servers is Peers {
       ["GET", "sections"] => FakeResponse {
         body: json.object().put("revision", @revision).put("sections", @sections).finish(),
       }
-      ["GET", "graves"] => grave_page(@graves.values(), @revision, request)
+      ["GET", "graves"] => grave_page(@graves.values(), @revision, @page_size, request)
       ["POST", "sections" | "graves" | "rooms"] => @change(request)
       else => FakeResponse { status: 404 }
     }
@@ -91,6 +97,12 @@ fn Servers.change(edit self, request: PeerRequest) -> FakeResponse {
 
 pub fn Servers.set_rows(edit self, rows: [Row]) { @rows = rows }
 
+pub fn Servers.set_rows_after(edit self, page_count: Int, rows: [Row]) {
+  @edits[@pages_served + page_count] = rows
+}
+
+pub fn Servers.set_page_size(edit self, size: Int) { @page_size = size }
+
 pub fn Servers.lock_rooms(edit self, labels: [Text]) { @locked = labels }
 
 pub fn Servers.break_after(edit self, change_count: Int) {
@@ -101,8 +113,6 @@ pub fn Servers.set_places(edit self, label: Str, places: Int) {
   @graves[label].room.places = places
 }
 
-const page_size = 3
-
 fn page_start(request: PeerRequest) -> Int {
   cursor = request.query.get("after") else return 0
   cursor.trim_prefix("row & ").to_int() else panic("the cursor comes back as it was sent")
@@ -112,7 +122,7 @@ fn next_cursor(end: Int, total: Int) -> Text? {
   if end < total { "row & {end}" } else { none }
 }
 
-fn register_page(rows: [Row], request: PeerRequest) -> FakeResponse {
+fn register_page(rows: [Row], page_size: Int, request: PeerRequest) -> FakeResponse {
   start = min(page_start(request), rows.size)
   page = rows[start..].first_items(page_size)
   body = json.object()
@@ -139,7 +149,7 @@ fn row_json(row: Row) -> Text {
     .finish()
 }
 
-fn grave_page(all: [Grave], revision: Int, request: PeerRequest) -> FakeResponse {
+fn grave_page(all: [Grave], revision: Int, page_size: Int, request: PeerRequest) -> FakeResponse {
   start = page_start(request)
   page = all[start..].first_items(page_size)
   body = json.object()

@@ -45,6 +45,11 @@ const bob = Row { id: "2", name: "LEE,  Bob ", location: "Sec. A, No. 01", burie
 const cy = Row { id: "3", name: "Cy", location: "b-1", buried: "1910-01-02", capacity: "2" }
 const di = Row { id: "4", name: "Di", location: "B/2", buried: "1915", capacity: "2" }
 
+// Someone who was buried in 1890, in a grave for two. Their name is also the row's id.
+fn person(name: Str, location: Str) -> Row {
+  Row { id: name, name, location, buried: "1890", capacity: "2" }
+}
+
 test "a sound register is converted, with its names and dates as they were" {
   with_register([ann, bob, cy, di], () => {
     run = convert()
@@ -582,5 +587,53 @@ test "a register that grows or shrinks while it's read stops the run" {
     )
     expect run.exit_code == 3 and run.stderr.contains("it changed while it was being read")
     expect Peers.revision == 0
+  })
+}
+
+// ## Edits during a run
+
+fn expect_edit_noticed(run: CommandResult) {
+  expect run.exit_code == 3 and run.stderr.contains("the register changed")
+  expect run.stdout == "" and Peers.requests.is_empty()
+}
+
+test "a row that's deleted between two pages doesn't hide another" {
+  kept: List<Row> = [
+    person("Ann", "A/1"),
+    Row { ..person("Bob", "A/1"), buried: "1900" },
+    person("Di", "B/2"),
+  ]
+  with_register([person("Cy", "B/1")] + kept, () => {
+    Peers.set_page_size(2)
+    Peers.set_rows_after(1, kept + [person("Ed", "B/3")])
+    expect_edit_noticed(convert())
+
+    expect convert().exit_code == 0
+    expect cemetery()
+      == ["A/1: Ann 1890, Bob 1900 (room 0)", "B/2: Di 1890 (room 1)", "B/3: Ed 1890 (room 1)"]
+  })
+}
+
+const three_graves: List<Row> = [
+  person("Ann", "A/1"),
+  Row { ..person("Bob", "A/2"), buried: "1900" },
+  person("Cy", "B/1"),
+]
+
+test "a cell that's edited once its page has been read stops the run, even a dry one" {
+  var edited = three_graves
+  edited[1].location = "A/1"
+  with_register(three_graves, () => {
+    Peers.set_page_size(2)
+    Peers.set_rows_after(1, edited)
+    expect_edit_noticed(run_command(each("-s A -s B", "-s A -s B --dry-run")))
+  })
+}
+
+test "the register may list the same rows in another order" {
+  with_register(three_graves, () => {
+    Peers.set_page_size(2)
+    Peers.set_rows_after(2, three_graves.reversed())
+    expect convert().exit_code == 0 and Peers.saves == ["A/1", "A/2", "B/1"]
   })
 }
