@@ -19,6 +19,7 @@ pub shared type Servers {
   pub page_size: Int = 3,
   pub pages_served: Int = 0,               // by the register
   pub edits: Map<Int, List<Row>> = Map(),  // its new rows, once it has served that many pages
+  pub next_bodies: List<List<u8>> = [],  // served in place of its next pages
 }
 
 pub Servers is Peers {
@@ -26,6 +27,8 @@ pub Servers is Peers {
     if request.peer == "register" {
       // The register is never changed, and never sees the token.
       expect request.route == ["GET", "burials"] and request.header("authorization") is none
+      if not @next_bodies.is_empty() { return FakeResponse { binary_body: @next_bodies.remove(0) } }
+
       page = register_page(@rows, @page_size, request)
       @pages_served += 1
       if @edits.get(@pages_served) is some(edited) { @rows = edited }
@@ -100,6 +103,8 @@ pub fn Servers.set_rows(edit self, rows: [Row]) { @rows = rows }
 pub fn Servers.set_rows_after(edit self, page_count: Int, rows: [Row]) {
   @edits[@pages_served + page_count] = rows
 }
+
+pub fn Servers.serve_next(edit self, bodies: [List<u8>]) { @next_bodies = bodies }
 
 pub fn Servers.set_page_size(edit self, size: Int) { @page_size = size }
 

@@ -12,6 +12,7 @@ import ./dates { Date }
 import ./places { SectionName }
 import ./plan { Plan }
 import ./problems { Problem }
+import ./records { Row }
 import ./register { Register }
 import ./report
 import ./saving { Progress }
@@ -92,6 +93,16 @@ fn run(options: Options) -> u8 {
   }
 
   claim before Register.rows(_) { Service.cemetery returned _ }
+
+  // No plan is made, even in a dry run, until the register has been read through twice, and each
+  // reading has had just the rows that it's made from.
+  claim before Plan.new(rows, _, _, _) {
+    Register.rows.calls.size >= 2
+      and Register.rows never failed
+      and every Register.rows(_) returned listed {
+        every row: Row { listed.has(row) == rows.has(row) }
+      }
+  }
 
   (old_register, new_service) = connect() catch e { fail Failure.bad_setting("{e}") }
 

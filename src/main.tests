@@ -360,10 +360,12 @@ test "a name may be a number, or have a character that's written as two escapes"
   })
 }
 
+const columns =
+  "name location born died buried exhumed depth capacity reburial_of removed_to namesake"
+
 // Puts the JSON value in each cell in turn, in rows of their own, beside a sound row that it can't
 // refer to.
 fn expect_run_carries_on(value: Str) {
-  columns = "name location born died buried exhumed depth capacity reburial_of removed_to namesake"
   sound = "B/{1000 + value.size}"
   var rows: List<Text> = [
     json.object().put("id", sound).put("name", sound).put("location", sound).finish(),
@@ -635,5 +637,19 @@ test "the register may list the same rows in another order" {
     Peers.set_page_size(2)
     Peers.set_rows_after(2, three_graves.reversed())
     expect convert().exit_code == 0 and Peers.saves == ["A/1", "A/2", "B/1"]
+  })
+}
+
+test "two readings have to agree in each cell that README.md names, and in no other" {
+  column = each("id {columns} viewed_at".words().list())
+  (before, after) = each((`"x"`, `"X"`), ("2", "3"), (`["B/1"]`, `["B/2"]`))
+  readings = [before, after].map(value => json.object().raw(column, value).put("id", 1).finish())
+  with_register([], () => {
+    Peers.serve_next(readings.map(row => concat([`{"total": 1, "burials": [`, row, "]\}"])))
+    if column == "viewed_at" {
+      expect convert().exit_code == 1
+    } else {
+      expect_edit_noticed(convert())
+    }
   })
 }
