@@ -5,26 +5,23 @@
    Rule 6 says that nobody is shown so, but a saved grave's burials are left alone when the register
    disagrees. So the grave is reported and its room withheld, and the removal stays on the service
    until staff correct it there as well as in the register.
-2. **May staff edit the register during a run?** It has no revision, so a change is only noticed by
-   its total or a repeated id. If one row is deleted and another added between two pages, a third
-   can be missed, and its grave shows room until the next run. Reading it twice would catch that.
-3. **May runs overlap?** One that read the register earlier can release room that a later one found
+2. **May runs overlap?** One that read the register earlier can release room that a later one found
    in doubt, if the later one had nothing to change. It shows until the next run. Every run could
    send an empty change to stop that, if the service would then give a new revision.
-4. **Should a run carry on when the service refuses to change a room?** It changes the other rooms
+3. **Should a run carry on when the service refuses to change a room?** It changes the other rooms
    of that step, lists the grave and stops, so nothing is converted until staff clear the refusal.
    It could skip just that grave's group.
-5. **How is a coffin recorded that was lowered to a former one's recorded depth?** If Ann lay at
+4. **How is a coffin recorded that was lowered to a former one's recorded depth?** If Ann lay at
    depth 2 from 1890 to 1920, and Bob, buried in 1900, has depth 2, the grave is held until Ann's
    depth is cleared. Bob's could be believed as a lowering, but then so would a typing mistake.
-6. **Should more rows count as looking alike?** Lée and Lee are two people, as are Işık and IŞIK,
+5. **Should more rows count as looking alike?** Lée and Lee are two people, as are Işık and IŞIK,
    and so are two rows of one name with different burial dates and no birth or death to compare.
    An unlinked reburial of that kind gets two resting places. Holding them means more to check.
-7. **Should a `removed_to` such as `not known` or `next to B/1` still be believed?** It is, and room
+6. **Should a `removed_to` such as `not known` or `next to B/1` still be believed?** It is, and room
    is offered. The alternative is a list of the outside places that staff accept.
-8. **Should a damaged row stop the run?** One with bytes that aren't UTF-8, a raw tab or the same
+7. **Should a damaged row stop the run?** One with bytes that aren't UTF-8, a raw tab or the same
    key twice does, despite rule 8, since the page isn't sound JSON. It could be read leniently.
-9. **Is a lone letter always a section or a grave's letter?** `12a/b` is read as B/12a, and
+8. **Is a lone letter always a section or a grave's letter?** `12a/b` is read as B/12a, and
    `A/12, B` as A/12b. They could be called unclear, along with some that were meant that way.
 
 ## Rules that must always hold
@@ -38,6 +35,7 @@
    that README.md calls a problem.
 7. A grave never shows more room than is left above its top coffin.
 8. No value in a cell other than `id` stops the run.
+9. Nothing is sent unless two whole readings of the register agree.
 
 ## Other rules
 - README.md defines both servers' APIs. Rules 1 and 5 lean on the new service applying a request
@@ -78,6 +76,8 @@
   released last, so a run that stops partway has done the urgent part.
 - If either server's list is incomplete, repeats an entry, visibly changes as it's read or has a
   page of over 16 MiB, nothing is saved.
+- The two readings are compared by the text of their cells. So `1890` agrees with `"1890"`, and a
+  missing cell with a null or empty one, but `3` doesn't with `3.0`.
 - A grave that the service refuses is listed as a problem, and the run carries on. A room that it
   refuses is listed too, and the run stops once it has tried the other rooms of that step.
 - A grave is listed with the first contradiction in its depths or capacity, so correcting that may

@@ -19,7 +19,7 @@ pub shared type Servers {
   pub page_size: Int = 3,
   pub pages_served: Int = 0,               // by the register
   pub edits: Map<Int, List<Row>> = Map(),  // its new rows, once it has served that many pages
-  pub next_bodies: List<List<u8>> = [],  // served in place of its next pages
+  pub next_bodies: List<List<u8>> = [],    // served in place of its next pages
 }
 
 pub Servers is Peers {

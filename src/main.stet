@@ -44,6 +44,19 @@ fn connect() -> (Register, Service) {
   (Register(register_url), Service(service_url))
 }
 
+// The register has no revision, so only a second reading shows an edit between two of its pages.
+fn read_register(old_register: Register) -> List<Row> {
+  (first, second) = (old_register.rows(), old_register.rows()) catch e {
+    fail Failure.unfinished("can't read the register: {e}")
+  }
+
+  if Set.of(first) != Set.of(second) {
+    fail Failure.unfinished("the register changed while it was being read, so run this again")
+  }
+
+  first
+}
+
 // The date in the earliest time zone, so that a burial held today is never in the future.
 fn today() -> Date {
   dates.parse("{time.date(Clock.now() + 14h)}") else panic("the clock's year has four digits")
@@ -111,8 +124,7 @@ fn run(options: Options) -> u8 {
     fail Failure.unfinished("can't read the new service: {e}")
   }
 
-  rows = old_register.rows() catch e { fail Failure.unfinished("can't read the register: {e}") }
-
+  rows = read_register(old_register)
   planned = Plan(rows, saved, options.sections, today())
   var progress = Progress {}, stopped: Failure? = none
   if not options.is_dry_run {

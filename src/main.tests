@@ -554,13 +554,13 @@ test "a run that read a row before it was corrected doesn't put one person in tw
   with_register([], () => {
     expect convert().exit_code == 0
 
-    // The first run is sent the old row, but gets it only after the second run has saved.
+    // The first run is sent the old row twice, and the other run saves before the second arrives.
     Peers.set_rows([ann])
     set_peer_behavior("register", Behavior { delay: 20s })
     (slow, quick) = tasks.all(
       () => convert(),
       () => {
-        wait(5s)
+        wait(25s)
         set_peer_behavior("register", Behavior {})
         Peers.set_rows([Row { ..ann, location: "B1" }])
         convert()

@@ -12,8 +12,8 @@ pub fn Register.new(url: Url) -> Register {
 
 data Page { rows: List<Row>, total: Int, next: Text? }
 
-// Returns every row, or fails. With even one missing, a grave could be shown with room that it
-// doesn't have.
+// Reads it through once, and fails unless that gives as many rows as it has. With even one missing,
+// a grave could be shown with room that it doesn't have.
 pub fn Register.rows(self) -> List<Row> {
   claim if succeeds { result.all_distinct(row => row.id) }
 
