@@ -23,7 +23,7 @@ test "the register may add to a saved grave" {
 }
 
 test "it may not change or remove what's saved" {
-  expect changed([ann], [Row { ..ann, name: "Anne" }]) == ["differs 1"]
+  expect changed([ann], [Row { ..ann, name: each("Anne", "Ánn") }]) == ["differs 1"]
   expect changed([ann], [Row { ..ann, buried: each("1891", "") }]) == ["differs 1"]
   expect changed([ann], [Row { ..ann, died: "1889" }]) == ["differs 1"]
   expect changed([Row { ..ann, born: "1820" }], [ann]) == ["differs 1"]

@@ -20,6 +20,7 @@ pub shared type Servers {
   pub pages_served: Int = 0,               // by the register
   pub edits: Map<Int, List<Row>> = Map(),  // its new rows, once it has served that many pages
   pub next_bodies: List<List<u8>> = [],    // served in place of its next pages
+  pub spellings: Map<Text, Text> = Map(),  // whose name each of these really is
 }
 
 pub Servers is Peers {
@@ -90,7 +91,7 @@ fn Servers.change(edit self, request: PeerRequest) -> FakeResponse {
   for it in change.rooms { @graves[it.place.label()].room = it.room }
 
   // In the tests that use this fake, no two people's names are spelled alike.
-  rules.expect_one_resting_place_each(@graves.values(), burial => burial.name)
+  rules.expect_one_resting_place_each(@graves.values(), it => @spellings.get(it.name) else it.name)
 
   @requests.push("/{request.route[1]} {request.body}")
   @revision += 1
@@ -107,6 +108,8 @@ pub fn Servers.set_rows_after(edit self, page_count: Int, rows: [Row]) {
 pub fn Servers.serve_next(edit self, bodies: [List<u8>]) { @next_bodies = bodies }
 
 pub fn Servers.set_page_size(edit self, size: Int) { @page_size = size }
+
+pub fn Servers.add_spelling(edit self, spelling: Str, name: Str) { @spellings[spelling] = name }
 
 pub fn Servers.lock_rooms(edit self, labels: [Text]) { @locked = labels }
 

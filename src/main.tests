@@ -269,6 +269,64 @@ test "a mistake in the options or the settings is refused" {
   })
 }
 
+// ## Accents
+
+// Two rows with the same dates, in A/1 and A/2.
+fn look_alikes(first: Str, second: Str, namesake: Str = "") -> List<Row> {
+  [person(first, "A/1"), person(second, "A/2")].map(row => Row {
+    ..row,
+    born: "1820",
+    died: "1890",
+    namesake,
+  })
+}
+
+fn saved_names() -> List<Text> {
+  Peers.graves.values().flat_map(grave => grave.burials.map(burial => burial.name))
+}
+
+test "an accent in one row doesn't give a person two resting places" {
+  (first, second) = each(("Ann Lée", "ANN LEE"), ("Ay Işık", "AY IŞIK"), ("Jo Søren", "Jo Soren"))
+  with_register(look_alikes(first, second), () => {
+    run = convert()
+    expect run.exit_code == 1 and Peers.saves.is_empty()
+    expect reported(run) == ["A/1; A/2 | {first}; {second} | possible duplicate"]
+
+    Peers.set_rows(look_alikes(first, second, namesake: "true"))
+    expect convert().exit_code == 0 and saved_names() == [first, second]
+  })
+}
+
+test "other spellings are two people" {
+  with_register(look_alikes("Jo Müller", "Jo Mueller"), () => {
+    expect convert().exit_code == 0 and saved_names() == ["Jo Müller", "Jo Mueller"]
+  })
+}
+
+test "someone who's already saved with and without an accent has both rooms withheld" {
+  // The marks aren't saved, so they're only a way to get both graves onto the service.
+  with_register(look_alikes("Ann Lée", "ANN LEE", namesake: "true"), () => {
+    expect convert().exit_code == 0
+    expect cemetery() == ["A/1: Ann Lée 1890 (room 1)", "A/2: ANN LEE 1890 (room 1)"]
+
+    Peers.set_rows(look_alikes("Ann Lée", "ANN LEE"))
+    run = convert()
+    expect run.exit_code == 1 and Peers.saves == ["A/1", "A/2"]
+    expect reported(run) == ["A/1; A/2 | Ann Lée; ANN LEE | possible duplicate"]
+    expect cemetery() == ["A/1: Ann Lée 1890 (withheld)", "A/2: ANN LEE 1890 (withheld)"]
+  })
+}
+
+test "a reburial may be typed without the accent" {
+  reburied = Row { ..person("ANN LEE", "A/2"), buried: "1920", reburial_of: "Ann Lée" }
+  with_register([person("Ann Lée", "A/1"), reburied], () => {
+    Peers.add_spelling("ANN LEE", "Ann Lée")
+    expect convert().exit_code == 0
+    expect cemetery() == ["A/1:  (room 2)", "A/2: ANN LEE 1920 (room 1)"]
+    expect Peers.graves["A/1"].former_burials.map(it => it.name) == ["Ann Lée"]
+  })
+}
+
 // ## Removals
 
 // Has the register list these rows, which are given as JSON.
