@@ -197,7 +197,7 @@ fn scribble(edit row: Row, edit rng: Rng) {
   date = ["", "1890", "1890-03", "1890-03-14", "1890-05", "1900", "1920", "2028"][rng.below(8)]
   count = ["", "1", "2", "3", "4", "0"][rng.below(6)]
   match rng.below(14) {
-    0 => row.name = ["Ann Lee", "LEE, Ann", "Bob"][rng.below(3)]
+    0 => row.name = ["Ann Lee", "LEE, Ann", "Ann Lée", "Bob"][rng.below(4)]
     1 => row.location = Typed.all[min(rng.below(8), rng.below(8))].location
     2 => row.born = date
     3 => row.died = date

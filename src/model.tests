@@ -93,9 +93,8 @@ fn is_resting(row: Row, rows: [Row]) -> Bool {
 }
 
 fn same_name(a: Row, b: Row) -> Bool {
-  [a, b].map(row => row.name.lower_ascii().replace(",", "").words().list().sorted().join(" "))
-      is [one, other]
-    and one == other
+  plain = [a, b].map(row => row.name.lower_ascii().replace(",", "").replace("é", "e"))
+  plain[0].words().list().sorted() == plain[1].words().list().sorted()
 }
 
 fn could_be_one_person(a: Row, b: Row) -> Bool {

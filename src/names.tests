@@ -28,12 +28,41 @@ const marks: List<Text> = [
   "\u{200b}",
 ]
 
+// Acute, grave, circumflex, tilde, dots above and below, diaeresis, ring, caron, cedilla and
+// ogonek.
+const accents = "\u{301}\u{300}\u{302}\u{303}\u{307}\u{323}\u{308}\u{30a}\u{30c}\u{327}\u{328}"
+
+table special_form(letter: Char) -> Char {
+  'i'  => 'ı'
+  'I'  => 'İ'
+  'o'  => 'ø'
+  'O'  => 'Ø'
+  'l'  => 'ł'
+  'L'  => 'Ł'
+  'd'  => 'đ'
+  'D'  => 'Đ'
+  else => letter
+}
+
+// Gives some of the letters one accent or several, which may or may not be joined to them.
+fn accented(name: Str, edit rng: Rng) -> Text {
+  var text = ""
+  for c in name.chars {
+    text.push_char(if rng.below(4) == 0 { special_form(c) } else { c })
+    while c.lower_ascii() is 'a'..='z' and rng.below(6) == 0 {
+      text.push_char(accents.char_list()[rng.below(accents.char_count())])
+    }
+  }
+
+  if rng.below(2) == 0 { unicode.nfc(text) } else { text }
+}
+
 fn typed(name: Str, edit rng: Rng) -> Text {
   var words = List<Text>()
   for word in name.words() { words.push(word.replace("+", marks[rng.below(marks.size)])) }
   rng.shuffle(edit words)
   text = words.join([" ", ", ", ","][rng.below(3)])
-  if rng.below(2) == 0 { unicode.upper(text) } else { text }
+  accented(if rng.below(2) == 0 { unicode.upper(text) } else { text }, edit rng)
 }
 
 fn planned(rows: [Row], saved: Cemetery = Cemetery {}) -> Plan { Plan(rows, saved, ["A"], "2027") }
@@ -56,4 +85,17 @@ test "a person is recognized however their name is typed, and nobody else is" (s
       expect retyped == ["differs "]
     }
   }
+}
+
+test "other letters, and marks in other scripts, still tell names apart" {
+  (one, other) = each(
+    ("Sæther", "Saether"),
+    ("Guðrun", "Gudrun"),
+    ("Зоя Бойко", "Зоя Боико"),
+    ("Άννα", "Αννα"),
+    ("Lee かど", "Lee かと"),
+    ("कुमार", "कमार"),
+  )
+  expect not Name(one).is_same_as(Name(other))
+  expect Name(one).is_same_as(Name(unicode.nfd(unicode.upper(one))))
 }
