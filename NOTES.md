@@ -14,14 +14,11 @@
 4. **How is a coffin recorded that was lowered to a former one's recorded depth?** If Ann lay at
    depth 2 from 1890 to 1920, and Bob, buried in 1900, has depth 2, the grave is held until Ann's
    depth is cleared. Bob's could be believed as a lowering, but then so would a typing mistake.
-5. **Should more rows count as looking alike?** Lée and Lee are two people, as are Işık and IŞIK,
-   and so are two rows of one name with different burial dates and no birth or death to compare.
-   An unlinked reburial of that kind gets two resting places. Holding them means more to check.
-6. **Should a `removed_to` such as `not known` or `next to B/1` still be believed?** It is, and room
+5. **Should a `removed_to` such as `not known` or `next to B/1` still be believed?** It is, and room
    is offered. The alternative is a list of the outside places that staff accept.
-7. **Should a damaged row stop the run?** One with bytes that aren't UTF-8, a raw tab or the same
+6. **Should a damaged row stop the run?** One with bytes that aren't UTF-8, a raw tab or the same
    key twice does, despite rule 8, since the page isn't sound JSON. It could be read leniently.
-8. **Is a lone letter always a section or a grave's letter?** `12a/b` is read as B/12a, and
+7. **Is a lone letter always a section or a grave's letter?** `12a/b` is read as B/12a, and
    `A/12, B` as A/12b. They could be called unclear, along with some that were meant that way.
 
 ## Rules that must always hold
@@ -36,6 +33,7 @@
 7. A grave never shows more room than is left above its top coffin.
 8. No value in a cell other than `id` stops the run.
 9. Nothing is sent unless two whole readings of the register agree.
+10. Nobody gets two resting places because an accent was typed in only one row.
 
 ## Other rules
 - README.md defines both servers' APIs. Rules 1 and 5 lean on the new service applying a request
@@ -60,8 +58,9 @@
 - A former burial's depth can only take room away, and gives no count to a grave that has none.
 - Dates of birth and death aren't used to tell who lay under whom.
 - An exhumation needs a reburial or a `removed_to`. A reburial needs no date of exhumation.
-- Names are compared without regard to case, punctuation, spacing or word order. A reburial has to
-  have the same name as the burial before it, and no other birth or death date.
+- Names are compared without regard to case, Latin accents, punctuation, spacing or word order.
+  Marks in other scripts count, and so do letters such as æ, ð and ħ. A reburial has to have the
+  same name as the burial before it, and no other birth or death date.
 - Two rows look alike if they have one name, no birth or death dates that differ, and either one of
   those in common or burial dates that could be the same. Both have to be marked as namesakes.
 - A later run rewrites a saved grave only to add to it: a burial, a move or a fuller date. For any

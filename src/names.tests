@@ -99,3 +99,7 @@ test "other letters, and marks in other scripts, still tell names apart" {
   expect not Name(one).is_same_as(Name(other))
   expect Name(one).is_same_as(Name(unicode.nfd(unicode.upper(one))))
 }
+
+test "an invisible character doesn't hide an accent, or join two words" {
+  expect Name(each("Ann Le\u{34f}\u{301}e", "Lée\u{fe0f}Ann")).is_same_as(Name("Ann Lee"))
+}
