@@ -89,6 +89,35 @@ test "a finished grave shows no room until a record that might be in it is place
   })
 }
 
+test "12a/b is unclear until staff say which grave it is" {
+  others: List<Row> = [
+    person("Cy", "A/12a"),
+    person("Di", "A/12b"),
+    person("Ed", "B/12"),
+    person("Flo", "B/7"),
+  ]
+  with_register([person("Ann", "12a/b")] + others, () => {
+    run = convert()
+    expect run.exit_code == 1 and reported(run) == ["unclear | Ann | unclear location"]
+    expect cemetery() == [
+      "A/12a: Cy 1890 (withheld)",
+      "A/12b: Di 1890 (withheld)",
+      "B/12: Ed 1890 (withheld)",
+      "B/7: Flo 1890 (room 1)",
+    ]
+
+    Peers.set_rows([person("Ann", "12a, Section B")] + others)
+    expect convert().exit_code == 0
+    expect cemetery() == [
+      "A/12a: Cy 1890 (room 1)",
+      "A/12b: Di 1890 (room 1)",
+      "B/12: Ed 1890 (room 1)",
+      "B/12a: Ann 1890 (room 1)",
+      "B/7: Flo 1890 (room 1)",
+    ]
+  })
+}
+
 test "a section that the service calls Section A is the same as A" {
   with_register([], () => {
     expect run_command(`-s "Section A"`).exit_code == 0
