@@ -23,6 +23,8 @@ test located {
   "grave 3 section 12" => "12/3"
   "B1/2"               => "B1/2"
   "B12"                => "B/12"
+  "12a, Section B"     => "B/12a"
+  "A/12, B"            => "A/12b"
   "Section A"          => "maybe any grave in section A"
   "grave 7"            => "maybe grave 7 of any section"
   "A/12 or B/4"        => "maybe A/12 or B/4"
@@ -203,4 +205,37 @@ test "no part of this cemetery is believed as a removal, and nor is a doubt" (se
     expect removals.parse(restyled(pick(["Leeds?", "N/A"], edit rng), edit rng), sections)
       == :unclear
   }
+}
+
+// Most of these are sections, and two can't be a grave's letter.
+const lone_letters: List<Text> = ["a", "b", "c", "z", "é", "ж"]
+
+test "a number and two lone letters, in any style, mean that number with either" (seed: u64) {
+  var rng = random.new(seed)
+  sections = Sections(plain_names + odd_names + ["É"])
+  for _ in 0..20 {
+    digits = GraveNumber.of("{rng.between(1, 20)}") else panic("it has no leading zero")
+    number = typed_number(Place { section: "A", number: digits }, edit rng)
+    first = number + pick(["", " ", "/"], edit rng) + lone_letters[rng.below(lone_letters.size)]
+    letter = lone_letters[rng.below(lone_letters.size)]
+    before = pick(["", "", "C/7 or "], edit rng)
+    after = pick(["", "", " or C/8"], edit rng)
+    typed = restyled(before + joined(first, letter, edit rng) + after, edit rng)
+    spelled_out = "{before}{first} or {number}{letter}{after}"
+    expect sections.locate(typed) == sections.locate(spelled_out)
+    expect removals.parse(typed, sections) == match removals.parse(spelled_out, sections) {
+      :outside(_) => :outside(typed)
+      same => same
+    }
+  }
+}
+
+test "two lone letters that are a section's name might also mean that section" {
+  section = each("R.C.", "A-B", "É.C.", "C.É.")
+  sections = Sections(["A", "B", "C", section])
+  place = Place { section, number: "12" }
+  expect sections.locate("12, {section}") is :vague(areas)
+    and could_mean(:vague(areas), place)
+    and removals.parse("12, {section}", sections) == :inside(areas)
+  expect sections.locate(each("12, Section {section}", "{section} 12")) == :exact(place)
 }
