@@ -18,8 +18,6 @@
    is offered. The alternative is a list of the outside places that staff accept.
 6. **Should a damaged row stop the run?** One with bytes that aren't UTF-8, a raw tab or the same
    key twice does, despite rule 8, since the page isn't sound JSON. It could be read leniently.
-7. **Is a lone letter always a section or a grave's letter?** `12a/b` is read as B/12a, and
-   `A/12, B` as A/12b. They could be called unclear, along with some that were meant that way.
 
 ## Rules that must always hold
 1. Each person has exactly one current resting place.
@@ -49,6 +47,7 @@
   the service has two that are spelled alike, such as `A` and `Section A`, both are unclear.
 - A location such as `Section A`, `grave 12` or `A/12 or A/13` withholds room in the graves that it
   could mean. One that's blank, has a question mark or isn't understood withholds it in every grave.
+- `12a/b` also means `12a or 12b` as one side of an `or`.
 - A location that clearly names one grave is believed, even if that grave has a contradiction.
 - Graves that reburials join are held back together, and saved in one request.
 - A date in another style, such as 03/04/1890, or in the future, is a problem and is never guessed at.

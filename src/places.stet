@@ -70,12 +70,37 @@ pub fn Sections.meanings(self, typed: Str) -> List<Area>? {
   for i, alternative in words_of(typed).split_where(word => word == "or") {
     // In "A/12a or b", the b may be another grave's letter and not a section.
     is_lone_letter = alternative is [word] and word.size == 1 and not is_digits(word)
-    readings: List<Area> = if i > 0 and is_lone_letter { [Area {}] } else { @readings(alternative) }
+    readings: List<Area> = if i > 0 and is_lone_letter {
+      [Area {}]
+    } else {
+      @alternative_meanings(alternative)
+    }
+
     if readings.is_empty() { return none }
     areas.extend(readings)
   }
 
   if areas.has(Area {}) { [Area {}] } else { areas.keys() }
+}
+
+// The words' readings, except that a number and two lone letters, as in 12a/b, are "12a or 12b".
+fn Sections.alternative_meanings(self, words: [Text]) -> List<Area> {
+  as_one = @readings(words)
+  letters = words.last_items(2)
+  number = words[..words.size - letters.size]
+  is_two_graves = letters.all(word => word.char_list() is [c] and unicode.is_letter(c))
+    and number_in(number) is some(digits)
+    and is_digits(digits)
+  if not is_two_graves { return as_one }
+
+  halves = letters.map(letter => @readings(number + [letter]))
+  if halves.any(half => half.is_empty()) {
+    return if as_one.is_empty() { [] } else { [Area {}] }
+  }
+
+  // The two letters may also be one section's name, as in "12, R.C.".
+  either = halves[0] + halves[1]
+  either + as_one.filter(area => not either.has(Area { number: area.number }))
 }
 
 // Every way to read all of the words as a section, a grave's number, or both.

@@ -16,14 +16,15 @@ test "a value that names no place, or is doubted, isn't believed" {
 }
 
 test read {
-  "B/1"        => "B/1"
-  "b 01 (?)"   => "B/1"
-  "Section B?" => "any grave in section B"
-  "old ground" => "any grave in section Old Ground"
-  "grave 4"    => "grave 4 of any section"
-  "No. 4"      => "grave 4 of any section"
-  "4"          => "grave 4 of any section"
-  "A2 or B1"   => "A/2 or B/1"
+  "B/1"         => "B/1"
+  "b 01 (?)"    => "B/1"
+  "Section B?"  => "any grave in section B"
+  "old ground"  => "any grave in section Old Ground"
+  "grave 4"     => "grave 4 of any section"
+  "No. 4"       => "grave 4 of any section"
+  "4"           => "grave 4 of any section"
+  "grave 12a-b" => "grave 12a of any section or A/12 or grave 12b of any section or B/12"
+  "A2 or B1"    => "A/2 or B/1"
 }
 
 test "any other text is believed, and copied as it is" {
