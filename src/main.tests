@@ -400,6 +400,19 @@ test "a removed_to that names a grave here withholds its room until there's a re
   })
 }
 
+test "a removed_to that's a list withholds room until it's cleared" {
+  with_register([], () => {
+    serve_rows([ann_with(`"capacity": 2, "removed_to": ["B/1"]`), cy_json])
+    run = convert()
+    expect run.exit_code == 1 and reported(run) == ["A/1 | 1 | unreadable value"]
+    expect cemetery() == ["B/1: Cy 1910 (withheld)"]
+
+    serve_rows([ann_with(`"capacity": 2`), cy_json])
+    expect convert().exit_code == 0
+    expect cemetery() == ["A/1: Ann 1890 (room 1)", "B/1: Cy 1910 (room 1)"]
+  })
+}
+
 // ## Odd cells
 
 test "every cell that may be empty may be empty text" {
