@@ -413,6 +413,35 @@ test "a removed_to that's a list withholds room until it's cleared" {
   })
 }
 
+// Gives Ann this JSON value as her removed_to, once the other graves are showing room.
+fn expect_all_room_withheld(value: Str) {
+  with_register([person("Bob", "A/2"), Row { ..cy, buried: "1910" }], () => {
+    expect convert().exit_code == 0
+
+    bob_json = `{"id": "Bob", "name": "Bob", "location": "A/2", "buried": 1890, "capacity": 2}`
+    serve_rows([ann_with(`"removed_to": ` + value), bob_json, cy_json])
+    run = convert()
+    expect run.exit_code == 1 and reported(run) == ["A/1 | 1 | unreadable value"]
+    expect cemetery() == ["A/2: Bob 1890 (withheld)", "B/1: Cy 1910 (withheld)"]
+    expect run.stdout.contains("any grave, so no room is shown")
+  })
+}
+
+test "any list or object in removed_to withholds room in every grave" (inner: json.Sample) {
+  text = inner.tree().json()
+  expect_all_room_withheld(each("[{text}]", json.object().raw("to", text).finish()))
+}
+
+test "so does one that's empty or deeply nested" {
+  expect_all_room_withheld(each("[]", `{}`, "{"[".repeat(200)}{"]".repeat(200)}"))
+}
+
+test "text that looks like a list is still believed" {
+  with_register([Row { ..ann, removed_to: `["Leeds"]` }], () => {
+    expect convert().exit_code == 0 and cemetery() == ["A/1:  (room 3)"]
+  })
+}
+
 // ## Odd cells
 
 test "every cell that may be empty may be empty text" {
