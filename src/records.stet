@@ -20,9 +20,14 @@ pub data Row {
   removed_to: Text = "",
   namesake: Text = "",
   // Any text will do in these two cells, so only the register can tell that one wasn't text.
-  is_name_garbled: Bool = false,
-  is_removal_garbled: Bool = false,
+  name_form: CellForm = :readable,
+  removal_form: CellForm = :readable,
 }
+
+pub type CellForm =
+  | readable  // text, a number or nothing
+  | garbled   // true, false or text with half of a character
+  | nested    // a list or an object
 
 // A count of coffins. As a depth, 1 is the position that's nearest the surface.
 pub type Layers = Int where it >= 1
@@ -83,7 +88,7 @@ pub fn by_place(records: [Record]) -> Map<Place, List<Record>> {
 // **Nothing is invented.** The record is in one grave, with the row's dates, counts and moves.
 pub spec fn is_read_in_full(record: Record, row: Row) -> Bool {
   is_placed(record)
-    and not row.is_name_garbled
+    and row.name_form == :readable
     and record.born == row.born.trim()
     and record.died == row.died.trim()
     and record.buried == row.buried.trim()
@@ -107,10 +112,14 @@ pub spec fn is_read_in_full(record: Record, row: Row) -> Bool {
 pub spec fn has_marks_of(record: Record, row: Row, sections: Sections) -> Bool {
   opaque
   record.is_namesake == (unicode.trim(row.namesake).lower_ascii() == "true")
-    and match removals.parse(row.removed_to, sections) {
-      :outside(_) => not row.is_removal_garbled or record.removed_to is none
-      :inside(areas) => record.removed_to is none and record.moved_within == areas
-      :absent | :unclear => record.removed_to is none
+    and if row.removal_form == :nested {
+      record.removed_to is none and record.moved_within.has(Area {})
+    } else {
+      match removals.parse(row.removed_to, sections) {
+        :outside(_) => row.removal_form == :readable or record.removed_to is none
+        :inside(areas) => record.removed_to is none and record.moved_within == areas
+        :absent | :unclear => record.removed_to is none
+      }
     }
 }
 
@@ -132,7 +141,7 @@ pub fn read_row(row: Row, sections: Sections, today: Date) -> (Record, List<Prob
   claim has_marks_of(result.0, row, sections)
 
   var faults = List<Text>()
-  if row.is_name_garbled {
+  if row.name_form != :readable {
     faults.push("name is {row.name}, which can't be read as text")
   }
 
@@ -166,8 +175,16 @@ fn candidates(areas: [Area]) -> Text { areas.map(area => area.label()).join(" or
 
 fn read_removal(row: Row, sections: Sections, edit faults: List<Text>) -> Removal {
   typed = row.removed_to
+  if row.removal_form == :nested {
+    faults.push(
+      "removed_to is {typed}, which can't be read as text and might be any grave, so no room is "
+        + "shown anywhere: name a place, or clear the cell"
+    )
+    return :inside([Area {}])
+  }
+
   var removal = removals.parse(typed, sections)
-  if row.is_removal_garbled and removal is :outside(_) { removal = :unclear }
+  if row.removal_form == :garbled and removal is :outside(_) { removal = :unclear }
   match removal {
     :absent | :outside(_) => {}
     :unclear => faults.push(

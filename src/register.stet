@@ -2,7 +2,7 @@
 import error
 import json
 import web
-import ./records { Row }
+import ./records { CellForm, Row }
 
 pub type Register { api: web.Client }
 
@@ -75,8 +75,8 @@ fn read_row(node: json.Node) -> Row {
     reburial_of: cell(node.at("reburial_of")),
     removed_to: cell(node.at("removed_to")),
     namesake: cell(node.at("namesake")),
-    is_name_garbled: is_garbled(node.at("name")),
-    is_removal_garbled: is_garbled(node.at("removed_to")),
+    name_form: form_of(node.at("name")),
+    removal_form: form_of(node.at("removed_to")),
   }
 }
 
@@ -87,8 +87,12 @@ fn cell(node: json.Node) -> Text {
   if node.as_text() is some(text) { text } else { node.json() }
 }
 
-// Whether the cell is neither text nor a number, or has half a character, which `cell` replaces.
-fn is_garbled(node: json.Node) -> Bool {
-  if node.as_text() is not none { return json.has_lone_surrogate(node.json()) }
-  node.as_bool() is not none or node.as_list() is not none or node.as_object() is not none
+// What `cell` hides, since it gives any value as text and replaces half of a character.
+fn form_of(node: json.Node) -> CellForm {
+  match node.value() {
+    :missing | :null | :number(_) => :readable
+    :text(_) => if json.has_lone_surrogate(node.json()) { :garbled } else { :readable }
+    :bool(_) => :garbled
+    :list(_) | :object(_) | :raw => :nested
+  }
 }
