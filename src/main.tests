@@ -453,6 +453,37 @@ test "every cell that may be empty may be empty text" {
   })
 }
 
+test "a count may end in a point and zeros, but has to be a whole number from 1 up" {
+  others: List<Text> = [
+    `{"id": 3, "name": "Cy", "location": "B/1", "buried": 1890, "capacity": 3.0, "depth": "2.00"}`,
+    `{"id": 4, "name": "Di", "location": "B/2", "buried": 1890, "capacity": 2.5}`,
+    `{"id": 5, "name": "Ed", "location": "B/3", "buried": 1890, "capacity": 0.0}`,
+  ]
+  with_register([], () => {
+    serve_rows([ann_with(`"capacity": 2, "removed_to": ["B/1"]`)] + others)
+    run = convert()
+    expect run.exit_code == 1
+    expect reported(run)
+      == ["A/1 | 1 | unreadable value", "B/2 | 4 | unreadable value", "B/3 | 5 | unreadable value"]
+    expect cemetery() == ["B/1: Cy 1890 (withheld)"] and Peers.graves["B/1"].room.places == 1
+
+    serve_rows([ann_with(`"capacity": 2`)] + others)
+    expect convert().exit_code == 1
+    expect cemetery() == ["A/1: Ann 1890 (room 1)", "B/1: Cy 1890 (room 1)"]
+  })
+}
+
+test "a date or an id keeps its point and zeros" {
+  with_register([], () => {
+    serve_rows([
+      `{"id": 1, "name": "Ann", "location": "A/1", "buried": 1890.0}`,
+      `{"id": 1.0, "name": "Bob", "location": "A/2"}`,
+    ])
+    expect reported(convert()) == ["A/1 | 1 | unreadable value"]
+    expect Peers.graves["A/2"].burials[0].record == "1.0"
+  })
+}
+
 test "a namesake may be marked in text, and an odd mark holds back only its own grave" {
   with_register([], () => {
     // It's one name to the program. The fake tells people apart by their exact spelling.
