@@ -196,6 +196,7 @@ test "once the register is corrected, the service has the true history" (seed: u
 fn scribble(edit row: Row, edit rng: Rng) {
   date = ["", "1890", "1890-03", "1890-03-14", "1890-05", "1900", "1920", "2028"][rng.below(8)]
   count = ["", "1", "2", "3", "4", "0"][rng.below(6)]
+    + ["", "", "", "", "", ".0", ".00", ".5"][rng.below(8)]
   match rng.below(14) {
     0 => row.name = ["Ann Lee", "LEE, Ann", "Ann Lée", "Bob"][rng.below(4)]
     1 => row.location = Typed.all[min(rng.below(8), rng.below(8))].location

@@ -2,7 +2,7 @@
 // calls none of the program's logic, and knows only the locations and removals in rules.tests.
 import ./graves { Burial, Grave }
 import ./records { Row }
-import ./rules
+import ./rules { number }
 
 // The graves that are ready, by label, and those that are in doubt.
 pub data Verdict { ready: Map<Text, Contents>, doubted: List<Text> }
@@ -64,10 +64,6 @@ fn is_earlier(a: Str, b: Str) -> Bool { span(a).1 < span(b).0 }
 fn differ(a: Str, b: Str) -> Bool { is_earlier(a, b) or is_earlier(b, a) }
 
 fn is_known(date: Str) -> Bool { span(date).0 > 0 }
-
-fn number(cell: Str) -> Int? {
-  if cell == "0" { none } else { cell.to_int() }
-}
 
 fn grave_of(row: Row) -> Text? {
   if rules.meanings(row.location) is [label] { label } else { none }

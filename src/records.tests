@@ -42,3 +42,20 @@ test "a namesake is marked by true, in any case, and by nothing else" {
   expect details(odd) == ["namesake is \"{odd.namesake}\", and not true or false"]
   expect not read(odd).0.is_namesake
 }
+
+test "a count is read the same with a point and any number of zeros" (count: Layers, more: u8) {
+  typed = "{count}.0{"0".repeat(more)}"
+  (record, found) = read(Row { id: "1", location: "A1", depth: typed, capacity: " {typed} " })
+  expect found.is_empty() and record.depth == count and record.capacity == count
+}
+
+test "a fraction is never rounded, however small it is" (count: Layers, zeros: u8) {
+  typed = "{count}.{"0".repeat(zeros)}{each("1", "50")}"
+  expect details(Row { id: "1", location: "A1", depth: typed, capacity: typed }).size == 2
+}
+
+test "nothing else with a point is a count" {
+  depth = each("0.0", "-3.0", ".0", "3.", "3.0.0", "3 .0", "3. 0", "3.0e1", "3.0e0", "3.-0", "3,0")
+  expect details(Row { id: "1", location: "A1", depth })
+    == ["depth is \"{depth}\", and not a whole number from 1 up"]
+}

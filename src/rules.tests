@@ -90,6 +90,12 @@ pub fn expect_no_false_removal(cemetery: [Grave]) {
 // The graves that someone may have been moved to, if that's what `removed_to` says.
 pub fn moved_within(row: Row) -> List<Text> { meanings(row.removed_to.replace("?", "")) }
 
+// A depth or a capacity, as the made-up registers write one.
+pub fn number(cell: Str) -> Int? {
+  whole = cell.trim_suffix(".00").trim_suffix(".0")
+  if whole == "0" { none } else { whole.to_int() }
+}
+
 // A grave that shows room has to have every row that might be in it, and nobody else.
 pub fn expect_no_false_room(cemetery: [Grave], rows: [Row]) {
   for grave in cemetery {
@@ -104,7 +110,7 @@ pub fn expect_no_false_room(cemetery: [Grave], rows: [Row]) {
       if not typed.meanings.contains(label) { continue }
       expect typed.meanings == label
       candidates.push(row.id)
-      if row.capacity.to_int() is some(capacity) {
+      if number(row.capacity) is some(capacity) {
         expect grave.burials.size + (grave.room.places else 0) <= capacity
       }
     }
