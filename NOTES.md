@@ -51,6 +51,7 @@
 - A location that clearly names one grave is believed, even if that grave has a contradiction.
 - Graves that reburials join are held back together, and saved in one request.
 - A date in another style, such as 03/04/1890, or in the future, is a problem and is never guessed at.
+- `3.`, `3,0` and `3e0` can't be read as a depth or a capacity, and `1890.0` can't as a date.
 - An earlier burial lies deeper. Burials that neither dates nor depths put in order hold the grave.
 - A lowered coffin is taken to have been lowered as soon as those under it had gone, along with any
   that rest below it. One that was buried on it before then stays up, unless it has a depth too.

@@ -128,7 +128,12 @@ pub spec fn is_placed(record: Record) -> Bool {
 }
 
 spec fn is_count_in(count: Layers?, typed: Str) -> Bool {
-  if count is some(number) { typed.trim().to_int() == number } else { typed.is_blank() }
+  number = count else return typed.is_blank()
+  (whole, fraction) = typed.trim().cut('.')
+  whole.to_int() == number
+    and if fraction is some(digits) {
+      every digit in digits.bytes { digit == '0' }
+    }
 }
 
 // Returns the row's record and its problems. A cell that can't be read is left unknown, so that the
@@ -210,8 +215,15 @@ fn read_date(column: Str, typed: Str, today: Date, edit faults: List<Text>) -> D
 }
 
 fn read_layers(column: Str, typed: Str, edit faults: List<Text>) -> Layers? {
+  claim faults.size > (old faults).size or is_count_in(result, typed)
+
   if typed.is_blank() { return none }
-  if typed.trim().to_int() is some(number) and number >= 1 { return number }
+
+  // Some databases write every number as 3.0 or 3.00.
+  (whole, fraction) = typed.trim().cut('.')
+  decimals = fraction else "0"
+  is_whole = not decimals.is_empty() and decimals.bytes.all(digit => digit == '0')
+  if is_whole and whole.to_int() is some(number) and number >= 1 { return number }
   faults.push("{column} is \"{typed}\", and not a whole number from 1 up")
   none
 }
