@@ -16,8 +16,6 @@
    depth is cleared. Bob's could be believed as a lowering, but then so would a typing mistake.
 5. **Should a `removed_to` such as `not known` or `next to B/1` still be believed?** It is, and room
    is offered. The alternative is a list of the outside places that staff accept.
-6. **Should a damaged row stop the run?** One with bytes that aren't UTF-8, a raw tab or the same
-   key twice does, despite rule 8, since the page isn't sound JSON. It could be read leniently.
 
 ## Rules that must always hold
 1. Each person has exactly one current resting place.
@@ -29,7 +27,8 @@
 6. Nobody is shown as removed from the cemetery, and no room is offered for it, on a `removed_to`
    that README.md calls a problem.
 7. A grave never shows more room than is left above its top coffin.
-8. No value in a cell other than `id` stops the run.
+8. No value in a cell other than `id` stops the run. But a page that isn't sound JSON in UTF-8, or
+   that repeats one of its own keys or a row's, does.
 9. Nothing is sent unless two whole readings of the register agree.
 10. Nobody gets two resting places because an accent was typed in only one row.
 

@@ -285,6 +285,34 @@ test "a register that can't be read in full stops the run" {
   })
 }
 
+// The rows r1 to r5, two to a page. One has these bytes in the middle of its name.
+fn pages_with(odd_id: Str, bytes: [u8]) -> List<List<u8>> {
+  ["r1", "r2", "r3", "r4", "r5"].chunks(2).map(ids => {
+    rows = ids.map(id => {
+      name = if id == odd_id { "L*e" } else { id }
+      json.object().put("id", id).put("name", name).put("location", "A/{id[1..]}").finish()
+    })
+
+    next: Text? = if ids.has("r5") { none } else { "more" }
+    page = json.object().put("total", 5).raw_list("burials", rows).put("next", next).finish()
+    page.bytes.replace("*", bytes)
+  })
+}
+
+test "a damaged page is named, with the last id before it" {
+  (id, position) =
+    each(("r1", "page 1"), ("r4", "page 2, after record r2"), ("r5", "page 3, after record r4"))
+  damage: List<u8> = each([0xe9], ['\t'], copy `","name":"`.bytes)
+  is_in_second_reading = each(false, true)
+  sound: List<List<u8>> = if is_in_second_reading { pages_with(id, "é") } else { [] }
+  with_register([], () => {
+    Peers.serve_next(sound + pages_with(id, damage))
+    run = convert()
+    expect run.exit_code == 3 and Peers.requests.is_empty()
+    expect run.stderr.starts_with("convert-burials: can't read the register: {position}: ")
+  })
+}
+
 // A test's clock starts on the morning of 2027-03-01.
 test "a burial may be held today, but not tomorrow" {
   with_register([Row { ..ann, buried: "2027-03-01" }, Row { ..cy, buried: "2027-03-02" }], () => {

@@ -17,7 +17,8 @@ data Page { rows: List<Row>, total: Int, next: Text? }
 pub fn Register.rows(self) -> List<Row> {
   claim if succeeds { result.all_distinct(row => row.id) }
 
-  var page = read_page(@api.get("/burials"))
+  var page_number = 1
+  var page = read_page(@api.get("/burials"), "page {page_number}")
   total = page.total
   var rows = List<Row>(), ids = Set<Text>()
   loop {
@@ -28,8 +29,11 @@ pub fn Register.rows(self) -> List<Row> {
     }
 
     cursor = page.next else break
-    if page.rows.is_empty() or rows.size > total { break }
-    page = read_page(@api.get("/burials?after={cursor}"))
+    last = page.rows.last() else break
+    if rows.size > total { break }
+    page_number += 1
+    position: LogLine = "page {page_number}, after record {last.id}"
+    page = read_page(@api.get("/burials?after={cursor}"), position)
   }
 
   if rows.size != total {
@@ -39,10 +43,15 @@ pub fn Register.rows(self) -> List<Row> {
   rows
 }
 
-fn read_page(response: web.Response) -> Page {
+// A failure starts with `position`, so that staff can find the damage.
+fn read_page(response: web.Response, position: LogLine) -> Page {
+  parse_page(response.full_body()) catch e { fail error.other("{position}: {e}") }
+}
+
+fn parse_page(body: [u8]) -> Page {
   // Whatever is inside a cell is only its row's problem.
   options = json.Options { allow_duplicates: true, keep_deeper_raw: true }
-  page = json.parse_with(response.full_body(), options)
+  page = json.parse_with(body, options)
   check_keys(page.root())
   Page {
     rows: page.at("burials").list(f: node => read_row(node)),
