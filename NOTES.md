@@ -1,21 +1,11 @@
 # Notes
 
 ## Open questions
-1. **May the command undo a false removal that the service already has,** such as one to `N/A`?
-   Rule 6 says that nobody is shown so, but a saved grave's burials are left alone when the register
-   disagrees. So the grave is reported and its room withheld, and the removal stays on the service
-   until staff correct it there as well as in the register.
-2. **May runs overlap?** One that read the register earlier can release room that a later one found
-   in doubt, if the later one had nothing to change. It shows until the next run. Every run could
-   send an empty change to stop that, if the service would then give a new revision.
-3. **Should a run carry on when the service refuses to change a room?** It changes the other rooms
-   of that step, lists the grave and stops, so nothing is converted until staff clear the refusal.
-   It could skip just that grave's group.
-4. **How is a coffin recorded that was lowered to a former one's recorded depth?** If Ann lay at
-   depth 2 from 1890 to 1920, and Bob, buried in 1900, has depth 2, the grave is held until Ann's
-   depth is cleared. Bob's could be believed as a lowering, but then so would a typing mistake.
-5. **Should a `removed_to` such as `not known` or `next to B/1` still be believed?** It is, and room
-   is offered. The alternative is a list of the outside places that staff accept.
+1. **Should a `removed_to` with half of a character withhold room too?** `B/1` with one after it is
+   unreadable and holds its own grave, but B/1 still shows room. It could be treated as a list is.
+2. **Should accents be ignored in a section's name too?** They're only ignored in people's, so
+   `Eglise 7` isn't understood if the section is Église. Ignoring them would make every location in
+   two sections such as A and Å unclear.
 
 ## Rules that must always hold
 1. Each person has exactly one current resting place.
@@ -35,6 +25,7 @@
 ## Other rules
 - README.md defines both servers' APIs. Rules 1 and 5 lean on the new service applying a request
   whole or not at all, and refusing one that was planned from an older revision of the cemetery.
+- Staff must start one run at a time. If runs do overlap, the revision still keeps rules 1 and 5.
 - Two rows are one person only if one says that it's a reburial of the other. Rows that just look
   alike are held until staff link them or mark them as namesakes. Two rows of one name with
   different burial dates, and no birth or death date to compare, are two people.
@@ -42,11 +33,15 @@
   with their room withheld, and the record is added to its grave once it's corrected.
 - When a finished grave and the register disagree, the grave is reported, its room is withheld and
   its burials are left alone. That includes a burial that was entered only in the new service.
+- A false removal that's already saved stays, despite rule 6, until staff correct both servers.
+  Meanwhile its grave is reported and its room withheld.
+- Any text in `removed_to` that README.md doesn't call a problem is believed, as it warns.
 - Only a section that the service has, or that `--section` names, is recognized in a location. If
   the service has two that are spelled alike, such as `A` and `Section A`, both are unclear.
 - A location such as `Section A`, `grave 12` or `A/12 or A/13` withholds room in the graves that it
   could mean. One that's blank, has a question mark or isn't understood withholds it in every grave.
-- `12a/b` also means `12a or 12b` as one side of an `or`.
+- `12a/b` also means `12a or 12b` as one side of an `or`. If the two letters are a section's name,
+  as in `12, R.C.`, it's still unclear, and R.C./12 has its room withheld as well, for rule 2.
 - A location that clearly names one grave is believed, even if that grave has a contradiction.
 - Graves that reburials join are held back together, and saved in one request.
 - A date in another style, such as 03/04/1890, or in the future, is a problem and is never guessed at.
@@ -54,6 +49,7 @@
 - An earlier burial lies deeper. Burials that neither dates nor depths put in order hold the grave.
 - A lowered coffin is taken to have been lowered as soon as those under it had gone, along with any
   that rest below it. One that was buried on it before then stays up, unless it has a depth too.
+- A coffin that was lowered to a former one's recorded depth holds the grave until that's cleared.
 - A former burial's depth can only take room away, and gives no count to a grave that has none.
 - Dates of birth and death aren't used to tell who lay under whom.
 - An exhumation needs a reburial or a `removed_to`. A reburial needs no date of exhumation.

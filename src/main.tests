@@ -601,6 +601,16 @@ test "a gap under a coffin isn't room" {
   })
 }
 
+test "a coffin that was lowered to a former one's depth is held until that depth is cleared" {
+  lowered_bob = Row { ..later_bob, depth: "2" }
+  with_register([Row { ..removed_ann, depth: "2" }, lowered_bob], () => {
+    expect reported(convert()) == ["A/1 | 1; 2 | depths contradict"] and Peers.saves.is_empty()
+
+    Peers.set_rows([removed_ann, lowered_bob])
+    expect convert().exit_code == 0 and cemetery() == ["A/1: Bob 1900 (room 1)"]
+  })
+}
+
 test "a coffin stays above one that had gone before it came" {
   rows = [
     Row { ..removed_ann, capacity: "4" },
