@@ -103,3 +103,8 @@ test "other letters, and marks in other scripts, still tell names apart" {
 test "an invisible character doesn't hide an accent, or join two words" {
   expect Name(each("Ann Le\u{34f}\u{301}e", "Lée\u{fe0f}Ann")).is_same_as(Name("Ann Lee"))
 }
+
+test "an accent is ignored when a dead key leaves it beside its letter" {
+  accent = each("´`^~¨¯¸ˆˇˉˊ\u{02cb}˘˙˚˛˜\u{02dd}".char_list())
+  expect Name(each("Jo Co{accent}te", "Jo Cote{accent}")).is_same_as(Name("COTE, Jo"))
+}
