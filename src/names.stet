@@ -57,4 +57,5 @@ fn is_separator(c: Char) -> Bool {
     or unicode.is_punctuation_or_symbol(c)
     or unicode.is_default_ignorable(c)
     or c is '\u{2b9}'..='\u{2bf}'  // apostrophes that Unicode counts as letters
+    or c is '\u{2c6}'..='\u{2cf}'  // and lone accents that it does, such as ˆ and ˇ
 }
