@@ -388,7 +388,7 @@ test "a reburial may be typed without the accent" {
 
 // Has the register list these rows, which are given as JSON.
 fn serve_rows(rows: [Text]) {
-  body = json.object().put("total", rows.size).raw_list("burials", rows).finish()
+  body = "\{\"total\": {rows.size}, \"burials\": [{rows.join(", ")}]\}"
   set_peer_behavior("register", Behavior { body })
 }
 
