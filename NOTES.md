@@ -1,11 +1,12 @@
 # Notes
 
 ## Open questions
-1. **Should a `removed_to` with half of a character withhold room too?** `B/1` with one after it is
-   unreadable and holds its own grave, but B/1 still shows room. It could be treated as a list is.
-2. **Should accents be ignored in a section's name too?** They're only ignored in people's, so
-   `Eglise 7` isn't understood if the section is Église. Ignoring them would make every location in
-   two sections such as A and Å unclear.
+1. **Should an untraced burial that was taken out again still withhold room?** It does, like any
+   other, since a coffin that was laid on it stays higher than the register shows.
+2. **Should a listed person's old location stop counting as soon as their row names a grave?** It
+   counts until they're off the list, since a grave that's held or refused may be the wrong one.
+3. **How should staff withdraw a probe that was typed for the wrong grave?** Taking its line out
+   gives a missing probe, until that grave is probed or `probed` is cleared on the service.
 
 ## Rules that must always hold
 1. Each person has exactly one current resting place.
@@ -21,6 +22,10 @@
    that repeats one of its own keys or a row's, does.
 9. Nothing is sent unless two whole readings of the register agree.
 10. Nobody gets two resting places because an accent was typed in only one row.
+11. No burial is ever both in a grave and on the untraced list, and none that was saved ends up in
+    neither, however a run ends.
+12. A grave that an untraced burial might be in shows only room that was measured after that burial.
+13. No finding shows room while a record that might belong to the grave is unresolved.
 
 ## Other rules
 - README.md defines both servers' APIs. Rules 1 and 5 lean on the new service applying a request
@@ -36,6 +41,8 @@
 - A false removal that's already saved stays, despite rule 6, until staff correct both servers.
   Meanwhile its grave is reported and its room withheld.
 - Any text in `removed_to` that README.md doesn't call a problem is believed, as it warns.
+- A `removed_to` with half of a character withholds room in every grave, as a list does.
+- Accents count in a section's name, so `Eglise 7` isn't understood if the section is Église.
 - Only a section that the service has, or that `--section` names, is recognized in a location. If
   the service has two that are spelled alike, such as `A` and `Section A`, both are unclear.
 - A location such as `Section A`, `grave 12` or `A/12 or A/13` withholds room in the graves that it
@@ -76,3 +83,22 @@
   refuses is listed too, and the run stops once it has tried the other rooms of that step.
 - A grave is listed with the first contradiction in its depths or capacity, so correcting that may
   show another.
+- The findings' columns may be in any order, and other columns and empty rows are skipped. Spaces
+  around a cell, and the case of a heading or of `untraced` and `probed`, don't matter. Places may
+  end in a point and zeros. A blank subject, or a row of another length than the first, is malformed.
+- A findings file that can't be read, or that `--report` would overwrite, also exits with 2.
+- Each line of an unused finding is listed. One that a later finding replaces isn't unused.
+- An untraced burial that's held with a grave, or that the service refuses, is unresolved.
+- An untraced row with no burial date counts as buried on its finding's day, or on its date of death
+  if that's later, for rule 12.
+- While the grave that a listed person was traced to is held, their entry counts as an untraced
+  burial, with its saved location and date. While their row is unclear and unresolved, room is
+  withheld wherever the row's or the saved location could mean.
+- Changes to the untraced list are sent before other graves. If one is refused, room is withheld
+  wherever that request's new or saved locations could mean.
+- A location that isn't text is saved on the list as its JSON, and half of a character as U+FFFD.
+- A probe loses a place for a former burial too, unless it was made or had gone certainly before the
+  probe's day. A resting burial with no date always takes a place.
+- A probe replaces an empty plot's count, even with a higher one.
+- A saved grave gets its probe's date in a run's first step, even if it's held or its room withheld.
+- A missing probe holds no grave back. One that's rewritten meanwhile has 0 places, withheld.
