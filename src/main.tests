@@ -464,6 +464,10 @@ test "so does one that's empty or deeply nested" {
   expect_all_room_withheld(each("[]", `{}`, "{"[".repeat(200)}{"]".repeat(200)}"))
 }
 
+test "so does text with half of a character" {
+  expect_all_room_withheld(each(`"B/1\ud83d"`, `"\udc00Leeds"`, `"\ud83d"`))
+}
+
 test "text that looks like a list is still believed" {
   with_register([Row { ..ann, removed_to: `["Leeds"]` }], () => {
     expect convert().exit_code == 0 and cemetery() == ["A/1:  (room 3)"]

@@ -26,8 +26,8 @@ pub data Row {
 
 pub type CellForm =
   | readable  // text, a number or nothing
-  | garbled   // true, false or text with half of a character
-  | nested    // a list or an object
+  | boolean   // true or false
+  | garbled   // a list, an object or text with half of a character
 
 // A count of coffins. As a depth, 1 is the position that's nearest the surface.
 pub type Layers = Int where it >= 1
@@ -112,7 +112,7 @@ pub spec fn is_read_in_full(record: Record, row: Row) -> Bool {
 pub spec fn has_marks_of(record: Record, row: Row, sections: Sections) -> Bool {
   opaque
   record.is_namesake == (unicode.trim(row.namesake).lower_ascii() == "true")
-    and if row.removal_form == :nested {
+    and if row.removal_form == :garbled {
       record.removed_to is none and record.moved_within.has(Area {})
     } else {
       match removals.parse(row.removed_to, sections) {
@@ -180,7 +180,7 @@ fn candidates(areas: [Area]) -> Text { areas.map(area => area.label()).join(" or
 
 fn read_removal(row: Row, sections: Sections, edit faults: List<Text>) -> Removal {
   typed = row.removed_to
-  if row.removal_form == :nested {
+  if row.removal_form == :garbled {
     faults.push(
       "removed_to is {typed}, which can't be read as text and might be any grave, so no room is "
         + "shown anywhere: name a place, or clear the cell"
@@ -189,7 +189,7 @@ fn read_removal(row: Row, sections: Sections, edit faults: List<Text>) -> Remova
   }
 
   var removal = removals.parse(typed, sections)
-  if row.removal_form == :garbled and removal is :outside(_) { removal = :unclear }
+  if row.removal_form == :boolean and removal is :outside(_) { removal = :unclear }
   match removal {
     :absent | :outside(_) => {}
     :unclear => faults.push(

@@ -101,7 +101,7 @@ fn form_of(node: json.Node) -> CellForm {
   match node.value() {
     :missing | :null | :number(_) => :readable
     :text(_) => if json.has_lone_surrogate(node.json()) { :garbled } else { :readable }
-    :bool(_) => :garbled
-    :list(_) | :object(_) | :raw => :nested
+    :bool(_) => :boolean
+    :list(_) | :object(_) | :raw => :garbled
   }
 }
