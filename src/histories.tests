@@ -92,7 +92,7 @@ fn run_once(edit cemetery: Cemetery, rows: [Row], has_people: Bool = true) -> Pl
 
   cemetery.sections.extend(planned.new_sections)
   for group in planned.groups {
-    for grave in group {
+    for grave in group.graves {
       if cemetery.graves.get(grave.place) is some(saved) {
         rules.expect_only_added_to(saved, grave)
       }
@@ -132,7 +132,7 @@ fn run_once(edit cemetery: Cemetery, rows: [Row], has_people: Bool = true) -> Pl
 
 // Just the graves that the model finds ready are converted, and just those that it doubts withheld.
 fn expect_as_judged(verdict: Verdict, planned: Plan, cemetery: Cemetery) {
-  sent = planned.groups.flat_map(group => group.map(grave => rules.label_of(grave)))
+  sent = planned.groups.flat_map(group => group.graves.map(grave => rules.label_of(grave)))
   expect sent.all(label => verdict.ready.has(label))
 
   by_label = Map.of(cemetery.graves.values(), grave => (rules.label_of(grave), grave))

@@ -77,7 +77,7 @@ fn write_report(found: [Problem], file: cli.File?) {
 }
 
 fn print_summary(planned: Plan, progress: Progress, problem_count: Int, is_dry_run: Bool) {
-  planned_count = planned.groups.sum(group => group.size)
+  planned_count = planned.groups.sum(group => group.graves.size)
   saved = if is_dry_run { "{planned_count} to save" } else { "{progress.saved_count} saved" }
   held_count = planned.held_count + progress.refusals.size
   io.print_error(

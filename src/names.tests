@@ -71,7 +71,10 @@ test "a person is recognized however their name is typed, and nobody else is" (s
   var rng = random.new(seed)
   name = known[rng.below(known.size)]
   first = Row { id: "1", name: typed(name, edit rng), location: "A1", died: "1890" }
-  saved = Cemetery { graves: Map.of(planned([first]).groups[0], grave => (grave.place, grave)) }
+  saved = Cemetery {
+    graves: Map.of(planned([first]).groups[0].graves, grave => (grave.place, grave)),
+  }
+
   for other in known {
     second = Row { ..first, id: "2", name: typed(other, edit rng), location: "A2" }
     entered_twice = summarize(planned([first, second]).problems)

@@ -17,13 +17,16 @@ pub data Cemetery { sections: List<Text> = [], graves: Map<Place, Grave> = Map()
 
 pub data RoomChange is Json { place: Place, room: Room }
 
+// What one request saves, as a whole or not at all.
+pub data Group { graves: List<Grave> }
+
 // The changes are in the order in which they're made. Room that's showing is withheld or corrected
 // first, so that a run which stops halfway has done the most urgent part.
 pub data Plan {
   withheld_rooms: List<RoomChange>,
   corrected_rooms: List<RoomChange>,
   new_sections: List<Text>,
-  groups: List<List<Grave>>,  // each is saved as a whole, or not at all
+  groups: List<Group>,
   released_rooms: List<RoomChange>,
   problems: List<Problem>,
   finished_count: Int,
@@ -35,7 +38,7 @@ pub fn Plan.new(rows: [Row], saved: Cemetery, named_sections: [Text], today: Dat
 
   // **Nothing is invented or lost** between the register's rows and the graves that are sent.
   claim every group in result.groups {
-    every grave in group {
+    every grave in group.graves {
       has_just_its_rows(grave, rows, Sections(saved.sections + result.new_sections))
     }
   }
@@ -55,7 +58,7 @@ pub fn Plan.new(rows: [Row], saved: Cemetery, named_sections: [Text], today: Dat
   register = Survey(rows, sections, today)
   planned = plan_for(register, saved, new_sections)
   prove every group in planned.groups {
-    every grave in group { has_just_its_rows(grave, rows, sections) }
+    every grave in group.graves { has_just_its_rows(grave, rows, sections) }
   } by {
     rows_are_copied(grave, rows, sections, register, planned.problems)
   }
@@ -71,12 +74,12 @@ fn plan_for(register: Survey, saved: Cemetery, new_sections: [Text]) -> Plan {
 
   // **Every grave that's sent is true to its records.**
   claim every group in result.groups {
-    every grave in group { is_as_recorded(grave, register) }
+    every grave in group.graves { is_as_recorded(grave, register) }
   }
 
   // **Held back whole.** A grave isn't sent if a problem names any of its records.
   claim every group in result.groups {
-    every grave in group {
+    every grave in group.graves {
       not has_problem(grave.place, register.records, result.problems)
     }
   }
@@ -86,22 +89,22 @@ fn plan_for(register: Survey, saved: Cemetery, new_sections: [Text]) -> Plan {
     if record.location is :exact(place) {
       has_problem(place, register.records, result.problems)
         or is_converted(place, register, saved, [])
-        or any group in result.groups { is_converted(place, register, saved, group) }
+        or any group in result.groups { is_converted(place, register, saved, group.graves) }
     }
   }
 
   // **One resting place.** Each request completes the history of everyone who's in it.
   claim every group in result.groups {
-    every grave in group {
+    every grave in group.graves {
       every record in records.all_at(grave.place, register.records) {
-        has_one_place(record, register, saved, group)
+        has_one_place(record, register, saved, group.graves)
       }
     }
   }
 
   // **No false room.** A grave that's in doubt is only ever saved with its room withheld,
   claim every group in result.groups {
-    every grave in group {
+    every grave in group.graves {
       grave.room.is_withheld or not is_in_doubt(grave.place, register, result.problems)
     }
   }
@@ -123,7 +126,7 @@ fn plan_for(register: Survey, saved: Cemetery, new_sections: [Text]) -> Plan {
   // **No room on a missed record.** Whichever problems are found, room only shows where it may: in
   // a grave that's sent,
   claim every group in result.groups {
-    every grave in group { grave.room.is_withheld or may_show_room(grave, register) }
+    every grave in group.graves { grave.room.is_withheld or may_show_room(grave, register) }
   }
 
   // in one whose room is changed,
@@ -142,14 +145,14 @@ fn plan_for(register: Survey, saved: Cemetery, new_sections: [Text]) -> Plan {
 
   // **Nothing that's saved is dropped or changed** when its grave is rewritten.
   claim every group in result.groups {
-    every grave in group {
+    every grave in group.graves {
       if saved.graves.get(grave.place) is some(was) { differences.keeps(was, grave) }
     }
   }
 
   // **No repeats.** A grave is only sent if the service lacks it, or has other burials in it.
   claim every group in result.groups {
-    every grave in group {
+    every grave in group.graves {
       if saved.graves.get(grave.place) is some(other) {
         other.burials != grave.burials or other.former_burials != grave.former_burials
       }
@@ -233,13 +236,13 @@ fn split_off_finished(
   register: Survey,
   saved: Cemetery,
   doubts: Doubts,
-) -> (List<List<Grave>>, List<Grave>) {
+) -> (List<Group>, List<Grave>) {
   claim is_split(ready, result.0, result.1, register, saved, doubts)
 
-  var groups = List<List<Grave>>(), finished = List<Grave>()
+  var groups = List<Group>(), finished = List<Grave>()
   for at, group in ready {
     invariant every sent in groups {
-      any it in ready { is_unsaved_part(sent, it, register, saved, doubts) }
+      any it in ready { is_unsaved_part(sent.graves, it, register, saved, doubts) }
     }
 
     invariant every grave in finished {
@@ -260,7 +263,7 @@ fn split_off_finished(
 
     prove is_unsaved_part(unsaved, group, register, saved, doubts)
     finished.append(rebuilt.filter(grave => is_saved(grave, saved)))
-    if not unsaved.is_empty() { groups.push(unsaved) }
+    if not unsaved.is_empty() { groups.push(Group { graves: unsaved }) }
   }
 
   (groups, finished)
@@ -278,7 +281,7 @@ fn is_saved(grave: Grave, saved: Cemetery) -> Bool {
 
 // A grave that's about to be rewritten is included, since its room is out of date, and would stay
 // so if the run stopped or the service refused the grave.
-fn rooms_to_withhold(saved: [Grave], doubts: Doubts, groups: [List<Grave>]) -> List<RoomChange> {
+fn rooms_to_withhold(saved: [Grave], doubts: Doubts, groups: [Group]) -> List<RoomChange> {
   claim every grave in saved {
     if doubts.cover(grave.place) and not grave.room.is_withheld { has_change(result, grave.place) }
   }
@@ -289,7 +292,7 @@ fn rooms_to_withhold(saved: [Grave], doubts: Doubts, groups: [List<Grave>]) -> L
     }
   }
 
-  outdated = Set.of(groups.flat_map(group => group.map(grave => grave.place)))
+  outdated = Set.of(groups.flat_map(group => group.graves.map(grave => grave.place)))
   saved
     .filter(grave => not grave.room.is_withheld)
     .filter(grave => doubts.cover(grave.place) or outdated.has(grave.place))

@@ -10,7 +10,7 @@ fn first_plan(rows: [Row]) -> Plan { Plan(rows, Cemetery {}, ["A", "B"], "2027-0
 // Each group that's saved, as in "A/1 Ann Bob (room 1) + B/1 Cy (withheld)".
 fn saved(plan: Plan) -> List<Text> {
   plan.groups.map(group => {
-    group
+    group.graves
       .map(grave => {
         words = [grave.place.label()] + grave.burials.map(burial => burial.name)
         "{words.join(" ")} ({describe(grave.room)})"
@@ -48,7 +48,7 @@ test "a reburial that can't be placed holds back the grave that it came from" {
 }
 
 fn converted(rows: [Row]) -> Cemetery {
-  all = first_plan(rows).groups.flat_map(group => group)
+  all = first_plan(rows).groups.flat_map(group => group.graves)
   Cemetery { sections: ["A", "B"], graves: Map.of(all, grave => (grave.place, grave)) }
 }
 

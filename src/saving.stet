@@ -1,6 +1,6 @@
 // Carries out a plan on the new service.
 import ./graves { Grave }
-import ./plan { Plan, RoomChange }
+import ./plan { Group, Plan, RoomChange }
 import ./problems { Problem }
 import ./service { Refusal, Revision, Service }
 
@@ -20,8 +20,8 @@ spec fn are_made(changes: [RoomChange]) -> Bool {
   }
 }
 
-spec fn is_dealt_with(group: [Grave], refusals: [Problem]) -> Bool {
-  any Service.save_graves(_, _, sent) returned _ { sent == group } or every grave in group {
+spec fn is_dealt_with(group: Group, refusals: [Problem]) -> Bool {
+  any Service.save_graves(_, _, sent) returned _ { sent == group } or every grave in group.graves {
     any problem in refusals {
       problem.kind == :refused and problem.graves == [grave.place.label()]
     }
@@ -61,11 +61,11 @@ pub fn save(planned: Plan, new_service: Service, planned_from: Revision, edit pr
   // A group that's refused mustn't keep every later one from being saved, run after run.
   for group in planned.groups {
     revision = new_service.save_graves(revision, group) catch Refusal(refusal) {
-      progress.refusals.append(group.map(grave => refusal_problem(grave, refusal)))
+      progress.refusals.append(group.graves.map(grave => refusal_problem(grave, refusal)))
       continue
     }
 
-    progress.saved_count += group.size
+    progress.saved_count += group.graves.size
   }
 
   _ = change_rooms(planned.released_rooms, new_service, revision, edit progress.refused_rooms)

@@ -6,7 +6,7 @@ import json { Json }
 import uuid
 import web
 import ./graves { Grave }
-import ./plan { Cemetery, RoomChange }
+import ./plan { Cemetery, Group, RoomChange }
 
 pub type Service { api: web.Client }
 
@@ -56,8 +56,8 @@ pub fn Service.add_sections(self, revision: Revision, names: [Text]) -> Revision
   @change("/sections", json.object().put("revision", revision).put("sections", names).finish())
 }
 
-pub fn Service.save_graves(self, revision: Revision, group: [Grave]) -> Revision {
-  @change("/graves", json.object().put("revision", revision).put("graves", group).finish())
+pub fn Service.save_graves(self, revision: Revision, group: Group) -> Revision {
+  @change("/graves", json.object().put("revision", revision).put("graves", group.graves).finish())
 }
 
 pub fn Service.set_rooms(self, revision: Revision, rooms: [RoomChange]) -> Revision {

@@ -51,22 +51,22 @@ spec fn is_unsaved_part(
   } and every place in group { is_converted(place, register, saved, sent) }
 }
 
-spec fn is_sent_or_finished(place: Place, groups: [List<Grave>], finished: [Grave]) -> Bool {
+spec fn is_sent_or_finished(place: Place, groups: [Group], finished: [Grave]) -> Bool {
   any grave in finished { grave.place == place } or any group in groups {
-    any grave in group { grave.place == place }
+    any grave in group.graves { grave.place == place }
   }
 }
 
 spec fn is_split(
   ready: [List<Place>],
-  groups: [List<Grave>],
+  groups: [Group],
   finished: [Grave],
   register: Survey,
   saved: Cemetery,
   doubts: Doubts,
 ) -> Bool {
   every sent in groups {
-    any group in ready { is_unsaved_part(sent, group, register, saved, doubts) }
+    any group in ready { is_unsaved_part(sent.graves, group, register, saved, doubts) }
   }
     and every grave in finished {
       is_among(grave.place, ready)
@@ -142,7 +142,7 @@ proof fn unrecorded_grave_is_empty(
 }
 
 proof fn split_graves_are_fit(
-  groups: [List<Grave>],
+  groups: [Group],
   finished: [Grave],
   register: Survey,
   saved: Cemetery,
@@ -153,7 +153,7 @@ proof fn split_graves_are_fit(
   require is_settled(register, saved, ready, found, doubts)
   require is_split(ready, groups, finished, register, saved, doubts)
   claim every group in groups {
-    every grave in group { is_fit(grave, register, saved, found) }
+    every grave in group.graves { is_fit(grave, register, saved, found) }
   } by {
     ready_grave_is_sound(grave, register, saved, ready, found, doubts)
   }
@@ -251,7 +251,7 @@ proof fn person_has_one_place(
 }
 
 proof fn groups_are_complete(
-  groups: [List<Grave>],
+  groups: [Group],
   finished: [Grave],
   register: Survey,
   saved: Cemetery,
@@ -262,14 +262,15 @@ proof fn groups_are_complete(
   require is_settled(register, saved, ready, found, doubts)
   require is_split(ready, groups, finished, register, saved, doubts)
   claim every sent in groups {
-    every grave in sent {
+    every grave in sent.graves {
       every record in records.all_at(grave.place, register.records) {
-        has_one_place(record, register, saved, sent)
+        has_one_place(record, register, saved, sent.graves)
       }
     }
   } by {
-    if ready.first_where(it => is_unsaved_part(sent, it, register, saved, doubts)) is some(group) {
-      person_has_one_place(record, sent, group, register, saved, ready, found, doubts)
+    if ready.first_where(it => is_unsaved_part(sent.graves, it, register, saved, doubts))
+        is some(group) {
+      person_has_one_place(record, sent.graves, group, register, saved, ready, found, doubts)
     }
   }
 }
