@@ -11,11 +11,16 @@ import ./places { Place }
 import ./problems { Problem, is_named }
 import ./records { Record }
 import ./survey { Survey }
+import ./untraced { Entry }
 
-pub data Differences { disputed: List<Place>, problems: List<Problem> }
+pub data Differences {
+  disputed: List<Place>,
+  disputed_entries: List<Entry>,
+  problems: List<Problem>,
+}
 
-// A saved burial that the register doesn't bear out.
-data Stray { place: Place, burial: Burial, name: Name, reason: Text }
+// A saved burial that the register doesn't bear out. It has no place if it's untraced.
+data Stray { place: Place?, burial: Burial, name: Name, reason: Text }
 
 // Whether `now` is the same burial as `was`, with at most fuller dates or a move added.
 spec fn adds_to(was: Burial, now: Burial) -> Bool {
@@ -74,7 +79,7 @@ pub spec fn names_all_at(place: Place, all: [Record], found: [Problem]) -> Bool 
   every record in all { record.location != :exact(place) or is_named(record, found) }
 }
 
-pub fn find(register: Survey, saved: Map<Place, Grave>) -> Differences {
+pub fn find(register: Survey, saved: Map<Place, Grave>, listed: [Entry]) -> Differences {
   claim every place, grave in saved { result.disputed.has(place) or agrees(grave, place, register) }
   claim every place in result.disputed { names_all_at(place, register.records, result.problems) }
   claim every place, grave in saved {
@@ -121,7 +126,33 @@ pub fn find(register: Survey, saved: Map<Place, Grave>) -> Differences {
     strays.append(here)
   }
 
-  Differences { disputed, problems: found + look_alikes(register.records, strays) }
+  (disputed_entries, list_problems) = find_untraced(register, listed)
+  Differences {
+    disputed,
+    disputed_entries,
+    problems: found + look_alikes(register.records, strays) + list_problems,
+  }
+}
+
+// Returns the untraced entries that the register contradicts, and their problems. It may give them
+// any location.
+fn find_untraced(register: Survey, listed: [Entry]) -> (List<Entry>, List<Problem>) {
+  if listed.is_empty() { return ([], []) }
+
+  by_id = records.by_id(register.records)
+  var disputed = List<Entry>(), found = List<Problem>(), strays = List<Stray>()
+  for entry in listed {
+    burial = entry.burial.value
+    record = by_id.get(burial.record)
+    reason =
+      mismatch(burial, not burial.is_resting(), none, record, register.reburials) else continue
+    detail = "on the new service, the untraced list has {burial.name}, but {reason}"
+    found.push(problem_at(none, :differs, records_of(burial, by_id), detail))
+    disputed.push(entry)
+    strays.push(Stray { place: none, burial, name: Name(burial.name), reason })
+  }
+
+  (disputed, found + look_alikes(register.records, strays))
 }
 
 fn strays_in(
@@ -156,13 +187,13 @@ fn strays_in(
 fn mismatch(
   saved: Burial,
   is_former: Bool,
-  place: Place,
+  place: Place?,
   found: read Record?,
   reburials: Map<Text, Reburial>,
 ) -> Text? {
   claim if result is none {
     found is some(record)
-      and record.location == :exact(place)
+      and (place is none or record.place() == place)
       and (record.id != saved.record or adds_to(saved, graves.burial_of(record, reburials)))
       and (not is_former or reburials.has(record.id) or record.removed_to is not none)
   }
@@ -176,7 +207,7 @@ fn mismatch(
   keeps_move = saved.is_resting()
     or (current.reburied_as == saved.reburied_as and current.removed_to == saved.removed_to)
 
-  if record.place() != place {
+  if place is not none and record.place() != place {
     return "the grave of record {record.id} is {record.grave_label()}"
   }
 
@@ -211,8 +242,8 @@ fn look_alikes(all: [Record], strays: [Stray]) -> List<Problem> {
     similar = try by_name.get(name.key)
     stray =
       try similar.first_where(it => may_be_retyped(it.burial, record) and it.name.is_same_as(name))
-    detail = "the new service already has a {stray.burial.name} in {stray.place.label()}, "
-      + "who may be this person"
+    position = stray.place.map(place => "in {place.label()}") else "on its untraced list"
+    detail = "the new service already has a {stray.burial.name} {position}, who may be this person"
     problem_at(stray.place, :possible_duplicate, [record], detail)
   })
 }
@@ -231,10 +262,10 @@ fn have_same_order(a: Grave, b: Grave) -> Bool {
   ids_a.filter(id => ids_b.has(id)) == ids_b.filter(id => ids_a.has(id))
 }
 
-fn problem_at(place: Place, kind: problems.Kind, concerned: [Record], detail: Str) -> Problem {
+fn problem_at(place: Place?, kind: problems.Kind, concerned: [Record], detail: Str) -> Problem {
   claim every record in concerned { result.record_ids.has(record.id) }
 
   var problem = Problem(kind, concerned, detail)
-  _ = problem.graves.push_unique(place.label())
+  _ = problem.graves.push_unique(place?.label() else "untraced")
   problem
 }

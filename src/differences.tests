@@ -10,7 +10,7 @@ fn surveyed(rows: [Row]) -> Survey { Survey(rows, Sections(["A"]), "2027") }
 
 // What's reported if the register was converted as `before`, and now reads as `after`.
 fn changed(before: [Row], after: [Row]) -> List<Text> {
-  differences = find(surveyed(after), surveyed(before).graves)
+  differences = find(surveyed(after), surveyed(before).graves, [])
   expect differences.disputed.is_empty() == differences.problems.is_empty()
   summarize(differences.problems)
 }

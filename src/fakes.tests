@@ -5,13 +5,15 @@ import ./graves { Grave }
 import ./plan { RoomChange }
 import ./records { Row }
 import ./rules
+import ./untraced { Entry }
 
 pub shared type Servers {
   pub rows: List<Row> = [],
   pub sections: List<Text> = [],
   pub graves: Map<Text, Grave> = Map(),  // by label, such as A/1
-  pub saves: List<Text> = [],            // a label for each time that a grave was saved
-  pub requests: List<Text> = [],         // the path and body of each change that was made
+  pub untraced: List<Entry> = [],
+  pub saves: List<Text> = [],     // a label for each time that a grave was saved
+  pub requests: List<Text> = [],  // the path and body of each change that was made
   pub revision: Int = 0,
   pub answers: Map<Text, FakeResponse> = Map(),  // by idempotency key
   pub last_revision: Int? = none,                // from then on, it fails every change
@@ -44,7 +46,8 @@ pub Servers is Peers {
       ["GET", "sections"] => FakeResponse {
         body: json.object().put("revision", @revision).put("sections", @sections).finish(),
       }
-      ["GET", "graves"] => grave_page(@graves.values(), @revision, @page_size, request)
+      ["GET", "graves"] => @page("graves", @graves.values(), request)
+      ["GET", "untraced"] => @page("untraced", @untraced, request)
       ["POST", "sections" | "graves" | "rooms"] => @change(request)
       else => FakeResponse { status: 404 }
     }
@@ -57,6 +60,7 @@ data Change is json.Json {
   revision: Int,
   sections: List<Text> = [],
   graves: List<Grave> = [],
+  traced: List<Text> = [],
   rooms: List<RoomChange> = [],
 }
 
@@ -90,8 +94,16 @@ fn Servers.change(edit self, request: PeerRequest) -> FakeResponse {
 
   for it in change.rooms { @graves[it.place.label()].room = it.room }
 
+  listed = copy @untraced
+  for id in change.traced {
+    _ = @untraced.remove(@untraced.find_where(it => it.id() == id) else panic("it's listed"))
+  }
+
+  everywhere = @graves.values() + [rules.as_grave(@untraced)]
+  rules.expect_still_saved(listed, everywhere)
+
   // In the tests that use this fake, no two people's names are spelled alike.
-  rules.expect_one_resting_place_each(@graves.values(), it => @spellings.get(it.name) else it.name)
+  rules.expect_one_resting_place_each(everywhere, it => @spellings.get(it.name) else it.name)
 
   @requests.push("/{request.route[1]} {request.body}")
   @revision += 1
@@ -100,6 +112,8 @@ fn Servers.change(edit self, request: PeerRequest) -> FakeResponse {
 }
 
 pub fn Servers.set_rows(edit self, rows: [Row]) { @rows = rows }
+
+pub fn Servers.set_untraced(edit self, entries: [Entry]) { @untraced = entries }
 
 pub fn Servers.set_rows_after(edit self, page_count: Int, rows: [Row]) {
   @edits[@pages_served + page_count] = rows
@@ -157,12 +171,12 @@ fn row_json(row: Row) -> Text {
     .finish()
 }
 
-fn grave_page(all: [Grave], revision: Int, page_size: Int, request: PeerRequest) -> FakeResponse {
+fn Servers.page<T: json.Json>(self, key: Str, all: [T], request: PeerRequest) -> FakeResponse {
   start = page_start(request)
-  page = all[start..].first_items(page_size)
+  page = all[start..].first_items(@page_size)
   body = json.object()
-    .put("revision", revision)
-    .put("graves", page)
+    .put("revision", @revision)
+    .put(key, page)
     .put("next", next_cursor(start + page.size, all.size))
   FakeResponse { body: body.finish() }
 }

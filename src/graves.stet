@@ -40,6 +40,10 @@ pub data Grave is Json {
 
 pub fn Grave.is_empty(self) -> Bool { @burials.is_empty() and @former_burials.is_empty() }
 
+pub fn Grave.record_ids(self) -> List<Text> {
+  (@burials + @former_burials).map(burial => burial.record)
+}
+
 pub fn burial_of(record: Record, reburials: Map<Text, Reburial>) -> Burial {
   Burial {
     record: record.id,

@@ -187,7 +187,7 @@ fn waiting_problems(group: [Record], troubled: Set<Text>) -> List<Problem> {
     .map(grave => Problem(:linked, grave, detail))
 }
 
-spec fn includes(areas: [Area], place: Place) -> Bool {
+pub spec fn includes(areas: [Area], place: Place) -> Bool {
   any area in areas {
     (area.section is none or area.section == place.section)
       and (area.number is none or area.number == place.number)
@@ -204,15 +204,18 @@ pub spec fn might_belong(record: Record, place: Place) -> Bool {
 // Every area that an unresolved record might belong to.
 pub type Doubts { areas: Set<Area> }
 
-// `disputed` has the saved graves that the register contradicts.
-pub fn Doubts.new(unresolved: [Record], disputed: [Place]) -> Doubts {
+// `disputed` has the saved graves that the register contradicts, and `listed` wherever the service
+// says that an unresolved burial on its untraced list could be.
+pub fn Doubts.new(unresolved: [Record], disputed: [Place], listed: [Area]) -> Doubts {
   claim every place: Place {
     result.cover(place)
-      == (disputed.has(place) or any record in unresolved { might_belong(record, place) })
+      == (disputed.has(place)
+        or includes(listed, place)
+        or any record in unresolved { might_belong(record, place) })
   }
 
   areas = unresolved.flat_map(record => record.location.areas() + record.moved_within)
-  Doubts { areas: Set.of(areas + disputed.map(place => place.area())) }
+  Doubts { areas: Set.of(areas + disputed.map(place => place.area()) + listed) }
 }
 
 pub fn Doubts.cover(self, place: Place) -> Bool {

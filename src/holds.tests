@@ -33,7 +33,7 @@ test "one problem holds its whole group, and every held grave is accounted for" 
 
 fn graves_in_doubt(location: Str) -> Text {
   (record, _) = records.read_row(Row { id: "9", location }, Sections(["A", "B"]), "2027")
-  doubts = Doubts([record], [])
+  doubts = Doubts([record], [], [])
   labels([records.by_place(cemetery()).keys().filter(place => doubts.cover(place))])[0]
 }
 

@@ -1,5 +1,6 @@
 // These tests run the real main against fakes of both servers, on a simulated network.
 import csv
+import format
 import json
 import tasks
 import server/scenarios {
@@ -7,8 +8,10 @@ import server/scenarios {
   set_peer_behavior, start_command, wait,
 }
 import ./fakes { Servers, refused_name }
+import ./graves { Burial }
 import ./helpers { describe }
 import ./records { Row }
+import ./untraced { Entry }
 
 with scenarios
 with Peers = Servers {}
@@ -853,5 +856,72 @@ test "two readings have to agree in each cell that README.md names, and in no ot
     } else {
       expect_edit_noticed(convert())
     }
+  })
+}
+
+// ## The untraced list
+// At every change, the fake checks that each listed burial is still in just one place.
+
+const first_ann = Row { id: "1", name: "Ann", location: "A/1", buried: "1890", capacity: "2" }
+const lost_bob = Row { id: "2", name: "Bob", buried: "1900" }
+const first_cy = Row { id: "3", name: "Cy", location: "B/1", buried: "1890", capacity: "3" }
+
+const both_withheld: List<Text> = ["A/1: Ann 1890 (withheld)", "B/1: Cy 1890 (withheld)"]
+const bob_traced: List<Text> = ["A/1: Ann 1890, Bob 1900 (room 0)", "B/1: Cy 1890 (room 2)"]
+
+fn entry_for(row: Row) -> Entry {
+  burial = Burial { record: row.id, name: row.name, buried: row.buried }
+  Entry { burial: format.Flat(burial), location: row.location }
+}
+
+test "one request saves a grave and takes its people off any page of the list" {
+  others = ["Di", "Ed", "Flo"].map(name => person(name, "grave 7"))
+  with_register([first_ann, later_bob, first_cy] + others, () => {
+    Peers.set_untraced((others + [lost_bob]).map(row => entry_for(row)))
+    expect reported(convert()) == others.map(row => "unclear | {row.id} | unclear location")
+    expect cemetery() == bob_traced and Peers.untraced == others.map(row => entry_for(row))
+    expect Peers.requests[1].ends_with(`"former_burials":[]}],"traced":["2"]}`)
+  })
+}
+
+test "someone stays listed while their grave is held" {
+  with_register([first_ann, Row { ..later_bob, capacity: "3" }, first_cy], () => {
+    Peers.set_untraced([entry_for(lost_bob)])
+    expect reported(convert()) == ["A/1 | 1; 2 | capacities differ"]
+    expect cemetery() == ["B/1: Cy 1890 (withheld)"] and Peers.untraced == [entry_for(lost_bob)]
+  })
+}
+
+test "a difference from an entry withholds room wherever its saved location could mean" {
+  changed = each(Row { ..lost_bob, name: "Rob" }, Row { ..lost_bob, buried: each("1901", "") })
+  with_register([first_ann, Row { ..changed, location: "B/2" }, first_cy], () => {
+    listed = [entry_for(Row { ..lost_bob, location: "Section A" })]
+    Peers.set_untraced(listed)
+    expect reported(convert()) == ["B/2; untraced | 2 | differs from the new service"]
+    expect cemetery() == ["A/1: Ann 1890 (withheld)", "B/1: Cy 1890 (room 2)"]
+    expect Peers.untraced == listed
+  })
+}
+
+test "entries that were made only on the service are differences" {
+  with_register([first_ann, first_cy], () => {
+    Peers.set_untraced(["Di", "Ed"].map(name => entry_for(Row { id: "", name })))
+    expect reported(convert()) == List.filled(2, "untraced |  | differs from the new service")
+    expect cemetery() == both_withheld
+  })
+}
+
+test "an untraced list that can't be read in full stops the run" {
+  entry = `{"record": "2", "name": "Bob", "location": ""}`
+  (body, message) = each(
+    (`{"revision": 1, "untraced": []}`, "it changed while it was being read"),
+    (`{"revision": 0, "untraced": [], "next": "row & 0"}`, "breaks off"),
+    ("\{\"revision\": 0, \"untraced\": [{entry}, {entry}]\}", "record 2 as untraced twice"),
+    (`{"revision": 0}`, "can't read the new service"),
+  )
+  with_register([ann], () => {
+    set_peer_behavior("service", Behavior { path: "/untraced", body })
+    run = convert()
+    expect run.exit_code == 3 and run.stderr.contains(message) and Peers.revision == 0
   })
 }

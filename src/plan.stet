@@ -11,14 +11,24 @@ import ./places { Place, Sections }
 import ./problems { Problem, has_problem, is_named }
 import ./records { Record, Row }
 import ./survey { Survey }
+import ./untraced { Entry }
 
 // What the new service has already. It's the only record of which graves are finished.
-pub data Cemetery { sections: List<Text> = [], graves: Map<Place, Grave> = Map() }
+pub data Cemetery {
+  sections: List<Text> = [],
+  graves: Map<Place, Grave> = Map(),
+  untraced: List<Entry> = [],
+}
 
 pub data RoomChange is Json { place: Place, room: Room }
 
 // What one request saves, as a whole or not at all.
-pub data Group { graves: List<Grave> }
+pub data Group {
+  graves: List<Grave>,
+  traced: List<Text>,  // the ids to take off the untraced list
+}
+
+fn Group.is_empty(self) -> Bool { @graves.is_empty() and @traced.is_empty() }
 
 // The changes are in the order in which they're made. Room that's showing is withheld or corrected
 // first, so that a run which stops halfway has done the most urgent part.
@@ -159,9 +169,12 @@ fn plan_for(register: Survey, saved: Cemetery, new_sections: [Text]) -> Plan {
     }
   }
 
-  compared = differences.find(register, saved.graves)
+  compared = differences.find(register, saved.graves, saved.untraced)
   decided = holds.decide(register.records, register.problems + compared.problems)
-  doubts = Doubts(decided.unresolved, compared.disputed)
+  waiting = entries_of(decided.unresolved, saved)
+  doubted_areas = untraced.areas_of(compared.disputed_entries, register.sections)
+    + untraced.areas_of(waiting, register.sections)
+  doubts = Doubts(decided.unresolved, compared.disputed, doubted_areas)
   proof differences.still_reported(
     register.records, register.problems, compared.problems, decided.problems,
   )
@@ -230,6 +243,11 @@ fn plan_for(register: Survey, saved: Cemetery, new_sections: [Text]) -> Plan {
   }
 }
 
+fn entries_of(wanted: [Record], saved: Cemetery) -> List<Entry> {
+  ids = Set.of(wanted.map(record => record.id))
+  saved.untraced.filter(entry => ids.has(entry.id()))
+}
+
 // Returns the ready groups without the graves that the service has already, and then those graves.
 fn split_off_finished(
   ready: [List<Place>],
@@ -239,6 +257,7 @@ fn split_off_finished(
 ) -> (List<Group>, List<Grave>) {
   claim is_split(ready, result.0, result.1, register, saved, doubts)
 
+  listed = Map.of(saved.untraced, entry => (entry.id(), entry))
   var groups = List<Group>(), finished = List<Grave>()
   for at, group in ready {
     invariant every sent in groups {
@@ -263,7 +282,9 @@ fn split_off_finished(
 
     prove is_unsaved_part(unsaved, group, register, saved, doubts)
     finished.append(rebuilt.filter(grave => is_saved(grave, saved)))
-    if not unsaved.is_empty() { groups.push(Group { graves: unsaved }) }
+    traced = rebuilt.flat_map(grave => grave.record_ids()).filter(id => listed.has(id))
+    request = Group { graves: unsaved, traced }
+    if not request.is_empty() { groups.push(request) }
   }
 
   (groups, finished)

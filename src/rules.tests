@@ -1,6 +1,37 @@
 // The spec's rules as checks on what the new service holds. They call none of the program's logic.
-import ./graves { Burial, Grave }
+import ./graves { Burial, Grave, Room }
+import ./places { Place }
 import ./records { Row }
+import ./untraced { Entry }
+
+// The untraced list as one more grave, for the rules about people, which hold of both alike.
+pub fn as_grave(entries: [Entry]) -> Grave {
+  all = entries.map(entry => entry.burial.value)
+  Grave {
+    place: Place { section: "untraced", number: "1" },
+    room: Room {},
+    burials: all.filter(it => it.reburied_as is none and it.removed_to is none),
+    former_burials: all.filter(it => it.reburied_as is not none or it.removed_to is not none),
+  }
+}
+
+// Each burial that was listed is still in just one place, with at most a move or fuller dates.
+pub fn expect_still_saved(listed: [Entry], everywhere: [Grave]) {
+  for entry in listed {
+    // One that was entered only on the service has no id, so nothing can be added to it.
+    if entry.burial.value.record == "" {
+      expect everywhere.count(grave => grave.burials.has(entry.burial.value)) == 1
+      continue
+    }
+
+    homes = everywhere.filter(grave => {
+      (grave.burials + grave.former_burials).any(it => it.record == entry.burial.value.record)
+    })
+
+    expect homes.size == 1
+    expect_only_added_to(as_grave([entry]), homes[0])
+  }
+}
 
 // `person_of` says whose burial it really is, which the program doesn't know.
 pub fn expect_one_resting_place_each(cemetery: [Grave], person_of: fn(Burial) -> Text) {

@@ -117,7 +117,7 @@ fn refusal_problem(grave: Grave, refusal: Refusal) -> Problem {
   Problem {
     kind: :refused,
     graves: [grave.place.label()],
-    record_ids: (grave.burials + grave.former_burials).map(burial => burial.record),
+    record_ids: grave.record_ids(),
     detail: refusal.reason,
   }
 }

@@ -7,6 +7,7 @@ import uuid
 import web
 import ./graves { Grave }
 import ./plan { Cemetery, Group, RoomChange }
+import ./untraced { Entry }
 
 pub type Service { api: web.Client }
 
@@ -20,6 +21,7 @@ pub type Revision = Int
 
 data SectionList is Json { revision: Revision, sections: List<Text> }
 data GravePage is Json { revision: Revision, graves: List<Grave>, next: Text? }
+data UntracedPage is Json { revision: Revision, untraced: List<Entry>, next: Text? }
 
 // Returns the whole cemetery as it was at one revision.
 pub fn Service.cemetery(self) -> (Cemetery, Revision) {
@@ -37,9 +39,31 @@ pub fn Service.cemetery(self) -> (Cemetery, Revision) {
       cemetery.graves[grave.place] = grave
     }
 
-    cursor = page.next else return (cemetery, revision)
+    cursor = page.next else break
     if page.graves.is_empty() { fail error.other("its list of graves breaks off") }
     page = @api.get_json<GravePage>("/graves?after={cursor}")
+  }
+
+  cemetery.untraced = @untraced_list(revision)
+  (cemetery, revision)
+}
+
+fn Service.untraced_list(self, revision: Revision) -> List<Entry> {
+  var entries = List<Entry>(), ids = Set<Text>(), page = @api.get_json<UntracedPage>("/untraced")
+  loop {
+    if page.revision != revision { fail error.other("it changed while it was being read") }
+    for entry in page.untraced {
+      // Someone who was entered only in the new service has no id.
+      if entry.id() != "" and not ids.add(entry.id()) {
+        fail error.other("it lists record {entry.id()} as untraced twice")
+      }
+
+      entries.push(entry)
+    }
+
+    cursor = page.next else return entries
+    if page.untraced.is_empty() { fail error.other("its untraced list breaks off") }
+    page = @api.get_json<UntracedPage>("/untraced?after={cursor}")
   }
 }
 
@@ -57,7 +81,9 @@ pub fn Service.add_sections(self, revision: Revision, names: [Text]) -> Revision
 }
 
 pub fn Service.save_graves(self, revision: Revision, group: Group) -> Revision {
-  @change("/graves", json.object().put("revision", revision).put("graves", group.graves).finish())
+  var body = json.object().put("revision", revision).put("graves", group.graves)
+  if not group.traced.is_empty() { body = body.put("traced", group.traced) }
+  @change("/graves", body.finish())
 }
 
 pub fn Service.set_rooms(self, revision: Revision, rooms: [RoomChange]) -> Revision {

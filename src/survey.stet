@@ -7,6 +7,7 @@ import ./problems { Problem, has_problem, is_named }
 import ./records { Record, Row, all_at }
 
 pub type Survey {
+  pub readonly sections: Sections,
   pub readonly records: List<Record>,
   pub readonly reburials: Map<Text, Reburial>,
   pub readonly graves: Map<Place, Grave>,  // each one that could be reconstructed
@@ -46,6 +47,7 @@ pub fn Survey.new(rows: [Row], sections: Sections, today: Date) -> Survey {
   followed = people.follow(all)
   (reconstructed, conflicts) = reconstruct_all(all, followed.reburials)
   Survey {
+    sections,
     records: all,
     reburials: followed.reburials,
     graves: reconstructed,

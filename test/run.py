@@ -13,7 +13,7 @@ import time
 import urllib.parse
 
 PAGE_SIZE = 1000
-rows, sections, graves, saves = [], [], {}, []
+rows, sections, graves, untraced, saves = [], [], {}, {}, []
 revision = 0
 
 
@@ -35,10 +35,10 @@ class Servers(http.server.BaseHTTPRequestHandler):
         elif url.path == "/new/sections":
             self.reply({"revision": revision, "sections": sections})
         else:
-            assert url.path == "/new/graves", url.path
-            cursor = str(end) if end < len(graves) else None
-            page = list(graves.values())[start:end]
-            self.reply({"revision": revision, "graves": page, "next": cursor})
+            key = url.path.removeprefix("/new/")
+            saved = {"graves": graves, "untraced": untraced}[key]
+            cursor = str(end) if end < len(saved) else None
+            self.reply({"revision": revision, key: list(saved.values())[start:end], "next": cursor})
 
     def do_POST(self):
         global revision
@@ -49,6 +49,8 @@ class Servers(http.server.BaseHTTPRequestHandler):
         for grave in change.get("graves", []):
             graves[label(grave["place"])] = grave
             saves.append(label(grave["place"]))
+        for record in change.get("traced", []):
+            del untraced[record]
         for item in change.get("rooms", []):
             graves[label(item["place"])]["room"] = item["room"]
         revision += 1

@@ -1,0 +1,15 @@
+// Burials whose graves nobody could find.
+import format
+import json { Json }
+import ./graves { Burial }
+import ./places { Area, Sections }
+
+// A burial on the new service's untraced list, with its location as it was typed.
+pub data Entry is Json { burial: format.Flat<Burial>, location: Text = "" }
+
+pub fn Entry.id(self) -> Text { @burial.value.record }
+
+// Wherever their saved locations could mean.
+pub fn areas_of(entries: [Entry], sections: Sections) -> List<Area> {
+  entries.flat_map(entry => sections.locate(entry.location).areas())
+}
