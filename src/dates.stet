@@ -5,6 +5,8 @@ import time
 // text, so there's no month or day that could be filled in by accident.
 pub type Date = Text where is_date(it), "must be a date such as 1890, 1890-03 or 1890-03-14"
 
+pub type Day = Date where it.size == 10, "must be a day such as 1890-03-14"
+
 fn is_date(text: Str) -> Bool {
   match text.size {
     0 => true

@@ -219,13 +219,17 @@ fn read_layers(column: Str, typed: Str, edit faults: List<Text>) -> Layers? {
 
   if typed.is_blank() { return none }
 
-  // Some databases write every number as 3.0 or 3.00.
+  if whole_number(typed) is some(number) and number >= 1 { return number }
+  faults.push("{column} is \"{typed}\", and not a whole number from 1 up")
+  none
+}
+
+// Some databases write every number as 3.0 or 3.00.
+pub fn whole_number(typed: Str) -> Int? {
   (whole, fraction) = typed.trim().cut('.')
   decimals = fraction else "0"
   is_whole = not decimals.is_empty() and decimals.bytes.all(digit => digit == '0')
-  if is_whole and whole.to_int() is some(number) and number >= 1 { return number }
-  faults.push("{column} is \"{typed}\", and not a whole number from 1 up")
-  none
+  if is_whole { whole.to_int() } else { none }
 }
 
 fn read_mark(column: Str, typed: Str, edit faults: List<Text>) -> Bool {
