@@ -1,6 +1,7 @@
 // Reads the file in which staff close a search, or say what they found with a rod.
 import csv
 import ./dates { Date, Day }
+import ./places { Place, Sections }
 import ./records
 
 pub data Finding {
@@ -13,6 +14,11 @@ pub data Finding {
 pub type Kind = untraced | probed(places: Places)
 
 pub type Places = Int where it >= 0
+
+// The grave that was probed, if the subject is a clear location.
+pub fn Finding.grave(self, sections: Sections) -> Place? {
+  if sections.locate(@subject) is :exact(place) { place } else { none }
+}
 
 pub data BadLine { line: Int, reason: LogLine }
 

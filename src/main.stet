@@ -1,4 +1,4 @@
-// convert-burials [--section NAME]... [--report FILE] [--dry-run]
+// convert-burials [--section NAME]... [--findings FILE] [--report FILE] [--dry-run]
 //
 // Converts the old register at REGISTER_URL into graves on the new service at SERVICE_URL, whose
 // token is SERVICE_TOKEN, and lists the contradictions that hold any back.
@@ -9,6 +9,7 @@ import settings
 import time
 import web
 import ./dates { Date }
+import ./findings { Finding }
 import ./places { SectionName }
 import ./plan { Plan }
 import ./problems { Problem }
@@ -21,12 +22,16 @@ import ./service { Service }
 // Converts a cemetery's burial register into graves, and lists its contradictions as CSV.
 data Options {
   sections: List<SectionName> = [],  // a section of the cemetery, to create if it's missing
-  report: cli.File?,                 // save the list here, for a spreadsheet, and don't print it
-  is_dry_run: Bool,                  // list the problems, but change nothing
+  findings: cli.File?,  // a CSV file of the burials that are untraced and the graves probed
+  report: cli.File?,  // save the list here, for a spreadsheet, and don't print it
+  is_dry_run: Bool,  // list the problems, but change nothing
 }
 
 Options is cli.Cli {
-  sections as "-s --section NAME", report as "--report FILE", is_dry_run as "-n --dry-run"
+  sections as "-s --section NAME",
+  findings as "--findings FILE",
+  report as "--report FILE",
+  is_dry_run as "-n --dry-run"
 }
 
 // The ways that a run can fail. Each one holds the message for the user.
@@ -42,6 +47,23 @@ fn connect() -> (Register, Service) {
   register_url = settings.url("REGISTER_URL") else fail error.other("REGISTER_URL isn't set")
   service_url = settings.url("SERVICE_URL") else fail error.other("SERVICE_URL isn't set")
   (Register(register_url), Service(service_url))
+}
+
+fn read_findings(options: Options) -> List<Finding> {
+  file = options.findings else return []
+  contents = io.read(file.path()) catch e {
+    fail Failure.bad_setting("can't read the findings: {e}")
+  }
+
+  // A report that can't be looked at is noticed when it's written.
+  if options.report is some(list)
+      and (io.is_same_file(file.path(), list.path()) catch _ { false }) {
+    fail Failure.bad_setting("--report would overwrite the findings")
+  }
+
+  findings.parse(contents, today()) catch bad {
+    fail Failure.bad_setting("can't read the findings: line {bad.line}: {bad.reason}")
+  }
 }
 
 // The register has no revision, so only a second reading shows an edit between two of its pages.
@@ -96,7 +118,7 @@ fn run(options: Options) -> u8 {
   claim never uses network except [web.Client.get, web.Client.get_json, service.Service.change]
   claim saving.save.calls.size <= 1
   claim before saving.save(planned, _, revision, _) {
-    any Plan.new(rows, saved, _, _) returned made {
+    any Plan.new(rows, saved, _, _, _) returned made {
       made == planned
         and any Register.rows(_) returned listed { listed == rows }
         and any Service.cemetery(_) returned found {
@@ -109,7 +131,7 @@ fn run(options: Options) -> u8 {
 
   // No plan is made, even in a dry run, until the register has been read through twice, and each
   // reading has had just the rows that it's made from.
-  claim before Plan.new(rows, _, _, _) {
+  claim before Plan.new(rows, _, _, _, _) {
     Register.rows.calls.size >= 2
       and Register.rows never failed
       and every Register.rows(_) returned listed {
@@ -117,6 +139,7 @@ fn run(options: Options) -> u8 {
       }
   }
 
+  staff_findings = read_findings(options)
   (old_register, new_service) = connect() catch e { fail Failure.bad_setting("{e}") }
 
   // The service is read first, so that the rows are never older than what another run has saved.
@@ -125,7 +148,7 @@ fn run(options: Options) -> u8 {
   }
 
   rows = read_register(old_register)
-  planned = Plan(rows, saved, options.sections, today())
+  planned = Plan(rows, saved, options.sections, today(), staff_findings)
   var progress = Progress {}, stopped: Failure? = none
   if not options.is_dry_run {
     saving.save(planned, new_service, revision, edit progress) catch e {

@@ -5,7 +5,7 @@ import json
 import tasks
 import server/scenarios {
   Behavior, CommandResult, Peers, checkpoint, peer_address, read_file, run_command, set_peer,
-  set_peer_behavior, start_command, wait,
+  set_peer_behavior, start_command, wait, write_file,
 }
 import ./fakes { Servers, refused_name }
 import ./graves { Burial }
@@ -923,5 +923,69 @@ test "an untraced list that can't be read in full stops the run" {
     set_peer_behavior("service", Behavior { path: "/untraced", body })
     run = convert()
     expect run.exit_code == 3 and run.stderr.contains(message) and Peers.revision == 0
+  })
+}
+
+// ## Findings
+
+const bob_untraced = "untraced,2,2026-03-01,"
+const with_lost_bob: List<Row> = [first_ann, lost_bob, first_cy]
+
+fn write_findings(lines: [Str]) {
+  write_file("findings.csv", "finding,subject,date,places\n{lines.join("\n")}\n")
+}
+
+const with_findings = "-s A -s B --findings findings.csv"
+
+fn convert_with(lines: [Str]) -> CommandResult {
+  write_findings(lines)
+  run_command(with_findings)
+}
+
+test "a malformed finding is refused before any call" {
+  line = each("probed,A/1,2026,1", "probed,A/1,2026-05-01,", "lost,2,2026-03-01,")
+  with_register(with_lost_bob, () => {
+    since = checkpoint()
+    run = convert_with([line, "probed,A/9,2026-05-01,1"])
+    expect run.exit_code == 2 and run.stderr.contains("line 2: ")
+    expect since.outgoing_calls("").is_empty()
+  })
+}
+
+test "so is a file that's missing, or that the report would overwrite" {
+  with_register(with_lost_bob, () => {
+    since = checkpoint()
+    expect run_command(with_findings).exit_code == 2
+
+    write_findings([bob_untraced])
+    expect run_command("{with_findings} --report ./findings.csv").exit_code == 2
+    expect since.outgoing_calls("").is_empty()
+  })
+}
+
+test "a finding that names no record or no single grave is listed, and holds nothing back" {
+  line = each(
+    "untraced,{each("2", "A/1")},2026-03-01,",
+    "probed,{each("A/9", "1", "A/1?")},2026-05-01,0",
+  )
+  with_register([first_ann, first_cy], () => {
+    run = convert_with([line])
+    expect run.exit_code == 1 and reported(run) == [" |  | unused finding"]
+    expect run.stdout.contains("line 2: ")
+    expect cemetery() == ["A/1: Ann 1890 (room 1)", "B/1: Cy 1890 (room 2)"]
+  })
+}
+
+test "a finding may name a grave that's held, or a record that only the service has" {
+  with_register([first_cy], () => {
+    expect convert().exit_code == 0
+
+    Peers.set_rows([first_ann, Row { ..later_bob, capacity: "3" }])
+    run = convert_with([
+      "untraced,3,2026-03-01,", "probed,A/1,2026-05-01,1", "probed,B/1,2026-05-01,1",
+    ])
+    expect reported(run)
+      == ["A/1 | 1; 2 | capacities differ", "B/1 |  | differs from the new service"]
+    expect cemetery() == ["B/1: Cy 1890 (withheld)"]
   })
 }

@@ -4,6 +4,7 @@ part guarantees, proofs/plan_lemmas
 import json { Json }
 import ./dates { Date }
 import ./differences
+import ./findings { Finding }
 import ./graves { Burial, Grave, Room }
 import ./holds { Doubts }
 import ./people
@@ -43,7 +44,13 @@ pub data Plan {
   held_count: Int,
 }
 
-pub fn Plan.new(rows: [Row], saved: Cemetery, named_sections: [Text], today: Date) -> Plan {
+pub fn Plan.new(
+  rows: [Row],
+  saved: Cemetery,
+  named_sections: [Text],
+  today: Date,
+  staff_findings: [Finding] = [],
+) -> Plan {
   proved require rows.all_distinct(row => row.id), is_by_place(saved)
 
   // **Nothing is invented or lost** between the register's rows and the graves that are sent.
@@ -57,7 +64,7 @@ pub fn Plan.new(rows: [Row], saved: Cemetery, named_sections: [Text], today: Dat
   claim identical(
     result,
     plan_for(
-      Survey(rows, Sections(saved.sections + result.new_sections), today),
+      Survey(rows, Sections(saved.sections + result.new_sections), today, staff_findings),
       saved,
       result.new_sections,
     ),
@@ -65,7 +72,7 @@ pub fn Plan.new(rows: [Row], saved: Cemetery, named_sections: [Text], today: Dat
 
   new_sections = places.missing_sections(named_sections, saved.sections)
   sections = Sections(saved.sections + new_sections)
-  register = Survey(rows, sections, today)
+  register = Survey(rows, sections, today, staff_findings)
   planned = plan_for(register, saved, new_sections)
   prove every group in planned.groups {
     every grave in group.graves { has_just_its_rows(grave, rows, sections) }
@@ -237,10 +244,37 @@ fn plan_for(register: Survey, saved: Cemetery, new_sections: [Text]) -> Plan {
     new_sections,
     groups,
     released_rooms: corrections.filter(change => saved.graves[change.place].room.is_withheld),
-    problems: register.problems + compared.problems + decided.problems,
+    problems: register.problems
+      + compared.problems
+      + decided.problems
+      + unused_findings(register, saved),
     finished_count: finished.size,
     held_count: Set.of(records.by_place(decided.unresolved).keys() + compared.disputed).size,
   }
+}
+
+// These name no record, so they hold nothing back.
+fn unused_findings(register: Survey, saved: Cemetery) -> List<Problem> {
+  claim every problem in result { problem.record_ids.is_empty() }
+
+  if register.findings.is_empty() { return [] }
+
+  var ids = Set.of(register.records.map(record => record.id))
+  ids.extend(saved.graves.values().flat_map(grave => grave.record_ids()))
+  ids.extend(saved.untraced.map(entry => entry.id()))
+  known = Set.of(register.records.filter_map(record => record.place()) + saved.graves.keys())
+
+  register.findings.filter_map(finding => {
+    (is_used, wanted) = match finding.kind {
+      :untraced => (ids.has(finding.subject), "record")
+      :probed(_) =>
+        (finding.grave(register.sections) is some(place) and known.has(place), "single grave")
+    }
+
+    if is_used { return none }
+    detail = "line {finding.line}: \"{finding.subject}\" names no {wanted} of either server"
+    Problem { kind: :unused_finding, graves: [], record_ids: [], detail }
+  })
 }
 
 fn entries_of(wanted: [Record], saved: Cemetery) -> List<Entry> {

@@ -17,6 +17,7 @@ pub table Kind       | title: Str {
   linked             | "waiting for another grave"
   differs            | "differs from the new service"
   refused            | "refused by the new service"
+  unused_finding     | "unused finding"
 }
 
 pub data Problem { kind: Kind, graves: List<Text>, record_ids: List<Text>, detail: Text }

@@ -1,5 +1,6 @@
 // All that can be learned from the old register alone.
 import ./dates { Date }
+import ./findings { Finding }
 import ./graves { Grave }
 import ./people { Reburial }
 import ./places { Place, Sections }
@@ -8,6 +9,7 @@ import ./records { Record, Row, all_at }
 
 pub type Survey {
   pub readonly sections: Sections,
+  pub readonly findings: List<Finding>,
   pub readonly records: List<Record>,
   pub readonly reburials: Map<Text, Reburial>,
   pub readonly graves: Map<Place, Grave>,  // each one that could be reconstructed
@@ -35,7 +37,12 @@ pub spec fn has_read(all: [Record], found: [Problem], rows: [Row]) -> Bool {
   }
 }
 
-pub fn Survey.new(rows: [Row], sections: Sections, today: Date) -> Survey {
+pub fn Survey.new(
+  rows: [Row],
+  sections: Sections,
+  today: Date,
+  staff_findings: [Finding] = [],
+) -> Survey {
   proved require rows.all_distinct(row => row.id)
   claim has_read(result.records, result.problems, rows)
   claim every i in 0..rows.size { records.has_marks_of(result.records[i], rows[i], sections) }
@@ -48,6 +55,7 @@ pub fn Survey.new(rows: [Row], sections: Sections, today: Date) -> Survey {
   (reconstructed, conflicts) = reconstruct_all(all, followed.reburials)
   Survey {
     sections,
+    findings: staff_findings,
     records: all,
     reburials: followed.reburials,
     graves: reconstructed,
