@@ -101,4 +101,4 @@
   probe's day. A resting burial with no date always takes a place.
 - A probe replaces an empty plot's count, even with a higher one.
 - A saved grave gets its probe's date in a run's first step, even if it's held or its room withheld.
-- A missing probe holds no grave back. One that's rewritten meanwhile has 0 places, withheld.
+- A missing probe holds no grave back. One that's rewritten meanwhile keeps the probe's date.

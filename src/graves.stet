@@ -2,7 +2,7 @@
 part proofs/graves_lemmas
 
 import json { Json }
-import ./dates { Date }
+import ./dates { Date, Day }
 import ./gaps
 import ./layers { LayerError }
 import ./people { Reburial }
@@ -27,6 +27,7 @@ pub fn Burial.is_resting(self) -> Bool { @reburied_as is none and @removed_to is
 pub data Room {
   places: Int? = none,        // none if nobody knows how deep the grave is
   is_withheld: Bool = false,  // the service then shows no room, whatever `places` says
+  probed: Day? = none,        // when staff last measured it with a rod
 }
 
 Room is Json { is_withheld as "withheld" }

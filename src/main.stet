@@ -22,9 +22,9 @@ import ./service { Service }
 // Converts a cemetery's burial register into graves, and lists its contradictions as CSV.
 data Options {
   sections: List<SectionName> = [],  // a section of the cemetery, to create if it's missing
-  findings: cli.File?,  // a CSV file of the burials that are untraced and the graves probed
-  report: cli.File?,  // save the list here, for a spreadsheet, and don't print it
-  is_dry_run: Bool,  // list the problems, but change nothing
+  findings: cli.File?,               // a CSV file of untraced burials and probed graves
+  report: cli.File?,                 // save the list here, for a spreadsheet, and don't print it
+  is_dry_run: Bool,                  // list the problems, but change nothing
 }
 
 Options is cli.Cli {

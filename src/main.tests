@@ -989,3 +989,58 @@ test "a finding may name a grave that's held, or a record that only the service 
     expect cemetery() == ["B/1: Cy 1890 (withheld)"]
   })
 }
+
+// ## Probes
+
+fn probe_dates() -> List<Text> {
+  Peers.graves.values().map(grave => grave.room.probed else "never")
+}
+
+test "the latest and lowest probe counts, and forgetting it withholds the room" {
+  lines: [Str] = [
+    "probed,A/1,2026-05-01,2", "probed,B/1,2026-05-01,1", "probed,B/1,2026-05-01,2",
+    "probed,B/1,2020-01-01,0",
+  ]
+  shown: List<Text> = ["A/1: Ann 1890 (room 2)", "B/1: Cy 1890 (room 1)"]
+  with_register([Row { ..first_ann, capacity: "" }, first_cy], () => {
+    expect convert_with(lines).exit_code == 0 and cemetery() == shown
+    expect Peers.requests[1].contains(`"room":{"places":2,"withheld":false,"probed":"2026-05-01"}`)
+
+    for attempt in 0..3 {
+      run = if attempt < 2 { convert() } else { convert_with(lines[3..]) }
+      expect run.exit_code == 1
+        and reported(run) == ["A/1 |  | missing probe", "B/1 |  | missing probe"]
+      expect cemetery() == both_withheld and probe_dates() == ["2026-05-01", "2026-05-01"]
+    }
+
+    expect convert_with(lines).exit_code == 0 and cemetery() == shown
+    expect Peers.saves == ["A/1", "B/1"]
+  })
+}
+
+test "a grave whose probe is missing still gets its new burials" {
+  with_register([first_ann], () => {
+    expect convert_with(["probed,A/1,2026-05-01,1"]).exit_code == 0
+
+    Peers.set_rows([first_ann, later_bob])
+    expect reported(convert()) == ["A/1 |  | missing probe"]
+    expect cemetery() == ["A/1: Ann 1890, Bob 1900 (withheld)"] and probe_dates() == ["2026-05-01"]
+  })
+}
+
+test "a probe releases no grave that's doubted, held or refused, but isn't forgotten" {
+  other =
+    each(lost_bob, Row { ..later_bob, capacity: "3" }, Row { ..later_bob, name: refused_name })
+  with_register([first_ann], () => {
+    expect convert().exit_code == 0
+
+    Peers.set_rows([first_ann, other])
+    if each(false, true) { expect convert().exit_code == 1 }
+    expect convert_with(["probed,A/1,2026-05-01,0"]).exit_code == 1
+    expect cemetery() == ["A/1: Ann 1890 (withheld)"]
+
+    Peers.set_rows([first_ann])
+    expect reported(convert()) == ["A/1 |  | missing probe"]
+    expect cemetery() == ["A/1: Ann 1890 (withheld)"]
+  })
+}

@@ -1,8 +1,8 @@
 // Decides what one run sends to the new service, and what it tells the staff.
-part guarantees, proofs/plan_lemmas
+part fieldwork, guarantees, proofs/plan_lemmas
 
 import json { Json }
-import ./dates { Date }
+import ./dates { Date, Day }
 import ./differences
 import ./findings { Finding }
 import ./graves { Burial, Grave, Room }
@@ -181,7 +181,8 @@ fn plan_for(register: Survey, saved: Cemetery, new_sections: [Text]) -> Plan {
   waiting = entries_of(decided.unresolved, saved)
   doubted_areas = untraced.areas_of(compared.disputed_entries, register.sections)
     + untraced.areas_of(waiting, register.sections)
-  doubts = Doubts(decided.unresolved, compared.disputed, doubted_areas)
+  forgotten = saved.graves.keys().filter(place => missing_probe(place, register, saved) is not none)
+  doubts = Doubts(decided.unresolved, compared.disputed + forgotten, doubted_areas)
   proof differences.still_reported(
     register.records, register.problems, compared.problems, decided.problems,
   )
@@ -203,12 +204,12 @@ fn plan_for(register: Survey, saved: Cemetery, new_sections: [Text]) -> Plan {
   // Such as an empty plot that staff have entered in the new service.
   unrecorded = saved.graves.values()
     .filter(grave => grave.is_empty() and not register.graves.has(grave.place))
-    .map(grave => with_doubts(grave, doubts))
+    .map(grave => with_room(grave, register, saved, doubts))
   proof plots_are_fit(unrecorded, register, saved, decided.ready, found, doubts)
 
   wanted = finished + unrecorded
   corrections = rooms_to_correct(wanted, saved)
-  withheld_rooms = rooms_to_withhold(saved.graves.values(), doubts, groups)
+  withheld_rooms = rooms_to_withhold(register, saved, doubts, groups)
   corrected_rooms = corrections.filter(change => not saved.graves[change.place].room.is_withheld)
   prove every grave in wanted { is_wanted(grave, register, saved, found) }
   prove every change in corrections {
@@ -247,34 +248,11 @@ fn plan_for(register: Survey, saved: Cemetery, new_sections: [Text]) -> Plan {
     problems: register.problems
       + compared.problems
       + decided.problems
-      + unused_findings(register, saved),
+      + unused_findings(register, saved)
+      + forgotten.filter_map(place => missing_probe_problem(place, register, saved)),
     finished_count: finished.size,
     held_count: Set.of(records.by_place(decided.unresolved).keys() + compared.disputed).size,
   }
-}
-
-// These name no record, so they hold nothing back.
-fn unused_findings(register: Survey, saved: Cemetery) -> List<Problem> {
-  claim every problem in result { problem.record_ids.is_empty() }
-
-  if register.findings.is_empty() { return [] }
-
-  var ids = Set.of(register.records.map(record => record.id))
-  ids.extend(saved.graves.values().flat_map(grave => grave.record_ids()))
-  ids.extend(saved.untraced.map(entry => entry.id()))
-  known = Set.of(register.records.filter_map(record => record.place()) + saved.graves.keys())
-
-  register.findings.filter_map(finding => {
-    (is_used, wanted) = match finding.kind {
-      :untraced => (ids.has(finding.subject), "record")
-      :probed(_) =>
-        (finding.grave(register.sections) is some(place) and known.has(place), "single grave")
-    }
-
-    if is_used { return none }
-    detail = "line {finding.line}: \"{finding.subject}\" names no {wanted} of either server"
-    Problem { kind: :unused_finding, graves: [], record_ids: [], detail }
-  })
 }
 
 fn entries_of(wanted: [Record], saved: Cemetery) -> List<Entry> {
@@ -300,7 +278,7 @@ fn split_off_finished(
 
     invariant every grave in finished {
       is_among(grave.place, ready)
-        and is_rebuilt(grave, register, doubts)
+        and is_rebuilt(grave, register, saved, doubts)
         and is_saved(grave, saved)
     }
 
@@ -308,10 +286,10 @@ fn split_off_finished(
       every place in done { is_sent_or_finished(place, groups, finished) }
     }
 
-    rebuilt = group.map(place => with_doubts(register.graves[place], doubts))
+    rebuilt = group.map(place => with_room(register.graves[place], register, saved, doubts))
     unsaved = rebuilt.filter(grave => not is_saved(grave, saved))
     prove every i in 0..group.size {
-      rebuilt[i].place == group[i] and is_rebuilt(rebuilt[i], register, doubts)
+      rebuilt[i].place == group[i] and is_rebuilt(rebuilt[i], register, saved, doubts)
     }
 
     prove is_unsaved_part(unsaved, group, register, saved, doubts)
@@ -324,8 +302,9 @@ fn split_off_finished(
   (groups, finished)
 }
 
-fn with_doubts(grave: Grave, doubts: Doubts) -> Grave {
-  Grave { ..grave, room: Room { ..grave.room, is_withheld: doubts.cover(grave.place) } }
+fn with_room(grave: Grave, register: Survey, saved: Cemetery, doubts: Doubts) -> Grave {
+  room = probed_room(grave, register, saved)
+  Grave { ..grave, room: Room { ..room, is_withheld: doubts.cover(grave.place) } }
 }
 
 fn is_saved(grave: Grave, saved: Cemetery) -> Bool {
@@ -335,23 +314,35 @@ fn is_saved(grave: Grave, saved: Cemetery) -> Bool {
 }
 
 // A grave that's about to be rewritten is included, since its room is out of date, and would stay
-// so if the run stopped or the service refused the grave.
-fn rooms_to_withhold(saved: [Grave], doubts: Doubts, groups: [Group]) -> List<RoomChange> {
-  claim every grave in saved {
+// so if the run stopped or the service refused the grave. So is a withheld one that's been probed
+// since, or a later run that forgot the findings could release it without the probe.
+fn rooms_to_withhold(
+  register: Survey,
+  saved: Cemetery,
+  doubts: Doubts,
+  groups: [Group],
+) -> List<RoomChange> {
+  claim every grave in saved.graves.values() {
     if doubts.cover(grave.place) and not grave.room.is_withheld { has_change(result, grave.place) }
   }
 
-  claim every grave in saved {
+  claim every grave in saved.graves.values() {
     if not grave.room.is_withheld and is_sent_or_finished(grave.place, groups, []) {
       has_change(result, grave.place)
     }
   }
 
   outdated = Set.of(groups.flat_map(group => group.graves.map(grave => grave.place)))
-  saved
-    .filter(grave => not grave.room.is_withheld)
-    .filter(grave => doubts.cover(grave.place) or outdated.has(grave.place))
-    .map(grave => RoomChange { place: grave.place, room: Room { ..grave.room, is_withheld: true } })
+  saved.graves.values()
+    .filter(grave => if grave.room.is_withheld {
+      probed_room(grave, register, saved).probed != grave.room.probed
+    } else {
+      doubts.cover(grave.place) or outdated.has(grave.place)
+    })
+    .map(grave => RoomChange {
+      place: grave.place,
+      room: Room { ..probed_room(grave, register, saved), is_withheld: true },
+    })
 }
 
 // A room that's still in doubt is left until it's released.

@@ -5,7 +5,9 @@ const bob = Row { id: "2", name: "Bob", location: "a/01", buried: "1900" }
 const cy = Row { id: "3", name: "Cy", location: "B1", buried: "1910", capacity: "2" }
 const reburied_ann = Row { id: "4", name: "Ann", location: "B1", buried: "1920", reburial_of: "1" }
 
-fn first_plan(rows: [Row]) -> Plan { Plan(rows, Cemetery {}, ["A", "B"], "2027-01-07") }
+fn first_plan(rows: [Row], found: [Finding] = []) -> Plan {
+  Plan(rows, Cemetery {}, ["A", "B"], "2027-01-07", found)
+}
 
 // Each group that's saved, as in "A/1 Ann Bob (room 1) + B/1 Cy (withheld)".
 fn saved(plan: Plan) -> List<Text> {
@@ -53,8 +55,8 @@ fn converted(rows: [Row]) -> Cemetery {
 }
 
 // All the changes of a later run, in order.
-fn changes(cemetery: Cemetery, rows: [Row]) -> List<Text> {
-  plan = Plan(rows, cemetery, [], "2027-01-07")
+fn changes(cemetery: Cemetery, rows: [Row], found: [Finding] = []) -> List<Text> {
+  plan = Plan(rows, cemetery, [], "2027-01-07", found)
   urgent = plan.withheld_rooms + plan.corrected_rooms
   rooms(urgent) + plan.new_sections + saved(plan) + rooms(plan.released_rooms)
 }
@@ -139,4 +141,39 @@ test "an empty plot's room is withheld too, and comes back as it was" {
 
   cemetery.graves[place].room.is_withheld = true
   expect changes(cemetery, []) == ["A/7: room 2"]
+}
+
+fn probed(subject: Str, count: findings.Places, day: Day = "2026-05-01") -> Finding {
+  Finding { line: 2, kind: :probed(count), subject, day }
+}
+
+test "a probe loses a place for each burial that could be on or after its day" {
+  removed_bob = Row { ..bob, buried: "", removed_to: "Leeds" }
+  (row, used) = each(
+    (Row { ..bob, buried: each("2025", "2026-04", "2026-04-30") }, 0),
+    (Row { ..bob, buried: each("2026", "2026-05-01", "2026-06") }, 1),
+    (Row { ..bob, buried: "", depth: "3" }, 1),
+    (Row { ..removed_bob, buried: each("", "2026-06") }, 1),
+    (Row { ..removed_bob, buried: "1900" }, 0),
+    (Row { ..removed_bob, exhumed: "1920" }, 0),
+  )
+  count: findings.Places = each(0, 2)
+  plan = first_plan([Row { ..ann, capacity: "", depth: "4" }, row], [probed("A/1", count)])
+  expect plan.groups[0].graves[0].room.places == max(count - used, 0)
+}
+
+test "it loses none for someone who had been reburied by then" {
+  expect saved(first_plan([Row { ..ann, buried: "" }, reburied_ann], [probed("A/1", 2)]))
+    == ["A/1 (room 2) + B/1 Ann (room unknown)"]
+}
+
+test "an empty plot has its probe's places, and none if that's forgotten" {
+  place = Place { section: "A", number: "7" }
+  plot = Grave { place, room: Room { places: 2 }, burials: [], former_burials: [] }
+  var cemetery = Cemetery { sections: ["A"], graves: Map.of_pairs([(place, plot)]) }
+  count: findings.Places = each(0, 2, 3)
+  expect changes(cemetery, [], [probed("A/7", count)]) == ["A/7: room {count}"]
+
+  cemetery.graves[place].room.probed = "2026-05-01"
+  expect changes(cemetery, []) == ["A/7: withheld"]
 }

@@ -18,6 +18,7 @@ pub table Kind       | title: Str {
   differs            | "differs from the new service"
   refused            | "refused by the new service"
   unused_finding     | "unused finding"
+  missing_probe      | "missing probe"
 }
 
 pub data Problem { kind: Kind, graves: List<Text>, record_ids: List<Text>, detail: Text }

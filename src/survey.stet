@@ -1,15 +1,17 @@
-// All that can be learned from the old register alone.
+// All that can be learned from the old register and the staff's findings.
 import ./dates { Date }
 import ./findings { Finding }
 import ./graves { Grave }
 import ./people { Reburial }
 import ./places { Place, Sections }
+import ./probes { Probe }
 import ./problems { Problem, has_problem, is_named }
 import ./records { Record, Row, all_at }
 
 pub type Survey {
   pub readonly sections: Sections,
   pub readonly findings: List<Finding>,
+  pub readonly probes: Map<Place, Probe>,
   pub readonly records: List<Record>,
   pub readonly reburials: Map<Text, Reburial>,
   pub readonly graves: Map<Place, Grave>,  // each one that could be reconstructed
@@ -56,6 +58,7 @@ pub fn Survey.new(
   Survey {
     sections,
     findings: staff_findings,
+    probes: probes.by_place(staff_findings, sections),
     records: all,
     reburials: followed.reburials,
     graves: reconstructed,

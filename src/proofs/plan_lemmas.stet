@@ -34,8 +34,9 @@ spec fn is_among(place: Place, ready: [List<Place>]) -> Bool {
   any group in ready { group.has(place) }
 }
 
-spec fn is_rebuilt(grave: Grave, register: Survey, doubts: Doubts) -> Bool {
-  register.graves.get(grave.place) is some(rebuilt) and grave == with_doubts(rebuilt, doubts)
+spec fn is_rebuilt(grave: Grave, register: Survey, saved: Cemetery, doubts: Doubts) -> Bool {
+  register.graves.get(grave.place) is some(rebuilt)
+    and grave == with_room(rebuilt, register, saved, doubts)
 }
 
 // Whether `sent` is the part of a ready group that the service lacks.
@@ -47,7 +48,9 @@ spec fn is_unsaved_part(
   doubts: Doubts,
 ) -> Bool {
   every grave in sent {
-    group.has(grave.place) and is_rebuilt(grave, register, doubts) and not is_saved(grave, saved)
+    group.has(grave.place)
+      and is_rebuilt(grave, register, saved, doubts)
+      and not is_saved(grave, saved)
   } and every place in group { is_converted(place, register, saved, sent) }
 }
 
@@ -70,7 +73,7 @@ spec fn is_split(
   }
     and every grave in finished {
       is_among(grave.place, ready)
-        and is_rebuilt(grave, register, doubts)
+        and is_rebuilt(grave, register, saved, doubts)
         and is_saved(grave, saved)
     }
     and every group in ready {
@@ -103,7 +106,7 @@ proof fn ready_grave_is_sound(
   doubts: Doubts,
 ) {
   require is_settled(register, saved, ready, found, doubts)
-  require is_among(grave.place, ready), is_rebuilt(grave, register, doubts)
+  require is_among(grave.place, ready), is_rebuilt(grave, register, saved, doubts)
   claim is_fit(grave, register, saved, found)
 }
 
@@ -175,7 +178,7 @@ proof fn plots_are_fit(
   require every grave in plots {
     not register.graves.has(grave.place)
       and saved.graves.get(grave.place) is some(plot)
-      and grave == with_doubts(plot, doubts)
+      and grave == with_room(plot, register, saved, doubts)
   }
 
   claim every grave in plots { is_wanted(grave, register, saved, found) } by {

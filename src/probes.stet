@@ -1,0 +1,64 @@
+// The room that staff measured with a rod, and what's left of it.
+import ./dates { Day }
+import ./findings { Finding, Places }
+import ./graves { Burial, Grave }
+import ./people { Reburial }
+import ./places { Place, Sections }
+
+pub data Probe { day: Day, places: Places }
+
+// Whether each grave that's been probed has its latest finding, and of that day's the lowest.
+pub spec fn are_latest(latest: Map<Place, Probe>, found: [Finding], sections: Sections) -> Bool {
+  opaque
+  every finding in found {
+    if finding.kind is :probed(count) and finding.grave(sections) is some(place) {
+      latest.get(place) is some(probe)
+        and (probe.day > finding.day or (probe.day == finding.day and probe.places <= count))
+    }
+  }
+    and every place, probe in latest {
+      any finding in found {
+        finding.grave(sections) == place
+          and finding.day == probe.day
+          and finding.kind == :probed(probe.places)
+      }
+    }
+}
+
+pub fn by_place(found: [Finding], sections: Sections) -> Map<Place, Probe> {
+  claim are_latest(result, found, sections)
+
+  var latest = Map<Place, Probe>()
+  for finding in found {
+    :probed(count) = finding.kind else continue
+    place = finding.grave(sections) else continue
+    if latest.get(place) is some(other)
+        and (other.day > finding.day or (other.day == finding.day and other.places <= count)) {
+      continue
+    }
+
+    latest[place] = Probe { day: finding.day, places: count }
+  }
+
+  latest
+}
+
+pub fn Probe.places_left(self, grave: Grave, reburials: Map<Text, Reburial>) -> Int {
+  // Someone who came since and has gone again may have left a gap, which isn't room.
+  used = grave.burials.count(burial => not dates.is_before(burial.buried, @day))
+    + grave.former_burials.count(burial => not @is_after_former(burial, reburials))
+  left = max(@places - used, 0)
+
+  // An empty plot's count isn't the register's, and may be an earlier probe's.
+  if not grave.is_empty() and grave.room.places is some(counted) {
+    min(left, counted)
+  } else {
+    left
+  }
+}
+
+fn Probe.is_after_former(self, burial: Burial, reburials: Map<Text, Reburial>) -> Bool {
+  dates.is_before(burial.buried, @day)
+    or dates.is_before(burial.exhumed, @day)
+    or (reburials.get(burial.record) is some(next) and dates.is_before(next.buried, @day))
+}
