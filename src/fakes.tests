@@ -60,6 +60,7 @@ data Change is json.Json {
   revision: Int,
   sections: List<Text> = [],
   graves: List<Grave> = [],
+  untraced: List<Entry> = [],
   traced: List<Text> = [],
   rooms: List<RoomChange> = [],
 }
@@ -95,6 +96,12 @@ fn Servers.change(edit self, request: PeerRequest) -> FakeResponse {
   for it in change.rooms { @graves[it.place.label()].room = it.room }
 
   listed = copy @untraced
+  for entry in change.untraced {
+    expect not listed.has(entry)  // Nor is an entry.
+    @untraced.retain(it => it.id() != entry.id())
+    @untraced.push(entry)
+  }
+
   for id in change.traced {
     _ = @untraced.remove(@untraced.find_where(it => it.id() == id) else panic("it's listed"))
   }

@@ -20,6 +20,30 @@ pub fn Finding.grave(self, sections: Sections) -> Place? {
   if sections.locate(@subject) is :exact(place) { place } else { none }
 }
 
+// The last day on which the search for each record was closed, by its id.
+pub fn closed_searches(found: [Finding]) -> Map<Text, Day> {
+  claim every finding in found {
+    if finding.kind == :untraced {
+      result.get(finding.subject) is some(day) and day >= finding.day
+    }
+  }
+
+  claim every id, day in result {
+    any finding in found {
+      finding.kind == :untraced and finding.subject == id and finding.day == day
+    }
+  }
+
+  var latest = Map<Text, Day>()
+  for finding in found {
+    if finding.kind != :untraced { continue }
+    if latest.get(finding.subject) is some(day) and day >= finding.day { continue }
+    latest[finding.subject] = finding.day
+  }
+
+  latest
+}
+
 pub data BadLine { line: Int, reason: LogLine }
 
 const columns: List<Text> = ["finding", "subject", "date", "places"]

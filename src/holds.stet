@@ -6,10 +6,13 @@ import ./places { Area, Place }
 import ./problems { Problem, has_problem, is_named }
 import ./records { Record }
 
+// Graves and untraced burials that reburials join.
+pub data Linked { places: List<Place>, untraced: List<Record> }
+
 pub data Holds {
-  ready: List<List<Place>>,  // in groups, each of which has to be saved as a whole
+  ready: List<Linked>,  // in groups, each of which has to be saved as a whole
   unresolved: List<Record>,  // those that a problem names: at least one in each held grave
-  problems: List<Problem>,   // for the held graves that have no problem of their own
+  problems: List<Problem>,  // for the held graves and untraced burials with no problem of their own
 }
 
 // Whether the two share a grave, or one is the reburial of the other.
@@ -19,16 +22,21 @@ pub spec fn are_joined(a: Record, b: Record) -> Bool {
     or b.reburial_of == a.id
 }
 
-pub spec fn lies_in(record: Record, group: [Place]) -> Bool {
-  record.location is :exact(place) and group.has(place)
+pub spec fn lies_in(record: Record, group: Linked) -> Bool {
+  if record.location is :exact(place) {
+    group.places.has(place)
+  } else {
+    group.untraced.has(record)
+  }
 }
 
-// No record in these graves has a problem, and their reburials join them to no other grave.
-pub spec fn is_ready(group: [Place], all: [Record], found: [Problem]) -> Bool {
+// No record in the group has a problem, and its reburials join it to nothing else.
+pub spec fn is_ready(group: Linked, all: [Record], found: [Problem]) -> Bool {
   opaque
-  every place in group {
+  every place in group.places {
     any record in all { record.location == :exact(place) }
   }
+    and every record in group.untraced { all.has(record) and record.location is :vague(_) }
     and every record in all {
       if lies_in(record, group) { not is_named(record, found) }
     }
@@ -43,7 +51,6 @@ pub spec fn is_ready(group: [Place], all: [Record], found: [Problem]) -> Bool {
 // that someone was moved to a grave that it doesn't have, or show them in both.
 pub fn decide(all: [Record], found: [Problem]) -> Holds {
   proved require all.all_distinct(record => record.id)
-  proved require every record in all { record.location is :exact(_) or is_named(record, found) }
 
   claim every record in all {
     if is_named(record, found + result.problems) { result.unresolved.has(record) }
@@ -51,11 +58,14 @@ pub fn decide(all: [Record], found: [Problem]) -> Holds {
 
   claim every group in result.ready { is_ready(group, all, found + result.problems) }
 
-  // Each grave is either ready or reported.
+  // Each grave is either ready or reported, and so is each record that has none.
   claim every record in all {
     if record.location is :exact(place) {
       has_problem(place, all, found + result.problems)
-        or any group in result.ready { group.has(place) }
+        or any group in result.ready { group.places.has(place) }
+    } else {
+      is_named(record, found + result.problems)
+        or any group in result.ready { group.untraced.has(record) }
     }
   }
 
@@ -72,7 +82,7 @@ pub fn decide(all: [Record], found: [Problem]) -> Holds {
   }
 
   sound = groups.filter(group => not group.any(record => troubled.has(record.id)))
-  ready = sound.map(group => places_of(group))
+  ready = sound.map(group => linked_of(group))
 
   prove every group in groups {
     is_sound(group, found) == not group.any(record => troubled.has(record.id))
@@ -87,7 +97,7 @@ pub fn decide(all: [Record], found: [Problem]) -> Holds {
 
   prove every group in groups { is_accounted_for(group, ready, all, found + waiting) } by {
     prove if is_sound(group, found) {
-      sound.has(group) and any places in ready { are_places_of(places, group) }
+      sound.has(group) and any linked in ready { are_places_of(linked, group) }
     }
 
     prove is_closed(group, all)
@@ -102,10 +112,13 @@ pub fn decide(all: [Record], found: [Problem]) -> Holds {
   }
 }
 
-fn places_of(group: [Record]) -> List<Place> {
+fn linked_of(group: [Record]) -> Linked {
   claim are_places_of(result, group)
 
-  records.by_place(group).keys()
+  Linked {
+    places: records.by_place(group).keys(),
+    untraced: group.filter(record => record.location is :vague(_)),
+  }
 }
 
 fn named_ids(found: [Problem]) -> Set<Text> {
@@ -164,7 +177,8 @@ fn link_labels(all: [Record], index_of: Map<Text, Size>) -> List<Size> {
   links.labels(all.size)
 }
 
-// If a group is held back, returns a problem for each of its graves that has none of its own.
+// If a group is held back, returns a problem for each of its graves and untraced burials that has
+// none of its own.
 fn waiting_problems(group: [Record], troubled: Set<Text>) -> List<Problem> {
   claim every problem in result {
     every id in problem.record_ids {
@@ -177,14 +191,18 @@ fn waiting_problems(group: [Record], troubled: Set<Text>) -> List<Problem> {
 
   cause = group.first_where(record => troubled.has(record.id)) else return []
   detail = "reburials join it to record {cause.id} ({cause.grave_label()}), which has a problem"
-  graves = records.by_place(group).values()
-  prove every grave in graves {
-    every record in grave { group.has(record) }
+  var parts = records.by_place(group).values()
+  for record in group {
+    if record.location is :vague(_) { parts.push([record]) }
   }
 
-  graves
-    .filter(grave => not grave.any(record => troubled.has(record.id)))
-    .map(grave => Problem(:linked, grave, detail))
+  prove every members in parts {
+    every record in members { group.has(record) }
+  }
+
+  parts
+    .filter(members => not members.any(record => troubled.has(record.id)))
+    .map(members => Problem(:linked, members, detail))
 }
 
 pub spec fn includes(areas: [Area], place: Place) -> Bool {
@@ -201,21 +219,26 @@ pub spec fn might_belong(record: Record, place: Place) -> Bool {
   }
 }
 
-// Every area that an unresolved record might belong to.
+// Every area whose room is withheld, such as those that an unresolved record might belong to.
 pub type Doubts { areas: Set<Area> }
 
-// `disputed` has the saved graves that the register contradicts, and `listed` wherever the service
-// says that an unresolved burial on its untraced list could be.
-pub fn Doubts.new(unresolved: [Record], disputed: [Place], listed: [Area]) -> Doubts {
+// `disputed` has the saved graves that the register contradicts.
+pub fn Doubts.new(unresolved: [Record], disputed: [Place]) -> Doubts {
   claim every place: Place {
     result.cover(place)
-      == (disputed.has(place)
-        or includes(listed, place)
-        or any record in unresolved { might_belong(record, place) })
+      == (disputed.has(place) or any record in unresolved { might_belong(record, place) })
   }
 
   areas = unresolved.flat_map(record => record.location.areas() + record.moved_within)
-  Doubts { areas: Set.of(areas + disputed.map(place => place.area()) + listed) }
+  Doubts { areas: Set.of(areas + disputed.map(place => place.area())) }
+}
+
+pub fn Doubts.add(edit self, areas: [Area]) {
+  claim every place: Place {
+    @cover(place) == ((old self).cover(place) or includes(areas, place))
+  }
+
+  @areas.extend(areas)
 }
 
 pub fn Doubts.cover(self, place: Place) -> Bool {

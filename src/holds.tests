@@ -19,21 +19,21 @@ fn labels(groups: [List<Place>]) -> List<Text> {
 
 test "graves that reburials join are ready as one group" {
   holds = decide(cemetery(), [])
-  expect labels(holds.ready) == ["A/1 A/2 B/1", "B/2"]
+  expect labels(holds.ready.map(group => group.places)) == ["A/1 A/2 B/1", "B/2"]
   expect holds.unresolved.is_empty() and holds.problems.is_empty()
 }
 
 test "one problem holds its whole group, and every held grave is accounted for" {
   all = cemetery()
   holds = decide(all, [Problem(:bad_value, [all[3]], "")])
-  expect labels(holds.ready) == ["B/2"]
+  expect labels(holds.ready.map(group => group.places)) == ["B/2"]
   expect holds.unresolved == all[..4]
   expect summarize(holds.problems) == ["linked 1", "linked 2 3"]
 }
 
 fn graves_in_doubt(location: Str) -> Text {
   (record, _) = records.read_row(Row { id: "9", location }, Sections(["A", "B"]), "2027")
-  doubts = Doubts([record], [], [])
+  doubts = Doubts([record], [])
   labels([records.by_place(cemetery()).keys().filter(place => doubts.cover(place))])[0]
 }
 

@@ -49,15 +49,14 @@ fn connect() -> (Register, Service) {
   (Register(register_url), Service(service_url))
 }
 
-fn read_findings(options: Options) -> List<Finding> {
-  file = options.findings else return []
+fn read_findings(named: cli.File?, report_file: cli.File?) -> List<Finding> {
+  file = named else return []
   contents = io.read(file.path()) catch e {
     fail Failure.bad_setting("can't read the findings: {e}")
   }
 
   // A report that can't be looked at is noticed when it's written.
-  if options.report is some(list)
-      and (io.is_same_file(file.path(), list.path()) catch _ { false }) {
+  if report_file is some(list) and (io.is_same_file(file.path(), list.path()) catch _ { false }) {
     fail Failure.bad_setting("--report would overwrite the findings")
   }
 
@@ -139,7 +138,7 @@ fn run(options: Options) -> u8 {
       }
   }
 
-  staff_findings = read_findings(options)
+  staff_findings = read_findings(options.findings, options.report)
   (old_register, new_service) = connect() catch e { fail Failure.bad_setting("{e}") }
 
   // The service is read first, so that the rows are never older than what another run has saved.

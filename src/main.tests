@@ -1044,3 +1044,131 @@ test "a probe releases no grave that's doubted, held or refused, but isn't forgo
     expect cemetery() == ["A/1: Ann 1890 (withheld)"]
   })
 }
+
+// ## Untraced burials
+
+test "an untraced burial is listed once, and stays listed without its finding" {
+  with_register(with_lost_bob, () => {
+    expect convert_with([bob_untraced]).exit_code == 0 and cemetery() == both_withheld
+    expect Peers.requests.any(
+      it => it.ends_with(
+        `"graves":[],"untraced":[{"record":"2","name":"Bob","born":"","died":"","buried":"1900",`
+          + `"exhumed":"","location":""}]}`
+      )
+    )
+
+    since = checkpoint()
+    expect convert_with([bob_untraced]).exit_code == 0
+    run = convert()
+    expect run.exit_code == 1 and reported(run) == ["unclear | 2 | unclear location"]
+    expect since.outgoing_calls("POST").is_empty() and Peers.untraced == [entry_for(lost_bob)]
+  })
+}
+
+test "a spreadsheet's file with an unused finding saves the same" {
+  with_register(with_lost_bob, () => {
+    write_file(
+      "findings.csv",
+      "\u{feff}finding,subject,date,places\r\n{bob_untraced}\r\nprobed,A/9,2026-05-01,1\r\n",
+    )
+    run = run_command(with_findings)
+    expect run.exit_code == 1 and reported(run) == [" |  | unused finding"]
+    expect cemetery() == both_withheld and Peers.untraced == [entry_for(lost_bob)]
+  })
+}
+
+test "once its location is clear, it moves to its grave, with or without the finding" {
+  with_register(with_lost_bob, () => {
+    expect convert_with([bob_untraced]).exit_code == 0
+
+    Peers.set_rows([first_ann, later_bob, first_cy])
+    since = checkpoint()
+    run = if each(true, false) { convert_with([bob_untraced]) } else { convert() }
+    expect run.exit_code == 0 and cemetery() == bob_traced and Peers.untraced.is_empty()
+    expect since.outgoing_calls("POST /graves").size == 1
+  })
+}
+
+test "an entry is rewritten for a fuller date, a move or another unclear location" {
+  row = each(
+    Row { ..lost_bob, buried: "1900-05" },
+    Row { ..lost_bob, removed_to: "Leeds" },
+    Row { ..lost_bob, location: " by the Yew " },
+  )
+  with_register(with_lost_bob, () => {
+    expect convert_with([bob_untraced]).exit_code == 0
+
+    Peers.set_rows([first_ann, row, first_cy])
+    expect convert().exit_code == 1 and Peers.untraced == [entry_for(lost_bob)]
+    expect convert_with([bob_untraced]).exit_code == 0
+    expect Peers.untraced is [entry]
+      and entry.location == row.location
+      and entry.burial.value.buried == row.buried
+      and (entry.burial.value.removed_to else "") == row.removed_to
+  })
+}
+
+test "someone who's saved in a grave isn't listed as well" {
+  with_register([first_ann, later_bob], () => {
+    expect convert().exit_code == 0
+
+    Peers.set_rows([first_ann, lost_bob])
+    expect reported(convert_with([bob_untraced]))
+      == ["unclear; A/1 | 2; 1 | differs from the new service"]
+    expect Peers.untraced.is_empty()
+  })
+}
+
+const reburied_bob = Row { id: "4", name: "Bob", location: "B/2", buried: "1920", reburial_of: "2" }
+
+test "an untraced burial is held or saved together with its reburial" {
+  (first, second, problems) = each(
+    (
+      lost_bob,
+      Row { ..reburied_bob, depth: "x" },
+      "B/2 | 4 | unreadable value, unclear | 2 | waiting for another grave",
+    ),
+    (
+      Row { ..lost_bob, depth: "x" },
+      reburied_bob,
+      "B/2 | 4 | waiting for another grave, unclear | 2 | unreadable value",
+    ),
+  )
+  with_register([first_ann, first, first_cy, second], () => {
+    expect reported(convert_with([bob_untraced, "probed,A/1,2026-05-01,1"])).join(", ") == problems
+    expect cemetery() == both_withheld and Peers.untraced.is_empty()
+
+    Peers.set_rows(with_lost_bob + [reburied_bob])
+    since = checkpoint()
+    expect convert_with([bob_untraced, "probed,A/1,2026-05-01,1"]).exit_code == 0
+    expect since.outgoing_calls("POST /graves").size == 1 and Peers.graves.has("B/2")
+    expect Peers.untraced is [entry] and entry.burial.value.reburied_as == "4"
+  })
+}
+
+test "an untraced burial that may be a duplicate is unresolved" {
+  with_register(with_lost_bob + [Row { ..lost_bob, id: "4", location: "B/2" }], () => {
+    run = convert_with([bob_untraced, "probed,A/1,2026-05-01,1"])
+    expect run.exit_code == 1 and reported(run) == ["unclear; B/2 | 2; 4 | possible duplicate"]
+    expect cemetery() == both_withheld and Peers.untraced.is_empty()
+  })
+}
+
+const with_two_probes: [Str] = [
+  bob_untraced,
+  "probed,a-001,2026-05-01,3",
+  "probed,B/1,2026-05-01,1",
+]
+
+test "a listed person who's typed again under another id isn't saved twice" {
+  with_register(with_lost_bob, () => {
+    expect convert_with(with_two_probes).exit_code == 0
+
+    Peers.set_rows([first_ann, first_cy, Row { ..lost_bob, id: "9", location: "A/2" }])
+    run = convert_with(with_two_probes)
+    expect run.exit_code == 1
+    expect reported(run)
+      == ["A/2; untraced | 9 | possible duplicate", "untraced |  | differs from the new service"]
+    expect cemetery() == both_withheld and Peers.untraced == [entry_for(lost_bob)]
+  })
+}

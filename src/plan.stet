@@ -6,7 +6,7 @@ import ./dates { Date, Day }
 import ./differences
 import ./findings { Finding }
 import ./graves { Burial, Grave, Room }
-import ./holds { Doubts }
+import ./holds { Doubts, Linked }
 import ./people
 import ./places { Place, Sections }
 import ./problems { Problem, has_problem, is_named }
@@ -26,10 +26,13 @@ pub data RoomChange is Json { place: Place, room: Room }
 // What one request saves, as a whole or not at all.
 pub data Group {
   graves: List<Grave>,
-  traced: List<Text>,  // the ids to take off the untraced list
+  untraced: List<Entry>,  // to create or replace
+  traced: List<Text>,     // the ids to take off the untraced list
 }
 
-fn Group.is_empty(self) -> Bool { @graves.is_empty() and @traced.is_empty() }
+fn Group.is_empty(self) -> Bool {
+  @graves.is_empty() and @untraced.is_empty() and @traced.is_empty()
+}
 
 // The changes are in the order in which they're made. Room that's showing is withheld or corrected
 // first, so that a run which stops halfway has done the most urgent part.
@@ -178,11 +181,17 @@ fn plan_for(register: Survey, saved: Cemetery, new_sections: [Text]) -> Plan {
 
   compared = differences.find(register, saved.graves, saved.untraced)
   decided = holds.decide(register.records, register.problems + compared.problems)
-  waiting = entries_of(decided.unresolved, saved)
-  doubted_areas = untraced.areas_of(compared.disputed_entries, register.sections)
-    + untraced.areas_of(waiting, register.sections)
   forgotten = saved.graves.keys().filter(place => missing_probe(place, register, saved) is not none)
-  doubts = Doubts(decided.unresolved, compared.disputed + forgotten, doubted_areas)
+  var doubts = Doubts(decided.unresolved, compared.disputed)
+  doubts.add(forgotten.map(place => place.area()))
+  doubts.add(untraced.areas_of(compared.disputed_entries, register.sections))
+  doubts.add(untraced.areas_of(entries_of(decided.unresolved, saved), register.sections))
+  doubts.add(
+    register.records
+      .filter(record => record.search is not none)
+      .flat_map(record => record.location.areas())
+  )
+
   proof differences.still_reported(
     register.records, register.problems, compared.problems, decided.problems,
   )
@@ -262,7 +271,7 @@ fn entries_of(wanted: [Record], saved: Cemetery) -> List<Entry> {
 
 // Returns the ready groups without the graves that the service has already, and then those graves.
 fn split_off_finished(
-  ready: [List<Place>],
+  ready: [Linked],
   register: Survey,
   saved: Cemetery,
   doubts: Doubts,
@@ -283,19 +292,22 @@ fn split_off_finished(
     }
 
     invariant every done in ready[..at] {
-      every place in done { is_sent_or_finished(place, groups, finished) }
+      every place in done.places { is_sent_or_finished(place, groups, finished) }
     }
 
-    rebuilt = group.map(place => with_room(register.graves[place], register, saved, doubts))
+    rebuilt = group.places.map(place => with_room(register.graves[place], register, saved, doubts))
     unsaved = rebuilt.filter(grave => not is_saved(grave, saved))
-    prove every i in 0..group.size {
-      rebuilt[i].place == group[i] and is_rebuilt(rebuilt[i], register, saved, doubts)
+    prove every i in 0..group.places.size {
+      rebuilt[i].place == group.places[i] and is_rebuilt(rebuilt[i], register, saved, doubts)
     }
 
     prove is_unsaved_part(unsaved, group, register, saved, doubts)
     finished.append(rebuilt.filter(grave => is_saved(grave, saved)))
     traced = rebuilt.flat_map(grave => grave.record_ids()).filter(id => listed.has(id))
-    request = Group { graves: unsaved, traced }
+    entries = group.untraced
+      .map(record => untraced.entry_of(record, register.reburials))
+      .filter(entry => listed.get(entry.id()) != entry)
+    request = Group { graves: unsaved, untraced: entries, traced }
     if not request.is_empty() { groups.push(request) }
   }
 

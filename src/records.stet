@@ -1,6 +1,6 @@
 // Reads the cells of the old register's rows.
 import unicode
-import ./dates { Date }
+import ./dates { Date, Day }
 import ./places { Area, Location, Place, Sections }
 import ./problems { Problem, is_named }
 import ./removals { Removal }
@@ -32,6 +32,9 @@ pub type CellForm =
 // A count of coffins. As a depth, 1 is the position that's nearest the surface.
 pub type Layers = Int where it >= 1
 
+// A search for a burial's grave that staff have given up, and its location as it was typed.
+pub data Search { closed: Day, location: Text }
+
 pub data Record {
   id: Text,
   name: Text,
@@ -46,6 +49,7 @@ pub data Record {
   removed_to: Text?,         // where they were taken, if that's outside the cemetery
   moved_within: List<Area>,  // where they may be, if that cell names a part of this cemetery
   is_namesake: Bool,         // staff have checked that this isn't another person of the same name
+  search: Search?,           // only if the location is vague, and then the burial is untraced
 }
 
 pub fn Record.place(self) -> Place? {
@@ -85,7 +89,8 @@ pub fn by_place(records: [Record]) -> Map<Place, List<Record>> {
   grouped
 }
 
-// **Nothing is invented.** The record is in one grave, with the row's dates, counts and moves.
+// **Nothing is invented.** The record is in one grave or untraced, with the row's dates, counts
+// and moves.
 pub spec fn is_read_in_full(record: Record, row: Row) -> Bool {
   is_placed(record)
     and row.name_form == :readable
@@ -123,8 +128,17 @@ pub spec fn has_marks_of(record: Record, row: Row, sections: Sections) -> Bool {
     }
 }
 
+// The record is untraced just if its location is vague and it has a finding.
+pub spec fn has_search(record: Record, row: Row, closed: Day?) -> Bool {
+  if record.search is some(search) {
+    record.location is :vague(_) and closed == search.closed and search.location == row.location
+  } else {
+    record.location is :exact(_) or closed is none
+  }
+}
+
 pub spec fn is_placed(record: Record) -> Bool {
-  record.location is :exact(_) and record.moved_within.is_empty()
+  (record.location is :exact(_) or record.search is not none) and record.moved_within.is_empty()
 }
 
 spec fn is_count_in(count: Layers?, typed: Str) -> Bool {
@@ -137,13 +151,20 @@ spec fn is_count_in(count: Layers?, typed: Str) -> Bool {
 }
 
 // Returns the row's record and its problems. A cell that can't be read is left unknown, so that the
-// rest of the record can still be checked against the others.
-pub fn read_row(row: Row, sections: Sections, today: Date) -> (Record, List<Problem>) {
+// rest of the record can still be checked against the others. `closed` is the day of the row's
+// finding, if staff have given up looking for its grave.
+pub fn read_row(
+  row: Row,
+  sections: Sections,
+  today: Date,
+  closed: Day? = none,
+) -> (Record, List<Problem>) {
   claim result.0.id == row.id and result.0.name == row.name
   claim result.0.location == sections.locate(row.location)
   claim is_named(result.0, result.1) or is_read_in_full(result.0, row)
   claim if result.0.removed_to is some(place) { place == row.removed_to }
   claim has_marks_of(result.0, row, sections)
+  claim has_search(result.0, row, closed)
 
   var faults = List<Text>()
   if row.name_form != :readable {
@@ -151,10 +172,17 @@ pub fn read_row(row: Row, sections: Sections, today: Date) -> (Record, List<Prob
   }
 
   removal = read_removal(row, sections, edit faults)
+  location = sections.locate(row.location)
+  search: Search? = if location is :vague(_) and closed is some(day) {
+    Search { closed: day, location: row.location }
+  } else {
+    none
+  }
+
   record = Record {
     id: row.id,
     name: row.name,
-    location: sections.locate(row.location),
+    location,
     born: read_date("born", row.born, today, edit faults),
     died: read_date("died", row.died, today, edit faults),
     buried: read_date("buried", row.buried, today, edit faults),
@@ -165,10 +193,11 @@ pub fn read_row(row: Row, sections: Sections, today: Date) -> (Record, List<Prob
     removed_to: if removal is :outside(place) { place } else { none },
     moved_within: if removal is :inside(areas) { areas } else { [] },
     is_namesake: read_mark("namesake", row.namesake, edit faults),
+    search,
   }
 
   var found = faults.map(fault => Problem(:bad_value, [copy record], fault))
-  if record.location is :vague(areas) {
+  if record.location is :vague(areas) and record.search is none {
     detail = "\"{row.location}\" might be {candidates(areas)}, so no room is shown there"
     found.push(Problem(:vague_location, [record], detail))
   }

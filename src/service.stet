@@ -82,6 +82,7 @@ pub fn Service.add_sections(self, revision: Revision, names: [Text]) -> Revision
 
 pub fn Service.save_graves(self, revision: Revision, group: Group) -> Revision {
   var body = json.object().put("revision", revision).put("graves", group.graves)
+  if not group.untraced.is_empty() { body = body.put("untraced", group.untraced) }
   if not group.traced.is_empty() { body = body.put("traced", group.traced) }
   @change("/graves", body.finish())
 }

@@ -1,5 +1,5 @@
 // All that can be learned from the old register and the staff's findings.
-import ./dates { Date }
+import ./dates { Date, Day }
 import ./findings { Finding }
 import ./graves { Grave }
 import ./people { Reburial }
@@ -52,7 +52,7 @@ pub fn Survey.new(
     result.records[i].location == sections.locate(rows[i].location)
   }
 
-  (all, faults) = read_rows(rows, sections, today)
+  (all, faults) = read_rows(rows, sections, today, findings.closed_searches(staff_findings))
   followed = people.follow(all)
   (reconstructed, conflicts) = reconstruct_all(all, followed.reburials)
   Survey {
@@ -67,14 +67,19 @@ pub fn Survey.new(
   }
 }
 
-fn read_rows(rows: [Row], sections: Sections, today: Date) -> (List<Record>, List<Problem>) {
+fn read_rows(
+  rows: [Row],
+  sections: Sections,
+  today: Date,
+  closed: Map<Text, Day>,
+) -> (List<Record>, List<Problem>) {
   claim has_read(result.0, result.1, rows)
   claim every i in 0..rows.size { records.has_marks_of(result.0[i], rows[i], sections) }
   claim every i in 0..rows.size { result.0[i].location == sections.locate(rows[i].location) }
 
   var all = List<Record>(), found = List<Problem>()
   for row in rows {
-    (record, faults) = records.read_row(row, sections, today)
+    (record, faults) = records.read_row(row, sections, today, closed.get(row.id))
     all.push(record)
     found.append(faults)
   }

@@ -49,6 +49,8 @@ class Servers(http.server.BaseHTTPRequestHandler):
         for grave in change.get("graves", []):
             graves[label(grave["place"])] = grave
             saves.append(label(grave["place"]))
+        for entry in change.get("untraced", []):
+            untraced[entry["record"]] = entry
         for record in change.get("traced", []):
             del untraced[record]
         for item in change.get("rooms", []):

@@ -24,13 +24,18 @@ spec fn is_sound(group: [Record], found: [Problem]) -> Bool {
   every record in group { not is_named(record, found) }
 }
 
-spec fn are_places_of(group_places: [Place], group: [Record]) -> Bool {
-  every place in group_places {
+spec fn are_places_of(linked: Linked, group: [Record]) -> Bool {
+  every place in linked.places {
     any record in group { record.location == :exact(place) }
   }
     and every record in group {
-      if record.location is :exact(place) { group_places.has(place) }
+      if record.location is :exact(place) {
+        linked.places.has(place)
+      } else {
+        linked.untraced.has(record)
+      }
     }
+    and every record in linked.untraced { group.has(record) and record.location is :vague(_) }
 }
 
 // `waiting` names only the records of groups that have a problem.
@@ -46,21 +51,24 @@ spec fn names_only_held(waiting: [Problem], groups: [List<Record>], found: [Prob
 
 spec fn is_reported(group: [Record], troubled: Set<Text>, waiting: [Problem]) -> Bool {
   every record in group {
-    if record.location is :exact(_) and not is_named(record, waiting) {
-      any other in group { other.location == record.location and troubled.has(other.id) }
+    if not is_named(record, waiting) and not troubled.has(record.id) {
+      record.location is :exact(_)
+        and any other in group { other.location == record.location and troubled.has(other.id) }
     }
   }
 }
 
 spec fn is_accounted_for(
   group: [Record],
-  ready: [List<Place>],
+  ready: [Linked],
   all: [Record],
   found: [Problem],
 ) -> Bool {
   every record in group {
     if record.location is :exact(place) {
-      has_problem(place, all, found) or any places in ready { places.has(place) }
+      has_problem(place, all, found) or any linked in ready { linked.places.has(place) }
+    } else {
+      is_named(record, found) or any linked in ready { linked.untraced.has(record) }
     }
   }
 }
@@ -77,13 +85,7 @@ proof fn sound_group_stays_sound(
   claim is_sound(group, found + waiting)
 }
 
-proof fn sound_group_is_ready(
-  group_places: [Place],
-  group: [Record],
-  all: [Record],
-  found: [Problem],
-) {
-  require is_closed(group, all), is_sound(group, found), are_places_of(group_places, group)
-  require every record in group { record.location is :exact(_) }
-  claim is_ready(group_places, all, found)
+proof fn sound_group_is_ready(linked: Linked, group: [Record], all: [Record], found: [Problem]) {
+  require is_closed(group, all), is_sound(group, found), are_places_of(linked, group)
+  claim is_ready(linked, all, found)
 }

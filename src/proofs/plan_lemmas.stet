@@ -5,7 +5,7 @@ part of plan
 spec fn is_settled(
   register: Survey,
   saved: Cemetery,
-  ready: [List<Place>],
+  ready: [Linked],
   found: [Problem],
   doubts: Doubts,
 ) -> Bool {
@@ -30,8 +30,8 @@ spec fn is_settled(
     }
 }
 
-spec fn is_among(place: Place, ready: [List<Place>]) -> Bool {
-  any group in ready { group.has(place) }
+spec fn is_among(place: Place, ready: [Linked]) -> Bool {
+  any group in ready { group.places.has(place) }
 }
 
 spec fn is_rebuilt(grave: Grave, register: Survey, saved: Cemetery, doubts: Doubts) -> Bool {
@@ -42,16 +42,16 @@ spec fn is_rebuilt(grave: Grave, register: Survey, saved: Cemetery, doubts: Doub
 // Whether `sent` is the part of a ready group that the service lacks.
 spec fn is_unsaved_part(
   sent: [Grave],
-  group: [Place],
+  group: Linked,
   register: Survey,
   saved: Cemetery,
   doubts: Doubts,
 ) -> Bool {
   every grave in sent {
-    group.has(grave.place)
+    group.places.has(grave.place)
       and is_rebuilt(grave, register, saved, doubts)
       and not is_saved(grave, saved)
-  } and every place in group { is_converted(place, register, saved, sent) }
+  } and every place in group.places { is_converted(place, register, saved, sent) }
 }
 
 spec fn is_sent_or_finished(place: Place, groups: [Group], finished: [Grave]) -> Bool {
@@ -61,7 +61,7 @@ spec fn is_sent_or_finished(place: Place, groups: [Group], finished: [Grave]) ->
 }
 
 spec fn is_split(
-  ready: [List<Place>],
+  ready: [Linked],
   groups: [Group],
   finished: [Grave],
   register: Survey,
@@ -77,7 +77,7 @@ spec fn is_split(
         and is_saved(grave, saved)
     }
     and every group in ready {
-      every place in group { is_sent_or_finished(place, groups, finished) }
+      every place in group.places { is_sent_or_finished(place, groups, finished) }
     }
 }
 
@@ -101,7 +101,7 @@ proof fn ready_grave_is_sound(
   grave: Grave,
   register: Survey,
   saved: Cemetery,
-  ready: [List<Place>],
+  ready: [Linked],
   found: [Problem],
   doubts: Doubts,
 ) {
@@ -114,7 +114,7 @@ proof fn undoubted_grave_has_everyone(
   place: Place,
   register: Survey,
   saved: Cemetery,
-  ready: [List<Place>],
+  ready: [Linked],
   found: [Problem],
   doubts: Doubts,
 ) {
@@ -131,7 +131,7 @@ proof fn unrecorded_grave_is_empty(
   grave: Grave,
   register: Survey,
   saved: Cemetery,
-  ready: [List<Place>],
+  ready: [Linked],
   found: [Problem],
   doubts: Doubts,
 ) {
@@ -149,7 +149,7 @@ proof fn split_graves_are_fit(
   finished: [Grave],
   register: Survey,
   saved: Cemetery,
-  ready: [List<Place>],
+  ready: [Linked],
   found: [Problem],
   doubts: Doubts,
 ) {
@@ -170,7 +170,7 @@ proof fn plots_are_fit(
   plots: [Grave],
   register: Survey,
   saved: Cemetery,
-  ready: [List<Place>],
+  ready: [Linked],
   found: [Problem],
   doubts: Doubts,
 ) {
@@ -192,7 +192,7 @@ proof fn plots_are_fit(
 proof fn history_is_in_group(
   history: [Record],
   at: Int,
-  group: [Place],
+  group: Linked,
   register: Survey,
   found: [Problem],
 ) {
@@ -209,15 +209,15 @@ proof fn history_is_in_group(
 proof fn person_has_one_place(
   record: Record,
   sent: [Grave],
-  group: List<Place>,
+  group: Linked,
   register: Survey,
   saved: Cemetery,
-  ready: [List<Place>],
+  ready: [Linked],
   found: [Problem],
   doubts: Doubts,
 ) {
   require is_settled(register, saved, ready, found, doubts), ready.has(group)
-  require every place in group { is_converted(place, register, saved, sent) }
+  require every place in group.places { is_converted(place, register, saved, sent) }
   require register.records.has(record), holds.lies_in(record, group)
   claim has_one_place(record, register, saved, sent)
 
@@ -258,7 +258,7 @@ proof fn groups_are_complete(
   finished: [Grave],
   register: Survey,
   saved: Cemetery,
-  ready: [List<Place>],
+  ready: [Linked],
   found: [Problem],
   doubts: Doubts,
 ) {
