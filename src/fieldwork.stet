@@ -46,3 +46,26 @@ fn probed_room(grave: Grave, register: Survey, saved: Cemetery) -> Room {
   probe = register.probes.get(grave.place) else return grave.room
   Room { ..grave.room, places: probe.places_left(grave, register.reburials), probed: probe.day }
 }
+
+fn entries_of(all: [Record], saved: Cemetery, is_wanted: fn(Record) -> Bool) -> List<Entry> {
+  ids = Set.of(all.filter_map(record => if is_wanted(record) { record.id } else { none }))
+  saved.untraced.filter(entry => ids.has(entry.id()))
+}
+
+// The graves that weren't measured certainly after each untraced burial that might be in them.
+fn unmeasured_graves(register: Survey, saved: Cemetery, waiting: [Entry]) -> List<Place> {
+  losses = untraced.Losses(
+    register.records.filter_map(record => untraced.loss_of(record))
+      + waiting.map(entry => entry.loss(register.sections))
+  )
+  with_depth = Set.of(register.records.filter_map(record => record.depth.map(_ => record.id)))
+  Set.of(register.graves.keys() + saved.graves.keys()).keys().filter(place => {
+    probed: Date = register.probes.get(place)?.day else ""
+    is_measured = losses.are_before(place, probed)
+      or (register.graves.get(place) is some(grave)
+        and grave.burials.last() is some(top)
+        and with_depth.has(top.record)
+        and losses.are_before(place, top.buried))
+    not is_measured
+  })
+}

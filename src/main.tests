@@ -1172,3 +1172,51 @@ test "a listed person who's typed again under another id isn't saved twice" {
     expect cemetery() == both_withheld and Peers.untraced == [entry_for(lost_bob)]
   })
 }
+
+test "a probe after an untraced burial shows room, until that's used" {
+  with_register(with_lost_bob, () => {
+    expect convert_with(with_two_probes).exit_code == 0
+    expect cemetery() == ["A/1: Ann 1890 (room 1)", "B/1: Cy 1890 (room 1)"]
+
+    Peers.set_rows(with_lost_bob + [Row { id: "4", name: "Di", location: "B/1", buried: "2026" }])
+    expect convert_with(with_two_probes).exit_code == 0
+    expect cemetery() == ["A/1: Ann 1890 (room 1)", "B/1: Cy 1890, Di 2026 (room 0)"]
+  })
+}
+
+test "it shows none while the search is open" {
+  with_register(with_lost_bob, () => {
+    expect convert_with(with_two_probes[1..]).exit_code == 1 and cemetery() == both_withheld
+  })
+}
+
+fn section_a_with(lost: Row) -> List<Row> {
+  ed = Row { id: "4", name: "Ed", location: "A/2", buried: "1950", capacity: "3", depth: "2" }
+  flo = Row { ..ed, id: "5", name: "Flo", location: "A/3", buried: "1900" }
+  [first_ann, Row { ..lost, location: "Section A" }, first_cy, ed, flo]
+}
+
+test "a top coffin's own depth measures its grave, if it was certainly buried later" {
+  with_register(section_a_with(lost_bob), () => {
+    expect convert_with([bob_untraced]).exit_code == 0
+    expect cemetery() == [
+      "A/1: Ann 1890 (withheld)",
+      "A/2: Ed 1950 (room 1)",
+      "A/3: Flo 1900 (withheld)",
+      "B/1: Cy 1890 (room 2)",
+    ]
+  })
+}
+
+test "an untraced row with no date counts as buried on its finding's day" {
+  with_register(section_a_with(Row { ..lost_bob, buried: "" }), () => {
+    expect convert_with([bob_untraced]).exit_code == 0
+    expect cemetery()[1] == "A/2: Ed 1950 (withheld)"
+    expect Peers.untraced is [entry] and entry.burial.value.buried == ""
+
+    expect convert_with([bob_untraced, "probed,A/1,2026-03-01,1"]).exit_code == 0
+    expect cemetery()[0] == "A/1: Ann 1890 (withheld)"
+    expect convert_with([bob_untraced, "probed,A/1,2026-03-02,1"]).exit_code == 0
+    expect cemetery()[0] == "A/1: Ann 1890 (room 1)"
+  })
+}

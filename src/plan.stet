@@ -185,12 +185,13 @@ fn plan_for(register: Survey, saved: Cemetery, new_sections: [Text]) -> Plan {
   var doubts = Doubts(decided.unresolved, compared.disputed)
   doubts.add(forgotten.map(place => place.area()))
   doubts.add(untraced.areas_of(compared.disputed_entries, register.sections))
-  doubts.add(untraced.areas_of(entries_of(decided.unresolved, saved), register.sections))
-  doubts.add(
-    register.records
-      .filter(record => record.search is not none)
-      .flat_map(record => record.location.areas())
-  )
+  unclear = entries_of(decided.unresolved, saved, record => record.location is :vague(_))
+  doubts.add(untraced.areas_of(unclear, register.sections))
+
+  // Someone who's been traced to a grave that's held is still untraced on the service.
+  waiting = entries_of(decided.unresolved, saved, record => record.location is :exact(_))
+  unmeasured = unmeasured_graves(register, saved, waiting).filter(place => not doubts.cover(place))
+  doubts.add(unmeasured.map(place => place.area()))
 
   proof differences.still_reported(
     register.records, register.problems, compared.problems, decided.problems,
@@ -262,11 +263,6 @@ fn plan_for(register: Survey, saved: Cemetery, new_sections: [Text]) -> Plan {
     finished_count: finished.size,
     held_count: Set.of(records.by_place(decided.unresolved).keys() + compared.disputed).size,
   }
-}
-
-fn entries_of(wanted: [Record], saved: Cemetery) -> List<Entry> {
-  ids = Set.of(wanted.map(record => record.id))
-  saved.untraced.filter(entry => ids.has(entry.id()))
 }
 
 // Returns the ready groups without the graves that the service has already, and then those graves.

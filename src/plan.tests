@@ -177,3 +177,29 @@ test "an empty plot has its probe's places, and none if that's forgotten" {
   cemetery.graves[place].room.probed = "2026-05-01"
   expect changes(cemetery, []) == ["A/7: withheld"]
 }
+
+fn closed(subject: Str, day: Day = "2026-03-01") -> Finding {
+  Finding { line: 2, kind: :untraced, subject, day }
+}
+
+test "a probe has to be after every untraced burial that might be in its grave" {
+  di = Row { id: "5", name: "Di", location: "grave 1" }
+  (row, day, expected) = each(
+    (Row { ..di, buried: each("", "2026-04") }, "2026-03-01", "room 1"),
+    (Row { ..di, buried: each("2026", "2026-05-01") }, "2026-03-01", "withheld"),
+    (Row { ..di, buried: "2026", location: "grave 2" }, "2026-03-01", "room 1"),
+    (Row { ..di, died: "2026-06" }, "2026-03-01", "withheld"),
+    (di, "2026-06-01", "withheld"),
+  )
+  found = [closed("5", day), closed("5"), closed("2"), probed("A/1", 1)]
+  expect saved(first_plan([ann, row, lost_bob], found)).has("A/1 Ann ({expected})")
+}
+
+test "a depth under the top coffin measures nothing" {
+  rows = [
+    Row { ..ann, buried: "1905", depth: "3" },
+    Row { ..cy, location: "A1", capacity: "" },
+    lost_bob,
+  ]
+  expect saved(first_plan(rows, [closed("2")])).has("A/1 Ann Cy (withheld)")
+}
