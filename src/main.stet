@@ -97,13 +97,25 @@ fn write_report(found: [Problem], file: cli.File?) {
   }
 }
 
-fn print_summary(planned: Plan, progress: Progress, problem_count: Int, is_dry_run: Bool) {
+fn print_summary(planned: Plan, progress: Progress, problem_count: Int, options: Options) {
   planned_count = planned.groups.sum(group => group.graves.size)
-  saved = if is_dry_run { "{planned_count} to save" } else { "{progress.saved_count} saved" }
+  saved = if options.is_dry_run {
+    "{planned_count} to save"
+  } else {
+    "{progress.saved_count} saved"
+  }
+
   held_count = planned.held_count + progress.refusals.size
+  untraced = if options.findings is none {
+    ""
+  } else {
+    " Untraced burials: {planned.untraced_count}."
+      + " Graves withheld only for them: {planned.unmeasured_count}."
+  }
+
   io.print_error(
     "Graves: {saved}, {planned.finished_count} saved before, {held_count} held back. "
-      + "Problems: {problem_count}."
+      + "Problems: {problem_count}.{untraced}"
   )
 }
 
@@ -156,7 +168,7 @@ fn run(options: Options) -> u8 {
   }
 
   found = planned.problems + progress.refusals + progress.refused_rooms
-  print_summary(planned, progress, found.size, options.is_dry_run)
+  print_summary(planned, progress, found.size, options)
   write_report(found, options.report) catch lost { fail stopped else lost }
   if stopped is some(failure) { fail failure }
   if found.is_empty() { 0 } else { 1 }

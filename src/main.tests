@@ -937,9 +937,9 @@ fn write_findings(lines: [Str]) {
 
 const with_findings = "-s A -s B --findings findings.csv"
 
-fn convert_with(lines: [Str]) -> CommandResult {
+fn convert_with(lines: [Str], options: Str = "") -> CommandResult {
   write_findings(lines)
-  run_command(with_findings)
+  run_command("{with_findings} {options}")
 }
 
 test "a malformed finding is refused before any call" {
@@ -1218,5 +1218,20 @@ test "an untraced row with no date counts as buried on its finding's day" {
     expect cemetery()[0] == "A/1: Ann 1890 (withheld)"
     expect convert_with([bob_untraced, "probed,A/1,2026-03-02,1"]).exit_code == 0
     expect cemetery()[0] == "A/1: Ann 1890 (room 1)"
+  })
+}
+
+test "the summary counts the graves that are withheld only for untraced burials" {
+  with_register(section_a_with(lost_bob) + [person("Gil", "grave 3")], () => {
+    trial = convert_with([bob_untraced], "--dry-run")
+    expect Peers.revision == 0
+    expect trial.stderr
+      == "Graves: 4 to save, 0 saved before, 0 held back. Problems: 1. "
+        + "Untraced burials: 1. Graves withheld only for them: 1.\n"
+
+    Peers.set_rows(section_a_with(lost_bob))
+    for _ in 0..2 {
+      expect convert_with([bob_untraced]).stderr.contains("1. Graves withheld only for them: 2.")
+    }
   })
 }

@@ -45,6 +45,8 @@ pub data Plan {
   problems: List<Problem>,
   finished_count: Int,
   held_count: Int,
+  untraced_count: Int,
+  unmeasured_count: Int,  // the graves that are withheld only for untraced burials
 }
 
 pub fn Plan.new(
@@ -262,6 +264,8 @@ fn plan_for(register: Survey, saved: Cemetery, new_sections: [Text]) -> Plan {
       + forgotten.filter_map(place => missing_probe_problem(place, register, saved)),
     finished_count: finished.size,
     held_count: Set.of(records.by_place(decided.unresolved).keys() + compared.disputed).size,
+    untraced_count: register.records.count(record => record.search is not none),
+    unmeasured_count: unmeasured.size,
   }
 }
 
