@@ -18,6 +18,7 @@ pub shared type Servers {
   pub answers: Map<Text, FakeResponse> = Map(),  // by idempotency key
   pub last_revision: Int? = none,                // from then on, it fails every change
   pub locked: List<Text> = [],                   // the graves whose room it refuses to change
+  pub refused: List<Text> = [],                  // the ids that it refuses to list or to trace
   pub page_size: Int = 3,
   pub pages_served: Int = 0,               // by the register
   pub edits: Map<Int, List<Row>> = Map(),  // its new rows, once it has served that many pages
@@ -73,6 +74,10 @@ fn Servers.change(edit self, request: PeerRequest) -> FakeResponse {
   if @revision == @last_revision { return FakeResponse { status: 500 } }
   if change.graves.any(grave => grave.burials.any(burial => burial.name == refused_name)) {
     return FakeResponse { status: 422, body: "that name isn't allowed" }
+  }
+
+  if (change.untraced.map(entry => entry.id()) + change.traced).any(id => @refused.has(id)) {
+    return FakeResponse { status: 422, body: "that record is sealed" }
   }
 
   if change.rooms.any(it => @locked.has(it.place.label())) {
@@ -131,6 +136,8 @@ pub fn Servers.serve_next(edit self, bodies: [List<u8>]) { @next_bodies = bodies
 pub fn Servers.set_page_size(edit self, size: Int) { @page_size = size }
 
 pub fn Servers.add_spelling(edit self, spelling: Str, name: Str) { @spellings[spelling] = name }
+
+pub fn Servers.refuse_entries(edit self, ids: [Text]) { @refused = ids }
 
 pub fn Servers.lock_rooms(edit self, labels: [Text]) { @locked = labels }
 

@@ -32,6 +32,8 @@ pub data Room {
 
 Room is Json { is_withheld as "withheld" }
 
+pub fn Room.withheld(self) -> Room { Room { ..self, is_withheld: true } }
+
 pub data Grave is Json {
   place: Place,
   room: Room,

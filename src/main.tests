@@ -1235,3 +1235,80 @@ test "the summary counts the graves that are withheld only for untraced burials"
     }
   })
 }
+
+test "someone whose tracing is refused stays listed, and no room is shown on the strength of it" {
+  with_register(with_lost_bob, () => {
+    expect convert_with([bob_untraced]).exit_code == 0
+
+    Peers.set_rows([di, first_ann, later_bob, first_cy])
+    Peers.refuse_entries(["2"])
+    run = convert_with([bob_untraced])
+    expect run.exit_code == 1 and reported(run) == ["A/1 | 1; 2 | refused by the new service"]
+    expect cemetery() == both_withheld + ["B/2: Di 1915 (withheld)"]
+    expect Peers.untraced == [entry_for(lost_bob)]
+
+    Peers.refuse_entries([])
+    expect convert().exit_code == 0 and cemetery() == bob_traced + ["B/2: Di 1915 (room 1)"]
+  })
+}
+
+test "an untraced burial that's refused is unresolved, so no probe shows room where it might be" {
+  lines: [Str] = [bob_untraced, "probed,A/1,2026-05-01,1", "probed,A/2,2026-05-01,1"]
+  with_register([first_ann, first_cy], () => {
+    expect convert().exit_code == 0
+
+    // Di is traced in the same run, before or after Bob is refused.
+    more: List<Row> = [person("Di", "A/2"), Row { ..lost_bob, location: "Section A" }]
+    Peers.set_untraced([entry_for(person("Di", "grave 2"))])
+    Peers.set_rows([first_ann, first_cy] + each(more, more.reversed()))
+    Peers.refuse_entries(["2"])
+    run = convert_with(lines)
+    expect run.exit_code == 1 and reported(run) == ["untraced | 2 | refused by the new service"]
+    expect cemetery()
+      == ["A/1: Ann 1890 (withheld)", "A/2: Di 1890 (withheld)", "B/1: Cy 1890 (room 2)"]
+
+    revision = Peers.revision
+    expect convert_with(lines).exit_code == 1 and Peers.revision == revision
+  })
+}
+
+test "someone whom the service has in a grave and on the list is taken off it" {
+  with_register([first_ann, later_bob, first_cy], () => {
+    expect convert().exit_code == 0
+
+    // No room has to change for this location. The fake would object to Bob's two places if one
+    // did.
+    Peers.set_untraced([entry_for(Row { ..lost_bob, location: "grave 7" })])
+    Peers.refuse_entries(["2"])
+    expect reported(convert()) == ["untraced | 2 | refused by the new service"]
+
+    Peers.refuse_entries([])
+    expect convert().exit_code == 0 and cemetery() == bob_traced and Peers.untraced.is_empty()
+  })
+}
+
+// Once Bob is listed, has `disturbed` runs trace him and list Di, and then runs it once more.
+fn expect_list_survives(disturbed: fn()) {
+  with_register(with_lost_bob, () => {
+    expect convert_with([bob_untraced]).exit_code == 0
+
+    lost_di = person("Di", "grave 2")
+    Peers.set_rows([first_ann, later_bob, first_cy, lost_di])
+    write_findings([bob_untraced, "untraced,Di,2026-03-01,"])
+    disturbed()
+    wait(1m)
+    expect run_command(with_findings).exit_code == 0
+    expect cemetery() == bob_traced and Peers.untraced == [entry_for(lost_di)]
+  })
+}
+
+test "whatever fails, nobody is in both a grave and the list, or in neither" {
+  expect_list_survives(() => { _ = simulate(() => run_command(with_findings)) })
+}
+
+test "nor if two people run it at once" {
+  expect_list_survives(() => {
+    runs = simulate(only: [], () => tasks.map_index(2, _ => run_command(with_findings)))
+    expect runs.all(run => run.exit_code is 0 | 3)
+  })
+}

@@ -8,7 +8,7 @@ import ./findings { Finding }
 import ./graves { Burial, Grave, Room }
 import ./holds { Doubts, Linked }
 import ./people
-import ./places { Place, Sections }
+import ./places { Area, Place, Sections }
 import ./problems { Problem, has_problem, is_named }
 import ./records { Record, Row }
 import ./survey { Survey }
@@ -28,10 +28,20 @@ pub data Group {
   graves: List<Grave>,
   untraced: List<Entry>,  // to create or replace
   traced: List<Text>,     // the ids to take off the untraced list
+  areas: List<Area>,      // wherever those entries' new or saved locations could mean
 }
 
 fn Group.is_empty(self) -> Bool {
   @graves.is_empty() and @untraced.is_empty() and @traced.is_empty()
+}
+
+pub fn Group.with_doubts(self, doubts: Doubts) -> Group {
+  Group {
+    ..self,
+    graves: @graves.map(grave => {
+      if doubts.cover(grave.place) { Grave { ..grave, room: grave.room.withheld() } } else { grave }
+    }),
+  }
 }
 
 // The changes are in the order in which they're made. Room that's showing is withheld or corrected
@@ -42,6 +52,7 @@ pub data Plan {
   new_sections: List<Text>,
   groups: List<Group>,
   released_rooms: List<RoomChange>,
+  shown_rooms: List<RoomChange>,  // those still showing once rooms are withheld and corrected
   problems: List<Problem>,
   finished_count: Int,
   held_count: Int,
@@ -257,6 +268,7 @@ fn plan_for(register: Survey, saved: Cemetery, new_sections: [Text]) -> Plan {
     new_sections,
     groups,
     released_rooms: corrections.filter(change => saved.graves[change.place].room.is_withheld),
+    shown_rooms: rooms_shown_by(wanted).filter(it => not saved.graves[it.place].room.is_withheld),
     problems: register.problems
       + compared.problems
       + decided.problems
@@ -307,7 +319,9 @@ fn split_off_finished(
     entries = group.untraced
       .map(record => untraced.entry_of(record, register.reburials))
       .filter(entry => listed.get(entry.id()) != entry)
-    request = Group { graves: unsaved, untraced: entries, traced }
+    replaced = (entries.map(entry => entry.id()) + traced).filter_map(id => copy listed.get(id))
+    areas = untraced.areas_of(entries + replaced, register.sections)
+    request = Group { graves: unsaved, untraced: entries, traced, areas }
     if not request.is_empty() { groups.push(request) }
   }
 
@@ -317,6 +331,12 @@ fn split_off_finished(
 fn with_room(grave: Grave, register: Survey, saved: Cemetery, doubts: Doubts) -> Grave {
   room = probed_room(grave, register, saved)
   Grave { ..grave, room: Room { ..room, is_withheld: doubts.cover(grave.place) } }
+}
+
+pub fn rooms_shown_by(all: [Grave]) -> List<RoomChange> {
+  all.filter_map(grave => {
+    if grave.room.is_withheld { none } else { RoomChange { place: grave.place, room: grave.room } }
+  })
 }
 
 fn is_saved(grave: Grave, saved: Cemetery) -> Bool {
@@ -353,7 +373,7 @@ fn rooms_to_withhold(
     })
     .map(grave => RoomChange {
       place: grave.place,
-      room: Room { ..probed_room(grave, register, saved), is_withheld: true },
+      room: probed_room(grave, register, saved).withheld(),
     })
 }
 

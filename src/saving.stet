@@ -1,5 +1,6 @@
 // Carries out a plan on the new service.
-import ./graves { Grave }
+import ./graves { Grave, Room }
+import ./holds { Doubts }
 import ./plan { Group, Plan, RoomChange }
 import ./problems { Problem }
 import ./service { Refusal, Revision, Service }
@@ -8,6 +9,7 @@ import ./service { Refusal, Revision, Service }
 pub data Progress {
   saved_count: Int = 0,
   refusals: List<Problem> = [],
+  refused_entries: List<Problem> = [],
   refused_rooms: List<Problem> = [],
 }
 
@@ -20,21 +22,43 @@ spec fn are_made(changes: [RoomChange]) -> Bool {
   }
 }
 
-spec fn is_dealt_with(group: Group, refusals: [Problem]) -> Bool {
-  any Service.save_graves(_, _, sent) returned _ { sent == group } or every grave in group.graves {
+// Whether `sent` is the planned group, with at most more of its rooms withheld.
+spec fn is_as_planned(sent: Group, group: Group) -> Bool {
+  sent.untraced == group.untraced
+    and sent.traced == group.traced
+    and sent.graves.size == group.graves.size
+    and every i, grave in group.graves {
+      sent.graves[i] == grave
+        or sent.graves[i] == Grave { ..grave, room: Room { ..grave.room, is_withheld: true } }
+    }
+}
+
+spec fn is_accepted(group: Group) -> Bool {
+  any Service.save_graves(_, _, sent) returned _ { is_as_planned(sent, group) }
+}
+
+spec fn is_noted(group: Group, refusals: [Problem], refused_entries: [Problem]) -> Bool {
+  every grave in group.graves {
     any problem in refusals {
       problem.kind == :refused and problem.graves == [grave.place.label()]
     }
   }
+    and every entry in group.untraced {
+      any problem in refused_entries { problem.record_ids.has(entry.id()) }
+    }
 }
 
 pub fn save(planned: Plan, new_service: Service, planned_from: Revision, edit progress: Progress) {
-  // Only what's planned is sent, and each group of graves is sent whole.
-  claim before Service.save_graves(_, _, group) { planned.groups.has(group) }
+  // Only what's planned is sent, with at most more room withheld, and each group is sent whole.
+  claim before Service.save_graves(_, _, sent) {
+    any group in planned.groups { is_as_planned(sent, group) }
+  }
+
   claim before Service.add_sections(_, _, names) { names == planned.new_sections }
   claim before Service.set_rooms(_, _, rooms) {
     every change in rooms {
-      (planned.withheld_rooms + planned.corrected_rooms + planned.released_rooms).has(change)
+      change.room.is_withheld
+        or (planned.withheld_rooms + planned.corrected_rooms + planned.released_rooms).has(change)
     }
   }
 
@@ -43,13 +67,24 @@ pub fn save(planned: Plan, new_service: Service, planned_from: Revision, edit pr
     are_made(planned.withheld_rooms + planned.corrected_rooms)
   }
 
-  // If it finishes, every room has been changed, and every group saved or its refusal noted.
+  // If it finishes, every room has been changed but those that a refused entry holds back, and
+  // every group has been saved or its refusal noted.
+  claim if succeeds { are_made(planned.withheld_rooms + planned.corrected_rooms) }
+
   claim if succeeds {
-    are_made(planned.withheld_rooms + planned.corrected_rooms) and are_made(planned.released_rooms)
+    every change in planned.released_rooms {
+      any Service.set_rooms(_, _, rooms) returned _ { rooms.has(change) }
+        or any group in planned.groups {
+          holds.includes(group.areas, change.place)
+            and is_noted(group, progress.refusals, progress.refused_entries)
+        }
+    }
   }
 
   claim if succeeds {
-    every group in planned.groups { is_dealt_with(group, progress.refusals) }
+    every group in planned.groups {
+      is_accepted(group) or is_noted(group, progress.refusals, progress.refused_entries)
+    }
   }
 
   urgent = planned.withheld_rooms + planned.corrected_rooms
@@ -58,17 +93,54 @@ pub fn save(planned: Plan, new_service: Service, planned_from: Revision, edit pr
     revision = new_service.add_sections(revision, planned.new_sections)
   }
 
-  // A group that's refused mustn't keep every later one from being saved, run after run.
+  // The plan's rooms count on its changes to the untraced list, so those go first. If one is
+  // refused, its burials are unresolved after all, and no room may show where they might be.
+  var doubts = Doubts([], []), shown = copy planned.shown_rooms
   for group in planned.groups {
-    revision = new_service.save_graves(revision, group) catch Refusal(refusal) {
-      progress.refusals.append(group.graves.map(grave => refusal_problem(grave, refusal)))
-      continue
+    if group.areas.is_empty() { continue }
+    sent = group.with_doubts(doubts)
+    if save_group(sent, new_service, edit revision, edit progress) {
+      shown.append(plan.rooms_shown_by(sent.graves))
+    } else {
+      doubts.add(group.areas)
     }
-
-    progress.saved_count += group.graves.size
   }
 
-  _ = change_rooms(planned.released_rooms, new_service, revision, edit progress.refused_rooms)
+  doubted = shown
+    .filter(it => doubts.cover(it.place))
+    .map(it => RoomChange { ..it, room: it.room.withheld() })
+  revision = change_rooms(doubted, new_service, revision, edit progress.refused_rooms)
+
+  for group in planned.groups {
+    if not group.areas.is_empty() { continue }
+    _ = save_group(group.with_doubts(doubts), new_service, edit revision, edit progress)
+  }
+
+  released = planned.released_rooms.filter(change => not doubts.cover(change.place))
+  _ = change_rooms(released, new_service, revision, edit progress.refused_rooms)
+}
+
+// Returns false if it's refused, which mustn't keep every later group from being saved, run after
+// run.
+fn save_group(
+  group: Group,
+  new_service: Service,
+  edit revision: Revision,
+  edit progress: Progress,
+) -> Bool {
+  revision = new_service.save_graves(revision, group) catch Refusal(refusal) {
+    progress.refusals.append(group.graves.map(grave => refusal_problem(grave, refusal)))
+
+    // Someone who was traced is listed with their grave, if that was sent.
+    if not group.untraced.is_empty() or group.graves.is_empty() {
+      progress.refused_entries.push(refused_entries_problem(group, refusal))
+    }
+
+    return false
+  }
+
+  progress.saved_count += group.graves.size
+  true
 }
 
 // If the service refuses any, it fails once it has made all of the others.
@@ -118,6 +190,15 @@ fn refusal_problem(grave: Grave, refusal: Refusal) -> Problem {
     kind: :refused,
     graves: [grave.place.label()],
     record_ids: grave.record_ids(),
+    detail: refusal.reason,
+  }
+}
+
+fn refused_entries_problem(group: Group, refusal: Refusal) -> Problem {
+  Problem {
+    kind: :refused,
+    graves: ["untraced"],
+    record_ids: group.untraced.map(entry => entry.id()) + group.traced,
     detail: refusal.reason,
   }
 }
