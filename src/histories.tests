@@ -1,5 +1,7 @@
 // Lets clerks spoil the register of a made-up cemetery, and converts it run by run.
 import random { Rng }
+import ./findings { Finding }
+import ./graves { Grave }
 import ./model { Contents, Verdict }
 import ./plan { Cemetery, Plan }
 import ./records { Row }
@@ -79,16 +81,25 @@ fn false_removal(edit rng: Rng) -> Text {
   }
 }
 
+fn everywhere(cemetery: Cemetery) -> List<Grave> {
+  cemetery.graves.values() + [rules.as_grave(cemetery.untraced)]
+}
+
 // Checks the rules after each change, since a run may stop anywhere. `has_people` is whether the
 // ids say who's who, as those of a made-up history do.
-fn run_once(edit cemetery: Cemetery, rows: [Row], has_people: Bool = true) -> Plan {
-  verdict = model.judge(rows, cemetery.graves.values())
-  planned = Plan(rows, cemetery, ["A", "B"], "2027")
+fn run_once(
+  edit cemetery: Cemetery,
+  rows: [Row],
+  found: [Finding] = [],
+  has_people: Bool = true,
+) -> Plan {
+  verdict = model.judge(rows, cemetery.graves.values(), cemetery.untraced, found)
+  planned = Plan(rows, cemetery, ["A", "B"], "2027", found)
   for it in planned.withheld_rooms + planned.corrected_rooms {
     cemetery.graves[it.place].room = it.room
   }
 
-  rules.expect_no_false_room(cemetery.graves.values(), rows)
+  rules.expect_no_false_room(cemetery.graves.values(), rows, found)
 
   cemetery.sections.extend(planned.new_sections)
   for group in planned.groups {
@@ -100,30 +111,35 @@ fn run_once(edit cemetery: Cemetery, rows: [Row], has_people: Bool = true) -> Pl
       cemetery.graves[grave.place] = grave
     }
 
-    all = cemetery.graves.values()
+    listed = copy cemetery.untraced
+    gone = group.untraced.map(entry => entry.id()) + group.traced
+    cemetery.untraced = listed.filter(entry => not gone.has(entry.id())) + group.untraced
+
+    all = everywhere(cemetery)
+    rules.expect_still_saved(listed, all)
     if has_people {
       rules.expect_one_resting_place_each(all, it => truth.person_of(it.record))
     }
 
     rules.expect_whole_histories(all)
     rules.expect_no_false_removal(all)
-    rules.expect_no_false_room(all, rows)
+    rules.expect_no_false_room(cemetery.graves.values(), rows, found)
   }
 
   for it in planned.released_rooms { cemetery.graves[it.place].room = it.room }
-  rules.expect_no_false_room(cemetery.graves.values(), rows)
+  rules.expect_no_false_room(cemetery.graves.values(), rows, found)
 
   expect_as_judged(verdict, planned, cemetery)
 
   // No row is dropped in silence.
-  saved = cemetery.graves.values().flat_map(grave => grave.burials + grave.former_burials)
+  saved = everywhere(cemetery).flat_map(grave => grave.burials + grave.former_burials)
   for row in rows {
     grave = Typed.all.first_where(it => it.location == row.location)?.meanings else ""
     expect saved.any(burial => burial.record == row.id)
       or planned.problems.any(it => it.record_ids.has(row.id) or it.graves.has(grave))
   }
 
-  again = Plan(rows, cemetery, ["A", "B"], "2027")
+  again = Plan(rows, cemetery, ["A", "B"], "2027", found)
   expect again.groups.is_empty() and again.new_sections.is_empty()
   expect again.withheld_rooms.is_empty() and again.corrected_rooms.is_empty()
   expect again.released_rooms.is_empty()
@@ -134,6 +150,14 @@ fn run_once(edit cemetery: Cemetery, rows: [Row], has_people: Bool = true) -> Pl
 fn expect_as_judged(verdict: Verdict, planned: Plan, cemetery: Cemetery) {
   sent = planned.groups.flat_map(group => group.graves.map(grave => rules.label_of(grave)))
   expect sent.all(label => verdict.ready.has(label))
+
+  for entry in planned.groups.flat_map(group => group.untraced) {
+    expect verdict.untraced.any(row => row.id == entry.id())
+  }
+
+  for row in verdict.untraced {
+    expect cemetery.untraced.any(entry => entry.id() == row.id and entry.location == row.location)
+  }
 
   by_label = Map.of(cemetery.graves.values(), grave => (rules.label_of(grave), grave))
   for label, contents in verdict.ready {
@@ -238,5 +262,76 @@ test "whatever is in the register, just the model's graves are held back" (seed:
       _ = run_once(edit cemetery, rows, has_people: false)
       if rng.below(2) == 0 { cemetery = Cemetery {} }
     }
+  }
+}
+
+// Loses a row's location and closes its search, finds one again, probes a grave or drops a finding.
+fn do_fieldwork(edit rows: List<Row>, edit found: List<Finding>, edit rng: Rng) {
+  if rows.is_empty() { return }
+  at = rng.below(rows.size)
+  day = "{1900 + rng.below(10)}-{["03-14", "12-31"][rng.below(2)]}"
+  grave = Typed.all[rng.below(4)].location
+  match rng.below(7) {
+    0 | 1 => {
+      rows[at].location = Typed.all[4 + rng.below(4)].location
+      if rng.below(5) == 0 { rows[at].buried = "" }
+      found.push(Finding { line: 2, kind: :untraced, subject: rows[at].id, day })
+    }
+    2 => if edit rows.first_where(it => rules.meanings(it.location).size > 1) is some(row) {
+      row.location = grave
+    }
+    3 => if not found.is_empty() { _ = found.remove(rng.below(found.size)) }
+    else => found.push(Finding { line: 2, kind: :probed(rng.below(5)), subject: grave, day })
+  }
+}
+
+test "whatever staff find or forget between runs, the rules hold" (seed: u64) {
+  set_time_limit(120s)
+  var rng = random.new(seed)
+  for _ in 0..10 {
+    history = truth.make_up(edit rng)
+    var cemetery = Cemetery {}, seen = List<Row>(), found = List<Finding>()
+    var rows = history.some_register(edit rng)
+    for run in 0..5 {
+      if rng.below(4) == 0 { rows = history.rows() }
+      if rng.below(3) == 0 { spoil(edit rows, Slip.all, edit rng) }
+      for _ in 0..rng.below(if run == 0 { 8 } else { 3 }) {
+        do_fieldwork(edit rows, edit found, edit rng)
+      }
+
+      _ = run_once(edit cemetery, rows, found)
+      seen.extend(rows)
+      rules.expect_nothing_invented(everywhere(cemetery), seen)
+    }
+  }
+}
+
+test "whichever locations are lost, true probes never show room that isn't there" (seed: u64) {
+  set_time_limit(120s)
+  var rng = random.new(seed)
+  for _ in 0..10 {
+    history = truth.make_up(edit rng)
+    var cemetery = Cemetery {}, rows = history.rows()
+    var found = history.probes.filter(_ => rng.below(3) == 0)
+    for edit row in rows {
+      typed = Typed.all[4 + rng.below(4)]
+      if rng.below(3) == 0 and typed.meanings.contains(rules.meanings(row.location)[0]) {
+        row.location = typed.location
+        found.push(Finding { line: 2, kind: :untraced, subject: row.id, day: "2026-03-01" })
+      }
+    }
+
+    rng.shuffle(edit found)
+    for register in [rows, history.rows()] {
+      expect run_once(edit cemetery, register, found).problems.all(it => it.kind == :unused_finding)
+      for _, grave in cemetery.graves {
+        at = Typed.all.find_where(it => it.meanings == rules.label_of(grave))
+          else panic("it's a plot")
+        expect grave.room.is_withheld
+          or (grave.room.places is some(places) and places <= history.plots[at].room())
+      }
+    }
+
+    expect cemetery.untraced.is_empty()
   }
 }

@@ -1,20 +1,23 @@
 // A slow, plain model of which graves a run holds back, written from NOTES.md and README.md. It
 // calls none of the program's logic, and knows only the locations and removals in rules.tests.
+import ./findings { Finding }
 import ./graves { Burial, Grave }
 import ./records { Row }
-import ./rules { number }
+import ./rules { is_earlier, number, span }
+import ./untraced { Entry }
 
-// The graves that are ready, by label, and those that are in doubt.
-pub data Verdict { ready: Map<Text, Contents>, doubted: List<Text> }
+// The graves that are ready, by label, the untraced rows that are, and the graves in doubt.
+pub data Verdict { ready: Map<Text, Contents>, untraced: List<Row>, doubted: List<Text> }
 
 // The ids of those who rest in a grave, deepest first, and of the others, sorted.
 pub data Contents { resting: List<Text>, former: List<Text> }
 
-pub fn judge(rows: [Row], saved: [Grave]) -> Verdict {
-  strays = saved.flat_map(grave => strays_in(grave, rows))
+pub fn judge(rows: [Row], saved: [Grave], listed: [Entry], found: [Finding]) -> Verdict {
+  strays = (saved + [rules.as_grave(listed)]).flat_map(grave => strays_in(grave, rows))
   disputed = saved.filter(grave => is_disputed(grave, rows)).map(grave => rules.label_of(grave))
   faulty = rows.filter(row => {
     is_unreadable(row)
+      or (grave_of(row) is none and rules.lost_on(row, found) is none)
       or has_broken_history(row, rows)
       or rows.any(other => may_be_duplicates(row, other, rows))
       or strays.any(it => it.record == row.id or look_alike(as_row(it), row))
@@ -34,8 +37,36 @@ pub fn judge(rows: [Row], saved: [Grave]) -> Verdict {
     }
   }
 
-  doubted = held.flat_map(row => rules.meanings(row.location) + rules.moved_within(row))
-  Verdict { ready, doubted: doubted + disputed }
+  var doubted = held.flat_map(row => rules.meanings(row.location) + rules.moved_within(row))
+  untraced = rows.filter(row => grave_of(row) is none and not held.has(row))
+  for row in untraced {
+    buried = rules.lost_on(row, found) else panic("a row with no finding is held")
+    doubted.append(unmeasured(row.location, buried, rows, found))
+  }
+
+  for entry in listed {
+    burial = entry.burial.value
+    if strays.has(burial) or held.any(row => row.id == burial.record and grave_of(row) is none) {
+      doubted.append(rules.meanings(entry.location))
+    } else if held.any(row => row.id == burial.record) {
+      doubted.append(unmeasured(entry.location, burial.buried, rows, found))
+    }
+  }
+
+  for grave in saved {
+    day = grave.room.probed else continue
+    label = rules.label_of(grave)
+    if rules.probes_of(label, found).all(it => is_earlier(it.day, day)) { doubted.push(label) }
+  }
+
+  Verdict { ready, untraced, doubted: doubted + disputed }
+}
+
+fn unmeasured(location: Str, buried: Str, rows: [Row], found: [Finding]) -> List<Text> {
+  rules.meanings(location).filter(label => {
+    resting = contents(label, rows)?.resting else []
+    not rules.measured_on(label, resting, rows, found).any(date => is_earlier(buried, date))
+  })
 }
 
 // The rows that are joined to `start`, directly or through others.
@@ -52,15 +83,6 @@ fn spread(start: [Row], rows: [Row], joins: fn(Row, Row) -> Bool) -> List<Row> {
 
 // ## One row
 
-// The first and last day that a date could be, as YYYYMMDD. One that can't be read could be any.
-fn span(date: Str) -> (Int, Int) {
-  day = date.replace("-", "").to_int() else return (0, 99999999)
-  scale = 10.pow(8 - "{day}".size)
-  (day * scale, day * scale + scale - 1)
-}
-
-fn is_earlier(a: Str, b: Str) -> Bool { span(a).1 < span(b).0 }
-
 fn differ(a: Str, b: Str) -> Bool { is_earlier(a, b) or is_earlier(b, a) }
 
 fn is_known(date: Str) -> Bool { span(date).0 > 0 }
@@ -73,8 +95,7 @@ fn is_removed(row: Row) -> Bool { rules.outside.has(row.removed_to) }
 
 fn is_unreadable(row: Row) -> Bool {
   all_dates = [row.born, row.died, row.buried, row.exhumed]
-  grave_of(row) is none
-    or all_dates.any(date => (date != "" and not is_known(date)) or is_earlier("2027", date))
+  all_dates.any(date => (date != "" and not is_known(date)) or is_earlier("2027", date))
     or [row.depth, row.capacity].any(cell => cell != "" and number(cell) is none)
     or (row.removed_to != "" and not is_removed(row))
     or row.namesake is not "" | "true" | "false"
@@ -221,7 +242,7 @@ fn strays_in(grave: Grave, rows: [Row]) -> List<Burial> {
     ]
     has_same_move = it.reburied_as == next_burial(row, rows)?.id
       and it.removed_to == if is_removed(row) { row.removed_to } else { none }
-    grave_of(row) != rules.label_of(grave)
+    (grave.place.section != "untraced" and grave_of(row) != rules.label_of(grave))
       or row.name != it.name
       or all_dates.any(((saved, typed)) => not typed.starts_with(saved))
       or not (grave.burials.has(it) or has_same_move)

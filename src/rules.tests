@@ -1,4 +1,5 @@
 // The spec's rules as checks on what the new service holds. They call none of the program's logic.
+import ./findings { Finding }
 import ./graves { Burial, Grave, Room }
 import ./places { Place }
 import ./records { Row }
@@ -127,8 +128,36 @@ pub fn number(cell: Str) -> Int? {
   if whole == "0" { none } else { whole.to_int() }
 }
 
-// A grave that shows room has to have every row that might be in it, and nobody else.
-pub fn expect_no_false_room(cemetery: [Grave], rows: [Row]) {
+// The first and last day that a date could be, as YYYYMMDD. One that can't be read could be any.
+pub fn span(date: Str) -> (Int, Int) {
+  day = date.replace("-", "").to_int() else return (0, 99999999)
+  scale = 10.pow(8 - "{day}".size)
+  (day * scale, day * scale + scale - 1)
+}
+
+pub fn is_earlier(a: Str, b: Str) -> Bool { span(a).1 < span(b).0 }
+
+// When the row counts as buried, if it has a finding.
+pub fn lost_on(row: Row, found: [Finding]) -> Text? {
+  closings = found.filter(it => it.kind == :untraced and it.subject == row.id)
+  last = try closings.max_by(it => span(it.day).0)
+  if row.buried != "" { return row.buried }
+  if is_earlier(last.day, row.died) { row.died } else { last.day }
+}
+
+pub fn probes_of(label: Str, found: [Finding]) -> List<Finding> {
+  found.filter(it => it.kind != :untraced and meanings(it.subject) == [label])
+}
+
+// `resting` has the ids of those who rest in the grave, deepest first.
+pub fn measured_on(label: Str, resting: [Text], rows: [Row], found: [Finding]) -> List<Text> {
+  tops = rows.filter(row => row.id == resting.last() and row.depth != "")
+  tops.map(row => row.buried) + probes_of(label, found).map(it => "{it.day}")
+}
+
+// A grave that shows room has to have every row that might be in it, and nobody else. It may only
+// lack one that's untraced, if it was measured since.
+pub fn expect_no_false_room(cemetery: [Grave], rows: [Row], found: [Finding]) {
   for grave in cemetery {
     if grave.room.is_withheld or (grave.room.places else 0) == 0 { continue }
 
@@ -139,7 +168,13 @@ pub fn expect_no_false_room(cemetery: [Grave], rows: [Row]) {
       expect not moved_within(row).has(label)
       typed = Typed.all.first_where(it => it.location == row.location) else panic("it's in Typed")
       if not typed.meanings.contains(label) { continue }
-      expect typed.meanings == label
+      if typed.meanings != label {
+        measured = measured_on(label, grave.burials.map(it => it.record), rows, found)
+        expect lost_on(row, found) is some(buried)
+          and measured.any(date => is_earlier(buried, date))
+        continue
+      }
+
       candidates.push(row.id)
       if number(row.capacity) is some(capacity) {
         expect grave.burials.size + (grave.room.places else 0) <= capacity

@@ -1,5 +1,6 @@
 // Makes up a cemetery's true history, and the register that careful clerks would have kept of it.
 import random { Rng }
+import ./findings { Finding }
 import ./records { Row }
 import ./rules { Typed }
 
@@ -18,7 +19,8 @@ pub fn Plot.room(self) -> Int { capacity - @levels.size }
 pub fn Plot.is_clear(self) -> Bool { Set.of(@years).size == @years.size }
 
 // `plots` are the first four graves of Typed. `registers` has the rows as they were at each step.
-pub data History { plots: List<Plot>, registers: List<List<Row>> }
+// `probes` has what a rod would have found in each plot at the end of each year.
+pub data History { plots: List<Plot>, registers: List<List<Row>>, probes: List<Finding> }
 
 pub fn History.rows(self) -> List<Row> { @registers[@registers.size - 1] }
 
@@ -35,9 +37,13 @@ pub fn person_of(id: Str) -> Text { id.cut('.').0 }
 // Coffins are lifted from any level, and several things may happen on one day.
 pub fn make_up(edit rng: Rng) -> History {
   var plots = List.filled(4, Plot {}), rows = List<Row>(), registers = List<List<Row>>()
-  var year = 1900
+  var year = 1900, probes = List<Finding>()
   for step in 0..2 + rng.below(10) {
-    if rng.below(3) > 0 { year += 1 }
+    if rng.below(3) > 0 {
+      probes.append(probe_all(plots, year))
+      year += 1
+    }
+
     to = min(rng.below(4), rng.below(4))
     if plots[to].room() == 0 { continue }
 
@@ -71,7 +77,16 @@ pub fn make_up(edit rng: Rng) -> History {
     registers.push(rows)
   }
 
-  History { plots, registers }
+  History { plots, registers, probes: probes + probe_all(plots, year) }
+}
+
+fn probe_all(plots: [Plot], year: Int) -> List<Finding> {
+  List.filled_by(plots.size, i => Finding {
+    line: 2,
+    kind: :probed(plots[i].room()),
+    subject: Typed.all[i].location,
+    day: "{year}-12-31",
+  })
 }
 
 // Leaves the other coffins where they are.
