@@ -121,7 +121,7 @@ def test_example():
 
 def test_large_register():
     """100,000 burials in 25,000 graves, and an ossuary that 1,000 of them were moved to."""
-    for collection in rows, sections, graves, saves:
+    for collection in rows, sections, graves, untraced, saves:
         collection.clear()
     for i in range(100_000):
         rows.append({
@@ -157,9 +157,43 @@ def test_large_register():
     assert all(grave["room"]["withheld"] for grave in graves.values())
 
 
+def test_many_findings():
+    """100,000 burials, of which 10,000 are untraced, in 30,000 graves, of which half are probed."""
+    for collection in rows, sections, graves, untraced, saves:
+        collection.clear()
+    for i in range(90_000):
+        cells = {"location": f"A/{i // 3 + 1}", "buried": 1850 + i % 3 * 20, "capacity": 6}
+        rows.append({"id": i, "name": f"Person {i}", **cells})
+    for i in range(10_000):
+        cells = {"location": ["", "Section A", f"grave {i}"][i % 3], "buried": month(2_400 + i % 1_200)}
+        rows.append({"id": f"u{i}", "name": f"Lost {i}", **cells})
+    with open("findings.csv", "w", encoding="utf-8-sig", newline="") as file:
+        sheet = csv.writer(file)
+        sheet.writerow(["finding", "subject", "date", "places"])
+        sheet.writerows(["untraced", f"u{i}", "2026-03-01", ""] for i in range(10_000))
+        sheet.writerows(["probed", f"A/{i + 1}", "2026-05-01", 1] for i in range(15_000))
+
+    def shown():
+        return sorted(it["room"]["places"] for it in graves.values() if not it["room"]["withheld"])
+
+    convert(0, "-s", "A", "--findings", "findings.csv", "--report", "problems.csv")
+    assert len(untraced) == 10_000 and shown() == [1] * 15_000
+    unknown = {"born": "", "died": "", "exhumed": ""}
+    assert untraced["u0"] == {"record": "u0", "name": "Lost 0", "buried": "1900-01", "location": "", **unknown}
+
+    convert(2, "--findings", "findings.csv", "--report", "findings.csv")
+    assert len(convert(1)) == 10_000 + 15_000
+    assert len(untraced) == 10_000 and shown() == []
+
+    for i in range(10_000):
+        rows[90_000 + i]["location"] = f"A/{i + 1}"
+    assert convert(0, "--findings", "findings.csv") == []
+    assert not untraced and shown() == [1] * 15_000 + [3] * 15_000
+
+
 def test_reused_graves():
     """Two common graves that 1,000 people each have left, 100 of them with no dates."""
-    for collection in rows, sections, graves, saves:
+    for collection in rows, sections, graves, untraced, saves:
         collection.clear()
 
     def bury(location, **cells):
@@ -182,7 +216,7 @@ def test_reused_graves():
 
 def check_common_grave(stays, capacity):
     """Has all of these leave one grave. Enough have no dates to hold its last coffin at the top."""
-    for collection in rows, sections, graves, saves:
+    for collection in rows, sections, graves, untraced, saves:
         collection.clear()
     for i, cells in enumerate([{**stay, "removed_to": "Leeds"} for stay in stays] + [{"buried": 2020}]):
         rows.append({"id": i, "name": f"Person {i}", "location": "A1", "capacity": capacity, **cells})
@@ -222,3 +256,4 @@ test_reused_graves()
 test_receiving_vault()
 test_vague_vaults()
 test_large_register()
+test_many_findings()
