@@ -55,7 +55,10 @@ test "so do any two dates" (seed: u64) {
     (a, a_first, a_last) = drawn_date(edit rng)
     (b, b_first, b_last) = drawn_date(edit rng)
     expect is_before(a, b) == (a_last < b_first)
-    expect (end_key(a) < b) == (a_last < b_first)
+    if a_last != b_last {
+      expect last_to_end(a, b) == if a_last > b_last { a } else { b }
+    }
+
     expect overlap(a, b) == (a_first <= b_last and b_first <= a_last)
     expect is_within(a, b) == (b_first <= a_first and a_last <= b_last)
   }

@@ -23,7 +23,7 @@ pub data Differences {
 data Stray { place: Place?, burial: Burial, name: Name, reason: Text }
 
 // Whether `now` is the same burial as `was`, with at most fuller dates or a move added.
-spec fn adds_to(was: Burial, now: Burial) -> Bool {
+pub spec fn adds_to(was: Burial, now: Burial) -> Bool {
   now.record == was.record
     and now.name == was.name
     and now.born.starts_with(was.born)
@@ -70,6 +70,17 @@ pub spec fn reports_misplaced(grave: Grave, place: Place, all: [Record], found: 
   }
 }
 
+// A problem names each record that would do more than add to its entry on the untraced list.
+pub spec fn reports_changed(listed: [Entry], register: Survey, found: [Problem]) -> Bool {
+  every entry in listed {
+    every record in register.records {
+      record.id != entry.id()
+        or is_named(record, found)
+        or adds_to(entry.burial.value, graves.burial_of(record, register.reburials))
+    }
+  }
+}
+
 pub spec fn agrees(grave: Grave, place: Place, register: Survey) -> Bool {
   has_records_of(grave, place, register.records)
     and if register.graves.get(place) is some(rebuilt) { keeps(grave, rebuilt) }
@@ -85,6 +96,8 @@ pub fn find(register: Survey, saved: Map<Place, Grave>, listed: [Entry]) -> Diff
   claim every place, grave in saved {
     reports_misplaced(grave, place, register.records, result.problems)
   }
+
+  claim reports_changed(listed, register, result.problems)
 
   by_id = records.by_id(register.records)
   by_place = records.by_place(register.records)
@@ -137,11 +150,15 @@ pub fn find(register: Survey, saved: Map<Place, Grave>, listed: [Entry]) -> Diff
 // Returns the untraced entries that the register contradicts, and their problems. It may give them
 // any location.
 fn find_untraced(register: Survey, listed: [Entry]) -> (List<Entry>, List<Problem>) {
+  claim reports_changed(listed, register, result.1)
+
   if listed.is_empty() { return ([], []) }
 
   by_id = records.by_id(register.records)
   var disputed = List<Entry>(), found = List<Problem>(), strays = List<Stray>()
-  for entry in listed {
+  for at, entry in listed {
+    invariant reports_changed(listed[..at], register, found)
+
     burial = entry.burial.value
     record = by_id.get(burial.record)
     reason =

@@ -8,7 +8,7 @@ fn unused_findings(register: Survey, saved: Cemetery) -> List<Problem> {
   if register.findings.is_empty() { return [] }
 
   var ids = Set.of(register.records.map(record => record.id))
-  ids.extend(saved.graves.values().flat_map(grave => grave.record_ids()))
+  ids.extend(graves.record_ids_in(saved.graves.values()))
   ids.extend(saved.untraced.map(entry => entry.id()))
   known = Set.of(register.records.filter_map(record => record.place()) + saved.graves.keys())
 
@@ -31,11 +31,14 @@ fn missing_probe(place: Place, register: Survey, saved: Cemetery) -> Day? {
   if register.probes.get(place) is some(probe) and probe.day >= day { none } else { day }
 }
 
-fn missing_probe_problem(place: Place, register: Survey, saved: Cemetery) -> Problem? {
-  day = try missing_probe(place, register, saved)
-  detail =
-    "it was probed on {day}, and shows no room until --findings has that probe or a later one"
-  Problem { kind: :missing_probe, graves: [place.label()], record_ids: [], detail }
+fn missing_probes(register: Survey, saved: Cemetery) -> List<Problem> {
+  claim every problem in result { problem.record_ids.is_empty() }
+
+  saved.graves.keys().filter_map(place => {
+    day = try missing_probe(place, register, saved)
+    detail = "it was probed on {day}, and shows no room until --findings has that or a later probe"
+    Problem { kind: :missing_probe, graves: [place.label()], record_ids: [], detail }
+  })
 }
 
 fn probed_room(grave: Grave, register: Survey, saved: Cemetery) -> Room {
@@ -47,25 +50,66 @@ fn probed_room(grave: Grave, register: Survey, saved: Cemetery) -> Room {
   Room { ..grave.room, places: probe.places_left(grave, register.reburials), probed: probe.day }
 }
 
+// Where the service knows of something that the register and the findings don't settle: a probe
+// that's missing, or an entry whose row is disputed, or both unclear and unresolved.
+fn saved_doubts(
+  register: Survey,
+  saved: Cemetery,
+  unresolved: [Record],
+  disputed: [Entry],
+) -> List<Area> {
+  claim every place, _ in saved.graves {
+    missing_probe(place, register, saved) is none or result.has(place.area())
+  }
+
+  forgotten = saved.graves.keys().filter(place => missing_probe(place, register, saved) is not none)
+  unclear = entries_of(unresolved, saved, record => record.location is :vague(_))
+  forgotten.map(place => place.area()) + untraced.areas_of(disputed + unclear, register.sections)
+}
+
 fn entries_of(all: [Record], saved: Cemetery, is_wanted: fn(Record) -> Bool) -> List<Entry> {
   ids = Set.of(all.filter_map(record => if is_wanted(record) { record.id } else { none }))
   saved.untraced.filter(entry => ids.has(entry.id()))
 }
 
 // The graves that weren't measured certainly after each untraced burial that might be in them.
-fn unmeasured_graves(register: Survey, saved: Cemetery, waiting: [Entry]) -> List<Place> {
-  losses = untraced.Losses(
-    register.records.filter_map(record => untraced.loss_of(record))
-      + waiting.map(entry => entry.loss(register.sections))
-  )
+fn unmeasured_graves(register: Survey, saved: Cemetery, unresolved: [Record]) -> List<Place> {
+  claim every place: Place {
+    if register.graves.has(place) or saved.graves.has(place) {
+      result.has(place) or allows_for_untraced(place, register)
+    }
+  }
+
+  // Someone who's been traced to a grave that's held is still untraced on the service.
+  waiting = entries_of(unresolved, saved, record => record.location is :exact(_))
+  all = register.records.filter_map(record => untraced.loss_of(record))
+    + waiting.map(entry => entry.loss(register.sections))
+  losses = Losses(all)
   with_depth = Set.of(register.records.filter_map(record => record.depth.map(_ => record.id)))
-  Set.of(register.graves.keys() + saved.graves.keys()).keys().filter(place => {
-    probed: Date = register.probes.get(place)?.day else ""
-    is_measured = losses.are_before(place, probed)
-      or (register.graves.get(place) is some(grave)
-        and grave.burials.last() is some(top)
-        and with_depth.has(top.record)
-        and losses.are_before(place, top.buried))
-    not is_measured
-  })
+  prove every record in register.records {
+    if record.search is some(search) and record.location is :vague(areas) {
+      any loss in all {
+        loss.areas == areas and loss.buried == untraced.counts_as_buried(record, search)
+      }
+    }
+  }
+
+  prove every id in with_depth {
+    any own in register.records { own.id == id and own.depth is not none }
+  }
+
+  prove every place: Place {
+    not is_measured(place, register, losses, with_depth) or allows_for_untraced(place, register)
+  }
+
+  known = Set.of(register.graves.keys() + saved.graves.keys()).keys()
+  known.filter(place => not is_measured(place, register, losses, with_depth))
+}
+
+fn is_measured(place: Place, register: Survey, losses: Losses, with_depth: Set<Text>) -> Bool {
+  losses.are_before(place, register.probes.get(place)?.day else "")
+    or (register.graves.get(place) is some(grave)
+      and grave.burials.last() is some(top)
+      and with_depth.has(top.record)
+      and losses.are_before(place, top.buried))
 }

@@ -43,8 +43,31 @@ pub data Grave is Json {
 
 pub fn Grave.is_empty(self) -> Bool { @burials.is_empty() and @former_burials.is_empty() }
 
+pub spec fn has_burial(grave: Grave, id: Text) -> Bool {
+  any burial in grave.burials + grave.former_burials { burial.record == id }
+}
+
 pub fn Grave.record_ids(self) -> List<Text> {
+  claim every id: Text { result.has(id) == has_burial(self, id) }
+
   (@burials + @former_burials).map(burial => burial.record)
+}
+
+pub fn record_ids_in(all: [Grave]) -> List<Text> {
+  claim every id: Text {
+    result.has(id) == any grave in all { has_burial(grave, id) }
+  }
+
+  var ids = List<Text>()
+  for at, grave in all {
+    invariant every id: Text {
+      ids.has(id) == any done in all[..at] { has_burial(done, id) }
+    }
+
+    ids.append(grave.record_ids())
+  }
+
+  ids
 }
 
 pub fn burial_of(record: Record, reburials: Map<Text, Reburial>) -> Burial {
@@ -64,7 +87,7 @@ fn is_resting(record: Record, reburials: Map<Text, Reburial>) -> Bool {
   not reburials.has(record.id) and record.removed_to is none
 }
 
-spec fn is_copy(burial: Burial, record: Record) -> Bool {
+pub spec fn is_copy(burial: Burial, record: Record) -> Bool {
   burial.record == record.id
     and burial.name == record.name
     and burial.born == record.born
@@ -143,7 +166,7 @@ pub spec fn is_true_to(grave: Grave, records: [Record], reburials: Map<Text, Reb
 // Takes all of the grave's records, and fails with the first contradiction among them.
 pub fn reconstruct(place: Place, records: [Record], reburials: Map<Text, Reburial>) -> Grave {
   claim if succeeds {
-    result.place == place and is_true_to(result, records, reburials)
+    result.place == place and result.room.probed is none and is_true_to(result, records, reburials)
   }
 
   // A contradiction names one of the grave's records, which is what holds the grave back.

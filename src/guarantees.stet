@@ -30,8 +30,48 @@ spec fn is_in_doubt(place: Place, register: Survey, found: [Problem]) -> Bool {
 // belong to it. This doesn't depend on which problems were found.
 spec fn may_show_room(grave: Grave, register: Survey) -> Bool {
   opaque
-  is_as_recorded(grave, register) and every record in register.records {
-    record.location == :exact(grave.place) or not holds.might_belong(record, grave.place)
+  is_as_recorded(grave, register)
+    and is_as_probed(grave, register)
+    and every record in register.records {
+      record.location == :exact(grave.place)
+        or not holds.might_belong(record, grave.place)
+        or (record.moved_within.is_empty()
+          and is_measured_after(record, grave.place, grave.burials, register))
+    }
+}
+
+spec fn is_as_probed(grave: Grave, register: Survey) -> Bool {
+  if register.probes.get(grave.place) is some(probe) {
+    grave.room.probed == probe.day
+      and grave.room.places is some(count)
+      and probe.allows(count, grave.burials)
+  } else {
+    grave.room.probed is none
+  }
+}
+
+// Whether the record is untraced, and certainly earlier than the grave's probe, or than the burial
+// of a top coffin that has its own depth.
+spec fn is_measured_after(
+  record: Record,
+  place: Place,
+  resting: [Burial],
+  register: Survey,
+) -> Bool {
+  search = record.search else return false
+  lost = if record.buried == "" { search.closed } else { record.buried }
+  (register.probes.get(place) is some(probe) and dates.is_before(lost, probe.day))
+    or (resting.last() is some(top)
+      and dates.is_before(lost, top.buried)
+      and any own in register.records { own.id == top.record and own.depth is not none })
+}
+
+// Whether this room has a probe at least as recent as any that the service has for its grave.
+spec fn keeps_probe(room: Room, place: Place, saved: Cemetery) -> Bool {
+  if saved.graves.get(place) is some(was) and was.room.probed is some(day) {
+    room.probed is some(latest) and latest >= day
+  } else {
+    true
   }
 }
 
@@ -41,7 +81,7 @@ spec fn has_change(changes: [RoomChange], place: Place) -> Bool {
 
 // Whether the service has the record's person in exactly one place once `sent` is saved. Their
 // history runs from a first burial to a last, and only that one can be shown as resting.
-spec fn has_one_place(record: Record, register: Survey, saved: Cemetery, sent: [Grave]) -> Bool {
+spec fn has_one_place(record: Record, register: Survey, saved: Cemetery, sent: Group) -> Bool {
   opaque
   any history in register.histories {
     history.has(record)
@@ -59,14 +99,61 @@ spec fn has_one_place(record: Record, register: Survey, saved: Cemetery, sent: [
   }
 }
 
-// Whether the record's grave is sent or finished, and no other grave on the service has the record.
-spec fn is_saved_once(record: Record, register: Survey, saved: Cemetery, sent: [Grave]) -> Bool {
-  record.location is :exact(own)
-    and is_converted(own, register, saved, sent)
-    and every place, grave in saved.graves {
-      place == own
-        or every burial in grave.burials + grave.former_burials { burial.record != record.id }
+// Whether the record's grave or its entry is sent or finished, and no other grave on the service
+// has the record.
+spec fn is_saved_once(record: Record, register: Survey, saved: Cemetery, sent: Group) -> Bool {
+  every place, grave in saved.graves {
+    record.location == :exact(place) or not has_burial(grave, record.id)
+  }
+    and if record.location is :exact(own) {
+      is_converted(own, register, saved, sent.graves)
+    } else {
+      is_listed(record, register, saved.untraced + sent.untraced)
     }
+}
+
+spec fn is_entry_of(entry: Entry, record: Record, register: Survey) -> Bool {
+  graves.is_copy(entry.burial.value, record)
+    and entry.burial.value.reburied_as == register.reburials.get(record.id)?.id
+    and record.search is some(search)
+    and entry.location == search.location
+}
+
+spec fn is_listed(record: Record, register: Survey, entries: [Entry]) -> Bool {
+  any entry in entries { is_entry_of(entry, record, register) }
+}
+
+// Whether the request lists nobody whom a saved grave has, and takes those in its graves off the
+// list.
+spec fn puts_nobody_in_both(sent: Group, saved: Cemetery) -> Bool {
+  opaque
+  every entry in sent.untraced {
+    every _, grave in saved.graves { not has_burial(grave, entry.id()) }
+  }
+    and every entry in saved.untraced {
+      every grave in sent.graves {
+        not has_burial(grave, entry.id()) or sent.traced.has(entry.id())
+      }
+    }
+}
+
+// Whether each entry that the request replaces, or takes off the list, is at most added to.
+spec fn loses_no_entry(sent: Group, saved: Cemetery) -> Bool {
+  opaque
+  every was in saved.untraced {
+    every now in sent.untraced {
+      now.id() != was.id() or differences.adds_to(was.burial.value, now.burial.value)
+    }
+  }
+    and every was in saved.untraced {
+      not sent.traced.has(was.id())
+        or any grave in sent.graves { keeps_entry(grave, was) }
+        or any _, grave in saved.graves { keeps_entry(grave, was) }
+    }
+}
+
+spec fn keeps_entry(grave: Grave, was: Entry) -> Bool {
+  any now in grave.burials + grave.former_burials { differences.adds_to(was.burial.value, now) }
 }
 
 // Whether the burial is word for word the row, apart from spaces around its dates.

@@ -192,8 +192,28 @@ fn waiting_problems(group: [Record], troubled: Set<Text>) -> List<Problem> {
   cause = group.first_where(record => troubled.has(record.id)) else return []
   detail = "reburials join it to record {cause.id} ({cause.grave_label()}), which has a problem"
   var parts = records.by_place(group).values()
-  for record in group {
+  for at, record in group {
+    invariant every done in group[..at] {
+      done.location is :exact(_) or any members in parts { members == [done] }
+    }
+
+    invariant every _, members in records.by_place(group) { parts.has(members) }
+
     if record.location is :vague(_) { parts.push([record]) }
+  }
+
+  prove every record in group {
+    any members in parts {
+      members.has(record) and every other in members {
+        other == record or (record.location is :exact(_) and other.location == record.location)
+      }
+    }
+  } by {
+    if record.location is :exact(place) {
+      prove records.by_place(group).get(place) is some(members)
+        and parts.has(members)
+        and members.has(record)
+    }
   }
 
   prove every members in parts {

@@ -1,18 +1,18 @@
 // Decides what one run sends to the new service, and what it tells the staff.
-part fieldwork, guarantees, proofs/plan_lemmas
+part fieldwork, guarantees, proofs/list_lemmas, proofs/plan_lemmas
 
 import json { Json }
 import ./dates { Date, Day }
 import ./differences
 import ./findings { Finding }
-import ./graves { Burial, Grave, Room }
+import ./graves { Burial, Grave, Room, has_burial }
 import ./holds { Doubts, Linked }
 import ./people
 import ./places { Area, Place, Sections }
 import ./problems { Problem, has_problem, is_named }
 import ./records { Record, Row }
 import ./survey { Survey }
-import ./untraced { Entry }
+import ./untraced { Entry, Losses }
 
 // What the new service has already. It's the only record of which graves are finished.
 pub data Cemetery {
@@ -130,7 +130,41 @@ fn plan_for(register: Survey, saved: Cemetery, new_sections: [Text]) -> Plan {
   claim every group in result.groups {
     every grave in group.graves {
       every record in records.all_at(grave.place, register.records) {
-        has_one_place(record, register, saved, group.graves)
+        has_one_place(record, register, saved, group)
+      }
+    }
+  }
+
+  // **Untraced burials.** Each entry that's sent is a copy of a record that has no problem, and its
+  // request completes that person's history.
+  claim every group in result.groups {
+    every entry in group.untraced {
+      any record in register.records {
+        is_entry_of(entry, record, register)
+          and not is_named(record, result.problems)
+          and has_one_place(record, register, saved, group)
+      }
+    }
+  }
+
+  // Any other record with a vague location has a problem, or the service has just its entry.
+  claim every record in register.records {
+    record.location is :exact(_)
+      or is_named(record, result.problems)
+      or is_listed(record, register, saved.untraced)
+      or any group in result.groups { is_listed(record, register, group.untraced) }
+  }
+
+  // **Never both in a grave and on the list, and never in neither,** whichever requests take
+  // effect.
+  claim every group in result.groups {
+    puts_nobody_in_both(group, saved) and loses_no_entry(group, saved)
+  }
+
+  claim every group in result.groups {
+    every other in result.groups {
+      every entry in group.untraced {
+        every grave in other.graves { not has_burial(grave, entry.id()) }
       }
     }
   }
@@ -176,6 +210,15 @@ fn plan_for(register: Survey, saved: Cemetery, new_sections: [Text]) -> Plan {
       or has_change(result.corrected_rooms, place)
   }
 
+  // **No probe is forgotten.** No change takes a probe's date off a room, or puts it back.
+  claim every group in result.groups {
+    every grave in group.graves { keeps_probe(grave.room, grave.place, saved) }
+  }
+
+  claim every change in result.withheld_rooms + result.corrected_rooms + result.released_rooms {
+    keeps_probe(change.room, change.place, saved)
+  }
+
   // **Nothing that's saved is dropped or changed** when its grave is rewritten.
   claim every group in result.groups {
     every grave in group.graves {
@@ -194,17 +237,12 @@ fn plan_for(register: Survey, saved: Cemetery, new_sections: [Text]) -> Plan {
 
   compared = differences.find(register, saved.graves, saved.untraced)
   decided = holds.decide(register.records, register.problems + compared.problems)
-  forgotten = saved.graves.keys().filter(place => missing_probe(place, register, saved) is not none)
   var doubts = Doubts(decided.unresolved, compared.disputed)
-  doubts.add(forgotten.map(place => place.area()))
-  doubts.add(untraced.areas_of(compared.disputed_entries, register.sections))
-  unclear = entries_of(decided.unresolved, saved, record => record.location is :vague(_))
-  doubts.add(untraced.areas_of(unclear, register.sections))
-
-  // Someone who's been traced to a grave that's held is still untraced on the service.
-  waiting = entries_of(decided.unresolved, saved, record => record.location is :exact(_))
-  unmeasured = unmeasured_graves(register, saved, waiting).filter(place => not doubts.cover(place))
+  doubts.add(saved_doubts(register, saved, decided.unresolved, compared.disputed_entries))
+  unmeasured = unmeasured_graves(register, saved, decided.unresolved)
+  unmeasured_count = unmeasured.count(place => not doubts.cover(place))
   doubts.add(unmeasured.map(place => place.area()))
+  prove every place in unmeasured { doubts.cover(place) }
 
   proof differences.still_reported(
     register.records, register.problems, compared.problems, decided.problems,
@@ -223,6 +261,8 @@ fn plan_for(register: Survey, saved: Cemetery, new_sections: [Text]) -> Plan {
   (groups, finished) = split_off_finished(decided.ready, register, saved, doubts)
   proof split_graves_are_fit(groups, finished, register, saved, decided.ready, found, doubts)
   proof groups_are_complete(groups, finished, register, saved, decided.ready, found, doubts)
+  proof list_is_kept(groups, finished, register, saved, decided.ready, found, doubts)
+  proof sent_entries_are_in_no_grave(groups, register, saved, found)
 
   // Such as an empty plot that staff have entered in the new service.
   unrecorded = saved.graves.values()
@@ -251,6 +291,10 @@ fn plan_for(register: Survey, saved: Cemetery, new_sections: [Text]) -> Plan {
     if not grave.room.is_withheld and not doubts.cover(place) {
       if not is_among(place, decided.ready) {
         unrecorded_grave_is_empty(grave, register, saved, decided.ready, found, doubts)
+        spec same = with_room(grave, register, saved, doubts)
+        prove wanted.has(same) and not same.room.is_withheld
+        prove same.room != grave.room or same == grave
+        prove same.room == grave.room or has_change(corrections, place)
       } else if finished.first_where(it => it.place == place) is some(same) {
         prove wanted.has(same) and not same.room.is_withheld
         prove same.room != grave.room or same == grave
@@ -262,6 +306,11 @@ fn plan_for(register: Survey, saved: Cemetery, new_sections: [Text]) -> Plan {
     }
   }
 
+  notices = unused_findings(register, saved) + missing_probes(register, saved)
+  prove every record in register.records {
+    is_named(record, found + notices) == is_named(record, found)
+  }
+
   Plan {
     withheld_rooms,
     corrected_rooms,
@@ -269,15 +318,11 @@ fn plan_for(register: Survey, saved: Cemetery, new_sections: [Text]) -> Plan {
     groups,
     released_rooms: corrections.filter(change => saved.graves[change.place].room.is_withheld),
     shown_rooms: rooms_shown_by(wanted).filter(it => not saved.graves[it.place].room.is_withheld),
-    problems: register.problems
-      + compared.problems
-      + decided.problems
-      + unused_findings(register, saved)
-      + forgotten.filter_map(place => missing_probe_problem(place, register, saved)),
+    problems: register.problems + compared.problems + decided.problems + notices,
     finished_count: finished.size,
     held_count: Set.of(records.by_place(decided.unresolved).keys() + compared.disputed).size,
     untraced_count: register.records.count(record => record.search is not none),
-    unmeasured_count: unmeasured.size,
+    unmeasured_count,
   }
 }
 
@@ -294,7 +339,7 @@ fn split_off_finished(
   var groups = List<Group>(), finished = List<Grave>()
   for at, group in ready {
     invariant every sent in groups {
-      any it in ready { is_unsaved_part(sent.graves, it, register, saved, doubts) }
+      any it in ready { is_unsaved_part(sent, it, register, saved, doubts) }
     }
 
     invariant every grave in finished {
@@ -307,25 +352,64 @@ fn split_off_finished(
       every place in done.places { is_sent_or_finished(place, groups, finished) }
     }
 
+    invariant every done in ready[..at] {
+      every record in done.untraced { is_listed_or_sent(record, groups, register, saved) }
+    }
+
     rebuilt = group.places.map(place => with_room(register.graves[place], register, saved, doubts))
-    unsaved = rebuilt.filter(grave => not is_saved(grave, saved))
     prove every i in 0..group.places.size {
       rebuilt[i].place == group.places[i] and is_rebuilt(rebuilt[i], register, saved, doubts)
     }
 
-    prove is_unsaved_part(unsaved, group, register, saved, doubts)
+    request = request_for(rebuilt, group.untraced, register, saved, listed)
+    prove is_unsaved_part(request, group, register, saved, doubts)
     finished.append(rebuilt.filter(grave => is_saved(grave, saved)))
-    traced = rebuilt.flat_map(grave => grave.record_ids()).filter(id => listed.has(id))
-    entries = group.untraced
-      .map(record => untraced.entry_of(record, register.reburials))
-      .filter(entry => listed.get(entry.id()) != entry)
-    replaced = (entries.map(entry => entry.id()) + traced).filter_map(id => copy listed.get(id))
-    areas = untraced.areas_of(entries + replaced, register.sections)
-    request = Group { graves: unsaved, untraced: entries, traced, areas }
     if not request.is_empty() { groups.push(request) }
   }
 
   (groups, finished)
+}
+
+// What the service lacks of one group's graves and untraced burials.
+fn request_for(
+  rebuilt: [Grave],
+  lost: [Record],
+  register: Survey,
+  saved: Cemetery,
+  listed: Map<Text, Entry>,
+) -> Group {
+  proved require is_index_of(listed, saved.untraced)
+  claim result.graves == rebuilt.filter(grave => not is_saved(grave, saved))
+  claim every entry in result.untraced {
+    any record in lost { is_entry_of(entry, record, register) }
+  }
+
+  claim every record in lost {
+    is_listed(record, register, saved.untraced + result.untraced)
+  }
+
+  claim every id in result.traced {
+    any grave in rebuilt { has_burial(grave, id) }
+  }
+
+  claim every entry in saved.untraced {
+    every grave in rebuilt {
+      not has_burial(grave, entry.id()) or result.traced.has(entry.id())
+    }
+  }
+
+  traced = graves.record_ids_in(rebuilt).filter(id => listed.has(id))
+  entries = lost
+    .map(record => untraced.entry_of(record, register.reburials))
+    .filter(entry => listed.get(entry.id()) != entry)
+  replaced = (entries.map(entry => entry.id()) + traced).filter_map(id => copy listed.get(id))
+  areas = untraced.areas_of(entries + replaced, register.sections)
+  Group {
+    graves: rebuilt.filter(grave => not is_saved(grave, saved)),
+    untraced: entries,
+    traced,
+    areas,
+  }
 }
 
 fn with_room(grave: Grave, register: Survey, saved: Cemetery, doubts: Doubts) -> Grave {
@@ -354,6 +438,10 @@ fn rooms_to_withhold(
   doubts: Doubts,
   groups: [Group],
 ) -> List<RoomChange> {
+  claim every change in result {
+    change.room.is_withheld and keeps_probe(change.room, change.place, saved)
+  }
+
   claim every grave in saved.graves.values() {
     if doubts.cover(grave.place) and not grave.room.is_withheld { has_change(result, grave.place) }
   }

@@ -43,7 +43,19 @@ pub fn by_place(found: [Finding], sections: Sections) -> Map<Place, Probe> {
   latest
 }
 
+// No more places than the rod found, less those who rest in the grave and may have come since.
+pub spec fn Probe.allows(self, count: Int, resting: [Burial]) -> Bool {
+  count <= 0 or count <= @places - resting.count(burial => not dates.is_before(burial.buried, @day))
+}
+
 pub fn Probe.places_left(self, grave: Grave, reburials: Map<Text, Reburial>) -> Int {
+  claim @allows(result, grave.burials)
+  claim if not grave.is_empty() and grave.room.places is some(counted) {
+    min(counted, 0) <= result <= counted
+  } else {
+    result >= 0
+  }
+
   // Someone who came since and has gone again may have left a gap, which isn't room.
   used = grave.burials.count(burial => not dates.is_before(burial.buried, @day))
     + grave.former_burials.count(burial => not @is_after_former(burial, reburials))

@@ -1,6 +1,7 @@
 // Carries out a plan on the new service.
 import ./graves { Grave, Room }
 import ./holds { Doubts }
+import ./places { Place }
 import ./plan { Group, Plan, RoomChange }
 import ./problems { Problem }
 import ./service { Refusal, Revision, Service }
@@ -46,6 +47,14 @@ spec fn is_noted(group: Group, refusals: [Problem], refused_entries: [Problem]) 
     and every entry in group.untraced {
       any problem in refused_entries { problem.record_ids.has(entry.id()) }
     }
+    and (group.graves.size > 0 or refused_entries.size > 0)
+}
+
+spec fn is_held_by_refusal(place: Place, planned: Plan, progress: Progress) -> Bool {
+  any group in planned.groups {
+    holds.includes(group.areas, place)
+      and is_noted(group, progress.refusals, progress.refused_entries)
+  }
 }
 
 pub fn save(planned: Plan, new_service: Service, planned_from: Revision, edit progress: Progress) {
@@ -73,11 +82,8 @@ pub fn save(planned: Plan, new_service: Service, planned_from: Revision, edit pr
 
   claim if succeeds {
     every change in planned.released_rooms {
-      any Service.set_rooms(_, _, rooms) returned _ { rooms.has(change) }
-        or any group in planned.groups {
-          holds.includes(group.areas, change.place)
-            and is_noted(group, progress.refusals, progress.refused_entries)
-        }
+      is_held_by_refusal(change.place, planned, progress)
+        or any Service.set_rooms(_, _, rooms) returned _ { rooms.has(change) }
     }
   }
 
@@ -96,7 +102,17 @@ pub fn save(planned: Plan, new_service: Service, planned_from: Revision, edit pr
   // The plan's rooms count on its changes to the untraced list, so those go first. If one is
   // refused, its burials are unresolved after all, and no room may show where they might be.
   var doubts = Doubts([], []), shown = copy planned.shown_rooms
-  for group in planned.groups {
+  for at, group in planned.groups {
+    invariant every done in planned.groups[..at] {
+      done.areas.is_empty()
+        or is_accepted(done)
+        or is_noted(done, progress.refusals, progress.refused_entries)
+    }
+
+    invariant every place: Place {
+      not doubts.cover(place) or is_held_by_refusal(place, planned, progress)
+    }
+
     if group.areas.is_empty() { continue }
     sent = group.with_doubts(doubts)
     if save_group(sent, new_service, edit revision, edit progress) {
@@ -111,7 +127,17 @@ pub fn save(planned: Plan, new_service: Service, planned_from: Revision, edit pr
     .map(it => RoomChange { ..it, room: it.room.withheld() })
   revision = change_rooms(doubted, new_service, revision, edit progress.refused_rooms)
 
-  for group in planned.groups {
+  for at, group in planned.groups {
+    invariant every i, done in planned.groups {
+      (i >= at and done.areas.is_empty())
+        or is_accepted(done)
+        or is_noted(done, progress.refusals, progress.refused_entries)
+    }
+
+    invariant every place: Place {
+      not doubts.cover(place) or is_held_by_refusal(place, planned, progress)
+    }
+
     if not group.areas.is_empty() { continue }
     _ = save_group(group.with_doubts(doubts), new_service, edit revision, edit progress)
   }
@@ -128,6 +154,18 @@ fn save_group(
   edit revision: Revision,
   edit progress: Progress,
 ) -> Bool {
+  claim before Service.save_graves(_, _, sent) { sent == group }
+  claim if succeeds {
+    if result {
+      any Service.save_graves(_, _, sent) returned _ { sent == group }
+    } else {
+      is_noted(group, progress.refusals, progress.refused_entries)
+    }
+  }
+
+  claim every problem in (old progress).refusals { progress.refusals.has(problem) }
+  claim every problem in (old progress).refused_entries { progress.refused_entries.has(problem) }
+
   revision = new_service.save_graves(revision, group) catch Refusal(refusal) {
     progress.refusals.append(group.graves.map(grave => refusal_problem(grave, refusal)))
 

@@ -21,8 +21,11 @@ pub type Survey {
   claim people.are_followed(@records, @histories, @reburials, @problems)
   claim @records.all_distinct(record => record.id)
   claim every place, grave in @graves {
-    grave.place == place and graves.is_true_to(grave, all_at(place, @records), @reburials)
+    grave.place == place
+      and grave.room.probed is none
+      and graves.is_true_to(grave, all_at(place, @records), @reburials)
   }
+  claim every place, _ in @graves { all_at(place, @records).size > 0 }
   // A record that can't be placed has a problem, and so has a grave that can't be reconstructed.
   claim every record in @records { records.is_placed(record) or is_named(record, @problems) }
   claim every record in @records {
@@ -52,6 +55,15 @@ pub fn Survey.new(
     result.records[i].location == sections.locate(rows[i].location)
   }
 
+  claim probes.are_latest(result.probes, staff_findings, sections)
+  claim every i in 0..rows.size {
+    records.has_search(
+      result.records[i],
+      rows[i],
+      findings.closed_searches(staff_findings).get(rows[i].id),
+    )
+  }
+
   (all, faults) = read_rows(rows, sections, today, findings.closed_searches(staff_findings))
   followed = people.follow(all)
   (reconstructed, conflicts) = reconstruct_all(all, followed.reburials)
@@ -76,6 +88,9 @@ fn read_rows(
   claim has_read(result.0, result.1, rows)
   claim every i in 0..rows.size { records.has_marks_of(result.0[i], rows[i], sections) }
   claim every i in 0..rows.size { result.0[i].location == sections.locate(rows[i].location) }
+  claim every i in 0..rows.size {
+    records.has_search(result.0[i], rows[i], closed.get(rows[i].id))
+  }
 
   var all = List<Record>(), found = List<Problem>()
   for row in rows {
@@ -92,9 +107,12 @@ fn reconstruct_all(
   reburials: Map<Text, Reburial>,
 ) -> (Map<Place, Grave>, List<Problem>) {
   claim every place, grave in result.0 {
-    grave.place == place and graves.is_true_to(grave, all_at(place, all), reburials)
+    grave.place == place
+      and grave.room.probed is none
+      and graves.is_true_to(grave, all_at(place, all), reburials)
   }
 
+  claim every place, _ in result.0 { all_at(place, all).size > 0 }
   claim every record in all {
     if record.location is :exact(place) { result.0.has(place) or has_problem(place, all, result.1) }
   }

@@ -3,6 +3,7 @@ import format
 import json { Json }
 import ./dates { Date }
 import ./graves { Burial }
+import ./holds
 import ./people { Reburial }
 import ./places { Area, Place, Sections }
 import ./records { Record, Search }
@@ -31,6 +32,12 @@ pub fn loss_of(record: Record) -> Loss? {
 }
 
 pub fn counts_as_buried(record: Record, search: Search) -> Date {
+  claim if record.buried != "" {
+    result == record.buried
+  } else {
+    result == search.closed or dates.is_before(search.closed, result)
+  }
+
   if record.buried != "" { return record.buried }
 
   // Nobody is buried before they die, whatever day the finding was given.
@@ -41,19 +48,45 @@ pub fn Entry.loss(self, sections: Sections) -> Loss {
   Loss { areas: sections.locate(@location).areas(), buried: @burial.value.buried }
 }
 
-// For each area, the `dates.end_key` of the last untraced burial that might be in it.
-pub type Losses { last_in: Map<Area, Text> }
+// For each area, the date of the last untraced burial that might be in it.
+pub type Losses { last_in: Map<Area, Date> }
 
 pub fn Losses.new(all: [Loss]) -> Losses {
-  var last_in = Map<Area, Text>()
-  for loss in all {
-    end = dates.end_key(loss.buried)
-    for area in loss.areas {
-      if not (last_in.get(area) is some(last) and last >= end) { last_in[area] = end }
+  claim every place: Place {
+    every date: Date {
+      every loss in all {
+        if result.are_before(place, date) and holds.includes(loss.areas, place) {
+          dates.is_before(loss.buried, date)
+        }
+      }
     }
   }
 
-  Losses { last_in }
+  var losses = Losses { last_in: Map() }
+  for at, loss in all {
+    invariant every done in all[..at] {
+      every area in done.areas { losses.allow_for(area, done.buried) }
+    }
+
+    losses.add(loss)
+  }
+
+  losses
+}
+
+spec fn Losses.allow_for(self, area: Area, buried: Date) -> Bool {
+  @last_in.get(area) is some(last) and every date: Date {
+    not dates.is_before(last, date) or dates.is_before(buried, date)
+  }
+}
+
+fn Losses.add(edit self, loss: Loss) {
+  claim every area in loss.areas { @allow_for(area, loss.buried) }
+  claim every area, last in (old self).last_in { @allow_for(area, last) }
+
+  for area in loss.areas {
+    @last_in[area] = dates.last_to_end(@last_in.get(area) else loss.buried, loss.buried)
+  }
 }
 
 // Whether each one that might be in this grave was certainly before the date.
@@ -65,5 +98,5 @@ pub fn Losses.are_before(self, place: Place, date: Date) -> Bool {
 }
 
 fn Losses.is_before(self, area: Area, date: Date) -> Bool {
-  if @last_in.get(area) is some(end) { end < date } else { true }
+  if @last_in.get(area) is some(last) { dates.is_before(last, date) } else { true }
 }

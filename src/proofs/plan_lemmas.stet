@@ -19,6 +19,7 @@ spec fn is_settled(
         and (differences.agrees(grave, place, register)
           or (doubts.cover(place) and differences.names_all_at(place, register.records, found)))
     }
+    and differences.reports_changed(saved.untraced, register, found)
     and every group in ready { holds.is_ready(group, register.records, found) }
     and every record in register.records {
       if record.location is :exact(place) {
@@ -28,6 +29,25 @@ spec fn is_settled(
     and every place: Place {
       not is_in_doubt(place, register, found) or doubts.cover(place)
     }
+    and every place: Place {
+      if (register.graves.has(place) or saved.graves.has(place)) and not doubts.cover(place) {
+        missing_probe(place, register, saved) is none and allows_for_untraced(place, register)
+      }
+    }
+}
+
+// Whether the grave was measured after every untraced burial that might be in it.
+spec fn allows_for_untraced(place: Place, register: Survey) -> Bool {
+  opaque
+  every record in register.records {
+    if record.search is not none
+        and record.location is :vague(areas)
+        and holds.includes(areas, place) {
+      is_measured_after(record, place, [], register)
+        or (register.graves.get(place) is some(grave)
+          and is_measured_after(record, place, grave.burials, register))
+    }
+  }
 }
 
 spec fn is_among(place: Place, ready: [Linked]) -> Bool {
@@ -41,17 +61,51 @@ spec fn is_rebuilt(grave: Grave, register: Survey, saved: Cemetery, doubts: Doub
 
 // Whether `sent` is the part of a ready group that the service lacks.
 spec fn is_unsaved_part(
-  sent: [Grave],
+  sent: Group,
   group: Linked,
   register: Survey,
   saved: Cemetery,
   doubts: Doubts,
 ) -> Bool {
-  every grave in sent {
+  every grave in sent.graves {
     group.places.has(grave.place)
       and is_rebuilt(grave, register, saved, doubts)
       and not is_saved(grave, saved)
-  } and every place in group.places { is_converted(place, register, saved, sent) }
+  }
+    and every place in group.places { is_converted(place, register, saved, sent.graves) }
+    and every entry in sent.untraced {
+      any record in group.untraced { is_entry_of(entry, record, register) }
+    }
+    and every record in group.untraced {
+      is_listed(record, register, saved.untraced + sent.untraced)
+    }
+    and every id in sent.traced {
+      any place in group.places { is_rebuilt_with(id, place, register) }
+    }
+    and every entry in saved.untraced {
+      every grave in sent.graves {
+        not has_burial(grave, entry.id()) or sent.traced.has(entry.id())
+      }
+    }
+}
+
+spec fn is_rebuilt_with(id: Text, place: Place, register: Survey) -> Bool {
+  register.graves.get(place) is some(grave) and has_burial(grave, id)
+}
+
+spec fn is_index_of(by_id: Map<Text, Entry>, entries: [Entry]) -> Bool {
+  every entry in entries { by_id.has(entry.id()) }
+    and every _, entry in by_id { entries.has(entry) }
+}
+
+spec fn is_listed_or_sent(
+  record: Record,
+  groups: [Group],
+  register: Survey,
+  saved: Cemetery,
+) -> Bool {
+  is_listed(record, register, saved.untraced)
+    or any group in groups { is_listed(record, register, group.untraced) }
 }
 
 spec fn is_sent_or_finished(place: Place, groups: [Group], finished: [Grave]) -> Bool {
@@ -69,7 +123,7 @@ spec fn is_split(
   doubts: Doubts,
 ) -> Bool {
   every sent in groups {
-    any group in ready { is_unsaved_part(sent.graves, group, register, saved, doubts) }
+    any group in ready { is_unsaved_part(sent, group, register, saved, doubts) }
   }
     and every grave in finished {
       is_among(grave.place, ready)
@@ -79,12 +133,16 @@ spec fn is_split(
     and every group in ready {
       every place in group.places { is_sent_or_finished(place, groups, finished) }
     }
+    and every group in ready {
+      every record in group.untraced { is_listed_or_sent(record, groups, register, saved) }
+    }
 }
 
 spec fn is_fit(grave: Grave, register: Survey, saved: Cemetery, found: [Problem]) -> Bool {
   is_as_recorded(grave, register)
     and not has_problem(grave.place, register.records, found)
     and if saved.graves.get(grave.place) is some(was) { differences.keeps(was, grave) }
+    and keeps_probe(grave.room, grave.place, saved)
     and (grave.room.is_withheld or not is_in_doubt(grave.place, register, found))
     and (grave.room.is_withheld or may_show_room(grave, register))
 }
@@ -93,6 +151,7 @@ spec fn is_fit(grave: Grave, register: Survey, saved: Cemetery, found: [Problem]
 spec fn is_wanted(grave: Grave, register: Survey, saved: Cemetery, found: [Problem]) -> Bool {
   grave.room.is_withheld
     or (not is_in_doubt(grave.place, register, found)
+      and keeps_probe(grave.room, grave.place, saved)
       and saved.graves.get(grave.place) is some(was)
       and may_show_room(Grave { ..was, room: grave.room }, register))
 }
@@ -108,6 +167,16 @@ proof fn ready_grave_is_sound(
   require is_settled(register, saved, ready, found, doubts)
   require is_among(grave.place, ready), is_rebuilt(grave, register, saved, doubts)
   claim is_fit(grave, register, saved, found)
+
+  prove is_as_recorded(grave, register)
+  prove keeps_probe(grave.room, grave.place, saved)
+
+  if not doubts.cover(grave.place) {
+    undoubted_grave_has_everyone(grave.place, register, saved, ready, found, doubts)
+    prove is_as_probed(grave, register)
+    prove allows_for_untraced(grave.place, register)
+    prove may_show_room(grave, register)
+  }
 }
 
 proof fn undoubted_grave_has_everyone(
@@ -121,6 +190,7 @@ proof fn undoubted_grave_has_everyone(
   require is_settled(register, saved, ready, found, doubts)
   claim doubts.cover(place) or every record in register.records {
     holds.might_belong(record, place) == (record.location == :exact(place))
+      or (record.search is not none and record.moved_within.is_empty())
   }
 
   claim doubts.cover(place) or not has_problem(place, register.records, found)
@@ -138,10 +208,15 @@ proof fn unrecorded_grave_is_empty(
   require is_settled(register, saved, ready, found, doubts), not doubts.cover(grave.place)
   require saved.graves.get(grave.place) == grave
   require not is_among(grave.place, ready) or not register.graves.has(grave.place)
-  claim may_show_room(grave, register)
+  claim grave.is_empty() and not register.graves.has(grave.place)
+  claim may_show_room(with_room(grave, register, saved, doubts), register)
 
   undoubted_grave_has_everyone(grave.place, register, saved, ready, found, doubts)
   prove (grave.burials + grave.former_burials).size == 0
+  prove records.all_at(grave.place, register.records).size == 0
+  prove is_as_recorded(with_room(grave, register, saved, doubts), register)
+  prove is_as_probed(with_room(grave, register, saved, doubts), register)
+  prove allows_for_untraced(grave.place, register)
 }
 
 proof fn split_graves_are_fit(
@@ -208,7 +283,7 @@ proof fn history_is_in_group(
 
 proof fn person_has_one_place(
   record: Record,
-  sent: [Grave],
+  sent: Group,
   group: Linked,
   register: Survey,
   saved: Cemetery,
@@ -217,7 +292,8 @@ proof fn person_has_one_place(
   doubts: Doubts,
 ) {
   require is_settled(register, saved, ready, found, doubts), ready.has(group)
-  require every place in group.places { is_converted(place, register, saved, sent) }
+  require every place in group.places { is_converted(place, register, saved, sent.graves) }
+  require every it in group.untraced { is_listed(it, register, saved.untraced + sent.untraced) }
   require register.records.has(record), holds.lies_in(record, group)
   claim has_one_place(record, register, saved, sent)
 
@@ -267,13 +343,12 @@ proof fn groups_are_complete(
   claim every sent in groups {
     every grave in sent.graves {
       every record in records.all_at(grave.place, register.records) {
-        has_one_place(record, register, saved, sent.graves)
+        has_one_place(record, register, saved, sent)
       }
     }
   } by {
-    if ready.first_where(it => is_unsaved_part(sent.graves, it, register, saved, doubts))
-        is some(group) {
-      person_has_one_place(record, sent.graves, group, register, saved, ready, found, doubts)
+    if ready.first_where(it => is_unsaved_part(sent, it, register, saved, doubts)) is some(group) {
+      person_has_one_place(record, sent, group, register, saved, ready, found, doubts)
     }
   }
 }

@@ -1,0 +1,135 @@
+// Why each request leaves a listed burial in just one place.
+part of plan
+
+// Each burial in a rebuilt grave is made from a record whose location is that grave.
+proof fn burials_have_records(register: Survey) {
+  claim every place, grave in register.graves {
+    every burial in grave.burials + grave.former_burials {
+      any record in register.records {
+        record.location == :exact(place) and burial == graves.burial_of(record, register.reburials)
+      }
+    }
+  } by {
+    prove graves.are_copies(
+      grave.burials + grave.former_burials,
+      records.all_at(place, register.records),
+    )
+    prove graves.shows_moves(grave.burials, grave.former_burials, register.reburials)
+  }
+}
+
+proof fn request_keeps_list(
+  sent: Group,
+  group: Linked,
+  register: Survey,
+  saved: Cemetery,
+  ready: [Linked],
+  found: [Problem],
+  doubts: Doubts,
+) {
+  require is_settled(register, saved, ready, found, doubts), ready.has(group)
+  require is_unsaved_part(sent, group, register, saved, doubts)
+  claim puts_nobody_in_both(sent, saved)
+  claim loses_no_entry(sent, saved)
+  claim has_sound_entries(sent, register, saved, found)
+
+  prove holds.is_ready(group, register.records, found)
+  prove differences.reports_changed(saved.untraced, register, found)
+  prove every record in group.untraced {
+    register.records.has(record) and record.location is :vague(_) and not is_named(record, found)
+  }
+
+  prove every record in group.untraced { has_one_place(record, register, saved, sent) } by {
+    person_has_one_place(record, sent, group, register, saved, ready, found, doubts)
+  }
+
+  prove every record in group.untraced {
+    every place, grave in saved.graves { not has_burial(grave, record.id) }
+  } by {
+    prove differences.reports_misplaced(grave, place, register.records, found)
+  }
+
+  prove every was in saved.untraced {
+    every place in group.places {
+      if register.graves.get(place) is some(grave) and has_burial(grave, was.id()) {
+        keeps_entry(grave, was)
+      }
+    }
+  } by {
+    burials_have_records(register)
+  }
+}
+
+spec fn has_sound_entries(
+  sent: Group,
+  register: Survey,
+  saved: Cemetery,
+  found: [Problem],
+) -> Bool {
+  every entry in sent.untraced {
+    any record in register.records {
+      is_entry_of(entry, record, register)
+        and record.location is :vague(_)
+        and not is_named(record, found)
+        and has_one_place(record, register, saved, sent)
+    }
+  }
+}
+
+proof fn list_is_kept(
+  groups: [Group],
+  finished: [Grave],
+  register: Survey,
+  saved: Cemetery,
+  ready: [Linked],
+  found: [Problem],
+  doubts: Doubts,
+) {
+  require is_settled(register, saved, ready, found, doubts)
+  require is_split(ready, groups, finished, register, saved, doubts)
+  claim every sent in groups {
+    puts_nobody_in_both(sent, saved)
+      and loses_no_entry(sent, saved)
+      and has_sound_entries(sent, register, saved, found)
+  } by {
+    if ready.first_where(it => is_unsaved_part(sent, it, register, saved, doubts)) is some(group) {
+      request_keeps_list(sent, group, register, saved, ready, found, doubts)
+    }
+  }
+}
+
+proof fn sent_entries_are_in_no_grave(
+  groups: [Group],
+  register: Survey,
+  saved: Cemetery,
+  found: [Problem],
+) {
+  require every sent in groups { has_sound_entries(sent, register, saved, found) }
+  require every sent in groups {
+    every grave in sent.graves { is_as_recorded(grave, register) }
+  }
+
+  claim every sent in groups {
+    every other in groups {
+      every entry in sent.untraced {
+        every grave in other.graves { not has_burial(grave, entry.id()) }
+      }
+    }
+  } by {
+    prove any record in register.records {
+      record.id == entry.id() and record.location is :vague(_)
+    }
+
+    vague_record_is_in_no_grave(entry.id(), grave, register)
+  }
+}
+
+proof fn vague_record_is_in_no_grave(id: Text, grave: Grave, register: Survey) {
+  require is_as_recorded(grave, register)
+  require any record in register.records { record.id == id and record.location is :vague(_) }
+  claim not has_burial(grave, id)
+
+  here = records.all_at(grave.place, register.records)
+  prove graves.are_copies(grave.burials + grave.former_burials, here)
+  prove every record in here { record.id != id }
+}
