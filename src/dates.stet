@@ -40,23 +40,9 @@ pub fn is_before(a: Date, b: Date) -> Bool { a < b and not overlap(a, b) }
 pub fn last_to_end(a: Date, b: Date) -> Date {
   claim every date: Date {
     is_before(result, date) == (is_before(a, date) and is_before(b, date))
-  } by {
-    part_is_before(a, b, date)
-    part_is_before(b, a, date)
   }
 
   if is_before(a, b) or is_within(a, b) { b } else { a }
-}
-
-proof fn part_is_before(inner: Date, whole: Date, later: Date) {
-  claim if is_within(inner, whole) and is_before(whole, later) { is_before(inner, later) }
-
-  if is_within(inner, whole) and is_before(whole, later) {
-    size = min(whole.size, later.size)
-    prove inner.bytes[..size] == whole.bytes[..size]
-    less_before(whole.bytes, later.bytes, size)
-    less_before(inner.bytes, later.bytes, size)
-  }
 }
 
 // Sorts dates by the last day that each could be. As plain text, they sort by the first.

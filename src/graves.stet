@@ -59,13 +59,7 @@ pub fn record_ids_in(all: [Grave]) -> List<Text> {
   }
 
   var ids = List<Text>()
-  for at, grave in all {
-    invariant every id: Text {
-      ids.has(id) == any done in all[..at] { has_burial(done, id) }
-    }
-
-    ids.append(grave.record_ids())
-  }
+  for grave in all { ids.append(grave.record_ids()) }
 
   ids
 }

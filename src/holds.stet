@@ -192,13 +192,7 @@ fn waiting_problems(group: [Record], troubled: Set<Text>) -> List<Problem> {
   cause = group.first_where(record => troubled.has(record.id)) else return []
   detail = "reburials join it to record {cause.id} ({cause.grave_label()}), which has a problem"
   var parts = records.by_place(group).values()
-  for at, record in group {
-    invariant every done in group[..at] {
-      done.location is :exact(_) or any members in parts { members == [done] }
-    }
-
-    invariant every _, members in records.by_place(group) { parts.has(members) }
-
+  for record in group {
     if record.location is :vague(_) { parts.push([record]) }
   }
 

@@ -43,12 +43,6 @@ proof fn request_keeps_list(
     person_has_one_place(record, sent, group, register, saved, ready, found, doubts)
   }
 
-  prove every record in group.untraced {
-    every place, grave in saved.graves { not has_burial(grave, record.id) }
-  } by {
-    prove differences.reports_misplaced(grave, place, register.records, found)
-  }
-
   prove every was in saved.untraced {
     every place in group.places {
       if register.graves.get(place) is some(grave) and has_burial(grave, was.id()) {
@@ -116,10 +110,6 @@ proof fn sent_entries_are_in_no_grave(
       }
     }
   } by {
-    prove any record in register.records {
-      record.id == entry.id() and record.location is :vague(_)
-    }
-
     vague_record_is_in_no_grave(entry.id(), grave, register)
   }
 }
@@ -128,8 +118,4 @@ proof fn vague_record_is_in_no_grave(id: Text, grave: Grave, register: Survey) {
   require is_as_recorded(grave, register)
   require any record in register.records { record.id == id and record.location is :vague(_) }
   claim not has_burial(grave, id)
-
-  here = records.all_at(grave.place, register.records)
-  prove graves.are_copies(grave.burials + grave.former_burials, here)
-  prove every record in here { record.id != id }
 }

@@ -212,10 +212,6 @@ proof fn unrecorded_grave_is_empty(
   claim may_show_room(with_room(grave, register, saved, doubts), register)
 
   undoubted_grave_has_everyone(grave.place, register, saved, ready, found, doubts)
-  prove (grave.burials + grave.former_burials).size == 0
-  prove records.all_at(grave.place, register.records).size == 0
-  prove is_as_recorded(with_room(grave, register, saved, doubts), register)
-  prove is_as_probed(with_room(grave, register, saved, doubts), register)
   prove allows_for_untraced(grave.place, register)
 }
 
@@ -307,8 +303,6 @@ proof fn person_has_one_place(
     if holds.lies_in(it, group) { is_saved_once(it, register, saved, sent) }
   }
 
-  prove any history in register.histories { history.has(record) }
-
   if register.histories.first_where(it => it.has(record)) is some(history)
       and history.find(record) is some(at) {
     history_is_in_group(history, at, group, register, found)
@@ -323,7 +317,6 @@ proof fn person_has_one_place(
       if other.reburial_of == step.id {
         prove register.records.has(step) and holds.are_joined(step, other)
         prove holds.lies_in(other, group)
-        prove people.is_linked(other, register.reburials)
       }
     }
   }
