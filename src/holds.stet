@@ -102,6 +102,7 @@ pub fn decide(all: [Record], found: [Problem]) -> Holds {
 
     prove is_closed(group, all)
     prove is_sound(group, found) or is_reported(group, troubled, waiting)
+    cases is_sound(group, found)
   }
 
   unresolved_ids = named_ids(found + waiting)

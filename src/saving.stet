@@ -66,7 +66,8 @@ pub fn save(planned: Plan, new_service: Service, planned_from: Revision, edit pr
   claim before Service.add_sections(_, _, names) { names == planned.new_sections }
   claim before Service.set_rooms(_, _, rooms) {
     every change in rooms {
-      change.room.is_withheld
+      (change.room.is_withheld
+          and any group in planned.groups { holds.includes(group.areas, change.place) })
         or (planned.withheld_rooms + planned.corrected_rooms + planned.released_rooms).has(change)
     }
   }
