@@ -85,7 +85,7 @@
   show another.
 - The findings' columns may be in any order, and other columns and empty rows are skipped. Spaces
   around a cell, and the case of a heading or of `untraced` and `probed`, don't matter. Places may
-  end in a point and zeros. A blank subject, or a row of another length than the first, is malformed.
+  end in a point and zeros. A blank subject, or a row that's not as long as the first, is malformed.
 - A findings file that can't be read, or that `--report` would overwrite, also exits with 2.
 - Each line of an unused finding is listed. One that a later finding replaces isn't unused.
 - An untraced burial that's held with a grave, or that the service refuses, is unresolved.

@@ -81,7 +81,8 @@ fn unmeasured_graves(register: Survey, saved: Cemetery, unresolved: [Record]) ->
   }
 
   // Someone who's been traced to a grave that's held is still untraced on the service.
-  waiting = entries_of(unresolved, saved, record => record.location is :exact(_))
+  held = Set.of(unresolved.filter_map(record => record.place()))
+  waiting = entries_of(register.records, saved, it => it.place() is some(place) and held.has(place))
   all = register.records.filter_map(record => untraced.loss_of(record))
     + waiting.map(entry => entry.loss(register.sections))
   losses = Losses(all)

@@ -892,6 +892,18 @@ test "someone stays listed while their grave is held" {
   })
 }
 
+test "and still counts as untraced, even if the grave is held for another row" {
+  di_in_a1 = Row { id: "4", name: "Di", location: "A/1", buried: "1910", depth: "x" }
+  with_register([later_bob, di_in_a1, first_cy], () => {
+    Peers.set_untraced([entry_for(lost_bob)])
+    expect reported(convert()) == ["A/1 | 4 | unreadable value"]
+    expect cemetery() == ["B/1: Cy 1890 (withheld)"]
+
+    expect convert_with(["probed,B/1,2026-05-01,1"]).exit_code == 1
+    expect cemetery() == ["B/1: Cy 1890 (room 1)"]
+  })
+}
+
 test "a difference from an entry withholds room wherever its saved location could mean" {
   changed = each(Row { ..lost_bob, name: "Rob" }, Row { ..lost_bob, buried: each("1901", "") })
   with_register([first_ann, Row { ..changed, location: "B/2" }, first_cy], () => {
