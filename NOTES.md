@@ -1,12 +1,14 @@
 # Notes
 
 ## Open questions
-1. **Should an untraced burial that was taken out again still withhold room?** It does, like any
-   other, since a coffin that was laid on it stays higher than the register shows.
-2. **Should a listed person's old location stop counting as soon as their row names a grave?** It
-   counts until they're off the list, since a grave that's held or refused may be the wrong one.
-3. **How should staff withdraw a probe that was typed for the wrong grave?** Taking its line out
-   gives a missing probe, until that grave is probed or `probed` is cleared on the service.
+1. **Should a reburial into a section that isn't chosen keep `--only` from exiting with 0?** It
+   does. Saving half of the move would break rule 1, and saving all of it rule 14, so the chosen
+   grave is held back and listed until one run has both sections.
+2. **Should staff be told when `--only` takes room away in another section?** Rules 2, 7 and 12 make
+   it do so, but the list and the summary are only about the chosen sections, so it says nothing.
+3. **Is it enough that rule 15 holds when every run knows the same sections?** A run that hasn't
+   been told of B believes a `removed_to` of `B/1`, as it does without `--only`. README.md tells
+   staff to name them all from the first run.
 
 ## Rules that must always hold
 1. Each person has exactly one current resting place.
@@ -26,6 +28,9 @@
     neither, however a run ends.
 12. A grave that an untraced burial might be in shows only room that was measured after that burial.
 13. No finding shows room while a record that might belong to the grave is unresolved.
+14. With `--only`, no burial is saved in a grave outside the chosen sections.
+15. If the register and findings stay the same, any runs with `--only` and then a full run leave the
+    same burials, and show the same room, as the full run alone.
 
 ## Other rules
 - README.md defines both servers' APIs. Rules 1 and 5 lean on the new service applying a request
@@ -102,3 +107,13 @@
 - A probe replaces an empty plot's count, even with a higher one.
 - A saved grave gets its probe's date in a run's first step, even if it's held or its room withheld.
 - A missing probe holds no grave back. One that's rewritten meanwhile keeps the probe's date.
+- An `--only` that two of the service's sections are spelled like exits with 2.
+- Graves and untraced burials that reburials join wait together if one that the service lacks, or
+  has to have rewritten, is outside the chosen sections. Those that are finished stay finished.
+- A listed person waits or not by their row's location. While they wait, their entry counts as an
+  untraced burial, with its saved location and date. That alone isn't listed as a problem.
+- The summary counts an untraced burial by its row's location, and not by its saved one.
+- Outside the chosen sections, a saved grave still gets its probe's date, and one that's showing
+  with no count gets its count. Someone who's both in a finished grave and on the list is taken off
+  the list, for rule 11.
+- Whatever the service refuses is listed, in any section.
