@@ -80,9 +80,11 @@ fn unmeasured_graves(register: Survey, saved: Cemetery, unresolved: [Record]) ->
     }
   }
 
-  // Someone who's been traced to a grave that's held is still untraced on the service.
+  // An entry stays as it is on the service while its row, or the grave that it was traced to, is
+  // unresolved.
   held = Set.of(unresolved.filter_map(record => record.place()))
   waiting = entries_of(register.records, saved, it => it.place() is some(place) and held.has(place))
+    + entries_of(unresolved, saved, record => record.location is :vague(_))
   all = register.records.filter_map(record => untraced.loss_of(record))
     + waiting.map(entry => entry.loss(register.sections))
   losses = Losses(all)

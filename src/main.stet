@@ -1,4 +1,5 @@
-// convert-burials [--section NAME]... [--findings FILE] [--report FILE] [--dry-run]
+// convert-burials [--section NAME]... [--only NAME]... [--findings FILE] [--report FILE]
+//   [--dry-run]
 //
 // Converts the old register at REGISTER_URL into graves on the new service at SERVICE_URL, whose
 // token is SERVICE_TOKEN, and lists the contradictions that hold any back.
@@ -10,18 +11,20 @@ import time
 import web
 import ./dates { Date }
 import ./findings { Finding }
-import ./places { SectionName }
+import ./places { SectionName, Sections }
 import ./plan { Plan }
 import ./problems { Problem }
 import ./records { Row }
 import ./register { Register }
 import ./report
 import ./saving { Progress }
+import ./scopes { Scope }
 import ./service { Service }
 
 // Converts a cemetery's burial register into graves, and lists its contradictions as CSV.
 data Options {
   sections: List<SectionName> = [],  // a section of the cemetery, to create if it's missing
+  only: List<Text> = [],             // convert this section, and leave the others for later
   findings: cli.File?,               // a CSV file of untraced burials and probed graves
   report: cli.File?,                 // save the list here, for a spreadsheet, and don't print it
   is_dry_run: Bool,                  // list the problems, but change nothing
@@ -29,6 +32,7 @@ data Options {
 
 Options is cli.Cli {
   sections as "-s --section NAME",
+  only as "--only NAME",
   findings as "--findings FILE",
   report as "--report FILE",
   is_dry_run as "-n --dry-run"
@@ -62,6 +66,15 @@ fn read_findings(named: cli.File?, report_file: cli.File?) -> List<Finding> {
 
   findings.parse(contents, today()) catch bad {
     fail Failure.bad_setting("can't read the findings: line {bad.line}: {bad.reason}")
+  }
+}
+
+fn choose_scope(options: Options, existing: [Text]) -> Scope {
+  sections = Sections(existing + places.missing_sections(options.sections, existing))
+  scopes.choose(options.only, sections) catch unknown {
+    fail Failure.bad_setting(
+      "--only {unknown.name}: must be one section that the service has or that --section names"
+    )
   }
 }
 
@@ -129,7 +142,7 @@ fn run(options: Options) -> u8 {
   claim never uses network except [web.Client.get, web.Client.get_json, service.Service.change]
   claim saving.save.calls.size <= 1
   claim before saving.save(planned, _, revision, _) {
-    any Plan.new(rows, saved, _, _, _) returned made {
+    any Plan.new(rows, saved, _, _, _, _) returned made {
       made == planned
         and any Register.rows(_) returned listed { listed == rows }
         and any Service.cemetery(_) returned found {
@@ -142,7 +155,7 @@ fn run(options: Options) -> u8 {
 
   // No plan is made, even in a dry run, until the register has been read through twice, and each
   // reading has had just the rows that it's made from.
-  claim before Plan.new(rows, _, _, _, _) {
+  claim before Plan.new(rows, _, _, _, _, _) {
     Register.rows.calls.size >= 2
       and Register.rows never failed
       and every Register.rows(_) returned listed {
@@ -158,8 +171,9 @@ fn run(options: Options) -> u8 {
     fail Failure.unfinished("can't read the new service: {e}")
   }
 
+  scope = choose_scope(options, saved.sections)
   rows = read_register(old_register)
-  planned = Plan(rows, saved, options.sections, today(), staff_findings)
+  planned = Plan(rows, saved, options.sections, today(), staff_findings, scope)
   var progress = Progress {}, stopped: Failure? = none
   if not options.is_dry_run {
     saving.save(planned, new_service, revision, edit progress) catch e {

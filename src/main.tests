@@ -1324,3 +1324,96 @@ test "nor if two people run it at once" {
     expect runs.all(run => run.exit_code is 0 | 3)
   })
 }
+
+// ## One section at a time
+
+const bob_in_b1 = Row { id: "2", name: "Bob", location: "B/1", buried: "1900", capacity: "3" }
+
+const two_sections: List<Row> = [
+  first_ann,
+  bob_in_b1,
+  Row { id: "3", name: "Cy", location: "B/2", buried: "1910" },
+  Row { id: "4", name: "Di", location: "B/2", buried: "1910" },
+]
+
+const just_a1: List<Text> = ["A/1: Ann 1890 (room 1)"]
+const ed_in_b = Row { id: "5", name: "Ed", location: "Section B", buried: "1905" }
+const ed_untraced = "untraced,5,2026-03-01,"
+
+fn convert_only(options: Str) -> CommandResult { run_command("-s A -s B --only {options}") }
+
+test "only the chosen section is converted, though every named one is created" {
+  options = each("A", "A --only a")
+  with_register(two_sections, () => {
+    expect convert_only(options).stderr.starts_with("Graves: 1 saved, 0 saved before, 0 held back.")
+    expect Peers.sections == ["A", "B"] and cemetery() == just_a1
+
+    since = checkpoint()
+    _ = convert_only(options)
+    expect since.outgoing_calls("POST").is_empty()
+  })
+}
+
+test "choosing every section is the same as choosing none" {
+  with_register(two_sections, () => {
+    run = run_command("-s A -s B {each("", "--only A --only B")}")
+    expect run.exit_code == 1 and reported(run) == ["B/2 | 3; 4 | depth order unknown"]
+    expect run.stderr == "Graves: 2 saved, 0 saved before, 1 held back. Problems: 1.\n"
+    expect cemetery() == just_a1 + ["B/1: Bob 1900 (room 2)"]
+  })
+}
+
+test "a chosen section has to exist or be named" {
+  with_register(two_sections, () => {
+    for name in ["C", "A?"] {
+      run = convert_only(name)
+      expect run.exit_code == 2 and run.stderr.contains(name) and Peers.revision == 0
+    }
+
+    _ = convert_only("C --section C")
+    expect Peers.sections == ["A", "B", "C"] and Peers.graves.is_empty()
+
+    _ = run_command("--only A")
+    expect cemetery() == just_a1
+  })
+}
+
+test "a dry run of one section changes nothing" {
+  with_register(two_sections, () => {
+    run = convert_only("B --dry-run")
+    expect run.exit_code == 1 and reported(run) == ["B/2 | 3; 4 | depth order unknown"]
+    expect run.stderr == "Graves: 1 to save, 0 saved before, 1 held back. Problems: 1.\n"
+    expect Peers.revision == 0
+  })
+}
+
+test "an untraced burial waits until its location could mean a chosen section" {
+  with_register(two_sections + [ed_in_b], () => {
+    _ = convert_only("A")
+    expect cemetery() == just_a1
+
+    since = checkpoint()
+    expect convert_with([ed_untraced], "--only A").stderr
+      .ends_with("Untraced burials: 0. Graves withheld only for them: 0.\n")
+    expect since.outgoing_calls("POST").is_empty()
+
+    run = convert_with([ed_untraced], "--only B")
+    expect reported(run) == ["B/2 | 3; 4 | depth order unknown"]
+    expect run.stderr.ends_with("Untraced burials: 1. Graves withheld only for them: 1.\n")
+    expect Peers.untraced == [entry_for(ed_in_b)]
+    expect cemetery() == just_a1 + ["B/1: Bob 1900 (withheld)"]
+  })
+}
+
+test "a listed person's old location counts while their new one waits" {
+  with_register([first_ann, lost_bob], () => {
+    expect convert_with([bob_untraced], "--only A").exit_code == 0
+
+    Peers.set_rows([first_ann, Row { ..lost_bob, location: each("B/1", "Section B") }])
+    expect convert_with([bob_untraced], "--only A").exit_code == 0
+    expect cemetery() == ["A/1: Ann 1890 (withheld)"]
+
+    expect convert_with([bob_untraced, "probed,A/1,2026-05-01,1"], "--only A").exit_code == 0
+    expect cemetery() == just_a1 and Peers.untraced == [entry_for(lost_bob)]
+  })
+}

@@ -54,6 +54,11 @@ pub fn missing_sections(named: [Text], existing: [Text]) -> List<Text> {
   missing
 }
 
+// Returns none unless just one section is spelled like this.
+pub fn Sections.find(self, name: Str) -> Text? {
+  if is_section_name(name) and @named(words_of(name)) is [section] { section } else { none }
+}
+
 pub fn Sections.locate(self, typed: Str) -> Location {
   if has_question_mark(typed) { return :vague([Area {}]) }
 

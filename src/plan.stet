@@ -1,5 +1,5 @@
 // Decides what one run sends to the new service, and what it tells the staff.
-part fieldwork, guarantees, proofs/list_lemmas, proofs/plan_lemmas
+part fieldwork, guarantees, waiting, proofs/list_lemmas, proofs/plan_lemmas
 
 import json { Json }
 import ./dates { Date, Day }
@@ -11,6 +11,7 @@ import ./people
 import ./places { Area, Place, Sections }
 import ./problems { Problem, has_problem, is_named }
 import ./records { Record, Row }
+import ./scopes { Scope }
 import ./survey { Survey }
 import ./untraced { Entry, Losses }
 
@@ -54,6 +55,7 @@ pub data Plan {
   released_rooms: List<RoomChange>,
   shown_rooms: List<RoomChange>,  // those still showing once rooms are withheld and corrected
   problems: List<Problem>,
+  // The counts are of the chosen sections.
   finished_count: Int,
   held_count: Int,
   untraced_count: Int,
@@ -66,6 +68,7 @@ pub fn Plan.new(
   named_sections: [Text],
   today: Date,
   staff_findings: [Finding] = [],
+  scope: Scope = :whole,
 ) -> Plan {
   proved require rows.all_distinct(row => row.id), is_by_place(saved)
 
@@ -83,13 +86,14 @@ pub fn Plan.new(
       Survey(rows, Sections(saved.sections + result.new_sections), today, staff_findings),
       saved,
       result.new_sections,
+      scope,
     ),
   )
 
   new_sections = places.missing_sections(named_sections, saved.sections)
   sections = Sections(saved.sections + new_sections)
   register = Survey(rows, sections, today, staff_findings)
-  planned = plan_for(register, saved, new_sections)
+  planned = plan_for(register, saved, new_sections, scope)
   prove every group in planned.groups {
     every grave in group.graves { has_just_its_rows(grave, rows, sections) }
   } by {
@@ -99,7 +103,7 @@ pub fn Plan.new(
   planned
 }
 
-fn plan_for(register: Survey, saved: Cemetery, new_sections: [Text]) -> Plan {
+fn plan_for(register: Survey, saved: Cemetery, new_sections: [Text], scope: Scope) -> Plan {
   proved require is_by_place(saved)
 
   claim result.new_sections == new_sections
@@ -237,10 +241,11 @@ fn plan_for(register: Survey, saved: Cemetery, new_sections: [Text]) -> Plan {
 
   compared = differences.find(register, saved.graves, saved.untraced)
   decided = holds.decide(register.records, register.problems + compared.problems)
-  var doubts = Doubts(decided.unresolved, compared.disputed)
+  unresolved = decided.unresolved + waiting_records(decided.ready, register, saved, scope)
+  var doubts = Doubts(unresolved, compared.disputed)
   doubts.add(saved_doubts(register, saved, decided.unresolved, compared.disputed_entries))
-  unmeasured = unmeasured_graves(register, saved, decided.unresolved)
-  unmeasured_count = unmeasured.count(place => not doubts.cover(place))
+  unmeasured = unmeasured_graves(register, saved, unresolved)
+  unmeasured_count = unmeasured.count(place => scope.has(place) and not doubts.cover(place))
   doubts.add(unmeasured.map(place => place.area()))
   prove every place in unmeasured { doubts.cover(place) }
 
@@ -311,17 +316,20 @@ fn plan_for(register: Survey, saved: Cemetery, new_sections: [Text]) -> Plan {
     is_named(record, found + notices) == is_named(record, found)
   }
 
+  held = Set.of(unresolved.filter_map(record => record.place()) + compared.disputed)
   Plan {
     withheld_rooms,
     corrected_rooms,
     new_sections,
-    groups,
+    groups: groups.filter(group => group.is_within(scope, register.sections)),
     released_rooms: corrections.filter(change => saved.graves[change.place].room.is_withheld),
     shown_rooms: rooms_shown_by(wanted).filter(it => not saved.graves[it.place].room.is_withheld),
     problems: register.problems + compared.problems + decided.problems + notices,
-    finished_count: finished.size,
-    held_count: Set.of(records.by_place(decided.unresolved).keys() + compared.disputed).size,
-    untraced_count: register.records.count(record => record.search is not none),
+    finished_count: finished.count(grave => scope.has(grave.place)),
+    held_count: held.count(place => scope.has(place)),
+    untraced_count: register.records.count(record => {
+      record.search is not none and scope.overlaps(record.location.areas())
+    }),
     unmeasured_count,
   }
 }
@@ -430,8 +438,8 @@ fn is_saved(grave: Grave, saved: Cemetery) -> Bool {
 }
 
 // A grave that's about to be rewritten is included, since its room is out of date, and would stay
-// so if the run stopped or the service refused the grave. So is a withheld one that's been probed
-// since, or a later run that forgot the findings could release it without the probe.
+// so if it had to wait, the run stopped or the service refused it. So is a withheld one that's been
+// probed since, or a later run that forgot the findings could release it without the probe.
 fn rooms_to_withhold(
   register: Survey,
   saved: Cemetery,

@@ -18,9 +18,11 @@ pub fn entry_of(record: Record, reburials: Map<Text, Reburial>) -> Entry {
   Entry { burial: format.Flat(graves.burial_of(record, reburials)), location: search.location }
 }
 
-// Wherever their saved locations could mean.
+// Wherever its location could mean.
+pub fn Entry.areas(self, sections: Sections) -> List<Area> { sections.locate(@location).areas() }
+
 pub fn areas_of(entries: [Entry], sections: Sections) -> List<Area> {
-  entries.flat_map(entry => sections.locate(entry.location).areas())
+  entries.flat_map(entry => entry.areas(sections))
 }
 
 // Where an untraced burial might be, and when it counts as made.
@@ -45,7 +47,7 @@ pub fn counts_as_buried(record: Record, search: Search) -> Date {
 }
 
 pub fn Entry.loss(self, sections: Sections) -> Loss {
-  Loss { areas: sections.locate(@location).areas(), buried: @burial.value.buried }
+  Loss { areas: @areas(sections), buried: @burial.value.buried }
 }
 
 // For each area, the date of the last untraced burial that might be in it.

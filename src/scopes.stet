@@ -1,0 +1,35 @@
+// The part of the cemetery that a run converts.
+import ./places { Area, Place, Sections }
+
+pub type Scope =
+  | whole
+  | only(Set<Text>)  // these sections, as the service spells them
+
+pub data UnknownSection { name: Text }
+
+// Fails with the first name that isn't just one of the sections.
+pub fn choose(names: [Text], sections: Sections) -> Scope {
+  if names.is_empty() { return :whole }
+
+  var chosen = Set<Text>()
+  for name in names {
+    _ = chosen.add(sections.find(name) else fail UnknownSection { name })
+  }
+
+  :only(chosen)
+}
+
+pub fn Scope.has(self, place: Place) -> Bool {
+  match self {
+    :whole => true
+    :only(chosen) => chosen.has(place.section)
+  }
+}
+
+// Whether any of the areas could mean a chosen section.
+pub fn Scope.overlaps(self, areas: [Area]) -> Bool {
+  match self {
+    :whole => true
+    :only(chosen) => areas.any(area => area.section.map(name => chosen.has(name)) else true)
+  }
+}
