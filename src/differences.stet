@@ -7,7 +7,7 @@ import ./dates
 import ./graves { Burial, Grave }
 import ./names { Name }
 import ./people { Lifetime, Reburial }
-import ./places { Place }
+import ./places { Area, Place }
 import ./problems { Problem, is_named }
 import ./records { Record }
 import ./survey { Survey }
@@ -20,7 +20,7 @@ pub data Differences {
 }
 
 // A saved burial that the register doesn't bear out. It has no place if it's untraced.
-data Stray { place: Place?, burial: Burial, name: Name, reason: Text }
+data Stray { place: Place?, areas: List<Area>, burial: Burial, name: Name, reason: Text }
 
 // Whether `now` is the same burial as `was`, with at most fuller dates or a move added.
 pub spec fn adds_to(was: Burial, now: Burial) -> Bool {
@@ -127,7 +127,7 @@ pub fn find(register: Survey, saved: Map<Place, Grave>, listed: [Entry]) -> Diff
     concerned =
       here.flat_map(stray => records_of(stray.burial, by_id)) + (by_place.get(place) else [])
     detail = "on the new service, {place.label()} has {reasons.join("; ")}"
-    problem = problem_at(place, :differs, concerned, detail)
+    problem = problem_at(place, [place.area()], :differs, concerned, detail)
     prove every stray in here {
       if by_id.get(stray.burial.record) is some(record) { problem.record_ids.has(record.id) }
     }
@@ -164,9 +164,10 @@ fn find_untraced(register: Survey, listed: [Entry]) -> (List<Entry>, List<Proble
     reason =
       mismatch(burial, not burial.is_resting(), none, record, register.reburials) else continue
     detail = "on the new service, the untraced list has {burial.name}, but {reason}"
-    found.push(problem_at(none, :differs, records_of(burial, by_id), detail))
+    areas = entry.areas(register.sections)
+    found.push(problem_at(none, areas, :differs, records_of(burial, by_id), detail))
     disputed.push(entry)
-    strays.push(Stray { place: none, burial, name: Name(burial.name), reason })
+    strays.push(Stray { place: none, areas, burial, name: Name(burial.name), reason })
   }
 
   (disputed, found + look_alikes(register.records, strays))
@@ -194,7 +195,7 @@ fn strays_in(
   for i, burial in grave.burials + grave.former_burials {
     is_former = i >= grave.burials.size
     reason = mismatch(burial, is_former, place, by_id.get(burial.record), reburials) else continue
-    strays.push(Stray { place, burial, name: Name(burial.name), reason })
+    strays.push(Stray { place, areas: [place.area()], burial, name: Name(burial.name), reason })
   }
 
   strays
@@ -261,7 +262,7 @@ fn look_alikes(all: [Record], strays: [Stray]) -> List<Problem> {
       try similar.first_where(it => may_be_retyped(it.burial, record) and it.name.is_same_as(name))
     position = stray.place.map(place => "in {place.label()}") else "on its untraced list"
     detail = "the new service already has a {stray.burial.name} {position}, who may be this person"
-    problem_at(stray.place, :possible_duplicate, [record], detail)
+    problem_at(stray.place, stray.areas, :possible_duplicate, [record], detail)
   })
 }
 
@@ -279,10 +280,17 @@ fn have_same_order(a: Grave, b: Grave) -> Bool {
   ids_a.filter(id => ids_b.has(id)) == ids_b.filter(id => ids_a.has(id))
 }
 
-fn problem_at(place: Place?, kind: problems.Kind, concerned: [Record], detail: Str) -> Problem {
+fn problem_at(
+  place: Place?,
+  areas: [Area],
+  kind: problems.Kind,
+  concerned: [Record],
+  detail: Str,
+) -> Problem {
   claim every record in concerned { result.record_ids.has(record.id) }
 
   var problem = Problem(kind, concerned, detail)
   _ = problem.graves.push_unique(place?.label() else "untraced")
+  problem.saved_areas = areas
   problem
 }

@@ -37,7 +37,13 @@ fn missing_probes(register: Survey, saved: Cemetery) -> List<Problem> {
   saved.graves.keys().filter_map(place => {
     day = try missing_probe(place, register, saved)
     detail = "it was probed on {day}, and shows no room until --findings has that or a later probe"
-    Problem { kind: :missing_probe, graves: [place.label()], record_ids: [], detail }
+    Problem {
+      kind: :missing_probe,
+      graves: [place.label()],
+      record_ids: [],
+      detail,
+      saved_areas: [place.area()],
+    }
   })
 }
 

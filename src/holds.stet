@@ -129,7 +129,7 @@ fn named_ids(found: [Problem]) -> Set<Text> {
 }
 
 // Groups the records that share a grave or a person, directly or through others.
-fn linked_groups(all: [Record]) -> List<List<Record>> {
+pub fn linked_groups(all: [Record]) -> List<List<Record>> {
   proved require all.all_distinct(record => record.id)
   claim are_groups_of(result, all)
 

@@ -181,7 +181,7 @@ fn run(options: Options) -> u8 {
     }
   }
 
-  found = planned.problems + progress.refusals + progress.refused_entries + progress.refused_rooms
+  found = planned.reported + progress.refusals + progress.refused_entries + progress.refused_rooms
   print_summary(planned, progress, found.size, options)
   write_report(found, options.report) catch lost { fail stopped else lost }
   if stopped is some(failure) { fail failure }

@@ -1342,15 +1342,19 @@ const ed_untraced = "untraced,5,2026-03-01,"
 
 fn convert_only(options: Str) -> CommandResult { run_command("-s A -s B --only {options}") }
 
+fn expect_a_finished(run: CommandResult) {
+  expect run.exit_code == 0 and reported(run).is_empty()
+  expect run.stderr == "Graves: 1 saved, 0 saved before, 0 held back. Problems: 0.\n"
+  expect Peers.sections == ["A", "B"] and cemetery() == just_a1
+}
+
 test "only the chosen section is converted, though every named one is created" {
   options = each("A", "A --only a")
   with_register(two_sections, () => {
-    expect convert_only(options).stderr.starts_with("Graves: 1 saved, 0 saved before, 0 held back.")
-    expect Peers.sections == ["A", "B"] and cemetery() == just_a1
+    expect_a_finished(convert_only(options))
 
     since = checkpoint()
-    _ = convert_only(options)
-    expect since.outgoing_calls("POST").is_empty()
+    expect convert_only(options).exit_code == 0 and since.outgoing_calls("POST").is_empty()
   })
 }
 
@@ -1370,11 +1374,10 @@ test "a chosen section has to exist or be named" {
       expect run.exit_code == 2 and run.stderr.contains(name) and Peers.revision == 0
     }
 
-    _ = convert_only("C --section C")
+    expect convert_only("C --section C").exit_code == 0
     expect Peers.sections == ["A", "B", "C"] and Peers.graves.is_empty()
 
-    _ = run_command("--only A")
-    expect cemetery() == just_a1
+    expect run_command("--only A").exit_code == 0 and cemetery() == just_a1
   })
 }
 
@@ -1389,8 +1392,7 @@ test "a dry run of one section changes nothing" {
 
 test "an untraced burial waits until its location could mean a chosen section" {
   with_register(two_sections + [ed_in_b], () => {
-    _ = convert_only("A")
-    expect cemetery() == just_a1
+    expect_a_finished(convert_only("A"))
 
     since = checkpoint()
     expect convert_with([ed_untraced], "--only A").stderr
@@ -1415,5 +1417,75 @@ test "a listed person's old location counts while their new one waits" {
 
     expect convert_with([bob_untraced, "probed,A/1,2026-05-01,1"], "--only A").exit_code == 0
     expect cemetery() == just_a1 and Peers.untraced == [entry_for(lost_bob)]
+  })
+}
+
+test "sections are finished one by one, and a full run then has nothing to send" {
+  with_register(two_sections, () => {
+    expect_a_finished(convert_only("A"))
+
+    run = convert_only(`"section b"`)
+    expect run.exit_code == 1 and reported(run) == ["B/2 | 3; 4 | depth order unknown"]
+    expect run.stderr == "Graves: 1 saved, 0 saved before, 1 held back. Problems: 1.\n"
+    expect cemetery() == just_a1 + ["B/1: Bob 1900 (room 2)"]
+
+    since = checkpoint()
+    expect convert().stderr == "Graves: 0 saved, 2 saved before, 1 held back. Problems: 1.\n"
+    expect since.outgoing_calls("POST").is_empty()
+  })
+}
+
+test "a finding in another section is only listed if it's unused" {
+  with_register(two_sections, () => {
+    expect convert_with(["probed,B/1,2026-05-01,1"], "--only A").exit_code == 0
+    expect cemetery() == just_a1
+
+    run = convert_with(["probed,B/9,2026-05-01,1"], "--only A")
+    expect run.exit_code == 1 and reported(run) == [" |  | unused finding"]
+  })
+}
+
+test "a problem elsewhere is listed if it holds a chosen grave back, or withholds its room" {
+  (other, problem) = each(
+    (Row { ..bob_in_b1, location: each("", "grave 1") }, "unclear | 2 | unclear location"),
+    (Row { ..bob_in_b1, removed_to: "A/1" }, "B/1 | 2 | unreadable value"),
+    (Row { ..first_ann, id: "2", location: "B/1" }, "A/1; B/1 | 1; 2 | possible duplicate"),
+  )
+  with_register([first_ann, other] + two_sections[2..], () => {
+    expect reported(convert_only("A")) == [problem] and cemetery() != just_a1
+  })
+}
+
+test "so is the cause of a chosen grave's wait, but not the other graves that wait for it" {
+  moved: List<Row> = [
+    Row { id: "5", name: "Ann", location: "B/2", buried: "1920", reburial_of: "1" },
+    Row { id: "6", name: "Bob", location: "B/2", buried: "1930", reburial_of: "2" },
+  ]
+  with_register(two_sections + moved, () => {
+    expect reported(convert_only("A"))
+      == ["A/1 | 1 | waiting for another grave", "B/2 | 3; 4 | depth order unknown"]
+  })
+}
+
+test "so is what keeps someone on the list whose old location could mean a chosen section" {
+  (location, count) = each(("Section A", 1), ("Section B", 0))
+  with_register(two_sections + [Row { ..ed_in_b, location: "B/2" }], () => {
+    Peers.set_untraced([entry_for(Row { ..ed_in_b, location })])
+    expect reported(convert_only("A")) == List.filled(count, "B/2 | 3; 4 | depth order unknown")
+  })
+}
+
+test "a problem that names no row is listed by where the service has its grave or entry" {
+  with_register([first_ann, bob_in_b1, ed_in_b], () => {
+    expect convert_with([ed_untraced, "probed,B/1,2026-05-01,1"]).exit_code == 0
+
+    Peers.set_rows([first_ann])
+    expect convert_only("A").stderr
+      == "Graves: 0 saved, 1 saved before, 0 held back. Problems: 0.\n"
+    expect reported(convert_only("B")) == [
+      "B/1 |  | differs from the new service",
+      "B/1 |  | missing probe",
+      "untraced |  | differs from the new service",
+    ]
   })
 }

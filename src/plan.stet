@@ -1,5 +1,5 @@
 // Decides what one run sends to the new service, and what it tells the staff.
-part fieldwork, guarantees, waiting, proofs/list_lemmas, proofs/plan_lemmas
+part bearing, fieldwork, guarantees, waiting, proofs/list_lemmas, proofs/plan_lemmas
 
 import json { Json }
 import ./dates { Date, Day }
@@ -54,7 +54,8 @@ pub data Plan {
   groups: List<Group>,
   released_rooms: List<RoomChange>,
   shown_rooms: List<RoomChange>,  // those still showing once rooms are withheld and corrected
-  problems: List<Problem>,
+  problems: List<Problem>,        // in the whole cemetery
+  reported: List<Problem>,        // what staff are told
   // The counts are of the chosen sections.
   finished_count: Int,
   held_count: Int,
@@ -316,6 +317,7 @@ fn plan_for(register: Survey, saved: Cemetery, new_sections: [Text], scope: Scop
     is_named(record, found + notices) == is_named(record, found)
   }
 
+  all_problems = register.problems + compared.problems + decided.problems + notices
   held = Set.of(unresolved.filter_map(record => record.place()) + compared.disputed)
   Plan {
     withheld_rooms,
@@ -324,7 +326,8 @@ fn plan_for(register: Survey, saved: Cemetery, new_sections: [Text], scope: Scop
     groups: groups.filter(group => group.is_within(scope, register.sections)),
     released_rooms: corrections.filter(change => saved.graves[change.place].room.is_withheld),
     shown_rooms: rooms_shown_by(wanted).filter(it => not saved.graves[it.place].room.is_withheld),
-    problems: register.problems + compared.problems + decided.problems + notices,
+    reported: problems_within(scope, all_problems, register, saved),
+    problems: all_problems,
     finished_count: finished.count(grave => scope.has(grave.place)),
     held_count: held.count(place => scope.has(place)),
     untraced_count: register.records.count(record => {

@@ -1,5 +1,5 @@
 // What staff have to correct. A problem holds back the graves of the records that it names.
-import ./places { Place }
+import ./places { Area, Place }
 import ./records { Record }
 
 pub table Kind       | title: Str {
@@ -21,7 +21,13 @@ pub table Kind       | title: Str {
   missing_probe      | "missing probe"
 }
 
-pub data Problem { kind: Kind, graves: List<Text>, record_ids: List<Text>, detail: Text }
+pub data Problem {
+  kind: Kind,
+  graves: List<Text>,
+  record_ids: List<Text>,
+  detail: Text,
+  saved_areas: List<Area> = [],  // if it's about a saved grave or entry, wherever that could be
+}
 
 pub spec fn is_named(record: Record, found: [Problem]) -> Bool {
   any problem in found { problem.record_ids.has(record.id) }
