@@ -1489,3 +1489,45 @@ test "a problem that names no row is listed by where the service has its grave o
     ]
   })
 }
+
+const ann_in_b1 = Row { id: "5", name: "Ann", location: "B/1", buried: "1920", reburial_of: "1" }
+
+test "graves that a reburial joins wait until one run has both of their sections" {
+  with_register([first_ann, bob_in_b1, ann_in_b1], () => {
+    run = convert_only("A")
+    expect run.exit_code == 1 and reported(run) == ["A/1 | 1 | waiting for another grave"]
+    expect run.stdout.contains("to B/1, so they have to be converted together: add --only for B")
+    expect run.stderr == "Graves: 0 saved, 0 saved before, 1 held back. Problems: 1.\n"
+    expect reported(convert_only("B")) == ["B/1 | 2; 5 | waiting for another grave"]
+    expect Peers.graves.is_empty()
+
+    expect convert_only("A --only B").exit_code == 0 and Peers.saves == ["A/1", "B/1"]
+
+    // Once the move is saved, either grave can be added to without the other.
+    Peers.set_rows([first_ann, bob_in_b1, ann_in_b1, Row { ..di, location: "A/1" }])
+    expect convert_only("B").exit_code == 0 and Peers.saves.size == 2
+    expect cemetery()[1] == "B/1: Bob 1900, Ann 1920 (room 1)"
+    expect convert_only("A").exit_code == 0 and Peers.saves == ["A/1", "B/1", "A/1"]
+  })
+}
+
+test "someone who's saved stays where they were while their move waits" {
+  with_register([first_ann, bob_in_b1], () => {
+    expect convert().exit_code == 0
+
+    Peers.set_rows([first_ann, bob_in_b1, ann_in_b1])
+    expect convert_only(each("A", "B")).exit_code == 1
+    expect cemetery() == ["A/1: Ann 1890 (withheld)", "B/1: Bob 1900 (withheld)"]
+  })
+}
+
+test "an untraced burial and its reburial wait for each other" {
+  (lost_at, moved_to, problem, room) =
+    each(("", "B/2", "unclear | 2", "withheld"), ("Section B", "A/2", "A/2 | 4", "room 1"))
+  bobs = [Row { ..lost_bob, location: lost_at }, Row { ..reburied_bob, location: moved_to }]
+  with_register([first_ann] + bobs, () => {
+    run = convert_with([bob_untraced, "probed,A/1,2026-05-01,1"], "--only A")
+    expect reported(run) == ["{problem} | waiting for another grave"]
+    expect cemetery() == ["A/1: Ann 1890 ({room})"] and Peers.untraced.is_empty()
+  })
+}

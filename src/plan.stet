@@ -54,6 +54,7 @@ pub data Plan {
   groups: List<Group>,
   released_rooms: List<RoomChange>,
   shown_rooms: List<RoomChange>,  // those still showing once rooms are withheld and corrected
+  waiting: List<Group>,           // not sent, since they reach outside the chosen sections
   problems: List<Problem>,        // in the whole cemetery
   reported: List<Problem>,        // what staff are told
   // The counts are of the chosen sections.
@@ -318,6 +319,7 @@ fn plan_for(register: Survey, saved: Cemetery, new_sections: [Text], scope: Scop
   }
 
   all_problems = register.problems + compared.problems + decided.problems + notices
+  waiting = groups.filter(group => not group.is_within(scope, register.sections))
   held = Set.of(unresolved.filter_map(record => record.place()) + compared.disputed)
   Plan {
     withheld_rooms,
@@ -326,7 +328,9 @@ fn plan_for(register: Survey, saved: Cemetery, new_sections: [Text], scope: Scop
     groups: groups.filter(group => group.is_within(scope, register.sections)),
     released_rooms: corrections.filter(change => saved.graves[change.place].room.is_withheld),
     shown_rooms: rooms_shown_by(wanted).filter(it => not saved.graves[it.place].room.is_withheld),
-    reported: problems_within(scope, all_problems, register, saved),
+    reported: problems_within(scope, all_problems, register, saved)
+      + waiting.flat_map(group => group.waiting_problems(scope, register.sections)),
+    waiting,
     problems: all_problems,
     finished_count: finished.count(grave => scope.has(grave.place)),
     held_count: held.count(place => scope.has(place)),

@@ -26,6 +26,12 @@ pub fn Scope.has(self, place: Place) -> Bool {
   }
 }
 
+// The sections that the areas name, and that aren't chosen.
+pub fn Scope.left_out(self, areas: [Area]) -> List<Text> {
+  :only(chosen) = self else return []
+  Set.of(areas.filter_map(area => area.section)).difference(chosen).keys()
+}
+
 // Whether any of the areas could mean a chosen section.
 pub fn Scope.overlaps(self, areas: [Area]) -> Bool {
   match self {

@@ -25,3 +25,28 @@ fn waiting_records(
   ids = Set.of(waiting.flat_map(group => group.record_ids()))
   register.records.filter(record => ids.has(record.id))
 }
+
+// One of a request's graves or entries.
+data Part { label: Text, record_ids: List<Text>, areas: List<Area> }
+
+// A problem for each of a waiting group's graves and entries that staff asked to have converted.
+fn Group.waiting_problems(self, scope: Scope, sections: Sections) -> List<Problem> {
+  parts = @graves.map(grave => Part {
+    label: grave.place.label(),
+    record_ids: grave.record_ids(),
+    areas: [grave.place.area()],
+  })
+    + @untraced.map(entry => Part {
+      label: "unclear",
+      record_ids: [entry.id()],
+      areas: entry.areas(sections),
+    })
+
+  outside = parts.filter(it => not scope.overlaps(it.areas)).flat_map(it => it.areas)
+  first = outside.first() else panic("a group only waits for a part that's outside the scope")
+  detail = "reburials join it to {first.label()}, so they have to be converted together: "
+    + "add --only for {scope.left_out(outside).join(" and ")}"
+  parts
+    .filter(it => scope.overlaps(it.areas))
+    .map(it => Problem { kind: :linked, graves: [it.label], record_ids: it.record_ids, detail })
+}
