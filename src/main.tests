@@ -1531,3 +1531,43 @@ test "an untraced burial and its reburial wait for each other" {
     expect cemetery() == ["A/1: Ann 1890 ({room})"] and Peers.untraced.is_empty()
   })
 }
+
+test "room in another section is withheld for a record that's unresolved, or that waits" {
+  other = each(ed_in_b, Row { ..ed_in_b, location: "B/1", depth: each("", "x") })
+  with_register([first_ann, bob_in_b1], () => {
+    expect convert().exit_code == 0
+
+    Peers.set_rows([first_ann, bob_in_b1, other])
+    expect convert_with([each("", ed_untraced)], "--only A").exit_code == 0
+    expect cemetery() == just_a1 + ["B/1: Bob 1900 (withheld)"]
+
+    // It's only released by a run that has its section.
+    Peers.set_rows([first_ann, bob_in_b1])
+    expect convert_only("A").exit_code == 0 and cemetery()[1] == "B/1: Bob 1900 (withheld)"
+    expect convert_only("B").exit_code == 0 and cemetery()[1] == "B/1: Bob 1900 (room 2)"
+  })
+}
+
+test "a count in another section is lowered but not raised, and its probe isn't forgotten" {
+  with_register([first_ann, bob_in_b1], () => {
+    expect convert().exit_code == 0
+
+    for (day, count) in [("2026-05-01", 1), ("2026-06-01", 2)] {
+      expect convert_with(["probed,B/1,{day},{count}"], "--only A").exit_code == 0
+      expect cemetery()[1] == "B/1: Bob 1900 (room 1)" and probe_dates()[1] == day
+    }
+
+    expect convert_only("A").exit_code == 0 and cemetery()[1] == "B/1: Bob 1900 (withheld)"
+  })
+}
+
+test "a room in another section that can't be withheld is listed, and stops the run" {
+  with_register([bob_in_b1], () => {
+    expect convert().exit_code == 0
+
+    Peers.set_rows([first_ann, bob_in_b1, ed_in_b])
+    Peers.lock_rooms(["B/1"])
+    run = convert_only("A")
+    expect run.exit_code == 3 and reported(run) == ["B/1 |  | refused by the new service"]
+  })
+}

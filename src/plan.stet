@@ -277,7 +277,7 @@ fn plan_for(register: Survey, saved: Cemetery, new_sections: [Text], scope: Scop
     .map(grave => with_room(grave, register, saved, doubts))
   proof plots_are_fit(unrecorded, register, saved, decided.ready, found, doubts)
 
-  wanted = finished + unrecorded
+  wanted = (finished + unrecorded).map(grave => with_count_for(scope, grave, saved))
   corrections = rooms_to_correct(wanted, saved)
   withheld_rooms = rooms_to_withhold(register, saved, doubts, groups)
   corrected_rooms = corrections.filter(change => not saved.graves[change.place].room.is_withheld)
@@ -326,7 +326,9 @@ fn plan_for(register: Survey, saved: Cemetery, new_sections: [Text], scope: Scop
     corrected_rooms,
     new_sections,
     groups: groups.filter(group => group.is_within(scope, register.sections)),
-    released_rooms: corrections.filter(change => saved.graves[change.place].room.is_withheld),
+    released_rooms: corrections.filter(change => {
+      saved.graves[change.place].room.is_withheld and scope.has(change.place)
+    }),
     shown_rooms: rooms_shown_by(wanted).filter(it => not saved.graves[it.place].room.is_withheld),
     reported: problems_within(scope, all_problems, register, saved)
       + waiting.flat_map(group => group.waiting_problems(scope, register.sections)),
