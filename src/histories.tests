@@ -2,10 +2,12 @@
 import random { Rng }
 import ./findings { Finding }
 import ./graves { Grave }
+import ./helpers { describe }
 import ./model { Contents, Verdict }
 import ./plan { Cemetery, Plan }
 import ./records { Row }
 import ./rules { Typed }
+import ./scopes { Scope }
 import ./truth
 
 // The first five are slips that can't lead to anything false being saved.
@@ -92,9 +94,15 @@ fn run_once(
   rows: [Row],
   found: [Finding] = [],
   has_people: Bool = true,
+  only: Text? = none,
 ) -> Plan {
-  verdict = model.judge(rows, cemetery.graves.values(), cemetery.untraced, found)
-  planned = Plan(rows, cemetery, ["A", "B"], "2027", found)
+  verdict = model.judge(rows, cemetery.graves.values(), cemetery.untraced, found, only)
+  scope: Scope = if only is some(section) { :only(Set.of([section])) } else { :whole }
+  planned = Plan(rows, cemetery, ["A", "B"], "2027", found, scope)
+  if only is none {
+    expect planned == Plan(rows, cemetery, ["A", "B"], "2027", found, :only(Set.of(["A", "B"])))
+  }
+
   for it in planned.withheld_rooms + planned.corrected_rooms {
     cemetery.graves[it.place].room = it.room
   }
@@ -104,6 +112,7 @@ fn run_once(
   cemetery.sections.extend(planned.new_sections)
   for group in planned.groups {
     for grave in group.graves {
+      expect rules.has_chosen([rules.label_of(grave)], only)
       if cemetery.graves.get(grave.place) is some(saved) {
         rules.expect_only_added_to(saved, grave)
       }
@@ -134,12 +143,13 @@ fn run_once(
   // No row is dropped in silence.
   saved = everywhere(cemetery).flat_map(grave => grave.burials + grave.former_burials)
   for row in rows {
+    if not rules.has_chosen(rules.meanings(row.location), only) { continue }
     grave = Typed.all.first_where(it => it.location == row.location)?.meanings else ""
     expect saved.any(burial => burial.record == row.id)
-      or planned.problems.any(it => it.record_ids.has(row.id) or it.graves.has(grave))
+      or planned.reported.any(it => it.record_ids.has(row.id) or it.graves.has(grave))
   }
 
-  again = Plan(rows, cemetery, ["A", "B"], "2027", found)
+  again = Plan(rows, cemetery, ["A", "B"], "2027", found, scope)
   expect again.groups.is_empty() and again.new_sections.is_empty()
   expect again.withheld_rooms.is_empty() and again.corrected_rooms.is_empty()
   expect again.released_rooms.is_empty()
@@ -333,5 +343,42 @@ test "whichever locations are lost, true probes never show room that isn't there
     }
 
     expect cemetery.untraced.is_empty()
+  }
+}
+
+// Each grave's burials and the room that it shows, and the untraced list, in any order.
+fn expect_same_cemetery(a: Cemetery, b: Cemetery) {
+  expect Set.of(a.graves.keys()) == Set.of(b.graves.keys())
+  for place, grave in a.graves {
+    other = b.graves[place]
+    expect grave.burials == other.burials and grave.former_burials == other.former_burials
+    expect describe(grave.room) == describe(other.room) and grave.room.probed == other.room.probed
+  }
+
+  expect a.untraced.sorted_by(entry => entry.id()) == b.untraced.sorted_by(entry => entry.id())
+}
+
+test "runs of one section keep the rules, and make no difference after a full run" (seed: u64) {
+  set_time_limit(120s)
+  var rng = random.new(seed)
+  for _ in 0..3 {
+    history = truth.make_up(edit rng)
+    var cemetery = Cemetery {}, found = List<Finding>(), rows = history.some_register(edit rng)
+    for _ in 0..4 {
+      if rng.below(3) == 0 { rows = history.rows() }
+      if rng.below(3) == 0 { spoil(edit rows, Slip.all, edit rng) }
+      for _ in 0..rng.below(5) { do_fieldwork(edit rows, edit found, edit rng) }
+
+      var at_once = copy cemetery
+      _ = run_once(edit at_once, rows, found)
+      for _ in 0..rng.between(1, 3) {
+        _ = run_once(edit cemetery, rows, found, only: ["A", "B"][rng.below(2)])
+      }
+
+      var in_steps = copy cemetery
+      _ = run_once(edit in_steps, rows, found)
+      expect_same_cemetery(in_steps, at_once)
+      if rng.below(2) == 0 { cemetery = in_steps }
+    }
   }
 }

@@ -1571,3 +1571,13 @@ test "a room in another section that can't be withheld is listed, and stops the 
     expect run.exit_code == 3 and reported(run) == ["B/1 |  | refused by the new service"]
   })
 }
+
+test "two people can convert a section each at once, whatever fails" {
+  with_register([ann, bob, cy, di, reburied_ann, person("Ed", "A/2")], () => {
+    _ = simulate(() => tasks.map_index(2, i => convert_only(["A", "B"][i])))
+    wait(1m)
+    expect Peers.saves.all(label => label is "A/2" | "B/2")
+    expect convert().exit_code == 0
+    expect cemetery() == (all_converted + ["A/2: Ed 1890 (room 1)"]).sorted()
+  })
+}

@@ -3,7 +3,7 @@
 import ./findings { Finding }
 import ./graves { Burial, Grave }
 import ./records { Row }
-import ./rules { is_earlier, number, span }
+import ./rules { has_chosen, is_earlier, number, span }
 import ./untraced { Entry }
 
 // The graves that are ready, by label, the untraced rows that are, and the graves in doubt.
@@ -12,7 +12,13 @@ pub data Verdict { ready: Map<Text, Contents>, untraced: List<Row>, doubted: Lis
 // The ids of those who rest in a grave, deepest first, and of the others, sorted.
 pub data Contents { resting: List<Text>, former: List<Text> }
 
-pub fn judge(rows: [Row], saved: [Grave], listed: [Entry], found: [Finding]) -> Verdict {
+pub fn judge(
+  rows: [Row],
+  saved: [Grave],
+  listed: [Entry],
+  found: [Finding],
+  only: Text?,
+) -> Verdict {
   strays = (saved + [rules.as_grave(listed)]).flat_map(grave => strays_in(grave, rows))
   disputed = saved.filter(grave => is_disputed(grave, rows)).map(grave => rules.label_of(grave))
   faulty = rows.filter(row => {
@@ -26,9 +32,10 @@ pub fn judge(rows: [Row], saved: [Grave], listed: [Entry], found: [Finding]) -> 
       or (grave_of(row) is some(label) and (disputed.has(label) or contents(label, rows) is none))
   })
 
-  held = spread(faulty, rows, (a, b) => {
-    a.reburial_of == b.id or (grave_of(a) is some(label) and grave_of(b) == label)
-  })
+  troubled = spread(faulty, rows, are_joined)
+  unsaved = rows.filter(row => not is_finished(row, rows, saved, listed))
+  outside = unsaved.filter(row => not has_chosen(rules.meanings(row.location), only))
+  held = troubled + spread(outside, rows, are_joined).filter(row => unsaved.has(row))
 
   var ready = Map<Text, Contents>()
   for row in rows {
@@ -46,7 +53,8 @@ pub fn judge(rows: [Row], saved: [Grave], listed: [Entry], found: [Finding]) -> 
 
   for entry in listed {
     burial = entry.burial.value
-    if strays.has(burial) or held.any(row => row.id == burial.record and grave_of(row) is none) {
+    if strays.has(burial)
+        or troubled.any(row => row.id == burial.record and grave_of(row) is none) {
       doubted.append(rules.meanings(entry.location))
     } else if held.any(row => row.id == burial.record) {
       doubted.append(unmeasured(entry.location, burial.buried, rows, found))
@@ -54,8 +62,10 @@ pub fn judge(rows: [Row], saved: [Grave], listed: [Entry], found: [Finding]) -> 
   }
 
   for grave in saved {
-    day = grave.room.probed else continue
     label = rules.label_of(grave)
+    if grave.room.is_withheld and not has_chosen([label], only) { doubted.push(label) }
+
+    day = grave.room.probed else continue
     if rules.probes_of(label, found).all(it => is_earlier(it.day, day)) { doubted.push(label) }
   }
 
@@ -67,6 +77,10 @@ fn unmeasured(location: Str, buried: Str, rows: [Row], found: [Finding]) -> List
     resting = contents(label, rows)?.resting else []
     not rules.measured_on(label, resting, rows, found).any(date => is_earlier(buried, date))
   })
+}
+
+fn are_joined(a: Row, b: Row) -> Bool {
+  a.reburial_of == b.id or (grave_of(a) is some(label) and grave_of(b) == label)
 }
 
 // The rows that are joined to `start`, directly or through others.
@@ -254,4 +268,23 @@ fn is_disputed(grave: Grave, rows: [Row]) -> Bool {
   now = contents(rules.label_of(grave), rows) else return false
   saved = grave.burials.map(burial => burial.record)
   saved.filter(id => now.resting.has(id)) != now.resting.filter(id => saved.has(id))
+}
+
+// Whether the service has all that the register says of the row's grave, or of its entry.
+fn is_finished(row: Row, rows: [Row], saved: [Grave], listed: [Entry]) -> Bool {
+  label = grave_of(row) else return listed.any(
+    it => it.location == row.location and is_copy(it.burial.value, row, rows)
+  )
+
+  grave = saved.first_where(it => rules.label_of(it) == label) else return false
+  rows
+    .filter(it => grave_of(it) == label)
+    .all(other => (grave.burials + grave.former_burials).any(it => is_copy(it, other, rows)))
+}
+
+fn is_copy(it: Burial, row: Row, rows: [Row]) -> Bool {
+  (it.record, it.born, it.died, it.buried, it.exhumed)
+      == (row.id, row.born, row.died, row.buried, row.exhumed)
+    and it.reburied_as == next_burial(row, rows)?.id
+    and (it.removed_to else "") == row.removed_to
 }

@@ -107,6 +107,12 @@ pub fn meanings(location: Str) -> List<Text> {
   typed.meanings.words().map(label => copy label)
 }
 
+// Whether any of these graves is in the chosen section. With none, every section is chosen.
+pub fn has_chosen(labels: [Text], only: Text?) -> Bool {
+  section = only else return true
+  labels.any(label => label.starts_with("{section}/"))
+}
+
 pub fn label_of(grave: Grave) -> Text { "{grave.place.section}/{grave.place.number}" }
 
 // The only places outside the cemetery that the made-up registers know.
