@@ -7,17 +7,21 @@ fn problems_within(
   register: Survey,
   saved: Cemetery,
 ) -> List<Problem> {
+  claim lists_all_within(scope, result, found, register)
+
   if scope is :whole { return found }
 
   // The ids of those whom either server may have in a chosen section.
-  var inside = Set<Text>(), moved_in = Set<Text>()
-  for record in register.records {
-    if scope.overlaps(record.location.areas()) { _ = inside.add(record.id) }
-    if scope.overlaps(record.moved_within) { _ = moved_in.add(record.id) }
-  }
-
-  for entry in saved.untraced {
-    if scope.overlaps(entry.areas(register.sections)) { _ = inside.add(entry.id()) }
+  listed = saved.untraced.filter(entry => scope.overlaps(entry.areas(register.sections)))
+  var inside = ids_where(register.records, record => scope.overlaps(record.location.areas()))
+  inside.extend(listed.map(entry => entry.id()))
+  moved_in = ids_where(register.records, record => scope.overlaps(record.moved_within))
+  prove every record in register.records {
+    every place: Place {
+      if holds.might_belong(record, place) and is_chosen(place, scope) {
+        inside.has(record.id) or moved_in.has(record.id)
+      }
+    }
   }
 
   // A problem with one of these holds one of those back, unless it's only being held itself.

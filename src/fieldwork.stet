@@ -73,8 +73,12 @@ fn saved_doubts(
   forgotten.map(place => place.area()) + untraced.areas_of(disputed + unclear, register.sections)
 }
 
+fn ids_where(all: [Record], is_wanted: fn(Record) -> Bool) -> Set<Text> {
+  Set.of(all.filter_map(record => if is_wanted(record) { record.id } else { none }))
+}
+
 fn entries_of(all: [Record], saved: Cemetery, is_wanted: fn(Record) -> Bool) -> List<Entry> {
-  ids = Set.of(all.filter_map(record => if is_wanted(record) { record.id } else { none }))
+  ids = ids_where(all, is_wanted)
   saved.untraced.filter(entry => ids.has(entry.id()))
 }
 

@@ -19,6 +19,15 @@ spec fn is_converted(place: Place, register: Survey, saved: Cemetery, sent: [Gra
       and grave.former_burials == rebuilt.former_burials)
 }
 
+// Whether it has a grave outside the chosen sections, or an entry that can't be in one of them.
+spec fn reaches_outside(group: Group, scope: Scope, sections: Sections) -> Bool {
+  scope is :only(chosen)
+    and (any grave in group.graves { not chosen.has(grave.place.section) }
+      or any entry in group.untraced {
+        every area in entry.areas(sections) { area.section is some(name) and not chosen.has(name) }
+      })
+}
+
 // Whether a record that staff are asked to correct might belong to this grave.
 spec fn is_in_doubt(place: Place, register: Survey, found: [Problem]) -> Bool {
   any record in register.records {
@@ -73,6 +82,10 @@ spec fn keeps_probe(room: Room, place: Place, saved: Cemetery) -> Bool {
   } else {
     true
   }
+}
+
+spec fn raises_count(room: Room, place: Place, saved: Cemetery) -> Bool {
+  saved.graves.get(place)?.room.places is some(was) and room.places is some(now) and 0 <= was < now
 }
 
 spec fn has_change(changes: [RoomChange], place: Place) -> Bool {
@@ -184,4 +197,30 @@ spec fn has_just_its_rows(grave: Grave, rows: [Row], sections: Sections) -> Bool
         any burial in grave.burials + grave.former_burials { is_typed_as(burial, row) }
       }
     }
+}
+
+spec fn lists_all_within(
+  scope: Scope,
+  reported: [Problem],
+  found: [Problem],
+  register: Survey,
+) -> Bool {
+  every problem in found {
+    reported.has(problem)
+      or (scope is :only(_)
+        and problem.kind != :unused_finding
+        and is_elsewhere(problem, scope, register))
+  }
+}
+
+// Whether none of the problem's records might belong to a grave in a chosen section.
+spec fn is_elsewhere(problem: Problem, scope: Scope, register: Survey) -> Bool {
+  opaque
+  every record in register.records {
+    every place: Place {
+      if problem.record_ids.has(record.id) and holds.might_belong(record, place) {
+        not is_chosen(place, scope)
+      }
+    }
+  }
 }

@@ -151,6 +151,13 @@ fn run(options: Options) -> u8 {
     }
   }
 
+  // The plan is for the sections that --only names.
+  claim before Plan.new(_, _, _, _, _, scope) {
+    any scopes.choose(names, _) returned chosen {
+      names == options.only and identical(chosen, scope)
+    }
+  }
+
   claim before Register.rows(_) { Service.cemetery returned _ }
 
   // No plan is made, even in a dry run, until the register has been read through twice, and each

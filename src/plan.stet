@@ -11,7 +11,7 @@ import ./people
 import ./places { Area, Place, Sections }
 import ./problems { Problem, has_problem, is_named }
 import ./records { Record, Row }
-import ./scopes { Scope }
+import ./scopes { Scope, is_chosen }
 import ./survey { Survey }
 import ./untraced { Entry, Losses }
 
@@ -111,6 +111,19 @@ fn plan_for(register: Survey, saved: Cemetery, new_sections: [Text], scope: Scop
   claim result.new_sections == new_sections
   claim every problem in register.problems { result.problems.has(problem) }
 
+  // **Only the chosen sections.** No grave outside them is sent, and nothing waits without cause.
+  claim every group in result.groups { not reaches_outside(group, scope, register.sections) }
+  claim every group in result.waiting { reaches_outside(group, scope, register.sections) }
+
+  // Nor is any room released there, or any count raised.
+  claim every change in result.released_rooms { is_chosen(change.place, scope) }
+  claim every change in result.corrected_rooms {
+    is_chosen(change.place, scope) or not raises_count(change.room, change.place, saved)
+  }
+
+  // Staff are told of each problem with a record that might belong to a chosen grave.
+  claim lists_all_within(scope, result.reported, result.problems, register)
+
   // **Every grave that's sent is true to its records.**
   claim every group in result.groups {
     every grave in group.graves { is_as_recorded(grave, register) }
@@ -123,12 +136,13 @@ fn plan_for(register: Survey, saved: Cemetery, new_sections: [Text], scope: Scop
     }
   }
 
-  // Any other grave in the register is sent, unless the service has just those burials.
+  // Any other grave in the register is sent or waits, unless the service has just those burials.
   claim every record in register.records {
     if record.location is :exact(place) {
       has_problem(place, register.records, result.problems)
         or is_converted(place, register, saved, [])
         or any group in result.groups { is_converted(place, register, saved, group.graves) }
+        or any group in result.waiting { is_converted(place, register, saved, group.graves) }
     }
   }
 
@@ -159,6 +173,7 @@ fn plan_for(register: Survey, saved: Cemetery, new_sections: [Text], scope: Scop
       or is_named(record, result.problems)
       or is_listed(record, register, saved.untraced)
       or any group in result.groups { is_listed(record, register, group.untraced) }
+      or any group in result.waiting { is_listed(record, register, group.untraced) }
   }
 
   // **Never both in a grave and on the list, and never in neither,** whichever requests take
@@ -277,13 +292,18 @@ fn plan_for(register: Survey, saved: Cemetery, new_sections: [Text], scope: Scop
     .map(grave => with_room(grave, register, saved, doubts))
   proof plots_are_fit(unrecorded, register, saved, decided.ready, found, doubts)
 
-  wanted = (finished + unrecorded).map(grave => with_count_for(scope, grave, saved))
+  unchanged = finished + unrecorded
+  wanted = unchanged.map(grave => with_count_for(scope, grave, saved))
   corrections = rooms_to_correct(wanted, saved)
   withheld_rooms = rooms_to_withhold(register, saved, doubts, groups)
   corrected_rooms = corrections.filter(change => not saved.graves[change.place].room.is_withheld)
-  prove every grave in wanted { is_wanted(grave, register, saved, found) }
+  released_rooms =
+    corrections.filter(it => saved.graves[it.place].room.is_withheld and scope.has(it.place))
+  prove every change in corrected_rooms + released_rooms { corrections.has(change) }
+  proof counts_are_wanted(unchanged, wanted, scope, register, saved, found)
   prove every change in corrections {
     not is_in_doubt(change.place, register, found)
+      and keeps_probe(change.room, change.place, saved)
       and saved.graves.get(change.place) is some(grave)
       and may_show_room(Grave { ..grave, room: change.room }, register)
   }
@@ -298,11 +318,15 @@ fn plan_for(register: Survey, saved: Cemetery, new_sections: [Text], scope: Scop
     if not grave.room.is_withheld and not doubts.cover(place) {
       if not is_among(place, decided.ready) {
         unrecorded_grave_is_empty(grave, register, saved, decided.ready, found, doubts)
-        spec same = with_room(grave, register, saved, doubts)
+        spec plot = with_room(grave, register, saved, doubts)
+        spec same = with_count_for(scope, plot, saved)
+        prove unchanged.has(plot)
         prove wanted.has(same) and not same.room.is_withheld
         prove same.room != grave.room or same == grave
         prove same.room == grave.room or has_change(corrections, place)
-      } else if finished.first_where(it => it.place == place) is some(same) {
+      } else if finished.first_where(it => it.place == place) is some(rebuilt) {
+        spec same = with_count_for(scope, rebuilt, saved)
+        prove unchanged.has(rebuilt)
         prove wanted.has(same) and not same.room.is_withheld
         prove same.room != grave.room or same == grave
         prove same.room == grave.room or has_change(corrections, place)
@@ -319,16 +343,14 @@ fn plan_for(register: Survey, saved: Cemetery, new_sections: [Text], scope: Scop
   }
 
   all_problems = register.problems + compared.problems + decided.problems + notices
-  waiting = groups.filter(group => not group.is_within(scope, register.sections))
+  (sent, waiting) = split_off_waiting(groups, scope, register.sections)
   held = Set.of(unresolved.filter_map(record => record.place()) + compared.disputed)
   Plan {
     withheld_rooms,
     corrected_rooms,
     new_sections,
-    groups: groups.filter(group => group.is_within(scope, register.sections)),
-    released_rooms: corrections.filter(change => {
-      saved.graves[change.place].room.is_withheld and scope.has(change.place)
-    }),
+    groups: sent,
+    released_rooms,
     shown_rooms: rooms_shown_by(wanted).filter(it => not saved.graves[it.place].room.is_withheld),
     reported: problems_within(scope, all_problems, register, saved)
       + waiting.flat_map(group => group.waiting_problems(scope, register.sections)),

@@ -5,10 +5,22 @@ pub type Scope =
   | whole
   | only(Set<Text>)  // these sections, as the service spells them
 
+pub spec fn is_chosen(place: Place, scope: Scope) -> Bool {
+  if scope is :only(chosen) { chosen.has(place.section) } else { true }
+}
+
 pub data UnknownSection { name: Text }
 
 // Fails with the first name that isn't just one of the sections.
 pub fn choose(names: [Text], sections: Sections) -> Scope {
+  claim fails == any name in names { sections.find(name) is none }
+  claim if succeeds {
+    every place: Place {
+      is_chosen(place, result)
+        == (names.is_empty() or any name in names { sections.find(name) == place.section })
+    }
+  }
+
   if names.is_empty() { return :whole }
 
   var chosen = Set<Text>()

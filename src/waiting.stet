@@ -1,8 +1,29 @@
 // What a run with --only leaves for a later one.
 part of plan
 
-// A request is sent whole or not at all, so one with any part outside the scope has to wait.
+// Returns the groups to send, and then those that wait. A request is sent whole or not at all, so
+// one with any part outside the scope has to.
+fn split_off_waiting(
+  groups: [Group],
+  scope: Scope,
+  sections: Sections,
+) -> (List<Group>, List<Group>) {
+  claim every group in result.0 {
+    groups.has(group) and not reaches_outside(group, scope, sections)
+  }
+
+  claim every group in result.1 { reaches_outside(group, scope, sections) }
+  claim every group in groups { result.0.has(group) or result.1.has(group) }
+
+  (
+    groups.filter(group => group.is_within(scope, sections)),
+    groups.filter(group => not group.is_within(scope, sections)),
+  )
+}
+
 fn Group.is_within(self, scope: Scope, sections: Sections) -> Bool {
+  claim result != reaches_outside(self, scope, sections)
+
   @graves.all(grave => scope.has(grave.place))
     and @untraced.all(entry => scope.overlaps(entry.areas(sections)))
 }
@@ -21,7 +42,7 @@ fn waiting_records(
   if scope is :whole { return [] }
 
   (unsaved, _) = split_off_finished(ready, register, saved, Doubts([], []))
-  waiting = unsaved.filter(group => not group.is_within(scope, register.sections))
+  (_, waiting) = split_off_waiting(unsaved, scope, register.sections)
   ids = Set.of(waiting.flat_map(group => group.record_ids()))
   register.records.filter(record => ids.has(record.id))
 }

@@ -259,6 +259,51 @@ proof fn plots_are_fit(
   }
 }
 
+proof fn lower_count_may_show(grave: Grave, lower: Int, register: Survey) {
+  require may_show_room(grave, register), grave.room.places is some(count) and 0 <= lower < count
+  claim may_show_room(Grave { ..grave, room: Room { ..grave.room, places: lower } }, register)
+
+  prove graves.has_space_for(lower, grave.burials, records.all_at(grave.place, register.records))
+}
+
+proof fn count_is_wanted(
+  grave: Grave,
+  scope: Scope,
+  register: Survey,
+  saved: Cemetery,
+  found: [Problem],
+) {
+  require is_wanted(grave, register, saved, found)
+  claim is_wanted(with_count_for(scope, grave, saved), register, saved, found)
+
+  if not grave.room.is_withheld
+      and raises_count(grave.room, grave.place, saved)
+      and saved.graves.get(grave.place) is some(was)
+      and was.room.places is some(shown) {
+    lower_count_may_show(Grave { ..was, room: grave.room }, shown, register)
+  }
+}
+
+proof fn counts_are_wanted(
+  all: [Grave],
+  wanted: [Grave],
+  scope: Scope,
+  register: Survey,
+  saved: Cemetery,
+  found: [Problem],
+) {
+  require every grave in all { is_wanted(grave, register, saved, found) }
+  require wanted == all.map(grave => with_count_for(scope, grave, saved))
+  claim every grave in wanted {
+    is_wanted(grave, register, saved, found)
+      and (is_chosen(grave.place, scope) or not raises_count(grave.room, grave.place, saved))
+  }
+
+  prove every i in 0..all.size { is_wanted(wanted[i], register, saved, found) } by {
+    count_is_wanted(all[i], scope, register, saved, found)
+  }
+}
+
 // A ready group that has one of a person's burials has them all.
 proof fn history_is_in_group(
   history: [Record],
