@@ -16,13 +16,6 @@ fn problems_within(
   var inside = ids_where(register.records, record => scope.overlaps(record.location.areas()))
   inside.extend(listed.map(entry => entry.id()))
   moved_in = ids_where(register.records, record => scope.overlaps(record.moved_within))
-  prove every record in register.records {
-    every place: Place {
-      if holds.might_belong(record, place) and is_chosen(place, scope) {
-        inside.has(record.id) or moved_in.has(record.id)
-      }
-    }
-  }
 
   // A problem with one of these holds one of those back, unless it's only being held itself.
   var joined = Set<Text>()

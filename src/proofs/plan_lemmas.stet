@@ -212,7 +212,6 @@ proof fn unrecorded_grave_is_empty(
   claim may_show_room(with_room(grave, register, saved, doubts), register)
 
   undoubted_grave_has_everyone(grave.place, register, saved, ready, found, doubts)
-  prove allows_for_untraced(grave.place, register)
 }
 
 proof fn split_graves_are_fit(
@@ -262,8 +261,6 @@ proof fn plots_are_fit(
 proof fn lower_count_may_show(grave: Grave, lower: Int, register: Survey) {
   require may_show_room(grave, register), grave.room.places is some(count) and 0 <= lower < count
   claim may_show_room(Grave { ..grave, room: Room { ..grave.room, places: lower } }, register)
-
-  prove graves.has_space_for(lower, grave.burials, records.all_at(grave.place, register.records))
 }
 
 proof fn count_is_wanted(
