@@ -251,9 +251,10 @@ def test_vague_vaults():
         check_common_grave(stays, capacity=longest + 1)
 
 
-test_example()
-test_reused_graves()
-test_receiving_vault()
-test_vague_vaults()
-test_large_register()
-test_many_findings()
+if __name__ == "__main__":
+    test_example()
+    test_reused_graves()
+    test_receiving_vault()
+    test_vague_vaults()
+    test_large_register()
+    test_many_findings()
