@@ -1,14 +1,7 @@
 # Notes
 
 ## Open questions
-1. **Should a reburial into a section that isn't chosen keep `--only` from exiting with 0?** It
-   does. Saving half of the move would break rule 1, and saving all of it rule 14, so the chosen
-   grave is held back and listed until one run has both sections.
-2. **Should staff be told when `--only` takes room away in another section?** Rules 2, 7 and 12 make
-   it do so, but the list and the summary are only about the chosen sections, so it says nothing.
-3. **Is it enough that rule 15 holds when every run knows the same sections?** A run that hasn't
-   been told of B believes a `removed_to` of `B/1`, as it does without `--only`. README.md tells
-   staff to name them all from the first run.
+None.
 
 ## Rules that must always hold
 1. Each person has exactly one current resting place.
@@ -29,8 +22,9 @@
 12. A grave that an untraced burial might be in shows only room that was measured after that burial.
 13. No finding shows room while a record that might belong to the grave is unresolved.
 14. With `--only`, no burial is saved in a grave outside the chosen sections.
-15. If the register and findings stay the same, any runs with `--only` and then a full run leave the
-    same burials, and show the same room, as the full run alone.
+15. If the register and findings stay the same, and every run knows the same sections, any runs with
+    `--only` and then a full run leave the same burials, and show the same room, as the full run
+    alone.
 
 ## Other rules
 - README.md defines both servers' APIs. Rules 1 and 5 lean on the new service applying a request
@@ -110,6 +104,8 @@
 - An `--only` that two of the service's sections are spelled like exits with 2.
 - Graves and untraced burials that reburials join wait together if one that the service lacks, or
   has to have rewritten, is outside the chosen sections. Those that are finished stay finished.
+- A reburial into a section that isn't chosen holds the chosen grave, and the run exits with 1.
+- Room that `--only` takes away in another section isn't listed.
 - A listed person waits or not by their row's location. While they wait, their entry counts as an
   untraced burial, with its saved location and date. That alone isn't listed as a problem.
 - The summary counts an untraced burial by its row's location, and not by its saved one.
