@@ -125,6 +125,8 @@ fn Servers.change(edit self, request: PeerRequest) -> FakeResponse {
 
 pub fn Servers.set_rows(edit self, rows: [Row]) { @rows = rows }
 
+pub fn Servers.set_sections(edit self, names: [Text]) { @sections = names }
+
 pub fn Servers.set_untraced(edit self, entries: [Entry]) { @untraced = entries }
 
 pub fn Servers.set_rows_after(edit self, page_count: Int, rows: [Row]) {

@@ -329,6 +329,42 @@ test "a mistake in the options or the settings is refused" {
   })
 }
 
+// ## Sections with names that are alike
+
+const plain_ann = Row { ..ann, name: "Ann", location: "A/1" }
+const plain_bob = Row { ..plain_ann, id: "2", name: "Bob", buried: "1900" }
+
+// The run has to refuse the two names, and change nothing.
+fn expect_clash(options: Str, names: [Text]) {
+  revision = Peers.revision
+  run = run_command(options)
+  expect run.exit_code == 2 and run.stdout == "" and Peers.revision == revision
+  expect run.stderr.contains("{names[0]} and {names[1]} ")
+  expect run.stderr.contains("use one spelling") and run.stderr.contains("in the register too")
+}
+
+test "two sections that a location couldn't tell apart are refused" {
+  dry_run = each("", "--dry-run")
+  with_register([plain_ann, Row { ..plain_bob, location: "A'/1" }], () => {
+    expect_clash(`--section A --section "A'" ` + dry_run, [`"A'"`, "A"])
+    expect_clash("--section B-1 --section B.1 {dry_run}", ["B.1", "B-1"])
+
+    Peers.set_sections(["A"])
+    expect_clash(`--section "A'" ` + dry_run, [`"A'"`, "A"])
+  })
+}
+
+test "case, spaces and a leading Section make no other section, but an apostrophe might" {
+  with_register([plain_ann, Row { ..plain_bob, location: "St Marys 1" }], () => {
+    Peers.set_sections(["St Mary's"])
+    expect run_command(`--section A --section "sec. a" --section "ST MARY'S"`).exit_code == 0
+    expect Peers.sections == ["St Mary's", "A"]
+    expect cemetery() == ["A/1: Ann 1890 (room 2)", "St Mary's/1: Bob 1900 (room 2)"]
+
+    expect_clash(`--section "St Marys"`, [`"St Marys"`, `"St Mary's"`])
+  })
+}
+
 // ## Accents
 
 // Two rows with the same dates, in A/1 and A/2.
