@@ -2,7 +2,10 @@
 import csv
 import format
 import json
+import random { Rng }
+import shlex
 import tasks
+import unicode
 import server/scenarios {
   Behavior, CommandResult, Peers, checkpoint, peer_address, read_file, run_command, set_peer,
   set_peer_behavior, start_command, wait, write_file,
@@ -362,6 +365,51 @@ test "case, spaces and a leading Section make no other section, but an apostroph
     expect cemetery() == ["A/1: Ann 1890 (room 2)", "St Mary's/1: Bob 1900 (room 2)"]
 
     expect_clash(`--section "St Marys"`, [`"St Marys"`, `"St Mary's"`])
+  })
+}
+
+// Each of these is a section of its own, but a location can't tell those in one list apart.
+const confusable_names: List<List<Text>> = [
+  ["A", "A'", "A’", "A.", "(A)", "Ａ", "A\u{200b}", "Section: A"],
+  ["B 1", "B-1", "B.1", "B/1", "B–1", "B 01"],
+  ["St Mary's", "St Marys", "St. Mary's"],
+  ["Église", "Église #"],
+  ["Sections", "Sections,"],
+]
+
+data Spelling { family: Size, section: Text, typed: Text }
+
+// A section's name in any case, with more or other spaces, and perhaps a label.
+fn some_spelling(family: Size, edit rng: Rng) -> Spelling {
+  names = confusable_names[family]
+  section = names[if rng.below(2) == 0 { 0 } else { rng.below(names.size) }]
+  labels: [Str] = ["", " ", "Section ", "Sect. ", "Sec. ", "Sec."]
+  label = if section.contains(":") { "" } else { labels[rng.below(labels.size)] }
+  spaced = (label + section).replace(" ", [" ", "  ", "\u{a0}"][rng.below(3)])
+  styles = [spaced, unicode.upper(spaced), unicode.lower(spaced)]
+  Spelling { family, section, typed: styles[rng.below(styles.size)] }
+}
+
+test "every section that's named is on the service afterwards, or the run is refused" (seed: u64) {
+  var rng = random.new(seed)
+  first = rng.below(confusable_names.size - 1)
+  all = List.filled_by(rng.between(2, 5), _ => some_spelling(first + rng.below(2), edit rng))
+  existing = all[..rng.below(all.size)]
+  named = all[existing.size..]
+  with_register([], () => {
+    Peers.set_sections(existing.map(it => it.typed))
+    run = run_command(shlex.join(named.flat_map(it => ["--section", it.typed])))
+    if named.any(a => all.any(b => a.family == b.family and a.section != b.section)) {
+      expect run.exit_code == 2 and Peers.requests.is_empty()
+      return
+    }
+
+    expect run.exit_code == 0
+    for name in named {
+      spellings = all.filter(it => it.section == name.section).map(it => it.typed)
+      expect Peers.sections.count(it => spellings.has(it))
+        == max(existing.count(it => it.section == name.section), 1)
+    }
   })
 }
 
