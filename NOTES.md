@@ -25,6 +25,7 @@ None.
 15. If the register and findings stay the same, and every run knows the same sections, any runs with
     `--only` and then a full run leave the same burials, and show the same room, as the full run
     alone.
+16. No section that staff name is silently dropped.
 
 ## Other rules
 - README.md defines both servers' APIs. Rules 1 and 5 lean on the new service applying a request
@@ -44,6 +45,8 @@ None.
 - Accents count in a section's name, so `Eglise 7` isn't understood if the section is Église.
 - Only a section that the service has, or that `--section` names, is recognized in a location. If
   the service has two that are spelled alike, such as `A` and `Section A`, both are unclear.
+- `--section "Sec A"`, with no full stop, is refused beside `A`, though a location may be typed so.
+  `--section A` is also refused if the service has both A and A'. Only the first clash is named.
 - A location such as `Section A`, `grave 12` or `A/12 or A/13` withholds room in the graves that it
   could mean. One that's blank, has a question mark or isn't understood withholds it in every grave.
 - `12a/b` also means `12a or 12b` as one side of an `or`. If the two letters are a section's name,

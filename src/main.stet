@@ -69,6 +69,13 @@ fn read_findings(named: cli.File?, report_file: cli.File?) -> List<Finding> {
   }
 }
 
+fn check_sections(named: [Text], existing: [Text]) {
+  clash = places.first_clash(named, existing) else return
+  var message: LogLine = "a location can't tell sections {clash.name} and {clash.other} apart: "
+  message.add("use one spelling if they're one section, or else rename one, in the register too")
+  fail Failure.bad_setting(message)
+}
+
 fn choose_scope(options: Options, existing: [Text]) -> Scope {
   sections = Sections(existing + places.missing_sections(options.sections, existing))
   scopes.choose(options.only, sections) catch unknown {
@@ -178,6 +185,7 @@ fn run(options: Options) -> u8 {
     fail Failure.unfinished("can't read the new service: {e}")
   }
 
+  check_sections(options.sections, saved.sections)
   scope = choose_scope(options, saved.sections)
   rows = read_register(old_register)
   planned = Plan(rows, saved, options.sections, today(), staff_findings, scope)

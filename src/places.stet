@@ -54,6 +54,31 @@ pub fn missing_sections(named: [Text], existing: [Text]) -> List<Text> {
   missing
 }
 
+// A location would take `name` for `other`, though they may be two sections, as A and A' may.
+pub data Clash { name: Text, other: Text }
+
+// Compares each named section with those that exist, and with the others that are named.
+pub fn first_clash(named: [Text], existing: [Text]) -> Clash? {
+  var known = Sections(existing)
+  for name in named {
+    edit alike = known.by_words.get_or_insert(section_key(words_of(name)), [])
+    if alike.first_where(it => not spellings(it).has_any(spellings(name))) is some(other) {
+      return Clash { name, other }
+    }
+
+    alike.push(name)
+  }
+
+  none
+}
+
+// The name without case or spaces, both with and without any label that it begins with.
+fn spellings(name: Str) -> Set<Text> {
+  folded = unicode.words(unicode.name_key(name)).join("")
+  labels: [Str] = ["", "section", "sect.", "sec."]
+  Set.of(labels.filter_map(label => copy folded.strip_prefix(label)))
+}
+
 // Returns none unless just one section is spelled like this.
 pub fn Sections.find(self, name: Str) -> Text? {
   if is_section_name(name) and @named(words_of(name)) is [section] { section } else { none }

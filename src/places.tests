@@ -56,6 +56,16 @@ test "a section isn't created again under another spelling" {
   expect missing_sections(["st marys", "B", "b"], ["St Mary's"]) == ["B"]
 }
 
+test "names only clash if they're read alike, and differ in more than case, spaces and a label" {
+  (name, other) =
+    each(("B1", "b 1"), ("Section", "SECTION"), ("Sec. Sectional", "Sectional"), ("A B", "A'B"))
+  expect first_clash([name], [other]) is none and first_clash([other, name], []) is none
+
+  expect first_clash(["Sec A"], ["A"]) == Clash { name: "Sec A", other: "A" }
+  expect first_clash(["A"], ["A", "A'"]) == Clash { name: "A", other: "A'" }
+  expect first_clash(["B"], ["A", "A'"]) is none
+}
+
 // ## Locations that are typed from a grave that's known
 
 const plain_names: List<Text> = ["A", "C", "St Mary's", "Old Ground", "Église"]
