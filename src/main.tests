@@ -1141,6 +1141,41 @@ test "a probe releases no grave that's doubted, held or refused, but isn't forgo
   })
 }
 
+const deep_bob = Row { id: "2", name: "Bob", location: "A/1", buried: "2026-06-01", depth: "2" }
+const exhumed_bob = Row { ..deep_bob, exhumed: "2026-11-01", removed_to: "Leeds" }
+
+// A grave with no capacity, in which this burial came between Ann's and Cy's.
+fn between_ann_and_cy(row: Row) -> List<Row> {
+  top = Row { id: "3", name: "Cy", location: "A/1", buried: "2026-08-01" }
+  [Row { ..first_ann, capacity: "" }, row, top]
+}
+
+test "a full grave that was probed stays full when a lower coffin is taken out" {
+  with_register(between_ann_and_cy(deep_bob), () => {
+    expect convert_with(["probed,A/1,2026-05-01,3"]).exit_code == 0
+    expect cemetery() == ["A/1: Ann 1890, Bob 2026-06-01, Cy 2026-08-01 (room 0)"]
+
+    Peers.set_rows(between_ann_and_cy(exhumed_bob))
+    expect convert_with(["probed,A/1,2026-05-01,3"]).exit_code == 0
+    expect cemetery() == ["A/1: Ann 1890, Cy 2026-08-01 (room 0)"]
+    expect Peers.graves["A/1"].former_burials.map(it => it.name) == ["Bob"]
+  })
+}
+
+test "a former coffin's depth limits a probe of any date, but gives no count without one" {
+  (row, line, room) = each(
+    (exhumed_bob, "probed,A/1,2026-05-01,3", "room 0"),
+    (Row { ..exhumed_bob, depth: "4" }, "probed,A/1,2026-05-01,5", "room 2"),
+    (Row { ..exhumed_bob, exhumed: "2026-07-01" }, "probed,A/1,2026-05-01,3", "room 1"),
+    (exhumed_bob, "probed,A/1,2026-12-01,3", "room 0"),
+    (exhumed_bob, "", "room unknown"),
+  )
+  with_register(between_ann_and_cy(row), () => {
+    run = if line == "" { convert() } else { convert_with([line]) }
+    expect run.exit_code == 0 and cemetery() == ["A/1: Ann 1890, Cy 2026-08-01 ({room})"]
+  })
+}
+
 // ## Untraced burials
 
 test "an untraced burial is listed once, and stays listed without its finding" {
