@@ -1,6 +1,9 @@
 // Compares the room that's shown with what someone who dug down to the top coffin would find.
 import random { Rng }
+import ./dates
+import ./findings { Finding }
 import ./places { Place, Sections }
+import ./plan { Cemetery, Plan }
 import ./records { Row }
 import ./survey { Survey }
 
@@ -14,7 +17,13 @@ fn places_shown(register: Survey) -> Int {
 // ## A grave whose true history is known
 
 // `positions` has the row of the coffin at each level, from the bottom up to the top coffin.
-data Ground { capacity: Int, rows: List<Row> = [], positions: List<Size?> = [] }
+// `probes` has what a rod would have found before each step.
+data Ground {
+  capacity: Int,
+  rows: List<Row> = [],
+  positions: List<Size?> = [],
+  probes: List<Finding> = [],
+}
 
 fn Ground.room(self) -> Int { @capacity - @positions.size }
 
@@ -47,6 +56,8 @@ fn dig(edit rng: Rng, has_depths: Bool) -> Ground {
   for step in 0..rng.between(1, 14) {
     date = "{1900 + step / 4}-0{1 + step % 4 / 2}-0{1 + step % 2}"
     var row = Row { id: "{step}", name: "Person {step}", buried: date }
+    day = dates.Day.of(date) else panic("it's a full date")
+    ground.probes.push(Finding { line: 2, kind: :probed(ground.room()), subject: "A1", day })
     if has_depths and rng.below(8) == 0 {
       ground.lower()
     } else if rng.below(5) < 2 and ground.lift(edit rng) is some(at) {
@@ -59,7 +70,12 @@ fn dig(edit rng: Rng, has_depths: Bool) -> Ground {
         else => ground.rows.push(Row { ..row, location: "B{step + 1}" })
       }
     } else if ground.room() > 0 {
-      if has_depths and rng.below(4) == 0 { row.depth = ground.depth_at(ground.positions.size) }
+      if has_depths and rng.below(4) == 0 {
+        // It may not have been let down as far as it could go.
+        if rng.below(2) == 0 { ground.positions.grow_by(rng.below(ground.room()), none) }
+        row.depth = ground.depth_at(ground.positions.size)
+      }
+
       ground.bury(row)
     }
   }
@@ -90,6 +106,35 @@ test "whatever the clerks leave out, no more room is shown than there is" (seed:
 
     register = surveyed(ground.rows)
     if register.problems.is_empty() { expect 0 <= places_shown(register) <= ground.room() }
+  }
+}
+
+// Returns none if the grave is held.
+fn places_if_probed(rows: [Row], capacity: Str, probe: Finding) -> Int? {
+  planned = Plan(rows.map(row => Row { ..row, capacity }), Cemetery {}, ["A", "B"], "2027", [probe])
+  sent = planned.groups.flat_map(group => group.graves)
+  grave = try sent.first_where(it => it.place.label() == "A/1")
+  grave.room.places else panic("a probed grave has a count")
+}
+
+test "nor with a probe of any day in place of the capacity" (seed: u64) {
+  var rng = random.new(seed)
+  for _ in 0..40 {
+    var ground = dig(edit rng, has_depths: true)
+    for edit row in ground.rows {
+      if rng.below(2) == 0 { continue }
+      row.buried = blurred(row.buried, edit rng)
+      row.exhumed = blurred(row.exhumed, edit rng)
+    }
+
+    probe = ground.probes[rng.below(ground.probes.size)]
+    if places_if_probed(ground.rows, "", probe) is some(places) {
+      expect 0 <= places <= ground.room()
+    }
+
+    // Even if the probe is wrong, a capacity that's too large to matter makes no difference.
+    wrong = Finding { ..probe, kind: :probed(rng.below(8)) }
+    expect places_if_probed(ground.rows, "", wrong) == places_if_probed(ground.rows, "99", wrong)
   }
 }
 
