@@ -12,7 +12,8 @@ None.
    ended.
 6. Nobody is shown as removed from the cemetery, and no room is offered for it, on a `removed_to`
    that README.md calls a problem.
-7. A grave never shows more room than is left above its top coffin.
+7. A grave never shows more room than is left above its top coffin, whether its count comes from the
+   register or from a probe.
 8. No value in a cell other than `id` stops the run. But a page that isn't sound JSON in UTF-8, or
    that repeats one of its own keys or a row's, does.
 9. Nothing is sent unless two whole readings of the register agree.
@@ -59,7 +60,8 @@ None.
 - A lowered coffin is taken to have been lowered as soon as those under it had gone, along with any
   that rest below it. One that was buried on it before then stays up, unless it has a depth too.
 - A coffin that was lowered to a former one's recorded depth holds the grave until that's cleared.
-- A former burial's depth can only take room away, and gives no count to a grave that has none.
+- A former burial's depth can only take room away, and gives no count to a grave that has neither a
+  count nor a probe.
 - Dates of birth and death aren't used to tell who lay under whom.
 - An exhumation needs a reburial or a `removed_to`. A reburial needs no date of exhumation.
 - Names are compared without regard to case, Latin accents, punctuation, spacing or word order.

@@ -59,24 +59,27 @@ pub fn room_left(
   top = stacked.last() else return counted
   if top.depth is not none or former.is_empty() { return counted }
 
-  // With no capacity, the count comes from a coffin's depth, and the floor could be anywhere.
-  floor = capacity else Int.max_value()
-  all = resting_coffins(stacked, floor) + former.map(record => former_coffin(record, reburials))
+  all = resting_coffins(stacked, capacity) + former.map(record => former_coffin(record, reburials))
 
   // One that nobody could have been buried on plays no part.
   coffins = all.filter(coffin => coffin.role != :other or all.any(it => coffin.can_hold_up(it)))
 
   // On any one day, those whose depths are known are buried first, and the rest on top of them.
-  days = pile_up(coffins.sorted_by(coffin => -(coffin.depth else 0)), floor)
+  days = pile_up(coffins.sorted_by(coffin => -(coffin.depth else 0)), capacity)
   rooms =
     days.filter(day => dates.is_within(day.date, top.buried)).flat_map(day => day.piles.values())
-  least = rooms.min() else panic("the top coffin's own date is one of the days")
+
+  // With no capacity, it may be that no coffin whose depth is known could lie under the top one.
+  least = rooms.min() else return counted
   max(min(least, counted), 0)
 }
 
-fn resting_coffins(stacked: [Record], floor: Int) -> List<Coffin> {
+// With no capacity, the count comes from a depth or a probe, and the floor could be anywhere.
+fn floor_of(capacity: Layers?) -> Int { capacity else Int.max_value() }
+
+fn resting_coffins(stacked: [Record], capacity: Layers?) -> List<Coffin> {
   highest_known = stacked.find_last_where(record => record.depth is not none)
-  var coffins = List<Coffin>(), room = floor
+  var coffins = List<Coffin>(), room = floor_of(capacity)
   for i, record in stacked {
     var coffin = Coffin { id: record.id, role: :other, buried: record.buried, depth: none }
     if i == stacked.size - 1 {
@@ -106,7 +109,7 @@ fn former_coffin(record: Record, reburials: Map<Text, Reburial>) -> Coffin {
 }
 
 // Each day's burials either start from the floor, or go on a pile that's left from an earlier day.
-fn pile_up(coffins: [Coffin], floor: Int) -> List<Day> {
+fn pile_up(coffins: [Coffin], capacity: Layers?) -> List<Day> {
   var days = List<Day>()
   for date in Set.of(coffins.map(coffin => coffin.buried)).keys().sorted() {
     var day = Day { date }
@@ -114,7 +117,11 @@ fn pile_up(coffins: [Coffin], floor: Int) -> List<Day> {
       if coffin.can_join(date) { day.joiners.push(i) }
     }
 
-    day.piles[[]] = room_above(coffins, day.joiners, floor)
+    // A pile whose height nobody knows limits nothing, and there can be very many of them.
+    if capacity is not none or day.joiners.any(i => coffins[i].depth is not none) {
+      day.piles[[]] = room_above(coffins, day.joiners, floor_of(capacity))
+    }
+
     for supports, piles in day.piles_by_support(days, coffins) {
       for spent, room in piles {
         for support in worth_trying(coffins, supports.filter(i => not spent.has(i)), date) {

@@ -3,6 +3,7 @@ part proofs/graves_lemmas
 
 import json { Json }
 import ./dates { Date, Day }
+import ./findings { Places }
 import ./gaps
 import ./layers { LayerError }
 import ./people { Reburial }
@@ -157,8 +158,14 @@ pub spec fn is_true_to(grave: Grave, records: [Record], reburials: Map<Text, Reb
     and has_space_for(grave.room.places, grave.burials, records)
 }
 
-// Takes all of the grave's records, and fails with the first contradiction among them.
-pub fn reconstruct(place: Place, records: [Record], reburials: Map<Text, Reburial>) -> Grave {
+// Takes all of the grave's records, and fails with the first contradiction among them. `probed` is
+// the places that a probe found, and the caller still has to take off those used since.
+pub fn reconstruct(
+  place: Place,
+  records: [Record],
+  reburials: Map<Text, Reburial>,
+  probed: Places? = none,
+) -> Grave {
   claim if succeeds {
     result.place == place and result.room.probed is none and is_true_to(result, records, reburials)
   }
@@ -177,7 +184,11 @@ pub fn reconstruct(place: Place, records: [Record], reburials: Map<Text, Reburia
   former = records
     .filter(record => not is_resting(record, reburials))
     .sorted_by(record => (record.buried[..], record.id[..]))
-  places = counted.map(room => gaps.room_left(room, capacity, stacked, former, reburials))
+
+  // A former coffin's depth gives no count of its own, but it does limit a probe's.
+  has_former_depth = former.any(record => record.depth is not none)
+  most: Int? = if counted is none and has_former_depth { probed } else { counted }
+  places = most.map(room => gaps.room_left(room, capacity, stacked, former, reburials))
 
   burials = stacked.map(record => burial_of(record, reburials))
   former_burials = former.map(record => burial_of(record, reburials))

@@ -66,11 +66,12 @@ pub fn Survey.new(
 
   (all, faults) = read_rows(rows, sections, today, findings.closed_searches(staff_findings))
   followed = people.follow(all)
-  (reconstructed, conflicts) = reconstruct_all(all, followed.reburials)
+  latest = probes.by_place(staff_findings, sections)
+  (reconstructed, conflicts) = reconstruct_all(all, followed.reburials, latest)
   Survey {
     sections,
     findings: staff_findings,
-    probes: probes.by_place(staff_findings, sections),
+    probes: latest,
     records: all,
     reburials: followed.reburials,
     graves: reconstructed,
@@ -105,6 +106,7 @@ fn read_rows(
 fn reconstruct_all(
   all: [Record],
   reburials: Map<Text, Reburial>,
+  latest: Map<Place, Probe>,
 ) -> (Map<Place, Grave>, List<Problem>) {
   claim every place, grave in result.0 {
     grave.place == place
@@ -124,7 +126,8 @@ fn reconstruct_all(
       _rest.has(done) or reconstructed.has(done) or has_problem(done, all, found)
     }
 
-    reconstructed[place] = graves.reconstruct(place, occupants, reburials) catch problem {
+    probed = latest.get(place)?.places
+    reconstructed[place] = graves.reconstruct(place, occupants, reburials, probed) catch problem {
       found.push(problem)
       continue
     }

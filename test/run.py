@@ -214,14 +214,14 @@ def test_reused_graves():
     assert graves["A/2"]["room"]["places"] == 2_000 - 201
 
 
-def check_common_grave(stays, capacity):
+def check_common_grave(stays, capacity, *options):
     """Has all of these leave one grave. Enough have no dates to hold its last coffin at the top."""
     for collection in rows, sections, graves, untraced, saves:
         collection.clear()
     for i, cells in enumerate([{**stay, "removed_to": "Leeds"} for stay in stays] + [{"buried": 2020}]):
         rows.append({"id": i, "name": f"Person {i}", "location": "A1", "capacity": capacity, **cells})
 
-    assert convert(0, "-s", "A", timeout=30) == []
+    assert convert(0, "-s", "A", *options, timeout=30) == []
     assert graves["A/1"]["room"]["places"] == 0
 
 
@@ -233,6 +233,12 @@ def test_receiving_vault():
     """2,000 people have each stayed for under a month, and one in five has no dates."""
     stays = [{"buried": month(i), "exhumed": month(i)} if i % 5 else {} for i in range(2_000)]
     check_common_grave(stays, capacity=30)
+
+    # With a probe in place of the capacity, one depth is all that limits the room.
+    stays[1_501]["depth"] = 30
+    with open("findings.csv", "w") as file:
+        file.write("finding,subject,date,places\nprobed,A/1,2026-05-01,1000\n")
+    check_common_grave(stays, None, "--findings", "findings.csv")
 
 
 def test_vague_vaults():
