@@ -1059,6 +1059,28 @@ test "so is a file that's missing, or that the report would overwrite" {
   })
 }
 
+test "a second findings file or report is refused, and not put in place of the first" {
+  (option, first, second) = each(
+    ("--findings", "findings.csv", "empty.csv"),
+    ("--findings", "empty.csv", "findings.csv"),
+    ("--report", "first.csv", "second.csv"),
+  )
+  with_register([plain_ann], () => {
+    write_findings(["probed,A/1,2026-05-01,0"])
+    write_file("empty.csv", "finding,subject,date,places\n")
+    since = checkpoint()
+    run = run_command("-s A {option} {first} {option} {second}")
+    expect run.exit_code == 2
+      and run.stderr.contains(option)
+      and since.outgoing_calls("").is_empty()
+    expect read_file("first.csv") is none and read_file("second.csv") is none
+
+    // Saying twice that it's a dry run loses nothing.
+    expect run_command("{with_findings} -n --dry-run").exit_code == 0 and Peers.revision == 0
+    expect run_command(with_findings).exit_code == 0 and cemetery() == ["A/1: Ann 1890 (room 0)"]
+  })
+}
+
 test "a finding that names no record or no single grave is listed, and holds nothing back" {
   line = each(
     "untraced,{each("2", "A/1")},2026-03-01,",
