@@ -26,7 +26,7 @@ None.
 15. If the register and findings stay the same, and every run knows the same sections, any runs with
     `--only` and then a full run leave the same burials, and show the same room, as the full run
     alone.
-16. No section that staff name is silently dropped.
+16. No section or findings file that staff name is silently dropped.
 
 ## Other rules
 - README.md defines both servers' APIs. Rules 1 and 5 lean on the new service applying a request

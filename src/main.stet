@@ -204,7 +204,10 @@ fn run(options: Options) -> u8 {
 }
 
 fn main() -> u8 {
-  options = cli.read<Options>("convert-burials") catch e { return cli.report(e) }
+  options = cli.read<Options>("convert-burials", reject_repeats: true) catch e {
+    return cli.report(e)
+  }
+
   run(options) catch failure {
     message = match failure {
       :bad_setting(line) | :unfinished(line) | :report_lost(line) => line
