@@ -737,6 +737,52 @@ test "a saved grave whose gap was counted has only its room corrected" {
   })
 }
 
+// ## Depths of coffins that have gone
+
+const deep_ann = Row { id: "1", name: "Ann", location: "A/1", buried: "1890", depth: "2" }
+
+fn with_bob_reburied_from(depth: Str) -> List<Row> {
+  reburied = Row { id: "3", name: "Bob", location: "B/1", buried: "1950", reburial_of: "2" }
+  [deep_ann, Row { ..later_bob, depth }, reburied]
+}
+
+test "a later coffin can't have been the deeper, even if nobody knows when it left" {
+  problems: List<Text> = ["A/1 | 1; 2 | depths contradict", "B/1 | 3 | waiting for another grave"]
+  with_register(with_bob_reburied_from("3"), () => {
+    first = convert()
+    expect first.exit_code == 1 and reported(first) == problems and Peers.saves.is_empty()
+
+    Peers.set_rows(with_bob_reburied_from("1"))
+    expect convert().exit_code == 0
+    expect cemetery() == ["A/1: Ann 1890 (room 1)", "B/1: Bob 1950 (room unknown)"]
+
+    Peers.set_rows(with_bob_reburied_from("3"))
+    last = convert()
+    expect last.exit_code == 1 and reported(last) == problems and Peers.saves == ["A/1", "B/1"]
+    expect cemetery() == ["A/1: Ann 1890 (withheld)", "B/1: Bob 1950 (withheld)"]
+  })
+}
+
+test "nor can it have been at the same depth" {
+  row = each(deep_ann, Row { ..deep_ann, exhumed: "1920", removed_to: "York" })
+  with_register([row, Row { ..later_bob, depth: "2", removed_to: "Leeds" }], () => {
+    run = convert()
+    expect run.exit_code == 1 and reported(run) == ["A/1 | 1; 2 | depths contradict"]
+    expect Peers.saves.is_empty()
+  })
+}
+
+test "two coffins may have had one depth if the dates can't tell that they were there together" {
+  level_bob = Row { ..later_bob, depth: "2" }
+  (first, second, resting) = each(
+    (deep_ann, Row { ..level_bob, buried: "1890", removed_to: "Leeds" }, "Ann 1890"),
+    (Row { ..deep_ann, removed_to: "Leeds" }, level_bob, "Bob 1900"),
+  )
+  with_register([first, second], () => {
+    expect convert().exit_code == 0 and cemetery() == ["A/1: {resting} (room 1)"]
+  })
+}
+
 // ## What's sent
 
 // The fake reads a request with the program's own types, so only this would notice a renamed field.
