@@ -247,3 +247,58 @@ test "a grave is overfull just when no reading of its dates fits" (seed: u64) {
     expect is_overfull != can_take_turns([], coffins, 0, capacity)
   }
 }
+
+// Each pair of days on which it could have come and gone. Someone who rests there goes after all.
+fn possible_stays(coffin: Coffin, reburied: When) -> List<(Int, Int)> {
+  var stays = List<(Int, Int)>()
+  for came in coffin.buried.first..=coffin.buried.last {
+    exhumed = coffin.exhumed else {
+      stays.push((came, When.latest.last + 1))
+      continue
+    }
+
+    for went in max(came, exhumed.first)..=min(exhumed.last, reburied.last) {
+      stays.push((came, went))
+    }
+  }
+
+  stays
+}
+
+fn some_date(edit rng: Rng) -> When {
+  match rng.below(4) {
+    0 => :unknown
+    1 => :year
+    else => When.all[rng.below(When.all.size)]
+  }
+}
+
+test "depths contradict just when every reading has two coffins there, out of order" (seed: u64) {
+  var rng = random.new(seed)
+  for _ in 0..100 {
+    coffins = List.filled_by(2, _ => Coffin {
+      buried: some_date(edit rng),
+      exhumed: if rng.below(4) == 0 { none } else { some_date(edit rng) },
+    })
+
+    var rows = rows_of(coffins, 5), reburied = When.unknown
+    depths = [1 + rng.below(2), 1 + rng.below(2)]
+    for i, depth in depths { rows[i].depth = "{depth}" }
+    if coffins[1].exhumed is not none and rng.below(2) == 0 {
+      reburied = some_date(edit rng)
+      rows[1].removed_to = ""
+      moved = Row { id: "2", name: rows[1].name, location: "B1", buried: reburied.date }
+      rows.push(Row { ..moved, reburial_of: "1" })
+    }
+
+    stays = [possible_stays(coffins[0], When.unknown), possible_stays(coffins[1], reburied)]
+    if stays.any(it => it.is_empty()) { continue }
+    is_contradiction = stays[0].all(a => stays[1].all(b => {
+      is_upside_down = if depths[0] < depths[1] { a.0 < b.0 } else { b.0 < a.0 }
+      a.0 < b.1 and b.0 < a.1 and (depths[0] == depths[1] or is_upside_down)
+    }))
+
+    rng.shuffle(edit rows)
+    expect surveyed(rows).problems.any(it => it.kind == :depth_conflict) == is_contradiction
+  }
+}

@@ -137,6 +137,29 @@ spec fn may_lie_under(lower: Burial, upper: Burial, is_next: Bool, records: [Rec
   }
 }
 
+// **No depths that contradict.** A coffin is above any that was certainly there when it was buried,
+// whether or not either is there now.
+pub spec fn have_sound_depths(records: [Record], reburials: Map<Text, Reburial>) -> Bool {
+  opaque
+  every earlier in records {
+    every later in records { is_above_if_laid_on(later, earlier, reburials) }
+  }
+}
+
+spec fn is_above_if_laid_on(
+  later: Record,
+  earlier: Record,
+  reburials: Map<Text, Reburial>,
+) -> Bool {
+  was_there = dates.is_before(earlier.buried, later.buried)
+    and (is_resting(earlier, reburials) or dates.is_before(later.buried, earlier.exhumed))
+  if was_there and earlier.depth is some(below) and later.depth is some(above) {
+    above < below
+  } else {
+    true
+  }
+}
+
 // **No more places than fit,** in any record's capacity and above any resting coffin's depth.
 pub spec fn has_space_for(places: Int?, resting: [Burial], records: [Record]) -> Bool {
   opaque
@@ -155,6 +178,7 @@ pub spec fn is_true_to(grave: Grave, records: [Record], reburials: Map<Text, Reb
   are_copies(grave.burials + grave.former_burials, records)
     and shows_moves(grave.burials, grave.former_burials, reburials)
     and is_in_order(grave.burials, records)
+    and have_sound_depths(records, reburials)
     and has_space_for(grave.room.places, grave.burials, records)
 }
 

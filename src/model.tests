@@ -188,7 +188,7 @@ fn contents(label: Str, rows: [Row]) -> Contents? {
         or (not is_resting(row, rows)
           and here.count(it => was_there_from(span(row.exhumed).0 - 1, it, row.exhumed, rows))
             >= capacity)
-        or present.any(it => was_still_there(row, it.buried, rows) and depths_clash(row, it)) {
+        or here.any(it => it != row and were_together(row, it, rows) and depths_clash(row, it)) {
       return none
     }
   }
@@ -206,6 +206,16 @@ fn was_still_there(row: Row, date: Str, rows: [Row]) -> Bool {
 // Whether it had been buried by `day`, and stayed until after `date`.
 fn was_there_from(day: Int, row: Row, date: Str, rows: [Row]) -> Bool {
   span(row.buried).1 <= day and was_still_there(row, date, rows)
+}
+
+// Whether neither can have left before the other came.
+fn were_together(a: Row, b: Row, rows: [Row]) -> Bool {
+  [(a, b), (b, a)].all(((one, other)) => {
+    first_day_out = max(span(one.buried).0, span(one.exhumed).0)
+    reburied = next_burial(other, rows)?.buried else ""
+    is_resting(one, rows)
+      or [other.buried, other.exhumed, reburied].any(date => span(date).1 < first_day_out)
+  })
 }
 
 fn depths_clash(a: Row, b: Row) -> Bool {
