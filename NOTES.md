@@ -27,6 +27,7 @@ None.
     `--only` and then a full run leave the same burials, and show the same room, as the full run
     alone.
 16. No section or findings file that staff name is silently dropped.
+17. Two coffins that were certainly in a grave together, at depths that contradict, hold it back.
 
 ## Other rules
 - README.md defines both servers' APIs. Rules 1 and 5 lean on the new service applying a request
@@ -57,6 +58,8 @@ None.
 - A date in another style, such as 03/04/1890, or in the future, is a problem and is never guessed at.
 - `3.`, `3,0` and `3e0` can't be read as a depth or a capacity, and `1890.0` can't as a date.
 - An earlier burial lies deeper. Burials that neither dates nor depths put in order hold the grave.
+- Two coffins were certainly together if neither can have left before the other came. That goes by
+  their dates of burial and exhumation, and by a reburial's, which only says when one had gone by.
 - A lowered coffin is taken to have been lowered as soon as those under it had gone, along with any
   that rest below it. One that was buried on it before then stays up, unless it has a depth too.
 - A coffin that was lowered to a former one's recorded depth holds the grave until that's cleared.

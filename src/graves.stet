@@ -250,14 +250,29 @@ fn agreed_capacity(records: [Record]) -> Layers? {
 // Checks each burial against those who were certainly in the grave with it, even if they've since
 // been moved.
 fn check_history(records: [Record], reburials: Map<Text, Reburial>, capacity: Layers?) {
+  claim if succeeds { have_sound_depths(records, reburials) }
   claim if fails problem {
     any record in records { problem.record_ids.has(record.id) }
   }
 
-  stays = records.map(record => Stay { record, is_ongoing: is_resting(record, reburials) })
+  stays = records.map(record => Stay {
+    record,
+    is_ongoing: is_resting(record, reburials),
+    come_by: fullest_arrival(record, reburials),
+  })
+
   for i, stay in stays {
-    for other in stays[..i] {
-      if stay.outlasts(other.record.buried) and other.outlasts(stay.record.buried) {
+    invariant every a in 0..i {
+      every b in 0..i { is_above_if_laid_on(records[a], records[b], reburials) }
+    }
+
+    for j, other in stays[..i] {
+      invariant every a in 0..j {
+        is_above_if_laid_on(records[a], records[i], reburials)
+          and is_above_if_laid_on(records[i], records[a], reburials)
+      }
+
+      if stay.ends_after(other.come_by) and other.ends_after(stay.come_by) {
         check_depths(other.record, stay.record)
       }
     }
@@ -285,9 +300,27 @@ fn check_history(records: [Record], reburials: Map<Text, Reburial>, capacity: La
 }
 
 // The time that one person spent in the grave.
-data Stay { record: read Record, is_ongoing: Bool }
+data Stay { record: read Record, is_ongoing: Bool, come_by: Date }
+
+// Someone who was buried in 1920, and exhumed or reburied in 1920-03, had come by 1920-03.
+fn fullest_arrival(record: Record, reburials: Map<Text, Reburial>) -> Date {
+  claim dates.is_within(result, record.buried)
+
+  var date = record.buried
+  if dates.is_within(record.exhumed, date) { date = record.exhumed }
+  if reburials.get(record.id) is some(next) and dates.is_within(next.buried, date) {
+    date = next.buried
+  }
+
+  date
+}
 
 fn Stay.outlasts(self, date: Date) -> Bool { @is_ongoing or dates.is_before(date, @record.exhumed) }
+
+// However little is known of when they left, it wasn't before they were buried.
+fn Stay.ends_after(self, date: Date) -> Bool {
+  @outlasts(date) or dates.is_before(date, @record.buried)
+}
 
 fn Stay.spans(self, date: Date) -> Bool {
   dates.is_before(@record.buried, date) and @outlasts(date)
