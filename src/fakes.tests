@@ -24,6 +24,7 @@ pub shared type Servers {
   pub edits: Map<Int, List<Row>> = Map(),  // its new rows, once it has served that many pages
   pub next_bodies: List<List<u8>> = [],    // served in place of its next pages
   pub spellings: Map<Text, Text> = Map(),  // whose name each of these really is
+  pub people: Map<Text, Text> = Map(),     // whose burial each of these records really is
 }
 
 pub Servers is Peers {
@@ -114,8 +115,10 @@ fn Servers.change(edit self, request: PeerRequest) -> FakeResponse {
   everywhere = @graves.values() + [rules.as_grave(@untraced)]
   rules.expect_still_saved(listed, everywhere)
 
-  // In the tests that use this fake, no two people's names are spelled alike.
-  rules.expect_one_resting_place_each(everywhere, it => @spellings.get(it.name) else it.name)
+  // Unless a test says who's who, no two people's names are spelled alike.
+  rules.expect_one_resting_place_each(everywhere, it => {
+    @people.get(it.record) else @spellings.get(it.name) else it.name
+  })
 
   @requests.push("/{request.route[1]} {request.body}")
   @revision += 1
@@ -138,6 +141,10 @@ pub fn Servers.serve_next(edit self, bodies: [List<u8>]) { @next_bodies = bodies
 pub fn Servers.set_page_size(edit self, size: Int) { @page_size = size }
 
 pub fn Servers.add_spelling(edit self, spelling: Str, name: Str) { @spellings[spelling] = name }
+
+pub fn Servers.add_person(edit self, ids: [Text]) {
+  for id in ids { @people[id] = ids[0] }
+}
 
 pub fn Servers.refuse_entries(edit self, ids: [Text]) { @refused = ids }
 

@@ -1768,3 +1768,40 @@ test "two people can convert a section each at once, whatever fails" {
     expect cemetery() == (all_converted + ["A/2: Ed 1890 (room 1)"]).sorted()
   })
 }
+
+// ## Saved namesakes
+
+fn unknown(id: Str, location: Str) -> Row {
+  Row { ..person("Unknown", location), id, namesake: "true" }
+}
+
+test "correcting one saved namesake holds back no other, unless the service lacks them" {
+  others: List<Row> = [unknown("2", "A/2"), unknown("3", "A/3")]
+  corrected = [Row { ..unknown("1", "B/1"), name: "Ann Lee" }] + others
+  difference = "B/1 | 1 | differs from the new service"
+  shown: List<Text> = [
+    "A/2: Unknown 1890 (room 1)",
+    "A/3: Unknown 1890 (room 1)",
+    "B/1: Unknown 1890 (withheld)",
+  ]
+  with_register([unknown("1", "B/1")] + others, () => {
+    for id in ["1", "2", "3"] { Peers.add_person([id]) }
+    expect convert().exit_code == 0 and Peers.saves == ["B/1", "A/2", "A/3"]
+
+    Peers.set_rows(corrected)
+    if each(true, false) {
+      run = convert_only("A")
+      expect run.exit_code == 0
+      expect run.stderr == "Graves: 0 saved, 2 saved before, 0 held back. Problems: 0.\n"
+    } else {
+      run = convert()
+      expect run.exit_code == 1 and reported(run) == [difference]
+    }
+
+    expect cemetery() == shown
+
+    Peers.set_rows(corrected + [unknown("9", "A/4")])
+    expect reported(convert()) == ["A/4; B/1 | 9 | possible duplicate", difference]
+    expect cemetery() == shown
+  })
+}
