@@ -346,6 +346,32 @@ test "whichever locations are lost, true probes never show room that isn't there
   }
 }
 
+test "whoever is corrected once all are saved, nobody else is taken for them" (seed: u64) {
+  set_time_limit(120s)
+  var rng = random.new(seed)
+  for _ in 0..10 {
+    var cemetery = Cemetery {}, rows = truth.make_up(edit rng).rows(), found = List<Finding>()
+    for edit row in rows {
+      if rng.below(4) > 0 { continue }
+      row.location = Typed.all[4 + rng.below(4)].location
+      found.push(Finding { line: 2, kind: :untraced, subject: row.id, day: "2026-03-01" })
+    }
+
+    expect run_once(edit cemetery, rows, found).problems.is_empty()
+
+    person = truth.person_of(rows[rng.below(rows.size)].id)
+    own = rows.filter(row => truth.person_of(row.id) == person)
+    rows.retain(row => not own.has(row))
+    match rng.below(3) {
+      0 => rows.append(own.map(row => Row { ..row, name: "Ann Lee" }))
+      1 => rows.append(own.map(row => Row { ..row, died: "1800" }))
+      else => {}  // Their rows are deleted.
+    }
+
+    expect run_once(edit cemetery, rows, found).problems.all(it => it.kind is :differs | :linked)
+  }
+}
+
 // Each grave's burials and the room that it shows, and the untraced list, in any order.
 fn expect_same_cemetery(a: Cemetery, b: Cemetery) {
   expect Set.of(a.graves.keys()) == Set.of(b.graves.keys())

@@ -19,14 +19,17 @@ pub fn judge(
   found: [Finding],
   only: Text?,
 ) -> Verdict {
-  strays = (saved + [rules.as_grave(listed)]).flat_map(grave => strays_in(grave, rows))
+  everywhere = saved + [rules.as_grave(listed)]
+  strays = everywhere.flat_map(grave => strays_in(grave, rows))
   disputed = saved.filter(grave => is_disputed(grave, rows)).map(grave => rules.label_of(grave))
   faulty = rows.filter(row => {
     is_unreadable(row)
       or (grave_of(row) is none and rules.lost_on(row, found) is none)
       or has_broken_history(row, rows)
       or rows.any(other => may_be_duplicates(row, other, rows))
-      or strays.any(it => it.record == row.id or look_alike(as_row(it), row))
+      or strays.any(it => it.record == row.id)
+      or (strays.any(it => look_alike(as_row(it), row))
+        and not is_saved_namesake(row, rows, everywhere))
       or (row.reburial_of != ""
         and strays.any(it => { it.reburied_as == row.id and it.record != row.reburial_of }))
       or (grave_of(row) is some(label) and (disputed.has(label) or contents(label, rows) is none))
@@ -253,6 +256,12 @@ fn fits(order: [Row], deepest: Int) -> Bool {
 
 fn as_row(it: Burial) -> Row {
   Row { id: it.record, name: it.name, born: it.born, died: it.died, buried: it.buried }
+}
+
+fn is_saved_namesake(row: Row, rows: [Row], saved: [Grave]) -> Bool {
+  person = spread([row], rows, (it, next) => next_burial(it, rows) == next)
+  person.any(it => it.namesake == "true")
+    and saved.any(grave => (grave.burials + grave.former_burials).any(it => it.record == row.id))
 }
 
 fn strays_in(grave: Grave, rows: [Row]) -> List<Burial> {
