@@ -75,6 +75,9 @@ None.
 - A later run rewrites a saved grave only to add to it: a burial, a move or a fuller date. For any
   other difference, staff change one side to match the other, and that person isn't added elsewhere
   until they have.
+- When the register doesn't bear out a saved person, a row that looks like theirs is held as them
+  typed again, marked or not. But it isn't if the service has that row's id, in a grave or on the
+  untraced list, and any of its person's rows is marked as a namesake.
 - If the register gives a saved reburial to someone else, both people's graves are held back.
 - Someone whom the service has as a former burial is never put back in the grave, even if it doesn't
   say where they went.

@@ -139,17 +139,22 @@ pub fn find(register: Survey, saved: Map<Place, Grave>, listed: [Entry]) -> Diff
     strays.append(here)
   }
 
-  (disputed_entries, list_problems) = find_untraced(register, listed)
+  exempt = saved_namesakes(register, saved, listed)
+  (disputed_entries, list_problems) = find_untraced(register, listed, exempt)
   Differences {
     disputed,
     disputed_entries,
-    problems: found + look_alikes(register.records, strays) + list_problems,
+    problems: found + look_alikes(register.records, strays, exempt) + list_problems,
   }
 }
 
 // Returns the untraced entries that the register contradicts, and their problems. It may give them
 // any location.
-fn find_untraced(register: Survey, listed: [Entry]) -> (List<Entry>, List<Problem>) {
+fn find_untraced(
+  register: Survey,
+  listed: [Entry],
+  exempt: Set<Text>,
+) -> (List<Entry>, List<Problem>) {
   claim reports_changed(listed, register, result.1)
 
   if listed.is_empty() { return ([], []) }
@@ -170,7 +175,7 @@ fn find_untraced(register: Survey, listed: [Entry]) -> (List<Entry>, List<Proble
     strays.push(Stray { place: none, areas, burial, name: Name(burial.name), reason })
   }
 
-  (disputed, found + look_alikes(register.records, strays))
+  (disputed, found + look_alikes(register.records, strays, exempt))
 }
 
 fn strays_in(
@@ -252,10 +257,21 @@ fn records_of(stray: Burial, by_id: Map<Text, Record>) -> List<Record> {
   concerned
 }
 
+// The ids of the records that can't be someone else's typed again. A mark alone isn't enough, since
+// it may have been typed again with the rest of the row.
+fn saved_namesakes(register: Survey, saved: Map<Place, Grave>, listed: [Entry]) -> Set<Text> {
+  var ids = listed.map(entry => entry.id())
+  for _, grave in saved { ids.append(grave.record_ids()) }
+
+  Set.of(ids.filter(id => register.namesakes.has(id)))
+}
+
 // A stray may be in the register under another id, as when a row was deleted and typed again.
-fn look_alikes(all: [Record], strays: [Stray]) -> List<Problem> {
+fn look_alikes(all: [Record], strays: [Stray], exempt: Set<Text>) -> List<Problem> {
   by_name = strays.group_by(stray => stray.name.key)
   all.filter_map(record => {
+    if exempt.has(record.id) { return none }
+
     name = Name(record.name)
     similar = try by_name.get(name.key)
     stray =

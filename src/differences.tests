@@ -50,3 +50,13 @@ test "so does someone who's saved as removed" {
   expect changed([Row { ..ann, removed_to: "Leeds" }], [Row { ..ann, id: "9", location: "A2" }])
     == ["differs ", "possible_duplicate 9"]
 }
+
+test "a saved namesake isn't taken for another, whichever of their rows has the mark" {
+  other = Row { ..ann, id: "4", location: "A3", namesake: "true" }
+  rows: List<Row> = [ann, Row { ..reburied_ann, namesake: "true" }]
+  expect changed(rows + [other], rows) == ["differs "]
+
+  // Without the mark, or before the row is saved, they still are.
+  expect changed([ann, other], [ann]) == ["differs ", "possible_duplicate 1"]
+  expect changed([other], [Row { ..ann, namesake: "true" }]) == ["differs ", "possible_duplicate 1"]
+}

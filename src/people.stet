@@ -11,6 +11,7 @@ pub data Reburial { id: Text, buried: Date }
 
 pub data People {
   reburials: Map<Text, Reburial>,  // by the id of the burial before it
+  namesakes: Set<Text>,            // the ids of all the records of each person who's marked as one
   problems: List<Problem>,
   histories: ProofOnly<List<List<Record>>>,  // each person's records, from first burial to last
 }
@@ -138,8 +139,26 @@ pub fn follow(all: [Record]) -> People {
 
   prove every history in histories { is_troubled(history, found) or is_whole(history) }
   spec traced = histories
-  found.append(duplicate_problems(histories + circles))
-  People { reburials, problems: found, histories: proof_only(traced) }
+  everyone = histories + circles
+  found.append(duplicate_problems(everyone))
+  People {
+    reburials,
+    namesakes: namesake_ids(everyone),
+    problems: found,
+    histories: proof_only(traced),
+  }
+}
+
+// A mark on any of a person's records counts for all of them.
+fn is_marked(history: [Record]) -> Bool { history.any(record => record.is_namesake) }
+
+fn namesake_ids(histories: [List<Record>]) -> Set<Text> {
+  var ids = Set<Text>()
+  for history in histories {
+    if is_marked(history) { ids.extend(history.map(record => record.id)) }
+  }
+
+  ids
 }
 
 fn link_reburials(
@@ -384,7 +403,7 @@ fn mentions_by_name(histories: [List<Record>]) -> Map<List<u8>, List<Mention>> {
   for person, history in histories {
     invariant every p in 0..person { are_mentioned(histories[p], histories[p].size, p, by_name) }
 
-    is_checked = history.any(record => record.is_namesake)
+    is_checked = is_marked(history)
     for step, record in history {
       invariant every p in 0..person { are_mentioned(histories[p], histories[p].size, p, by_name) }
       invariant are_mentioned(history, step, person, by_name)

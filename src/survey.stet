@@ -14,6 +14,7 @@ pub type Survey {
   pub readonly probes: Map<Place, Probe>,
   pub readonly records: List<Record>,
   pub readonly reburials: Map<Text, Reburial>,
+  pub readonly namesakes: Set<Text>,
   pub readonly graves: Map<Place, Grave>,  // each one that could be reconstructed
   pub readonly problems: List<Problem>,
   pub readonly histories: ProofOnly<List<List<Record>>>,
@@ -74,6 +75,7 @@ pub fn Survey.new(
     probes: latest,
     records: all,
     reburials: followed.reburials,
+    namesakes: followed.namesakes,
     graves: reconstructed,
     problems: faults + followed.problems + conflicts,
     histories: followed.histories,
