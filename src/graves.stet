@@ -272,6 +272,7 @@ fn check_history(records: [Record], reburials: Map<Text, Reburial>, capacity: La
           and is_above_if_laid_on(records[i], records[a], reburials)
       }
 
+      if stay.record.depth is none or other.record.depth is none { continue }
       if stay.ends_after(other.come_by) and other.ends_after(stay.come_by) {
         check_depths(other.record, stay.record)
       }
