@@ -1,4 +1,5 @@
 import random { Rng }
+import ./helpers { pick }
 
 test "a date keeps just the detail that was typed" {
   typed = each("", "1890", "1890-03", "1890-03-14", "1904-02-29")
@@ -34,9 +35,9 @@ test "dates compare as the spans of days that they stand for" {
 
 // A date near the turn of a century or of a digit, and the first and last day that it could be.
 fn drawn_date(edit rng: Rng) -> (Date, Int, Int) {
-  year = [1, 999, 1000, 1899, 1900, 1900, 1900, 9999][rng.below(8)]
-  month = [1, 2, 9, 10, 12][rng.below(5)]
-  day = [1, 2, 9, 10, 28][rng.below(5)]
+  year = pick([1, 999, 1000, 1899, 1900, 1900, 1900, 9999], edit rng)
+  month = pick([1, 2, 9, 10, 12], edit rng)
+  day = pick([1, 2, 9, 10, 28], edit rng)
   full = "{year.zero_pad(4)}-{month.zero_pad(2)}-{day.zero_pad(2)}"
   in_year = year * 10000
   in_month = in_year + month * 100

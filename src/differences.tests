@@ -1,12 +1,9 @@
-import ./helpers { summarize }
-import ./places { Sections }
+import ./helpers { summarize, surveyed }
 import ./records { Row }
 
 const ann = Row { id: "1", name: "Ann", location: "A1", died: "1890", buried: "1890" }
 const bob = Row { id: "2", name: "Bob", location: "A1", buried: "1900" }
 const reburied_ann = Row { id: "3", name: "Ann", location: "A2", buried: "1920", reburial_of: "1" }
-
-fn surveyed(rows: [Row]) -> Survey { Survey(rows, Sections(["A"]), "2027") }
 
 // What's reported if the register was converted as `before`, and now reads as `after`.
 fn changed(before: [Row], after: [Row]) -> List<Text> {

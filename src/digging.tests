@@ -2,12 +2,11 @@
 import random { Rng }
 import ./dates
 import ./findings { Finding }
-import ./places { Place, Sections }
+import ./helpers { pick, surveyed }
+import ./places { Place }
 import ./plan { Cemetery, Plan }
 import ./records { Row }
 import ./survey { Survey }
-
-fn surveyed(rows: [Row]) -> Survey { Survey(rows, Sections(["A", "B"]), "2027") }
 
 fn places_shown(register: Survey) -> Int {
   grave = register.graves[Place { section: "A", number: "1" }]
@@ -83,7 +82,7 @@ fn dig(edit rng: Rng, has_depths: Bool) -> Ground {
   ground
 }
 
-fn blurred(date: Str, edit rng: Rng) -> Text { date.first_bytes([0, 4, 7, 10, 10][rng.below(5)]) }
+fn blurred(date: Str, edit rng: Rng) -> Text { date.first_bytes(pick([0, 4, 7, 10, 10], edit rng)) }
 
 test "with full dates, the room is just what's left above the top coffin" (seed: u64) {
   var rng = random.new(seed)
@@ -127,7 +126,7 @@ test "nor with a probe of any day in place of the capacity" (seed: u64) {
       row.exhumed = blurred(row.exhumed, edit rng)
     }
 
-    probe = ground.probes[rng.below(ground.probes.size)]
+    probe = pick(ground.probes, edit rng)
     if places_if_probed(ground.rows, "", probe) is some(places) {
       expect 0 <= places <= ground.room()
     }
@@ -161,7 +160,7 @@ fn Coffin.last_day(self) -> Int { (@exhumed else When.unknown).last }
 fn some_coffins(edit rng: Rng) -> List<Coffin> {
   var coffins = List<Coffin>()
   for i in 0..rng.between(1, 5) {
-    buried = When.all[rng.below(When.all.size)]
+    buried = pick(When.all, edit rng)
     ends = When.all.filter(it => it.last >= buried.first)
     exhumed = if i == 0 or rng.below(6) == 0 { none } else { rng.choice(ends) }
     coffins.push(Coffin { buried, exhumed })
@@ -269,7 +268,7 @@ fn some_date(edit rng: Rng) -> When {
   match rng.below(4) {
     0 => :unknown
     1 => :year
-    else => When.all[rng.below(When.all.size)]
+    else => pick(When.all, edit rng)
   }
 }
 

@@ -1,7 +1,6 @@
 // The cases that the models in digging.tests only bound, or seldom draw.
-import ./places { Sections }
+import ./helpers { surveyed }
 import ./records { Row }
-import ./survey { Survey }
 
 fn rests(buried: Str, depth: Str = "") -> Row { Row { id: "", buried, depth } }
 
@@ -15,7 +14,7 @@ fn room(capacity: Str, burials: [Row]) -> Int? {
     rows.push(Row { ..row, id: "{i}", name: "Person {i}", location: "A1", capacity })
   }
 
-  register = Survey(rows, Sections(["A"]), "2027")
+  register = surveyed(rows)
   expect register.problems.is_empty()
   register.graves.values()[0].room.places
 }
@@ -60,7 +59,7 @@ test "a coffin with a vague date is only in one place" {
 test "someone who's reburied in the same grave doesn't lie on their own coffin" {
   first = Row { id: "1", name: "Ann", location: "A1", buried: "1890", capacity: "2" }
   second = Row { ..first, id: "2", buried: each("1920", "1890", ""), reburial_of: "1" }
-  expect Survey([first, second], Sections(["A"]), "2027").graves.values()[0].room.places == 1
+  expect surveyed([first, second]).graves.values()[0].room.places == 1
 }
 
 test "a grave may be dug for any number" {

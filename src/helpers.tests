@@ -1,7 +1,13 @@
+import random { Rng }
 import ./graves { Room }
 import ./places { Sections }
 import ./problems { Problem }
 import ./records { Record, Row }
+import ./survey { Survey }
+
+pub fn pick<T: Copy>(choices: [T], edit rng: Rng) -> T { choices[rng.below(choices.size)] }
+
+pub fn surveyed(rows: [Row]) -> Survey { Survey(rows, Sections(["A", "B"]), "2027") }
 
 // Rows that are expected to have no problems of their own.
 pub fn records_of(rows: [Row]) -> List<Record> {

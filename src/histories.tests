@@ -2,13 +2,16 @@
 import random { Rng }
 import ./findings { Finding }
 import ./graves { Grave }
-import ./helpers { describe }
+import ./helpers { describe, pick }
 import ./model { Contents, Verdict }
 import ./plan { Cemetery, Plan }
 import ./records { Row }
 import ./rules { Typed }
 import ./scopes { Scope }
 import ./truth
+
+const clear_locations: List<Typed> = Typed.all[..4]
+const unclear_locations: List<Typed> = Typed.all[4..]
 
 // The first five are slips that can't lead to anything false being saved.
 type Slip =
@@ -30,14 +33,14 @@ fn spoil(edit rows: List<Row>, slips: [Slip], edit rng: Rng) {
   if rows.is_empty() { return }
   at = rng.below(rows.size)
   new_id = "{truth.person_of(rows[at].id)}.{rng.below(1 << 40)}"
-  other_grave = Typed.all[rng.below(4)].location
-  match slips[rng.below(slips.size)] {
-    :vague_location => rows[at].location = Typed.all[4 + rng.below(4)].location
+  other_grave = pick(clear_locations, edit rng).location
+  match pick(slips, edit rng) {
+    :vague_location => rows[at].location = pick(unclear_locations, edit rng).location
     :bad_date => rows[at].buried = "3/4/05"
     :omitted => _ = rows.remove(at)
     :false_removal => rows[at].removed_to = false_removal(edit rng)
     :year_only => rows[at].buried = copy rows[at].buried.first_bytes(4)
-    :removed => rows[at].removed_to = rules.outside[rng.below(rules.outside.size)]
+    :removed => rows[at].removed_to = pick(rules.outside, edit rng)
     :wrong_grave => rows[at].location = other_grave
     :wrong_year => rows[at].buried = "{1900 + rng.below(10)}"
     :wrong_depth => rows[at].depth = "{rng.below(6)}".trim_prefix("0")
@@ -59,7 +62,7 @@ fn wrong_link(row: Row, rows: [Row], edit rng: Rng) -> Text {
   match rng.below(4) {
     0 | 1 => ""
     2 => "missing"
-    else => others[rng.below(others.size)].id
+    else => pick(others, edit rng).id
   }
 }
 
@@ -68,13 +71,13 @@ fn false_removal(edit rng: Rng) -> Text {
   words = "na no none nil null false true yes unknown".words().list()
   marks = ["", "", " ", "\u{a0}", ".", "/", "-", "–", "(", "*"]
   match rng.below(4) {
-    0 => "{Typed.all[rng.below(7)].location}{"?".repeat(rng.below(2))}"
-    1 => "{rules.outside[rng.below(rules.outside.size)]}?"
-    2 => "{marks[rng.below(marks.size)]}{["0", "-", "1/2/20"][rng.below(3)]}"
+    0 => "{pick(Typed.all[..7], edit rng).location}{"?".repeat(rng.below(2))}"
+    1 => "{pick(rules.outside, edit rng)}?"
+    2 => "{pick(marks, edit rng)}{pick(["0", "-", "1/2/20"], edit rng)}"
     else => {
       var typed = ""
-      for c in words[rng.below(words.size)].chars {
-        typed.add(marks[rng.below(marks.size)])
+      for c in pick(words, edit rng).chars {
+        typed.add(pick(marks, edit rng))
         typed.add(if rng.below(2) == 0 { "{c}" } else { "{c}".upper_ascii() })
       }
 
@@ -228,11 +231,11 @@ test "once the register is corrected, the service has the true history" (seed: u
 
 // Types something into one cell, from so few values that rows often clash.
 fn scribble(edit row: Row, edit rng: Rng) {
-  date = ["", "1890", "1890-03", "1890-03-14", "1890-05", "1900", "1920", "2028"][rng.below(8)]
-  count = ["", "1", "2", "3", "4", "0"][rng.below(6)]
-    + ["", "", "", "", "", ".0", ".00", ".5"][rng.below(8)]
+  date = pick(["", "1890", "1890-03", "1890-03-14", "1890-05", "1900", "1920", "2028"], edit rng)
+  count = pick(["", "1", "2", "3", "4", "0"], edit rng)
+    + pick(["", "", "", "", "", ".0", ".00", ".5"], edit rng)
   match rng.below(14) {
-    0 => row.name = ["Ann Lee", "LEE, Ann", "Ann Lée", "Bob"][rng.below(4)]
+    0 => row.name = pick(["Ann Lee", "LEE, Ann", "Ann Lée", "Bob"], edit rng)
     1 => row.location = Typed.all[min(rng.below(8), rng.below(8))].location
     2 => row.born = date
     3 => row.died = date
@@ -240,10 +243,10 @@ fn scribble(edit row: Row, edit rng: Rng) {
     6 => row.exhumed = date
     7 => row.depth = count
     8 => row.capacity = count
-    9 | 10 => row.reburial_of = ["", "0", "1", "2", "3"][rng.below(5)]
-    11 => row.removed_to = ["", "Leeds", "東京", "N/A", "grave 2"][rng.below(5)]
+    9 | 10 => row.reburial_of = pick(["", "0", "1", "2", "3"], edit rng)
+    11 => row.removed_to = pick(["", "Leeds", "東京", "N/A", "grave 2"], edit rng)
     12 => (row.exhumed, row.removed_to) = (date, "Leeds")
-    else => row.namesake = ["", "true", "true", "maybe"][rng.below(4)]
+    else => row.namesake = pick(["", "true", "true", "maybe"], edit rng)
   }
 }
 
@@ -279,11 +282,11 @@ test "whatever is in the register, just the model's graves are held back" (seed:
 fn do_fieldwork(edit rows: List<Row>, edit found: List<Finding>, edit rng: Rng) {
   if rows.is_empty() { return }
   at = rng.below(rows.size)
-  day = "{1900 + rng.below(10)}-{["03-14", "12-31"][rng.below(2)]}"
-  grave = Typed.all[rng.below(4)].location
+  day = "{1900 + rng.below(10)}-{pick(["03-14", "12-31"], edit rng)}"
+  grave = pick(clear_locations, edit rng).location
   match rng.below(7) {
     0 | 1 => {
-      rows[at].location = Typed.all[4 + rng.below(4)].location
+      rows[at].location = pick(unclear_locations, edit rng).location
       if rng.below(5) == 0 { rows[at].buried = "" }
       found.push(Finding { line: 2, kind: :untraced, subject: rows[at].id, day })
     }
@@ -324,7 +327,7 @@ test "whichever locations are lost, true probes never show room that isn't there
     var cemetery = Cemetery {}, rows = history.rows()
     var found = history.probes.filter(_ => rng.below(3) == 0)
     for edit row in rows {
-      typed = Typed.all[4 + rng.below(4)]
+      typed = pick(unclear_locations, edit rng)
       if rng.below(3) == 0 and typed.meanings.contains(rules.meanings(row.location)[0]) {
         row.location = typed.location
         found.push(Finding { line: 2, kind: :untraced, subject: row.id, day: "2026-03-01" })
@@ -353,13 +356,13 @@ test "whoever is corrected once all are saved, nobody else is taken for them" (s
     var cemetery = Cemetery {}, rows = truth.make_up(edit rng).rows(), found = List<Finding>()
     for edit row in rows {
       if rng.below(4) > 0 { continue }
-      row.location = Typed.all[4 + rng.below(4)].location
+      row.location = pick(unclear_locations, edit rng).location
       found.push(Finding { line: 2, kind: :untraced, subject: row.id, day: "2026-03-01" })
     }
 
     expect run_once(edit cemetery, rows, found).problems.is_empty()
 
-    person = truth.person_of(rows[rng.below(rows.size)].id)
+    person = truth.person_of(pick(rows, edit rng).id)
     own = rows.filter(row => truth.person_of(row.id) == person)
     rows.retain(row => not own.has(row))
     match rng.below(3) {
@@ -398,7 +401,7 @@ test "runs of one section keep the rules, and make no difference after a full ru
       var at_once = copy cemetery
       _ = run_once(edit at_once, rows, found)
       for _ in 0..rng.between(1, 3) {
-        _ = run_once(edit cemetery, rows, found, only: ["A", "B"][rng.below(2)])
+        _ = run_once(edit cemetery, rows, found, only: pick(["A", "B"], edit rng))
       }
 
       var in_steps = copy cemetery

@@ -12,7 +12,7 @@ import server/scenarios {
 }
 import ./fakes { Servers, refused_name }
 import ./graves { Burial }
-import ./helpers { describe }
+import ./helpers { describe, pick }
 import ./records { Row }
 import ./untraced { Entry }
 
@@ -382,12 +382,12 @@ data Spelling { family: Size, section: Text, typed: Text }
 // A section's name in any case, with more or other spaces, and perhaps a label.
 fn some_spelling(family: Size, edit rng: Rng) -> Spelling {
   names = confusable_names[family]
-  section = names[if rng.below(2) == 0 { 0 } else { rng.below(names.size) }]
+  section = if rng.below(2) == 0 { names[0] } else { pick(names, edit rng) }
   labels: [Str] = ["", " ", "Section ", "Sect. ", "Sec. ", "Sec."]
-  label = if section.contains(":") { "" } else { labels[rng.below(labels.size)] }
-  spaced = (label + section).replace(" ", [" ", "  ", "\u{a0}"][rng.below(3)])
+  label = if section.contains(":") { "" } else { pick(labels, edit rng) }
+  spaced = (label + section).replace(" ", pick([" ", "  ", "\u{a0}"], edit rng))
   styles = [spaced, unicode.upper(spaced), unicode.lower(spaced)]
-  Spelling { family, section, typed: styles[rng.below(styles.size)] }
+  Spelling { family, section, typed: pick(styles, edit rng) }
 }
 
 test "every section that's named is on the service afterwards, or the run is refused" (seed: u64) {

@@ -1,7 +1,7 @@
 // Types the names of known people in many styles, and asks a whole plan who is who.
 import random { Rng }
 import unicode
-import ./helpers { summarize }
+import ./helpers { pick, summarize }
 import ./plan { Cemetery, Plan }
 import ./records { Row }
 
@@ -50,7 +50,7 @@ fn accented(name: Str, edit rng: Rng) -> Text {
   for c in name.chars {
     text.push_char(if rng.below(4) == 0 { special_form(c) } else { c })
     while c.lower_ascii() is 'a'..='z' and rng.below(6) == 0 {
-      text.push_char(accents.char_list()[rng.below(accents.char_count())])
+      text.push_char(pick(accents.char_list(), edit rng))
     }
   }
 
@@ -59,9 +59,9 @@ fn accented(name: Str, edit rng: Rng) -> Text {
 
 fn typed(name: Str, edit rng: Rng) -> Text {
   var words = List<Text>()
-  for word in name.words() { words.push(word.replace("+", marks[rng.below(marks.size)])) }
+  for word in name.words() { words.push(word.replace("+", pick(marks, edit rng))) }
   rng.shuffle(edit words)
-  text = words.join([" ", ", ", ","][rng.below(3)])
+  text = words.join(pick([" ", ", ", ","], edit rng))
   accented(if rng.below(2) == 0 { unicode.upper(text) } else { text }, edit rng)
 }
 
@@ -69,7 +69,7 @@ fn planned(rows: [Row], saved: Cemetery = Cemetery {}) -> Plan { Plan(rows, save
 
 test "a person is recognized however their name is typed, and nobody else is" (seed: u64) {
   var rng = random.new(seed)
-  name = known[rng.below(known.size)]
+  name = pick(known, edit rng)
   first = Row { id: "1", name: typed(name, edit rng), location: "A1", died: "1890" }
   saved = Cemetery {
     graves: Map.of(planned([first]).groups[0].graves, grave => (grave.place, grave)),

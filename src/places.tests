@@ -1,4 +1,5 @@
 import random { Rng }
+import ./helpers { pick }
 import ./removals
 
 fn located(typed: Str) -> Text {
@@ -73,12 +74,10 @@ const plain_names: List<Text> = ["A", "C", "St Mary's", "Old Ground", "Église"]
 // These can be taken for a grave's number, or for one another.
 const odd_names: List<Text> = ["B", "B1", "3", "12", "Old", "Ground 2"]
 
-fn pick(choices: [Str], edit rng: Rng) -> Text { choices[rng.below(choices.size)] }
-
 fn some_place(names: [Text], edit rng: Rng) -> Place {
   number =
     "{pick(["1", "2", "3", "10", "12", "100"], edit rng)}{pick(["", "", "a", "b"], edit rng)}"
-  Place { section: names[rng.below(names.size)], number }
+  Place { section: pick(names, edit rng), number }
 }
 
 fn typed_section(place: Place, edit rng: Rng) -> Text {
@@ -226,8 +225,8 @@ test "a number and two lone letters, in any style, mean that number with either"
   for _ in 0..20 {
     digits = GraveNumber.of("{rng.between(1, 20)}") else panic("it has no leading zero")
     number = typed_number(Place { section: "A", number: digits }, edit rng)
-    first = number + pick(["", " ", "/"], edit rng) + lone_letters[rng.below(lone_letters.size)]
-    letter = lone_letters[rng.below(lone_letters.size)]
+    first = number + pick(["", " ", "/"], edit rng) + pick(lone_letters, edit rng)
+    letter = pick(lone_letters, edit rng)
     before = pick(["", "", "C/7 or "], edit rng)
     after = pick(["", "", " or C/8"], edit rng)
     typed = restyled(before + joined(first, letter, edit rng) + after, edit rng)

@@ -1,6 +1,7 @@
 // Makes up a cemetery's true history, and the register that careful clerks would have kept of it.
 import random { Rng }
 import ./findings { Finding }
+import ./helpers { pick }
 import ./records { Row }
 import ./rules { Typed }
 
@@ -26,7 +27,7 @@ pub fn History.rows(self) -> List<Row> { @registers[@registers.size - 1] }
 
 // The register of today or of some earlier day, in any order.
 pub fn History.some_register(self, edit rng: Rng) -> List<Row> {
-  var rows = if rng.below(2) == 0 { @rows() } else { @registers[rng.below(@registers.size)] }
+  var rows = if rng.below(2) == 0 { @rows() } else { pick(@registers, edit rng) }
   rng.shuffle(edit rows)
   rows
 }
@@ -55,7 +56,7 @@ pub fn make_up(edit rng: Rng) -> History {
       is_removed = rng.below(3) == 0
       if is_removed or rng.below(2) == 0 { rows[at].exhumed = day_in(year, edit rng) }
       if is_removed {
-        rows[at].removed_to = rules.outside[rng.below(rules.outside.size)]
+        rows[at].removed_to = pick(rules.outside, edit rng)
         registers.push(rows)
         continue
       }
@@ -99,7 +100,7 @@ fn Plot.lift(edit self, year: Int, edit rng: Rng) -> Text? {
 }
 
 // All that happens in a year is on one day, which is written more or less fully.
-fn day_in(year: Int, edit rng: Rng) -> Text { "{year}{["", "-03", "-03-14"][rng.below(3)]}" }
+fn day_in(year: Int, edit rng: Rng) -> Text { "{year}{pick(["", "-03", "-03-14"], edit rng)}" }
 
 // Only their depths put two burials of one day in order.
 fn add_needed_depths(edit rows: List<Row>, plot: Plot) {
