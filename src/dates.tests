@@ -50,7 +50,7 @@ fn drawn_date(edit rng: Rng) -> (Date, Int, Int) {
 }
 
 // The claims on depth order and on look-alikes take these comparisons on trust.
-test "so do any two dates" (seed: u64) {
+test "generated dates compare as the spans of days that they stand for" (seed: u64) {
   var rng = random.new(seed)
   for _ in 0..50 {
     (a, a_first, a_last) = drawn_date(edit rng)

@@ -19,7 +19,7 @@ test "the register may add to a saved grave" {
   expect changed([ann], [Row { ..ann, born: "1820", buried: "1890-03-14" }]).is_empty()
 }
 
-test "it may not change or remove what's saved" {
+test "the register may not change or remove what's saved" {
   expect changed([ann], [Row { ..ann, name: each("Anne", "Ánn") }]) == ["differs 1"]
   expect changed([ann], [Row { ..ann, buried: each("1891", "") }]) == ["differs 1"]
   expect changed([ann], [Row { ..ann, died: "1889" }]) == ["differs 1"]
@@ -31,7 +31,7 @@ test "it may not change or remove what's saved" {
     == ["differs 1"]
 }
 
-test "it may not reorder a saved grave" {
+test "the register may not reorder a saved grave" {
   tied = Row { ..bob, buried: "1890", depth: "2" }
   expect changed([Row { ..ann, depth: "3" }, tied], [Row { ..ann, depth: "1" }, tied])
     == ["differs 1 2"]
@@ -43,7 +43,7 @@ test "someone who's saved in one grave holds back any other that they turn up in
     == ["differs ", "possible_duplicate 9"]
 }
 
-test "so does someone who's saved as removed" {
+test "someone who's saved as removed holds back any grave that they turn up in" {
   expect changed([Row { ..ann, removed_to: "Leeds" }], [Row { ..ann, id: "9", location: "A2" }])
     == ["differs ", "possible_duplicate 9"]
 }

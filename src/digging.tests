@@ -116,7 +116,7 @@ fn places_if_probed(rows: [Row], capacity: Str, probe: Finding) -> Int? {
   grave.room.places else panic("a probed grave has a count")
 }
 
-test "nor with a probe of any day in place of the capacity" (seed: u64) {
+test "a true probe of any day, with no capacity, shows no more room than there is" (seed: u64) {
   var rng = random.new(seed)
   for _ in 0..40 {
     var ground = dig(edit rng, has_depths: true)

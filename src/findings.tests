@@ -28,7 +28,7 @@ test "a malformed line is named" {
   expect read("{header}untraced,2,2026-03-01,\n\n{line}\n") fails BadLine { line: 4, .. }
 }
 
-test "so is one that isn't UTF-8" {
+test "a line that isn't UTF-8 is named" {
   file = "{header}probed,*glise 7,2026-05-01,1\n".bytes.replace("*", [0xc9])
   expect read(file) fails BadLine { line: 2, .. }
 }

@@ -441,7 +441,7 @@ test "an accent in one row doesn't give a person two resting places" {
   })
 }
 
-test "other spellings are two people" {
+test "names that differ by more than an accent are two people's" {
   with_register(look_alikes("Jo Müller", "Jo Mueller"), () => {
     expect convert().exit_code == 0 and saved_names() == ["Jo Müller", "Jo Mueller"]
   })
@@ -547,15 +547,15 @@ test "any list or object in removed_to withholds room in every grave" (inner: js
   expect_all_room_withheld(each("[{text}]", json.object().raw("to", text).finish()))
 }
 
-test "so does one that's empty or deeply nested" {
+test "a removed_to that's an empty or deeply nested list or object withholds all room" {
   expect_all_room_withheld(each("[]", `{}`, "{"[".repeat(200)}{"]".repeat(200)}"))
 }
 
-test "so does text with half of a character" {
+test "a removed_to with half of a character withholds room in every grave" {
   expect_all_room_withheld(each(`"B/1\ud83d"`, `"\udc00Leeds"`, `"\ud83d"`))
 }
 
-test "text that looks like a list is still believed" {
+test "a removed_to that's text is believed, even if it looks like a list" {
   with_register([Row { ..ann, removed_to: `["Leeds"]` }], () => {
     expect convert().exit_code == 0 and cemetery() == ["A/1:  (room 3)"]
   })
@@ -668,7 +668,7 @@ test "no value in a cell stops the run" (value: json.Sample) {
   expect_run_carries_on(value.tree().json())
 }
 
-test "nor does one that's seldom drawn" {
+test "an extreme or malformed value in a cell doesn't stop the run" {
   nested = "{"[".repeat(200)}{"]".repeat(200)}"
   expect_run_carries_on(
     each(`{"a": 1, "a": 2}`, nested, "1e999", "9223372036854775807", `"\ud83d"`, `"\u0000"`)
@@ -763,7 +763,7 @@ test "a later coffin can't have been the deeper, even if nobody knows when it le
   })
 }
 
-test "nor can it have been at the same depth" {
+test "a later coffin can't have shared a depth, even if nobody knows when it left" {
   row = each(deep_ann, Row { ..deep_ann, exhumed: "1920", removed_to: "York" })
   with_register([row, Row { ..later_bob, depth: "2", removed_to: "Leeds" }], () => {
     run = convert()
@@ -1022,7 +1022,7 @@ test "someone stays listed while their grave is held" {
   })
 }
 
-test "and still counts as untraced, even if the grave is held for another row" {
+test "someone counts as untraced while their grave is held, even for another row" {
   di_in_a1 = Row { id: "4", name: "Di", location: "A/1", buried: "1910", depth: "x" }
   with_register([later_bob, di_in_a1, first_cy], () => {
     Peers.set_untraced([entry_for(lost_bob)])
@@ -1094,7 +1094,7 @@ test "a malformed finding is refused before any call" {
   })
 }
 
-test "so is a file that's missing, or that the report would overwrite" {
+test "a findings file that's missing, or that the report would overwrite, is refused" {
   with_register(with_lost_bob, () => {
     since = checkpoint()
     expect run_command(with_findings).exit_code == 2
@@ -1264,7 +1264,7 @@ test "an untraced burial is listed once, and stays listed without its finding" {
   })
 }
 
-test "a spreadsheet's file with an unused finding saves the same" {
+test "a burial is listed from a spreadsheet's file, though another finding is unused" {
   with_register(with_lost_bob, () => {
     write_file(
       "findings.csv",
@@ -1276,7 +1276,7 @@ test "a spreadsheet's file with an unused finding saves the same" {
   })
 }
 
-test "once its location is clear, it moves to its grave, with or without the finding" {
+test "a listed burial whose location is clear moves to its grave, with or without its finding" {
   with_register(with_lost_bob, () => {
     expect convert_with([bob_untraced]).exit_code == 0
 
@@ -1383,7 +1383,7 @@ test "a probe after an untraced burial shows room, until that's used" {
   })
 }
 
-test "it shows none while the search is open" {
+test "a probe shows no room while the search for a burial that might be there is open" {
   with_register(with_lost_bob, () => {
     expect convert_with(with_two_probes[1..]).exit_code == 1 and cemetery() == both_withheld
   })
@@ -1505,7 +1505,7 @@ test "whatever fails, nobody is in both a grave and the list, or in neither" {
   expect_list_survives(() => { _ = simulate(() => run_command(with_findings)) })
 }
 
-test "nor if two people run it at once" {
+test "if two people run it at once, nobody is in both a grave and the list, or in neither" {
   expect_list_survives(() => {
     runs = simulate(only: [], () => tasks.map_index(2, _ => run_command(with_findings)))
     expect runs.all(run => run.exit_code is 0 | 3)
@@ -1643,7 +1643,7 @@ test "a problem elsewhere is listed if it holds a chosen grave back, or withhold
   })
 }
 
-test "so is the cause of a chosen grave's wait, but not the other graves that wait for it" {
+test "the cause of a chosen grave's hold is listed, but not the other graves that it holds" {
   moved: List<Row> = [
     Row { id: "5", name: "Ann", location: "B/2", buried: "1920", reburial_of: "1" },
     Row { id: "6", name: "Bob", location: "B/2", buried: "1930", reburial_of: "2" },
@@ -1654,7 +1654,7 @@ test "so is the cause of a chosen grave's wait, but not the other graves that wa
   })
 }
 
-test "so is what keeps someone on the list whose old location could mean a chosen section" {
+test "a problem elsewhere is listed if it keeps someone untraced in a chosen section" {
   (location, count) = each(("Section A", 1), ("Section B", 0))
   with_register(two_sections + [Row { ..ed_in_b, location: "B/2" }], () => {
     Peers.set_untraced([entry_for(Row { ..ed_in_b, location })])

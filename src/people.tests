@@ -78,7 +78,7 @@ test "people of one name are told apart by their dates" {
   expect problems_in([Row { ..first, born: "1820" }, Row { ..twin, born: "1888" }]).is_empty()
 }
 
-test "or by marking both as namesakes" {
+test "people who look alike are told apart by marking both as namesakes" {
   marked = Row { ..first, namesake: "true" }
   expect problems_in([marked, twin]) == ["possible_duplicate 1 9"]
   expect problems_in([marked, second, Row { ..twin, namesake: "true" }]).is_empty()

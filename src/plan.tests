@@ -162,7 +162,7 @@ test "a probe loses a place for each burial that could be on or after its day" {
   expect plan.groups[0].graves[0].room.places == max(count - used, 0)
 }
 
-test "it loses none for someone who had been reburied by then" {
+test "a probe loses no place for someone who had been reburied by its day" {
   expect saved(first_plan([Row { ..ann, buried: "" }, reburied_ann], [probed("A/1", 2)]))
     == ["A/1 (room 2) + B/1 Ann (room unknown)"]
 }
