@@ -46,10 +46,28 @@ fn cemetery() -> List<Text> {
     .sorted()
 }
 
-const ann = Row { id: "1", name: "Ann Lée", location: "A1", buried: "1890", capacity: "3" }
-const bob = Row { id: "2", name: "LEE,  Bob ", location: "Sec. A, No. 01", buried: "1900-05" }
-const cy = Row { id: "3", name: "Cy", location: "b-1", buried: "1910-01-02", capacity: "2" }
+const ann = Row { id: "1", name: "Ann", location: "A/1", buried: "1890", capacity: "2" }
+const bob = Row { id: "2", name: "Bob", location: "A/1", buried: "1900" }
+const cy = Row { id: "3", name: "Cy", location: "B/1", buried: "1890", capacity: "3" }
 const di = Row { id: "4", name: "Di", location: "B/2", buried: "1915", capacity: "2" }
+
+const lost_bob = Row { ..bob, location: "" }
+const ann_reburied = reburial(ann, "5", "B/1", "1920")
+const bob_reburied = reburial(bob, "4", "B/2", "1920")
+
+// The same graves as clerks really type them, with accents, stray spaces, locations in several
+// styles and dates of every length. Here A/1 is dug for three, and B/1 for two.
+const messy_ann = Row { ..ann, name: "Ann Lée", location: "A1", capacity: "3" }
+const messy_bob = Row { ..bob, name: "LEE,  Bob ", location: "Sec. A, No. 01", buried: "1900-05" }
+const messy_cy = Row { ..cy, location: "b-1", buried: "1910-01-02", capacity: "2" }
+const messy_ann_reburied = reburial(messy_ann, "5", "B1", "1920")
+
+fn removed(row: Row, exhumed: Str) -> Row { Row { ..row, exhumed, removed_to: "Leeds" } }
+
+// The row of this person's next burial.
+fn reburial(earlier: Row, id: Str, location: Str, buried: Str) -> Row {
+  Row { id, name: earlier.name, location, buried, reburial_of: earlier.id }
+}
 
 // Someone who was buried in 1890, in a grave for two. Their name is also the row's id.
 fn person(name: Str, location: Str) -> Row {
@@ -57,7 +75,7 @@ fn person(name: Str, location: Str) -> Row {
 }
 
 test "a sound register is converted, with its names and dates as they were" {
-  with_register([ann, bob, cy, di], () => {
+  with_register([messy_ann, messy_bob, messy_cy, di], () => {
     run = convert()
     expect run.exit_code == 0 and run.stdout == "graves,records,problem,detail\n"
     expect cemetery() == [
@@ -70,11 +88,11 @@ test "a sound register is converted, with its names and dates as they were" {
 
 test "later runs add the corrected graves, and repeat none" {
   ed = Row { id: "5", name: "Ed", location: "B3" }
-  with_register([ann, Row { ..bob, buried: "1890" }, cy, di, ed], () => {
+  with_register([messy_ann, Row { ..messy_bob, buried: "1890" }, messy_cy, di, ed], () => {
     expect convert().exit_code == 1 and Peers.saves == ["B/1", "B/2", "B/3"]
 
     // The service now knows the sections.
-    Peers.set_rows([ann, bob, cy, di, ed])
+    Peers.set_rows([messy_ann, messy_bob, messy_cy, di, ed])
     expect run_command("").exit_code == 0 and Peers.saves == ["B/1", "B/2", "B/3", "A/1"]
 
     since = checkpoint()
@@ -83,14 +101,14 @@ test "later runs add the corrected graves, and repeat none" {
 }
 
 test "a finished grave shows no room until a record that might be in it is placed" {
-  with_register([ann, cy], () => {
+  with_register([messy_ann, messy_cy], () => {
     expect convert().exit_code == 0
 
-    Peers.set_rows([ann, cy, Row { ..di, location: "Section B" }])
+    Peers.set_rows([messy_ann, messy_cy, Row { ..di, location: "Section B" }])
     expect convert().exit_code == 1
     expect cemetery() == ["A/1: Ann Lée 1890 (room 2)", "B/1: Cy 1910-01-02 (withheld)"]
 
-    Peers.set_rows([ann, cy, di])
+    Peers.set_rows([messy_ann, messy_cy, di])
     expect convert().exit_code == 0 and cemetery()[1] == "B/1: Cy 1910-01-02 (room 1)"
   })
 }
@@ -128,14 +146,14 @@ test "a section that the service calls Section A is the same as A" {
   with_register([], () => {
     expect run_command(`-s "Section A"`).exit_code == 0
 
-    Peers.set_rows([ann, Row { ..bob, location: "Section A, 1" }])
+    Peers.set_rows([messy_ann, Row { ..messy_bob, location: "Section A, 1" }])
     expect run_command("-s A").exit_code == 0 and Peers.sections == ["Section A"]
     expect cemetery() == ["Section A/1: Ann Lée 1890, LEE,  Bob  1900-05 (room 1)"]
   })
 }
 
 test "a dry run lists the same problems, and changes nothing" {
-  with_register([ann, cy, Row { ..di, exhumed: "1920" }], () => {
+  with_register([messy_ann, messy_cy, Row { ..di, exhumed: "1920" }], () => {
     trial = run_command("-s A -s B --dry-run")
     expect trial.exit_code == 1 and Peers.revision == 0
     expect trial.stderr == "Graves: 2 to save, 0 saved before, 1 held back. Problems: 1.\n"
@@ -145,10 +163,10 @@ test "a dry run lists the same problems, and changes nothing" {
 }
 
 test "a grave that the service refuses is reported and shows no room, and the rest are saved" {
-  with_register([ann], () => {
+  with_register([messy_ann], () => {
     expect convert().exit_code == 0
 
-    Peers.set_rows([ann, Row { ..bob, name: refused_name }, cy])
+    Peers.set_rows([messy_ann, Row { ..messy_bob, name: refused_name }, messy_cy])
     run = convert()
     expect run.exit_code == 1
     expect csv.rows(run.stdout, ',')[1..]
@@ -158,10 +176,10 @@ test "a grave that the service refuses is reported and shows no room, and the re
 }
 
 test "a room that the service won't change is reported, and the others are still withheld" {
-  with_register([ann, cy], () => {
+  with_register([messy_ann, messy_cy], () => {
     expect convert().exit_code == 0
 
-    Peers.set_rows([ann, cy, Row { ..di, location: "" }])
+    Peers.set_rows([messy_ann, messy_cy, Row { ..di, location: "" }])
     Peers.lock_rooms(["A/1"])
     run = convert()
     expect cemetery() == ["A/1: Ann Lée 1890 (room 2)", "B/1: Cy 1910-01-02 (withheld)"]
@@ -176,8 +194,8 @@ test "a room that the service won't change is reported, and the others are still
 }
 
 test "whichever rooms are refused, just those are listed and left as they were" {
-  sound: List<Row> = [ann, cy, di]
-  doubted = sound + [Row { ..bob, location: "" }]
+  sound: List<Row> = [messy_ann, messy_cy, di]
+  doubted = sound + [Row { ..messy_bob, location: "" }]
   filled = sound.map(row => Row { ..row, capacity: "1" })
   (before, after) = each((sound, doubted), (sound, filled), (doubted, sound))
   labels: List<Text> = ["A/1", "B/1", "B/2"]
@@ -195,10 +213,10 @@ test "whichever rooms are refused, just those are listed and left as they were" 
 }
 
 test "if the service fails partway, staff still get their list" {
-  with_register([ann], () => {
+  with_register([messy_ann], () => {
     expect convert().exit_code == 0
 
-    Peers.set_rows([ann, Row { ..bob, location: "" }])
+    Peers.set_rows([messy_ann, Row { ..messy_bob, location: "" }])
     status = each(500, 409, 422)
     set_peer_behavior("service", Behavior { path: "/rooms", response: :status(status) })
 
@@ -210,10 +228,10 @@ test "if the service fails partway, staff still get their list" {
 }
 
 test "a room that's too large is corrected before any grave is saved" {
-  with_register([ann], () => {
+  with_register([messy_ann], () => {
     expect convert().exit_code == 0
 
-    Peers.set_rows([Row { ..ann, capacity: "1" }, cy])
+    Peers.set_rows([Row { ..messy_ann, capacity: "1" }, messy_cy])
     Peers.break_after(1)
     expect convert().exit_code == 3 and cemetery() == ["A/1: Ann Lée 1890 (room 0)"]
   })
@@ -228,7 +246,7 @@ test "a service that can't be read in full is left alone" {
     ("\{\"revision\": 0, \"graves\": [{grave}, {grave}]\}", "it lists grave A/1 twice"),
     ("\{\"revision\": 0, \"graves\": [{grave.replace("1", "01")}]\}", "no leading zero"),
   )
-  with_register([ann], () => {
+  with_register([messy_ann], () => {
     set_peer_behavior("service", Behavior { path: "/graves", body })
     run = convert()
     expect run.exit_code == 3 and run.stderr.contains(message) and Peers.revision == 0
@@ -236,19 +254,22 @@ test "a service that can't be read in full is left alone" {
 }
 
 test "staff get a row for each problem, on any page of the register" {
-  with_register([Row { ..di, location: "B" }, cy, ann, Row { ..bob, buried: "1890-05" }], () => {
-    run = convert()
-    expect run.exit_code == 1
-    expect reported(run) == ["A/1 | 1; 2 | depth order unknown", "unclear | 4 | unclear location"]
+  with_register(
+    [Row { ..di, location: "B" }, messy_cy, messy_ann, Row { ..messy_bob, buried: "1890-05" }],
+    () => {
+      run = convert()
+      expect run.exit_code == 1
+      expect reported(run) == ["A/1 | 1; 2 | depth order unknown", "unclear | 4 | unclear location"]
 
-    expect run_command("-s A -s B --report list.csv").stdout == ""
-    expect read_file("list.csv") == "\u{feff}{run.stdout}"
-    expect run_command("-s A -s B --report missing/list.csv").exit_code == 4
-  })
+      expect run_command("-s A -s B --report list.csv").stdout == ""
+      expect read_file("list.csv") == "\u{feff}{run.stdout}"
+      expect run_command("-s A -s B --report missing/list.csv").exit_code == 4
+    },
+  )
 }
 
 test "a list that nobody is reading counts as one that couldn't be written" {
-  with_register([ann], () => {
+  with_register([messy_ann], () => {
     set_peer_behavior("register", Behavior { delay: 1s })
     process = start_command("-s A")
     process.close_output()
@@ -257,7 +278,7 @@ test "a list that nobody is reading counts as one that couldn't be written" {
 }
 
 test "a name can't run as a formula, or control a terminal" {
-  with_register([Row { ..ann, name: "=cmd()\u{1b}[2J", exhumed: "1900" }], () => {
+  with_register([Row { ..messy_ann, name: "=cmd()\u{1b}[2J", exhumed: "1900" }], () => {
     expect csv.rows(convert().stdout, ',')[1][3].starts_with("'=cmd()\u{fffd}[2J was exhumed")
   })
 }
@@ -321,21 +342,21 @@ test "a damaged page is named, with the last id before it" {
 
 // A test's clock starts on the morning of 2027-03-01.
 test "a burial may be held today, but not tomorrow" {
-  with_register([Row { ..ann, buried: "2027-03-01" }, Row { ..cy, buried: "2027-03-02" }], () => {
-    expect reported(convert()) == ["B/1 | 3 | unreadable value"] and Peers.saves == ["A/1"]
-  })
+  with_register(
+    [Row { ..messy_ann, buried: "2027-03-01" }, Row { ..messy_cy, buried: "2027-03-02" }],
+    () => {
+      expect reported(convert()) == ["B/1 | 3 | unreadable value"] and Peers.saves == ["A/1"]
+    },
+  )
 }
 
 test "a mistake in the options or the settings is refused" {
-  with_register([ann], () => {
+  with_register([messy_ann], () => {
     expect run_command(each("--section /", "--unknown", "REGISTER_URL=nowhere -s A")).exit_code == 2
   })
 }
 
 // ## Sections with names that are alike
-
-const plain_ann = Row { ..ann, name: "Ann", location: "A/1" }
-const plain_bob = Row { ..plain_ann, id: "2", name: "Bob", buried: "1900" }
 
 // The run has to refuse the two names, and change nothing.
 fn expect_clash(options: Str, names: [Text]) {
@@ -348,24 +369,30 @@ fn expect_clash(options: Str, names: [Text]) {
 
 test "two sections that a location couldn't tell apart are refused" {
   dry_run = each("", "--dry-run")
-  with_register([plain_ann, Row { ..plain_bob, location: "A'/1" }], () => {
-    expect_clash(`--section A --section "A'" ` + dry_run, [`"A'"`, "A"])
-    expect_clash("--section B-1 --section B.1 {dry_run}", ["B.1", "B-1"])
+  with_register(
+    [Row { ..ann, capacity: "3" }, Row { ..bob, location: "A'/1", capacity: "3" }],
+    () => {
+      expect_clash(`--section A --section "A'" ` + dry_run, [`"A'"`, "A"])
+      expect_clash("--section B-1 --section B.1 {dry_run}", ["B.1", "B-1"])
 
-    Peers.set_sections(["A"])
-    expect_clash(`--section "A'" ` + dry_run, [`"A'"`, "A"])
-  })
+      Peers.set_sections(["A"])
+      expect_clash(`--section "A'" ` + dry_run, [`"A'"`, "A"])
+    },
+  )
 }
 
 test "case, spaces and a leading Section make no other section, but an apostrophe might" {
-  with_register([plain_ann, Row { ..plain_bob, location: "St Marys 1" }], () => {
-    Peers.set_sections(["St Mary's"])
-    expect run_command(`--section A --section "sec. a" --section "ST MARY'S"`).exit_code == 0
-    expect Peers.sections == ["St Mary's", "A"]
-    expect cemetery() == ["A/1: Ann 1890 (room 2)", "St Mary's/1: Bob 1900 (room 2)"]
+  with_register(
+    [Row { ..ann, capacity: "3" }, Row { ..bob, location: "St Marys 1", capacity: "3" }],
+    () => {
+      Peers.set_sections(["St Mary's"])
+      expect run_command(`--section A --section "sec. a" --section "ST MARY'S"`).exit_code == 0
+      expect Peers.sections == ["St Mary's", "A"]
+      expect cemetery() == ["A/1: Ann 1890 (room 2)", "St Mary's/1: Bob 1900 (room 2)"]
 
-    expect_clash(`--section "St Marys"`, [`"St Marys"`, `"St Mary's"`])
-  })
+      expect_clash(`--section "St Marys"`, [`"St Marys"`, `"St Mary's"`])
+    },
+  )
 }
 
 // Each of these is a section of its own, but a location can't tell those in one list apart.
@@ -502,13 +529,13 @@ test "a removed_to that names no place holds its grave back until it's cleared" 
 }
 
 test "a removed_to that names a grave here withholds its room until there's a reburial" {
-  exhumed_ann = Row { ..ann, exhumed: "1920", capacity: "2" }
-  with_register([Row { ..exhumed_ann, removed_to: "B/1" }, cy, di], () => {
+  exhumed_ann = Row { ..messy_ann, exhumed: "1920", capacity: "2" }
+  with_register([Row { ..exhumed_ann, removed_to: "B/1" }, messy_cy, di], () => {
     run = convert()
     expect run.exit_code == 1 and run.stdout.contains("enter a reburial and clear the cell")
     expect cemetery() == ["B/1: Cy 1910-01-02 (withheld)", "B/2: Di 1915 (room 1)"]
 
-    Peers.set_rows([exhumed_ann, cy, di, reburied_ann])
+    Peers.set_rows([exhumed_ann, messy_cy, di, messy_ann_reburied])
     expect convert().exit_code == 0
     expect cemetery()[1] == "B/1: Cy 1910-01-02, Ann Lée 1920 (room 0)"
     expect Peers.graves["A/1"].former_burials.map(it => it.name) == ["Ann Lée"]
@@ -530,7 +557,7 @@ test "a removed_to that's a list withholds room until it's cleared" {
 
 // Gives Ann this JSON value as her removed_to, once the other graves are showing room.
 fn expect_all_room_withheld(value: Str) {
-  with_register([person("Bob", "A/2"), Row { ..cy, buried: "1910" }], () => {
+  with_register([person("Bob", "A/2"), Row { ..messy_cy, buried: "1910" }], () => {
     expect convert().exit_code == 0
 
     bob_json = `{"id": "Bob", "name": "Bob", "location": "A/2", "buried": 1890, "capacity": 2}`
@@ -556,7 +583,7 @@ test "a removed_to with half of a character withholds room in every grave" {
 }
 
 test "a removed_to that's text is believed, even if it looks like a list" {
-  with_register([Row { ..ann, removed_to: `["Leeds"]` }], () => {
+  with_register([Row { ..messy_ann, removed_to: `["Leeds"]` }], () => {
     expect convert().exit_code == 0 and cemetery() == ["A/1:  (room 3)"]
   })
 }
@@ -677,35 +704,32 @@ test "an extreme or malformed value in a cell doesn't stop the run" {
 
 // ## Gaps under coffins
 
-const removed_ann = Row { ..ann, exhumed: "1920", removed_to: "Leeds", capacity: "2" }
-const later_bob = Row { id: "2", name: "Bob", location: "A/1", buried: "1900" }
-
 test "a gap under a coffin isn't room" {
   (row, expected) = each(
-    (later_bob, "A/1: Bob 1900 (room 0)"),
-    (Row { ..later_bob, depth: "2" }, "A/1: Bob 1900 (room 1)"),
-    (Row { ..later_bob, buried: "1921" }, "A/1: Bob 1921 (room 1)"),
-    (Row { ..later_bob, buried: "1920" }, "A/1: Bob 1920 (room 0)"),
+    (bob, "A/1: Bob 1900 (room 0)"),
+    (Row { ..bob, depth: "2" }, "A/1: Bob 1900 (room 1)"),
+    (Row { ..bob, buried: "1921" }, "A/1: Bob 1921 (room 1)"),
+    (Row { ..bob, buried: "1920" }, "A/1: Bob 1920 (room 0)"),
   )
-  with_register([removed_ann, row], () => {
+  with_register([removed(ann, "1920"), row], () => {
     expect convert().exit_code == 0 and cemetery() == [expected]
   })
 }
 
 test "a coffin that was lowered to a former one's depth is held until that depth is cleared" {
-  lowered_bob = Row { ..later_bob, depth: "2" }
-  with_register([Row { ..removed_ann, depth: "2" }, lowered_bob], () => {
+  lowered_bob = Row { ..bob, depth: "2" }
+  with_register([Row { ..removed(ann, "1920"), depth: "2" }, lowered_bob], () => {
     expect reported(convert()) == ["A/1 | 1; 2 | depths contradict"] and Peers.saves.is_empty()
 
-    Peers.set_rows([removed_ann, lowered_bob])
+    Peers.set_rows([removed(ann, "1920"), lowered_bob])
     expect convert().exit_code == 0 and cemetery() == ["A/1: Bob 1900 (room 1)"]
   })
 }
 
 test "a coffin stays above one that had gone before it came" {
   rows = [
-    Row { ..removed_ann, capacity: "4" },
-    Row { ..later_bob, exhumed: "1950", removed_to: "Leeds" },
+    Row { ..removed(ann, "1920"), capacity: "4" },
+    removed(bob, "1950"),
     Row { id: "3", name: "Cy", location: "A/1", buried: "1930" },
   ]
   with_register(rows, () => {
@@ -715,20 +739,20 @@ test "a coffin stays above one that had gone before it came" {
 
 test "someone with no date of exhumation had gone by their reburial" {
   (buried, places) = each(("1900", 1), ("1930", 2))
-  with_register([ann, Row { ..later_bob, buried }, reburied_ann], () => {
+  with_register([messy_ann, Row { ..bob, buried }, messy_ann_reburied], () => {
     expect convert().exit_code == 0 and cemetery()[0] == "A/1: Bob {buried} (room {places})"
   })
 }
 
 test "someone who has a date of exhumation had gone by then" {
-  rows = [Row { ..ann, exhumed: "1895" }, later_bob, reburied_ann]
+  rows = [Row { ..messy_ann, exhumed: "1895" }, bob, messy_ann_reburied]
   with_register(rows, () => {
     expect convert().exit_code == 0 and cemetery()[0] == "A/1: Bob 1900 (room 2)"
   })
 }
 
 test "a saved grave whose gap was counted has only its room corrected" {
-  with_register([removed_ann, later_bob], () => {
+  with_register([removed(ann, "1920"), bob], () => {
     expect convert().exit_code == 0
 
     Peers.set_places("A/1", 1)
@@ -739,24 +763,23 @@ test "a saved grave whose gap was counted has only its room corrected" {
 
 // ## Depths of coffins that have gone
 
-const deep_ann = Row { id: "1", name: "Ann", location: "A/1", buried: "1890", depth: "2" }
+const ann_at_depth_2 = Row { ..ann, capacity: "", depth: "2" }
 
 fn with_bob_reburied_from(depth: Str) -> List<Row> {
-  reburied = Row { id: "3", name: "Bob", location: "B/1", buried: "1950", reburial_of: "2" }
-  [deep_ann, Row { ..later_bob, depth }, reburied]
+  [ann_at_depth_2, Row { ..bob, depth }, reburial(bob, "3", "B/1", "1950")]
 }
 
 test "a later coffin can't have been the deeper, even if nobody knows when it left" {
   problems: List<Text> = ["A/1 | 1; 2 | depths contradict", "B/1 | 3 | waiting for another grave"]
-  with_register(with_bob_reburied_from("3"), () => {
+  with_register(with_bob_reburied_from(depth: "3"), () => {
     first = convert()
     expect first.exit_code == 1 and reported(first) == problems and Peers.saves.is_empty()
 
-    Peers.set_rows(with_bob_reburied_from("1"))
+    Peers.set_rows(with_bob_reburied_from(depth: "1"))
     expect convert().exit_code == 0
     expect cemetery() == ["A/1: Ann 1890 (room 1)", "B/1: Bob 1950 (room unknown)"]
 
-    Peers.set_rows(with_bob_reburied_from("3"))
+    Peers.set_rows(with_bob_reburied_from(depth: "3"))
     last = convert()
     expect last.exit_code == 1 and reported(last) == problems and Peers.saves == ["A/1", "B/1"]
     expect cemetery() == ["A/1: Ann 1890 (withheld)", "B/1: Bob 1950 (withheld)"]
@@ -764,8 +787,8 @@ test "a later coffin can't have been the deeper, even if nobody knows when it le
 }
 
 test "a later coffin can't have shared a depth, even if nobody knows when it left" {
-  row = each(deep_ann, Row { ..deep_ann, exhumed: "1920", removed_to: "York" })
-  with_register([row, Row { ..later_bob, depth: "2", removed_to: "Leeds" }], () => {
+  row = each(ann_at_depth_2, Row { ..ann_at_depth_2, exhumed: "1920", removed_to: "York" })
+  with_register([row, Row { ..bob, depth: "2", removed_to: "Leeds" }], () => {
     run = convert()
     expect run.exit_code == 1 and reported(run) == ["A/1 | 1; 2 | depths contradict"]
     expect Peers.saves.is_empty()
@@ -773,10 +796,10 @@ test "a later coffin can't have shared a depth, even if nobody knows when it lef
 }
 
 test "two coffins may have had one depth if the dates can't tell that they were there together" {
-  level_bob = Row { ..later_bob, depth: "2" }
+  level_bob = Row { ..bob, depth: "2" }
   (first, second, resting) = each(
-    (deep_ann, Row { ..level_bob, buried: "1890", removed_to: "Leeds" }, "Ann 1890"),
-    (Row { ..deep_ann, removed_to: "Leeds" }, level_bob, "Bob 1900"),
+    (ann_at_depth_2, Row { ..level_bob, buried: "1890", removed_to: "Leeds" }, "Ann 1890"),
+    (Row { ..ann_at_depth_2, removed_to: "Leeds" }, level_bob, "Bob 1900"),
   )
   with_register([first, second], () => {
     expect convert().exit_code == 0 and cemetery() == ["A/1: {resting} (room 1)"]
@@ -787,12 +810,19 @@ test "two coffins may have had one depth if the dates can't tell that they were 
 
 // The fake reads a request with the program's own types, so only this would notice a renamed field.
 test "each request is written as README.md says" {
-  with_register([cy, Row { ..di, location: "grave 1" }], () => {
+  with_register([messy_cy, Row { ..di, location: "grave 1" }], () => {
     expect run_command("-s B").exit_code == 1
 
-    full_ann = Row { ..ann, born: "1820", died: "1889-12", exhumed: "1919-12-31", capacity: "" }
-    removed_bob = Row { ..later_bob, removed_to: "Leeds" }
-    Peers.set_rows([cy, full_ann, removed_bob, Row { ..reburied_ann, location: "A1" }])
+    full_ann = Row {
+      ..messy_ann,
+      born: "1820",
+      died: "1889-12",
+      exhumed: "1919-12-31",
+      capacity: "",
+    }
+
+    removed_bob = Row { ..bob, removed_to: "Leeds" }
+    Peers.set_rows([messy_cy, full_ann, removed_bob, Row { ..messy_ann_reburied, location: "A1" }])
     expect convert().exit_code == 0
 
     unknown = `"born":"","died":"",`
@@ -818,11 +848,18 @@ test "each request is written as README.md says" {
 }
 
 test "wherever a run stops after its first change, no grave shows room that isn't there" {
-  with_register([ann, cy, di], () => {
+  with_register([messy_ann, messy_cy, di], () => {
     expect convert().exit_code == 0
 
     ed = Row { id: "6", name: "Ed", location: "C1" }
-    Peers.set_rows([ann, bob, cy, Row { ..di, capacity: "1" }, ed, reburied_ann])
+    Peers.set_rows([
+      messy_ann,
+      messy_bob,
+      messy_cy,
+      Row { ..di, capacity: "1" },
+      ed,
+      messy_ann_reburied,
+    ])
     Peers.break_after(each(1..4))
     expect run_command("-s C").exit_code == 3
     expect cemetery()[..3]
@@ -837,15 +874,6 @@ test "wherever a run stops after its first change, no grave shows room that isn'
 // ## Failures and races
 // At every change, the fake checks that nobody has two resting places and no grave is repeated.
 
-const reburied_ann = Row {
-  ..ann,
-  id: "5",
-  location: "B1",
-  buried: "1920",
-  capacity: "",
-  reburial_of: "1",
-}
-
 const all_converted: List<Text> = [
   "A/1: LEE,  Bob  1900-05 (room 1)",
   "B/1: Cy 1910-01-02, Ann Lée 1920 (room 0)",
@@ -853,7 +881,7 @@ const all_converted: List<Text> = [
 ]
 
 test "whatever fails in a first run, the next one finishes the job" {
-  with_register([ann, bob, cy, di, reburied_ann], () => {
+  with_register([messy_ann, messy_bob, messy_cy, di, messy_ann_reburied], () => {
     _ = simulate(() => convert())
     wait(1m)  // A request that was sent may still arrive.
     expect convert().exit_code == 0 and cemetery() == all_converted
@@ -862,10 +890,10 @@ test "whatever fails in a first run, the next one finishes the job" {
 }
 
 test "whatever fails in a later run, the next one finishes the job" {
-  with_register([ann, bob, cy, Row { ..di, location: "Section B" }], () => {
+  with_register([messy_ann, messy_bob, messy_cy, Row { ..di, location: "Section B" }], () => {
     expect convert().exit_code == 1
 
-    Peers.set_rows([ann, bob, cy, di, reburied_ann])
+    Peers.set_rows([messy_ann, messy_bob, messy_cy, di, messy_ann_reburied])
     _ = simulate(() => convert())
     wait(1m)
     expect convert().exit_code == 0 and cemetery() == all_converted
@@ -873,7 +901,7 @@ test "whatever fails in a later run, the next one finishes the job" {
 }
 
 test "two people can run it at once" {
-  with_register([ann, bob, cy, di, reburied_ann], () => {
+  with_register([messy_ann, messy_bob, messy_cy, di, messy_ann_reburied], () => {
     set_peer("service", each(:ok, :flaky(30)))
     runs = simulate(only: [], () => tasks.map_index(2, _ => convert()))
     expect runs.all(run => run.exit_code is 0 | 3)
@@ -890,14 +918,14 @@ test "a run that read a row before it was corrected doesn't put one person in tw
     expect convert().exit_code == 0
 
     // The first run is sent the old row twice, and the other run saves before the second arrives.
-    Peers.set_rows([ann])
+    Peers.set_rows([messy_ann])
     set_peer_behavior("register", Behavior { delay: 20s })
     (slow, quick) = tasks.all(
       () => convert(),
       () => {
         wait(25s)
         set_peer_behavior("register", Behavior {})
-        Peers.set_rows([Row { ..ann, location: "B1" }])
+        Peers.set_rows([Row { ..messy_ann, location: "B1" }])
         convert()
       },
     )
@@ -908,12 +936,12 @@ test "a run that read a row before it was corrected doesn't put one person in tw
 
 test "a register that grows or shrinks while it's read stops the run" {
   later_rows: List<Row> = if each(true, false) {
-    [reburied_ann, ann, bob, cy, di]
+    [messy_ann_reburied, messy_ann, messy_bob, messy_cy, di]
   } else {
-    [bob, cy, di]
+    [messy_bob, messy_cy, di]
   }
 
-  with_register([ann, bob, cy, di], () => {
+  with_register([messy_ann, messy_bob, messy_cy, di], () => {
     set_peer_behavior("register", Behavior { delay: 10s })
     (run, _) = tasks.all(
       () => convert(),
@@ -992,10 +1020,6 @@ test "two readings have to agree in each cell that README.md names, and in no ot
 // ## The untraced list
 // At every change, the fake checks that each listed burial is still in just one place.
 
-const first_ann = Row { id: "1", name: "Ann", location: "A/1", buried: "1890", capacity: "2" }
-const lost_bob = Row { id: "2", name: "Bob", buried: "1900" }
-const first_cy = Row { id: "3", name: "Cy", location: "B/1", buried: "1890", capacity: "3" }
-
 const both_withheld: List<Text> = ["A/1: Ann 1890 (withheld)", "B/1: Cy 1890 (withheld)"]
 const bob_traced: List<Text> = ["A/1: Ann 1890, Bob 1900 (room 0)", "B/1: Cy 1890 (room 2)"]
 
@@ -1006,7 +1030,7 @@ fn entry_for(row: Row) -> Entry {
 
 test "one request saves a grave and takes its people off any page of the list" {
   others = ["Di", "Ed", "Flo"].map(name => person(name, "grave 7"))
-  with_register([first_ann, later_bob, first_cy] + others, () => {
+  with_register([ann, bob, cy] + others, () => {
     Peers.set_untraced((others + [lost_bob]).map(row => entry_for(row)))
     expect reported(convert()) == others.map(row => "unclear | {row.id} | unclear location")
     expect cemetery() == bob_traced and Peers.untraced == others.map(row => entry_for(row))
@@ -1015,7 +1039,7 @@ test "one request saves a grave and takes its people off any page of the list" {
 }
 
 test "someone stays listed while their grave is held" {
-  with_register([first_ann, Row { ..later_bob, capacity: "3" }, first_cy], () => {
+  with_register([ann, Row { ..bob, capacity: "3" }, cy], () => {
     Peers.set_untraced([entry_for(lost_bob)])
     expect reported(convert()) == ["A/1 | 1; 2 | capacities differ"]
     expect cemetery() == ["B/1: Cy 1890 (withheld)"] and Peers.untraced == [entry_for(lost_bob)]
@@ -1024,7 +1048,7 @@ test "someone stays listed while their grave is held" {
 
 test "someone counts as untraced while their grave is held, even for another row" {
   di_in_a1 = Row { id: "4", name: "Di", location: "A/1", buried: "1910", depth: "x" }
-  with_register([later_bob, di_in_a1, first_cy], () => {
+  with_register([bob, di_in_a1, cy], () => {
     Peers.set_untraced([entry_for(lost_bob)])
     expect reported(convert()) == ["A/1 | 4 | unreadable value"]
     expect cemetery() == ["B/1: Cy 1890 (withheld)"]
@@ -1036,8 +1060,8 @@ test "someone counts as untraced while their grave is held, even for another row
 
 test "a difference from an entry withholds room wherever its saved location could mean" {
   changed = each(Row { ..lost_bob, name: "Rob" }, Row { ..lost_bob, buried: each("1901", "") })
-  with_register([first_ann, Row { ..changed, location: "B/2" }, first_cy], () => {
-    listed = [entry_for(Row { ..lost_bob, location: "Section A" })]
+  with_register([ann, Row { ..changed, location: "B/2" }, cy], () => {
+    listed = [entry_for(Row { ..bob, location: "Section A" })]
     Peers.set_untraced(listed)
     expect reported(convert()) == ["B/2; untraced | 2 | differs from the new service"]
     expect cemetery() == ["A/1: Ann 1890 (withheld)", "B/1: Cy 1890 (room 2)"]
@@ -1046,7 +1070,7 @@ test "a difference from an entry withholds room wherever its saved location coul
 }
 
 test "entries that were made only on the service are differences" {
-  with_register([first_ann, first_cy], () => {
+  with_register([ann, cy], () => {
     Peers.set_untraced(["Di", "Ed"].map(name => entry_for(Row { id: "", name })))
     expect reported(convert()) == List.filled(2, "untraced |  | differs from the new service")
     expect cemetery() == both_withheld
@@ -1061,7 +1085,7 @@ test "an untraced list that can't be read in full stops the run" {
     ("\{\"revision\": 0, \"untraced\": [{entry}, {entry}]\}", "record 2 as untraced twice"),
     (`{"revision": 0}`, "can't read the new service"),
   )
-  with_register([ann], () => {
+  with_register([messy_ann], () => {
     set_peer_behavior("service", Behavior { path: "/untraced", body })
     run = convert()
     expect run.exit_code == 3 and run.stderr.contains(message) and Peers.revision == 0
@@ -1071,7 +1095,7 @@ test "an untraced list that can't be read in full stops the run" {
 // ## Findings
 
 const bob_untraced = "untraced,2,2026-03-01,"
-const with_lost_bob: List<Row> = [first_ann, lost_bob, first_cy]
+const with_lost_bob: List<Row> = [ann, lost_bob, cy]
 
 fn write_findings(lines: [Str]) {
   write_file("findings.csv", "finding,subject,date,places\n{lines.join("\n")}\n")
@@ -1111,7 +1135,7 @@ test "a second findings file or report is refused, and not put in place of the f
     ("--findings", "empty.csv", "findings.csv"),
     ("--report", "first.csv", "second.csv"),
   )
-  with_register([plain_ann], () => {
+  with_register([Row { ..ann, capacity: "3" }], () => {
     write_findings(["probed,A/1,2026-05-01,0"])
     write_file("empty.csv", "finding,subject,date,places\n")
     since = checkpoint()
@@ -1132,7 +1156,7 @@ test "a finding that names no record or no single grave is listed, and holds not
     "untraced,{each("2", "A/1")},2026-03-01,",
     "probed,{each("A/9", "1", "A/1?")},2026-05-01,0",
   )
-  with_register([first_ann, first_cy], () => {
+  with_register([ann, cy], () => {
     run = convert_with([line])
     expect run.exit_code == 1 and reported(run) == [" |  | unused finding"]
     expect run.stdout.contains("line 2: ")
@@ -1141,10 +1165,10 @@ test "a finding that names no record or no single grave is listed, and holds not
 }
 
 test "a finding may name a grave that's held, or a record that only the service has" {
-  with_register([first_cy], () => {
+  with_register([cy], () => {
     expect convert().exit_code == 0
 
-    Peers.set_rows([first_ann, Row { ..later_bob, capacity: "3" }])
+    Peers.set_rows([ann, Row { ..bob, capacity: "3" }])
     run = convert_with([
       "untraced,3,2026-03-01,", "probed,A/1,2026-05-01,1", "probed,B/1,2026-05-01,1",
     ])
@@ -1166,7 +1190,7 @@ test "the latest and lowest probe counts, and forgetting it withholds the room" 
     "probed,B/1,2020-01-01,0",
   ]
   shown: List<Text> = ["A/1: Ann 1890 (room 2)", "B/1: Cy 1890 (room 1)"]
-  with_register([Row { ..first_ann, capacity: "" }, first_cy], () => {
+  with_register([Row { ..ann, capacity: "" }, cy], () => {
     expect convert_with(lines).exit_code == 0 and cemetery() == shown
     expect Peers.requests[1].contains(`"room":{"places":2,"withheld":false,"probed":"2026-05-01"}`)
 
@@ -1183,47 +1207,45 @@ test "the latest and lowest probe counts, and forgetting it withholds the room" 
 }
 
 test "a grave whose probe is missing still gets its new burials" {
-  with_register([first_ann], () => {
+  with_register([ann], () => {
     expect convert_with(["probed,A/1,2026-05-01,1"]).exit_code == 0
 
-    Peers.set_rows([first_ann, later_bob])
+    Peers.set_rows([ann, bob])
     expect reported(convert()) == ["A/1 |  | missing probe"]
     expect cemetery() == ["A/1: Ann 1890, Bob 1900 (withheld)"] and probe_dates() == ["2026-05-01"]
   })
 }
 
 test "a probe releases no grave that's doubted, held or refused, but isn't forgotten" {
-  other =
-    each(lost_bob, Row { ..later_bob, capacity: "3" }, Row { ..later_bob, name: refused_name })
-  with_register([first_ann], () => {
+  other = each(lost_bob, Row { ..bob, capacity: "3" }, Row { ..bob, name: refused_name })
+  with_register([ann], () => {
     expect convert().exit_code == 0
 
-    Peers.set_rows([first_ann, other])
+    Peers.set_rows([ann, other])
     if each(false, true) { expect convert().exit_code == 1 }
     expect convert_with(["probed,A/1,2026-05-01,0"]).exit_code == 1
     expect cemetery() == ["A/1: Ann 1890 (withheld)"]
 
-    Peers.set_rows([first_ann])
+    Peers.set_rows([ann])
     expect reported(convert()) == ["A/1 |  | missing probe"]
     expect cemetery() == ["A/1: Ann 1890 (withheld)"]
   })
 }
 
-const deep_bob = Row { id: "2", name: "Bob", location: "A/1", buried: "2026-06-01", depth: "2" }
-const exhumed_bob = Row { ..deep_bob, exhumed: "2026-11-01", removed_to: "Leeds" }
+const recent_bob = Row { ..bob, buried: "2026-06-01", depth: "2" }
 
 // A grave with no capacity, in which this burial came between Ann's and Cy's.
 fn between_ann_and_cy(row: Row) -> List<Row> {
   top = Row { id: "3", name: "Cy", location: "A/1", buried: "2026-08-01" }
-  [Row { ..first_ann, capacity: "" }, row, top]
+  [Row { ..ann, capacity: "" }, row, top]
 }
 
 test "a full grave that was probed stays full when a lower coffin is taken out" {
-  with_register(between_ann_and_cy(deep_bob), () => {
+  with_register(between_ann_and_cy(recent_bob), () => {
     expect convert_with(["probed,A/1,2026-05-01,3"]).exit_code == 0
     expect cemetery() == ["A/1: Ann 1890, Bob 2026-06-01, Cy 2026-08-01 (room 0)"]
 
-    Peers.set_rows(between_ann_and_cy(exhumed_bob))
+    Peers.set_rows(between_ann_and_cy(removed(recent_bob, "2026-11-01")))
     expect convert_with(["probed,A/1,2026-05-01,3"]).exit_code == 0
     expect cemetery() == ["A/1: Ann 1890, Cy 2026-08-01 (room 0)"]
     expect Peers.graves["A/1"].former_burials.map(it => it.name) == ["Bob"]
@@ -1231,12 +1253,13 @@ test "a full grave that was probed stays full when a lower coffin is taken out" 
 }
 
 test "a former coffin's depth limits a probe of any date, but gives no count without one" {
+  removed_bob = removed(recent_bob, "2026-11-01")
   (row, line, room) = each(
-    (exhumed_bob, "probed,A/1,2026-05-01,3", "room 0"),
-    (Row { ..exhumed_bob, depth: "4" }, "probed,A/1,2026-05-01,5", "room 2"),
-    (Row { ..exhumed_bob, exhumed: "2026-07-01" }, "probed,A/1,2026-05-01,3", "room 1"),
-    (exhumed_bob, "probed,A/1,2026-12-01,3", "room 0"),
-    (exhumed_bob, "", "room unknown"),
+    (removed_bob, "probed,A/1,2026-05-01,3", "room 0"),
+    (Row { ..removed_bob, depth: "4" }, "probed,A/1,2026-05-01,5", "room 2"),
+    (removed(recent_bob, "2026-07-01"), "probed,A/1,2026-05-01,3", "room 1"),
+    (removed_bob, "probed,A/1,2026-12-01,3", "room 0"),
+    (removed_bob, "", "room unknown"),
   )
   with_register(between_ann_and_cy(row), () => {
     run = if line == "" { convert() } else { convert_with([line]) }
@@ -1280,7 +1303,7 @@ test "a listed burial whose location is clear moves to its grave, with or withou
   with_register(with_lost_bob, () => {
     expect convert_with([bob_untraced]).exit_code == 0
 
-    Peers.set_rows([first_ann, later_bob, first_cy])
+    Peers.set_rows([ann, bob, cy])
     since = checkpoint()
     run = if each(true, false) { convert_with([bob_untraced]) } else { convert() }
     expect run.exit_code == 0 and cemetery() == bob_traced and Peers.untraced.is_empty()
@@ -1292,12 +1315,12 @@ test "an entry is rewritten for a fuller date, a move or another unclear locatio
   row = each(
     Row { ..lost_bob, buried: "1900-05" },
     Row { ..lost_bob, removed_to: "Leeds" },
-    Row { ..lost_bob, location: " by the Yew " },
+    Row { ..bob, location: " by the Yew " },
   )
   with_register(with_lost_bob, () => {
     expect convert_with([bob_untraced]).exit_code == 0
 
-    Peers.set_rows([first_ann, row, first_cy])
+    Peers.set_rows([ann, row, cy])
     expect convert().exit_code == 1 and Peers.untraced == [entry_for(lost_bob)]
     expect convert_with([bob_untraced]).exit_code == 0
     expect Peers.untraced is [entry]
@@ -1308,36 +1331,34 @@ test "an entry is rewritten for a fuller date, a move or another unclear locatio
 }
 
 test "someone who's saved in a grave isn't listed as well" {
-  with_register([first_ann, later_bob], () => {
+  with_register([ann, bob], () => {
     expect convert().exit_code == 0
 
-    Peers.set_rows([first_ann, lost_bob])
+    Peers.set_rows([ann, lost_bob])
     expect reported(convert_with([bob_untraced]))
       == ["unclear; A/1 | 2; 1 | differs from the new service"]
     expect Peers.untraced.is_empty()
   })
 }
 
-const reburied_bob = Row { id: "4", name: "Bob", location: "B/2", buried: "1920", reburial_of: "2" }
-
 test "an untraced burial is held or saved together with its reburial" {
   (first, second, problems) = each(
     (
       lost_bob,
-      Row { ..reburied_bob, depth: "x" },
+      Row { ..bob_reburied, depth: "x" },
       "B/2 | 4 | unreadable value, unclear | 2 | waiting for another grave",
     ),
     (
       Row { ..lost_bob, depth: "x" },
-      reburied_bob,
+      bob_reburied,
       "B/2 | 4 | waiting for another grave, unclear | 2 | unreadable value",
     ),
   )
-  with_register([first_ann, first, first_cy, second], () => {
+  with_register([ann, first, cy, second], () => {
     expect reported(convert_with([bob_untraced, "probed,A/1,2026-05-01,1"])).join(", ") == problems
     expect cemetery() == both_withheld and Peers.untraced.is_empty()
 
-    Peers.set_rows(with_lost_bob + [reburied_bob])
+    Peers.set_rows(with_lost_bob + [bob_reburied])
     since = checkpoint()
     expect convert_with([bob_untraced, "probed,A/1,2026-05-01,1"]).exit_code == 0
     expect since.outgoing_calls("POST /graves").size == 1 and Peers.graves.has("B/2")
@@ -1363,7 +1384,7 @@ test "a listed person who's typed again under another id isn't saved twice" {
   with_register(with_lost_bob, () => {
     expect convert_with(with_two_probes).exit_code == 0
 
-    Peers.set_rows([first_ann, first_cy, Row { ..lost_bob, id: "9", location: "A/2" }])
+    Peers.set_rows([ann, cy, Row { ..lost_bob, id: "9", location: "A/2" }])
     run = convert_with(with_two_probes)
     expect run.exit_code == 1
     expect reported(run)
@@ -1392,7 +1413,7 @@ test "a probe shows no room while the search for a burial that might be there is
 fn section_a_with(lost: Row) -> List<Row> {
   ed = Row { id: "4", name: "Ed", location: "A/2", buried: "1950", capacity: "3", depth: "2" }
   flo = Row { ..ed, id: "5", name: "Flo", location: "A/3", buried: "1900" }
-  [first_ann, Row { ..lost, location: "Section A" }, first_cy, ed, flo]
+  [ann, Row { ..lost, location: "Section A" }, cy, ed, flo]
 }
 
 test "a top coffin's own depth measures its grave, if it was certainly buried later" {
@@ -1439,7 +1460,7 @@ test "someone whose tracing is refused stays listed, and no room is shown on the
   with_register(with_lost_bob, () => {
     expect convert_with([bob_untraced]).exit_code == 0
 
-    Peers.set_rows([di, first_ann, later_bob, first_cy])
+    Peers.set_rows([di, ann, bob, cy])
     Peers.refuse_entries(["2"])
     run = convert_with([bob_untraced])
     expect run.exit_code == 1 and reported(run) == ["A/1 | 1; 2 | refused by the new service"]
@@ -1453,13 +1474,13 @@ test "someone whose tracing is refused stays listed, and no room is shown on the
 
 test "an untraced burial that's refused is unresolved, so no probe shows room where it might be" {
   lines: [Str] = [bob_untraced, "probed,A/1,2026-05-01,1", "probed,A/2,2026-05-01,1"]
-  with_register([first_ann, first_cy], () => {
+  with_register([ann, cy], () => {
     expect convert().exit_code == 0
 
     // Di is traced in the same run, before or after Bob is refused.
-    more: List<Row> = [person("Di", "A/2"), Row { ..lost_bob, location: "Section A" }]
+    more: List<Row> = [person("Di", "A/2"), Row { ..bob, location: "Section A" }]
     Peers.set_untraced([entry_for(person("Di", "grave 2"))])
-    Peers.set_rows([first_ann, first_cy] + each(more, more.reversed()))
+    Peers.set_rows([ann, cy] + each(more, more.reversed()))
     Peers.refuse_entries(["2"])
     run = convert_with(lines)
     expect run.exit_code == 1 and reported(run) == ["untraced | 2 | refused by the new service"]
@@ -1472,12 +1493,12 @@ test "an untraced burial that's refused is unresolved, so no probe shows room wh
 }
 
 test "someone whom the service has in a grave and on the list is taken off it" {
-  with_register([first_ann, later_bob, first_cy], () => {
+  with_register([ann, bob, cy], () => {
     expect convert().exit_code == 0
 
     // No room has to change for this location. The fake would object to Bob's two places if one
     // did.
-    Peers.set_untraced([entry_for(Row { ..lost_bob, location: "grave 7" })])
+    Peers.set_untraced([entry_for(Row { ..bob, location: "grave 7" })])
     Peers.refuse_entries(["2"])
     expect reported(convert()) == ["untraced | 2 | refused by the new service"]
 
@@ -1492,7 +1513,7 @@ fn expect_list_survives(disturbed: fn()) {
     expect convert_with([bob_untraced]).exit_code == 0
 
     lost_di = person("Di", "grave 2")
-    Peers.set_rows([first_ann, later_bob, first_cy, lost_di])
+    Peers.set_rows([ann, bob, cy, lost_di])
     write_findings([bob_untraced, "untraced,Di,2026-03-01,"])
     disturbed()
     wait(1m)
@@ -1514,10 +1535,10 @@ test "if two people run it at once, nobody is in both a grave and the list, or i
 
 // ## One section at a time
 
-const bob_in_b1 = Row { id: "2", name: "Bob", location: "B/1", buried: "1900", capacity: "3" }
+const bob_in_b1 = Row { ..bob, location: "B/1", capacity: "3" }
 
 const two_sections: List<Row> = [
-  first_ann,
+  ann,
   bob_in_b1,
   Row { id: "3", name: "Cy", location: "B/2", buried: "1910" },
   Row { id: "4", name: "Di", location: "B/2", buried: "1910" },
@@ -1595,10 +1616,10 @@ test "an untraced burial waits until its location could mean a chosen section" {
 }
 
 test "a listed person's old location counts while their new one waits" {
-  with_register([first_ann, lost_bob], () => {
+  with_register([ann, lost_bob], () => {
     expect convert_with([bob_untraced], "--only A").exit_code == 0
 
-    Peers.set_rows([first_ann, Row { ..lost_bob, location: each("B/1", "Section B") }])
+    Peers.set_rows([ann, Row { ..bob, location: each("B/1", "Section B") }])
     expect convert_with([bob_untraced], "--only A").exit_code == 0
     expect cemetery() == ["A/1: Ann 1890 (withheld)"]
 
@@ -1636,18 +1657,15 @@ test "a problem elsewhere is listed if it holds a chosen grave back, or withhold
   (other, problem) = each(
     (Row { ..bob_in_b1, location: each("", "grave 1") }, "unclear | 2 | unclear location"),
     (Row { ..bob_in_b1, removed_to: "A/1" }, "B/1 | 2 | unreadable value"),
-    (Row { ..first_ann, id: "2", location: "B/1" }, "A/1; B/1 | 1; 2 | possible duplicate"),
+    (Row { ..ann, id: "2", location: "B/1" }, "A/1; B/1 | 1; 2 | possible duplicate"),
   )
-  with_register([first_ann, other] + two_sections[2..], () => {
+  with_register([ann, other] + two_sections[2..], () => {
     expect reported(convert_only("A")) == [problem] and cemetery() != just_a1
   })
 }
 
 test "the cause of a chosen grave's hold is listed, but not the other graves that it holds" {
-  moved: List<Row> = [
-    Row { id: "5", name: "Ann", location: "B/2", buried: "1920", reburial_of: "1" },
-    Row { id: "6", name: "Bob", location: "B/2", buried: "1930", reburial_of: "2" },
-  ]
+  moved: List<Row> = [reburial(ann, "5", "B/2", "1920"), reburial(bob, "6", "B/2", "1930")]
   with_register(two_sections + moved, () => {
     expect reported(convert_only("A"))
       == ["A/1 | 1 | waiting for another grave", "B/2 | 3; 4 | depth order unknown"]
@@ -1663,10 +1681,10 @@ test "a problem elsewhere is listed if it keeps someone untraced in a chosen sec
 }
 
 test "a problem that names no row is listed by where the service has its grave or entry" {
-  with_register([first_ann, bob_in_b1, ed_in_b], () => {
+  with_register([ann, bob_in_b1, ed_in_b], () => {
     expect convert_with([ed_untraced, "probed,B/1,2026-05-01,1"]).exit_code == 0
 
-    Peers.set_rows([first_ann])
+    Peers.set_rows([ann])
     expect convert_only("A").stderr
       == "Graves: 0 saved, 1 saved before, 0 held back. Problems: 0.\n"
     expect reported(convert_only("B")) == [
@@ -1677,10 +1695,8 @@ test "a problem that names no row is listed by where the service has its grave o
   })
 }
 
-const ann_in_b1 = Row { id: "5", name: "Ann", location: "B/1", buried: "1920", reburial_of: "1" }
-
 test "graves that a reburial joins wait until one run has both of their sections" {
-  with_register([first_ann, bob_in_b1, ann_in_b1], () => {
+  with_register([ann, bob_in_b1, ann_reburied], () => {
     run = convert_only("A")
     expect run.exit_code == 1 and reported(run) == ["A/1 | 1 | waiting for another grave"]
     expect run.stdout.contains("to B/1, so they have to be converted together: add --only for B")
@@ -1691,7 +1707,7 @@ test "graves that a reburial joins wait until one run has both of their sections
     expect convert_only("A --only B").exit_code == 0 and Peers.saves == ["A/1", "B/1"]
 
     // Once the move is saved, either grave can be added to without the other.
-    Peers.set_rows([first_ann, bob_in_b1, ann_in_b1, Row { ..di, location: "A/1" }])
+    Peers.set_rows([ann, bob_in_b1, ann_reburied, Row { ..di, location: "A/1" }])
     expect convert_only("B").exit_code == 0 and Peers.saves.size == 2
     expect cemetery()[1] == "B/1: Bob 1900, Ann 1920 (room 1)"
     expect convert_only("A").exit_code == 0 and Peers.saves == ["A/1", "B/1", "A/1"]
@@ -1699,10 +1715,10 @@ test "graves that a reburial joins wait until one run has both of their sections
 }
 
 test "someone who's saved stays where they were while their move waits" {
-  with_register([first_ann, bob_in_b1], () => {
+  with_register([ann, bob_in_b1], () => {
     expect convert().exit_code == 0
 
-    Peers.set_rows([first_ann, bob_in_b1, ann_in_b1])
+    Peers.set_rows([ann, bob_in_b1, ann_reburied])
     expect convert_only(each("A", "B")).exit_code == 1
     expect cemetery() == ["A/1: Ann 1890 (withheld)", "B/1: Bob 1900 (withheld)"]
   })
@@ -1711,8 +1727,8 @@ test "someone who's saved stays where they were while their move waits" {
 test "an untraced burial and its reburial wait for each other" {
   (lost_at, moved_to, problem, room) =
     each(("", "B/2", "unclear | 2", "withheld"), ("Section B", "A/2", "A/2 | 4", "room 1"))
-  bobs = [Row { ..lost_bob, location: lost_at }, Row { ..reburied_bob, location: moved_to }]
-  with_register([first_ann] + bobs, () => {
+  bobs = [Row { ..bob, location: lost_at }, Row { ..bob_reburied, location: moved_to }]
+  with_register([ann] + bobs, () => {
     run = convert_with([bob_untraced, "probed,A/1,2026-05-01,1"], "--only A")
     expect reported(run) == ["{problem} | waiting for another grave"]
     expect cemetery() == ["A/1: Ann 1890 ({room})"] and Peers.untraced.is_empty()
@@ -1721,22 +1737,22 @@ test "an untraced burial and its reburial wait for each other" {
 
 test "room in another section is withheld for a record that's unresolved, or that waits" {
   other = each(ed_in_b, Row { ..ed_in_b, location: "B/1", depth: each("", "x") })
-  with_register([first_ann, bob_in_b1], () => {
+  with_register([ann, bob_in_b1], () => {
     expect convert().exit_code == 0
 
-    Peers.set_rows([first_ann, bob_in_b1, other])
+    Peers.set_rows([ann, bob_in_b1, other])
     expect convert_with([each("", ed_untraced)], "--only A").exit_code == 0
     expect cemetery() == just_a1 + ["B/1: Bob 1900 (withheld)"]
 
     // It's only released by a run that has its section.
-    Peers.set_rows([first_ann, bob_in_b1])
+    Peers.set_rows([ann, bob_in_b1])
     expect convert_only("A").exit_code == 0 and cemetery()[1] == "B/1: Bob 1900 (withheld)"
     expect convert_only("B").exit_code == 0 and cemetery()[1] == "B/1: Bob 1900 (room 2)"
   })
 }
 
 test "a count in another section is lowered but not raised, and its probe isn't forgotten" {
-  with_register([first_ann, bob_in_b1], () => {
+  with_register([ann, bob_in_b1], () => {
     expect convert().exit_code == 0
 
     for (day, count) in [("2026-05-01", 1), ("2026-06-01", 2)] {
@@ -1752,7 +1768,7 @@ test "a room in another section that can't be withheld is listed, and stops the 
   with_register([bob_in_b1], () => {
     expect convert().exit_code == 0
 
-    Peers.set_rows([first_ann, bob_in_b1, ed_in_b])
+    Peers.set_rows([ann, bob_in_b1, ed_in_b])
     Peers.lock_rooms(["B/1"])
     run = convert_only("A")
     expect run.exit_code == 3 and reported(run) == ["B/1 |  | refused by the new service"]
@@ -1760,13 +1776,16 @@ test "a room in another section that can't be withheld is listed, and stops the 
 }
 
 test "two people can convert a section each at once, whatever fails" {
-  with_register([ann, bob, cy, di, reburied_ann, person("Ed", "A/2")], () => {
-    _ = simulate(() => tasks.map_index(2, i => convert_only(["A", "B"][i])))
-    wait(1m)
-    expect Peers.saves.all(label => label is "A/2" | "B/2")
-    expect convert().exit_code == 0
-    expect cemetery() == (all_converted + ["A/2: Ed 1890 (room 1)"]).sorted()
-  })
+  with_register(
+    [messy_ann, messy_bob, messy_cy, di, messy_ann_reburied, person("Ed", "A/2")],
+    () => {
+      _ = simulate(() => tasks.map_index(2, i => convert_only(["A", "B"][i])))
+      wait(1m)
+      expect Peers.saves.all(label => label is "A/2" | "B/2")
+      expect convert().exit_code == 0
+      expect cemetery() == (all_converted + ["A/2: Ed 1890 (room 1)"]).sorted()
+    },
+  )
 }
 
 // ## Saved namesakes
