@@ -1,78 +1,30 @@
-// These tests run the real main against fakes of both servers, on a simulated network.
+// The command's main job, its options and its report, tried on the real main against fakes of both
+// servers. The tests in scenes/ do the same for each other subject.
 import csv
-import format
 import json
 import random { Rng }
 import shlex
 import tasks
 import unicode
 import server/scenarios {
-  Behavior, CommandResult, Peers, checkpoint, peer_address, read_file, run_command, set_peer,
-  set_peer_behavior, start_command, wait, write_file,
+  Behavior, CommandResult, Peers, checkpoint, read_file, run_command, set_peer, set_peer_behavior,
+  start_command, wait, write_file,
 }
 import ./fakes { Servers, refused_name }
-import ./graves { Burial }
-import ./helpers { describe, pick }
+import ./helpers { pick }
 import ./records { Row }
-import ./untraced { Entry }
+import ./scenes/cast {
+  ann, ann_reburied, ann_with, bob, bob_reburied, bob_untraced, cy, cy_json, di, entry_for,
+  lost_bob, messy_ann, messy_ann_reburied, messy_bob, messy_cy, person, reburial, removed,
+  with_lost_bob,
+}
+import ./scenes/harness {
+  bob_traced, both_withheld, cemetery, columns, convert, convert_only, convert_with, probe_dates,
+  reported, serve_rows, with_findings, with_register, write_findings,
+}
 
 with scenarios
 with Peers = Servers {}
-
-fn with_register(rows: [Row], scene: fn()) {
-  Peers.set_rows(rows)
-  variables: [Str] = [
-    "REGISTER_URL={peer_address("register")}",
-    "SERVICE_URL={peer_address("service")}",
-    "SERVICE_TOKEN=placeholder-token",
-  ]
-  scenarios.run(main, autostart: false, settings: variables, scene)
-}
-
-fn convert() -> CommandResult { run_command("-s A -s B") }
-
-// The report's rows without their details, as in "A/1 | 1; 2 | depth order unknown".
-fn reported(run: CommandResult) -> List<Text> {
-  csv.rows(run.stdout, ',')[1..].map(cells => cells[..3].join(" | "))
-}
-
-// Each grave on the service, as in "A/1: Ann 1890, Bob 1900-05 (room 1)".
-fn cemetery() -> List<Text> {
-  Peers.graves.values()
-    .map(grave => {
-      burials = grave.burials.map(burial => "{burial.name} {burial.buried}").join(", ")
-      "{grave.place.label()}: {burials} ({describe(grave.room)})"
-    })
-    .sorted()
-}
-
-const ann = Row { id: "1", name: "Ann", location: "A/1", buried: "1890", capacity: "2" }
-const bob = Row { id: "2", name: "Bob", location: "A/1", buried: "1900" }
-const cy = Row { id: "3", name: "Cy", location: "B/1", buried: "1890", capacity: "3" }
-const di = Row { id: "4", name: "Di", location: "B/2", buried: "1915", capacity: "2" }
-
-const lost_bob = Row { ..bob, location: "" }
-const ann_reburied = reburial(ann, "5", "B/1", "1920")
-const bob_reburied = reburial(bob, "4", "B/2", "1920")
-
-// The same graves as clerks really type them, with accents, stray spaces, locations in several
-// styles and dates of every length. Here A/1 is dug for three, and B/1 for two.
-const messy_ann = Row { ..ann, name: "Ann Lée", location: "A1", capacity: "3" }
-const messy_bob = Row { ..bob, name: "LEE,  Bob ", location: "Sec. A, No. 01", buried: "1900-05" }
-const messy_cy = Row { ..cy, location: "b-1", buried: "1910-01-02", capacity: "2" }
-const messy_ann_reburied = reburial(messy_ann, "5", "B1", "1920")
-
-fn removed(row: Row, exhumed: Str) -> Row { Row { ..row, exhumed, removed_to: "Leeds" } }
-
-// The row of this person's next burial.
-fn reburial(earlier: Row, id: Str, location: Str, buried: Str) -> Row {
-  Row { id, name: earlier.name, location, buried, reburial_of: earlier.id }
-}
-
-// Someone who was buried in 1890, in a grave for two. Their name is also the row's id.
-fn person(name: Str, location: Str) -> Row {
-  Row { id: name, name, location, buried: "1890", capacity: "2" }
-}
 
 test "a sound register is converted, with its names and dates as they were" {
   with_register([messy_ann, messy_bob, messy_cy, di], () => {
@@ -356,8 +308,6 @@ test "a mistake in the options or the settings is refused" {
   })
 }
 
-// ## Sections with names that are alike
-
 // The run has to refuse the two names, and change nothing.
 fn expect_clash(options: Str, names: [Text]) {
   revision = Peers.revision
@@ -440,8 +390,6 @@ test "every section that's named is on the service afterwards, or the run is ref
   })
 }
 
-// ## Accents
-
 // Two rows with the same dates, in A/1 and A/2.
 fn look_alikes(first: Str, second: Str, namesake: Str = "") -> List<Row> {
   [person(first, "A/1"), person(second, "A/2")].map(row => Row {
@@ -497,21 +445,6 @@ test "a reburial may be typed without the accent" {
     expect Peers.graves["A/1"].former_burials.map(it => it.name) == ["Ann Lée"]
   })
 }
-
-// ## Removals
-
-// Has the register list these rows, which are given as JSON.
-fn serve_rows(rows: [Text]) {
-  body = "\{\"total\": {rows.size}, \"burials\": [{rows.join(", ")}]\}"
-  set_peer_behavior("register", Behavior { body })
-}
-
-// Ann's row in A/1 as JSON, with more cells, such as `"depth": 1`.
-fn ann_with(cells: Str) -> Text {
-  "\{" + `"id": 1, "name": "Ann", "location": "A/1", "buried": 1890, ` + cells + "\}"
-}
-
-const cy_json = `{"id": 3, "name": "Cy", "location": "B/1", "buried": 1910, "capacity": 2}`
 
 test "a removed_to that names no place holds its grave back until it's cleared" {
   value = each(`"N/A"`, `"-"`, `"?"`, `"Unknown"`, "0", "false")
@@ -587,8 +520,6 @@ test "a removed_to that's text is believed, even if it looks like a list" {
     expect convert().exit_code == 0 and cemetery() == ["A/1:  (room 3)"]
   })
 }
-
-// ## Odd cells
 
 test "every cell that may be empty may be empty text" {
   cells = `"capacity": 2, "born": "", "died": "", "exhumed": "", "depth": "", "reburial_of": "", `
@@ -666,9 +597,6 @@ test "a name may be a number, or have a character that's written as two escapes"
   })
 }
 
-const columns =
-  "name location born died buried exhumed depth capacity reburial_of removed_to namesake"
-
 // Puts the JSON value in each cell in turn, in rows of their own, beside a sound row that it can't
 // refer to.
 fn expect_run_carries_on(value: Str) {
@@ -701,8 +629,6 @@ test "an extreme or malformed value in a cell doesn't stop the run" {
     each(`{"a": 1, "a": 2}`, nested, "1e999", "9223372036854775807", `"\ud83d"`, `"\u0000"`)
   )
 }
-
-// ## Gaps under coffins
 
 test "a gap under a coffin isn't room" {
   (row, expected) = each(
@@ -761,8 +687,6 @@ test "a saved grave whose gap was counted has only its room corrected" {
   })
 }
 
-// ## Depths of coffins that have gone
-
 const ann_at_depth_2 = Row { ..ann, capacity: "", depth: "2" }
 
 fn with_bob_reburied_from(depth: Str) -> List<Row> {
@@ -805,8 +729,6 @@ test "two coffins may have had one depth if the dates can't tell that they were 
     expect convert().exit_code == 0 and cemetery() == ["A/1: {resting} (room 1)"]
   })
 }
-
-// ## What's sent
 
 // The fake reads a request with the program's own types, so only this would notice a renamed field.
 test "each request is written as README.md says" {
@@ -870,9 +792,6 @@ test "wherever a run stops after its first change, no grave shows room that isn'
       }
   })
 }
-
-// ## Failures and races
-// At every change, the fake checks that nobody has two resting places and no grave is repeated.
 
 const all_converted: List<Text> = [
   "A/1: LEE,  Bob  1900-05 (room 1)",
@@ -955,8 +874,6 @@ test "a register that grows or shrinks while it's read stops the run" {
   })
 }
 
-// ## Edits during a run
-
 fn expect_edit_noticed(run: CommandResult) {
   expect run.exit_code == 3 and run.stderr.contains("the register changed")
   expect run.stdout == "" and Peers.requests.is_empty()
@@ -1015,17 +932,6 @@ test "two readings have to agree in each cell that README.md names, and in no ot
       expect_edit_noticed(convert())
     }
   })
-}
-
-// ## The untraced list
-// At every change, the fake checks that each listed burial is still in just one place.
-
-const both_withheld: List<Text> = ["A/1: Ann 1890 (withheld)", "B/1: Cy 1890 (withheld)"]
-const bob_traced: List<Text> = ["A/1: Ann 1890, Bob 1900 (room 0)", "B/1: Cy 1890 (room 2)"]
-
-fn entry_for(row: Row) -> Entry {
-  burial = Burial { record: row.id, name: row.name, buried: row.buried }
-  Entry { burial: format.Flat(burial), location: row.location }
 }
 
 test "one request saves a grave and takes its people off any page of the list" {
@@ -1090,22 +996,6 @@ test "an untraced list that can't be read in full stops the run" {
     run = convert()
     expect run.exit_code == 3 and run.stderr.contains(message) and Peers.revision == 0
   })
-}
-
-// ## Findings
-
-const bob_untraced = "untraced,2,2026-03-01,"
-const with_lost_bob: List<Row> = [ann, lost_bob, cy]
-
-fn write_findings(lines: [Str]) {
-  write_file("findings.csv", "finding,subject,date,places\n{lines.join("\n")}\n")
-}
-
-const with_findings = "-s A -s B --findings findings.csv"
-
-fn convert_with(lines: [Str], options: Str = "") -> CommandResult {
-  write_findings(lines)
-  run_command("{with_findings} {options}")
 }
 
 test "a malformed finding is refused before any call" {
@@ -1176,12 +1066,6 @@ test "a finding may name a grave that's held, or a record that only the service 
       == ["A/1 | 1; 2 | capacities differ", "B/1 |  | differs from the new service"]
     expect cemetery() == ["B/1: Cy 1890 (withheld)"]
   })
-}
-
-// ## Probes
-
-fn probe_dates() -> List<Text> {
-  Peers.graves.values().map(grave => grave.room.probed else "never")
 }
 
 test "the latest and lowest probe counts, and forgetting it withholds the room" {
@@ -1266,8 +1150,6 @@ test "a former coffin's depth limits a probe of any date, but gives no count wit
     expect run.exit_code == 0 and cemetery() == ["A/1: Ann 1890, Cy 2026-08-01 ({room})"]
   })
 }
-
-// ## Untraced burials
 
 test "an untraced burial is listed once, and stays listed without its finding" {
   with_register(with_lost_bob, () => {
@@ -1533,8 +1415,6 @@ test "if two people run it at once, nobody is in both a grave and the list, or i
   })
 }
 
-// ## One section at a time
-
 const bob_in_b1 = Row { ..bob, location: "B/1", capacity: "3" }
 
 const two_sections: List<Row> = [
@@ -1547,8 +1427,6 @@ const two_sections: List<Row> = [
 const just_a1: List<Text> = ["A/1: Ann 1890 (room 1)"]
 const ed_in_b = Row { id: "5", name: "Ed", location: "Section B", buried: "1905" }
 const ed_untraced = "untraced,5,2026-03-01,"
-
-fn convert_only(options: Str) -> CommandResult { run_command("-s A -s B --only {options}") }
 
 fn expect_a_finished(run: CommandResult) {
   expect run.exit_code == 0 and reported(run).is_empty()
@@ -1787,8 +1665,6 @@ test "two people can convert a section each at once, whatever fails" {
     },
   )
 }
-
-// ## Saved namesakes
 
 fn unknown(id: Str, location: Str) -> Row {
   Row { ..person("Unknown", location), id, namesake: "true" }
