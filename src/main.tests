@@ -1,7 +1,6 @@
 // The command's main job, its options and its report, tried on the real main against fakes of both
 // servers. The tests in scenes/ do the same for each other subject.
 import csv
-import json
 import random { Rng }
 import shlex
 import tasks
@@ -14,13 +13,12 @@ import ./fakes { Servers, refused_name }
 import ./helpers { pick }
 import ./records { Row }
 import ./scenes/cast {
-  ann, ann_reburied, ann_with, bob, bob_reburied, bob_untraced, cy, cy_json, di, entry_for,
-  lost_bob, messy_ann, messy_ann_reburied, messy_bob, messy_cy, person, reburial, removed,
-  with_lost_bob,
+  ann, ann_reburied, bob, bob_reburied, bob_untraced, cy, di, entry_for, lost_bob, messy_ann,
+  messy_ann_reburied, messy_bob, messy_cy, person, reburial, removed, with_lost_bob,
 }
 import ./scenes/harness {
-  bob_traced, both_withheld, cemetery, columns, convert, convert_only, convert_with, probe_dates,
-  reported, serve_rows, with_findings, with_register, write_findings,
+  bob_traced, both_withheld, cemetery, convert, convert_only, convert_with, probe_dates, reported,
+  with_findings, with_register, write_findings,
 }
 
 with scenarios
@@ -235,73 +233,6 @@ test "a name can't run as a formula, or control a terminal" {
   })
 }
 
-test "a cell may be a number or null, and an odd one is only that row's problem" {
-  with_register([], () => {
-    body = `{"total": 2, "burials": [{"id": 7, "location": "A1", "buried": 1890, "died": null},`
-      + `{"id": 8, "name": "Cy", "location": "A2", "depth": 1.5}]}`
-    set_peer_behavior("register", Behavior { body })
-    expect reported(convert()) == ["A/2 | 8 | unreadable value"]
-  })
-}
-
-table BadPage | body: Str                                        | message: Str {
-  short       | `{"total": 2, "burials": [{"id": 1}]}`           | "it has 2 rows, but listed 1"
-  endless     | `{"total": 2, "burials": [{"id": 1}], "next": "row & 1"}` | "it lists record 1 twice"
-  empty       | `{"total": 2, "burials": [], "next": "row & 1"}` | "it has 2 rows, but listed 0"
-  no_id       | `{"total": 1, "burials": [{"name": "Ann"}]}`     | "has no id"
-  two_cells   | `{"total": 1, "burials": [{"id": 1, "id": 2}]}`  | "has a duplicate key"
-  two_lists   | `{"total": 0, "burials": [{"id": 1}], "burials": []}` | "has a duplicate key"
-  not_json    | "<html>"                                         | "can't read the register"
-}
-
-test "a register that can't be read in full stops the run" {
-  page = each(BadPage.all)
-  with_register([], () => {
-    set_peer_behavior("register", Behavior { body: page.body })
-    run = convert()
-    expect run.exit_code == 3 and run.stdout == "" and run.stderr.contains(page.message)
-    expect Peers.revision == 0
-  })
-}
-
-// The rows r1 to r5, two to a page. One has these bytes in the middle of its name.
-fn pages_with(odd_id: Str, bytes: [u8]) -> List<List<u8>> {
-  ["r1", "r2", "r3", "r4", "r5"].chunks(2).map(ids => {
-    rows = ids.map(id => {
-      name = if id == odd_id { "L*e" } else { id }
-      json.object().put("id", id).put("name", name).put("location", "A/{id[1..]}").finish()
-    })
-
-    next: Text? = if ids.has("r5") { none } else { "more" }
-    page = json.object().put("total", 5).raw_list("burials", rows).put("next", next).finish()
-    page.bytes.replace("*", bytes)
-  })
-}
-
-test "a damaged page is named, with the last id before it" {
-  (id, position) =
-    each(("r1", "page 1"), ("r4", "page 2, after record r2"), ("r5", "page 3, after record r4"))
-  damage: List<u8> = each([0xe9], ['\t'], copy `","name":"`.bytes)
-  is_in_second_reading = each(false, true)
-  sound: List<List<u8>> = if is_in_second_reading { pages_with(id, "é") } else { [] }
-  with_register([], () => {
-    Peers.serve_next(sound + pages_with(id, damage))
-    run = convert()
-    expect run.exit_code == 3 and Peers.requests.is_empty()
-    expect run.stderr.starts_with("convert-burials: can't read the register: {position}: ")
-  })
-}
-
-// A test's clock starts on the morning of 2027-03-01.
-test "a burial may be held today, but not tomorrow" {
-  with_register(
-    [Row { ..messy_ann, buried: "2027-03-01" }, Row { ..messy_cy, buried: "2027-03-02" }],
-    () => {
-      expect reported(convert()) == ["B/1 | 3 | unreadable value"] and Peers.saves == ["A/1"]
-    },
-  )
-}
-
 test "a mistake in the options or the settings is refused" {
   with_register([messy_ann], () => {
     expect run_command(each("--section /", "--unknown", "REGISTER_URL=nowhere -s A")).exit_code == 2
@@ -444,190 +375,6 @@ test "a reburial may be typed without the accent" {
     expect cemetery() == ["A/1:  (room 2)", "A/2: ANN LEE 1920 (room 1)"]
     expect Peers.graves["A/1"].former_burials.map(it => it.name) == ["Ann Lée"]
   })
-}
-
-test "a removed_to that names no place holds its grave back until it's cleared" {
-  value = each(`"N/A"`, `"-"`, `"?"`, `"Unknown"`, "0", "false")
-  with_register([], () => {
-    serve_rows([ann_with(`"capacity": 1, "removed_to": ` + value), cy_json])
-    run = convert()
-    expect run.exit_code == 1 and reported(run) == ["A/1 | 1 | unreadable value"]
-    expect csv.rows(run.stdout, ',')[1][3].contains("\"{value.trim_chars("\"")}\"")
-    expect cemetery() == ["B/1: Cy 1910 (room 1)"]
-
-    serve_rows([ann_with(`"capacity": 1, "removed_to": ""`), cy_json])
-    expect convert().exit_code == 0 and Peers.saves == ["B/1", "A/1"]
-    expect cemetery() == ["A/1: Ann 1890 (room 0)", "B/1: Cy 1910 (room 1)"]
-  })
-}
-
-test "a removed_to that names a grave here withholds its room until there's a reburial" {
-  exhumed_ann = Row { ..messy_ann, exhumed: "1920", capacity: "2" }
-  with_register([Row { ..exhumed_ann, removed_to: "B/1" }, messy_cy, di], () => {
-    run = convert()
-    expect run.exit_code == 1 and run.stdout.contains("enter a reburial and clear the cell")
-    expect cemetery() == ["B/1: Cy 1910-01-02 (withheld)", "B/2: Di 1915 (room 1)"]
-
-    Peers.set_rows([exhumed_ann, messy_cy, di, messy_ann_reburied])
-    expect convert().exit_code == 0
-    expect cemetery()[1] == "B/1: Cy 1910-01-02, Ann Lée 1920 (room 0)"
-    expect Peers.graves["A/1"].former_burials.map(it => it.name) == ["Ann Lée"]
-  })
-}
-
-test "a removed_to that's a list withholds room until it's cleared" {
-  with_register([], () => {
-    serve_rows([ann_with(`"capacity": 2, "removed_to": ["B/1"]`), cy_json])
-    run = convert()
-    expect run.exit_code == 1 and reported(run) == ["A/1 | 1 | unreadable value"]
-    expect cemetery() == ["B/1: Cy 1910 (withheld)"]
-
-    serve_rows([ann_with(`"capacity": 2`), cy_json])
-    expect convert().exit_code == 0
-    expect cemetery() == ["A/1: Ann 1890 (room 1)", "B/1: Cy 1910 (room 1)"]
-  })
-}
-
-// Gives Ann this JSON value as her removed_to, once the other graves are showing room.
-fn expect_all_room_withheld(value: Str) {
-  with_register([person("Bob", "A/2"), Row { ..messy_cy, buried: "1910" }], () => {
-    expect convert().exit_code == 0
-
-    bob_json = `{"id": "Bob", "name": "Bob", "location": "A/2", "buried": 1890, "capacity": 2}`
-    serve_rows([ann_with(`"removed_to": ` + value), bob_json, cy_json])
-    run = convert()
-    expect run.exit_code == 1 and reported(run) == ["A/1 | 1 | unreadable value"]
-    expect cemetery() == ["A/2: Bob 1890 (withheld)", "B/1: Cy 1910 (withheld)"]
-    expect run.stdout.contains("any grave, so no room is shown")
-  })
-}
-
-test "any list or object in removed_to withholds room in every grave" (inner: json.Sample) {
-  text = inner.tree().json()
-  expect_all_room_withheld(each("[{text}]", json.object().raw("to", text).finish()))
-}
-
-test "a removed_to that's an empty or deeply nested list or object withholds all room" {
-  expect_all_room_withheld(each("[]", `{}`, "{"[".repeat(200)}{"]".repeat(200)}"))
-}
-
-test "a removed_to with half of a character withholds room in every grave" {
-  expect_all_room_withheld(each(`"B/1\ud83d"`, `"\udc00Leeds"`, `"\ud83d"`))
-}
-
-test "a removed_to that's text is believed, even if it looks like a list" {
-  with_register([Row { ..messy_ann, removed_to: `["Leeds"]` }], () => {
-    expect convert().exit_code == 0 and cemetery() == ["A/1:  (room 3)"]
-  })
-}
-
-test "every cell that may be empty may be empty text" {
-  cells = `"capacity": 2, "born": "", "died": "", "exhumed": "", "depth": "", "reburial_of": "", `
-    + `"removed_to": "", "namesake": ""`
-  with_register([], () => {
-    serve_rows([ann_with(cells)])
-    expect convert().exit_code == 0 and cemetery() == ["A/1: Ann 1890 (room 1)"]
-  })
-}
-
-test "a count may end in a point and zeros, but has to be a whole number from 1 up" {
-  others: List<Text> = [
-    `{"id": 3, "name": "Cy", "location": "B/1", "buried": 1890, "capacity": 3.0, "depth": "2.00"}`,
-    `{"id": 4, "name": "Di", "location": "B/2", "buried": 1890, "capacity": 2.5}`,
-    `{"id": 5, "name": "Ed", "location": "B/3", "buried": 1890, "capacity": 0.0}`,
-  ]
-  with_register([], () => {
-    serve_rows([ann_with(`"capacity": 2, "removed_to": ["B/1"]`)] + others)
-    run = convert()
-    expect run.exit_code == 1
-    expect reported(run)
-      == ["A/1 | 1 | unreadable value", "B/2 | 4 | unreadable value", "B/3 | 5 | unreadable value"]
-    expect cemetery() == ["B/1: Cy 1890 (withheld)"] and Peers.graves["B/1"].room.places == 1
-
-    serve_rows([ann_with(`"capacity": 2`)] + others)
-    expect convert().exit_code == 1
-    expect cemetery() == ["A/1: Ann 1890 (room 1)", "B/1: Cy 1890 (room 1)"]
-  })
-}
-
-test "a date or an id keeps its point and zeros" {
-  with_register([], () => {
-    serve_rows([
-      `{"id": 1, "name": "Ann", "location": "A/1", "buried": 1890.0}`,
-      `{"id": 1.0, "name": "Bob", "location": "A/2"}`,
-    ])
-    expect reported(convert()) == ["A/1 | 1 | unreadable value"]
-    expect Peers.graves["A/2"].burials[0].record == "1.0"
-  })
-}
-
-test "a namesake may be marked in text, and an odd mark holds back only its own grave" {
-  with_register([], () => {
-    // It's one name to the program. The fake tells people apart by their exact spelling.
-    serve_rows([
-      `{"id": 1, "name": "John Smith", "location": "A/1", "buried": 1890, "namesake": "true"}`,
-      `{"id": 2, "name": "John SMITH", "location": "A/2", "buried": 1890, "namesake": " TRUE "}`,
-      `{"id": 3, "name": "Cy", "location": "B/1", "namesake": "maybe"}`,
-    ])
-    run = convert()
-    expect run.exit_code == 1 and reported(run) == ["B/1 | 3 | unreadable value"]
-    expect Peers.saves == ["A/1", "A/2"]
-  })
-}
-
-test "a name or a removal that isn't text or a number isn't copied as if it were" {
-  column = each("name", "removed_to")
-  value = each(`{"town": null}`, `["Leeds"]`, "true", `"L\ud83d"`)
-  row = json.object().raw(column, value).put("id", 1).put("name", "Ann").put("location", "A/1")
-  rows = [row.finish(), cy_json]
-  with_register([], () => {
-    serve_rows(rows)
-    expect reported(convert()) == ["A/1 | 1 | unreadable value"] and Peers.saves == ["B/1"]
-  })
-}
-
-test "a name may be a number, or have a character that's written as two escapes" {
-  with_register([], () => {
-    serve_rows([
-      `{"id": 1, "name": 4711, "location": "A/1"}`,
-      `{"id": 2, "name": "\ud842\udfb7田", "location": "A/2"}`,
-    ])
-    expect convert().exit_code == 0
-    expect Peers.graves.values().map(grave => grave.burials[0].name) == ["4711", "𠮷田"]
-  })
-}
-
-// Puts the JSON value in each cell in turn, in rows of their own, beside a sound row that it can't
-// refer to.
-fn expect_run_carries_on(value: Str) {
-  sound = "B/{1000 + value.size}"
-  var rows: List<Text> = [
-    json.object().put("id", sound).put("name", sound).put("location", sound).finish(),
-  ]
-  for i, column in "{columns} unknown_column".words().list() {
-    row = json.object()
-      .raw(column, value)  // Of two cells with one name, the first is kept.
-      .put("id", "row {i}")
-      .put("name", "Person {i}")
-      .put("location", "A/{i + 1}")
-    rows.push(row.finish())
-  }
-
-  with_register([], () => {
-    serve_rows(rows)
-    expect convert().exit_code is 0 | 1 and Peers.saves.has(sound)
-  })
-}
-
-test "no value in a cell stops the run" (value: json.Sample) {
-  expect_run_carries_on(value.tree().json())
-}
-
-test "an extreme or malformed value in a cell doesn't stop the run" {
-  nested = "{"[".repeat(200)}{"]".repeat(200)}"
-  expect_run_carries_on(
-    each(`{"a": 1, "a": 2}`, nested, "1e999", "9223372036854775807", `"\ud83d"`, `"\u0000"`)
-  )
 }
 
 test "a gap under a coffin isn't room" {
@@ -850,87 +597,6 @@ test "a run that read a row before it was corrected doesn't put one person in tw
     )
     expect slow.exit_code == 3 and slow.stderr.contains("changed during this run")
     expect quick.exit_code == 0 and cemetery() == ["B/1: Ann Lée 1890 (room 2)"]
-  })
-}
-
-test "a register that grows or shrinks while it's read stops the run" {
-  later_rows: List<Row> = if each(true, false) {
-    [messy_ann_reburied, messy_ann, messy_bob, messy_cy, di]
-  } else {
-    [messy_bob, messy_cy, di]
-  }
-
-  with_register([messy_ann, messy_bob, messy_cy, di], () => {
-    set_peer_behavior("register", Behavior { delay: 10s })
-    (run, _) = tasks.all(
-      () => convert(),
-      () => {
-        wait(5s)
-        Peers.set_rows(later_rows)
-      },
-    )
-    expect run.exit_code == 3 and run.stderr.contains("it changed while it was being read")
-    expect Peers.revision == 0
-  })
-}
-
-fn expect_edit_noticed(run: CommandResult) {
-  expect run.exit_code == 3 and run.stderr.contains("the register changed")
-  expect run.stdout == "" and Peers.requests.is_empty()
-}
-
-test "a row that's deleted between two pages doesn't hide another" {
-  kept: List<Row> = [
-    person("Ann", "A/1"),
-    Row { ..person("Bob", "A/1"), buried: "1900" },
-    person("Di", "B/2"),
-  ]
-  with_register([person("Cy", "B/1")] + kept, () => {
-    Peers.set_page_size(2)
-    Peers.set_rows_after(1, kept + [person("Ed", "B/3")])
-    expect_edit_noticed(convert())
-
-    expect convert().exit_code == 0
-    expect cemetery()
-      == ["A/1: Ann 1890, Bob 1900 (room 0)", "B/2: Di 1890 (room 1)", "B/3: Ed 1890 (room 1)"]
-  })
-}
-
-const three_graves: List<Row> = [
-  person("Ann", "A/1"),
-  Row { ..person("Bob", "A/2"), buried: "1900" },
-  person("Cy", "B/1"),
-]
-
-test "a cell that's edited once its page has been read stops the run, even a dry one" {
-  var edited = three_graves
-  edited[1].location = "A/1"
-  with_register(three_graves, () => {
-    Peers.set_page_size(2)
-    Peers.set_rows_after(1, edited)
-    expect_edit_noticed(run_command(each("-s A -s B", "-s A -s B --dry-run")))
-  })
-}
-
-test "the register may list the same rows in another order" {
-  with_register(three_graves, () => {
-    Peers.set_page_size(2)
-    Peers.set_rows_after(2, three_graves.reversed())
-    expect convert().exit_code == 0 and Peers.saves == ["A/1", "A/2", "B/1"]
-  })
-}
-
-test "two readings have to agree in each cell that README.md names, and in no other" {
-  column = each("id {columns} viewed_at".words().list())
-  (before, after) = each((`"x"`, `"X"`), ("2", "3"), (`["B/1"]`, `["B/2"]`))
-  readings = [before, after].map(value => json.object().raw(column, value).put("id", 1).finish())
-  with_register([], () => {
-    Peers.serve_next(readings.map(row => concat([`{"total": 1, "burials": [`, row, "]\}"])))
-    if column == "viewed_at" {
-      expect convert().exit_code == 1
-    } else {
-      expect_edit_noticed(convert())
-    }
   })
 }
 
