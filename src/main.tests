@@ -1,16 +1,12 @@
 // The command's main job, its options and its report, tried on the real main against fakes of both
 // servers. The tests in scenes/ do the same for each other subject.
 import csv
-import random { Rng }
-import shlex
 import tasks
-import unicode
 import server/scenarios {
   Behavior, CommandResult, Peers, checkpoint, read_file, run_command, set_peer, set_peer_behavior,
   start_command, wait, write_file,
 }
 import ./fakes { Servers, refused_name }
-import ./helpers { pick }
 import ./records { Row }
 import ./scenes/cast {
   ann, ann_reburied, bob, bob_reburied, bob_untraced, cy, di, entry_for, lost_bob, messy_ann,
@@ -60,45 +56,6 @@ test "a finished grave shows no room until a record that might be in it is place
 
     Peers.set_rows([messy_ann, messy_cy, di])
     expect convert().exit_code == 0 and cemetery()[1] == "B/1: Cy 1910-01-02 (room 1)"
-  })
-}
-
-test "12a/b is unclear until staff say which grave it is" {
-  others: List<Row> = [
-    person("Cy", "A/12a"),
-    person("Di", "A/12b"),
-    person("Ed", "B/12"),
-    person("Flo", "B/7"),
-  ]
-  with_register([person("Ann", "12a/b")] + others, () => {
-    run = convert()
-    expect run.exit_code == 1 and reported(run) == ["unclear | Ann | unclear location"]
-    expect cemetery() == [
-      "A/12a: Cy 1890 (withheld)",
-      "A/12b: Di 1890 (withheld)",
-      "B/12: Ed 1890 (withheld)",
-      "B/7: Flo 1890 (room 1)",
-    ]
-
-    Peers.set_rows([person("Ann", "12a, Section B")] + others)
-    expect convert().exit_code == 0
-    expect cemetery() == [
-      "A/12a: Cy 1890 (room 1)",
-      "A/12b: Di 1890 (room 1)",
-      "B/12: Ed 1890 (room 1)",
-      "B/12a: Ann 1890 (room 1)",
-      "B/7: Flo 1890 (room 1)",
-    ]
-  })
-}
-
-test "a section that the service calls Section A is the same as A" {
-  with_register([], () => {
-    expect run_command(`-s "Section A"`).exit_code == 0
-
-    Peers.set_rows([messy_ann, Row { ..messy_bob, location: "Section A, 1" }])
-    expect run_command("-s A").exit_code == 0 and Peers.sections == ["Section A"]
-    expect cemetery() == ["Section A/1: Ann Lée 1890, LEE,  Bob  1900-05 (room 1)"]
   })
 }
 
@@ -236,244 +193,6 @@ test "a name can't run as a formula, or control a terminal" {
 test "a mistake in the options or the settings is refused" {
   with_register([messy_ann], () => {
     expect run_command(each("--section /", "--unknown", "REGISTER_URL=nowhere -s A")).exit_code == 2
-  })
-}
-
-// The run has to refuse the two names, and change nothing.
-fn expect_clash(options: Str, names: [Text]) {
-  revision = Peers.revision
-  run = run_command(options)
-  expect run.exit_code == 2 and run.stdout == "" and Peers.revision == revision
-  expect run.stderr.contains("{names[0]} and {names[1]} ")
-  expect run.stderr.contains("use one spelling") and run.stderr.contains("in the register too")
-}
-
-test "two sections that a location couldn't tell apart are refused" {
-  dry_run = each("", "--dry-run")
-  with_register(
-    [Row { ..ann, capacity: "3" }, Row { ..bob, location: "A'/1", capacity: "3" }],
-    () => {
-      expect_clash(`--section A --section "A'" ` + dry_run, [`"A'"`, "A"])
-      expect_clash("--section B-1 --section B.1 {dry_run}", ["B.1", "B-1"])
-
-      Peers.set_sections(["A"])
-      expect_clash(`--section "A'" ` + dry_run, [`"A'"`, "A"])
-    },
-  )
-}
-
-test "case, spaces and a leading Section make no other section, but an apostrophe might" {
-  with_register(
-    [Row { ..ann, capacity: "3" }, Row { ..bob, location: "St Marys 1", capacity: "3" }],
-    () => {
-      Peers.set_sections(["St Mary's"])
-      expect run_command(`--section A --section "sec. a" --section "ST MARY'S"`).exit_code == 0
-      expect Peers.sections == ["St Mary's", "A"]
-      expect cemetery() == ["A/1: Ann 1890 (room 2)", "St Mary's/1: Bob 1900 (room 2)"]
-
-      expect_clash(`--section "St Marys"`, [`"St Marys"`, `"St Mary's"`])
-    },
-  )
-}
-
-// Each of these is a section of its own, but a location can't tell those in one list apart.
-const confusable_names: List<List<Text>> = [
-  ["A", "A'", "A’", "A.", "(A)", "Ａ", "A\u{200b}", "Section: A"],
-  ["B 1", "B-1", "B.1", "B/1", "B–1", "B 01"],
-  ["St Mary's", "St Marys", "St. Mary's"],
-  ["Église", "Église #"],
-  ["Sections", "Sections,"],
-]
-
-data Spelling { family: Size, section: Text, typed: Text }
-
-// A section's name in any case, with more or other spaces, and perhaps a label.
-fn some_spelling(family: Size, edit rng: Rng) -> Spelling {
-  names = confusable_names[family]
-  section = if rng.below(2) == 0 { names[0] } else { pick(names, edit rng) }
-  labels: [Str] = ["", " ", "Section ", "Sect. ", "Sec. ", "Sec."]
-  label = if section.contains(":") { "" } else { pick(labels, edit rng) }
-  spaced = (label + section).replace(" ", pick([" ", "  ", "\u{a0}"], edit rng))
-  styles = [spaced, unicode.upper(spaced), unicode.lower(spaced)]
-  Spelling { family, section, typed: pick(styles, edit rng) }
-}
-
-test "every section that's named is on the service afterwards, or the run is refused" (seed: u64) {
-  var rng = random.new(seed)
-  first = rng.below(confusable_names.size - 1)
-  all = List.filled_by(rng.between(2, 5), _ => some_spelling(first + rng.below(2), edit rng))
-  existing = all[..rng.below(all.size)]
-  named = all[existing.size..]
-  with_register([], () => {
-    Peers.set_sections(existing.map(it => it.typed))
-    run = run_command(shlex.join(named.flat_map(it => ["--section", it.typed])))
-    if named.any(a => all.any(b => a.family == b.family and a.section != b.section)) {
-      expect run.exit_code == 2 and Peers.requests.is_empty()
-      return
-    }
-
-    expect run.exit_code == 0
-    for name in named {
-      spellings = all.filter(it => it.section == name.section).map(it => it.typed)
-      expect Peers.sections.count(it => spellings.has(it))
-        == max(existing.count(it => it.section == name.section), 1)
-    }
-  })
-}
-
-// Two rows with the same dates, in A/1 and A/2.
-fn look_alikes(first: Str, second: Str, namesake: Str = "") -> List<Row> {
-  [person(first, "A/1"), person(second, "A/2")].map(row => Row {
-    ..row,
-    born: "1820",
-    died: "1890",
-    namesake,
-  })
-}
-
-fn saved_names() -> List<Text> {
-  Peers.graves.values().flat_map(grave => grave.burials.map(burial => burial.name))
-}
-
-test "an accent in one row doesn't give a person two resting places" {
-  (first, second) = each(("Ann Lée", "ANN LEE"), ("Ay Işık", "AY IŞIK"), ("Jo Søren", "Jo Soren"))
-  with_register(look_alikes(first, second), () => {
-    run = convert()
-    expect run.exit_code == 1 and Peers.saves.is_empty()
-    expect reported(run) == ["A/1; A/2 | {first}; {second} | possible duplicate"]
-
-    Peers.set_rows(look_alikes(first, second, namesake: "true"))
-    expect convert().exit_code == 0 and saved_names() == [first, second]
-  })
-}
-
-test "names that differ by more than an accent are two people's" {
-  with_register(look_alikes("Jo Müller", "Jo Mueller"), () => {
-    expect convert().exit_code == 0 and saved_names() == ["Jo Müller", "Jo Mueller"]
-  })
-}
-
-test "someone who's already saved with and without an accent has both rooms withheld" {
-  // The marks aren't saved, so they're only a way to get both graves onto the service.
-  with_register(look_alikes("Ann Lée", "ANN LEE", namesake: "true"), () => {
-    expect convert().exit_code == 0
-    expect cemetery() == ["A/1: Ann Lée 1890 (room 1)", "A/2: ANN LEE 1890 (room 1)"]
-
-    Peers.set_rows(look_alikes("Ann Lée", "ANN LEE"))
-    run = convert()
-    expect run.exit_code == 1 and Peers.saves == ["A/1", "A/2"]
-    expect reported(run) == ["A/1; A/2 | Ann Lée; ANN LEE | possible duplicate"]
-    expect cemetery() == ["A/1: Ann Lée 1890 (withheld)", "A/2: ANN LEE 1890 (withheld)"]
-  })
-}
-
-test "a reburial may be typed without the accent" {
-  reburied = Row { ..person("ANN LEE", "A/2"), buried: "1920", reburial_of: "Ann Lée" }
-  with_register([person("Ann Lée", "A/1"), reburied], () => {
-    Peers.add_spelling("ANN LEE", "Ann Lée")
-    expect convert().exit_code == 0
-    expect cemetery() == ["A/1:  (room 2)", "A/2: ANN LEE 1920 (room 1)"]
-    expect Peers.graves["A/1"].former_burials.map(it => it.name) == ["Ann Lée"]
-  })
-}
-
-test "a gap under a coffin isn't room" {
-  (row, expected) = each(
-    (bob, "A/1: Bob 1900 (room 0)"),
-    (Row { ..bob, depth: "2" }, "A/1: Bob 1900 (room 1)"),
-    (Row { ..bob, buried: "1921" }, "A/1: Bob 1921 (room 1)"),
-    (Row { ..bob, buried: "1920" }, "A/1: Bob 1920 (room 0)"),
-  )
-  with_register([removed(ann, "1920"), row], () => {
-    expect convert().exit_code == 0 and cemetery() == [expected]
-  })
-}
-
-test "a coffin that was lowered to a former one's depth is held until that depth is cleared" {
-  lowered_bob = Row { ..bob, depth: "2" }
-  with_register([Row { ..removed(ann, "1920"), depth: "2" }, lowered_bob], () => {
-    expect reported(convert()) == ["A/1 | 1; 2 | depths contradict"] and Peers.saves.is_empty()
-
-    Peers.set_rows([removed(ann, "1920"), lowered_bob])
-    expect convert().exit_code == 0 and cemetery() == ["A/1: Bob 1900 (room 1)"]
-  })
-}
-
-test "a coffin stays above one that had gone before it came" {
-  rows = [
-    Row { ..removed(ann, "1920"), capacity: "4" },
-    removed(bob, "1950"),
-    Row { id: "3", name: "Cy", location: "A/1", buried: "1930" },
-  ]
-  with_register(rows, () => {
-    expect convert().exit_code == 0 and cemetery() == ["A/1: Cy 1930 (room 1)"]
-  })
-}
-
-test "someone with no date of exhumation had gone by their reburial" {
-  (buried, places) = each(("1900", 1), ("1930", 2))
-  with_register([messy_ann, Row { ..bob, buried }, messy_ann_reburied], () => {
-    expect convert().exit_code == 0 and cemetery()[0] == "A/1: Bob {buried} (room {places})"
-  })
-}
-
-test "someone who has a date of exhumation had gone by then" {
-  rows = [Row { ..messy_ann, exhumed: "1895" }, bob, messy_ann_reburied]
-  with_register(rows, () => {
-    expect convert().exit_code == 0 and cemetery()[0] == "A/1: Bob 1900 (room 2)"
-  })
-}
-
-test "a saved grave whose gap was counted has only its room corrected" {
-  with_register([removed(ann, "1920"), bob], () => {
-    expect convert().exit_code == 0
-
-    Peers.set_places("A/1", 1)
-    expect convert().exit_code == 0 and cemetery() == ["A/1: Bob 1900 (room 0)"]
-    expect Peers.saves == ["A/1"]
-  })
-}
-
-const ann_at_depth_2 = Row { ..ann, capacity: "", depth: "2" }
-
-fn with_bob_reburied_from(depth: Str) -> List<Row> {
-  [ann_at_depth_2, Row { ..bob, depth }, reburial(bob, "3", "B/1", "1950")]
-}
-
-test "a later coffin can't have been the deeper, even if nobody knows when it left" {
-  problems: List<Text> = ["A/1 | 1; 2 | depths contradict", "B/1 | 3 | waiting for another grave"]
-  with_register(with_bob_reburied_from(depth: "3"), () => {
-    first = convert()
-    expect first.exit_code == 1 and reported(first) == problems and Peers.saves.is_empty()
-
-    Peers.set_rows(with_bob_reburied_from(depth: "1"))
-    expect convert().exit_code == 0
-    expect cemetery() == ["A/1: Ann 1890 (room 1)", "B/1: Bob 1950 (room unknown)"]
-
-    Peers.set_rows(with_bob_reburied_from(depth: "3"))
-    last = convert()
-    expect last.exit_code == 1 and reported(last) == problems and Peers.saves == ["A/1", "B/1"]
-    expect cemetery() == ["A/1: Ann 1890 (withheld)", "B/1: Bob 1950 (withheld)"]
-  })
-}
-
-test "a later coffin can't have shared a depth, even if nobody knows when it left" {
-  row = each(ann_at_depth_2, Row { ..ann_at_depth_2, exhumed: "1920", removed_to: "York" })
-  with_register([row, Row { ..bob, depth: "2", removed_to: "Leeds" }], () => {
-    run = convert()
-    expect run.exit_code == 1 and reported(run) == ["A/1 | 1; 2 | depths contradict"]
-    expect Peers.saves.is_empty()
-  })
-}
-
-test "two coffins may have had one depth if the dates can't tell that they were there together" {
-  level_bob = Row { ..bob, depth: "2" }
-  (first, second, resting) = each(
-    (ann_at_depth_2, Row { ..level_bob, buried: "1890", removed_to: "Leeds" }, "Ann 1890"),
-    (Row { ..ann_at_depth_2, removed_to: "Leeds" }, level_bob, "Bob 1900"),
-  )
-  with_register([first, second], () => {
-    expect convert().exit_code == 0 and cemetery() == ["A/1: {resting} (room 1)"]
   })
 }
 
@@ -1330,39 +1049,4 @@ test "two people can convert a section each at once, whatever fails" {
       expect cemetery() == (all_converted + ["A/2: Ed 1890 (room 1)"]).sorted()
     },
   )
-}
-
-fn unknown(id: Str, location: Str) -> Row {
-  Row { ..person("Unknown", location), id, namesake: "true" }
-}
-
-test "correcting one saved namesake holds back no other, unless the service lacks them" {
-  others: List<Row> = [unknown("2", "A/2"), unknown("3", "A/3")]
-  corrected = [Row { ..unknown("1", "B/1"), name: "Ann Lee" }] + others
-  difference = "B/1 | 1 | differs from the new service"
-  shown: List<Text> = [
-    "A/2: Unknown 1890 (room 1)",
-    "A/3: Unknown 1890 (room 1)",
-    "B/1: Unknown 1890 (withheld)",
-  ]
-  with_register([unknown("1", "B/1")] + others, () => {
-    for id in ["1", "2", "3"] { Peers.add_person([id]) }
-    expect convert().exit_code == 0 and Peers.saves == ["B/1", "A/2", "A/3"]
-
-    Peers.set_rows(corrected)
-    if each(true, false) {
-      run = convert_only("A")
-      expect run.exit_code == 0
-      expect run.stderr == "Graves: 0 saved, 2 saved before, 0 held back. Problems: 0.\n"
-    } else {
-      run = convert()
-      expect run.exit_code == 1 and reported(run) == [difference]
-    }
-
-    expect cemetery() == shown
-
-    Peers.set_rows(corrected + [unknown("9", "A/4")])
-    expect reported(convert()) == ["A/4; B/1 | 9 | possible duplicate", difference]
-    expect cemetery() == shown
-  })
 }
