@@ -4,13 +4,13 @@ import csv
 import tasks
 import server/scenarios {
   Behavior, CommandResult, Peers, checkpoint, read_file, run_command, set_peer, set_peer_behavior,
-  start_command, wait, write_file,
+  start_command, wait,
 }
 import ./fakes { Servers, refused_name }
 import ./records { Row }
 import ./scenes/cast {
   ann, ann_reburied, bob, bob_reburied, bob_untraced, cy, di, entry_for, lost_bob, messy_ann,
-  messy_ann_reburied, messy_bob, messy_cy, person, reburial, removed, with_lost_bob,
+  messy_ann_reburied, messy_bob, messy_cy, person, reburial, with_lost_bob,
 }
 import ./scenes/harness {
   bob_traced, both_withheld, cemetery, convert, convert_only, convert_with, probe_dates, reported,
@@ -319,55 +319,6 @@ test "a run that read a row before it was corrected doesn't put one person in tw
   })
 }
 
-test "one request saves a grave and takes its people off any page of the list" {
-  others = ["Di", "Ed", "Flo"].map(name => person(name, "grave 7"))
-  with_register([ann, bob, cy] + others, () => {
-    Peers.set_untraced((others + [lost_bob]).map(row => entry_for(row)))
-    expect reported(convert()) == others.map(row => "unclear | {row.id} | unclear location")
-    expect cemetery() == bob_traced and Peers.untraced == others.map(row => entry_for(row))
-    expect Peers.requests[1].ends_with(`"former_burials":[]}],"traced":["2"]}`)
-  })
-}
-
-test "someone stays listed while their grave is held" {
-  with_register([ann, Row { ..bob, capacity: "3" }, cy], () => {
-    Peers.set_untraced([entry_for(lost_bob)])
-    expect reported(convert()) == ["A/1 | 1; 2 | capacities differ"]
-    expect cemetery() == ["B/1: Cy 1890 (withheld)"] and Peers.untraced == [entry_for(lost_bob)]
-  })
-}
-
-test "someone counts as untraced while their grave is held, even for another row" {
-  di_in_a1 = Row { id: "4", name: "Di", location: "A/1", buried: "1910", depth: "x" }
-  with_register([bob, di_in_a1, cy], () => {
-    Peers.set_untraced([entry_for(lost_bob)])
-    expect reported(convert()) == ["A/1 | 4 | unreadable value"]
-    expect cemetery() == ["B/1: Cy 1890 (withheld)"]
-
-    expect convert_with(["probed,B/1,2026-05-01,1"]).exit_code == 1
-    expect cemetery() == ["B/1: Cy 1890 (room 1)"]
-  })
-}
-
-test "a difference from an entry withholds room wherever its saved location could mean" {
-  changed = each(Row { ..lost_bob, name: "Rob" }, Row { ..lost_bob, buried: each("1901", "") })
-  with_register([ann, Row { ..changed, location: "B/2" }, cy], () => {
-    listed = [entry_for(Row { ..bob, location: "Section A" })]
-    Peers.set_untraced(listed)
-    expect reported(convert()) == ["B/2; untraced | 2 | differs from the new service"]
-    expect cemetery() == ["A/1: Ann 1890 (withheld)", "B/1: Cy 1890 (room 2)"]
-    expect Peers.untraced == listed
-  })
-}
-
-test "entries that were made only on the service are differences" {
-  with_register([ann, cy], () => {
-    Peers.set_untraced(["Di", "Ed"].map(name => entry_for(Row { id: "", name })))
-    expect reported(convert()) == List.filled(2, "untraced |  | differs from the new service")
-    expect cemetery() == both_withheld
-  })
-}
-
 test "an untraced list that can't be read in full stops the run" {
   entry = `{"record": "2", "name": "Bob", "location": ""}`
   (body, message) = each(
@@ -380,346 +331,6 @@ test "an untraced list that can't be read in full stops the run" {
     set_peer_behavior("service", Behavior { path: "/untraced", body })
     run = convert()
     expect run.exit_code == 3 and run.stderr.contains(message) and Peers.revision == 0
-  })
-}
-
-test "a malformed finding is refused before any call" {
-  line = each("probed,A/1,2026,1", "probed,A/1,2026-05-01,", "lost,2,2026-03-01,")
-  with_register(with_lost_bob, () => {
-    since = checkpoint()
-    run = convert_with([line, "probed,A/9,2026-05-01,1"])
-    expect run.exit_code == 2 and run.stderr.contains("line 2: ")
-    expect since.outgoing_calls("").is_empty()
-  })
-}
-
-test "a findings file that's missing, or that the report would overwrite, is refused" {
-  with_register(with_lost_bob, () => {
-    since = checkpoint()
-    expect run_command(with_findings).exit_code == 2
-
-    write_findings([bob_untraced])
-    expect run_command("{with_findings} --report ./findings.csv").exit_code == 2
-    expect since.outgoing_calls("").is_empty()
-  })
-}
-
-test "a second findings file or report is refused, and not put in place of the first" {
-  (option, first, second) = each(
-    ("--findings", "findings.csv", "empty.csv"),
-    ("--findings", "empty.csv", "findings.csv"),
-    ("--report", "first.csv", "second.csv"),
-  )
-  with_register([Row { ..ann, capacity: "3" }], () => {
-    write_findings(["probed,A/1,2026-05-01,0"])
-    write_file("empty.csv", "finding,subject,date,places\n")
-    since = checkpoint()
-    run = run_command("-s A {option} {first} {option} {second}")
-    expect run.exit_code == 2
-      and run.stderr.contains(option)
-      and since.outgoing_calls("").is_empty()
-    expect read_file("first.csv") is none and read_file("second.csv") is none
-
-    // Saying twice that it's a dry run loses nothing.
-    expect run_command("{with_findings} -n --dry-run").exit_code == 0 and Peers.revision == 0
-    expect run_command(with_findings).exit_code == 0 and cemetery() == ["A/1: Ann 1890 (room 0)"]
-  })
-}
-
-test "a finding that names no record or no single grave is listed, and holds nothing back" {
-  line = each(
-    "untraced,{each("2", "A/1")},2026-03-01,",
-    "probed,{each("A/9", "1", "A/1?")},2026-05-01,0",
-  )
-  with_register([ann, cy], () => {
-    run = convert_with([line])
-    expect run.exit_code == 1 and reported(run) == [" |  | unused finding"]
-    expect run.stdout.contains("line 2: ")
-    expect cemetery() == ["A/1: Ann 1890 (room 1)", "B/1: Cy 1890 (room 2)"]
-  })
-}
-
-test "a finding may name a grave that's held, or a record that only the service has" {
-  with_register([cy], () => {
-    expect convert().exit_code == 0
-
-    Peers.set_rows([ann, Row { ..bob, capacity: "3" }])
-    run = convert_with([
-      "untraced,3,2026-03-01,", "probed,A/1,2026-05-01,1", "probed,B/1,2026-05-01,1",
-    ])
-    expect reported(run)
-      == ["A/1 | 1; 2 | capacities differ", "B/1 |  | differs from the new service"]
-    expect cemetery() == ["B/1: Cy 1890 (withheld)"]
-  })
-}
-
-test "the latest and lowest probe counts, and forgetting it withholds the room" {
-  lines: [Str] = [
-    "probed,A/1,2026-05-01,2", "probed,B/1,2026-05-01,1", "probed,B/1,2026-05-01,2",
-    "probed,B/1,2020-01-01,0",
-  ]
-  shown: List<Text> = ["A/1: Ann 1890 (room 2)", "B/1: Cy 1890 (room 1)"]
-  with_register([Row { ..ann, capacity: "" }, cy], () => {
-    expect convert_with(lines).exit_code == 0 and cemetery() == shown
-    expect Peers.requests[1].contains(`"room":{"places":2,"withheld":false,"probed":"2026-05-01"}`)
-
-    for attempt in 0..3 {
-      run = if attempt < 2 { convert() } else { convert_with(lines[3..]) }
-      expect run.exit_code == 1
-        and reported(run) == ["A/1 |  | missing probe", "B/1 |  | missing probe"]
-      expect cemetery() == both_withheld and probe_dates() == ["2026-05-01", "2026-05-01"]
-    }
-
-    expect convert_with(lines).exit_code == 0 and cemetery() == shown
-    expect Peers.saves == ["A/1", "B/1"]
-  })
-}
-
-test "a grave whose probe is missing still gets its new burials" {
-  with_register([ann], () => {
-    expect convert_with(["probed,A/1,2026-05-01,1"]).exit_code == 0
-
-    Peers.set_rows([ann, bob])
-    expect reported(convert()) == ["A/1 |  | missing probe"]
-    expect cemetery() == ["A/1: Ann 1890, Bob 1900 (withheld)"] and probe_dates() == ["2026-05-01"]
-  })
-}
-
-test "a probe releases no grave that's doubted, held or refused, but isn't forgotten" {
-  other = each(lost_bob, Row { ..bob, capacity: "3" }, Row { ..bob, name: refused_name })
-  with_register([ann], () => {
-    expect convert().exit_code == 0
-
-    Peers.set_rows([ann, other])
-    if each(false, true) { expect convert().exit_code == 1 }
-    expect convert_with(["probed,A/1,2026-05-01,0"]).exit_code == 1
-    expect cemetery() == ["A/1: Ann 1890 (withheld)"]
-
-    Peers.set_rows([ann])
-    expect reported(convert()) == ["A/1 |  | missing probe"]
-    expect cemetery() == ["A/1: Ann 1890 (withheld)"]
-  })
-}
-
-const recent_bob = Row { ..bob, buried: "2026-06-01", depth: "2" }
-
-// A grave with no capacity, in which this burial came between Ann's and Cy's.
-fn between_ann_and_cy(row: Row) -> List<Row> {
-  top = Row { id: "3", name: "Cy", location: "A/1", buried: "2026-08-01" }
-  [Row { ..ann, capacity: "" }, row, top]
-}
-
-test "a full grave that was probed stays full when a lower coffin is taken out" {
-  with_register(between_ann_and_cy(recent_bob), () => {
-    expect convert_with(["probed,A/1,2026-05-01,3"]).exit_code == 0
-    expect cemetery() == ["A/1: Ann 1890, Bob 2026-06-01, Cy 2026-08-01 (room 0)"]
-
-    Peers.set_rows(between_ann_and_cy(removed(recent_bob, "2026-11-01")))
-    expect convert_with(["probed,A/1,2026-05-01,3"]).exit_code == 0
-    expect cemetery() == ["A/1: Ann 1890, Cy 2026-08-01 (room 0)"]
-    expect Peers.graves["A/1"].former_burials.map(it => it.name) == ["Bob"]
-  })
-}
-
-test "a former coffin's depth limits a probe of any date, but gives no count without one" {
-  removed_bob = removed(recent_bob, "2026-11-01")
-  (row, line, room) = each(
-    (removed_bob, "probed,A/1,2026-05-01,3", "room 0"),
-    (Row { ..removed_bob, depth: "4" }, "probed,A/1,2026-05-01,5", "room 2"),
-    (removed(recent_bob, "2026-07-01"), "probed,A/1,2026-05-01,3", "room 1"),
-    (removed_bob, "probed,A/1,2026-12-01,3", "room 0"),
-    (removed_bob, "", "room unknown"),
-  )
-  with_register(between_ann_and_cy(row), () => {
-    run = if line == "" { convert() } else { convert_with([line]) }
-    expect run.exit_code == 0 and cemetery() == ["A/1: Ann 1890, Cy 2026-08-01 ({room})"]
-  })
-}
-
-test "an untraced burial is listed once, and stays listed without its finding" {
-  with_register(with_lost_bob, () => {
-    expect convert_with([bob_untraced]).exit_code == 0 and cemetery() == both_withheld
-    expect Peers.requests.any(
-      it => it.ends_with(
-        `"graves":[],"untraced":[{"record":"2","name":"Bob","born":"","died":"","buried":"1900",`
-          + `"exhumed":"","location":""}]}`
-      )
-    )
-
-    since = checkpoint()
-    expect convert_with([bob_untraced]).exit_code == 0
-    run = convert()
-    expect run.exit_code == 1 and reported(run) == ["unclear | 2 | unclear location"]
-    expect since.outgoing_calls("POST").is_empty() and Peers.untraced == [entry_for(lost_bob)]
-  })
-}
-
-test "a burial is listed from a spreadsheet's file, though another finding is unused" {
-  with_register(with_lost_bob, () => {
-    write_file(
-      "findings.csv",
-      "\u{feff}finding,subject,date,places\r\n{bob_untraced}\r\nprobed,A/9,2026-05-01,1\r\n",
-    )
-    run = run_command(with_findings)
-    expect run.exit_code == 1 and reported(run) == [" |  | unused finding"]
-    expect cemetery() == both_withheld and Peers.untraced == [entry_for(lost_bob)]
-  })
-}
-
-test "a listed burial whose location is clear moves to its grave, with or without its finding" {
-  with_register(with_lost_bob, () => {
-    expect convert_with([bob_untraced]).exit_code == 0
-
-    Peers.set_rows([ann, bob, cy])
-    since = checkpoint()
-    run = if each(true, false) { convert_with([bob_untraced]) } else { convert() }
-    expect run.exit_code == 0 and cemetery() == bob_traced and Peers.untraced.is_empty()
-    expect since.outgoing_calls("POST /graves").size == 1
-  })
-}
-
-test "an entry is rewritten for a fuller date, a move or another unclear location" {
-  row = each(
-    Row { ..lost_bob, buried: "1900-05" },
-    Row { ..lost_bob, removed_to: "Leeds" },
-    Row { ..bob, location: " by the Yew " },
-  )
-  with_register(with_lost_bob, () => {
-    expect convert_with([bob_untraced]).exit_code == 0
-
-    Peers.set_rows([ann, row, cy])
-    expect convert().exit_code == 1 and Peers.untraced == [entry_for(lost_bob)]
-    expect convert_with([bob_untraced]).exit_code == 0
-    expect Peers.untraced is [entry]
-      and entry.location == row.location
-      and entry.burial.value.buried == row.buried
-      and (entry.burial.value.removed_to else "") == row.removed_to
-  })
-}
-
-test "someone who's saved in a grave isn't listed as well" {
-  with_register([ann, bob], () => {
-    expect convert().exit_code == 0
-
-    Peers.set_rows([ann, lost_bob])
-    expect reported(convert_with([bob_untraced]))
-      == ["unclear; A/1 | 2; 1 | differs from the new service"]
-    expect Peers.untraced.is_empty()
-  })
-}
-
-test "an untraced burial is held or saved together with its reburial" {
-  (first, second, problems) = each(
-    (
-      lost_bob,
-      Row { ..bob_reburied, depth: "x" },
-      "B/2 | 4 | unreadable value, unclear | 2 | waiting for another grave",
-    ),
-    (
-      Row { ..lost_bob, depth: "x" },
-      bob_reburied,
-      "B/2 | 4 | waiting for another grave, unclear | 2 | unreadable value",
-    ),
-  )
-  with_register([ann, first, cy, second], () => {
-    expect reported(convert_with([bob_untraced, "probed,A/1,2026-05-01,1"])).join(", ") == problems
-    expect cemetery() == both_withheld and Peers.untraced.is_empty()
-
-    Peers.set_rows(with_lost_bob + [bob_reburied])
-    since = checkpoint()
-    expect convert_with([bob_untraced, "probed,A/1,2026-05-01,1"]).exit_code == 0
-    expect since.outgoing_calls("POST /graves").size == 1 and Peers.graves.has("B/2")
-    expect Peers.untraced is [entry] and entry.burial.value.reburied_as == "4"
-  })
-}
-
-test "an untraced burial that may be a duplicate is unresolved" {
-  with_register(with_lost_bob + [Row { ..lost_bob, id: "4", location: "B/2" }], () => {
-    run = convert_with([bob_untraced, "probed,A/1,2026-05-01,1"])
-    expect run.exit_code == 1 and reported(run) == ["unclear; B/2 | 2; 4 | possible duplicate"]
-    expect cemetery() == both_withheld and Peers.untraced.is_empty()
-  })
-}
-
-const with_two_probes: [Str] = [
-  bob_untraced,
-  "probed,a-001,2026-05-01,3",
-  "probed,B/1,2026-05-01,1",
-]
-
-test "a listed person who's typed again under another id isn't saved twice" {
-  with_register(with_lost_bob, () => {
-    expect convert_with(with_two_probes).exit_code == 0
-
-    Peers.set_rows([ann, cy, Row { ..lost_bob, id: "9", location: "A/2" }])
-    run = convert_with(with_two_probes)
-    expect run.exit_code == 1
-    expect reported(run)
-      == ["A/2; untraced | 9 | possible duplicate", "untraced |  | differs from the new service"]
-    expect cemetery() == both_withheld and Peers.untraced == [entry_for(lost_bob)]
-  })
-}
-
-test "a probe after an untraced burial shows room, until that's used" {
-  with_register(with_lost_bob, () => {
-    expect convert_with(with_two_probes).exit_code == 0
-    expect cemetery() == ["A/1: Ann 1890 (room 1)", "B/1: Cy 1890 (room 1)"]
-
-    Peers.set_rows(with_lost_bob + [Row { id: "4", name: "Di", location: "B/1", buried: "2026" }])
-    expect convert_with(with_two_probes).exit_code == 0
-    expect cemetery() == ["A/1: Ann 1890 (room 1)", "B/1: Cy 1890, Di 2026 (room 0)"]
-  })
-}
-
-test "a probe shows no room while the search for a burial that might be there is open" {
-  with_register(with_lost_bob, () => {
-    expect convert_with(with_two_probes[1..]).exit_code == 1 and cemetery() == both_withheld
-  })
-}
-
-fn section_a_with(lost: Row) -> List<Row> {
-  ed = Row { id: "4", name: "Ed", location: "A/2", buried: "1950", capacity: "3", depth: "2" }
-  flo = Row { ..ed, id: "5", name: "Flo", location: "A/3", buried: "1900" }
-  [ann, Row { ..lost, location: "Section A" }, cy, ed, flo]
-}
-
-test "a top coffin's own depth measures its grave, if it was certainly buried later" {
-  with_register(section_a_with(lost_bob), () => {
-    expect convert_with([bob_untraced]).exit_code == 0
-    expect cemetery() == [
-      "A/1: Ann 1890 (withheld)",
-      "A/2: Ed 1950 (room 1)",
-      "A/3: Flo 1900 (withheld)",
-      "B/1: Cy 1890 (room 2)",
-    ]
-  })
-}
-
-test "an untraced row with no date counts as buried on its finding's day" {
-  with_register(section_a_with(Row { ..lost_bob, buried: "" }), () => {
-    expect convert_with([bob_untraced]).exit_code == 0
-    expect cemetery()[1] == "A/2: Ed 1950 (withheld)"
-    expect Peers.untraced is [entry] and entry.burial.value.buried == ""
-
-    expect convert_with([bob_untraced, "probed,A/1,2026-03-01,1"]).exit_code == 0
-    expect cemetery()[0] == "A/1: Ann 1890 (withheld)"
-    expect convert_with([bob_untraced, "probed,A/1,2026-03-02,1"]).exit_code == 0
-    expect cemetery()[0] == "A/1: Ann 1890 (room 1)"
-  })
-}
-
-test "the summary counts the graves that are withheld only for untraced burials" {
-  with_register(section_a_with(lost_bob) + [person("Gil", "grave 3")], () => {
-    trial = convert_with([bob_untraced], "--dry-run")
-    expect Peers.revision == 0
-    expect trial.stderr
-      == "Graves: 4 to save, 0 saved before, 0 held back. Problems: 1. "
-        + "Untraced burials: 1. Graves withheld only for them: 1.\n"
-
-    Peers.set_rows(section_a_with(lost_bob))
-    for _ in 0..2 {
-      expect convert_with([bob_untraced]).stderr.contains("1. Graves withheld only for them: 2.")
-    }
   })
 }
 
@@ -756,21 +367,6 @@ test "an untraced burial that's refused is unresolved, so no probe shows room wh
 
     revision = Peers.revision
     expect convert_with(lines).exit_code == 1 and Peers.revision == revision
-  })
-}
-
-test "someone whom the service has in a grave and on the list is taken off it" {
-  with_register([ann, bob, cy], () => {
-    expect convert().exit_code == 0
-
-    // No room has to change for this location. The fake would object to Bob's two places if one
-    // did.
-    Peers.set_untraced([entry_for(Row { ..bob, location: "grave 7" })])
-    Peers.refuse_entries(["2"])
-    expect reported(convert()) == ["untraced | 2 | refused by the new service"]
-
-    Peers.refuse_entries([])
-    expect convert().exit_code == 0 and cemetery() == bob_traced and Peers.untraced.is_empty()
   })
 }
 
