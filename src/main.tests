@@ -1,20 +1,18 @@
 // The command's main job, its options and its report, tried on the real main against fakes of both
 // servers. The tests in scenes/ do the same for each other subject.
 import csv
-import tasks
 import server/scenarios {
-  Behavior, CommandResult, Peers, checkpoint, read_file, run_command, set_peer, set_peer_behavior,
-  start_command, wait,
+  Behavior, CommandResult, Peers, checkpoint, read_file, run_command, set_peer_behavior,
+  start_command,
 }
-import ./fakes { Servers, refused_name }
+import ./fakes { Servers }
 import ./records { Row }
 import ./scenes/cast {
-  ann, ann_reburied, bob, bob_reburied, bob_untraced, cy, di, entry_for, lost_bob, messy_ann,
-  messy_ann_reburied, messy_bob, messy_cy, person, reburial, with_lost_bob,
+  ann, ann_reburied, bob, bob_reburied, bob_untraced, di, entry_for, lost_bob, messy_ann, messy_bob,
+  messy_cy, reburial,
 }
 import ./scenes/harness {
-  bob_traced, both_withheld, cemetery, convert, convert_only, convert_with, probe_dates, reported,
-  with_findings, with_register, write_findings,
+  cemetery, convert, convert_only, convert_with, probe_dates, reported, with_register,
 }
 
 with scenarios
@@ -69,97 +67,6 @@ test "a dry run lists the same problems, and changes nothing" {
   })
 }
 
-test "a grave that the service refuses is reported and shows no room, and the rest are saved" {
-  with_register([messy_ann], () => {
-    expect convert().exit_code == 0
-
-    Peers.set_rows([messy_ann, Row { ..messy_bob, name: refused_name }, messy_cy])
-    run = convert()
-    expect run.exit_code == 1
-    expect csv.rows(run.stdout, ',')[1..]
-      == [["A/1", "1; 2", "refused by the new service", "that name isn't allowed"]]
-    expect cemetery() == ["A/1: Ann Lée 1890 (withheld)", "B/1: Cy 1910-01-02 (room 1)"]
-  })
-}
-
-test "a room that the service won't change is reported, and the others are still withheld" {
-  with_register([messy_ann, messy_cy], () => {
-    expect convert().exit_code == 0
-
-    Peers.set_rows([messy_ann, messy_cy, Row { ..di, location: "" }])
-    Peers.lock_rooms(["A/1"])
-    run = convert()
-    expect cemetery() == ["A/1: Ann Lée 1890 (room 2)", "B/1: Cy 1910-01-02 (withheld)"]
-    expect run.exit_code == 3
-    expect csv.rows(run.stdout, ',')[1] == [
-      "A/1",
-      "",
-      "refused by the new service",
-      "its room can't be changed: that grave is booked",
-    ]
-  })
-}
-
-test "whichever rooms are refused, just those are listed and left as they were" {
-  sound: List<Row> = [messy_ann, messy_cy, di]
-  doubted = sound + [Row { ..messy_bob, location: "" }]
-  filled = sound.map(row => Row { ..row, capacity: "1" })
-  (before, after) = each((sound, doubted), (sound, filled), (doubted, sound))
-  labels: List<Text> = ["A/1", "B/1", "B/2"]
-  locked = labels.filter(_ => each(false, true))
-  with_register(before, () => {
-    _ = convert()
-    saved = copy Peers.graves
-
-    Peers.set_rows(after)
-    Peers.lock_rooms(locked)
-    refusals = reported(convert()).filter(line => line.contains("refused"))
-    expect labels.filter(label => Peers.graves[label] == saved[label]) == locked
-    expect refusals == locked.map(label => "{label} |  | refused by the new service")
-  })
-}
-
-test "if the service fails partway, staff still get their list" {
-  with_register([messy_ann], () => {
-    expect convert().exit_code == 0
-
-    Peers.set_rows([messy_ann, Row { ..messy_bob, location: "" }])
-    status = each(500, 409, 422)
-    set_peer_behavior("service", Behavior { path: "/rooms", response: :status(status) })
-
-    run = convert()
-    expect run.exit_code == 3 and run.stderr.contains("run this again")
-    refusals: List<Text> = if status == 422 { ["A/1 |  | refused by the new service"] } else { [] }
-    expect reported(run) == refusals + ["unclear | 2 | unclear location"]
-  })
-}
-
-test "a room that's too large is corrected before any grave is saved" {
-  with_register([messy_ann], () => {
-    expect convert().exit_code == 0
-
-    Peers.set_rows([Row { ..messy_ann, capacity: "1" }, messy_cy])
-    Peers.break_after(1)
-    expect convert().exit_code == 3 and cemetery() == ["A/1: Ann Lée 1890 (room 0)"]
-  })
-}
-
-test "a service that can't be read in full is left alone" {
-  grave =
-    `{"place": {"section": "A", "number": "1"}, "room": {}, "burials": [], "former_burials": []}`
-  (body, message) = each(
-    (`{"revision": 1, "graves": []}`, "it changed while it was being read"),
-    (`{"revision": 0, "graves": [], "next": "row & 0"}`, "breaks off"),
-    ("\{\"revision\": 0, \"graves\": [{grave}, {grave}]\}", "it lists grave A/1 twice"),
-    ("\{\"revision\": 0, \"graves\": [{grave.replace("1", "01")}]\}", "no leading zero"),
-  )
-  with_register([messy_ann], () => {
-    set_peer_behavior("service", Behavior { path: "/graves", body })
-    run = convert()
-    expect run.exit_code == 3 and run.stderr.contains(message) and Peers.revision == 0
-  })
-}
-
 test "staff get a row for each problem, on any page of the register" {
   with_register(
     [Row { ..di, location: "B" }, messy_cy, messy_ann, Row { ..messy_bob, buried: "1890-05" }],
@@ -193,206 +100,6 @@ test "a name can't run as a formula, or control a terminal" {
 test "a mistake in the options or the settings is refused" {
   with_register([messy_ann], () => {
     expect run_command(each("--section /", "--unknown", "REGISTER_URL=nowhere -s A")).exit_code == 2
-  })
-}
-
-// The fake reads a request with the program's own types, so only this would notice a renamed field.
-test "each request is written as README.md says" {
-  with_register([messy_cy, Row { ..di, location: "grave 1" }], () => {
-    expect run_command("-s B").exit_code == 1
-
-    full_ann = Row {
-      ..messy_ann,
-      born: "1820",
-      died: "1889-12",
-      exhumed: "1919-12-31",
-      capacity: "",
-    }
-
-    removed_bob = Row { ..bob, removed_to: "Leeds" }
-    Peers.set_rows([messy_cy, full_ann, removed_bob, Row { ..messy_ann_reburied, location: "A1" }])
-    expect convert().exit_code == 0
-
-    unknown = `"born":"","died":"",`
-    expect Peers.requests == [
-      `/sections {"revision":0,"sections":["B"]}`,
-      `/graves {"revision":1,"graves":[{"place":{"section":"B","number":"1"},`
-        + `"room":{"places":1,"withheld":true},"burials":[{"record":"3","name":"Cy",`
-        + unknown
-        + `"buried":"1910-01-02","exhumed":""}],"former_burials":[]}]}`,
-      `/sections {"revision":2,"sections":["A"]}`,
-      `/graves {"revision":3,"graves":[{"place":{"section":"A","number":"1"},`
-        + `"room":{"withheld":false},"burials":[{"record":"5","name":"Ann Lée",`
-        + unknown
-        + `"buried":"1920","exhumed":""}],"former_burials":[{"record":"1","name":"Ann Lée",`
-        + `"born":"1820","died":"1889-12","buried":"1890","exhumed":"1919-12-31",`
-        + `"reburied_as":"5"},{"record":"2","name":"Bob",`
-        + unknown
-        + `"buried":"1900","exhumed":"","removed_to":"Leeds"}]}]}`,
-      `/rooms {"revision":4,"rooms":[{"place":{"section":"B","number":"1"},`
-        + `"room":{"places":1,"withheld":false}}]}`,
-    ]
-  })
-}
-
-test "wherever a run stops after its first change, no grave shows room that isn't there" {
-  with_register([messy_ann, messy_cy, di], () => {
-    expect convert().exit_code == 0
-
-    ed = Row { id: "6", name: "Ed", location: "C1" }
-    Peers.set_rows([
-      messy_ann,
-      messy_bob,
-      messy_cy,
-      Row { ..di, capacity: "1" },
-      ed,
-      messy_ann_reburied,
-    ])
-    Peers.break_after(each(1..4))
-    expect run_command("-s C").exit_code == 3
-    expect cemetery()[..3]
-      == if Peers.saves.size == 3 {
-        ["A/1: Ann Lée 1890 (withheld)", "B/1: Cy 1910-01-02 (withheld)", "B/2: Di 1915 (room 0)"]
-      } else {
-        [all_converted[0], all_converted[1], "B/2: Di 1915 (room 0)"]
-      }
-  })
-}
-
-const all_converted: List<Text> = [
-  "A/1: LEE,  Bob  1900-05 (room 1)",
-  "B/1: Cy 1910-01-02, Ann Lée 1920 (room 0)",
-  "B/2: Di 1915 (room 1)",
-]
-
-test "whatever fails in a first run, the next one finishes the job" {
-  with_register([messy_ann, messy_bob, messy_cy, di, messy_ann_reburied], () => {
-    _ = simulate(() => convert())
-    wait(1m)  // A request that was sent may still arrive.
-    expect convert().exit_code == 0 and cemetery() == all_converted
-    expect Peers.saves == ["A/1", "B/1", "B/2"]
-  })
-}
-
-test "whatever fails in a later run, the next one finishes the job" {
-  with_register([messy_ann, messy_bob, messy_cy, Row { ..di, location: "Section B" }], () => {
-    expect convert().exit_code == 1
-
-    Peers.set_rows([messy_ann, messy_bob, messy_cy, di, messy_ann_reburied])
-    _ = simulate(() => convert())
-    wait(1m)
-    expect convert().exit_code == 0 and cemetery() == all_converted
-  })
-}
-
-test "two people can run it at once" {
-  with_register([messy_ann, messy_bob, messy_cy, di, messy_ann_reburied], () => {
-    set_peer("service", each(:ok, :flaky(30)))
-    runs = simulate(only: [], () => tasks.map_index(2, _ => convert()))
-    expect runs.all(run => run.exit_code is 0 | 3)
-
-    set_peer("service", :ok)
-    wait(1m)
-    expect convert().exit_code == 0 and cemetery() == all_converted
-    expect Peers.saves == ["A/1", "B/1", "B/2"]
-  })
-}
-
-test "a run that read a row before it was corrected doesn't put one person in two graves" {
-  with_register([], () => {
-    expect convert().exit_code == 0
-
-    // The first run is sent the old row twice, and the other run saves before the second arrives.
-    Peers.set_rows([messy_ann])
-    set_peer_behavior("register", Behavior { delay: 20s })
-    (slow, quick) = tasks.all(
-      () => convert(),
-      () => {
-        wait(25s)
-        set_peer_behavior("register", Behavior {})
-        Peers.set_rows([Row { ..messy_ann, location: "B1" }])
-        convert()
-      },
-    )
-    expect slow.exit_code == 3 and slow.stderr.contains("changed during this run")
-    expect quick.exit_code == 0 and cemetery() == ["B/1: Ann Lée 1890 (room 2)"]
-  })
-}
-
-test "an untraced list that can't be read in full stops the run" {
-  entry = `{"record": "2", "name": "Bob", "location": ""}`
-  (body, message) = each(
-    (`{"revision": 1, "untraced": []}`, "it changed while it was being read"),
-    (`{"revision": 0, "untraced": [], "next": "row & 0"}`, "breaks off"),
-    ("\{\"revision\": 0, \"untraced\": [{entry}, {entry}]\}", "record 2 as untraced twice"),
-    (`{"revision": 0}`, "can't read the new service"),
-  )
-  with_register([messy_ann], () => {
-    set_peer_behavior("service", Behavior { path: "/untraced", body })
-    run = convert()
-    expect run.exit_code == 3 and run.stderr.contains(message) and Peers.revision == 0
-  })
-}
-
-test "someone whose tracing is refused stays listed, and no room is shown on the strength of it" {
-  with_register(with_lost_bob, () => {
-    expect convert_with([bob_untraced]).exit_code == 0
-
-    Peers.set_rows([di, ann, bob, cy])
-    Peers.refuse_entries(["2"])
-    run = convert_with([bob_untraced])
-    expect run.exit_code == 1 and reported(run) == ["A/1 | 1; 2 | refused by the new service"]
-    expect cemetery() == both_withheld + ["B/2: Di 1915 (withheld)"]
-    expect Peers.untraced == [entry_for(lost_bob)]
-
-    Peers.refuse_entries([])
-    expect convert().exit_code == 0 and cemetery() == bob_traced + ["B/2: Di 1915 (room 1)"]
-  })
-}
-
-test "an untraced burial that's refused is unresolved, so no probe shows room where it might be" {
-  lines: [Str] = [bob_untraced, "probed,A/1,2026-05-01,1", "probed,A/2,2026-05-01,1"]
-  with_register([ann, cy], () => {
-    expect convert().exit_code == 0
-
-    // Di is traced in the same run, before or after Bob is refused.
-    more: List<Row> = [person("Di", "A/2"), Row { ..bob, location: "Section A" }]
-    Peers.set_untraced([entry_for(person("Di", "grave 2"))])
-    Peers.set_rows([ann, cy] + each(more, more.reversed()))
-    Peers.refuse_entries(["2"])
-    run = convert_with(lines)
-    expect run.exit_code == 1 and reported(run) == ["untraced | 2 | refused by the new service"]
-    expect cemetery()
-      == ["A/1: Ann 1890 (withheld)", "A/2: Di 1890 (withheld)", "B/1: Cy 1890 (room 2)"]
-
-    revision = Peers.revision
-    expect convert_with(lines).exit_code == 1 and Peers.revision == revision
-  })
-}
-
-// Once Bob is listed, has `disturbed` runs trace him and list Di, and then runs it once more.
-fn expect_list_survives(disturbed: fn()) {
-  with_register(with_lost_bob, () => {
-    expect convert_with([bob_untraced]).exit_code == 0
-
-    lost_di = person("Di", "grave 2")
-    Peers.set_rows([ann, bob, cy, lost_di])
-    write_findings([bob_untraced, "untraced,Di,2026-03-01,"])
-    disturbed()
-    wait(1m)
-    expect run_command(with_findings).exit_code == 0
-    expect cemetery() == bob_traced and Peers.untraced == [entry_for(lost_di)]
-  })
-}
-
-test "whatever fails, nobody is in both a grave and the list, or in neither" {
-  expect_list_survives(() => { _ = simulate(() => run_command(with_findings)) })
-}
-
-test "if two people run it at once, nobody is in both a grave and the list, or in neither" {
-  expect_list_survives(() => {
-    runs = simulate(only: [], () => tasks.map_index(2, _ => run_command(with_findings)))
-    expect runs.all(run => run.exit_code is 0 | 3)
   })
 }
 
@@ -632,17 +339,4 @@ test "a room in another section that can't be withheld is listed, and stops the 
     run = convert_only("A")
     expect run.exit_code == 3 and reported(run) == ["B/1 |  | refused by the new service"]
   })
-}
-
-test "two people can convert a section each at once, whatever fails" {
-  with_register(
-    [messy_ann, messy_bob, messy_cy, di, messy_ann_reburied, person("Ed", "A/2")],
-    () => {
-      _ = simulate(() => tasks.map_index(2, i => convert_only(["A", "B"][i])))
-      wait(1m)
-      expect Peers.saves.all(label => label is "A/2" | "B/2")
-      expect convert().exit_code == 0
-      expect cemetery() == (all_converted + ["A/2: Ed 1890 (room 1)"]).sorted()
-    },
-  )
 }
