@@ -1,7 +1,8 @@
 // Fakes of the two servers, written from README.md.
 import json
 import server/scenarios { FakeResponse, PeerRequest, Peers }
-import ./graves { Grave }
+import ./graves { Grave, Room }
+import ./places { Place }
 import ./plan { RoomChange }
 import ./records { Row }
 import ./rules
@@ -157,6 +158,13 @@ pub fn Servers.break_after(edit self, change_count: Int) {
 pub fn Servers.set_places(edit self, label: Str, places: Int) {
   @graves[label].room.places = places
 }
+
+pub fn Servers.add_empty_plot(edit self, place: Place, count: Int) {
+  room = Room { places: count }
+  @graves[place.label()] = Grave { place, room, burials: [], former_burials: [] }
+}
+
+pub fn Servers.clear_probe(edit self, label: Str) { @graves[label].room.probed = none }
 
 fn page_start(request: PeerRequest) -> Int {
   cursor = request.query.get("after") else return 0

@@ -1,9 +1,10 @@
 // Rows that may be one person's.
-import server/scenarios { Peers }
+import csv
+import server/scenarios { Peers, checkpoint }
 import ../fakes { Servers }
 import ../records { Row }
-import ./cast { person }
-import ./harness { cemetery, convert, convert_only, reported, with_register }
+import ./cast { bob, bob_untraced, cy, person }
+import ./harness { cemetery, convert, convert_only, convert_with, reported, with_register }
 
 with scenarios
 with Peers = Servers {}
@@ -67,6 +68,33 @@ test "a reburial may be typed without the accent" {
 }
 
 // ## Saved people who may have been typed again
+
+test "staff are told where the service has each person who's typed again" {
+  with_register([cy, Row { ..bob, location: "Section A" }], () => {
+    expect convert_with([bob_untraced]).exit_code == 0
+
+    Peers.set_rows([
+      Row { ..cy, id: "8", location: "B/2" },
+      Row { ..bob, id: "9", location: "B/3" },
+    ])
+    since = checkpoint()
+    run = convert_with([bob_untraced])
+    expect run.exit_code == 1 and since.outgoing_calls("POST").size == 1
+    expect cemetery() == ["B/1: Cy 1890 (withheld)"]
+    expect reported(run) == [
+      "B/1 |  | differs from the new service",
+      "B/2; B/1 | 8 | possible duplicate",
+      "B/3; untraced | 9 | possible duplicate",
+      "untraced |  | differs from the new service",
+    ]
+    expect csv.rows(run.stdout, ',')[1..].map(cells => cells[3]) == [
+      "on the new service, B/1 has Cy, but the register has no such record",
+      "the new service already has a Cy in B/1, who may be this person",
+      "the new service already has a Bob on its untraced list, who may be this person",
+      "on the new service, the untraced list has Bob, but the register has no such record",
+    ]
+  })
+}
 
 fn unknown(id: Str, location: Str) -> Row {
   Row { ..person("Unknown", location), id, namesake: "true" }

@@ -3,7 +3,7 @@ import server/scenarios { CommandResult, Peers, checkpoint, run_command }
 import ../fakes { Servers }
 import ../records { Row }
 import ./cast {
-  ann, ann_reburied, bob, bob_reburied, bob_untraced, di, entry_for, lost_bob, reburial,
+  ann, ann_reburied, bob, bob_reburied, bob_untraced, cy, di, entry_for, lost_bob, reburial,
 }
 import ./harness {
   cemetery, convert, convert_only, convert_with, probe_dates, reported, with_register,
@@ -133,11 +133,38 @@ test "graves that a reburial joins wait until one run has both of their sections
 
     expect convert_only("A --only B").exit_code == 0 and Peers.saves == ["A/1", "B/1"]
 
-    // Once the move is saved, either grave can be added to without the other.
+    // Once the move is saved, one grave can be added to if the other is unchanged.
     Peers.set_rows([ann, bob_in_b1, ann_reburied, Row { ..di, location: "A/1" }])
     expect convert_only("B").exit_code == 0 and Peers.saves.size == 2
     expect cemetery()[1] == "B/1: Bob 1900, Ann 1920 (room 1)"
     expect convert_only("A").exit_code == 0 and Peers.saves == ["A/1", "B/1", "A/1"]
+  })
+}
+
+test "graves that a saved move joins wait for each other if both have additions" {
+  moved: List<Row> = [
+    Row { ..ann, capacity: "3" },
+    Row { ..reburial(ann, "2", "B/1", "1900"), capacity: "3" },
+  ]
+  added: List<Row> = [
+    Row { id: "3", name: "Di", location: "A/1", buried: "1950" },
+    Row { id: "4", name: "Ed", location: "B/1", buried: "1960" },
+  ]
+  with_register(moved, () => {
+    expect convert().exit_code == 0
+
+    Peers.set_rows(moved + added)
+    since = checkpoint()
+    for (section, own) in [("A", "A/1 | 3; 1"), ("B", "B/1 | 2; 4")] {
+      run = convert_only(section)
+      expect run.exit_code == 1 and reported(run) == ["{own} | waiting for another grave"]
+      expect since.outgoing_calls("POST /graves").is_empty()
+      expect cemetery() == ["A/1:  (withheld)", "B/1: Ann 1900 (withheld)"]
+    }
+
+    expect convert_only("A --only B").exit_code == 0
+    expect since.outgoing_calls("POST /graves").size == 1
+    expect cemetery() == ["A/1: Di 1950 (room 2)", "B/1: Ann 1900, Ed 1960 (room 1)"]
   })
 }
 
@@ -244,6 +271,20 @@ test "a count in another section is lowered but not raised, and its probe isn't 
     }
 
     expect convert_only("A").exit_code == 0 and cemetery()[1] == "B/1: Bob 1900 (withheld)"
+  })
+}
+
+test "a grave in another section gets its first count, but a higher one waits" {
+  with_register([Row { ..cy, capacity: "" }], () => {
+    expect convert().exit_code == 0 and cemetery() == ["B/1: Cy 1890 (room unknown)"]
+
+    Peers.set_rows([cy])
+    expect convert_only("A").exit_code == 0 and cemetery() == ["B/1: Cy 1890 (room 2)"]
+
+    Peers.set_rows([Row { ..cy, capacity: "4" }])
+    since = checkpoint()
+    expect convert_only("A").exit_code == 0 and since.outgoing_calls("POST").is_empty()
+    expect convert_only("B").exit_code == 0 and cemetery() == ["B/1: Cy 1890 (room 3)"]
   })
 }
 

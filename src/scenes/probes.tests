@@ -1,6 +1,7 @@
 // Graves whose room was measured with a rod.
-import server/scenarios { Peers }
+import server/scenarios { Peers, checkpoint }
 import ../fakes { Servers, refused_name }
+import ../places { Place }
 import ../records { Row }
 import ./cast { ann, bob, cy, lost_bob, removed }
 import ./harness {
@@ -55,6 +56,22 @@ test "a probe releases no grave that's doubted, held or refused, but isn't forgo
     Peers.set_rows([ann])
     expect reported(convert()) == ["A/1 |  | missing probe"]
     expect cemetery() == ["A/1: Ann 1890 (withheld)"]
+  })
+}
+
+test "an empty plot keeps a withdrawn probe's count until staff put its own back" {
+  with_register([], () => {
+    Peers.set_sections(["A", "B"])
+    Peers.add_empty_plot(Place { section: "A", number: "1" }, 1)
+    expect convert_with(["probed,A/1,2026-05-01,3"]).exit_code == 0
+    expect cemetery() == ["A/1:  (room 3)"]
+
+    Peers.clear_probe("A/1")
+    since = checkpoint()
+    expect convert().exit_code == 0 and cemetery() == ["A/1:  (room 3)"]
+
+    Peers.set_places("A/1", 1)
+    expect convert().exit_code == 0 and since.outgoing_calls("POST").is_empty()
   })
 }
 

@@ -1,10 +1,12 @@
 // Reading the old register, which may be damaged, or edited meanwhile.
 import json
 import tasks
-import server/scenarios { Behavior, CommandResult, Peers, run_command, set_peer_behavior, wait }
+import server/scenarios {
+  Behavior, CommandResult, Peers, checkpoint, read_file, run_command, set_peer_behavior, wait,
+}
 import ../fakes { Servers }
 import ../records { Row }
-import ./cast { di, messy_ann, messy_ann_reburied, messy_bob, messy_cy, person }
+import ./cast { ann_with, di, messy_ann, messy_ann_reburied, messy_bob, messy_cy, person }
 import ./harness { cemetery, columns, convert, with_register }
 
 with scenarios
@@ -140,5 +142,28 @@ test "two readings have to agree in each cell that README.md names, and in no ot
     } else {
       expect_edit_noticed(convert())
     }
+  })
+}
+
+// A whole reading of a register that fits on one page.
+fn reading(rows: [Text]) -> List<u8> {
+  json.object().put("total", rows.size).raw_list("burials", rows).finish().into_bytes()
+}
+
+test "readings are compared by their cells' text, and if they differ the last report stays" {
+  first = ann_with(`"capacity": 3`)
+  retyped = ann_with(`"capacity": 3, "died": null`).replace("1890", `"1890"`)
+  bob_json = `{"id": 2, "name": "Bob", "location": "Section A", "buried": 1900}`
+  empty_report = "\u{feff}graves,records,problem,detail\n"
+  with_register([], () => {
+    Peers.serve_next([reading([first]), reading([retyped])])
+    expect run_command("-s A -s B --report r.csv").exit_code == 0
+    expect cemetery() == ["A/1: Ann 1890 (room 2)"] and read_file("r.csv") == empty_report
+
+    Peers.serve_next([reading([first, bob_json]), reading([ann_with(`"capacity": 3.0`), bob_json])])
+    since = checkpoint()
+    run = run_command("--report r.csv")
+    expect run.exit_code == 3 and run.stderr.contains("the register changed")
+    expect since.outgoing_calls("POST").is_empty() and read_file("r.csv") == empty_report
   })
 }

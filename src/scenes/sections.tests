@@ -43,6 +43,23 @@ test "12a/b is unclear until staff say which grave it is" {
   })
 }
 
+test "a letter for a digit makes a new grave, and a section without its accent is unclear" {
+  rows: List<Row> = [
+    Row { ..ann, location: "A/10", capacity: "3" },
+    Row { ..bob, location: "A/1O" },
+  ]
+  with_register(rows, () => {
+    Peers.set_sections(["A", "Église"])
+    expect run_command("").exit_code == 0
+    expect cemetery() == ["A/10: Ann 1890 (room 2)", "A/1o: Bob 1900 (room unknown)"]
+
+    Peers.set_rows(rows + [Row { id: "3", name: "Di", location: "Eglise 7", buried: "1910" }])
+    run = run_command("")
+    expect run.exit_code == 1 and reported(run) == ["unclear | 3 | unclear location"]
+    expect cemetery() == ["A/10: Ann 1890 (withheld)", "A/1o: Bob 1900 (withheld)"]
+  })
+}
+
 test "a section that the service calls Section A is the same as A" {
   with_register([], () => {
     expect run_command(`-s "Section A"`).exit_code == 0

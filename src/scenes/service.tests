@@ -1,11 +1,11 @@
 // What's sent to the new service, and what happens when it can't be read or refuses a change.
 import csv
-import server/scenarios { Behavior, Peers, run_command, set_peer_behavior }
+import server/scenarios { Behavior, Peers, checkpoint, run_command, set_peer_behavior }
 import ../fakes { Servers, refused_name }
 import ../records { Row }
 import ./cast {
-  ann, bob, bob_untraced, cy, di, entry_for, lost_bob, messy_ann, messy_ann_reburied, messy_bob,
-  messy_cy, person, with_lost_bob,
+  ann, bob, bob_reburied, bob_untraced, cy, di, entry_for, lost_bob, messy_ann, messy_ann_reburied,
+  messy_bob, messy_cy, person, with_lost_bob,
 }
 import ./harness {
   bob_traced, both_withheld, cemetery, convert, convert_with, reported, with_register,
@@ -200,5 +200,33 @@ test "an untraced burial that's refused is unresolved, so no probe shows room wh
 
     revision = Peers.revision
     expect convert_with(lines).exit_code == 1 and Peers.revision == revision
+  })
+}
+
+test "a refused entry holds back its reburial, and only the grave counts as held" {
+  lines: [Str] = [bob_untraced, "probed,A/1,2026-05-01,1"]
+  bob_in_a = Row { ..bob, location: "Section A" }
+  with_register([Row { ..ann, capacity: "3" }, cy, bob_in_a, bob_reburied], () => {
+    Peers.set_sections(["A", "B"])
+    Peers.refuse_entries(["2"])
+    since = checkpoint()
+    run = convert_with(lines)
+    expect since.outgoing_calls("POST")[0].contains(`"untraced":[{"record":"2"`)
+    expect run.exit_code == 1
+    expect reported(run)
+      == ["B/2 | 4 | refused by the new service", "untraced | 2 | refused by the new service"]
+    expect cemetery() == ["A/1: Ann 1890 (withheld)", "B/1: Cy 1890 (room 2)"]
+    expect run.stderr
+      == "Graves: 2 saved, 0 saved before, 1 held back. Problems: 2. "
+        + "Untraced burials: 1. Graves withheld only for them: 0.\n"
+
+    Peers.refuse_entries([])
+    sent_before = Peers.requests.size
+    expect convert_with(lines).exit_code == 0
+    expect Peers.requests[sent_before..] is [request, release]
+      and request.contains(`"record":"4"`)
+      and request.contains(`"untraced":[{"record":"2"`)
+      and release.starts_with("/rooms")
+    expect cemetery()[0] == "A/1: Ann 1890 (room 1)"
   })
 }

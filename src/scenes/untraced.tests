@@ -4,10 +4,10 @@ import server/scenarios { Peers, checkpoint }
 import ../fakes { Servers }
 import ../records { Row }
 import ./cast {
-  ann, bob, bob_reburied, bob_untraced, cy, entry_for, lost_bob, person, with_lost_bob,
+  ann, ann_with, bob, bob_reburied, bob_untraced, cy, entry_for, lost_bob, person, with_lost_bob,
 }
 import ./harness {
-  bob_traced, both_withheld, cemetery, convert, convert_with, reported, with_register,
+  bob_traced, both_withheld, cemetery, convert, convert_with, reported, serve_rows, with_register,
 }
 
 with scenarios
@@ -36,6 +36,21 @@ test "an untraced burial is listed once, and stays listed without its finding" {
     run = convert()
     expect run.exit_code == 1 and reported(run) == ["unclear | 2 | unclear location"]
     expect since.outgoing_calls("POST").is_empty() and Peers.untraced == [entry_for(lost_bob)]
+  })
+}
+
+test "a location that isn't text is listed as its JSON, and might be any grave" {
+  with_register([], () => {
+    serve_rows([
+      ann_with(`"capacity": 3`),
+      `{"id": 3, "name": "Cy", "location": "B/1", "buried": 1890, "capacity": 3}`,
+      `{"id": 2, "name": "Bob", "location": ["A/1"], "buried": 1900}`,
+    ])
+    expect convert_with([bob_untraced]).exit_code == 0 and cemetery() == both_withheld
+    expect Peers.untraced == [entry_for(Row { ..bob, location: `["A/1"]` })]
+
+    since = checkpoint()
+    expect convert_with([bob_untraced]).exit_code == 0 and since.outgoing_calls("POST").is_empty()
   })
 }
 
