@@ -120,7 +120,9 @@ None.
 - A probe replaces an empty plot's count, even with a higher one.
 - A saved grave gets its probe's date in a run's first step, even if it's held, its room is withheld
   or its section isn't chosen.
-- A missing probe holds no grave back. One that's rewritten meanwhile keeps the probe's date.
+- A missing probe holds no grave back. One that's rewritten meanwhile keeps the probe's date, and
+  is sent withheld with the register's count. If it has none, but a former coffin has a depth, it's
+  sent with any older probe's places, as far as that depth allows.
 
 ### With `--only`
 - Graves and untraced burials that reburials join wait together if one that the service lacks, or

@@ -1,3 +1,4 @@
+import format
 import ./helpers { summarize, surveyed }
 import ./records { Row }
 
@@ -56,4 +57,11 @@ test "a saved namesake isn't taken for another, whichever of their rows has the 
   // Without the mark, or before the row is saved, they still are.
   expect changed([ann, other], [ann]) == ["differs ", "possible_duplicate 1"]
   expect changed([other], [Row { ..ann, namesake: "true" }]) == ["differs ", "possible_duplicate 1"]
+}
+
+test "a row that looks like a stray in a grave and one on the list is reported for each" {
+  entry = Entry { burial: format.Flat(Burial { record: "7", name: "Ann", died: "1890" }) }
+  retyped = Row { ..ann, id: "9", location: "A2" }
+  expect summarize(find(surveyed([retyped]), surveyed([ann]).graves, [entry]).problems)
+    == ["differs ", "possible_duplicate 9", "differs ", "possible_duplicate 9"]
 }

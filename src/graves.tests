@@ -57,3 +57,10 @@ test "a grave was overfull even if the dates can't tell who came first" {
   gone = Row { ..moved_ann, capacity: "1", buried: each("1890", "") }
   expect problem_in([gone, Row { ..bob, buried: "1890" }]) == "overfull 1 2"
 }
+
+test "of two contradictions, a grave is listed with the one that its rows come to first" {
+  too_deep = Row { ..cy, depth: "4", capacity: "3" }
+  level: List<Row> = [Row { ..ann, depth: "2", capacity: "" }, Row { ..bob, depth: "2" }]
+  expect problem_in([too_deep] + level) == "overfull 3"
+  expect problem_in(level + [too_deep]) == "depth_conflict 1 2"
+}

@@ -109,3 +109,21 @@ test "a former coffin's depth limits a probe of any date, but gives no count wit
     expect run.exit_code == 0 and cemetery() == ["A/1: Ann 1890, Cy 2026-08-01 ({room})"]
   })
 }
+
+test "while a probe is missing, an older one only counts in a grave with just a former depth" {
+  removed_bob = Row { ..removed(recent_bob, "2026-11-01"), depth: "6" }
+  (row, found, expected) = each(
+    (removed_bob, 3, "3"),
+    (removed_bob, 9, "4"),
+    (Row { ..removed_bob, capacity: "7" }, 3, "4"),
+    (Row { ..removed_bob, depth: "" }, 3, "unknown"),
+  )
+  with_register([Row { ..ann, capacity: "" }], () => {
+    expect convert_with(["probed,A/1,2026-05-01,2"]).exit_code == 0
+
+    Peers.set_rows(between_ann_and_cy(row))
+    expect reported(convert_with(["probed,A/1,2020-01-01,{found}"])) == ["A/1 |  | missing probe"]
+    room = Peers.graves["A/1"].room
+    expect room.is_withheld and room.probed == "2026-05-01" and room.places == expected.to_int()
+  })
+}
