@@ -11,7 +11,7 @@ import time
 import web
 import ./dates { Date }
 import ./findings { Finding }
-import ./places { SectionName, Sections }
+import ./places { SectionName }
 import ./plan { Plan }
 import ./problems { Problem }
 import ./records { Row }
@@ -77,7 +77,7 @@ fn check_sections(named: [Text], existing: [Text]) {
 }
 
 fn choose_scope(options: Options, existing: [Text]) -> Scope {
-  sections = Sections(existing + places.missing_sections(options.sections, existing))
+  sections = places.known_sections(options.sections, existing).all
   scopes.choose(options.only, sections) catch unknown {
     fail Failure.bad_setting(
       "--only {unknown.name}: must be one section that the service has or that --section names"

@@ -357,7 +357,7 @@ pub fn Lifetime.resembles(self, other: Lifetime) -> Bool {
 }
 
 // One record of the person at this index of the histories.
-data Mention { person: Size, step: Size, name: Name, lifetime: Lifetime, is_checked: Bool }
+data Mention { person: Size, step: Size, name: Name, lifetime: Lifetime, is_marked: Bool }
 
 // Two people have to be told apart by their dates, or else both be marked as namesakes. A mark on
 // just one isn't enough, or it would also excuse a duplicate that's entered later.
@@ -403,13 +403,13 @@ fn mentions_by_name(histories: [List<Record>]) -> Map<List<u8>, List<Mention>> {
   for person, history in histories {
     invariant every p in 0..person { are_mentioned(histories[p], histories[p].size, p, by_name) }
 
-    is_checked = is_marked(history)
+    marked = is_marked(history)
     for step, record in history {
       invariant every p in 0..person { are_mentioned(histories[p], histories[p].size, p, by_name) }
       invariant are_mentioned(history, step, person, by_name)
 
       name = Name(record.name)
-      mention = Mention { person, step, name, lifetime: lifetime(record), is_checked }
+      mention = Mention { person, step, name, lifetime: lifetime(record), is_marked: marked }
       by_name.get_or_insert(name.key, []).push(mention)
     }
   }
@@ -419,7 +419,7 @@ fn mentions_by_name(histories: [List<Record>]) -> Map<List<u8>, List<Mention>> {
 
 fn may_be_duplicates(a: Mention, b: Mention) -> Bool {
   a.person != b.person
-    and not (a.is_checked and b.is_checked)
+    and not (a.is_marked and b.is_marked)
     and a.lifetime.resembles(b.lifetime)
     and a.name.is_same_as(b.name)
 }

@@ -44,8 +44,18 @@ pub fn Sections.new(names: [Text]) -> Sections {
   Sections { by_words: names.group_by(name => section_key(words_of(name))) }
 }
 
+// The sections that a run knows are those that exist, and the `missing` ones that it will create.
+pub data KnownSections { all: Sections, missing: List<Text> }
+
+pub fn known_sections(named: [Text], existing: [Text]) -> KnownSections {
+  claim identical(result.all, Sections(existing + result.missing))
+
+  missing = missing_sections(named, existing)
+  KnownSections { all: Sections(existing + missing), missing }
+}
+
 // Returns the named sections that don't exist yet under any spelling.
-pub fn missing_sections(named: [Text], existing: [Text]) -> List<Text> {
+fn missing_sections(named: [Text], existing: [Text]) -> List<Text> {
   var seen = Set.of(existing.map(name => section_key(words_of(name)))), missing = List<Text>()
   for name in named {
     if seen.add(section_key(words_of(name))) { missing.push(name) }
@@ -72,11 +82,12 @@ pub fn first_clash(named: [Text], existing: [Text]) -> Clash? {
   none
 }
 
-// The name without case or spaces, both with and without any label that it begins with.
+// The name without case or spaces, both with and without any label that it begins with. Unlike a
+// location, it keeps its punctuation, and an abbreviation is only a label with its full stop. With
+// the spaces gone, a bare "sec" could as well be the start of the name itself.
 fn spellings(name: Str) -> Set<Text> {
   folded = unicode.words(unicode.name_key(name)).join("")
-  labels: [Str] = ["", "section", "sect.", "sec."]
-  Set.of(labels.filter_map(label => copy folded.strip_prefix(label)))
+  Set.of([folded] + section_labels.filter_map(label => copy folded.strip_prefix(label)))
 }
 
 // Returns none unless just one section is spelled like this.
@@ -159,11 +170,15 @@ fn Sections.named(self, words: [Text]) -> List<Text> {
 
 // The same for "A", "Sec. A" and "Section A", in a location or in the section's own name.
 fn section_key(words: [Text]) -> Text {
-  start = words.find_where(word => not section_labels.has(word)) else max(words.size - 1, 0)
+  start = words.find_where(word => not section_label_words.has(word)) else max(words.size - 1, 0)
   words[start..].join(" ")
 }
 
-const section_labels: List<Text> = ["section", "sect", "sec"]
+const section_labels: List<Text> = ["section", "sect.", "sec."]
+
+// The same labels as `words_of` gives them, since it drops full stops.
+const section_label_words: List<Text> = section_labels.map(label => label.replace(".", ""))
+
 const grave_labels: List<Text> = ["grave", "gr", "plot", "lair", "number", "no", "nr"]
 
 fn number_in(words: [Text]) -> GraveNumber? {

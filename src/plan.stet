@@ -92,14 +92,13 @@ pub fn Plan.new(
     ),
   )
 
-  new_sections = places.missing_sections(named_sections, saved.sections)
-  sections = Sections(saved.sections + new_sections)
-  register = Survey(rows, sections, today, staff_findings)
-  planned = plan_for(register, saved, new_sections, scope)
+  sections = places.known_sections(named_sections, saved.sections)
+  register = Survey(rows, sections.all, today, staff_findings)
+  planned = plan_for(register, saved, sections.missing, scope)
   prove every group in planned.groups {
-    every grave in group.graves { has_just_its_rows(grave, rows, sections) }
+    every grave in group.graves { has_just_its_rows(grave, rows, sections.all) }
   } by {
-    rows_are_copied(grave, rows, sections, register, planned.problems)
+    rows_are_copied(grave, rows, sections.all, register, planned.problems)
   }
 
   planned
@@ -231,7 +230,7 @@ fn plan_for(register: Survey, saved: Cemetery, new_sections: [Text], scope: Scop
       or has_change(result.corrected_rooms, place)
   }
 
-  // **No probe is forgotten.** No change takes a probe's date off a room, or puts it back.
+  // **No probe is forgotten.** No change takes a probe's date off a room, or makes it earlier.
   claim every group in result.groups {
     every grave in group.graves { keeps_probe(grave.room, grave.place, saved) }
   }

@@ -33,7 +33,7 @@ spec fn is_mention_of(mention: Mention, person: Int, history: [Record], record: 
   mention.person == person
     and mention.name == Name(record.name)
     and mention.lifetime == lifetime(record)
-    and mention.is_checked == history.any(it => it.is_namesake)
+    and mention.is_marked == history.any(it => it.is_namesake)
 }
 
 // Whether each of a history's first `count` records is listed under its name.
