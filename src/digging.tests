@@ -111,7 +111,7 @@ test "whatever the clerks leave out, no more room is shown than there is" (seed:
 // Returns none if the grave is held.
 fn places_if_probed(rows: [Row], capacity: Str, probe: Finding) -> Int? {
   planned = Plan(rows.map(row => Row { ..row, capacity }), Cemetery {}, ["A", "B"], "2027", [probe])
-  sent = planned.groups.flat_map(group => group.graves)
+  sent = planned.requests.flat_map(request => request.graves)
   grave = try sent.first_where(it => it.place.label() == "A/1")
   grave.room.places else panic("a probed grave has a count")
 }

@@ -113,8 +113,8 @@ fn run_once(
   rules.expect_no_false_room(cemetery.graves.values(), rows, found)
 
   cemetery.sections.extend(planned.new_sections)
-  for group in planned.groups {
-    for grave in group.graves {
+  for request in planned.requests {
+    for grave in request.graves {
       expect rules.has_chosen([rules.label_of(grave)], only)
       if cemetery.graves.get(grave.place) is some(saved) {
         rules.expect_only_added_to(saved, grave)
@@ -124,8 +124,8 @@ fn run_once(
     }
 
     listed = copy cemetery.untraced
-    gone = group.untraced.map(entry => entry.id()) + group.traced
-    cemetery.untraced = listed.filter(entry => not gone.has(entry.id())) + group.untraced
+    gone = request.untraced.map(entry => entry.id()) + request.traced
+    cemetery.untraced = listed.filter(entry => not gone.has(entry.id())) + request.untraced
 
     all = everywhere(cemetery)
     rules.expect_still_saved(listed, all)
@@ -153,7 +153,7 @@ fn run_once(
   }
 
   again = Plan(rows, cemetery, ["A", "B"], "2027", found, scope)
-  expect again.groups.is_empty() and again.new_sections.is_empty()
+  expect again.requests.is_empty() and again.new_sections.is_empty()
   expect again.withheld_rooms.is_empty() and again.corrected_rooms.is_empty()
   expect again.released_rooms.is_empty()
   planned
@@ -161,10 +161,10 @@ fn run_once(
 
 // Just the graves that the model finds ready are converted, and just those that it doubts withheld.
 fn expect_as_judged(verdict: Verdict, planned: Plan, cemetery: Cemetery) {
-  sent = planned.groups.flat_map(group => group.graves.map(grave => rules.label_of(grave)))
+  sent = planned.requests.flat_map(request => request.graves.map(grave => rules.label_of(grave)))
   expect sent.all(label => verdict.ready.has(label))
 
-  for entry in planned.groups.flat_map(group => group.untraced) {
+  for entry in planned.requests.flat_map(request => request.untraced) {
     expect verdict.untraced.any(row => row.id == entry.id())
   }
 

@@ -6,11 +6,12 @@ import ./places { Area, Place }
 import ./problems { Problem, has_problem, is_named }
 import ./records { Record }
 
-// Graves and untraced burials that reburials join.
+// The graves and untraced burials of one group. A group is always a list of records: all of those
+// that share a grave or a person, directly or through others.
 pub data Linked { places: List<Place>, untraced: List<Record> }
 
 pub data Holds {
-  ready: List<Linked>,  // in groups, each of which has to be saved as a whole
+  ready: List<Linked>,  // each has to be saved as a whole
   unresolved: List<Record>,  // those that a problem names: at least one in each held grave
   problems: List<Problem>,  // for the held graves and untraced burials with no problem of their own
 }
@@ -22,27 +23,27 @@ pub spec fn are_joined(a: Record, b: Record) -> Bool {
     or b.reburial_of == a.id
 }
 
-pub spec fn lies_in(record: Record, group: Linked) -> Bool {
+pub spec fn lies_in(record: Record, linked: Linked) -> Bool {
   if record.location is :exact(place) {
-    group.places.has(place)
+    linked.places.has(place)
   } else {
-    group.untraced.has(record)
+    linked.untraced.has(record)
   }
 }
 
-// No record in the group has a problem, and its reburials join it to nothing else.
-pub spec fn is_ready(group: Linked, all: [Record], found: [Problem]) -> Bool {
+// None of its records has a problem, and its reburials join it to nothing else.
+pub spec fn is_ready(linked: Linked, all: [Record], found: [Problem]) -> Bool {
   opaque
-  every place in group.places {
+  every place in linked.places {
     any record in all { record.location == :exact(place) }
   }
-    and every record in group.untraced { all.has(record) and record.location is :vague(_) }
+    and every record in linked.untraced { all.has(record) and record.location is :vague(_) }
     and every record in all {
-      if lies_in(record, group) { not is_named(record, found) }
+      if lies_in(record, linked) { not is_named(record, found) }
     }
     and every a in all {
       every b in all {
-        if lies_in(a, group) and are_joined(a, b) { lies_in(b, group) }
+        if lies_in(a, linked) and are_joined(a, b) { lies_in(b, linked) }
       }
     }
 }
@@ -56,29 +57,29 @@ pub fn decide(all: [Record], found: [Problem]) -> Holds {
     if is_named(record, found + result.problems) { result.unresolved.has(record) }
   }
 
-  claim every group in result.ready { is_ready(group, all, found + result.problems) }
+  claim every linked in result.ready { is_ready(linked, all, found + result.problems) }
 
   // Each grave is either ready or reported, and so is each record that has none.
   claim every record in all {
     if record.location is :exact(place) {
       has_problem(place, all, found + result.problems)
-        or any group in result.ready { group.places.has(place) }
+        or any linked in result.ready { linked.places.has(place) }
     } else {
       is_named(record, found + result.problems)
-        or any group in result.ready { group.untraced.has(record) }
+        or any linked in result.ready { linked.untraced.has(record) }
     }
   }
 
   troubled = named_ids(found)
-  groups = linked_groups(all)
-  var waiting = List<Problem>()
+  groups = groups_of(all)
+  var knock_on = List<Problem>()
   for at, group in groups {
-    invariant names_only_held(waiting, groups, found)
+    invariant names_only_held(knock_on, groups, found)
     invariant every done in groups[..at] {
-      is_sound(done, found) or is_reported(done, troubled, waiting)
+      is_sound(done, found) or is_reported(done, troubled, knock_on)
     }
 
-    waiting.append(waiting_problems(group, troubled))
+    knock_on.append(knock_on_problems(group, troubled))
   }
 
   sound = groups.filter(group => not group.any(record => troubled.has(record.id)))
@@ -88,28 +89,28 @@ pub fn decide(all: [Record], found: [Problem]) -> Holds {
     is_sound(group, found) == not group.any(record => troubled.has(record.id))
   }
 
-  prove names_only_held(waiting, groups, found)
-  prove every i in 0..ready.size { is_ready(ready[i], all, found + waiting) } by {
+  prove names_only_held(knock_on, groups, found)
+  prove every i in 0..ready.size { is_ready(ready[i], all, found + knock_on) } by {
     prove groups.has(sound[i]) and is_sound(sound[i], found) and is_closed(sound[i], all)
-    sound_group_stays_sound(sound[i], groups, all, found, waiting)
-    sound_group_is_ready(ready[i], sound[i], all, found + waiting)
+    sound_group_stays_sound(sound[i], groups, all, found, knock_on)
+    sound_group_is_ready(ready[i], sound[i], all, found + knock_on)
   }
 
-  prove every group in groups { is_accounted_for(group, ready, all, found + waiting) } by {
+  prove every group in groups { is_accounted_for(group, ready, all, found + knock_on) } by {
     prove if is_sound(group, found) {
       sound.has(group) and any linked in ready { are_places_of(linked, group) }
     }
 
     prove is_closed(group, all)
-    prove is_sound(group, found) or is_reported(group, troubled, waiting)
+    prove is_sound(group, found) or is_reported(group, troubled, knock_on)
     cases is_sound(group, found)
   }
 
-  unresolved_ids = named_ids(found + waiting)
+  unresolved_ids = named_ids(found + knock_on)
   Holds {
     ready,
     unresolved: all.filter(record => unresolved_ids.has(record.id)),
-    problems: waiting,
+    problems: knock_on,
   }
 }
 
@@ -128,8 +129,7 @@ fn named_ids(found: [Problem]) -> Set<Text> {
   Set.of(found.flat_map(problem => problem.record_ids))
 }
 
-// Groups the records that share a grave or a person, directly or through others.
-pub fn linked_groups(all: [Record]) -> List<List<Record>> {
+pub fn groups_of(all: [Record]) -> List<List<Record>> {
   proved require all.all_distinct(record => record.id)
   claim are_groups_of(result, all)
 
@@ -180,7 +180,7 @@ fn link_labels(all: [Record], index_of: Map<Text, Size>) -> List<Size> {
 
 // If a group is held back, returns a problem for each of its graves and untraced burials that has
 // none of its own.
-fn waiting_problems(group: [Record], troubled: Set<Text>) -> List<Problem> {
+fn knock_on_problems(group: [Record], troubled: Set<Text>) -> List<Problem> {
   claim every problem in result {
     every id in problem.record_ids {
       any record in group { record.id == id }

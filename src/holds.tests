@@ -13,20 +13,20 @@ fn cemetery() -> List<Record> {
   ])
 }
 
-fn labels(groups: [List<Place>]) -> List<Text> {
-  groups.map(group => group.map(place => place.label()).join(" "))
+fn labels(lists: [List<Place>]) -> List<Text> {
+  lists.map(list => list.map(place => place.label()).join(" "))
 }
 
 test "graves that reburials join are ready as one group" {
   holds = decide(cemetery(), [])
-  expect labels(holds.ready.map(group => group.places)) == ["A/1 A/2 B/1", "B/2"]
+  expect labels(holds.ready.map(linked => linked.places)) == ["A/1 A/2 B/1", "B/2"]
   expect holds.unresolved.is_empty() and holds.problems.is_empty()
 }
 
 test "one problem holds its whole group, and every held grave is accounted for" {
   all = cemetery()
   holds = decide(all, [Problem(:bad_value, [all[3]], "")])
-  expect labels(holds.ready.map(group => group.places)) == ["B/2"]
+  expect labels(holds.ready.map(linked => linked.places)) == ["B/2"]
   expect holds.unresolved == all[..4]
   expect summarize(holds.problems) == ["linked 1", "linked 2 3"]
 }

@@ -118,7 +118,7 @@ fn write_report(found: [Problem], file: cli.File?) {
 }
 
 fn print_summary(planned: Plan, progress: Progress, problem_count: Int, options: Options) {
-  planned_count = planned.groups.sum(group => group.graves.size)
+  planned_count = planned.requests.sum(request => request.graves.size)
   saved = if options.is_dry_run {
     "{planned_count} to save"
   } else {

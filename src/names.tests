@@ -72,7 +72,7 @@ test "a person is recognized however their name is typed, and nobody else is" (s
   name = pick(known, edit rng)
   first = Row { id: "1", name: typed(name, edit rng), location: "A1", died: "1890" }
   saved = Cemetery {
-    graves: Map.of(planned([first]).groups[0].graves, grave => (grave.place, grave)),
+    graves: Map.of(planned([first]).requests[0].graves, grave => (grave.place, grave)),
   }
 
   for other in known {

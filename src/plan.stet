@@ -1,5 +1,6 @@
 // Decides what one run sends to the new service, and what it tells the staff.
-part bearing, fieldwork, guarantees, waiting, proofs/list_lemmas, proofs/plan_lemmas
+part plan/fieldwork, plan/guarantees, plan/listed_problems, plan/waiting
+part proofs/list_lemmas, proofs/plan_lemmas
 
 import json { Json }
 import ./dates { Date, Day }
@@ -25,19 +26,19 @@ pub data Cemetery {
 pub data RoomChange is Json { place: Place, room: Room }
 
 // What one request saves, as a whole or not at all.
-pub data Group {
+pub data Request {
   graves: List<Grave>,
   untraced: List<Entry>,  // to create or replace
   traced: List<Text>,     // the ids to take off the untraced list
   areas: List<Area>,      // wherever those entries' new or saved locations could mean
 }
 
-fn Group.is_empty(self) -> Bool {
+fn Request.is_empty(self) -> Bool {
   @graves.is_empty() and @untraced.is_empty() and @traced.is_empty()
 }
 
-pub fn Group.with_doubts(self, doubts: Doubts) -> Group {
-  Group {
+pub fn Request.with_doubts(self, doubts: Doubts) -> Request {
+  Request {
     ..self,
     graves: @graves.map(grave => {
       if doubts.cover(grave.place) { Grave { ..grave, room: grave.room.withheld() } } else { grave }
@@ -51,10 +52,10 @@ pub data Plan {
   withheld_rooms: List<RoomChange>,
   corrected_rooms: List<RoomChange>,
   new_sections: List<Text>,
-  groups: List<Group>,
+  requests: List<Request>,
   released_rooms: List<RoomChange>,
   shown_rooms: List<RoomChange>,  // those still showing once rooms are withheld and corrected
-  waiting: List<Group>,           // not sent, since they reach outside the chosen sections
+  waiting: List<Request>,         // not sent, since they reach outside the chosen sections
   problems: List<Problem>,        // in the whole cemetery
   reported: List<Problem>,        // what staff are told
   // The counts are of the chosen sections.
@@ -75,8 +76,8 @@ pub fn Plan.new(
   proved require rows.all_distinct(row => row.id), is_by_place(saved)
 
   // **Nothing is invented or lost** between the register's rows and the graves that are sent.
-  claim every group in result.groups {
-    every grave in group.graves {
+  claim every request in result.requests {
+    every grave in request.graves {
       has_just_its_rows(grave, rows, Sections(saved.sections + result.new_sections))
     }
   }
@@ -95,8 +96,8 @@ pub fn Plan.new(
   sections = places.known_sections(named_sections, saved.sections)
   register = Survey(rows, sections.all, today, staff_findings)
   planned = plan_for(register, saved, sections.missing, scope)
-  prove every group in planned.groups {
-    every grave in group.graves { has_just_its_rows(grave, rows, sections.all) }
+  prove every request in planned.requests {
+    every grave in request.graves { has_just_its_rows(grave, rows, sections.all) }
   } by {
     rows_are_copied(grave, rows, sections.all, register, planned.problems)
   }
@@ -111,8 +112,8 @@ fn plan_for(register: Survey, saved: Cemetery, new_sections: [Text], scope: Scop
   claim every problem in register.problems { result.problems.has(problem) }
 
   // **Only the chosen sections.** No grave outside them is sent, and nothing waits without cause.
-  claim every group in result.groups { not reaches_outside(group, scope, register.sections) }
-  claim every group in result.waiting { reaches_outside(group, scope, register.sections) }
+  claim every request in result.requests { not reaches_outside(request, scope, register.sections) }
+  claim every request in result.waiting { reaches_outside(request, scope, register.sections) }
 
   // Nor is any room released there, or any count raised.
   claim every change in result.released_rooms { is_chosen(change.place, scope) }
@@ -124,13 +125,13 @@ fn plan_for(register: Survey, saved: Cemetery, new_sections: [Text], scope: Scop
   claim lists_all_within(scope, result.reported, result.problems, register)
 
   // **Every grave that's sent is true to its records.**
-  claim every group in result.groups {
-    every grave in group.graves { is_as_recorded(grave, register) }
+  claim every request in result.requests {
+    every grave in request.graves { is_as_recorded(grave, register) }
   }
 
   // **Held back whole.** A grave isn't sent if a problem names any of its records.
-  claim every group in result.groups {
-    every grave in group.graves {
+  claim every request in result.requests {
+    every grave in request.graves {
       not has_problem(grave.place, register.records, result.problems)
     }
   }
@@ -140,28 +141,28 @@ fn plan_for(register: Survey, saved: Cemetery, new_sections: [Text], scope: Scop
     if record.location is :exact(place) {
       has_problem(place, register.records, result.problems)
         or is_converted(place, register, saved, [])
-        or any group in result.groups { is_converted(place, register, saved, group.graves) }
-        or any group in result.waiting { is_converted(place, register, saved, group.graves) }
+        or any request in result.requests { is_converted(place, register, saved, request.graves) }
+        or any request in result.waiting { is_converted(place, register, saved, request.graves) }
     }
   }
 
   // **One resting place.** Each request completes the history of everyone who's in it.
-  claim every group in result.groups {
-    every grave in group.graves {
+  claim every request in result.requests {
+    every grave in request.graves {
       every record in records.all_at(grave.place, register.records) {
-        has_one_place(record, register, saved, group)
+        has_one_place(record, register, saved, request)
       }
     }
   }
 
   // **Untraced burials.** Each entry that's sent is a copy of a record that has no problem, and its
   // request completes that person's history.
-  claim every group in result.groups {
-    every entry in group.untraced {
+  claim every request in result.requests {
+    every entry in request.untraced {
       any record in register.records {
         is_entry_of(entry, record, register)
           and not is_named(record, result.problems)
-          and has_one_place(record, register, saved, group)
+          and has_one_place(record, register, saved, request)
       }
     }
   }
@@ -171,27 +172,27 @@ fn plan_for(register: Survey, saved: Cemetery, new_sections: [Text], scope: Scop
     record.location is :exact(_)
       or is_named(record, result.problems)
       or is_listed(record, register, saved.untraced)
-      or any group in result.groups { is_listed(record, register, group.untraced) }
-      or any group in result.waiting { is_listed(record, register, group.untraced) }
+      or any request in result.requests { is_listed(record, register, request.untraced) }
+      or any request in result.waiting { is_listed(record, register, request.untraced) }
   }
 
   // **Never both in a grave and on the list, and never in neither,** whichever requests take
   // effect.
-  claim every group in result.groups {
-    puts_nobody_in_both(group, saved) and loses_no_entry(group, saved)
+  claim every request in result.requests {
+    puts_nobody_in_both(request, saved) and loses_no_entry(request, saved)
   }
 
-  claim every group in result.groups {
-    every other in result.groups {
-      every entry in group.untraced {
+  claim every request in result.requests {
+    every other in result.requests {
+      every entry in request.untraced {
         every grave in other.graves { not has_burial(grave, entry.id()) }
       }
     }
   }
 
   // **No false room.** A grave that's in doubt is only ever saved with its room withheld,
-  claim every group in result.groups {
-    every grave in group.graves {
+  claim every request in result.requests {
+    every grave in request.graves {
       grave.room.is_withheld or not is_in_doubt(grave.place, register, result.problems)
     }
   }
@@ -212,8 +213,8 @@ fn plan_for(register: Survey, saved: Cemetery, new_sections: [Text], scope: Scop
 
   // **No room on a missed record.** Whichever problems are found, room only shows where it may: in
   // a grave that's sent,
-  claim every group in result.groups {
-    every grave in group.graves { grave.room.is_withheld or may_show_room(grave, register) }
+  claim every request in result.requests {
+    every grave in request.graves { grave.room.is_withheld or may_show_room(grave, register) }
   }
 
   // in one whose room is changed,
@@ -231,8 +232,8 @@ fn plan_for(register: Survey, saved: Cemetery, new_sections: [Text], scope: Scop
   }
 
   // **No probe is forgotten.** No change takes a probe's date off a room, or makes it earlier.
-  claim every group in result.groups {
-    every grave in group.graves { keeps_probe(grave.room, grave.place, saved) }
+  claim every request in result.requests {
+    every grave in request.graves { keeps_probe(grave.room, grave.place, saved) }
   }
 
   claim every change in result.withheld_rooms + result.corrected_rooms + result.released_rooms {
@@ -240,15 +241,15 @@ fn plan_for(register: Survey, saved: Cemetery, new_sections: [Text], scope: Scop
   }
 
   // **Nothing that's saved is dropped or changed** when its grave is rewritten.
-  claim every group in result.groups {
-    every grave in group.graves {
+  claim every request in result.requests {
+    every grave in request.graves {
       if saved.graves.get(grave.place) is some(was) { differences.keeps(was, grave) }
     }
   }
 
   // **No repeats.** A grave is only sent if the service lacks it, or has other burials in it.
-  claim every group in result.groups {
-    every grave in group.graves {
+  claim every request in result.requests {
+    every grave in request.graves {
       if saved.graves.get(grave.place) is some(other) {
         other.burials != grave.burials or other.former_burials != grave.former_burials
       }
@@ -279,11 +280,11 @@ fn plan_for(register: Survey, saved: Cemetery, new_sections: [Text], scope: Scop
 
   prove is_settled(register, saved, decided.ready, found, doubts)
 
-  (groups, finished) = split_off_finished(decided.ready, register, saved, doubts)
-  proof split_graves_are_fit(groups, finished, register, saved, decided.ready, found, doubts)
-  proof groups_are_complete(groups, finished, register, saved, decided.ready, found, doubts)
-  proof list_is_kept(groups, finished, register, saved, decided.ready, found, doubts)
-  proof sent_entries_are_in_no_grave(groups, register, saved, found)
+  (requests, finished) = split_off_finished(decided.ready, register, saved, doubts)
+  proof split_graves_are_fit(requests, finished, register, saved, decided.ready, found, doubts)
+  proof requests_are_complete(requests, finished, register, saved, decided.ready, found, doubts)
+  proof list_is_kept(requests, finished, register, saved, decided.ready, found, doubts)
+  proof sent_entries_are_in_no_grave(requests, register, saved, found)
 
   // Such as an empty plot that staff have entered in the new service.
   unrecorded = saved.graves.values()
@@ -294,7 +295,7 @@ fn plan_for(register: Survey, saved: Cemetery, new_sections: [Text], scope: Scop
   unchanged = finished + unrecorded
   wanted = unchanged.map(grave => with_count_for(scope, grave, saved))
   corrections = rooms_to_correct(wanted, saved)
-  withheld_rooms = rooms_to_withhold(register, saved, doubts, groups)
+  withheld_rooms = rooms_to_withhold(register, saved, doubts, requests)
   corrected_rooms = corrections.filter(change => not saved.graves[change.place].room.is_withheld)
   released_rooms =
     corrections.filter(it => saved.graves[it.place].room.is_withheld and scope.has(it.place))
@@ -330,7 +331,7 @@ fn plan_for(register: Survey, saved: Cemetery, new_sections: [Text], scope: Scop
         prove same.room != grave.room or same == grave
         prove same.room == grave.room or has_change(corrections, place)
       } else {
-        prove is_sent_or_finished(place, groups, finished)
+        prove is_sent_or_finished(place, requests, finished)
         prove has_change(withheld_rooms, place)
       }
     }
@@ -342,17 +343,17 @@ fn plan_for(register: Survey, saved: Cemetery, new_sections: [Text], scope: Scop
   }
 
   all_problems = register.problems + compared.problems + decided.problems + notices
-  (sent, waiting) = split_off_waiting(groups, scope, register.sections)
+  (sent, waiting) = split_off_waiting(requests, scope, register.sections)
   held = Set.of(unresolved.filter_map(record => record.place()) + compared.disputed)
   Plan {
     withheld_rooms,
     corrected_rooms,
     new_sections,
-    groups: sent,
+    requests: sent,
     released_rooms,
     shown_rooms: rooms_shown_by(wanted).filter(it => not saved.graves[it.place].room.is_withheld),
     reported: problems_within(scope, all_problems, register, saved)
-      + waiting.flat_map(group => group.waiting_problems(scope, register.sections)),
+      + waiting.flat_map(request => request.waiting_problems(scope, register.sections)),
     waiting,
     problems: all_problems,
     finished_count: finished.count(grave => scope.has(grave.place)),
@@ -364,19 +365,19 @@ fn plan_for(register: Survey, saved: Cemetery, new_sections: [Text], scope: Scop
   }
 }
 
-// Returns the ready groups without the graves that the service has already, and then those graves.
+// Returns a request for each Linked that the service lacks any of, and then the graves that it has.
 fn split_off_finished(
   ready: [Linked],
   register: Survey,
   saved: Cemetery,
   doubts: Doubts,
-) -> (List<Group>, List<Grave>) {
+) -> (List<Request>, List<Grave>) {
   claim is_split(ready, result.0, result.1, register, saved, doubts)
 
   listed = Map.of(saved.untraced, entry => (entry.id(), entry))
-  var groups = List<Group>(), finished = List<Grave>()
-  for at, group in ready {
-    invariant every sent in groups {
+  var requests = List<Request>(), finished = List<Grave>()
+  for at, linked in ready {
+    invariant every sent in requests {
       any it in ready { is_unsaved_part(sent, it, register, saved, doubts) }
     }
 
@@ -387,35 +388,35 @@ fn split_off_finished(
     }
 
     invariant every done in ready[..at] {
-      every place in done.places { is_sent_or_finished(place, groups, finished) }
+      every place in done.places { is_sent_or_finished(place, requests, finished) }
     }
 
     invariant every done in ready[..at] {
-      every record in done.untraced { is_listed_or_sent(record, groups, register, saved) }
+      every record in done.untraced { is_listed_or_sent(record, requests, register, saved) }
     }
 
-    rebuilt = group.places.map(place => with_room(register.graves[place], register, saved, doubts))
-    prove every i in 0..group.places.size {
-      rebuilt[i].place == group.places[i] and is_rebuilt(rebuilt[i], register, saved, doubts)
+    rebuilt = linked.places.map(place => with_room(register.graves[place], register, saved, doubts))
+    prove every i in 0..linked.places.size {
+      rebuilt[i].place == linked.places[i] and is_rebuilt(rebuilt[i], register, saved, doubts)
     }
 
-    request = request_for(rebuilt, group.untraced, register, saved, listed)
-    prove is_unsaved_part(request, group, register, saved, doubts)
+    request = request_for(rebuilt, linked.untraced, register, saved, listed)
+    prove is_unsaved_part(request, linked, register, saved, doubts)
     finished.append(rebuilt.filter(grave => is_saved(grave, saved)))
-    if not request.is_empty() { groups.push(request) }
+    if not request.is_empty() { requests.push(request) }
   }
 
-  (groups, finished)
+  (requests, finished)
 }
 
-// What the service lacks of one group's graves and untraced burials.
+// What the service lacks of one Linked's graves and untraced burials.
 fn request_for(
   rebuilt: [Grave],
   lost: [Record],
   register: Survey,
   saved: Cemetery,
   listed: Map<Text, Entry>,
-) -> Group {
+) -> Request {
   proved require is_index_of(listed, saved.untraced)
   claim result.graves == rebuilt.filter(grave => not is_saved(grave, saved))
   claim every entry in result.untraced {
@@ -442,7 +443,7 @@ fn request_for(
     .filter(entry => listed.get(entry.id()) != entry)
   replaced = (entries.map(entry => entry.id()) + traced).filter_map(id => copy listed.get(id))
   areas = untraced.areas_of(entries + replaced, register.sections)
-  Group {
+  Request {
     graves: rebuilt.filter(grave => not is_saved(grave, saved)),
     untraced: entries,
     traced,
@@ -474,7 +475,7 @@ fn rooms_to_withhold(
   register: Survey,
   saved: Cemetery,
   doubts: Doubts,
-  groups: [Group],
+  requests: [Request],
 ) -> List<RoomChange> {
   claim every change in result {
     change.room.is_withheld and keeps_probe(change.room, change.place, saved)
@@ -485,12 +486,12 @@ fn rooms_to_withhold(
   }
 
   claim every grave in saved.graves.values() {
-    if not grave.room.is_withheld and is_sent_or_finished(grave.place, groups, []) {
+    if not grave.room.is_withheld and is_sent_or_finished(grave.place, requests, []) {
       has_change(result, grave.place)
     }
   }
 
-  outdated = Set.of(groups.flat_map(group => group.graves.map(grave => grave.place)))
+  outdated = Set.of(requests.flat_map(request => request.graves.map(grave => grave.place)))
   saved.graves.values()
     .filter(grave => if grave.room.is_withheld {
       probed_room(grave, register, saved).probed != grave.room.probed

@@ -9,10 +9,10 @@ fn first_plan(rows: [Row], found: [Finding] = []) -> Plan {
   Plan(rows, Cemetery {}, ["A", "B"], "2027-01-07", found)
 }
 
-// Each group that's saved, as in "A/1 Ann Bob (room 1) + B/1 Cy (withheld)".
+// Each request that's saved, as in "A/1 Ann Bob (room 1) + B/1 Cy (withheld)".
 fn saved(plan: Plan) -> List<Text> {
-  plan.groups.map(group => {
-    group.graves
+  plan.requests.map(request => {
+    request.graves
       .map(grave => {
         words = [grave.place.label()] + grave.burials.map(burial => burial.name)
         "{words.join(" ")} ({describe(grave.room)})"
@@ -50,7 +50,7 @@ test "a reburial that can't be placed holds back the grave that it came from" {
 }
 
 fn converted(rows: [Row]) -> Cemetery {
-  all = first_plan(rows).groups.flat_map(group => group.graves)
+  all = first_plan(rows).requests.flat_map(request => request.graves)
   Cemetery { sections: ["A", "B"], graves: Map.of(all, grave => (grave.place, grave)) }
 }
 
@@ -159,7 +159,7 @@ test "a probe loses a place for each burial that could be on or after its day" {
   )
   count: findings.Places = each(0, 2)
   plan = first_plan([Row { ..ann, capacity: "", depth: "4" }, row], [probed("A/1", count)])
-  expect plan.groups[0].graves[0].room.places == max(count - used, 0)
+  expect plan.requests[0].graves[0].room.places == max(count - used, 0)
 }
 
 test "a probe loses no place for someone who had been reburied by its day" {

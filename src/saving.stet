@@ -2,7 +2,7 @@
 import ./graves { Grave, Room }
 import ./holds { Doubts }
 import ./places { Place }
-import ./plan { Group, Plan, RoomChange }
+import ./plan { Request, Plan, RoomChange }
 import ./problems { Problem }
 import ./service { Refusal, Revision, Service }
 
@@ -23,51 +23,51 @@ spec fn are_made(changes: [RoomChange]) -> Bool {
   }
 }
 
-// Whether `sent` is the planned group, with at most more of its rooms withheld.
-spec fn is_as_planned(sent: Group, group: Group) -> Bool {
-  sent.untraced == group.untraced
-    and sent.traced == group.traced
-    and sent.graves.size == group.graves.size
-    and every i, grave in group.graves {
+// Whether `sent` is the planned request, with at most more of its rooms withheld.
+spec fn is_as_planned(sent: Request, request: Request) -> Bool {
+  sent.untraced == request.untraced
+    and sent.traced == request.traced
+    and sent.graves.size == request.graves.size
+    and every i, grave in request.graves {
       sent.graves[i] == grave
         or sent.graves[i] == Grave { ..grave, room: Room { ..grave.room, is_withheld: true } }
     }
 }
 
-spec fn is_accepted(group: Group) -> Bool {
-  any Service.save_graves(_, _, sent) returned _ { is_as_planned(sent, group) }
+spec fn is_accepted(request: Request) -> Bool {
+  any Service.save_graves(_, _, sent) returned _ { is_as_planned(sent, request) }
 }
 
-spec fn is_noted(group: Group, refusals: [Problem], refused_entries: [Problem]) -> Bool {
-  every grave in group.graves {
+spec fn is_noted(request: Request, refusals: [Problem], refused_entries: [Problem]) -> Bool {
+  every grave in request.graves {
     any problem in refusals {
       problem.kind == :refused and problem.graves == [grave.place.label()]
     }
   }
-    and every entry in group.untraced {
+    and every entry in request.untraced {
       any problem in refused_entries { problem.record_ids.has(entry.id()) }
     }
-    and (group.graves.size > 0 or refused_entries.size > 0)
+    and (request.graves.size > 0 or refused_entries.size > 0)
 }
 
 spec fn is_held_by_refusal(place: Place, planned: Plan, progress: Progress) -> Bool {
-  any group in planned.groups {
-    holds.includes(group.areas, place)
-      and is_noted(group, progress.refusals, progress.refused_entries)
+  any request in planned.requests {
+    holds.includes(request.areas, place)
+      and is_noted(request, progress.refusals, progress.refused_entries)
   }
 }
 
 pub fn save(planned: Plan, new_service: Service, planned_from: Revision, edit progress: Progress) {
-  // Only what's planned is sent, with at most more room withheld, and each group is sent whole.
+  // Only what's planned is sent, with at most more room withheld, and each request is sent whole.
   claim before Service.save_graves(_, _, sent) {
-    any group in planned.groups { is_as_planned(sent, group) }
+    any request in planned.requests { is_as_planned(sent, request) }
   }
 
   claim before Service.add_sections(_, _, names) { names == planned.new_sections }
   claim before Service.set_rooms(_, _, rooms) {
     every change in rooms {
       (change.room.is_withheld
-          and any group in planned.groups { holds.includes(group.areas, change.place) })
+          and any request in planned.requests { holds.includes(request.areas, change.place) })
         or (planned.withheld_rooms + planned.corrected_rooms + planned.released_rooms).has(change)
     }
   }
@@ -78,7 +78,7 @@ pub fn save(planned: Plan, new_service: Service, planned_from: Revision, edit pr
   }
 
   // If it finishes, every room has been changed but those that a refused entry holds back, and
-  // every group has been saved or its refusal noted.
+  // every request has been saved or its refusal noted.
   claim if succeeds { are_made(planned.withheld_rooms + planned.corrected_rooms) }
 
   claim if succeeds {
@@ -89,8 +89,8 @@ pub fn save(planned: Plan, new_service: Service, planned_from: Revision, edit pr
   }
 
   claim if succeeds {
-    every group in planned.groups {
-      is_accepted(group) or is_noted(group, progress.refusals, progress.refused_entries)
+    every request in planned.requests {
+      is_accepted(request) or is_noted(request, progress.refusals, progress.refused_entries)
     }
   }
 
@@ -103,8 +103,8 @@ pub fn save(planned: Plan, new_service: Service, planned_from: Revision, edit pr
   // The plan's rooms count on its changes to the untraced list, so those go first. If one is
   // refused, its burials are unresolved after all, and no room may show where they might be.
   var doubts = Doubts([], []), shown = copy planned.shown_rooms
-  for at, group in planned.groups {
-    invariant every done in planned.groups[..at] {
+  for at, request in planned.requests {
+    invariant every done in planned.requests[..at] {
       done.areas.is_empty()
         or is_accepted(done)
         or is_noted(done, progress.refusals, progress.refused_entries)
@@ -114,12 +114,12 @@ pub fn save(planned: Plan, new_service: Service, planned_from: Revision, edit pr
       not doubts.cover(place) or is_held_by_refusal(place, planned, progress)
     }
 
-    if group.areas.is_empty() { continue }
-    sent = group.with_doubts(doubts)
-    if save_group(sent, new_service, edit revision, edit progress) {
+    if request.areas.is_empty() { continue }
+    sent = request.with_doubts(doubts)
+    if save_request(sent, new_service, edit revision, edit progress) {
       shown.append(plan.rooms_shown_by(sent.graves))
     } else {
-      doubts.add(group.areas)
+      doubts.add(request.areas)
     }
   }
 
@@ -128,8 +128,8 @@ pub fn save(planned: Plan, new_service: Service, planned_from: Revision, edit pr
     .map(it => RoomChange { ..it, room: it.room.withheld() })
   revision = change_rooms(doubted, new_service, revision, edit progress.refused_rooms)
 
-  for at, group in planned.groups {
-    invariant every i, done in planned.groups {
+  for at, request in planned.requests {
+    invariant every i, done in planned.requests {
       (i >= at and done.areas.is_empty())
         or is_accepted(done)
         or is_noted(done, progress.refusals, progress.refused_entries)
@@ -139,46 +139,46 @@ pub fn save(planned: Plan, new_service: Service, planned_from: Revision, edit pr
       not doubts.cover(place) or is_held_by_refusal(place, planned, progress)
     }
 
-    if not group.areas.is_empty() { continue }
-    _ = save_group(group.with_doubts(doubts), new_service, edit revision, edit progress)
+    if not request.areas.is_empty() { continue }
+    _ = save_request(request.with_doubts(doubts), new_service, edit revision, edit progress)
   }
 
   released = planned.released_rooms.filter(change => not doubts.cover(change.place))
   _ = change_rooms(released, new_service, revision, edit progress.refused_rooms)
 }
 
-// Returns false if it's refused, which mustn't keep every later group from being saved, run after
+// Returns false if it's refused, which mustn't keep every later request from being saved, run after
 // run.
-fn save_group(
-  group: Group,
+fn save_request(
+  request: Request,
   new_service: Service,
   edit revision: Revision,
   edit progress: Progress,
 ) -> Bool {
-  claim before Service.save_graves(_, _, sent) { sent == group }
+  claim before Service.save_graves(_, _, sent) { sent == request }
   claim if succeeds {
     if result {
-      any Service.save_graves(_, _, sent) returned _ { sent == group }
+      any Service.save_graves(_, _, sent) returned _ { sent == request }
     } else {
-      is_noted(group, progress.refusals, progress.refused_entries)
+      is_noted(request, progress.refusals, progress.refused_entries)
     }
   }
 
   claim every problem in (old progress).refusals { progress.refusals.has(problem) }
   claim every problem in (old progress).refused_entries { progress.refused_entries.has(problem) }
 
-  revision = new_service.save_graves(revision, group) catch Refusal(refusal) {
-    progress.refusals.append(group.graves.map(grave => refusal_problem(grave, refusal)))
+  revision = new_service.save_graves(revision, request) catch Refusal(refusal) {
+    progress.refusals.append(request.graves.map(grave => refusal_problem(grave, refusal)))
 
     // Someone who was traced is listed with their grave, if that was sent.
-    if not group.untraced.is_empty() or group.graves.is_empty() {
-      progress.refused_entries.push(refused_entries_problem(group, refusal))
+    if not request.untraced.is_empty() or request.graves.is_empty() {
+      progress.refused_entries.push(refused_entries_problem(request, refusal))
     }
 
     return false
   }
 
-  progress.saved_count += group.graves.size
+  progress.saved_count += request.graves.size
   true
 }
 
@@ -233,11 +233,11 @@ fn refusal_problem(grave: Grave, refusal: Refusal) -> Problem {
   }
 }
 
-fn refused_entries_problem(group: Group, refusal: Refusal) -> Problem {
+fn refused_entries_problem(request: Request, refusal: Refusal) -> Problem {
   Problem {
     kind: :refused,
     graves: ["untraced"],
-    record_ids: group.untraced.map(entry => entry.id()) + group.traced,
+    record_ids: request.untraced.map(entry => entry.id()) + request.traced,
     detail: refusal.reason,
   }
 }

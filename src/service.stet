@@ -6,7 +6,7 @@ import json { Json }
 import uuid
 import web
 import ./graves { Grave }
-import ./plan { Cemetery, Group, RoomChange }
+import ./plan { Cemetery, Request, RoomChange }
 import ./untraced { Entry }
 
 pub type Service { api: web.Client }
@@ -80,10 +80,10 @@ pub fn Service.add_sections(self, revision: Revision, names: [Text]) -> Revision
   @change("/sections", json.object().put("revision", revision).put("sections", names).finish())
 }
 
-pub fn Service.save_graves(self, revision: Revision, group: Group) -> Revision {
-  var body = json.object().put("revision", revision).put("graves", group.graves)
-  if not group.untraced.is_empty() { body = body.put("untraced", group.untraced) }
-  if not group.traced.is_empty() { body = body.put("traced", group.traced) }
+pub fn Service.save_graves(self, revision: Revision, request: Request) -> Revision {
+  var body = json.object().put("revision", revision).put("graves", request.graves)
+  if not request.untraced.is_empty() { body = body.put("untraced", request.untraced) }
+  if not request.traced.is_empty() { body = body.put("traced", request.traced) }
   @change("/graves", body.finish())
 }
 

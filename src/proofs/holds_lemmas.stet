@@ -38,9 +38,9 @@ spec fn are_places_of(linked: Linked, group: [Record]) -> Bool {
     and every record in linked.untraced { group.has(record) and record.location is :vague(_) }
 }
 
-// `waiting` names only the records of groups that have a problem.
-spec fn names_only_held(waiting: [Problem], groups: [List<Record>], found: [Problem]) -> Bool {
-  every problem in waiting {
+// `knock_on` names only the records of groups that have a problem.
+spec fn names_only_held(knock_on: [Problem], groups: [List<Record>], found: [Problem]) -> Bool {
+  every problem in knock_on {
     every id in problem.record_ids {
       any group in groups {
         not is_sound(group, found) and any record in group { record.id == id }
@@ -49,9 +49,9 @@ spec fn names_only_held(waiting: [Problem], groups: [List<Record>], found: [Prob
   }
 }
 
-spec fn is_reported(group: [Record], troubled: Set<Text>, waiting: [Problem]) -> Bool {
+spec fn is_reported(group: [Record], troubled: Set<Text>, knock_on: [Problem]) -> Bool {
   every record in group {
-    if not is_named(record, waiting) and not troubled.has(record.id) {
+    if not is_named(record, knock_on) and not troubled.has(record.id) {
       record.location is :exact(_)
         and any other in group { other.location == record.location and troubled.has(other.id) }
     }
@@ -78,11 +78,11 @@ proof fn sound_group_stays_sound(
   groups: [List<Record>],
   all: [Record],
   found: [Problem],
-  waiting: [Problem],
+  knock_on: [Problem],
 ) {
   require all.all_distinct(record => record.id), are_groups_of(groups, all), groups.has(group)
-  require is_sound(group, found), names_only_held(waiting, groups, found)
-  claim is_sound(group, found + waiting)
+  require is_sound(group, found), names_only_held(knock_on, groups, found)
+  claim is_sound(group, found + knock_on)
 }
 
 proof fn sound_group_is_ready(linked: Linked, group: [Record], all: [Record], found: [Problem]) {

@@ -19,32 +19,32 @@ proof fn burials_have_records(register: Survey) {
 }
 
 proof fn request_keeps_list(
-  sent: Group,
-  group: Linked,
+  sent: Request,
+  linked: Linked,
   register: Survey,
   saved: Cemetery,
   ready: [Linked],
   found: [Problem],
   doubts: Doubts,
 ) {
-  require is_settled(register, saved, ready, found, doubts), ready.has(group)
-  require is_unsaved_part(sent, group, register, saved, doubts)
+  require is_settled(register, saved, ready, found, doubts), ready.has(linked)
+  require is_unsaved_part(sent, linked, register, saved, doubts)
   claim puts_nobody_in_both(sent, saved)
   claim loses_no_entry(sent, saved)
   claim has_sound_entries(sent, register, saved, found)
 
-  prove holds.is_ready(group, register.records, found)
+  prove holds.is_ready(linked, register.records, found)
   prove differences.reports_changed(saved.untraced, register, found)
-  prove every record in group.untraced {
+  prove every record in linked.untraced {
     register.records.has(record) and record.location is :vague(_) and not is_named(record, found)
   }
 
-  prove every record in group.untraced { has_one_place(record, register, saved, sent) } by {
-    person_has_one_place(record, sent, group, register, saved, ready, found, doubts)
+  prove every record in linked.untraced { has_one_place(record, register, saved, sent) } by {
+    person_has_one_place(record, sent, linked, register, saved, ready, found, doubts)
   }
 
   prove every was in saved.untraced {
-    every place in group.places {
+    every place in linked.places {
       if register.graves.get(place) is some(grave) and has_burial(grave, was.id()) {
         keeps_entry(grave, was)
       }
@@ -55,7 +55,7 @@ proof fn request_keeps_list(
 }
 
 spec fn has_sound_entries(
-  sent: Group,
+  sent: Request,
   register: Survey,
   saved: Cemetery,
   found: [Problem],
@@ -71,7 +71,7 @@ spec fn has_sound_entries(
 }
 
 proof fn list_is_kept(
-  groups: [Group],
+  requests: [Request],
   finished: [Grave],
   register: Survey,
   saved: Cemetery,
@@ -80,31 +80,31 @@ proof fn list_is_kept(
   doubts: Doubts,
 ) {
   require is_settled(register, saved, ready, found, doubts)
-  require is_split(ready, groups, finished, register, saved, doubts)
-  claim every sent in groups {
+  require is_split(ready, requests, finished, register, saved, doubts)
+  claim every sent in requests {
     puts_nobody_in_both(sent, saved)
       and loses_no_entry(sent, saved)
       and has_sound_entries(sent, register, saved, found)
   } by {
-    if ready.first_where(it => is_unsaved_part(sent, it, register, saved, doubts)) is some(group) {
-      request_keeps_list(sent, group, register, saved, ready, found, doubts)
+    if ready.first_where(it => is_unsaved_part(sent, it, register, saved, doubts)) is some(linked) {
+      request_keeps_list(sent, linked, register, saved, ready, found, doubts)
     }
   }
 }
 
 proof fn sent_entries_are_in_no_grave(
-  groups: [Group],
+  requests: [Request],
   register: Survey,
   saved: Cemetery,
   found: [Problem],
 ) {
-  require every sent in groups { has_sound_entries(sent, register, saved, found) }
-  require every sent in groups {
+  require every sent in requests { has_sound_entries(sent, register, saved, found) }
+  require every sent in requests {
     every grave in sent.graves { is_as_recorded(grave, register) }
   }
 
-  claim every sent in groups {
-    every other in groups {
+  claim every sent in requests {
+    every other in requests {
       every entry in sent.untraced {
         every grave in other.graves { not has_burial(grave, entry.id()) }
       }

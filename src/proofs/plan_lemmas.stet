@@ -20,7 +20,7 @@ spec fn is_settled(
           or (doubts.cover(place) and differences.names_all_at(place, register.records, found)))
     }
     and differences.reports_changed(saved.untraced, register, found)
-    and every group in ready { holds.is_ready(group, register.records, found) }
+    and every linked in ready { holds.is_ready(linked, register.records, found) }
     and every record in register.records {
       if record.location is :exact(place) {
         has_problem(place, register.records, found) or is_among(place, ready)
@@ -51,7 +51,7 @@ spec fn allows_for_untraced(place: Place, register: Survey) -> Bool {
 }
 
 spec fn is_among(place: Place, ready: [Linked]) -> Bool {
-  any group in ready { group.places.has(place) }
+  any linked in ready { linked.places.has(place) }
 }
 
 spec fn is_rebuilt(grave: Grave, register: Survey, saved: Cemetery, doubts: Doubts) -> Bool {
@@ -59,28 +59,28 @@ spec fn is_rebuilt(grave: Grave, register: Survey, saved: Cemetery, doubts: Doub
     and grave == with_room(rebuilt, register, saved, doubts)
 }
 
-// Whether `sent` is the part of a ready group that the service lacks.
+// Whether `sent` is the part of a ready Linked that the service lacks.
 spec fn is_unsaved_part(
-  sent: Group,
-  group: Linked,
+  sent: Request,
+  linked: Linked,
   register: Survey,
   saved: Cemetery,
   doubts: Doubts,
 ) -> Bool {
   every grave in sent.graves {
-    group.places.has(grave.place)
+    linked.places.has(grave.place)
       and is_rebuilt(grave, register, saved, doubts)
       and not is_saved(grave, saved)
   }
-    and every place in group.places { is_converted(place, register, saved, sent.graves) }
+    and every place in linked.places { is_converted(place, register, saved, sent.graves) }
     and every entry in sent.untraced {
-      any record in group.untraced { is_entry_of(entry, record, register) }
+      any record in linked.untraced { is_entry_of(entry, record, register) }
     }
-    and every record in group.untraced {
+    and every record in linked.untraced {
       is_listed(record, register, saved.untraced + sent.untraced)
     }
     and every id in sent.traced {
-      any place in group.places { is_rebuilt_with(id, place, register) }
+      any place in linked.places { is_rebuilt_with(id, place, register) }
     }
     and every entry in saved.untraced {
       every grave in sent.graves {
@@ -100,41 +100,41 @@ spec fn is_index_of(by_id: Map<Text, Entry>, entries: [Entry]) -> Bool {
 
 spec fn is_listed_or_sent(
   record: Record,
-  groups: [Group],
+  requests: [Request],
   register: Survey,
   saved: Cemetery,
 ) -> Bool {
   is_listed(record, register, saved.untraced)
-    or any group in groups { is_listed(record, register, group.untraced) }
+    or any request in requests { is_listed(record, register, request.untraced) }
 }
 
-spec fn is_sent_or_finished(place: Place, groups: [Group], finished: [Grave]) -> Bool {
-  any grave in finished { grave.place == place } or any group in groups {
-    any grave in group.graves { grave.place == place }
+spec fn is_sent_or_finished(place: Place, requests: [Request], finished: [Grave]) -> Bool {
+  any grave in finished { grave.place == place } or any request in requests {
+    any grave in request.graves { grave.place == place }
   }
 }
 
 spec fn is_split(
   ready: [Linked],
-  groups: [Group],
+  requests: [Request],
   finished: [Grave],
   register: Survey,
   saved: Cemetery,
   doubts: Doubts,
 ) -> Bool {
-  every sent in groups {
-    any group in ready { is_unsaved_part(sent, group, register, saved, doubts) }
+  every sent in requests {
+    any linked in ready { is_unsaved_part(sent, linked, register, saved, doubts) }
   }
     and every grave in finished {
       is_among(grave.place, ready)
         and is_rebuilt(grave, register, saved, doubts)
         and is_saved(grave, saved)
     }
-    and every group in ready {
-      every place in group.places { is_sent_or_finished(place, groups, finished) }
+    and every linked in ready {
+      every place in linked.places { is_sent_or_finished(place, requests, finished) }
     }
-    and every group in ready {
-      every record in group.untraced { is_listed_or_sent(record, groups, register, saved) }
+    and every linked in ready {
+      every record in linked.untraced { is_listed_or_sent(record, requests, register, saved) }
     }
 }
 
@@ -215,7 +215,7 @@ proof fn unrecorded_grave_is_empty(
 }
 
 proof fn split_graves_are_fit(
-  groups: [Group],
+  requests: [Request],
   finished: [Grave],
   register: Survey,
   saved: Cemetery,
@@ -224,9 +224,9 @@ proof fn split_graves_are_fit(
   doubts: Doubts,
 ) {
   require is_settled(register, saved, ready, found, doubts)
-  require is_split(ready, groups, finished, register, saved, doubts)
-  claim every group in groups {
-    every grave in group.graves { is_fit(grave, register, saved, found) }
+  require is_split(ready, requests, finished, register, saved, doubts)
+  claim every request in requests {
+    every grave in request.graves { is_fit(grave, register, saved, found) }
   } by {
     ready_grave_is_sound(grave, register, saved, ready, found, doubts)
   }
@@ -301,53 +301,53 @@ proof fn counts_are_wanted(
   }
 }
 
-// A ready group that has one of a person's burials has them all.
+// A ready Linked that has one of a person's burials has them all.
 proof fn history_is_in_group(
   history: [Record],
   at: Int,
-  group: Linked,
+  linked: Linked,
   register: Survey,
   found: [Problem],
 ) {
-  require holds.is_ready(group, register.records, found)
+  require holds.is_ready(linked, register.records, found)
   require people.is_chain(history, register.records, register.reburials)
-  require 0 <= at < history.size, holds.lies_in(history[at], group)
-  claim every step in history { holds.lies_in(step, group) }
+  require 0 <= at < history.size, holds.lies_in(history[at], linked)
+  claim every step in history { holds.lies_in(step, linked) }
 
   prove every i in 1..history.size {
-    holds.lies_in(history[i], group) == holds.lies_in(history[i - 1], group)
+    holds.lies_in(history[i], linked) == holds.lies_in(history[i - 1], linked)
   }
 }
 
 proof fn person_has_one_place(
   record: Record,
-  sent: Group,
-  group: Linked,
+  sent: Request,
+  linked: Linked,
   register: Survey,
   saved: Cemetery,
   ready: [Linked],
   found: [Problem],
   doubts: Doubts,
 ) {
-  require is_settled(register, saved, ready, found, doubts), ready.has(group)
-  require every place in group.places { is_converted(place, register, saved, sent.graves) }
-  require every it in group.untraced { is_listed(it, register, saved.untraced + sent.untraced) }
-  require register.records.has(record), holds.lies_in(record, group)
+  require is_settled(register, saved, ready, found, doubts), ready.has(linked)
+  require every place in linked.places { is_converted(place, register, saved, sent.graves) }
+  require every it in linked.untraced { is_listed(it, register, saved.untraced + sent.untraced) }
+  require register.records.has(record), holds.lies_in(record, linked)
   claim has_one_place(record, register, saved, sent)
 
   prove every it in register.records {
-    if holds.lies_in(it, group) {
+    if holds.lies_in(it, linked) {
       not is_named(it, found) and not is_named(it, register.problems)
     }
   }
 
   prove every it in register.records {
-    if holds.lies_in(it, group) { is_saved_once(it, register, saved, sent) }
+    if holds.lies_in(it, linked) { is_saved_once(it, register, saved, sent) }
   }
 
   if register.histories.first_where(it => it.has(record)) is some(history)
       and history.find(record) is some(at) {
-    history_is_in_group(history, at, group, register, found)
+    history_is_in_group(history, at, linked, register, found)
     prove not people.is_troubled(history, register.problems)
     prove people.is_whole(history)
     prove every step in history { is_saved_once(step, register, saved, sent) }
@@ -358,14 +358,14 @@ proof fn person_has_one_place(
     } by {
       if other.reburial_of == step.id {
         prove register.records.has(step) and holds.are_joined(step, other)
-        prove holds.lies_in(other, group)
+        prove holds.lies_in(other, linked)
       }
     }
   }
 }
 
-proof fn groups_are_complete(
-  groups: [Group],
+proof fn requests_are_complete(
+  requests: [Request],
   finished: [Grave],
   register: Survey,
   saved: Cemetery,
@@ -374,16 +374,16 @@ proof fn groups_are_complete(
   doubts: Doubts,
 ) {
   require is_settled(register, saved, ready, found, doubts)
-  require is_split(ready, groups, finished, register, saved, doubts)
-  claim every sent in groups {
+  require is_split(ready, requests, finished, register, saved, doubts)
+  claim every sent in requests {
     every grave in sent.graves {
       every record in records.all_at(grave.place, register.records) {
         has_one_place(record, register, saved, sent)
       }
     }
   } by {
-    if ready.first_where(it => is_unsaved_part(sent, it, register, saved, doubts)) is some(group) {
-      person_has_one_place(record, sent, group, register, saved, ready, found, doubts)
+    if ready.first_where(it => is_unsaved_part(sent, it, register, saved, doubts)) is some(linked) {
+      person_has_one_place(record, sent, linked, register, saved, ready, found, doubts)
     }
   }
 }

@@ -20,10 +20,10 @@ spec fn is_converted(place: Place, register: Survey, saved: Cemetery, sent: [Gra
 }
 
 // Whether it has a grave outside the chosen sections, or an entry that can't be in one of them.
-spec fn reaches_outside(group: Group, scope: Scope, sections: Sections) -> Bool {
+spec fn reaches_outside(request: Request, scope: Scope, sections: Sections) -> Bool {
   scope is :only(chosen)
-    and (any grave in group.graves { not chosen.has(grave.place.section) }
-      or any entry in group.untraced {
+    and (any grave in request.graves { not chosen.has(grave.place.section) }
+      or any entry in request.untraced {
         every area in entry.areas(sections) { area.section is some(name) and not chosen.has(name) }
       })
 }
@@ -94,7 +94,7 @@ spec fn has_change(changes: [RoomChange], place: Place) -> Bool {
 
 // Whether the service has the record's person in exactly one place once `sent` is saved. Their
 // history runs from a first burial to a last, and only that one can be shown as resting.
-spec fn has_one_place(record: Record, register: Survey, saved: Cemetery, sent: Group) -> Bool {
+spec fn has_one_place(record: Record, register: Survey, saved: Cemetery, sent: Request) -> Bool {
   opaque
   any history in register.histories {
     history.has(record)
@@ -114,7 +114,7 @@ spec fn has_one_place(record: Record, register: Survey, saved: Cemetery, sent: G
 
 // Whether the record's grave or its entry is sent or finished, and no other grave on the service
 // has the record.
-spec fn is_saved_once(record: Record, register: Survey, saved: Cemetery, sent: Group) -> Bool {
+spec fn is_saved_once(record: Record, register: Survey, saved: Cemetery, sent: Request) -> Bool {
   every place, grave in saved.graves {
     record.location == :exact(place) or not has_burial(grave, record.id)
   }
@@ -138,7 +138,7 @@ spec fn is_listed(record: Record, register: Survey, entries: [Entry]) -> Bool {
 
 // Whether the request lists nobody whom a saved grave has, and takes those in its graves off the
 // list.
-spec fn puts_nobody_in_both(sent: Group, saved: Cemetery) -> Bool {
+spec fn puts_nobody_in_both(sent: Request, saved: Cemetery) -> Bool {
   opaque
   every entry in sent.untraced {
     every _, grave in saved.graves { not has_burial(grave, entry.id()) }
@@ -151,7 +151,7 @@ spec fn puts_nobody_in_both(sent: Group, saved: Cemetery) -> Bool {
 }
 
 // Whether each entry that the request replaces, or takes off the list, is at most added to.
-spec fn loses_no_entry(sent: Group, saved: Cemetery) -> Bool {
+spec fn loses_no_entry(sent: Request, saved: Cemetery) -> Bool {
   opaque
   every was in saved.untraced {
     every now in sent.untraced {

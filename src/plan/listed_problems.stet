@@ -19,7 +19,7 @@ fn problems_within(
 
   // A problem with one of these holds one of those back, unless it's only being held itself.
   var joined = Set<Text>()
-  for group in holds.linked_groups(register.records) {
+  for group in holds.groups_of(register.records) {
     if group.any(record => inside.has(record.id)) { joined.extend(group.map(record => record.id)) }
   }
 

@@ -1,34 +1,34 @@
 // What a run with --only leaves for a later one.
 part of plan
 
-// Returns the groups to send, and then those that wait. A request is sent whole or not at all, so
+// Returns the requests to send, and then those that wait. A request is sent whole or not at all, so
 // one with any part outside the scope has to.
 fn split_off_waiting(
-  groups: [Group],
+  requests: [Request],
   scope: Scope,
   sections: Sections,
-) -> (List<Group>, List<Group>) {
-  claim every group in result.0 {
-    groups.has(group) and not reaches_outside(group, scope, sections)
+) -> (List<Request>, List<Request>) {
+  claim every request in result.0 {
+    requests.has(request) and not reaches_outside(request, scope, sections)
   }
 
-  claim every group in result.1 { reaches_outside(group, scope, sections) }
-  claim every group in groups { result.0.has(group) or result.1.has(group) }
+  claim every request in result.1 { reaches_outside(request, scope, sections) }
+  claim every request in requests { result.0.has(request) or result.1.has(request) }
 
   (
-    groups.filter(group => group.is_within(scope, sections)),
-    groups.filter(group => not group.is_within(scope, sections)),
+    requests.filter(request => request.is_within(scope, sections)),
+    requests.filter(request => not request.is_within(scope, sections)),
   )
 }
 
-fn Group.is_within(self, scope: Scope, sections: Sections) -> Bool {
+fn Request.is_within(self, scope: Scope, sections: Sections) -> Bool {
   claim result != reaches_outside(self, scope, sections)
 
   @graves.all(grave => scope.has(grave.place))
     and @untraced.all(entry => scope.overlaps(entry.areas(sections)))
 }
 
-fn Group.record_ids(self) -> List<Text> {
+fn Request.record_ids(self) -> List<Text> {
   graves.record_ids_in(@graves) + @untraced.map(entry => entry.id())
 }
 
@@ -43,15 +43,15 @@ fn waiting_records(
 
   (unsaved, _) = split_off_finished(ready, register, saved, Doubts([], []))
   (_, waiting) = split_off_waiting(unsaved, scope, register.sections)
-  ids = Set.of(waiting.flat_map(group => group.record_ids()))
+  ids = Set.of(waiting.flat_map(request => request.record_ids()))
   register.records.filter(record => ids.has(record.id))
 }
 
 // One of a request's graves or entries.
 data Part { label: Text, record_ids: List<Text>, areas: List<Area> }
 
-// A problem for each of a waiting group's graves and entries that staff asked to have converted.
-fn Group.waiting_problems(self, scope: Scope, sections: Sections) -> List<Problem> {
+// A problem for each of a waiting request's graves and entries that staff asked to have converted.
+fn Request.waiting_problems(self, scope: Scope, sections: Sections) -> List<Problem> {
   parts = @graves.map(grave => Part {
     label: grave.place.label(),
     record_ids: grave.record_ids(),
@@ -64,7 +64,7 @@ fn Group.waiting_problems(self, scope: Scope, sections: Sections) -> List<Proble
     })
 
   outside = parts.filter(it => not scope.overlaps(it.areas)).flat_map(it => it.areas)
-  first = outside.first() else panic("a group only waits for a part that's outside the scope")
+  first = outside.first() else panic("a request only waits for a part that's outside the scope")
   detail = "reburials join it to {first.label()}, so they have to be converted together: "
     + "add --only for {scope.left_out(outside).join(" and ")}"
   parts

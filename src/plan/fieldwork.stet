@@ -93,10 +93,13 @@ fn unmeasured_graves(register: Survey, saved: Cemetery, unresolved: [Record]) ->
   // An entry stays as it is on the service while its row, or the grave that it was traced to, is
   // unresolved.
   held = Set.of(unresolved.filter_map(record => record.place()))
-  waiting = entries_of(register.records, saved, it => it.place() is some(place) and held.has(place))
-    + entries_of(unresolved, saved, record => record.location is :vague(_))
+  still_listed = entries_of(
+    register.records,
+    saved,
+    it => it.place() is some(place) and held.has(place),
+  ) + entries_of(unresolved, saved, record => record.location is :vague(_))
   all = register.records.filter_map(record => untraced.loss_of(record))
-    + waiting.map(entry => entry.loss(register.sections))
+    + still_listed.map(entry => entry.loss(register.sections))
   losses = Losses(all)
   with_depth = Set.of(register.records.filter_map(record => record.depth.map(_ => record.id)))
   prove every record in register.records {
