@@ -125,7 +125,7 @@ fn print_summary(planned: Plan, progress: Progress, problem_count: Int, options:
     "{progress.saved_count} saved"
   }
 
-  held_count = planned.held_count + progress.refusals.size
+  held_count = planned.held_count + progress.refused_graves.size
   untraced = if options.findings is none {
     ""
   } else {
@@ -196,7 +196,7 @@ fn run(options: Options) -> u8 {
     }
   }
 
-  found = planned.reported + progress.refusals + progress.refused_entries + progress.refused_rooms
+  found = planned.reported + progress.refusals()
   print_summary(planned, progress, found.size, options)
   write_report(found, options.report) catch lost { fail stopped else lost }
   if stopped is some(failure) { fail failure }

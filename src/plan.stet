@@ -33,9 +33,11 @@ pub data Request {
   areas: List<Area>,      // wherever those entries' new or saved locations could mean
 }
 
-fn Request.is_empty(self) -> Bool {
-  @graves.is_empty() and @untraced.is_empty() and @traced.is_empty()
+pub fn Request.changes_untraced_list(self) -> Bool {
+  not @untraced.is_empty() or not @traced.is_empty()
 }
+
+fn Request.is_empty(self) -> Bool { @graves.is_empty() and not @changes_untraced_list() }
 
 pub fn Request.with_doubts(self, doubts: Doubts) -> Request {
   Request {

@@ -9,9 +9,13 @@ import ./service { Refusal, Revision, Service }
 // How far a run has got, which the staff are told even if it then fails.
 pub data Progress {
   saved_count: Int = 0,
-  refusals: List<Problem> = [],
-  refused_entries: List<Problem> = [],
+  refused_graves: List<Problem> = [],   // one for each grave, so the summary can count them as held
+  refused_entries: List<Problem> = [],  // one for all of a request's entries
   refused_rooms: List<Problem> = [],
+}
+
+pub fn Progress.refusals(self) -> List<Problem> {
+  @refused_graves + @refused_entries + @refused_rooms
 }
 
 const rooms_per_request = 500
@@ -35,12 +39,12 @@ spec fn is_as_planned(sent: Request, request: Request) -> Bool {
 }
 
 spec fn is_accepted(request: Request) -> Bool {
-  any Service.save_graves(_, _, sent) returned _ { is_as_planned(sent, request) }
+  any Service.send(_, _, sent) returned _ { is_as_planned(sent, request) }
 }
 
-spec fn is_noted(request: Request, refusals: [Problem], refused_entries: [Problem]) -> Bool {
+spec fn is_noted(request: Request, refused_graves: [Problem], refused_entries: [Problem]) -> Bool {
   every grave in request.graves {
-    any problem in refusals {
+    any problem in refused_graves {
       problem.kind == :refused and problem.graves == [grave.place.label()]
     }
   }
@@ -50,16 +54,21 @@ spec fn is_noted(request: Request, refusals: [Problem], refused_entries: [Proble
     and (request.graves.size > 0 or refused_entries.size > 0)
 }
 
-spec fn is_held_by_refusal(place: Place, planned: Plan, progress: Progress) -> Bool {
-  any request in planned.requests {
+spec fn is_held_by_refusal(place: Place, requests: [Request], progress: Progress) -> Bool {
+  any request in requests {
     holds.includes(request.areas, place)
-      and is_noted(request, progress.refusals, progress.refused_entries)
+      and is_noted(request, progress.refused_graves, progress.refused_entries)
   }
+}
+
+spec fn keeps_refusals(was: Progress, now: Progress) -> Bool {
+  every problem in was.refused_graves { now.refused_graves.has(problem) }
+    and every problem in was.refused_entries { now.refused_entries.has(problem) }
 }
 
 pub fn save(planned: Plan, new_service: Service, planned_from: Revision, edit progress: Progress) {
   // Only what's planned is sent, with at most more room withheld, and each request is sent whole.
-  claim before Service.save_graves(_, _, sent) {
+  claim before Service.send(_, _, sent) {
     any request in planned.requests { is_as_planned(sent, request) }
   }
 
@@ -73,9 +82,7 @@ pub fn save(planned: Plan, new_service: Service, planned_from: Revision, edit pr
   }
 
   // No grave is sent until the room that's showing has been withheld or corrected.
-  claim before Service.save_graves(_, _, _) {
-    are_made(planned.withheld_rooms + planned.corrected_rooms)
-  }
+  claim before Service.send(_, _, _) { are_made(planned.withheld_rooms + planned.corrected_rooms) }
 
   // If it finishes, every room has been changed but those that a refused entry holds back, and
   // every request has been saved or its refusal noted.
@@ -83,14 +90,14 @@ pub fn save(planned: Plan, new_service: Service, planned_from: Revision, edit pr
 
   claim if succeeds {
     every change in planned.released_rooms {
-      is_held_by_refusal(change.place, planned, progress)
+      is_held_by_refusal(change.place, planned.requests, progress)
         or any Service.set_rooms(_, _, rooms) returned _ { rooms.has(change) }
     }
   }
 
   claim if succeeds {
     every request in planned.requests {
-      is_accepted(request) or is_noted(request, progress.refusals, progress.refused_entries)
+      is_accepted(request) or is_noted(request, progress.refused_graves, progress.refused_entries)
     }
   }
 
@@ -102,19 +109,61 @@ pub fn save(planned: Plan, new_service: Service, planned_from: Revision, edit pr
 
   // The plan's rooms count on its changes to the untraced list, so those go first. If one is
   // refused, its burials are unresolved after all, and no room may show where they might be.
-  var doubts = Doubts([], []), shown = copy planned.shown_rooms
-  for at, request in planned.requests {
-    invariant every done in planned.requests[..at] {
-      done.areas.is_empty()
-        or is_accepted(done)
-        or is_noted(done, progress.refusals, progress.refused_entries)
+  list_changes = planned.requests.filter(request => request.changes_untraced_list())
+  var doubts = Doubts([], [])
+  newly_shown = save_each(list_changes, new_service, edit revision, edit doubts, edit progress)
+  doubted = (planned.shown_rooms + newly_shown)
+    .filter(it => doubts.cover(it.place))
+    .map(it => RoomChange { ..it, room: it.room.withheld() })
+  revision = change_rooms(doubted, new_service, revision, edit progress.refused_rooms)
+
+  graves_only = planned.requests.filter(request => not request.changes_untraced_list())
+  _ = save_each(graves_only, new_service, edit revision, edit doubts, edit progress)
+
+  released = planned.released_rooms.filter(change => not doubts.cover(change.place))
+  _ = change_rooms(released, new_service, revision, edit progress.refused_rooms)
+}
+
+// Sends each request with its doubted rooms withheld, and adds to `doubts` wherever a refused one's
+// entries might be. Returns the rooms that it has put on show.
+fn save_each(
+  requests: [Request],
+  new_service: Service,
+  edit revision: Revision,
+  edit doubts: Doubts,
+  edit progress: Progress,
+) -> List<RoomChange> {
+  claim before Service.send(_, _, sent) {
+    any request in requests { is_as_planned(sent, request) }
+  }
+
+  claim if succeeds {
+    every request in requests {
+      is_accepted(request) or is_noted(request, progress.refused_graves, progress.refused_entries)
+    }
+  }
+
+  claim every place: Place {
+    not doubts.cover(place)
+      or (old doubts).cover(place)
+      or is_held_by_refusal(place, requests, progress)
+  }
+
+  claim keeps_refusals(old progress, progress)
+
+  var shown = List<RoomChange>()
+  for at, request in requests {
+    invariant keeps_refusals(old progress, progress)
+    invariant every done in requests[..at] {
+      is_accepted(done) or is_noted(done, progress.refused_graves, progress.refused_entries)
     }
 
     invariant every place: Place {
-      not doubts.cover(place) or is_held_by_refusal(place, planned, progress)
+      not doubts.cover(place)
+        or (old doubts).cover(place)
+        or is_held_by_refusal(place, requests, progress)
     }
 
-    if request.areas.is_empty() { continue }
     sent = request.with_doubts(doubts)
     if save_request(sent, new_service, edit revision, edit progress) {
       shown.append(plan.rooms_shown_by(sent.graves))
@@ -123,28 +172,7 @@ pub fn save(planned: Plan, new_service: Service, planned_from: Revision, edit pr
     }
   }
 
-  doubted = shown
-    .filter(it => doubts.cover(it.place))
-    .map(it => RoomChange { ..it, room: it.room.withheld() })
-  revision = change_rooms(doubted, new_service, revision, edit progress.refused_rooms)
-
-  for at, request in planned.requests {
-    invariant every i, done in planned.requests {
-      (i >= at and done.areas.is_empty())
-        or is_accepted(done)
-        or is_noted(done, progress.refusals, progress.refused_entries)
-    }
-
-    invariant every place: Place {
-      not doubts.cover(place) or is_held_by_refusal(place, planned, progress)
-    }
-
-    if not request.areas.is_empty() { continue }
-    _ = save_request(request.with_doubts(doubts), new_service, edit revision, edit progress)
-  }
-
-  released = planned.released_rooms.filter(change => not doubts.cover(change.place))
-  _ = change_rooms(released, new_service, revision, edit progress.refused_rooms)
+  shown
 }
 
 // Returns false if it's refused, which mustn't keep every later request from being saved, run after
@@ -155,20 +183,19 @@ fn save_request(
   edit revision: Revision,
   edit progress: Progress,
 ) -> Bool {
-  claim before Service.save_graves(_, _, sent) { sent == request }
+  claim before Service.send(_, _, sent) { sent == request }
   claim if succeeds {
     if result {
-      any Service.save_graves(_, _, sent) returned _ { sent == request }
+      any Service.send(_, _, sent) returned _ { sent == request }
     } else {
-      is_noted(request, progress.refusals, progress.refused_entries)
+      is_noted(request, progress.refused_graves, progress.refused_entries)
     }
   }
 
-  claim every problem in (old progress).refusals { progress.refusals.has(problem) }
-  claim every problem in (old progress).refused_entries { progress.refused_entries.has(problem) }
+  claim keeps_refusals(old progress, progress)
 
-  revision = new_service.save_graves(revision, request) catch Refusal(refusal) {
-    progress.refusals.append(request.graves.map(grave => refusal_problem(grave, refusal)))
+  revision = new_service.send(revision, request) catch Refusal(refusal) {
+    progress.refused_graves.append(request.graves.map(grave => refusal_problem(grave, refusal)))
 
     // Someone who was traced is listed with their grave, if that was sent.
     if not request.untraced.is_empty() or request.graves.is_empty() {

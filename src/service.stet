@@ -80,7 +80,7 @@ pub fn Service.add_sections(self, revision: Revision, names: [Text]) -> Revision
   @change("/sections", json.object().put("revision", revision).put("sections", names).finish())
 }
 
-pub fn Service.save_graves(self, revision: Revision, request: Request) -> Revision {
+pub fn Service.send(self, revision: Revision, request: Request) -> Revision {
   var body = json.object().put("revision", revision).put("graves", request.graves)
   if not request.untraced.is_empty() { body = body.put("untraced", request.untraced) }
   if not request.traced.is_empty() { body = body.put("traced", request.traced) }
