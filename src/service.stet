@@ -6,6 +6,7 @@ import json { Json }
 import uuid
 import web
 import ./graves { Grave }
+import ./places { Place }
 import ./plan { Cemetery, Request, RoomChange }
 import ./untraced { Entry }
 
@@ -23,35 +24,53 @@ data SectionList is Json { revision: Revision, sections: List<Text> }
 data GravePage is Json { revision: Revision, graves: List<Grave>, next: Text? }
 data UntracedPage is Json { revision: Revision, untraced: List<Entry>, next: Text? }
 
+// What a page of either list says about itself.
+data Heading { revision: Revision, is_empty: Bool, next: Text? }
+
+trait Page { heading(self) -> Heading }
+
+GravePage is Page {
+  fn heading(self) -> Heading {
+    Heading { revision: @revision, is_empty: @graves.is_empty(), next: @next }
+  }
+}
+
+UntracedPage is Page {
+  fn heading(self) -> Heading {
+    Heading { revision: @revision, is_empty: @untraced.is_empty(), next: @next }
+  }
+}
+
 // Returns the whole cemetery as it was at one revision.
 pub fn Service.cemetery(self) -> (Cemetery, Revision) {
   claim if succeeds { plan.is_by_place(result.0) }
 
   SectionList { revision, sections } = @api.get_json<SectionList>("/sections")
-  var cemetery = Cemetery { sections }, page = @api.get_json<GravePage>("/graves")
-  loop {
-    if page.revision != revision { fail error.other("it changed while it was being read") }
+  (Cemetery { sections, graves: @graves(revision), untraced: @untraced_list(revision) }, revision)
+}
+
+fn Service.graves(self, revision: Revision) -> Map<Place, Grave> {
+  claim if succeeds {
+    every place, grave in result { grave.place == place }
+  }
+
+  var by_place = Map<Place, Grave>()
+  @each_page<GravePage>("/graves", "list of graves", revision, page => {
     for grave in page.graves {
-      if cemetery.graves.has(grave.place) {
+      if by_place.has(grave.place) {
         fail error.other("it lists grave {grave.place.label()} twice")
       }
 
-      cemetery.graves[grave.place] = grave
+      by_place[grave.place] = grave
     }
+  })
 
-    cursor = page.next else break
-    if page.graves.is_empty() { fail error.other("its list of graves breaks off") }
-    page = @api.get_json<GravePage>("/graves?after={cursor}")
-  }
-
-  cemetery.untraced = @untraced_list(revision)
-  (cemetery, revision)
+  by_place
 }
 
 fn Service.untraced_list(self, revision: Revision) -> List<Entry> {
-  var entries = List<Entry>(), ids = Set<Text>(), page = @api.get_json<UntracedPage>("/untraced")
-  loop {
-    if page.revision != revision { fail error.other("it changed while it was being read") }
+  var entries = List<Entry>(), ids = Set<Text>()
+  @each_page<UntracedPage>("/untraced", "untraced list", revision, page => {
     for entry in page.untraced {
       // Someone who was entered only in the new service has no id.
       if entry.id() != "" and not ids.add(entry.id()) {
@@ -60,10 +79,28 @@ fn Service.untraced_list(self, revision: Revision) -> List<Entry> {
 
       entries.push(entry)
     }
+  })
 
-    cursor = page.next else return entries
-    if page.untraced.is_empty() { fail error.other("its untraced list breaks off") }
-    page = @api.get_json<UntracedPage>("/untraced?after={cursor}")
+  entries
+}
+
+// Fails unless the list is whole, and all from this revision. `title` names it in a message.
+fn Service.each_page<P: Json + Page + Owned>(
+  self,
+  path: Url,
+  title: LogLine,
+  revision: Revision,
+  add: fn(P) fails error.Error,
+) {
+  var page = @api.get_json<P>(path)
+  loop {
+    heading = page.heading()
+    if heading.revision != revision { fail error.other("it changed while it was being read") }
+    add(page)
+
+    cursor = heading.next else return
+    if heading.is_empty { fail error.other("its {title} breaks off") }
+    page = @api.get_json<P>("{path}?after={cursor}")
   }
 }
 
