@@ -7,20 +7,59 @@ import ./dates
 import ./graves { Burial, Grave }
 import ./names { Name }
 import ./people { Lifetime, Reburial }
-import ./places { Area, Place }
+import ./places { Area, Place, Sections }
 import ./problems { Problem, is_named }
 import ./records { Record }
 import ./survey { Survey }
 import ./untraced { Entry }
 
 pub data Differences {
-  disputed: List<Place>,
-  disputed_entries: List<Entry>,
+  disputed: List<Place>,       // the saved graves that the register contradicts
+  disputed_areas: List<Area>,  // those, and wherever an entry that it contradicts might be
   problems: List<Problem>,
 }
 
-// A saved burial that the register doesn't bear out. It has no place if it's untraced.
-data Stray { place: Place?, areas: List<Area>, burial: Burial, name: Name, reason: Text }
+// Where the service has a burial.
+type Home = grave(Place) | untraced_list(location: Text)
+
+// Whether the record's location agrees. Someone who's untraced may turn out to be anywhere.
+fn Home.admits(self, record: Record) -> Bool {
+  match self {
+    :grave(place) => record.place() == place
+    :untraced_list(_) => true
+  }
+}
+
+fn Home.areas(self, sections: Sections) -> List<Area> {
+  match self {
+    :grave(place) => [place.area()]
+    :untraced_list(location) => sections.locate(location).areas()
+  }
+}
+
+// How a problem names a home: in its column of graves, before "has", and after a person's name.
+data Wording { label: Text, subject: Text, position: Text }
+
+fn Home.wording(self) -> Wording {
+  match self {
+    :grave(place) => Wording {
+      label: place.label(),
+      subject: place.label(),
+      position: "in {place.label()}",
+    }
+    :untraced_list(_) => Wording {
+      label: "untraced",
+      subject: "the untraced list",
+      position: "on its untraced list",
+    }
+  }
+}
+
+// A saved burial that the register doesn't bear out.
+data Stray { home: Home, burial: Burial, name: Name, reason: Text }
+
+// A saved grave or entry that the register contradicts.
+data Dispute { home: Home, strays: List<Stray>, problem: Problem }
 
 // Whether `now` is the same burial as `was`, with at most fuller dates or a move added.
 pub spec fn adds_to(was: Burial, now: Burial) -> Bool {
@@ -102,121 +141,126 @@ pub fn find(register: Survey, saved: Map<Place, Grave>, listed: [Entry]) -> Diff
   by_id = records.by_id(register.records)
   by_place = records.by_place(register.records)
 
-  var disputed = List<Place>(), found = List<Problem>(), strays = List<Stray>()
-  for place, grave in saved {
-    invariant every it in disputed { names_all_at(it, register.records, found) }
-    invariant every done, other in saved {
-      _rest.has(done) or disputed.has(done) or agrees(other, done, register)
-    }
+  in_graves =
+    saved.filter_map((place, grave) => { grave_dispute(grave, place, register, by_id, by_place) })
 
-    invariant every done, other in saved {
-      _rest.has(done) or reports_misplaced(other, done, register.records, found)
-    }
-
-    here = strays_in(grave, place, by_id, register.reburials)
-    var reasons = here.map(stray => "{stray.burial.name}, but {stray.reason}")
-    if register.graves.get(place) is some(rebuilt) and not have_same_order(grave, rebuilt) {
-      reasons.push("its burials in another depth order")
-    }
-
-    if reasons.is_empty() {
-      proof sound_grave_agrees(grave, place, register, by_id)
-      continue
-    }
-
-    concerned =
-      here.flat_map(stray => records_of(stray.burial, by_id)) + (by_place.get(place) else [])
-    detail = "on the new service, {place.label()} has {reasons.join("; ")}"
-    problem = problem_at(place, [place.area()], :differs, concerned, detail)
-    prove every stray in here {
-      if by_id.get(stray.burial.record) is some(record) { problem.record_ids.has(record.id) }
-    }
-
-    prove reports_misplaced(grave, place, register.records, found + [problem])
-    proof still_reported(register.records, [], found, [problem])
-    found.push(problem)
-    disputed.push(place)
-    strays.append(here)
-  }
-
+  on_list = listed.filter_map(entry => entry_dispute(entry, register, by_id))
   exempt = saved_namesakes(register, saved, listed)
-  (disputed_entries, list_problems) = find_untraced(register, listed, exempt)
   Differences {
-    disputed,
-    disputed_entries,
-    problems: found + look_alikes(register.records, strays, exempt) + list_problems,
+    disputed: in_graves.filter_map(it => if it.home is :grave(place) { place } else { none }),
+    disputed_areas: areas_of(in_graves) + areas_of(on_list),
+    problems: problems_of(in_graves, register, exempt) + problems_of(on_list, register, exempt),
   }
 }
 
-// Returns the untraced entries that the register contradicts, and their problems. It may give them
-// any location.
-fn find_untraced(
-  register: Survey,
-  listed: [Entry],
-  exempt: Set<Text>,
-) -> (List<Entry>, List<Problem>) {
-  claim reports_changed(listed, register, result.1)
-
-  if listed.is_empty() { return ([], []) }
-
-  by_id = records.by_id(register.records)
-  var disputed = List<Entry>(), found = List<Problem>(), strays = List<Stray>()
-  for at, entry in listed {
-    invariant reports_changed(listed[..at], register, found)
-
-    burial = entry.burial.value
-    record = by_id.get(burial.record)
-    reason =
-      mismatch(burial, not burial.is_resting(), none, record, register.reburials) else continue
-    detail = "on the new service, the untraced list has {burial.name}, but {reason}"
-    areas = entry.areas(register.sections)
-    found.push(problem_at(none, areas, :differs, records_of(burial, by_id), detail))
-    disputed.push(entry)
-    strays.push(Stray { place: none, areas, burial, name: Name(burial.name), reason })
-  }
-
-  (disputed, found + look_alikes(register.records, strays, exempt))
-}
-
-fn strays_in(
+fn grave_dispute(
   grave: Grave,
   place: Place,
+  register: Survey,
+  by_id: Map<Text, Record>,
+  by_place: Map<Place, List<Record>>,
+) -> Dispute? {
+  proved require records.is_index_of(by_id, register.records)
+  proved require every record in register.records {
+    if record.location is :exact(own) { by_place.get(own) is some(here) and here.has(record) }
+  }
+
+  claim if result is some(dispute) {
+    dispute.home == :grave(place)
+      and names_all_at(place, register.records, [dispute.problem])
+      and reports_misplaced(grave, place, register.records, [dispute.problem])
+  } else {
+    agrees(grave, place, register) and reports_misplaced(grave, place, register.records, [])
+  }
+
+  home = Home.grave(place)
+  strays = strays_among(grave.burials, is_former: false, home, by_id, register.reburials)
+    + strays_among(grave.former_burials, is_former: true, home, by_id, register.reburials)
+  var reasons = strays.map(stray => stray.describe())
+  if register.graves.get(place) is some(rebuilt) and not have_same_order(grave, rebuilt) {
+    reasons.push("its burials in another depth order")
+  }
+
+  if reasons.is_empty() {
+    proof sound_grave_agrees(grave, place, register, by_id)
+    return none
+  }
+
+  // Everyone whom the register has in the grave is held with it.
+  concerned = records_of(strays, by_id) + (by_place.get(place) else [])
+  Dispute { home, strays, problem: difference_at(home, concerned, reasons, register.sections) }
+}
+
+fn entry_dispute(entry: Entry, register: Survey, by_id: Map<Text, Record>) -> Dispute? {
+  proved require records.is_index_of(by_id, register.records)
+  claim if result is some(dispute) {
+    reports_changed([entry], register, [dispute.problem])
+  } else {
+    reports_changed([entry], register, [])
+  }
+
+  home = Home.untraced_list(entry.location)
+  burial = entry.burial.value
+  is_former = not burial.is_resting()
+  strays = strays_among([burial], is_former, home, by_id, register.reburials)
+  if strays.is_empty() { return none }
+
+  reasons = strays.map(stray => stray.describe())
+  concerned = records_of(strays, by_id)
+  Dispute { home, strays, problem: difference_at(home, concerned, reasons, register.sections) }
+}
+
+fn areas_of(disputes: [Dispute]) -> List<Area> { disputes.flat_map(it => it.problem.saved_areas) }
+
+// Each dispute's own problem, and then one for each row that may be one of their strays.
+fn problems_of(disputes: [Dispute], register: Survey, exempt: Set<Text>) -> List<Problem> {
+  claim every dispute in disputes { result.has(dispute.problem) }
+
+  strays = disputes.flat_map(dispute => dispute.strays)
+  disputes.map(dispute => dispute.problem) + look_alikes(register, strays, exempt)
+}
+
+fn strays_among(
+  burials: [Burial],
+  is_former: Bool,
+  home: Home,
   by_id: Map<Text, Record>,
   reburials: Map<Text, Reburial>,
 ) -> List<Stray> {
   proved require every id, record in by_id { record.id == id }
-  claim every burial in grave.burials + grave.former_burials {
-    is_borne_out(burial, place, by_id, reburials) or any stray in result { stray.burial == burial }
+  claim every burial in burials {
+    is_borne_out(burial, home, by_id, reburials) or any stray in result { stray.burial == burial }
   }
 
-  claim if result.is_empty() {
-    every burial in grave.former_burials {
+  claim if is_former and result.is_empty() {
+    every burial in burials {
       by_id.get(burial.record) is some(record)
         and (reburials.has(record.id) or record.removed_to is not none)
     }
   }
 
   var strays = List<Stray>()
-  for i, burial in grave.burials + grave.former_burials {
-    is_former = i >= grave.burials.size
-    reason = mismatch(burial, is_former, place, by_id.get(burial.record), reburials) else continue
-    strays.push(Stray { place, areas: [place.area()], burial, name: Name(burial.name), reason })
+  for burial in burials {
+    reason = mismatch(burial, is_former, home, by_id.get(burial.record), reburials) else continue
+    strays.push(Stray { home, burial, name: Name(burial.name), reason })
   }
 
   strays
 }
 
+fn Stray.describe(self) -> Text { "{@burial.name}, but {@reason}" }
+
 // Returns what the register says against a saved burial, or none if it bears it out.
 fn mismatch(
   saved: Burial,
   is_former: Bool,
-  place: Place?,
+  home: Home,
   found: read Record?,
   reburials: Map<Text, Reburial>,
 ) -> Text? {
   claim if result is none {
     found is some(record)
-      and (place is none or record.place() == place)
+      and if home is :grave(place) { record.place() == place }
       and (record.id != saved.record or adds_to(saved, graves.burial_of(record, reburials)))
       and (not is_former or reburials.has(record.id) or record.removed_to is not none)
   }
@@ -230,7 +274,7 @@ fn mismatch(
   keeps_move = saved.is_resting()
     or (current.reburied_as == saved.reburied_as and current.removed_to == saved.removed_to)
 
-  if place is not none and record.place() != place {
+  if not home.admits(record) {
     return "the grave of record {record.id} is {record.grave_label()}"
   }
 
@@ -243,15 +287,20 @@ fn mismatch(
   none
 }
 
-// A stray's own record, and the one that it leads to if the register now has that as someone else's
-// reburial. Saving that person's move too would leave the two of them with one resting place.
-fn records_of(stray: Burial, by_id: Map<Text, Record>) -> List<Record> {
-  claim if by_id.get(stray.record) is some(own) { result.has(own) }
+// Each stray's own record, and the one that it leads to if the register now has that as someone
+// else's reburial. Saving that person's move too would leave the two with one resting place.
+fn records_of(strays: [Stray], by_id: Map<Text, Record>) -> List<Record> {
+  claim every stray in strays {
+    if by_id.get(stray.burial.record) is some(own) { result.has(own) }
+  }
 
   var concerned = List<Record>()
-  if by_id.get(stray.record) is some(own) { concerned.push(own) }
-  if stray.reburied_as is some(id) and by_id.get(id) is some(next) {
-    if next.reburial_of is some(earlier) and earlier != stray.record { concerned.push(next) }
+  for stray in strays {
+    saved = stray.burial
+    if by_id.get(saved.record) is some(own) { concerned.push(own) }
+    if saved.reburied_as is some(id) and by_id.get(id) is some(next) {
+      if next.reburial_of is some(earlier) and earlier != saved.record { concerned.push(next) }
+    }
   }
 
   concerned
@@ -267,18 +316,20 @@ fn saved_namesakes(register: Survey, saved: Map<Place, Grave>, listed: [Entry]) 
 }
 
 // A stray may be in the register under another id, as when a row was deleted and typed again.
-fn look_alikes(all: [Record], strays: [Stray], exempt: Set<Text>) -> List<Problem> {
+fn look_alikes(register: Survey, strays: [Stray], exempt: Set<Text>) -> List<Problem> {
+  if strays.is_empty() { return [] }
+
   by_name = strays.group_by(stray => stray.name.key)
-  all.filter_map(record => {
+  register.records.filter_map(record => {
     if exempt.has(record.id) { return none }
 
     name = Name(record.name)
     similar = try by_name.get(name.key)
     stray =
       try similar.first_where(it => may_be_retyped(it.burial, record) and it.name.is_same_as(name))
-    position = stray.place.map(place => "in {place.label()}") else "on its untraced list"
+    position = stray.home.wording().position
     detail = "the new service already has a {stray.burial.name} {position}, who may be this person"
-    problem_at(stray.place, stray.areas, :possible_duplicate, [record], detail)
+    problem_at(stray.home, :possible_duplicate, [record], detail, register.sections)
   })
 }
 
@@ -296,17 +347,22 @@ fn have_same_order(a: Grave, b: Grave) -> Bool {
   ids_a.filter(id => ids_b.has(id)) == ids_b.filter(id => ids_a.has(id))
 }
 
+fn difference_at(home: Home, concerned: [Record], reasons: [Text], sections: Sections) -> Problem {
+  detail = "on the new service, {home.wording().subject} has {reasons.join("; ")}"
+  problem_at(home, :differs, concerned, detail, sections)
+}
+
 fn problem_at(
-  place: Place?,
-  areas: [Area],
+  home: Home,
   kind: problems.Kind,
   concerned: [Record],
   detail: Str,
+  sections: Sections,
 ) -> Problem {
   claim every record in concerned { result.record_ids.has(record.id) }
 
   var problem = Problem(kind, concerned, detail)
-  _ = problem.graves.push_unique(place?.label() else "untraced")
-  problem.saved_areas = areas
+  _ = problem.graves.push_unique(home.wording().label)
+  problem.saved_areas = home.areas(sections)
   problem
 }

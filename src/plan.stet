@@ -262,7 +262,8 @@ fn plan_for(register: Survey, saved: Cemetery, new_sections: [Text], scope: Scop
   decided = holds.decide(register.records, register.problems + compared.problems)
   unresolved = decided.unresolved + waiting_records(decided.ready, register, saved, scope)
   var doubts = Doubts(unresolved, compared.disputed)
-  doubts.add(saved_doubts(register, saved, decided.unresolved, compared.disputed_entries))
+  doubts.add(saved_doubts(register, saved, decided.unresolved))
+  doubts.add(compared.disputed_areas)
   unmeasured = unmeasured_graves(register, saved, unresolved)
   unmeasured_count = unmeasured.count(place => scope.has(place) and not doubts.cover(place))
   doubts.add(unmeasured.map(place => place.area()))

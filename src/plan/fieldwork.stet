@@ -57,20 +57,15 @@ fn probed_room(grave: Grave, register: Survey, saved: Cemetery) -> Room {
 }
 
 // Where the service knows of something that the register and the findings don't settle: a probe
-// that's missing, or an entry whose row is disputed, or both unclear and unresolved.
-fn saved_doubts(
-  register: Survey,
-  saved: Cemetery,
-  unresolved: [Record],
-  disputed: [Entry],
-) -> List<Area> {
+// that's missing, or an entry whose row is both unclear and unresolved.
+fn saved_doubts(register: Survey, saved: Cemetery, unresolved: [Record]) -> List<Area> {
   claim every place, _ in saved.graves {
     missing_probe(place, register, saved) is none or result.has(place.area())
   }
 
   forgotten = saved.graves.keys().filter(place => missing_probe(place, register, saved) is not none)
   unclear = entries_of(unresolved, saved, record => record.location is :vague(_))
-  forgotten.map(place => place.area()) + untraced.areas_of(disputed + unclear, register.sections)
+  forgotten.map(place => place.area()) + untraced.areas_of(unclear, register.sections)
 }
 
 fn ids_where(all: [Record], is_wanted: fn(Record) -> Bool) -> Set<Text> {

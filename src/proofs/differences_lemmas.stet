@@ -3,12 +3,12 @@ part of differences
 
 spec fn is_borne_out(
   saved: Burial,
-  place: Place,
+  home: Home,
   by_id: Map<Text, Record>,
   reburials: Map<Text, Reburial>,
 ) -> Bool {
   by_id.get(saved.record) is some(record)
-    and record.location == :exact(place)
+    and if home is :grave(place) { record.location == :exact(place) }
     and adds_to(saved, graves.burial_of(record, reburials))
 }
 
@@ -20,7 +20,7 @@ proof fn sound_grave_agrees(
 ) {
   require records.is_index_of(by_id, register.records)
   require every burial in grave.burials + grave.former_burials {
-    is_borne_out(burial, place, by_id, register.reburials)
+    is_borne_out(burial, :grave(place), by_id, register.reburials)
   }
 
   require every burial in grave.former_burials {
