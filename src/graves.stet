@@ -1,5 +1,5 @@
 // Reconstructs one grave's history from its records.
-part proofs/graves_lemmas
+part stays, proofs/graves_lemmas
 
 import json { Json }
 import ./dates { Date, Day }
@@ -200,7 +200,7 @@ pub fn reconstruct(
   }
 
   capacity = agreed_capacity(records)
-  check_history(records, reburials, capacity)
+  check_stays(records, reburials, capacity)
 
   resting = records.filter(record => is_resting(record, reburials))
   stacked = layers.stack(resting) catch e { fail layer_problem(e, resting) }
@@ -245,103 +245,6 @@ fn agreed_capacity(records: [Record]) -> Layers? {
   }
 
   stated.first()
-}
-
-// Checks each burial against those who were certainly in the grave with it, even if they've since
-// been moved.
-fn check_history(records: [Record], reburials: Map<Text, Reburial>, capacity: Layers?) {
-  claim if succeeds { have_sound_depths(records, reburials) }
-  claim if fails problem {
-    any record in records { problem.record_ids.has(record.id) }
-  }
-
-  stays = records.map(record => Stay {
-    record,
-    is_ongoing: is_resting(record, reburials),
-    come_by: fullest_arrival(record, reburials),
-  })
-
-  for i, stay in stays {
-    invariant every a in 0..i {
-      every b in 0..i { is_above_if_laid_on(records[a], records[b], reburials) }
-    }
-
-    for j, other in stays[..i] {
-      invariant every a in 0..j {
-        is_above_if_laid_on(records[a], records[i], reburials)
-          and is_above_if_laid_on(records[i], records[a], reburials)
-      }
-
-      if stay.record.depth is none or other.record.depth is none { continue }
-      if stay.ends_after(other.come_by) and other.ends_after(stay.come_by) {
-        check_depths(other.record, stay.record)
-      }
-    }
-
-    limit = capacity else continue
-    record = stay.record
-    if record.depth is some(depth) and depth > limit {
-      detail = "{record.name} is at depth {depth} of a grave that was dug for {limit}"
-      fail Problem(:overfull, [record], detail)
-    }
-
-    if stays.count(other => other.spans(record.buried)) >= limit {
-      detail =
-        "it was dug for {limit}, and was full when {record.name} was buried in {record.buried}"
-      fail Problem(:overfull, records, detail)
-    }
-
-    // Dates that can't tell who came first may still show that there was no taking turns.
-    if stays.count(other => other.is_there_after(record.buried)) > limit
-        or (not stay.is_ongoing and stays.count(other => other.spans(record.exhumed)) >= limit) {
-      detail = "it was dug for {limit}, but held more than that while {record.name} was in it"
-      fail Problem(:overfull, records, detail)
-    }
-  }
-}
-
-// The time that one person spent in the grave.
-data Stay { record: read Record, is_ongoing: Bool, come_by: Date }
-
-// Someone who was buried in 1920, and exhumed or reburied in 1920-03, had come by 1920-03.
-fn fullest_arrival(record: Record, reburials: Map<Text, Reburial>) -> Date {
-  claim dates.is_within(result, record.buried)
-
-  var date = record.buried
-  if dates.is_within(record.exhumed, date) { date = record.exhumed }
-  if reburials.get(record.id) is some(next) and dates.is_within(next.buried, date) {
-    date = next.buried
-  }
-
-  date
-}
-
-fn Stay.outlasts(self, date: Date) -> Bool { @is_ongoing or dates.is_before(date, @record.exhumed) }
-
-// However little is known of when they left, it wasn't before they were buried.
-fn Stay.ends_after(self, date: Date) -> Bool {
-  @outlasts(date) or dates.is_before(date, @record.buried)
-}
-
-fn Stay.spans(self, date: Date) -> Bool {
-  dates.is_before(@record.buried, date) and @outlasts(date)
-}
-
-fn Stay.is_there_after(self, date: Date) -> Bool {
-  (dates.is_before(@record.buried, date) or dates.is_within(@record.buried, date))
-    and @outlasts(date)
-}
-
-// These two were in the grave at the same time.
-fn check_depths(a: Record, b: Record) {
-  if a.depth is some(depth) and b.depth == depth {
-    fail Problem(:depth_conflict, [a, b], "{a.name} and {b.name} are both at depth {depth}")
-  }
-
-  if layers.is_below(a, b) and layers.is_below(b, a) {
-    detail = "of {a.name} and {b.name}, the one who was buried later is the deeper"
-    fail Problem(:depth_conflict, [a, b], detail)
-  }
 }
 
 fn layer_problem(error: LayerError, resting: [Record]) -> Problem {
