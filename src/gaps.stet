@@ -4,6 +4,25 @@
 // burials, each made before the last had gone. Vague dates allow many chains, and the tallest
 // counts. Nothing is lost by making each burial as early as it can be, so the only days to try are
 // the first days of the burials' own dates.
+//
+// The search has a stage for each of those days. There, the coffins that can be buried on it go on
+// the floor, or on a pile from an earlier stage. That pile needs a *support*: a coffin that could
+// have topped it and still be there. A support whose date fits this day too is *spent*. It has been
+// used lower down, so it can't also top the new pile.
+//
+// Take a grave for five. Ann lay in it from 1890 to 1895, and Bob from 1900 to 1905. Una was buried
+// and taken out at no known dates, and Cy has rested there since 1930.
+//
+//   Stage    Pile, from the floor   Support   Spent   Room
+//   no date  Una                                      4
+//   1890     Ann and Una                              3
+//   1900     Bob and Una                              3
+//            Ann, Una, Bob          Una       Una     2
+//   1930     Cy and Una                               3
+//            Ann or Bob, Una, Cy    Una       Una     2
+//
+// Cy can't go on Ann, Una and Bob, since Bob had gone and Una is spent. So the room is 2. Had Bob
+// stayed until 1950, he could have been Cy's support, and it would be 1.
 import ./dates { Date }
 import ./people { Reburial }
 import ./records { Layers, Record }
@@ -35,12 +54,12 @@ fn Coffin.can_hold_up(self, upper: Coffin) -> Bool {
     and not dates.is_before(@gone_by, upper.buried)
 }
 
-// The least room above a pile, for each set of coffins that it has spent: those that had to be
-// buried on an earlier day to hold it up, though their dates fit this one too. They're indexes.
+// The least room above a pile, for each set of coffins that it has spent. The search refers to
+// coffins by their indexes.
 type Piles = Map<List<Size>, Int>
 
 // The first day of a date, who can join a pile on it, and the piles that they can make.
-data Day { date: Date, joiners: List<Size> = [], piles: Piles = Map() }
+data Stage { date: Date, joiners: List<Size> = [], piles: Piles = Map() }
 
 // `counted` is the room that there would be if `former` had never been in the grave.
 pub fn room_left(
@@ -65,9 +84,10 @@ pub fn room_left(
   coffins = all.filter(coffin => coffin.role != :other or all.any(it => coffin.can_hold_up(it)))
 
   // On any one day, those whose depths are known are buried first, and the rest on top of them.
-  days = pile_up(coffins.sorted_by(coffin => -(coffin.depth else 0)), capacity)
-  rooms =
-    days.filter(day => dates.is_within(day.date, top.buried)).flat_map(day => day.piles.values())
+  stages = pile_up(coffins.sorted_by(coffin => -(coffin.depth else 0)), capacity)
+  rooms = stages
+    .filter(stage => dates.is_within(stage.date, top.buried))
+    .flat_map(stage => stage.piles.values())
 
   // With no capacity, it may be that no coffin whose depth is known could lie under the top one.
   least = rooms.min() else return counted
@@ -108,40 +128,43 @@ fn former_coffin(record: Record, reburials: Map<Text, Reburial>) -> Coffin {
   }
 }
 
-// Each day's burials either start from the floor, or go on a pile that's left from an earlier day.
-fn pile_up(coffins: [Coffin], capacity: Layers?) -> List<Day> {
-  var days = List<Day>()
+fn pile_up(coffins: [Coffin], capacity: Layers?) -> List<Stage> {
+  var stages = List<Stage>()
   for date in Set.of(coffins.map(coffin => coffin.buried)).keys().sorted() {
-    var day = Day { date }
+    var stage = Stage { date }
     for i, coffin in coffins {
-      if coffin.can_join(date) { day.joiners.push(i) }
+      if coffin.can_join(date) { stage.joiners.push(i) }
     }
 
     // A pile whose height nobody knows limits nothing, and there can be very many of them.
-    if capacity is not none or day.joiners.any(i => coffins[i].depth is not none) {
-      day.piles[[]] = room_above(coffins, day.joiners, floor_of(capacity))
+    if capacity is not none or stage.joiners.any(i => coffins[i].depth is not none) {
+      stage.piles[[]] = room_above(coffins, stage.joiners, floor_of(capacity))
     }
 
-    for supports, piles in day.piles_by_support(days, coffins) {
+    for supports, piles in stage.piles_by_support(stages, coffins) {
       for spent, room in piles {
         for support in worth_trying(coffins, supports.filter(i => not spent.has(i)), date) {
-          keep_tallest(edit day.piles, day.joiners.filter(i => i == support or spent.has(i)), room)
+          keep_tallest(
+            edit stage.piles,
+            stage.joiners.filter(i => i == support or spent.has(i)),
+            room,
+          )
         }
       }
     }
 
-    drop_outdone(edit day.piles)
-    days.push(day)
+    drop_outdone(edit stage.piles)
+    stages.push(stage)
   }
 
-  days
+  stages
 }
 
-// Adds this day's burials to each earlier pile. The key has the coffins that could have topped that
-// pile and still be there, one of which the new burials have to lie on.
-fn Day.piles_by_support(self, days: [Day], coffins: [Coffin]) -> Map<List<Size>, Piles> {
+// Adds this stage's burials to each earlier pile. The key has the coffins that could be that pile's
+// support. In the example's 1930, that's just Una, for every pile.
+fn Stage.piles_by_support(self, stages: [Stage], coffins: [Coffin]) -> Map<List<Size>, Piles> {
   var found = Map<List<Size>, Piles>()
-  for earlier in days {
+  for earlier in stages {
     // Those who could have joined the earlier pile are counted in it already.
     arrivals = @joiners.filter(i => coffins[i].buried > earlier.date)
     supports = earlier.joiners.filter(i => {
@@ -176,8 +199,10 @@ fn drop_outdone(edit piles: Piles) {
   })
 }
 
-// A coffin with a vague date can only be buried once, so it's kept for later if another will do. Of
-// those with the same date, the one that stays longest is the last to be used.
+// Each support that's spent makes another pile to follow, so this picks as few as it can. One that
+// can't be buried on `date` isn't spent, and nothing beats that: if Bob were still there in the
+// example's 1930, Una needn't be tried. Otherwise, of those with the same date, it spends the first
+// to leave, and keeps the ones that could support a later burial.
 fn worth_trying(coffins: [Coffin], supports: [Size], date: Date) -> List<Size> {
   if supports.first_where(i => not coffins[i].can_join(date)) is some(support) { return [support] }
   supports

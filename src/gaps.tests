@@ -56,6 +56,22 @@ test "a coffin with a vague date is only in one place" {
   expect room("6", short_stays + [gone("", "1950"), gone("", "1890-10"), rests("1930")]) == 1
 }
 
+test "the search goes as in the worked example at the top of gaps.stet" {
+  coffins: List<Coffin> = [
+    Coffin { id: "Ann", role: :other, buried: "1890", depth: none, gone_by: "1895" },
+    Coffin { id: "Bob", role: :other, buried: "1900", depth: none, gone_by: "1905" },
+    Coffin { id: "Una", role: :other, buried: "", depth: none },
+    Coffin { id: "Cy", role: :top, buried: "1930", depth: none },
+  ]
+  piles = pile_up(coffins, 5).flat_map(it => {
+    it.piles.map((spent, left) => "{it.date}|{spent.map(i => coffins[i].id).join(" ")}|{left}")
+  })
+
+  expect piles == ["||4", "1890||3", "1900||3", "1900|Una|2", "1930||3", "1930|Una|2"]
+
+  expect room("5", [gone("1890", "1895"), gone("1900", "1950"), gone("", ""), rests("1930")]) == 1
+}
+
 test "someone who's reburied in the same grave doesn't lie on their own coffin" {
   first = Row { id: "1", name: "Ann", location: "A1", buried: "1890", capacity: "2" }
   second = Row { ..first, id: "2", buried: each("1920", "1890", ""), reburial_of: "1" }
