@@ -80,6 +80,9 @@ pub fn room_left(
 
   all = resting_coffins(stacked, capacity) + former.map(record => former_coffin(record, reburials))
 
+  // With no capacity and no depth, nobody knows how high any pile is.
+  if capacity is none and all.all(coffin => coffin.depth is none) { return counted }
+
   // One that nobody could have been buried on plays no part.
   coffins = all.filter(coffin => coffin.role != :other or all.any(it => coffin.can_hold_up(it)))
 

@@ -3,13 +3,13 @@ part stays, proofs/graves_lemmas
 
 import json { Json }
 import ./dates { Date, Day }
-import ./findings { Places }
-import ./gaps
 import ./layers { LayerError }
 import ./people { Reburial }
 import ./places { Place }
+import ./probes { Probing }
 import ./problems { Problem }
 import ./records { Layers, Record }
+import ./rooms { Contents }
 
 pub data Burial is Json {
   record: Text = "",  // its id in the old register, or empty if it didn't come from there
@@ -182,16 +182,20 @@ pub spec fn is_true_to(grave: Grave, records: [Record], reburials: Map<Text, Reb
     and has_space_for(grave.room.places, grave.burials, records)
 }
 
-// Takes all of the grave's records, and fails with the first contradiction among them. `probed` is
-// the places that a probe found, and the caller still has to take off those used since.
+// Whether its room allows for its probe, and is still to be withheld if it's in doubt.
+pub spec fn is_counted(grave: Grave, probing: Probing) -> Bool {
+  probing.allows(grave.room, grave.burials) and not grave.room.is_withheld
+}
+
+// Takes all of the grave's records, and fails with the first contradiction among them.
 pub fn reconstruct(
   place: Place,
   records: [Record],
   reburials: Map<Text, Reburial>,
-  probed: Places? = none,
+  probing: Probing = :unprobed,
 ) -> Grave {
   claim if succeeds {
-    result.place == place and result.room.probed is none and is_true_to(result, records, reburials)
+    result.place == place and is_true_to(result, records, reburials) and is_counted(result, probing)
   }
 
   // A contradiction names one of the grave's records, which is what holds the grave back.
@@ -204,29 +208,32 @@ pub fn reconstruct(
 
   resting = records.filter(record => is_resting(record, reburials))
   stacked = layers.stack(resting) catch e { fail layer_problem(e, resting) }
-  counted = layers.free_places(stacked, capacity) catch e { fail layer_problem(e, stacked) }
   former = records
     .filter(record => not is_resting(record, reburials))
     .sorted_by(record => (record.buried[..], record.id[..]))
 
-  // A former coffin's depth gives no count of its own, but it does limit a probe's.
-  has_former_depth = former.any(record => record.depth is not none)
-  most: Int? = if counted is none and has_former_depth { probed } else { counted }
-  places = most.map(room => gaps.room_left(room, capacity, stacked, former, reburials))
-
   burials = stacked.map(record => burial_of(record, reburials))
   former_burials = former.map(record => burial_of(record, reburials))
+  var grave = Grave { place, room: Room {}, burials, former_burials }
+  grave.room = rooms.count(
+    grave,
+    Contents { capacity, stacked, former },
+    probing,
+    reburials,
+  ) catch e {
+    fail layer_problem(e, stacked)
+  }
 
   prove stacked.size == records.count(record => is_resting(record, reburials))
   prove former.size == records.count(record => not is_resting(record, reburials))
   prove every record in stacked { records.has(record) }
-  prove copies_each(burials, stacked) and copies_each(former_burials, former)
-  proof nothing_is_lost(burials + former_burials, stacked + former, records)
-  proof order_is_kept(burials, stacked, records)
-  proof count_is_kept(places, burials, stacked, records)
-  prove shows_moves(burials, former_burials, reburials)
+  prove copies_each(grave.burials, stacked) and copies_each(grave.former_burials, former)
+  proof nothing_is_lost(grave.burials + grave.former_burials, stacked + former, records)
+  proof order_is_kept(grave.burials, stacked, records)
+  proof count_is_kept(grave.room.places, grave.burials, stacked, records)
+  prove shows_moves(grave.burials, grave.former_burials, reburials)
 
-  Grave { place, room: Room { places }, burials, former_burials }
+  grave
 }
 
 fn agreed_capacity(records: [Record]) -> Layers? {

@@ -12,6 +12,7 @@ import ./people
 import ./places { Area, Place, Sections }
 import ./problems { Problem, has_problem, is_named }
 import ./records { Record, Row }
+import ./rooms
 import ./scopes { Scope, is_chosen }
 import ./survey { Survey }
 import ./untraced { Entry, Losses }
@@ -21,6 +22,17 @@ pub data Cemetery {
   sections: List<Text> = [],
   graves: Map<Place, Grave> = Map(),
   untraced: List<Entry> = [],
+}
+
+fn Cemetery.probe_days(self) -> Map<Place, Day> {
+  claim every place: Place { result.get(place) == @graves.get(place)?.room.probed }
+
+  var days = Map<Place, Day>()
+  for place, grave in @graves {
+    if grave.room.probed is some(day) { days[place] = day }
+  }
+
+  days
 }
 
 pub data RoomChange is Json { place: Place, room: Room }
@@ -40,12 +52,11 @@ pub fn Request.changes_untraced_list(self) -> Bool {
 fn Request.is_empty(self) -> Bool { @graves.is_empty() and not @changes_untraced_list() }
 
 pub fn Request.with_doubts(self, doubts: Doubts) -> Request {
-  Request {
-    ..self,
-    graves: @graves.map(grave => {
-      if doubts.cover(grave.place) { Grave { ..grave, room: grave.room.withheld() } } else { grave }
-    }),
-  }
+  Request { ..self, graves: @graves.map(grave => withheld_if_doubted(grave, doubts)) }
+}
+
+fn withheld_if_doubted(grave: Grave, doubts: Doubts) -> Grave {
+  if doubts.cover(grave.place) { Grave { ..grave, room: grave.room.withheld() } } else { grave }
 }
 
 // The changes are in the order in which they're made. Room that's showing is withheld or corrected
@@ -88,7 +99,13 @@ pub fn Plan.new(
   claim identical(
     result,
     plan_for(
-      Survey(rows, Sections(saved.sections + result.new_sections), today, staff_findings),
+      Survey(
+        rows,
+        Sections(saved.sections + result.new_sections),
+        today,
+        staff_findings,
+        saved.probe_days(),
+      ),
       saved,
       result.new_sections,
       scope,
@@ -96,7 +113,7 @@ pub fn Plan.new(
   )
 
   sections = places.known_sections(named_sections, saved.sections)
-  register = Survey(rows, sections.all, today, staff_findings)
+  register = Survey(rows, sections.all, today, staff_findings, saved.probe_days())
   planned = plan_for(register, saved, sections.missing, scope)
   prove every request in planned.requests {
     every grave in request.graves { has_just_its_rows(grave, rows, sections.all) }
@@ -108,7 +125,7 @@ pub fn Plan.new(
 }
 
 fn plan_for(register: Survey, saved: Cemetery, new_sections: [Text], scope: Scope) -> Plan {
-  proved require is_by_place(saved)
+  proved require is_by_place(saved), knows_probe_days(register, saved)
 
   claim result.new_sections == new_sections
   claim every problem in register.problems { result.problems.has(problem) }
@@ -292,7 +309,7 @@ fn plan_for(register: Survey, saved: Cemetery, new_sections: [Text], scope: Scop
   // Such as an empty plot that staff have entered in the new service.
   unrecorded = saved.graves.values()
     .filter(grave => grave.is_empty() and not register.graves.has(grave.place))
-    .map(grave => with_room(grave, register, saved, doubts))
+    .map(grave => with_plot_room(grave, register, doubts))
   proof plots_are_fit(unrecorded, register, saved, decided.ready, found, doubts)
 
   unchanged = finished + unrecorded
@@ -321,7 +338,7 @@ fn plan_for(register: Survey, saved: Cemetery, new_sections: [Text], scope: Scop
     if not grave.room.is_withheld and not doubts.cover(place) {
       if not is_among(place, decided.ready) {
         unrecorded_grave_is_empty(grave, register, saved, decided.ready, found, doubts)
-        spec plot = with_room(grave, register, saved, doubts)
+        spec plot = with_plot_room(grave, register, doubts)
         spec same = with_count_for(scope, plot, saved)
         prove unchanged.has(plot)
         prove wanted.has(same) and not same.room.is_withheld
@@ -340,7 +357,7 @@ fn plan_for(register: Survey, saved: Cemetery, new_sections: [Text], scope: Scop
     }
   }
 
-  notices = unused_findings(register, saved) + missing_probes(register, saved)
+  notices = unused_findings(register, saved) + missing_probes(register)
   prove every record in register.records {
     is_named(record, found + notices) == is_named(record, found)
   }
@@ -386,7 +403,7 @@ fn split_off_finished(
 
     invariant every grave in finished {
       is_among(grave.place, ready)
-        and is_rebuilt(grave, register, saved, doubts)
+        and is_rebuilt(grave, register, doubts)
         and is_saved(grave, saved)
     }
 
@@ -398,9 +415,9 @@ fn split_off_finished(
       every record in done.untraced { is_listed_or_sent(record, requests, register, saved) }
     }
 
-    rebuilt = linked.places.map(place => with_room(register.graves[place], register, saved, doubts))
+    rebuilt = linked.places.map(place => withheld_if_doubted(register.graves[place], doubts))
     prove every i in 0..linked.places.size {
-      rebuilt[i].place == linked.places[i] and is_rebuilt(rebuilt[i], register, saved, doubts)
+      rebuilt[i].place == linked.places[i] and is_rebuilt(rebuilt[i], register, doubts)
     }
 
     request = request_for(rebuilt, linked.untraced, register, saved, listed)
@@ -454,9 +471,15 @@ fn request_for(
   }
 }
 
-fn with_room(grave: Grave, register: Survey, saved: Cemetery, doubts: Doubts) -> Grave {
-  room = probed_room(grave, register, saved)
-  Grave { ..grave, room: Room { ..room, is_withheld: doubts.cover(grave.place) } }
+fn recounted(saved: Grave, register: Survey) -> Room {
+  rooms.recount(saved, register.probing(saved.place), register.reburials)
+}
+
+fn with_plot_room(plot: Grave, register: Survey, doubts: Doubts) -> Grave {
+  Grave {
+    ..plot,
+    room: Room { ..recounted(plot, register), is_withheld: doubts.cover(plot.place) },
+  }
 }
 
 pub fn rooms_shown_by(all: [Grave]) -> List<RoomChange> {
@@ -497,14 +520,11 @@ fn rooms_to_withhold(
   outdated = Set.of(requests.flat_map(request => request.graves.map(grave => grave.place)))
   saved.graves.values()
     .filter(grave => if grave.room.is_withheld {
-      probed_room(grave, register, saved).probed != grave.room.probed
+      recounted(grave, register).probed != grave.room.probed
     } else {
       doubts.cover(grave.place) or outdated.has(grave.place)
     })
-    .map(grave => RoomChange {
-      place: grave.place,
-      room: probed_room(grave, register, saved).withheld(),
-    })
+    .map(grave => RoomChange { place: grave.place, room: recounted(grave, register).withheld() })
 }
 
 // A room that's still in doubt is left until it's released.

@@ -1,11 +1,40 @@
 // The room that staff measured with a rod, and what's left of it.
 import ./dates { Day }
 import ./findings { Finding, Places }
-import ./graves { Burial, Grave }
+import ./graves { Burial, Grave, Room }
 import ./people { Reburial }
 import ./places { Place, Sections }
 
 pub data Probe { day: Day, places: Places }
+
+// What a run knows of one grave's probes.
+pub type Probing =
+  | unprobed
+  | current(Probe)
+  | missing(day: Day, older: Probe?)  // the service has this day, and no finding is as recent
+
+pub fn probing_of(place: Place, latest: Map<Place, Probe>, saved_days: Map<Place, Day>) -> Probing {
+  found: Probe? = copy latest.get(place)
+  if saved_days.get(place) is some(day) and not (found is some(probe) and probe.day >= day) {
+    return :missing(day, found)
+  }
+
+  if found is some(probe) { :current(probe) } else { :unprobed }
+}
+
+pub fn Probing.day(self) -> Day? {
+  match self {
+    :unprobed => none
+    :current(probe) => probe.day
+    :missing(day, _) => day
+  }
+}
+
+// Whether the room has the latest probe's day, and no more places than a current probe allows.
+pub spec fn Probing.allows(self, room: Room, resting: [Burial]) -> Bool {
+  room.probed == @day()
+    and if self is :current(probe) { room.places is some(count) and probe.allows(count, resting) }
+}
 
 // Whether each grave that's been probed has its latest finding, and of that day's the lowest.
 pub spec fn are_latest(latest: Map<Place, Probe>, found: [Finding], sections: Sections) -> Bool {
@@ -50,23 +79,12 @@ pub spec fn Probe.allows(self, count: Int, resting: [Burial]) -> Bool {
 
 pub fn Probe.places_left(self, grave: Grave, reburials: Map<Text, Reburial>) -> Int {
   claim @allows(result, grave.burials)
-  claim if not grave.is_empty() and grave.room.places is some(counted) {
-    min(counted, 0) <= result <= counted
-  } else {
-    result >= 0
-  }
+  claim result >= 0
 
   // Someone who came since and has gone again may have left a gap, which isn't room.
   used = grave.burials.count(burial => not dates.is_before(burial.buried, @day))
     + grave.former_burials.count(burial => not @is_after_former(burial, reburials))
-  left = max(@places - used, 0)
-
-  // An empty plot's count isn't the register's, and may be an earlier probe's.
-  if not grave.is_empty() and grave.room.places is some(counted) {
-    min(left, counted)
-  } else {
-    left
-  }
+  max(@places - used, 0)
 }
 
 fn Probe.is_after_former(self, burial: Burial, reburials: Map<Text, Reburial>) -> Bool {

@@ -4,14 +4,15 @@ import ./findings { Finding }
 import ./graves { Grave }
 import ./people { Reburial }
 import ./places { Place, Sections }
-import ./probes { Probe }
+import ./probes { Probe, Probing }
 import ./problems { Problem, has_problem, is_named }
 import ./records { Record, Row, all_at }
 
 pub type Survey {
   pub readonly sections: Sections,
   pub readonly findings: List<Finding>,
-  pub readonly probes: Map<Place, Probe>,
+  pub readonly probes: Map<Place, Probe>,          // the finding that counts for each grave
+  pub readonly saved_probe_days: Map<Place, Day>,  // as the service has them
   pub readonly records: List<Record>,
   pub readonly reburials: Map<Text, Reburial>,
   pub readonly namesakes: Set<Text>,
@@ -23,7 +24,7 @@ pub type Survey {
   claim @records.all_distinct(record => record.id)
   claim every place, grave in @graves {
     grave.place == place
-      and grave.room.probed is none
+      and graves.is_counted(grave, probes.probing_of(place, @probes, @saved_probe_days))
       and graves.is_true_to(grave, all_at(place, @records), @reburials)
   }
   claim every place, _ in @graves { all_at(place, @records).size > 0 }
@@ -48,6 +49,7 @@ pub fn Survey.new(
   sections: Sections,
   today: Date,
   staff_findings: [Finding] = [],
+  saved_probe_days: Map<Place, Day> = Map(),
 ) -> Survey {
   proved require rows.all_distinct(row => row.id)
   claim has_read(result.records, result.problems, rows)
@@ -56,6 +58,7 @@ pub fn Survey.new(
     result.records[i].location == sections.locate(rows[i].location)
   }
 
+  claim identical(result.saved_probe_days, saved_probe_days)
   claim probes.are_latest(result.probes, staff_findings, sections)
   claim every i in 0..rows.size {
     records.has_search(
@@ -68,11 +71,12 @@ pub fn Survey.new(
   (all, faults) = read_rows(rows, sections, today, findings.closed_searches(staff_findings))
   followed = people.follow(all)
   latest = probes.by_place(staff_findings, sections)
-  (reconstructed, conflicts) = reconstruct_all(all, followed.reburials, latest)
+  (reconstructed, conflicts) = reconstruct_all(all, followed.reburials, latest, saved_probe_days)
   Survey {
     sections,
     findings: staff_findings,
     probes: latest,
+    saved_probe_days,
     records: all,
     reburials: followed.reburials,
     namesakes: followed.namesakes,
@@ -80,6 +84,10 @@ pub fn Survey.new(
     problems: faults + followed.problems + conflicts,
     histories: followed.histories,
   }
+}
+
+pub fn Survey.probing(self, place: Place) -> Probing {
+  probes.probing_of(place, @probes, @saved_probe_days)
 }
 
 fn read_rows(
@@ -109,10 +117,11 @@ fn reconstruct_all(
   all: [Record],
   reburials: Map<Text, Reburial>,
   latest: Map<Place, Probe>,
+  saved_probe_days: Map<Place, Day>,
 ) -> (Map<Place, Grave>, List<Problem>) {
   claim every place, grave in result.0 {
     grave.place == place
-      and grave.room.probed is none
+      and graves.is_counted(grave, probes.probing_of(place, latest, saved_probe_days))
       and graves.is_true_to(grave, all_at(place, all), reburials)
   }
 
@@ -128,8 +137,8 @@ fn reconstruct_all(
       _rest.has(done) or reconstructed.has(done) or has_problem(done, all, found)
     }
 
-    probed = latest.get(place)?.places
-    reconstructed[place] = graves.reconstruct(place, occupants, reburials, probed) catch problem {
+    probing = probes.probing_of(place, latest, saved_probe_days)
+    reconstructed[place] = graves.reconstruct(place, occupants, reburials, probing) catch problem {
       found.push(problem)
       continue
     }

@@ -26,16 +26,15 @@ fn unused_findings(register: Survey, saved: Cemetery) -> List<Problem> {
 }
 
 // The day on which the service says that the grave was probed, unless a finding is as recent.
-fn missing_probe(place: Place, register: Survey, saved: Cemetery) -> Day? {
-  day = try saved.graves.get(place)?.room.probed
-  if register.probes.get(place) is some(probe) and probe.day >= day { none } else { day }
+fn missing_probe(place: Place, register: Survey) -> Day? {
+  if register.probing(place) is :missing(day, _) { day } else { none }
 }
 
-fn missing_probes(register: Survey, saved: Cemetery) -> List<Problem> {
+fn missing_probes(register: Survey) -> List<Problem> {
   claim every problem in result { problem.record_ids.is_empty() }
 
-  saved.graves.keys().filter_map(place => {
-    day = try missing_probe(place, register, saved)
+  register.saved_probe_days.keys().filter_map(place => {
+    day = try missing_probe(place, register)
     detail = "it was probed on {day}, and shows no room until --findings has that or a later probe"
     Problem {
       kind: :missing_probe,
@@ -47,23 +46,14 @@ fn missing_probes(register: Survey, saved: Cemetery) -> List<Problem> {
   })
 }
 
-fn probed_room(grave: Grave, register: Survey, saved: Cemetery) -> Room {
-  if missing_probe(grave.place, register, saved) is some(day) {
-    return Room { ..grave.room, probed: day }
-  }
-
-  probe = register.probes.get(grave.place) else return grave.room
-  Room { ..grave.room, places: probe.places_left(grave, register.reburials), probed: probe.day }
-}
-
 // Where the service knows of something that the register and the findings don't settle: a probe
 // that's missing, or an entry whose row is both unclear and unresolved.
 fn saved_doubts(register: Survey, saved: Cemetery, unresolved: [Record]) -> List<Area> {
   claim every place, _ in saved.graves {
-    missing_probe(place, register, saved) is none or result.has(place.area())
+    missing_probe(place, register) is none or result.has(place.area())
   }
 
-  forgotten = saved.graves.keys().filter(place => missing_probe(place, register, saved) is not none)
+  forgotten = saved.graves.keys().filter(place => missing_probe(place, register) is not none)
   unclear = entries_of(unresolved, saved, record => record.location is :vague(_))
   forgotten.map(place => place.area()) + untraced.areas_of(unclear, register.sections)
 }

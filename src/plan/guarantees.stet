@@ -5,6 +5,12 @@ pub spec fn is_by_place(cemetery: Cemetery) -> Bool {
   every place, grave in cemetery.graves { grave.place == place }
 }
 
+spec fn knows_probe_days(register: Survey, saved: Cemetery) -> Bool {
+  every place: Place {
+    register.saved_probe_days.get(place) == saved.graves.get(place)?.room.probed
+  }
+}
+
 // Whether its burials, their order and its count of places are true to the records that are in it.
 spec fn is_as_recorded(grave: Grave, register: Survey) -> Bool {
   graves.is_true_to(grave, records.all_at(grave.place, register.records), register.reburials)

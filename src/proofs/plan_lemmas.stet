@@ -19,6 +19,7 @@ spec fn is_settled(
         and (differences.agrees(grave, place, register)
           or (doubts.cover(place) and differences.names_all_at(place, register.records, found)))
     }
+    and knows_probe_days(register, saved)
     and differences.reports_changed(saved.untraced, register, found)
     and every linked in ready { holds.is_ready(linked, register.records, found) }
     and every record in register.records {
@@ -31,7 +32,7 @@ spec fn is_settled(
     }
     and every place: Place {
       if (register.graves.has(place) or saved.graves.has(place)) and not doubts.cover(place) {
-        missing_probe(place, register, saved) is none and allows_for_untraced(place, register)
+        missing_probe(place, register) is none and allows_for_untraced(place, register)
       }
     }
 }
@@ -54,9 +55,9 @@ spec fn is_among(place: Place, ready: [Linked]) -> Bool {
   any linked in ready { linked.places.has(place) }
 }
 
-spec fn is_rebuilt(grave: Grave, register: Survey, saved: Cemetery, doubts: Doubts) -> Bool {
+spec fn is_rebuilt(grave: Grave, register: Survey, doubts: Doubts) -> Bool {
   register.graves.get(grave.place) is some(rebuilt)
-    and grave == with_room(rebuilt, register, saved, doubts)
+    and grave == withheld_if_doubted(rebuilt, doubts)
 }
 
 // Whether `sent` is the part of a ready Linked that the service lacks.
@@ -69,7 +70,7 @@ spec fn is_unsaved_part(
 ) -> Bool {
   every grave in sent.graves {
     linked.places.has(grave.place)
-      and is_rebuilt(grave, register, saved, doubts)
+      and is_rebuilt(grave, register, doubts)
       and not is_saved(grave, saved)
   }
     and every place in linked.places { is_converted(place, register, saved, sent.graves) }
@@ -127,7 +128,7 @@ spec fn is_split(
   }
     and every grave in finished {
       is_among(grave.place, ready)
-        and is_rebuilt(grave, register, saved, doubts)
+        and is_rebuilt(grave, register, doubts)
         and is_saved(grave, saved)
     }
     and every linked in ready {
@@ -165,7 +166,7 @@ proof fn ready_grave_is_sound(
   doubts: Doubts,
 ) {
   require is_settled(register, saved, ready, found, doubts)
-  require is_among(grave.place, ready), is_rebuilt(grave, register, saved, doubts)
+  require is_among(grave.place, ready), is_rebuilt(grave, register, doubts)
   claim is_fit(grave, register, saved, found)
 
   prove is_as_recorded(grave, register)
@@ -209,7 +210,7 @@ proof fn unrecorded_grave_is_empty(
   require saved.graves.get(grave.place) == grave
   require not is_among(grave.place, ready) or not register.graves.has(grave.place)
   claim grave.is_empty() and not register.graves.has(grave.place)
-  claim may_show_room(with_room(grave, register, saved, doubts), register)
+  claim may_show_room(with_plot_room(grave, register, doubts), register)
 
   undoubted_grave_has_everyone(grave.place, register, saved, ready, found, doubts)
 }
@@ -248,7 +249,7 @@ proof fn plots_are_fit(
   require every grave in plots {
     not register.graves.has(grave.place)
       and saved.graves.get(grave.place) is some(plot)
-      and grave == with_room(plot, register, saved, doubts)
+      and grave == with_plot_room(plot, register, doubts)
   }
 
   claim every grave in plots { is_wanted(grave, register, saved, found) } by {
