@@ -1,5 +1,5 @@
 // Decides what one run sends to the new service, and what it tells the staff.
-part plan/fieldwork, plan/guarantees, plan/listed_problems, plan/waiting
+part plan/fieldwork, plan/guarantees, plan/listed_problems, plan/requests, plan/waiting
 part proofs/list_lemmas, proofs/plan_lemmas
 
 import json { Json }
@@ -36,28 +36,6 @@ fn Cemetery.probe_days(self) -> Map<Place, Day> {
 }
 
 pub data RoomChange is Json { place: Place, room: Room }
-
-// What one request saves, as a whole or not at all.
-pub data Request {
-  graves: List<Grave>,
-  untraced: List<Entry>,  // to create or replace
-  traced: List<Text>,     // the ids to take off the untraced list
-  areas: List<Area>,      // wherever those entries' new or saved locations could mean
-}
-
-pub fn Request.changes_untraced_list(self) -> Bool {
-  not @untraced.is_empty() or not @traced.is_empty()
-}
-
-fn Request.is_empty(self) -> Bool { @graves.is_empty() and not @changes_untraced_list() }
-
-pub fn Request.with_doubts(self, doubts: Doubts) -> Request {
-  Request { ..self, graves: @graves.map(grave => withheld_if_doubted(grave, doubts)) }
-}
-
-fn withheld_if_doubted(grave: Grave, doubts: Doubts) -> Grave {
-  if doubts.cover(grave.place) { Grave { ..grave, room: grave.room.withheld() } } else { grave }
-}
 
 // The changes are in the order in which they're made. Room that's showing is withheld or corrected
 // first, so that a run which stops halfway has done the most urgent part.
@@ -277,7 +255,9 @@ fn plan_for(register: Survey, saved: Cemetery, new_sections: [Text], scope: Scop
 
   compared = differences.find(register, saved.graves, saved.untraced)
   decided = holds.decide(register.records, register.problems + compared.problems)
-  unresolved = decided.unresolved + waiting_records(decided.ready, register, saved, scope)
+  (unsaved, finished) = split_off_finished(decided.ready, register, saved)
+  (chosen, waiting) = split_off_waiting(unsaved, scope, register.sections)
+  unresolved = decided.unresolved + waiting_records(waiting, register)
   var doubts = Doubts(unresolved, compared.disputed)
   doubts.add(saved_doubts(register, saved, decided.unresolved))
   doubts.add(compared.disputed_areas)
@@ -300,11 +280,8 @@ fn plan_for(register: Survey, saved: Cemetery, new_sections: [Text], scope: Scop
 
   prove is_settled(register, saved, decided.ready, found, doubts)
 
-  (requests, finished) = split_off_finished(decided.ready, register, saved, doubts)
-  proof split_graves_are_fit(requests, finished, register, saved, decided.ready, found, doubts)
-  proof requests_are_complete(requests, finished, register, saved, decided.ready, found, doubts)
-  proof list_is_kept(requests, finished, register, saved, decided.ready, found, doubts)
-  proof sent_entries_are_in_no_grave(requests, register, saved, found)
+  requests = chosen.map(request => request.with_doubts(doubts))
+  proof requests_are_sound(requests, chosen, register, saved, decided.ready, found, doubts)
 
   // Such as an empty plot that staff have entered in the new service.
   unrecorded = saved.graves.values()
@@ -312,10 +289,10 @@ fn plan_for(register: Survey, saved: Cemetery, new_sections: [Text], scope: Scop
     .map(grave => with_plot_room(grave, register, doubts))
   proof plots_are_fit(unrecorded, register, saved, decided.ready, found, doubts)
 
-  unchanged = finished + unrecorded
+  unchanged = finished.map(grave => withheld_if_doubted(grave, doubts)) + unrecorded
   wanted = unchanged.map(grave => with_count_for(scope, grave, saved))
   corrections = rooms_to_correct(wanted, saved)
-  withheld_rooms = rooms_to_withhold(register, saved, doubts, requests)
+  withheld_rooms = rooms_to_withhold(register, saved, doubts, unsaved)
   corrected_rooms = corrections.filter(change => not saved.graves[change.place].room.is_withheld)
   released_rooms =
     corrections.filter(it => saved.graves[it.place].room.is_withheld and scope.has(it.place))
@@ -363,13 +340,12 @@ fn plan_for(register: Survey, saved: Cemetery, new_sections: [Text], scope: Scop
   }
 
   all_problems = register.problems + compared.problems + decided.problems + notices
-  (sent, waiting) = split_off_waiting(requests, scope, register.sections)
   held = Set.of(unresolved.filter_map(record => record.place()) + compared.disputed)
   Plan {
     withheld_rooms,
     corrected_rooms,
     new_sections,
-    requests: sent,
+    requests,
     released_rooms,
     shown_rooms: rooms_shown_by(wanted).filter(it => not saved.graves[it.place].room.is_withheld),
     reported: problems_within(scope, all_problems, register, saved)
@@ -382,92 +358,6 @@ fn plan_for(register: Survey, saved: Cemetery, new_sections: [Text], scope: Scop
       record.search is not none and scope.overlaps(record.location.areas())
     }),
     unmeasured_count,
-  }
-}
-
-// Returns a request for each Linked that the service lacks any of, and then the graves that it has.
-fn split_off_finished(
-  ready: [Linked],
-  register: Survey,
-  saved: Cemetery,
-  doubts: Doubts,
-) -> (List<Request>, List<Grave>) {
-  claim is_split(ready, result.0, result.1, register, saved, doubts)
-
-  listed = Map.of(saved.untraced, entry => (entry.id(), entry))
-  var requests = List<Request>(), finished = List<Grave>()
-  for at, linked in ready {
-    invariant every sent in requests {
-      any it in ready { is_unsaved_part(sent, it, register, saved, doubts) }
-    }
-
-    invariant every grave in finished {
-      is_among(grave.place, ready)
-        and is_rebuilt(grave, register, doubts)
-        and is_saved(grave, saved)
-    }
-
-    invariant every done in ready[..at] {
-      every place in done.places { is_sent_or_finished(place, requests, finished) }
-    }
-
-    invariant every done in ready[..at] {
-      every record in done.untraced { is_listed_or_sent(record, requests, register, saved) }
-    }
-
-    rebuilt = linked.places.map(place => withheld_if_doubted(register.graves[place], doubts))
-    prove every i in 0..linked.places.size {
-      rebuilt[i].place == linked.places[i] and is_rebuilt(rebuilt[i], register, doubts)
-    }
-
-    request = request_for(rebuilt, linked.untraced, register, saved, listed)
-    prove is_unsaved_part(request, linked, register, saved, doubts)
-    finished.append(rebuilt.filter(grave => is_saved(grave, saved)))
-    if not request.is_empty() { requests.push(request) }
-  }
-
-  (requests, finished)
-}
-
-// What the service lacks of one Linked's graves and untraced burials.
-fn request_for(
-  rebuilt: [Grave],
-  lost: [Record],
-  register: Survey,
-  saved: Cemetery,
-  listed: Map<Text, Entry>,
-) -> Request {
-  proved require is_index_of(listed, saved.untraced)
-  claim result.graves == rebuilt.filter(grave => not is_saved(grave, saved))
-  claim every entry in result.untraced {
-    any record in lost { is_entry_of(entry, record, register) }
-  }
-
-  claim every record in lost {
-    is_listed(record, register, saved.untraced + result.untraced)
-  }
-
-  claim every id in result.traced {
-    any grave in rebuilt { has_burial(grave, id) }
-  }
-
-  claim every entry in saved.untraced {
-    every grave in rebuilt {
-      not has_burial(grave, entry.id()) or result.traced.has(entry.id())
-    }
-  }
-
-  traced = graves.record_ids_in(rebuilt).filter(id => listed.has(id))
-  entries = lost
-    .map(record => untraced.entry_of(record, register.reburials))
-    .filter(entry => listed.get(entry.id()) != entry)
-  replaced = (entries.map(entry => entry.id()) + traced).filter_map(id => copy listed.get(id))
-  areas = untraced.areas_of(entries + replaced, register.sections)
-  Request {
-    graves: rebuilt.filter(grave => not is_saved(grave, saved)),
-    untraced: entries,
-    traced,
-    areas,
   }
 }
 
@@ -486,12 +376,6 @@ pub fn rooms_shown_by(all: [Grave]) -> List<RoomChange> {
   all.filter_map(grave => {
     if grave.room.is_withheld { none } else { RoomChange { place: grave.place, room: grave.room } }
   })
-}
-
-fn is_saved(grave: Grave, saved: Cemetery) -> Bool {
-  saved.graves.get(grave.place) is some(other)
-    and other.burials == grave.burials
-    and other.former_burials == grave.former_burials
 }
 
 // A grave that's about to be rewritten is included, since its room is out of date, and would stay

@@ -33,16 +33,7 @@ fn Request.record_ids(self) -> List<Text> {
 }
 
 // These stay unsaved, so they're unresolved, and have to be known before any room is worked out.
-fn waiting_records(
-  ready: [Linked],
-  register: Survey,
-  saved: Cemetery,
-  scope: Scope,
-) -> List<Record> {
-  if scope is :whole { return [] }
-
-  (unsaved, _) = split_off_finished(ready, register, saved, Doubts([], []))
-  (_, waiting) = split_off_waiting(unsaved, scope, register.sections)
+fn waiting_records(waiting: [Request], register: Survey) -> List<Record> {
   ids = Set.of(waiting.flat_map(request => request.record_ids()))
   register.records.filter(record => ids.has(record.id))
 }

@@ -28,7 +28,7 @@ proof fn request_keeps_list(
   doubts: Doubts,
 ) {
   require is_settled(register, saved, ready, found, doubts), ready.has(linked)
-  require is_unsaved_part(sent, linked, register, saved, doubts)
+  require is_unsaved_part(sent, linked, register, saved)
   claim puts_nobody_in_both(sent, saved)
   claim loses_no_entry(sent, saved)
   claim has_sound_entries(sent, register, saved, found)
@@ -70,24 +70,12 @@ spec fn has_sound_entries(
   }
 }
 
-proof fn list_is_kept(
-  requests: [Request],
-  finished: [Grave],
-  register: Survey,
-  saved: Cemetery,
-  ready: [Linked],
-  found: [Problem],
-  doubts: Doubts,
-) {
-  require is_settled(register, saved, ready, found, doubts)
-  require is_split(ready, requests, finished, register, saved, doubts)
-  claim every sent in requests {
-    puts_nobody_in_both(sent, saved)
-      and loses_no_entry(sent, saved)
-      and has_sound_entries(sent, register, saved, found)
-  } by {
-    if ready.first_where(it => is_unsaved_part(sent, it, register, saved, doubts)) is some(linked) {
-      request_keeps_list(sent, linked, register, saved, ready, found, doubts)
+spec fn lists_nobody_in_their_graves(requests: [Request]) -> Bool {
+  every sent in requests {
+    every other in requests {
+      every entry in sent.untraced {
+        every grave in other.graves { not has_burial(grave, entry.id()) }
+      }
     }
   }
 }
@@ -103,7 +91,9 @@ proof fn sent_entries_are_in_no_grave(
     every grave in sent.graves { is_as_recorded(grave, register) }
   }
 
-  claim every sent in requests {
+  claim lists_nobody_in_their_graves(requests)
+
+  prove every sent in requests {
     every other in requests {
       every entry in sent.untraced {
         every grave in other.graves { not has_burial(grave, entry.id()) }

@@ -55,23 +55,15 @@ spec fn is_among(place: Place, ready: [Linked]) -> Bool {
   any linked in ready { linked.places.has(place) }
 }
 
-spec fn is_rebuilt(grave: Grave, register: Survey, doubts: Doubts) -> Bool {
+spec fn is_rebuilt(grave: Grave, register: Survey) -> Bool {
   register.graves.get(grave.place) is some(rebuilt)
-    and grave == withheld_if_doubted(rebuilt, doubts)
+    and (grave == rebuilt or grave == Grave { ..rebuilt, room: rebuilt.room.withheld() })
 }
 
 // Whether `sent` is the part of a ready Linked that the service lacks.
-spec fn is_unsaved_part(
-  sent: Request,
-  linked: Linked,
-  register: Survey,
-  saved: Cemetery,
-  doubts: Doubts,
-) -> Bool {
+spec fn is_unsaved_part(sent: Request, linked: Linked, register: Survey, saved: Cemetery) -> Bool {
   every grave in sent.graves {
-    linked.places.has(grave.place)
-      and is_rebuilt(grave, register, doubts)
-      and not is_saved(grave, saved)
+    linked.places.has(grave.place) and is_rebuilt(grave, register) and not is_saved(grave, saved)
   }
     and every place in linked.places { is_converted(place, register, saved, sent.graves) }
     and every entry in sent.untraced {
@@ -121,14 +113,13 @@ spec fn is_split(
   finished: [Grave],
   register: Survey,
   saved: Cemetery,
-  doubts: Doubts,
 ) -> Bool {
   every sent in requests {
-    any linked in ready { is_unsaved_part(sent, linked, register, saved, doubts) }
+    any linked in ready { is_unsaved_part(sent, linked, register, saved) }
   }
     and every grave in finished {
       is_among(grave.place, ready)
-        and is_rebuilt(grave, register, doubts)
+        and register.graves.get(grave.place) == grave
         and is_saved(grave, saved)
     }
     and every linked in ready {
@@ -166,7 +157,8 @@ proof fn ready_grave_is_sound(
   doubts: Doubts,
 ) {
   require is_settled(register, saved, ready, found, doubts)
-  require is_among(grave.place, ready), is_rebuilt(grave, register, doubts)
+  require is_among(grave.place, ready), is_rebuilt(grave, register)
+  require grave.room.is_withheld or not doubts.cover(grave.place)
   claim is_fit(grave, register, saved, found)
 
   prove is_as_recorded(grave, register)
@@ -213,28 +205,6 @@ proof fn unrecorded_grave_is_empty(
   claim may_show_room(with_plot_room(grave, register, doubts), register)
 
   undoubted_grave_has_everyone(grave.place, register, saved, ready, found, doubts)
-}
-
-proof fn split_graves_are_fit(
-  requests: [Request],
-  finished: [Grave],
-  register: Survey,
-  saved: Cemetery,
-  ready: [Linked],
-  found: [Problem],
-  doubts: Doubts,
-) {
-  require is_settled(register, saved, ready, found, doubts)
-  require is_split(ready, requests, finished, register, saved, doubts)
-  claim every request in requests {
-    every grave in request.graves { is_fit(grave, register, saved, found) }
-  } by {
-    ready_grave_is_sound(grave, register, saved, ready, found, doubts)
-  }
-
-  claim every grave in finished { is_wanted(grave, register, saved, found) } by {
-    ready_grave_is_sound(grave, register, saved, ready, found, doubts)
-  }
 }
 
 proof fn plots_are_fit(
@@ -365,9 +335,35 @@ proof fn person_has_one_place(
   }
 }
 
-proof fn requests_are_complete(
-  requests: [Request],
-  finished: [Grave],
+// All that a plan claims of one request that it sends, apart from its sections.
+spec fn is_sound(sent: Request, register: Survey, saved: Cemetery, found: [Problem]) -> Bool {
+  every grave in sent.graves {
+    is_fit(grave, register, saved, found)
+      and every record in records.all_at(grave.place, register.records) {
+        has_one_place(record, register, saved, sent)
+      }
+  }
+    and puts_nobody_in_both(sent, saved)
+    and loses_no_entry(sent, saved)
+    and has_sound_entries(sent, register, saved, found)
+}
+
+proof fn withholding_keeps_part(
+  request: Request,
+  linked: Linked,
+  register: Survey,
+  saved: Cemetery,
+  doubts: Doubts,
+) {
+  require is_unsaved_part(request, linked, register, saved)
+  claim is_unsaved_part(request.with_doubts(doubts), linked, register, saved)
+  claim every grave in request.with_doubts(doubts).graves {
+    grave.room.is_withheld or not doubts.cover(grave.place)
+  }
+}
+
+proof fn request_is_sound(
+  request: Request,
   register: Survey,
   saved: Cemetery,
   ready: [Linked],
@@ -375,18 +371,50 @@ proof fn requests_are_complete(
   doubts: Doubts,
 ) {
   require is_settled(register, saved, ready, found, doubts)
-  require is_split(ready, requests, finished, register, saved, doubts)
-  claim every sent in requests {
-    every grave in sent.graves {
+  require any linked in ready { is_unsaved_part(request, linked, register, saved) }
+  claim is_sound(request.with_doubts(doubts), register, saved, found)
+
+  sent = request.with_doubts(doubts)
+  if ready.first_where(it => is_unsaved_part(request, it, register, saved)) is some(linked) {
+    withholding_keeps_part(request, linked, register, saved, doubts)
+    request_keeps_list(sent, linked, register, saved, ready, found, doubts)
+    prove every grave in sent.graves { is_fit(grave, register, saved, found) } by {
+      ready_grave_is_sound(grave, register, saved, ready, found, doubts)
+    }
+
+    prove every grave in sent.graves {
       every record in records.all_at(grave.place, register.records) {
         has_one_place(record, register, saved, sent)
       }
-    }
-  } by {
-    if ready.first_where(it => is_unsaved_part(sent, it, register, saved, doubts)) is some(linked) {
+    } by {
       person_has_one_place(record, sent, linked, register, saved, ready, found, doubts)
     }
   }
+}
+
+proof fn requests_are_sound(
+  requests: [Request],
+  chosen: [Request],
+  register: Survey,
+  saved: Cemetery,
+  ready: [Linked],
+  found: [Problem],
+  doubts: Doubts,
+) {
+  require is_settled(register, saved, ready, found, doubts)
+  require every request in chosen {
+    any linked in ready { is_unsaved_part(request, linked, register, saved) }
+  }
+
+  require requests == chosen.map(request => request.with_doubts(doubts))
+  claim every sent in requests { is_sound(sent, register, saved, found) }
+  claim lists_nobody_in_their_graves(requests)
+
+  prove every i in 0..chosen.size { is_sound(requests[i], register, saved, found) } by {
+    request_is_sound(chosen[i], register, saved, ready, found, doubts)
+  }
+
+  sent_entries_are_in_no_grave(requests, register, saved, found)
 }
 
 proof fn rows_are_copied(
