@@ -1,5 +1,5 @@
 // Decides what one run sends to the new service, and what it tells the staff.
-part plan/fieldwork, plan/guarantees, plan/listed_problems, plan/requests, plan/waiting
+part plan/audit, plan/doubts, plan/guarantees, plan/listed_problems, plan/requests, plan/waiting
 part proofs/list_lemmas, proofs/plan_lemmas
 
 import json { Json }
@@ -253,41 +253,20 @@ fn plan_for(register: Survey, saved: Cemetery, new_sections: [Text], scope: Scop
     }
   }
 
-  compared = differences.find(register, saved.graves, saved.untraced)
-  decided = holds.decide(register.records, register.problems + compared.problems)
-  (unsaved, finished) = split_off_finished(decided.ready, register, saved)
+  audit = Audit(register, saved)
+  (unsaved, finished) = split_off_finished(audit.ready, register, saved)
   (chosen, waiting) = split_off_waiting(unsaved, scope, register.sections)
-  unresolved = decided.unresolved + waiting_records(waiting, register)
-  var doubts = Doubts(unresolved, compared.disputed)
-  doubts.add(saved_doubts(register, saved, decided.unresolved))
-  doubts.add(compared.disputed_areas)
-  unmeasured = unmeasured_graves(register, saved, unresolved)
-  unmeasured_count = unmeasured.count(place => scope.has(place) and not doubts.cover(place))
-  doubts.add(unmeasured.map(place => place.area()))
-  prove every place in unmeasured { doubts.cover(place) }
-
-  proof differences.still_reported(
-    register.records, register.problems, compared.problems, decided.problems,
-  )
-  spec found = register.problems + compared.problems + decided.problems
-  prove every place: Place {
-    not is_in_doubt(place, register, found) or doubts.cover(place)
-  }
-
-  prove every place in compared.disputed {
-    differences.names_all_at(place, register.records, found)
-  }
-
-  prove is_settled(register, saved, decided.ready, found, doubts)
-
+  unresolved = audit.unresolved + waiting_records(waiting, register)
+  (doubts, unmeasured) = find_doubts(register, saved, audit, unresolved)
+  spec found = audit.problems
   requests = chosen.map(request => request.with_doubts(doubts))
-  proof requests_are_sound(requests, chosen, register, saved, decided.ready, found, doubts)
+  proof requests_are_sound(requests, chosen, register, saved, audit.ready, found, doubts)
 
   // Such as an empty plot that staff have entered in the new service.
   unrecorded = saved.graves.values()
     .filter(grave => grave.is_empty() and not register.graves.has(grave.place))
     .map(grave => with_plot_room(grave, register, doubts))
-  proof plots_are_fit(unrecorded, register, saved, decided.ready, found, doubts)
+  proof plots_are_fit(unrecorded, register, saved, audit.ready, found, doubts)
 
   unchanged = finished.map(grave => withheld_if_doubted(grave, doubts)) + unrecorded
   wanted = unchanged.map(grave => with_count_for(scope, grave, saved))
@@ -313,8 +292,8 @@ fn plan_for(register: Survey, saved: Cemetery, new_sections: [Text], scope: Scop
   } by {
     prove saved.graves.values().has(grave)
     if not grave.room.is_withheld and not doubts.cover(place) {
-      if not is_among(place, decided.ready) {
-        unrecorded_grave_is_empty(grave, register, saved, decided.ready, found, doubts)
+      if not is_among(place, audit.ready) {
+        unrecorded_grave_is_empty(grave, register, saved, audit.ready, found, doubts)
         spec plot = with_plot_room(grave, register, doubts)
         spec same = with_count_for(scope, plot, saved)
         prove unchanged.has(plot)
@@ -334,13 +313,7 @@ fn plan_for(register: Survey, saved: Cemetery, new_sections: [Text], scope: Scop
     }
   }
 
-  notices = unused_findings(register, saved) + missing_probes(register)
-  prove every record in register.records {
-    is_named(record, found + notices) == is_named(record, found)
-  }
-
-  all_problems = register.problems + compared.problems + decided.problems + notices
-  held = Set.of(unresolved.filter_map(record => record.place()) + compared.disputed)
+  held = Set.of(unresolved.filter_map(record => record.place()) + audit.disputed)
   Plan {
     withheld_rooms,
     corrected_rooms,
@@ -348,16 +321,16 @@ fn plan_for(register: Survey, saved: Cemetery, new_sections: [Text], scope: Scop
     requests,
     released_rooms,
     shown_rooms: rooms_shown_by(wanted).filter(it => not saved.graves[it.place].room.is_withheld),
-    reported: problems_within(scope, all_problems, register, saved)
+    reported: problems_within(scope, audit.problems, register, saved)
       + waiting.flat_map(request => request.waiting_problems(scope, register.sections)),
     waiting,
-    problems: all_problems,
+    problems: audit.problems,
     finished_count: finished.count(grave => scope.has(grave.place)),
     held_count: held.count(place => scope.has(place)),
     untraced_count: register.records.count(record => {
       record.search is not none and scope.overlaps(record.location.areas())
     }),
-    unmeasured_count,
+    unmeasured_count: unmeasured.count(place => scope.has(place)),
   }
 }
 

@@ -1,6 +1,30 @@
 // Joins what's proved of each stage into the claims on a plan.
 part of plan
 
+// What's known once the problems have been found.
+spec fn is_audit_of(audit: Audit, register: Survey, saved: Cemetery) -> Bool {
+  found = audit.problems
+  every record in register.records {
+    (not is_named(record, register.problems) or is_named(record, found))
+      and (not is_named(record, found) or audit.unresolved.has(record))
+  }
+    and every place, grave in saved.graves {
+      differences.reports_misplaced(grave, place, register.records, found)
+        and (differences.agrees(grave, place, register)
+          or (audit.disputed.has(place)
+            and differences.names_all_at(place, register.records, found)))
+    }
+    and differences.reports_changed(saved.untraced, register, found)
+    and every linked in audit.ready { holds.is_ready(linked, register.records, found) }
+    and every record in register.records {
+      if record.location is :exact(place) {
+        has_problem(place, register.records, found) or is_among(place, audit.ready)
+      } else {
+        is_named(record, found) or any linked in audit.ready { linked.untraced.has(record) }
+      }
+    }
+}
+
 // What the stages have established by the time that the plan is put together.
 spec fn is_settled(
   register: Survey,

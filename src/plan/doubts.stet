@@ -1,49 +1,27 @@
-// What the staff's findings mean for a plan, given what the service has already.
+// Works out which graves mustn't show their room.
 part of plan
 
-// These name no record, so they hold nothing back.
-fn unused_findings(register: Survey, saved: Cemetery) -> List<Problem> {
-  claim every problem in result { problem.record_ids.is_empty() }
+// Returns all of the doubts, and then the graves that are only in doubt for untraced burials.
+// `unresolved` has the audit's unresolved records, and those that wait.
+fn find_doubts(
+  register: Survey,
+  saved: Cemetery,
+  audit: Audit,
+  unresolved: [Record],
+) -> (Doubts, List<Place>) {
+  proved require is_by_place(saved), knows_probe_days(register, saved)
+  proved require is_audit_of(audit, register, saved)
+  proved require every record in audit.unresolved { unresolved.has(record) }
+  claim is_settled(register, saved, audit.ready, audit.problems, result.0)
 
-  if register.findings.is_empty() { return [] }
+  var doubts = Doubts(unresolved, audit.disputed)
+  doubts.add(audit.disputed_areas)
+  doubts.add(saved_doubts(register, saved, audit.unresolved))
+  unmeasured = unmeasured_graves(register, saved, unresolved).filter(it => not doubts.cover(it))
+  doubts.add(unmeasured.map(place => place.area()))
+  prove every place in unmeasured { doubts.cover(place) }
 
-  var ids = Set.of(register.records.map(record => record.id))
-  ids.extend(graves.record_ids_in(saved.graves.values()))
-  ids.extend(saved.untraced.map(entry => entry.id()))
-  known = Set.of(register.records.filter_map(record => record.place()) + saved.graves.keys())
-
-  register.findings.filter_map(finding => {
-    (is_used, wanted) = match finding.kind {
-      :untraced => (ids.has(finding.subject), "record")
-      :probed(_) =>
-        (finding.grave(register.sections) is some(place) and known.has(place), "single grave")
-    }
-
-    if is_used { return none }
-    detail = "line {finding.line}: \"{finding.subject}\" names no {wanted} of either server"
-    Problem { kind: :unused_finding, graves: [], record_ids: [], detail }
-  })
-}
-
-// The day on which the service says that the grave was probed, unless a finding is as recent.
-fn missing_probe(place: Place, register: Survey) -> Day? {
-  if register.probing(place) is :missing(day, _) { day } else { none }
-}
-
-fn missing_probes(register: Survey) -> List<Problem> {
-  claim every problem in result { problem.record_ids.is_empty() }
-
-  register.saved_probe_days.keys().filter_map(place => {
-    day = try missing_probe(place, register)
-    detail = "it was probed on {day}, and shows no room until --findings has that or a later probe"
-    Problem {
-      kind: :missing_probe,
-      graves: [place.label()],
-      record_ids: [],
-      detail,
-      saved_areas: [place.area()],
-    }
-  })
+  (doubts, unmeasured)
 }
 
 // Where the service knows of something that the register and the findings don't settle: a probe
