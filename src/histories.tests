@@ -106,7 +106,7 @@ fn run_once(
     expect planned == Plan(rows, cemetery, ["A", "B"], "2027", found, :only(Set.of(["A", "B"])))
   }
 
-  for it in planned.withheld_rooms + planned.corrected_rooms {
+  for it in planned.rooms.withheld + planned.rooms.corrected {
     cemetery.graves[it.place].room = it.room
   }
 
@@ -138,7 +138,7 @@ fn run_once(
     rules.expect_no_false_room(cemetery.graves.values(), rows, found)
   }
 
-  for it in planned.released_rooms { cemetery.graves[it.place].room = it.room }
+  for it in planned.rooms.released { cemetery.graves[it.place].room = it.room }
   rules.expect_no_false_room(cemetery.graves.values(), rows, found)
 
   expect_as_judged(verdict, planned, cemetery)
@@ -154,8 +154,8 @@ fn run_once(
 
   again = Plan(rows, cemetery, ["A", "B"], "2027", found, scope)
   expect again.requests.is_empty() and again.new_sections.is_empty()
-  expect again.withheld_rooms.is_empty() and again.corrected_rooms.is_empty()
-  expect again.released_rooms.is_empty()
+  expect again.rooms.withheld.is_empty() and again.rooms.corrected.is_empty()
+  expect again.rooms.released.is_empty()
   planned
 }
 

@@ -125,16 +125,16 @@ fn print_summary(planned: Plan, progress: Progress, problem_count: Int, options:
     "{progress.saved_count} saved"
   }
 
-  held_count = planned.held_count + progress.refused_graves.size
+  held_count = planned.counts.held + progress.refused_graves.size
   untraced = if options.findings is none {
     ""
   } else {
-    " Untraced burials: {planned.untraced_count}."
-      + " Graves withheld only for them: {planned.unmeasured_count}."
+    " Untraced burials: {planned.counts.untraced}."
+      + " Graves withheld only for them: {planned.counts.unmeasured}."
   }
 
   io.print_error(
-    "Graves: {saved}, {planned.finished_count} saved before, {held_count} held back. "
+    "Graves: {saved}, {planned.counts.finished} saved before, {held_count} held back. "
       + "Problems: {problem_count}.{untraced}"
   )
 }

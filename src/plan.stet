@@ -1,6 +1,8 @@
-// Decides what one run sends to the new service, and what it tells the staff.
-part plan/audit, plan/doubts, plan/guarantees, plan/listed_problems, plan/requests, plan/waiting
-part proofs/list_lemmas, proofs/plan_lemmas
+// Decides what one run sends to the new service, and what it tells the staff. The steps are at the
+// end of `plan_for`, below all that a plan guarantees, and each has its code in plan/.
+part plan/audit, plan/requests, plan/waiting, plan/doubts, plan/room_changes
+part plan/listed_problems, plan/counts, plan/guarantees
+part proofs/list_lemmas, proofs/plan_lemmas, proofs/room_lemmas
 
 import json { Json }
 import ./dates { Date, Day }
@@ -35,25 +37,14 @@ fn Cemetery.probe_days(self) -> Map<Place, Day> {
   days
 }
 
-pub data RoomChange is Json { place: Place, room: Room }
-
-// The changes are in the order in which they're made. Room that's showing is withheld or corrected
-// first, so that a run which stops halfway has done the most urgent part.
 pub data Plan {
-  withheld_rooms: List<RoomChange>,
-  corrected_rooms: List<RoomChange>,
   new_sections: List<Text>,
   requests: List<Request>,
-  released_rooms: List<RoomChange>,
-  shown_rooms: List<RoomChange>,  // those still showing once rooms are withheld and corrected
-  waiting: List<Request>,         // not sent, since they reach outside the chosen sections
-  problems: List<Problem>,        // in the whole cemetery
-  reported: List<Problem>,        // what staff are told
-  // The counts are of the chosen sections.
-  finished_count: Int,
-  held_count: Int,
-  untraced_count: Int,
-  unmeasured_count: Int,  // the graves that are withheld only for untraced burials
+  waiting: List<Request>,  // not sent, since they reach outside the chosen sections
+  rooms: RoomChanges,
+  problems: List<Problem>,  // in the whole cemetery
+  reported: List<Problem>,  // what staff are told
+  counts: Counts,
 }
 
 pub fn Plan.new(
@@ -113,8 +104,8 @@ fn plan_for(register: Survey, saved: Cemetery, new_sections: [Text], scope: Scop
   claim every request in result.waiting { reaches_outside(request, scope, register.sections) }
 
   // Nor is any room released there, or any count raised.
-  claim every change in result.released_rooms { is_chosen(change.place, scope) }
-  claim every change in result.corrected_rooms {
+  claim every change in result.rooms.released { is_chosen(change.place, scope) }
+  claim every change in result.rooms.corrected {
     is_chosen(change.place, scope) or not raises_count(change.room, change.place, saved)
   }
 
@@ -195,18 +186,18 @@ fn plan_for(register: Survey, saved: Cemetery, new_sections: [Text], scope: Scop
   }
 
   // its room is never released,
-  claim every change in result.corrected_rooms + result.released_rooms {
+  claim every change in result.rooms.corrected + result.rooms.released {
     not is_in_doubt(change.place, register, result.problems)
   }
 
   // and if the service isn't withholding its room already, it's told to.
   claim every grave in saved.graves.values() {
     if is_in_doubt(grave.place, register, result.problems) and not grave.room.is_withheld {
-      has_change(result.withheld_rooms, grave.place)
+      has_change(result.rooms.withheld, grave.place)
     }
   }
 
-  claim every change in result.withheld_rooms { change.room.is_withheld }
+  claim every change in result.rooms.withheld { change.room.is_withheld }
 
   // **No room on a missed record.** Whichever problems are found, room only shows where it may: in
   // a grave that's sent,
@@ -215,7 +206,7 @@ fn plan_for(register: Survey, saved: Cemetery, new_sections: [Text], scope: Scop
   }
 
   // in one whose room is changed,
-  claim every change in result.corrected_rooms + result.released_rooms {
+  claim every change in result.rooms.corrected + result.rooms.released {
     saved.graves.get(change.place) is some(grave)
       and may_show_room(Grave { ..grave, room: change.room }, register)
   }
@@ -224,8 +215,8 @@ fn plan_for(register: Survey, saved: Cemetery, new_sections: [Text], scope: Scop
   claim every place, grave in saved.graves {
     grave.room.is_withheld
       or may_show_room(grave, register)
-      or has_change(result.withheld_rooms, place)
-      or has_change(result.corrected_rooms, place)
+      or has_change(result.rooms.withheld, place)
+      or has_change(result.rooms.corrected, place)
   }
 
   // **No probe is forgotten.** No change takes a probe's date off a room, or makes it earlier.
@@ -233,7 +224,7 @@ fn plan_for(register: Survey, saved: Cemetery, new_sections: [Text], scope: Scop
     every grave in request.graves { keeps_probe(grave.room, grave.place, saved) }
   }
 
-  claim every change in result.withheld_rooms + result.corrected_rooms + result.released_rooms {
+  claim every change in result.rooms.withheld + result.rooms.corrected + result.rooms.released {
     keeps_probe(change.room, change.place, saved)
   }
 
@@ -253,152 +244,35 @@ fn plan_for(register: Survey, saved: Cemetery, new_sections: [Text], scope: Scop
     }
   }
 
+  // 1. Find the problems, and hold back the graves that they touch.
   audit = Audit(register, saved)
+
+  // 2. Of the rest, request what the service lacks, unless it has to wait for another section.
   (unsaved, finished) = split_off_finished(audit.ready, register, saved)
   (chosen, waiting) = split_off_waiting(unsaved, scope, register.sections)
+
+  // 3. Work out where room is in doubt.
   unresolved = audit.unresolved + waiting_records(waiting, register)
   (doubts, unmeasured) = find_doubts(register, saved, audit, unresolved)
-  spec found = audit.problems
+
+  // 4. Withhold it there, in the requests and on the service, and put the other rooms right.
   requests = chosen.map(request => request.with_doubts(doubts))
-  proof requests_are_sound(requests, chosen, register, saved, audit.ready, found, doubts)
+  changes = RoomChanges(unsaved, finished, register, saved, doubts, scope)
 
-  // Such as an empty plot that staff have entered in the new service.
-  unrecorded = saved.graves.values()
-    .filter(grave => grave.is_empty() and not register.graves.has(grave.place))
-    .map(grave => with_plot_room(grave, register, doubts))
-  proof plots_are_fit(unrecorded, register, saved, audit.ready, found, doubts)
+  // 5. Tell the staff about the chosen sections.
+  reported = problems_within(scope, audit.problems, register, saved)
+    + waiting.flat_map(request => request.waiting_problems(scope, register.sections))
+  counts = Counts(finished, unresolved, audit.disputed, unmeasured, register, scope)
 
-  unchanged = finished.map(grave => withheld_if_doubted(grave, doubts)) + unrecorded
-  wanted = unchanged.map(grave => with_count_for(scope, grave, saved))
-  corrections = rooms_to_correct(wanted, saved)
-  withheld_rooms = rooms_to_withhold(register, saved, doubts, unsaved)
-  corrected_rooms = corrections.filter(change => not saved.graves[change.place].room.is_withheld)
-  released_rooms =
-    corrections.filter(it => saved.graves[it.place].room.is_withheld and scope.has(it.place))
-  prove every change in corrected_rooms + released_rooms { corrections.has(change) }
-  proof counts_are_wanted(unchanged, wanted, scope, register, saved, found)
-  prove every change in corrections {
-    not is_in_doubt(change.place, register, found)
-      and keeps_probe(change.room, change.place, saved)
-      and saved.graves.get(change.place) is some(grave)
-      and may_show_room(Grave { ..grave, room: change.room }, register)
-  }
-
-  prove every place, grave in saved.graves {
-    grave.room.is_withheld
-      or may_show_room(grave, register)
-      or has_change(withheld_rooms, place)
-      or has_change(corrected_rooms, place)
-  } by {
-    prove saved.graves.values().has(grave)
-    if not grave.room.is_withheld and not doubts.cover(place) {
-      if not is_among(place, audit.ready) {
-        unrecorded_grave_is_empty(grave, register, saved, audit.ready, found, doubts)
-        spec plot = with_plot_room(grave, register, doubts)
-        spec same = with_count_for(scope, plot, saved)
-        prove unchanged.has(plot)
-        prove wanted.has(same) and not same.room.is_withheld
-        prove same.room != grave.room or same == grave
-        prove same.room == grave.room or has_change(corrections, place)
-      } else if finished.first_where(it => it.place == place) is some(rebuilt) {
-        spec same = with_count_for(scope, rebuilt, saved)
-        prove unchanged.has(rebuilt)
-        prove wanted.has(same) and not same.room.is_withheld
-        prove same.room != grave.room or same == grave
-        prove same.room == grave.room or has_change(corrections, place)
-      } else {
-        prove is_sent_or_finished(place, requests, finished)
-        prove has_change(withheld_rooms, place)
-      }
-    }
-  }
-
-  held = Set.of(unresolved.filter_map(record => record.place()) + audit.disputed)
+  proof requests_are_sound(requests, chosen, register, saved, audit.ready, audit.problems, doubts)
+  proof rooms_are_sound(changes, unsaved, finished, register, saved, audit, doubts, scope)
   Plan {
-    withheld_rooms,
-    corrected_rooms,
     new_sections,
     requests,
-    released_rooms,
-    shown_rooms: rooms_shown_by(wanted).filter(it => not saved.graves[it.place].room.is_withheld),
-    reported: problems_within(scope, audit.problems, register, saved)
-      + waiting.flat_map(request => request.waiting_problems(scope, register.sections)),
     waiting,
+    rooms: changes,
     problems: audit.problems,
-    finished_count: finished.count(grave => scope.has(grave.place)),
-    held_count: held.count(place => scope.has(place)),
-    untraced_count: register.records.count(record => {
-      record.search is not none and scope.overlaps(record.location.areas())
-    }),
-    unmeasured_count: unmeasured.count(place => scope.has(place)),
+    reported,
+    counts,
   }
-}
-
-fn recounted(saved: Grave, register: Survey) -> Room {
-  rooms.recount(saved, register.probing(saved.place), register.reburials)
-}
-
-fn with_plot_room(plot: Grave, register: Survey, doubts: Doubts) -> Grave {
-  Grave {
-    ..plot,
-    room: Room { ..recounted(plot, register), is_withheld: doubts.cover(plot.place) },
-  }
-}
-
-pub fn rooms_shown_by(all: [Grave]) -> List<RoomChange> {
-  all.filter_map(grave => {
-    if grave.room.is_withheld { none } else { RoomChange { place: grave.place, room: grave.room } }
-  })
-}
-
-// A grave that's about to be rewritten is included, since its room is out of date, and would stay
-// so if it had to wait, the run stopped or the service refused it. So is a withheld one that's been
-// probed since, or a later run that forgot the findings could release it without the probe.
-fn rooms_to_withhold(
-  register: Survey,
-  saved: Cemetery,
-  doubts: Doubts,
-  requests: [Request],
-) -> List<RoomChange> {
-  claim every change in result {
-    change.room.is_withheld and keeps_probe(change.room, change.place, saved)
-  }
-
-  claim every grave in saved.graves.values() {
-    if doubts.cover(grave.place) and not grave.room.is_withheld { has_change(result, grave.place) }
-  }
-
-  claim every grave in saved.graves.values() {
-    if not grave.room.is_withheld and is_sent_or_finished(grave.place, requests, []) {
-      has_change(result, grave.place)
-    }
-  }
-
-  outdated = Set.of(requests.flat_map(request => request.graves.map(grave => grave.place)))
-  saved.graves.values()
-    .filter(grave => if grave.room.is_withheld {
-      recounted(grave, register).probed != grave.room.probed
-    } else {
-      doubts.cover(grave.place) or outdated.has(grave.place)
-    })
-    .map(grave => RoomChange { place: grave.place, room: recounted(grave, register).withheld() })
-}
-
-// A room that's still in doubt is left until it's released.
-fn rooms_to_correct(wanted: [Grave], saved: Cemetery) -> List<RoomChange> {
-  claim every change in result {
-    any grave in wanted {
-      grave.place == change.place and grave.room == change.room and not grave.room.is_withheld
-    }
-  }
-
-  claim every grave in wanted {
-    grave.room.is_withheld
-      or saved.graves.get(grave.place)?.room == grave.room
-      or has_change(result, grave.place)
-  }
-
-  wanted
-    .filter(grave => not grave.room.is_withheld and grave.room != saved.graves[grave.place].room)
-    .map(grave => RoomChange { place: grave.place, room: grave.room })
 }

@@ -24,7 +24,7 @@ fn saved(plan: Plan) -> List<Text> {
 test "a sound register is converted whole" {
   plan = first_plan([bob, ann, cy])
   expect saved(plan) == ["A/1 Ann Bob (room 1)", "B/1 Cy (room 1)"]
-  expect plan.new_sections == ["A", "B"] and plan.problems.is_empty() and plan.held_count == 0
+  expect plan.new_sections == ["A", "B"] and plan.problems.is_empty() and plan.counts.held == 0
 }
 
 test "someone who was reburied rests only in the later grave" {
@@ -35,7 +35,7 @@ test "someone who was reburied rests only in the later grave" {
 test "a contradiction holds back its whole grave, and no other" {
   plan = first_plan([ann, Row { ..bob, died: "1901" }, cy])
   expect saved(plan) == ["B/1 Cy (room 1)"]
-  expect summarize(plan.problems) == ["dates_out_of_order 2"] and plan.held_count == 1
+  expect summarize(plan.problems) == ["dates_out_of_order 2"] and plan.counts.held == 1
 }
 
 test "a record that might be in a grave withholds its room" {
@@ -57,8 +57,8 @@ fn converted(rows: [Row]) -> Cemetery {
 // All the changes of a later run, in order.
 fn changes(cemetery: Cemetery, rows: [Row], found: [Finding] = []) -> List<Text> {
   plan = Plan(rows, cemetery, [], "2027-01-07", found)
-  urgent = plan.withheld_rooms + plan.corrected_rooms
-  rooms(urgent) + plan.new_sections + saved(plan) + rooms(plan.released_rooms)
+  urgent = plan.rooms.withheld + plan.rooms.corrected
+  rooms(urgent) + plan.new_sections + saved(plan) + rooms(plan.rooms.released)
 }
 
 fn rooms(room_changes: [RoomChange]) -> List<Text> {

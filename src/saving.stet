@@ -77,19 +77,19 @@ pub fn save(planned: Plan, new_service: Service, planned_from: Revision, edit pr
     every change in rooms {
       (change.room.is_withheld
           and any request in planned.requests { holds.includes(request.areas, change.place) })
-        or (planned.withheld_rooms + planned.corrected_rooms + planned.released_rooms).has(change)
+        or (planned.rooms.withheld + planned.rooms.corrected + planned.rooms.released).has(change)
     }
   }
 
   // No grave is sent until the room that's showing has been withheld or corrected.
-  claim before Service.send(_, _, _) { are_made(planned.withheld_rooms + planned.corrected_rooms) }
+  claim before Service.send(_, _, _) { are_made(planned.rooms.withheld + planned.rooms.corrected) }
 
   // If it finishes, every room has been changed but those that a refused entry holds back, and
   // every request has been saved or its refusal noted.
-  claim if succeeds { are_made(planned.withheld_rooms + planned.corrected_rooms) }
+  claim if succeeds { are_made(planned.rooms.withheld + planned.rooms.corrected) }
 
   claim if succeeds {
-    every change in planned.released_rooms {
+    every change in planned.rooms.released {
       is_held_by_refusal(change.place, planned.requests, progress)
         or any Service.set_rooms(_, _, rooms) returned _ { rooms.has(change) }
     }
@@ -101,7 +101,7 @@ pub fn save(planned: Plan, new_service: Service, planned_from: Revision, edit pr
     }
   }
 
-  urgent = planned.withheld_rooms + planned.corrected_rooms
+  urgent = planned.rooms.withheld + planned.rooms.corrected
   var revision = change_rooms(urgent, new_service, planned_from, edit progress.refused_rooms)
   if not planned.new_sections.is_empty() {
     revision = new_service.add_sections(revision, planned.new_sections)
@@ -112,7 +112,7 @@ pub fn save(planned: Plan, new_service: Service, planned_from: Revision, edit pr
   list_changes = planned.requests.filter(request => request.changes_untraced_list())
   var doubts = Doubts([], [])
   newly_shown = save_each(list_changes, new_service, edit revision, edit doubts, edit progress)
-  doubted = (planned.shown_rooms + newly_shown)
+  doubted = (planned.rooms.still_shown + newly_shown)
     .filter(it => doubts.cover(it.place))
     .map(it => RoomChange { ..it, room: it.room.withheld() })
   revision = change_rooms(doubted, new_service, revision, edit progress.refused_rooms)
@@ -120,7 +120,7 @@ pub fn save(planned: Plan, new_service: Service, planned_from: Revision, edit pr
   graves_only = planned.requests.filter(request => not request.changes_untraced_list())
   _ = save_each(graves_only, new_service, edit revision, edit doubts, edit progress)
 
-  released = planned.released_rooms.filter(change => not doubts.cover(change.place))
+  released = planned.rooms.released.filter(change => not doubts.cover(change.place))
   _ = change_rooms(released, new_service, revision, edit progress.refused_rooms)
 }
 

@@ -62,15 +62,3 @@ fn Request.waiting_problems(self, scope: Scope, sections: Sections) -> List<Prob
     .filter(it => scope.overlaps(it.areas))
     .map(it => Problem { kind: :linked, graves: [it.label], record_ids: it.record_ids, detail })
 }
-
-// Room that isn't there can't wait to be corrected, in any section, but a higher count can.
-fn with_count_for(scope: Scope, take grave: Grave, saved: Cemetery) -> Grave {
-  if not scope.has(grave.place)
-      and saved.graves.get(grave.place)?.room.places is some(shown)
-      and grave.room.places is some(count)
-      and 0 <= shown < count {
-    Grave { ..grave, room: Room { ..grave.room, places: shown } }
-  } else {
-    grave
-  }
-}

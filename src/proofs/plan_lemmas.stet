@@ -163,15 +163,6 @@ spec fn is_fit(grave: Grave, register: Survey, saved: Cemetery, found: [Problem]
     and (grave.room.is_withheld or may_show_room(grave, register))
 }
 
-// Whether the saved grave may be given this one's room.
-spec fn is_wanted(grave: Grave, register: Survey, saved: Cemetery, found: [Problem]) -> Bool {
-  grave.room.is_withheld
-    or (not is_in_doubt(grave.place, register, found)
-      and keeps_probe(grave.room, grave.place, saved)
-      and saved.graves.get(grave.place) is some(was)
-      and may_show_room(Grave { ..was, room: grave.room }, register))
-}
-
 proof fn ready_grave_is_sound(
   grave: Grave,
   register: Survey,
@@ -211,89 +202,6 @@ proof fn undoubted_grave_has_everyone(
   }
 
   claim doubts.cover(place) or not has_problem(place, register.records, found)
-}
-
-// A saved grave that the register has no records of is either in doubt or an empty plot.
-proof fn unrecorded_grave_is_empty(
-  grave: Grave,
-  register: Survey,
-  saved: Cemetery,
-  ready: [Linked],
-  found: [Problem],
-  doubts: Doubts,
-) {
-  require is_settled(register, saved, ready, found, doubts), not doubts.cover(grave.place)
-  require saved.graves.get(grave.place) == grave
-  require not is_among(grave.place, ready) or not register.graves.has(grave.place)
-  claim grave.is_empty() and not register.graves.has(grave.place)
-  claim may_show_room(with_plot_room(grave, register, doubts), register)
-
-  undoubted_grave_has_everyone(grave.place, register, saved, ready, found, doubts)
-}
-
-proof fn plots_are_fit(
-  plots: [Grave],
-  register: Survey,
-  saved: Cemetery,
-  ready: [Linked],
-  found: [Problem],
-  doubts: Doubts,
-) {
-  require is_settled(register, saved, ready, found, doubts)
-  require every grave in plots {
-    not register.graves.has(grave.place)
-      and saved.graves.get(grave.place) is some(plot)
-      and grave == with_plot_room(plot, register, doubts)
-  }
-
-  claim every grave in plots { is_wanted(grave, register, saved, found) } by {
-    if saved.graves.get(grave.place) is some(plot) and not doubts.cover(grave.place) {
-      unrecorded_grave_is_empty(plot, register, saved, ready, found, doubts)
-    }
-  }
-}
-
-proof fn lower_count_may_show(grave: Grave, lower: Int, register: Survey) {
-  require may_show_room(grave, register), grave.room.places is some(count) and 0 <= lower < count
-  claim may_show_room(Grave { ..grave, room: Room { ..grave.room, places: lower } }, register)
-}
-
-proof fn count_is_wanted(
-  grave: Grave,
-  scope: Scope,
-  register: Survey,
-  saved: Cemetery,
-  found: [Problem],
-) {
-  require is_wanted(grave, register, saved, found)
-  claim is_wanted(with_count_for(scope, grave, saved), register, saved, found)
-
-  if not grave.room.is_withheld
-      and raises_count(grave.room, grave.place, saved)
-      and saved.graves.get(grave.place) is some(was)
-      and was.room.places is some(shown) {
-    lower_count_may_show(Grave { ..was, room: grave.room }, shown, register)
-  }
-}
-
-proof fn counts_are_wanted(
-  all: [Grave],
-  wanted: [Grave],
-  scope: Scope,
-  register: Survey,
-  saved: Cemetery,
-  found: [Problem],
-) {
-  require every grave in all { is_wanted(grave, register, saved, found) }
-  require wanted == all.map(grave => with_count_for(scope, grave, saved))
-  claim every grave in wanted {
-    is_wanted(grave, register, saved, found)
-      and (is_chosen(grave.place, scope) or not raises_count(grave.room, grave.place, saved))
-  }
-
-  prove every i in 0..all.size { is_wanted(wanted[i], register, saved, found) } by {
-    count_is_wanted(all[i], scope, register, saved, found)
-  }
 }
 
 // A ready Linked that has one of a person's burials has them all.
