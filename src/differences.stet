@@ -139,18 +139,40 @@ pub fn find(register: Survey, saved: Map<Place, Grave>, listed: [Entry]) -> Diff
   claim reports_changed(listed, register, result.problems)
 
   by_id = records.by_id(register.records)
-  by_place = records.by_place(register.records)
-
-  in_graves =
-    saved.filter_map((place, grave) => { grave_dispute(grave, place, register, by_id, by_place) })
-
-  on_list = listed.filter_map(entry => entry_dispute(entry, register, by_id))
+  in_graves = grave_disputes(saved, register, by_id)
+  on_list = entry_disputes(listed, register, by_id)
   exempt = saved_namesakes(register, saved, listed)
+  found = problems_of(in_graves, register, exempt) + problems_of(on_list, register, exempt)
+  proof disputes_are_reported(in_graves, saved, register, found)
+
   Differences {
-    disputed: in_graves.filter_map(it => if it.home is :grave(place) { place } else { none }),
+    disputed: places_of(in_graves),
     disputed_areas: areas_of(in_graves) + areas_of(on_list),
-    problems: problems_of(in_graves, register, exempt) + problems_of(on_list, register, exempt),
+    problems: found,
   }
+}
+
+fn grave_disputes(
+  saved: Map<Place, Grave>,
+  register: Survey,
+  by_id: Map<Text, Record>,
+) -> List<Dispute> {
+  proved require records.is_index_of(by_id, register.records)
+  claim every place, grave in saved { is_sound_or_disputed(grave, place, register, result) }
+  claim every dispute in result { holds_whole_grave(dispute, register) }
+
+  by_place = records.by_place(register.records)
+  var disputes = List<Dispute>()
+  for place, grave in saved {
+    invariant every dispute in disputes { holds_whole_grave(dispute, register) }
+    invariant every done, other in saved {
+      _rest.has(done) or is_sound_or_disputed(other, done, register, disputes)
+    }
+
+    disputes.push(grave_dispute(grave, place, register, by_id, by_place) else continue)
+  }
+
+  disputes
 }
 
 fn grave_dispute(
@@ -161,8 +183,9 @@ fn grave_dispute(
   by_place: Map<Place, List<Record>>,
 ) -> Dispute? {
   proved require records.is_index_of(by_id, register.records)
+  proved require every own, here in by_place { here == records.all_at(own, register.records) }
   proved require every record in register.records {
-    if record.location is :exact(own) { by_place.get(own) is some(here) and here.has(record) }
+    if record.location is :exact(own) { by_place.has(own) }
   }
 
   claim if result is some(dispute) {
@@ -188,26 +211,41 @@ fn grave_dispute(
 
   // Everyone whom the register has in the grave is held with it.
   concerned = records_of(strays, by_id) + (by_place.get(place) else [])
+  prove every record in register.records {
+    record.location != :exact(place) or concerned.has(record)
+  }
+
   Dispute { home, strays, problem: difference_at(home, concerned, reasons, register.sections) }
 }
 
-fn entry_dispute(entry: Entry, register: Survey, by_id: Map<Text, Record>) -> Dispute? {
+fn entry_disputes(listed: [Entry], register: Survey, by_id: Map<Text, Record>) -> List<Dispute> {
   proved require records.is_index_of(by_id, register.records)
-  claim if result is some(dispute) {
-    reports_changed([entry], register, [dispute.problem])
-  } else {
-    reports_changed([entry], register, [])
+  claim reports_changed(listed, register, result.map(dispute => dispute.problem))
+
+  var disputes = List<Dispute>()
+  for at, entry in listed {
+    invariant reports_changed(listed[..at], register, disputes.map(dispute => dispute.problem))
+
+    home = Home.untraced_list(entry.location)
+    burial = entry.burial.value
+    is_former = not burial.is_resting()
+    strays = strays_among([burial], is_former, home, by_id, register.reburials)
+    if strays.is_empty() { continue }
+
+    reasons = strays.map(stray => stray.describe())
+    problem = difference_at(home, records_of(strays, by_id), reasons, register.sections)
+    disputes.push(Dispute { home, strays, problem })
   }
 
-  home = Home.untraced_list(entry.location)
-  burial = entry.burial.value
-  is_former = not burial.is_resting()
-  strays = strays_among([burial], is_former, home, by_id, register.reburials)
-  if strays.is_empty() { return none }
+  disputes
+}
 
-  reasons = strays.map(stray => stray.describe())
-  concerned = records_of(strays, by_id)
-  Dispute { home, strays, problem: difference_at(home, concerned, reasons, register.sections) }
+fn places_of(disputes: [Dispute]) -> List<Place> {
+  claim every place: Place {
+    result.has(place) == any dispute in disputes { dispute.home == :grave(place) }
+  }
+
+  disputes.filter_map(dispute => if dispute.home is :grave(place) { place } else { none })
 }
 
 fn areas_of(disputes: [Dispute]) -> List<Area> { disputes.flat_map(it => it.problem.saved_areas) }
@@ -348,6 +386,8 @@ fn have_same_order(a: Grave, b: Grave) -> Bool {
 }
 
 fn difference_at(home: Home, concerned: [Record], reasons: [Text], sections: Sections) -> Problem {
+  claim every record in concerned { result.record_ids.has(record.id) }
+
   detail = "on the new service, {home.wording().subject} has {reasons.join("; ")}"
   problem_at(home, :differs, concerned, detail, sections)
 }

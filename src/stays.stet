@@ -58,12 +58,35 @@ fn check_stays(records: [Record], reburials: Map<Text, Reburial>, capacity: Laye
     }
 
     check_depths(stay, stays[..i])
+    prove every a in 0..i {
+      is_above_if_laid_on(records[a], records[i], reburials)
+        and is_above_if_laid_on(records[i], records[a], reburials)
+    }
+
     if capacity is some(limit) { check_fit(stay, stays, limit) }
+  }
+}
+
+// If both have depths, they differ, and a coffin that was certainly buried earlier is the deeper.
+spec fn have_depths_in_order(a: Record, b: Record) -> Bool {
+  if a.depth is some(depth_a) and b.depth is some(depth_b) {
+    (depth_a > depth_b and not dates.is_before(b.buried, a.buried))
+      or (depth_b > depth_a and not dates.is_before(a.buried, b.buried))
+  } else {
+    true
   }
 }
 
 // Fails if its depth contradicts that of another coffin that was there with it.
 fn check_depths(stay: Stay, others: [Stay]) {
+  claim if succeeds {
+    every other in others {
+      not were_together(stay, other) or have_depths_in_order(stay.record, other.record)
+    }
+  }
+
+  claim if fails problem { problem.record_ids.has(stay.record.id) }
+
   depth = stay.record.depth else return
   for other in others {
     if other.record.depth is none or not were_together(stay, other) { continue }
@@ -83,6 +106,11 @@ fn check_depths(stay: Stay, others: [Stay]) {
 
 // Fails if it lay below the floor, or if the grave held too many while it was there.
 fn check_fit(stay: Stay, all: [Stay], limit: Layers) {
+  claim if fails problem {
+    problem.record_ids.has(stay.record.id)
+      or every it in all { problem.record_ids.has(it.record.id) }
+  }
+
   record = stay.record
   if record.depth is some(depth) and depth > limit {
     detail = "{record.name} is at depth {depth} of a grave that was dug for {limit}"

@@ -21,6 +21,7 @@ fn RoomChanges.new(
   doubts: Doubts,
   scope: Scope,
 ) -> RoomChanges {
+  proved require is_by_place(saved), knows_probe_days(register, saved)
   claim are_changes_to(
     wanted_graves(finished, register, saved, doubts, scope),
     result,
@@ -100,6 +101,7 @@ fn rooms_to_withhold(
   doubts: Doubts,
   requests: [Request],
 ) -> List<RoomChange> {
+  proved require is_by_place(saved), knows_probe_days(register, saved)
   claim every change in result {
     change.room.is_withheld and keeps_probe(change.room, change.place, saved)
   }

@@ -48,12 +48,30 @@ proof fn sound_grave_agrees(
   }
 }
 
-pub proof fn still_reported(all: [Record], earlier: [Problem], found: [Problem], more: [Problem]) {
-  claim every grave: Grave {
-    every place: Place {
-      if reports_misplaced(grave, place, all, found) {
-        reports_misplaced(grave, place, all, earlier + found + more)
-      }
+spec fn is_sound_or_disputed(
+  grave: Grave,
+  place: Place,
+  register: Survey,
+  disputes: [Dispute],
+) -> Bool {
+  (agrees(grave, place, register) and reports_misplaced(grave, place, register.records, []))
+    or any dispute in disputes {
+      dispute.home == :grave(place)
+        and reports_misplaced(grave, place, register.records, [dispute.problem])
     }
-  }
+}
+
+spec fn holds_whole_grave(dispute: Dispute, register: Survey) -> Bool {
+  dispute.home is :grave(place) and names_all_at(place, register.records, [dispute.problem])
+}
+
+proof fn disputes_are_reported(
+  disputes: [Dispute],
+  saved: Map<Place, Grave>,
+  register: Survey,
+  found: [Problem],
+) {
+  require every place, grave in saved { is_sound_or_disputed(grave, place, register, disputes) }
+  require every dispute in disputes { found.has(dispute.problem) }
+  claim every place, grave in saved { reports_misplaced(grave, place, register.records, found) }
 }

@@ -202,6 +202,7 @@ proof fn rooms_are_sound(
 ) {
   require is_settled(register, saved, audit.ready, audit.problems, doubts), is_by_place(saved)
   require is_split(audit.ready, unsaved, finished, register, saved)
+  require knows_probe_days(register, saved)
   require changes == RoomChanges(unsaved, finished, register, saved, doubts, scope)
   claim every change in changes.corrected + changes.released {
     not is_in_doubt(change.place, register, audit.problems)
