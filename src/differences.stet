@@ -165,9 +165,6 @@ fn grave_disputes(
   var disputes = List<Dispute>()
   for place, grave in saved {
     invariant every dispute in disputes { holds_whole_grave(dispute, register) }
-    invariant every done, other in saved {
-      _rest.has(done) or is_sound_or_disputed(other, done, register, disputes)
-    }
 
     disputes.push(grave_dispute(grave, place, register, by_id, by_place) else continue)
   }

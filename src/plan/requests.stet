@@ -16,6 +16,8 @@ pub fn Request.changes_untraced_list(self) -> Bool {
 fn Request.is_empty(self) -> Bool { @graves.is_empty() and not @changes_untraced_list() }
 
 pub fn Request.with_doubts(self, doubts: Doubts) -> Request {
+  claim every grave in @graves { result.graves.any(it => it.place == grave.place) }
+
   Request { ..self, graves: @graves.map(grave => withheld_if_doubted(grave, doubts)) }
 }
 
@@ -30,6 +32,11 @@ fn split_off_finished(
   saved: Cemetery,
 ) -> (List<Request>, List<Grave>) {
   claim is_split(ready, result.0, result.1, register, saved)
+  claim every place: Place {
+    if is_among(place, ready) and not is_converted(place, register, saved, []) {
+      any request in result.0 { is_converted(place, register, saved, request.graves) }
+    }
+  }
 
   listed = Map.of(saved.untraced, entry => (entry.id(), entry))
   var requests = List<Request>(), finished = List<Grave>()

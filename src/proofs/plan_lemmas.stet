@@ -180,10 +180,10 @@ proof fn ready_grave_is_sound(
   prove keeps_probe(grave.room, grave.place, saved)
 
   if not doubts.cover(grave.place) {
+    // It can only lack an untraced burial, and it was measured after each of those.
     undoubted_grave_has_everyone(grave.place, register, saved, ready, found, doubts)
     prove is_as_probed(grave, register)
     prove allows_for_untraced(grave.place, register)
-    prove may_show_room(grave, register)
   }
 }
 

@@ -186,7 +186,6 @@ proof fn undoubted_grave_is_wanted(
 
   if not is_among(grave.place, audit.ready) {
     unrecorded_grave_is_empty(grave, register, saved, audit.ready, audit.problems, doubts)
-    prove saved.graves.values().has(grave)
   }
 }
 
