@@ -61,27 +61,25 @@ type Piles = Map<List<Size>, Int>
 // The first day of a date, who can join a pile on it, and the piles that they can make.
 data Stage { date: Date, joiners: List<Size> = [], piles: Piles = Map() }
 
-// `counted` is the room that there would be if `former` had never been in the grave.
-pub fn room_left(
-  counted: Int,
+// Returns none if those who have left put no limit on the room.
+pub fn room_above_top(
   capacity: Layers?,
   stacked: [Record],
   former: [Record],
   reburials: Map<Text, Reburial>,
-) -> Int {
-  // A gap only lowers the count, and never below 0.
-  claim if counted >= 0 { 0 <= result <= counted }
+) -> Int? {
+  claim if result is some(room) { room >= 0 }
 
   // An empty grave keeps all of its room, and the top coffin's own depth is believed.
-  claim if stacked.is_empty() or stacked[stacked.size - 1].depth is not none { result == counted }
+  claim if stacked.is_empty() or stacked[stacked.size - 1].depth is not none { result is none }
 
-  top = stacked.last() else return counted
-  if top.depth is not none or former.is_empty() { return counted }
+  top = try stacked.last()
+  if top.depth is not none or former.is_empty() { return none }
 
   all = resting_coffins(stacked, capacity) + former.map(record => former_coffin(record, reburials))
 
   // With no capacity and no depth, nobody knows how high any pile is.
-  if capacity is none and all.all(coffin => coffin.depth is none) { return counted }
+  if capacity is none and all.all(coffin => coffin.depth is none) { return none }
 
   // One that nobody could have been buried on plays no part.
   coffins = all.filter(coffin => coffin.role != :other or all.any(it => coffin.can_hold_up(it)))
@@ -93,8 +91,8 @@ pub fn room_left(
     .flat_map(stage => stage.piles.values())
 
   // With no capacity, it may be that no coffin whose depth is known could lie under the top one.
-  least = rooms.min() else return counted
-  max(min(least, counted), 0)
+  least = try rooms.min()
+  max(least, 0)
 }
 
 // With no capacity, the count comes from a depth or a probe, and the floor could be anywhere.

@@ -2,7 +2,7 @@
 // end of `plan_for`, below all that a plan guarantees, and each has its code in plan/.
 part plan/audit, plan/requests, plan/waiting, plan/doubts, plan/room_changes
 part plan/listed_problems, plan/counts, plan/guarantees
-part proofs/list_lemmas, proofs/plan_lemmas, proofs/room_lemmas
+part proofs/list_lemmas, proofs/plan_lemmas, proofs/room_changes_lemmas
 
 import json { Json }
 import ./dates { Date, Day }

@@ -27,6 +27,7 @@ pub fn count(
     not result.is_withheld and probing.allows(result, grave.burials)
   }
 
+  claim if succeeds and result.places is some(room) { room >= 0 }
   claim if succeeds and contents.capacity is some(limit) {
     result.places is some(room) and 0 <= room <= limit - contents.stacked.size
   }
@@ -50,8 +51,23 @@ pub fn count(
     :missing(_, _) => free
   }
 
-  places = most.map(room => gaps.room_left(room, capacity, stacked, former, reburials))
+  places =
+    most.map(room => at_most(room, gaps.room_above_top(capacity, stacked, former, reburials)))
   Room { places, probed: probing.day() }
+}
+
+// A probe never gives a grave more places than the register alone does.
+pub proof fn probe_raises_no_count(
+  grave: Grave,
+  contents: Contents,
+  probing: Probing,
+  reburials: Map<Text, Reburial>,
+) {
+  claim if count(grave, contents, :unprobed, reburials) returns recorded
+      and recorded.places is some(most)
+      and count(grave, contents, probing, reburials) returns probed {
+    probed.places is some(room) and room <= most
+  }
 }
 
 // Brings the room of a grave as the service has it up to date with its probe. Its saved count
