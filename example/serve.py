@@ -25,8 +25,9 @@ class ExampleServers(Servers):
         super().apply(change)
         for grave in change.get("graves", []):
             burials = ", ".join(f"{it['name']} ({it['buried']})" for it in grave["burials"])
-            room = "withheld" if grave["room"]["withheld"] else grave["room"].get("places", "unknown")
-            print(f"Saved {label(grave['place'])}: {burials}. Room: {room}.", flush=True)
+            room = grave["room"]
+            shown = "withheld" if room["withheld"] else room.get("places", "unknown")
+            print(f"Saved {label(grave['place'])}: {burials}. Room: {shown}.", flush=True)
 
 
 with ExampleServers(port) as servers:

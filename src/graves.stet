@@ -182,7 +182,7 @@ pub spec fn is_true_to(grave: Grave, records: [Record], reburials: Map<Text, Reb
     and has_space_for(grave.room.places, grave.burials, records)
 }
 
-// Whether its room allows for its probe, and is still to be withheld if it's in doubt.
+// Whether its room allows for its probe, and isn't withheld, which only a plan can decide.
 pub spec fn is_counted(grave: Grave, probing: Probing) -> Bool {
   probing.allows(grave.room, grave.burials) and not grave.room.is_withheld
 }
@@ -215,12 +215,8 @@ pub fn reconstruct(
   burials = stacked.map(record => burial_of(record, reburials))
   former_burials = former.map(record => burial_of(record, reburials))
   var grave = Grave { place, room: Room {}, burials, former_burials }
-  grave.room = rooms.count(
-    grave,
-    Contents { capacity, stacked, former },
-    probing,
-    reburials,
-  ) catch e {
+  contents = Contents { capacity, stacked, former }
+  grave.room = rooms.count(grave, contents, probing, reburials) catch e {
     fail layer_problem(e, stacked)
   }
 

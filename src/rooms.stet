@@ -46,7 +46,8 @@ pub fn count(
     :unprobed => free
     :current(probe) => at_most(probe.places_left(grave, reburials), free)
 
-    // This count is sent but never shown, since a missing probe withholds the room.
+    // While a probe is missing, an older one only counts where just a former coffin has a depth.
+    // The room is withheld then, so the count is sent but isn't shown.
     :missing(_, older) if free is none and former.any(it => it.depth is not none) => older?.places
     :missing(_, _) => free
   }

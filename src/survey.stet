@@ -1,4 +1,5 @@
-// All that can be learned from the old register and the staff's findings.
+// All that can be learned from the old register and the staff's findings. Of the new service,
+// it knows only the sections, and the days on which graves were probed.
 import ./dates { Date, Day }
 import ./findings { Finding }
 import ./graves { Grave }

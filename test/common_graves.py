@@ -18,7 +18,7 @@ def test_reused_graves():
             servers.rows.append({**row, **cells})
 
         for i in range(1_000):
-            # In A/1, each stays for a year. In A/2, only an undated coffin leads from one to the next.
+            # In A/1, each stays for a year. In A/2, only an undated coffin joins one to the next.
             bury("A1", buried=1000 + i, exhumed=1001 + i, removed_to="Leeds")
             dates = {"buried": 1000 + i, "exhumed": 1000 + i} if i % 10 else {}
             bury("A2", removed_to="Leeds", **dates)

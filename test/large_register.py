@@ -13,8 +13,9 @@ with Servers() as servers:
             "capacity": 5,
         })
     for i in range(1_000):
-        moved = {"id": f"m{i}", "location": "B1", "buried": 1990, "depth": 1_000 - i, "capacity": None}
-        servers.rows.append({**servers.rows[i * 100 + 3], **moved, "reburial_of": i * 100 + 3})
+        moved = {"location": "B1", "buried": 1990, "depth": 1_000 - i, "capacity": None}
+        first = servers.rows[i * 100 + 3]
+        servers.rows.append({**first, **moved, "id": f"m{i}", "reburial_of": first["id"]})
 
     assert servers.convert(0, "-s", "A", "-s", "B") == []
     assert len(servers.saves) == len(servers.graves) == 25_001

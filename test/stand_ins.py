@@ -65,7 +65,7 @@ class Servers(http.server.ThreadingHTTPServer):
         self.revision += 1
 
     def convert(self, exit_code, *arguments, timeout=None):
-        """Runs the built program, $PROGRAM, and returns the rows of its report, if that's printed."""
+        """Runs the built program, $PROGRAM, and returns the rows of any report that it prints."""
         started = time.monotonic()
         command = [os.environ["PROGRAM"], *arguments]
         env = {

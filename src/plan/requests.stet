@@ -25,7 +25,7 @@ fn withheld_if_doubted(grave: Grave, doubts: Doubts) -> Grave {
   if doubts.cover(grave.place) { Grave { ..grave, room: grave.room.withheld() } } else { grave }
 }
 
-// Returns a request for each Linked that the service lacks any of, and then the graves that it has.
+// Returns the requests for what the service lacks, and then the graves that it has already.
 fn split_off_finished(
   ready: [Linked],
   register: Survey,
@@ -73,7 +73,7 @@ fn split_off_finished(
   (requests, finished)
 }
 
-// What the service lacks of one Linked's graves and untraced burials.
+// What the service lacks of some graves and untraced burials that reburials join.
 fn request_for(
   rebuilt: [Grave],
   lost: [Record],

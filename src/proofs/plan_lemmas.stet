@@ -205,7 +205,7 @@ proof fn undoubted_grave_has_everyone(
 }
 
 // A ready Linked that has one of a person's burials has them all.
-proof fn history_is_in_group(
+proof fn history_is_linked(
   history: [Record],
   at: Int,
   linked: Linked,
@@ -250,7 +250,7 @@ proof fn person_has_one_place(
 
   if register.histories.first_where(it => it.has(record)) is some(history)
       and history.find(record) is some(at) {
-    history_is_in_group(history, at, linked, register, found)
+    history_is_linked(history, at, linked, register, found)
     prove not people.is_troubled(history, register.problems)
     prove people.is_whole(history)
     prove every step in history { is_saved_once(step, register, saved, sent) }
