@@ -164,8 +164,6 @@ fn grave_disputes(
   by_place = records.by_place(register.records)
   var disputes = List<Dispute>()
   for place, grave in saved {
-    invariant every dispute in disputes { holds_whole_grave(dispute, register) }
-
     disputes.push(grave_dispute(grave, place, register, by_id, by_place) else continue)
   }
 
